@@ -46,3 +46,5 @@ pub fn Stack.restore(edit self, snapshot: Snapshot) {
 // Gives up a snapshot without going back to it, so that its cells can be used again once the top
 // is below them.
 pub fn Stack.release(edit self, snapshot: Snapshot) { @last_frozen = snapshot.last_frozen }
+
+pub fn Stack.clear(edit self) { @restore(Snapshot { top: 0, last_frozen: 0 }) }

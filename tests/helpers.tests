@@ -1,0 +1,25 @@
+import bahr { Expr, Fit, Program, Rulebook }
+
+pub fn program_of(body: Expr) -> Program {
+  var book = Rulebook()
+  book.meter("meter", body)
+  book.compile()
+}
+
+pub fn fits_of(program: Program, line: Str) -> List<Fit> {
+  var search = program.search(line), fits = List<Fit>()
+  while search.next() is some(fit) { fits.push(fit) }
+  fits
+}
+
+// The results of an expression that reads no text.
+pub fn values(body: Expr) -> List<Int> { fits_of(program_of(body), "").map(fit => fit.value) }
+
+// Each reading of a line, with a dot between its syllables.
+pub fn readings(body: Expr, line: Str) -> List<Text> {
+  fits_of(program_of(body), line).map(fit => dotted(fit, line))
+}
+
+pub fn dotted(fit: Fit, line: Str) -> Text {
+  fit.syllables.map(syllable => line[syllable.start..syllable.end]).join(".")
+}

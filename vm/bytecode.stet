@@ -1,0 +1,27 @@
+// The machine's instructions, as they're assembled and as they run.
+//
+// An expression's code either falls out of its end with a result in the value register and the
+// stack as it found it, or fails. Failing resumes the most recent choice.
+
+// A jump's distance from the next instruction. Code can therefore be moved without being changed.
+pub type Offset = i32
+
+pub type Op =
+  | number(Int)
+  | position
+  // Scanning. The operand of `text` is an index into the table of texts.
+  | byte(u8)
+  | text(u32)
+  | at_end
+  | end_syllable(Int)
+  // Control. `choice` carries on with the next instruction, and suspends the one at its offset.
+  | choice(Offset)
+  | jump(Offset)
+  | backtrack
+  // Hands a result to the machine's caller.
+  | suspend
+
+// An instruction that may still refer to something that isn't in a table yet.
+pub type Instruction = op(Op) | text(Text)
+
+pub data Code { ops: List<Op> = [], texts: List<Text> = [] }

@@ -1,0 +1,96 @@
+// The interpreter, which runs one meter's code on one line.
+
+import ./bytecode { Code }
+import ./stack { Snapshot, Stack }
+import ./syllables { Boundaries }
+
+// A suspended expression. It holds only sizes and indexes, so it's always as cheap to make.
+type Choice { pc: Size, position: Size, stack: Snapshot, syllable_count: Size }
+
+pub type Machine {
+  pc: Size = 0,
+  position: Size = 0,
+  pub readonly value: Int = 0,
+  pub readonly boundaries: Boundaries = Boundaries(),
+  stack: Stack = Stack(),
+  choices: List<Choice> = [],
+}
+
+pub type Stop = suspended | exhausted
+
+pub fn Machine.new() -> Machine { Machine {} }
+
+// Goes back to the start of the line, to run the code at `entry`. The memory is kept for reuse.
+pub fn Machine.start(edit self, entry: Size) {
+  @pc = entry
+  @position = 0
+  @boundaries.rewind(0)
+  @stack.clear()
+  @choices.clear()
+}
+
+// Runs until there's a result or there are no choices left. Another call carries on from there.
+pub fn Machine.run(edit self, code: Code, line: [u8]) -> Stop {
+  // These are locals while the loop runs, so that they can stay in registers.
+  var pc: Int = @pc, position: Int = @position, value = @value
+  var stop = Stop.exhausted
+
+  // An instruction that succeeds continues the loop, and one that fails falls out of the match.
+  loop {
+    op = code.ops[pc]
+    pc += 1
+    match op {
+      :number(number) => {
+        value = number
+        continue
+      }
+      :position => {
+        value = position
+        continue
+      }
+      :byte(byte) => if line.get(position) == byte {
+        position += 1
+        value = position
+        continue
+      }
+      :text(index) => if line[position..].starts_with(code.texts[index]) {
+        position += code.texts[index].size
+        value = position
+        continue
+      }
+      :at_end => if position == line.size { continue }
+      :end_syllable(label) => if @boundaries.mark(position, label) {
+        value = label
+        continue
+      }
+      :choice(offset) => {
+        @suspend(pc + offset, position)
+        continue
+      }
+      :jump(offset) => {
+        pc += offset
+        continue
+      }
+      :backtrack => {}
+      :suspend => {
+        stop = :suspended
+        break
+      }
+    }
+
+    choice = @choices.pop() else break
+    pc = choice.pc
+    position = choice.position
+    @stack.restore(choice.stack)
+    @boundaries.rewind(choice.syllable_count)
+  }
+
+  @pc = pc
+  @position = position
+  @value = value
+  stop
+}
+
+inline fn Machine.suspend(edit self, pc: Size, position: Size) {
+  @choices.push(Choice { pc, position, stack: @stack.save(), syllable_count: @boundaries.count() })
+}
