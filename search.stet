@@ -8,39 +8,101 @@ pub type Program { code: Code, entries: List<Size>, meter_names: List<Text> }
 // One reading of a whole line. `value` is the result that the meter's body yielded.
 pub data Fit { meter: Text, syllables: List<Syllable>, value: Int }
 
+// How far into the line any reading got, and which meters got that far.
+pub data Reach { position: Size, meters: List<Text> }
+
+// The rules may be what's lacking, so this speaks of them, and passes no judgment on the verse.
+Reach is Shown {
+  fn text(self) -> Text {
+    "these rules found no complete reading; the farthest they reached was byte {@position}"
+  }
+}
+
+pub type Scansion = fits(List<Fit>) | no_fit(Reach)
+
+// The search stopped early, in the meter that's named. It says nothing about whether the line fits.
+pub type SearchError = out_of_steps(Text)
+
+SearchError is Shown {
+  fn text(self) -> Text {
+    match self {
+      :out_of_steps(meter) => "the search used up max_steps while it was trying \"{meter}\""
+    }
+  }
+}
+
+// Returns every fit of every meter, in order, or else the farthest point that was reached. Time and
+// memory are in proportion to `max_steps` at most, whatever the rules do.
+pub fn Program.scan(self, line: Str, max_steps: Int) -> Scansion fails SearchError {
+  claim if succeeds and result is :fits(fits) {
+    fits.size > 0 and every fit in fits { syllables.is_end_to_end(fit.syllables, line.size) }
+  }
+
+  var search = @search(line), fits = List<Fit>(), steps_left = max_steps
+  while search.advance(edit steps_left) is some(fit) { fits.push(fit) }
+  if fits.is_empty() { :no_fit(search.reach()) } else { :fits(fits) }
+}
+
 // A search of one line, which is suspended between one fit and the next.
-pub type Search { program: read Program, line: Str, machine: Machine, meter: Size }
+pub type Search {
+  program: read Program,
+  line: Str,
+  machine: Machine = Machine(),
+  // How far each finished meter got. The meter that's being tried is the one after them.
+  reached: List<Size> = [],
+}
 
 pub fn Program.search(self, line: Str) -> Search {
-  var search = Search { program: self, line, machine: Machine(), meter: 0 }
-  search.start_meter(0)
+  var search = Search { program: self, line }
+  search.start_meter()
   search
 }
 
-// Returns the next fit, or none when there are no more.
-pub fn Search.next(edit self) -> Fit? {
-  claim if result is some(fit) { syllables.is_end_to_end(fit.syllables, @line.size) }
+// Returns the next fit, or none when there are no more. If this call runs out of steps, nothing is
+// lost, and another one carries on from the same place.
+pub fn Search.next(edit self, max_steps: Int) -> Fit? fails SearchError {
+  claim if succeeds and result is some(fit) { syllables.is_end_to_end(fit.syllables, @line.size) }
 
-  while @meter < @program.entries.size {
-    match @machine.run(@program.code, @line) {
-      :suspended => if @fit() is some(fit) { return fit }
-      :exhausted => @start_meter(@meter + 1)
+  var steps_left = max_steps
+  @advance(edit steps_left)
+}
+
+// The farthest point that was reached by the meters that have been tried to their end. That's all
+// of them once `next` has returned none.
+pub fn Search.reach(self) -> Reach {
+  position = @reached.max() else 0
+  var meters = List<Text>()
+  for meter, reached in @reached {
+    if reached == position { meters.push(@program.meter_names[meter]) }
+  }
+
+  Reach { position, meters }
+}
+
+fn Search.advance(edit self, edit steps_left: Int) -> Fit? fails SearchError {
+  while @program.meter_names.get(@reached.size) is some(meter) {
+    match @machine.run(@program.code, @line, edit steps_left) {
+      :suspended => if @fit(meter) is some(fit) {
+        // A fit is paid for by its size, so that the steps limit the memory that fits can take.
+        steps_left -= fit.syllables.size
+        return fit
+      }
+      :exhausted => {
+        @reached.push(@machine.farthest)
+        @start_meter()
+      }
+      :out_of_steps => fail :out_of_steps(meter)
     }
   }
 
   none
 }
 
-fn Search.start_meter(edit self, meter: Size) {
-  @meter = meter
-  if @program.entries.get(meter) is some(entry) { @machine.start(entry) }
+fn Search.start_meter(edit self) {
+  if @program.entries.get(@reached.size) is some(entry) { @machine.start(entry) }
 }
 
 // The reading that the machine has stopped at. A result that marked no syllables isn't one.
-fn Search.fit(self) -> Fit? {
-  Fit {
-    syllables: try @machine.boundaries.divide(@line.size),
-    meter: @program.meter_names[@meter],
-    value: @machine.value,
-  }
+fn Search.fit(self, meter: Str) -> Fit? {
+  Fit { syllables: try @machine.boundaries.divide(@line.size), meter, value: @machine.value }
 }

@@ -1,5 +1,8 @@
 import bahr { Expr, Fit, Program, Rulebook }
 
+// More steps than any test needs.
+pub const plenty = 10_000_000
+
 pub fn program_of(body: Expr) -> Program {
   var book = Rulebook()
   book.meter("meter", body)
@@ -7,9 +10,10 @@ pub fn program_of(body: Expr) -> Program {
 }
 
 pub fn fits_of(program: Program, line: Str) -> List<Fit> {
-  var search = program.search(line), fits = List<Fit>()
-  while search.next() is some(fit) { fits.push(fit) }
-  fits
+  match program.scan(line, plenty) {
+    :fits(fits) => fits
+    :no_fit(_) => []
+  }
 }
 
 // The results of an expression that reads no text.
@@ -22,4 +26,10 @@ pub fn readings(body: Expr, line: Str) -> List<Text> {
 
 pub fn dotted(fit: Fit, line: Str) -> Text {
   fit.syllables.map(syllable => line[syllable.start..syllable.end]).join(".")
+}
+
+// The farthest point reached, or none if the line fits.
+pub fn farthest(body: Expr, line: Str) -> Int? {
+  :no_fit(reach) = program_of(body).scan(line, plenty) else return none
+  reach.position
 }

@@ -11,12 +11,14 @@ pub type Machine {
   pc: Size = 0,
   position: Size = 0,
   pub readonly value: Int = 0,
+  // Only backtracking moves the position back, so this is brought up to date just before it does.
+  pub readonly farthest: Size = 0,
   pub readonly boundaries: Boundaries = Boundaries(),
   stack: Stack = Stack(),
   choices: List<Choice> = [],
 }
 
-pub type Stop = suspended | exhausted
+pub type Stop = suspended | exhausted | out_of_steps
 
 pub fn Machine.new() -> Machine { Machine {} }
 
@@ -24,19 +26,27 @@ pub fn Machine.new() -> Machine { Machine {} }
 pub fn Machine.start(edit self, entry: Size) {
   @pc = entry
   @position = 0
+  @farthest = 0
   @boundaries.rewind(0)
   @stack.clear()
   @choices.clear()
 }
 
-// Runs until there's a result or there are no choices left. Another call carries on from there.
-pub fn Machine.run(edit self, code: Code, line: [u8]) -> Stop {
+// Runs until there's a result, or no choices or steps are left. Each instruction takes one step.
+// Unless the choices ran out, another call carries on from where this one stopped.
+pub fn Machine.run(edit self, code: Code, line: [u8], edit steps_left: Int) -> Stop {
   // These are locals while the loop runs, so that they can stay in registers.
-  var pc: Int = @pc, position: Int = @position, value = @value
+  var pc: Int = @pc, position: Int = @position, value = @value, steps = steps_left
   var stop = Stop.exhausted
 
   // An instruction that succeeds continues the loop, and one that fails falls out of the match.
   loop {
+    if steps <= 0 {
+      stop = :out_of_steps
+      break
+    }
+
+    steps -= 1
     op = code.ops[pc]
     pc += 1
     match op {
@@ -78,6 +88,7 @@ pub fn Machine.run(edit self, code: Code, line: [u8]) -> Stop {
       }
     }
 
+    @farthest = max(@farthest, position)
     choice = @choices.pop() else break
     pc = choice.pc
     position = choice.position
@@ -88,6 +99,7 @@ pub fn Machine.run(edit self, code: Code, line: [u8]) -> Stop {
   @pc = pc
   @position = position
   @value = value
+  steps_left = steps
   stop
 }
 

@@ -1,0 +1,63 @@
+import bahr { Expr, Fit, Reach, Rulebook, either, sequence, syllable, text }
+import ./helpers { farthest, fits_of, plenty, program_of }
+
+test "when nothing fits, the farthest point is reported, with the meters that reached it" {
+  var book = Rulebook()
+  book.meter("early", syllable(0, text("d")))
+  book.meter("late", syllable(0, either([sequence([text("dil"), text("x")]), text("di")])))
+  book.meter("never", syllable(0, text("x")))
+  book.meter("also late", syllable(0, text("dil")))
+
+  :no_fit(reach) = book.compile().scan("dil-e", plenty) else panic("nothing should fit")
+  expect reach == Reach { position: 3, meters: ["late", "also late"] }
+  expect "{reach}" == "these rules found no complete reading; the farthest they reached was byte 3"
+}
+
+test "a text that matches only in part isn't progress" {
+  // The two vowels share their first byte.
+  expect farthest(sequence([text("k"), text("yā")]), "kyī") == 1
+}
+
+test "with no meters, nothing is reached" {
+  expect Rulebook().compile().scan("dil", 0) == :no_fit(Reach { position: 0, meters: [] })
+}
+
+// Has as many readings of a run of a's as there are ways to make it from `count` ones and twos.
+fn ambiguous(count: Size) -> Expr {
+  sequence(List.filled(count, syllable(0, either([text("a"), text("aa")]))))
+}
+
+test "running out of steps is a failure, and not a line that doesn't fit" {
+  program = program_of(ambiguous(60))
+  expect program.scan("a".repeat(90) + "b", 10_000) fails :out_of_steps("meter")
+  expect program.scan("", each(0, -1, Int.min_value())) fails :out_of_steps("meter")
+}
+
+test "the first fit doesn't wait for the others" {
+  program = program_of(ambiguous(60))
+  line = "a".repeat(61)
+  var search = program.search(line)
+  expect search.next(1000) is not none
+}
+
+test "a search that runs out of steps can carry on, and loses nothing" {
+  program = program_of(ambiguous(4))
+  steps = each(1..=8)
+  var search = program.search("aaaaaa"), fits = List<Fit>()
+  loop {
+    found = search.next(steps) catch :out_of_steps(_) { continue }
+    fits.push(found else break)
+  }
+
+  expect fits.size == 6 and fits == fits_of(program, "aaaaaa")
+  expect search.next(steps) is none
+}
+
+test "searches of one program don't disturb each other" {
+  program = program_of(ambiguous(3))
+  var one = program.search("aaaa"), other = program.search("aaaaa")
+  for index in 0..3 {
+    expect one.next(plenty) == fits_of(program, "aaaa")[index]
+    expect other.next(plenty) == fits_of(program, "aaaaa")[index]
+  }
+}
