@@ -1,0 +1,117 @@
+// Runs random programs on both the machine and the model.
+
+import random
+
+import bahr { Expr, Fit, Reach, Rulebook, Scansion, Syllable }
+import ./helpers { plenty }
+import ./model { Model, State, Term }
+
+// The last two letters share their first byte.
+const letters: List<Text> = ["a", "b", "ā", "ī"]
+
+fn random_text(edit rng: random.Rng, longest: Size) -> Text {
+  // Most letters are the same one, so that random programs often match.
+  List.filled_by(rng.below(longest + 1), _ => letters[max(rng.below(6) - 2, 0)]).join("")
+}
+
+fn random_terms(edit rng: random.Rng, depth: Int) -> List<Term> {
+  List.filled_by(rng.below(4), _ => random_term(edit rng, depth))
+}
+
+fn random_leaf(edit rng: random.Rng) -> Term {
+  match rng.below(5) {
+    0 => :number(rng.below(5) - 1)
+    1 => :position
+    else => :text(random_text(edit rng, 2))
+  }
+}
+
+fn random_term(edit rng: random.Rng, depth: Int) -> Term {
+  if depth == 0 or rng.below(6) == 0 { return random_leaf(edit rng) }
+
+  inner = depth - 1
+  match rng.below(7) {
+    0 => :syllable(rng.below(3), random_term(edit rng, inner))
+    1..=3 => :sequence(random_terms(edit rng, inner))
+    else => :either(random_terms(edit rng, inner))
+  }
+}
+
+// A random term seldom reads a whole line, so a last syllable may take up to two more letters.
+fn random_meter(edit rng: random.Rng) -> Term {
+  letter = Term.either(letters.map(spelling => Term.text(spelling)) + [Term.position])
+  rest = Term.either([:syllable(9, :sequence([letter, letter])), :sequence([])])
+  :sequence([
+    random_term(edit rng, 4),
+    if rng.below(3) == 0 { :syllable(8, :position) } else { rest },
+  ])
+}
+
+fn build(term: Term) -> Expr {
+  match term {
+    :number(value) => bahr.number(value)
+    :position => bahr.position()
+    :text(literal) => bahr.text(literal)
+    :sequence(terms) => bahr.sequence(terms.map(build))
+    :either(terms) => bahr.either(terms.map(build))
+    :syllable(label, body) => bahr.syllable(label, build(body))
+  }
+}
+
+fn fit_of(meter: Str, state: State, line: Str) -> Fit? {
+  var syllables = List<Syllable>(), start = 0
+  for index, (marked, label) in state.syllables {
+    end = if index == state.syllables.size - 1 { line.size } else { marked }
+    syllables.push(Syllable { start, end, label })
+    start = end
+  }
+
+  if state.at < line.size or start < line.size { return none }
+  Fit { meter, syllables, value: state.value }
+}
+
+fn expected_scansion(model: Model, meters: Map<Text, Term>) -> Scansion {
+  var fits = List<Fit>(), reached = Map<Text, Int>()
+  for meter, term in meters {
+    reached[meter] = 0
+    for event in model.events(term, State {}) {
+      match event {
+        :yielded(state) => if fit_of(meter, state, model.line) is some(fit) { fits.push(fit) }
+        :reached(at) => reached[meter] = max(reached[meter], at)
+      }
+    }
+  }
+
+  if not fits.is_empty() { return :fits(fits) }
+  position = reached.values().max() else 0
+  :no_fit(Reach { position, meters: reached.keys().filter(meter => reached[meter] == position) })
+}
+
+// Compares one random program on several lines, and returns how many of them fitted.
+fn compare(edit rng: random.Rng) -> Int {
+  meters = Map<Text, Term>.of_pairs([("x", random_meter(edit rng)), ("y", random_meter(edit rng))])
+  var book = Rulebook()
+  for name, term in meters { book.meter(name, build(term)) }
+  program = book.compile()
+
+  var fitted = 0
+  for _ in 0..6 {
+    line = random_text(edit rng, 4)
+    expected = expected_scansion(Model { line }, meters)
+    expect program.scan(line, plenty) == expected
+    if expected is :fits(_) and not line.is_empty() { fitted += 1 }
+  }
+
+  fitted
+}
+
+test "the machine agrees with the model on any program" (seed: u32) {
+  var rng = random.new(seed)
+  for _ in 0..10 { _ = compare(edit rng) }
+}
+
+test "the random programs have plenty of lines that fit, and plenty that don't" {
+  var rng = random.new(1), fitted = 0
+  for _ in 0..1000 { fitted += compare(edit rng) }
+  expect 500 < fitted < 4000
+}

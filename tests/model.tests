@@ -1,0 +1,54 @@
+// What expressions mean, written as plainly as possible, and with none of the machine's code.
+//
+// An expression is evaluated to the whole list of what happens while it's resumed until it fails.
+// Each result carries its own copy of the state, so there's nothing here to restore.
+
+pub type Term =
+  | number(Int)
+  | position
+  | text(Text)
+  | sequence(List<Term>)
+  | either(List<Term>)
+  | syllable(Int, Term)
+
+// Each syllable is its end and its label.
+pub data State { at: Int = 0, value: Int = 0, syllables: List<(Int, Int)> = [] }
+
+pub type Event = yielded(State) | reached(Int)
+
+pub data Model { line: Text }
+
+pub fn Model.events(self, term: Term, state: State) -> List<Event> {
+  match term {
+    :number(value) => yields(state, value)
+    :position => yields(state, state.at)
+    :text(literal) => {
+      end = state.at + literal.size
+      if @line[state.at..].starts_with(literal) { moves(state, end, end) } else { [] }
+    }
+    :sequence(terms) => {
+      var events = yields(state, state.at)
+      for step in terms {
+        events = for_each_result(events, before => @events(step, before))
+      }
+
+      events
+    }
+    :either(terms) => terms.flat_map(alternative => @events(alternative, state))
+    :syllable(label, body) => for_each_result(@events(body, state), after => {
+      if after.at == (after.syllables.last()?.0 else 0) { return [] }
+      yields(State { ..after, syllables: after.syllables + [(after.at, label)] }, label)
+    })
+  }
+}
+
+fn yields(state: State, value: Int) -> List<Event> { [:yielded(State { ..state, value })] }
+
+fn moves(state: State, at: Int, value: Int) -> List<Event> {
+  [:reached(at), :yielded(State { ..state, at, value })]
+}
+
+// Replaces each result with the events that follow from it.
+fn for_each_result(events: [Event], follow: fn(State) -> List<Event>) -> List<Event> {
+  events.flat_map(event => if event is :yielded(state) { follow(state) } else { [event] })
+}
