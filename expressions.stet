@@ -20,6 +20,18 @@ pub fn text(literal: Str) -> Expr {
   }
 }
 
+// Reads any one of these characters, and yields its code point.
+pub fn one_of(chars: Str) -> Expr { Expr { code: [:one_of(chars)] } }
+
+// Reads one character, and yields its code point.
+pub fn any_char() -> Expr { single(:any_char) }
+
+// Yields the position if it's the end of the line.
+pub fn at_end() -> Expr { Expr { code: [:op(:at_end), :op(:position)] } }
+
+// Yields the position if this text comes just before it.
+pub fn after(literal: Str) -> Expr { Expr { code: [:after(literal)] } }
+
 // Runs the parts one after another, and yields the last one's results. If a part fails, the one
 // before it is resumed. With no parts, it yields the position.
 pub fn sequence(parts: [Expr]) -> Expr {
@@ -45,6 +57,20 @@ pub fn either(alternatives: [Expr]) -> Expr {
   }
 
   whole.code.extend(last.code)
+  whole
+}
+
+// Yields the body's results, and then the position without running it.
+pub fn optional(take body: Expr) -> Expr { either([body, position()]) }
+
+// Runs the body as many times as it can, and then fewer, down to none. Each result is the position.
+// A pass that reads nothing fails, since it could be repeated forever.
+pub fn repeat(body: Expr) -> Expr {
+  var whole = single(:choice(Offset(body.code.size + 2)))
+  whole.emit(:push_position)
+  whole.code.extend(body.code)
+  whole.emit(:loop_if_moved(Offset(-whole.code.size - 1)))
+  whole.emit(:position)
   whole
 }
 

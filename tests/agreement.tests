@@ -19,9 +19,13 @@ fn random_terms(edit rng: random.Rng, depth: Int) -> List<Term> {
 }
 
 fn random_leaf(edit rng: random.Rng) -> Term {
-  match rng.below(5) {
+  match rng.below(12) {
     0 => :number(rng.below(5) - 1)
     1 => :position
+    2 | 3 => :one_of(random_text(edit rng, 3))
+    4 | 5 => :any_char
+    6 => :at_end
+    7 => :after(random_text(edit rng, 2))
     else => :text(random_text(edit rng, 2))
   }
 }
@@ -30,9 +34,11 @@ fn random_term(edit rng: random.Rng, depth: Int) -> Term {
   if depth == 0 or rng.below(6) == 0 { return random_leaf(edit rng) }
 
   inner = depth - 1
-  match rng.below(7) {
+  match rng.below(9) {
     0 => :syllable(rng.below(3), random_term(edit rng, inner))
-    1..=3 => :sequence(random_terms(edit rng, inner))
+    1 => :optional(random_term(edit rng, inner))
+    2 => :repeat(random_term(edit rng, inner))
+    3..=5 => :sequence(random_terms(edit rng, inner))
     else => :either(random_terms(edit rng, inner))
   }
 }
@@ -52,6 +58,12 @@ fn build(term: Term) -> Expr {
     :number(value) => bahr.number(value)
     :position => bahr.position()
     :text(literal) => bahr.text(literal)
+    :one_of(chars) => bahr.one_of(chars)
+    :any_char => bahr.any_char()
+    :at_end => bahr.at_end()
+    :after(literal) => bahr.after(literal)
+    :optional(body) => bahr.optional(build(body))
+    :repeat(body) => bahr.repeat(build(body))
     :sequence(terms) => bahr.sequence(terms.map(build))
     :either(terms) => bahr.either(terms.map(build))
     :syllable(label, body) => bahr.syllable(label, build(body))

@@ -7,6 +7,12 @@ pub type Term =
   | number(Int)
   | position
   | text(Text)
+  | one_of(Text)
+  | any_char
+  | at_end
+  | after(Text)
+  | optional(Term)
+  | repeat(Term)
   | sequence(List<Term>)
   | either(List<Term>)
   | syllable(Int, Term)
@@ -26,6 +32,21 @@ pub fn Model.events(self, term: Term, state: State) -> List<Event> {
       end = state.at + literal.size
       if @line[state.at..].starts_with(literal) { moves(state, end, end) } else { [] }
     }
+    :one_of(chars) => @reads_char(state, char => chars.char_list().has(char))
+    :any_char => @reads_char(state, _ => true)
+    :at_end => holds(state.at == @line.size, state)
+    :after(literal) => holds(@line[..state.at].ends_with(literal), state)
+    :optional(body) => @events(body, state) + yields(state, state.at)
+    :repeat(body) => {
+      passes = @events(body, state)
+      more = for_each_result(passes, after => if after.at > state.at {
+        @events(term, after)
+      } else {
+        []
+      })
+
+      more + yields(state, state.at)
+    }
     :sequence(terms) => {
       var events = yields(state, state.at)
       for step in terms {
@@ -40,6 +61,15 @@ pub fn Model.events(self, term: Term, state: State) -> List<Event> {
       yields(State { ..after, syllables: after.syllables + [(after.at, label)] }, label)
     })
   }
+}
+
+fn Model.reads_char(self, state: State, is_wanted: fn(Char) -> Bool) -> List<Event> {
+  char = @line[state.at..].char_list().first() else return []
+  if is_wanted(char) { moves(state, state.at + char.utf8_size(), Int(char)) } else { [] }
+}
+
+fn holds(is_true: Bool, state: State) -> List<Event> {
+  if is_true { yields(state, state.at) } else { [] }
 }
 
 fn yields(state: State, value: Int) -> List<Event> { [:yielded(State { ..state, value })] }

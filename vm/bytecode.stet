@@ -3,25 +3,33 @@
 // An expression's code either falls out of its end with a result in the value register and the
 // stack as it found it, or fails. Failing resumes the most recent choice.
 
+import ./char_set { CharSet }
+
 // A jump's distance from the next instruction. Code can therefore be moved without being changed.
 pub type Offset = i32
 
 pub type Op =
   | number(Int)
   | position
-  // Scanning. The operand of `text` is an index into the table of texts.
+  // Scanning. A u32 is an index into one of Code's tables.
   | byte(u8)
   | text(u32)
+  | one_of(u32)
+  | any_char
+  | after(u32)
   | at_end
   | end_syllable(Int)
   // Control. `choice` carries on with the next instruction, and suspends the one at its offset.
   | choice(Offset)
   | jump(Offset)
   | backtrack
+  // A pass of a repetition pushes its position, and only loops if it has moved on from there.
+  | push_position
+  | loop_if_moved(Offset)
   // Hands a result to the machine's caller.
   | suspend
 
 // An instruction that may still refer to something that isn't in a table yet.
-pub type Instruction = op(Op) | text(Text)
+pub type Instruction = op(Op) | text(Text) | one_of(Text) | after(Text)
 
-pub data Code { ops: List<Op> = [], texts: List<Text> = [] }
+pub data Code { ops: List<Op> = [], texts: List<Text> = [], char_sets: List<CharSet> = [] }

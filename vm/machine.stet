@@ -68,6 +68,21 @@ pub fn Machine.run(edit self, code: Code, line: [u8], edit steps_left: Int) -> S
         value = position
         continue
       }
+      :one_of(index) => if line.decode_char(position) is some((char, size))
+          and code.char_sets[index].has(char) {
+        position += size
+        value = Int(char)
+        continue
+      }
+      :any_char => if line.decode_char(position) is some((char, size)) {
+        position += size
+        value = Int(char)
+        continue
+      }
+      :after(index) => if line[..position].ends_with(code.texts[index]) {
+        value = position
+        continue
+      }
       :at_end => if position == line.size { continue }
       :end_syllable(label) => if @boundaries.mark(position, label) {
         value = label
@@ -82,6 +97,14 @@ pub fn Machine.run(edit self, code: Code, line: [u8], edit steps_left: Int) -> S
         continue
       }
       :backtrack => {}
+      :push_position => {
+        @stack.push(position)
+        continue
+      }
+      :loop_if_moved(offset) => if @stack.pop() < position {
+        pc += offset
+        continue
+      }
       :suspend => {
         stop = :suspended
         break

@@ -1,0 +1,21 @@
+// A set of characters, for reading a line one character at a time.
+
+// ASCII is looked up by its bit. The others are sorted, and searched.
+pub type CharSet { ascii: [u64; 2], others: List<Char> }
+
+pub fn CharSet.of(chars: Str) -> CharSet {
+  var set = CharSet { ascii: [0, 0], others: [] }
+  for char in chars.chars {
+    code = Int(char)
+    if code < 128 { set.ascii[code >> 6] |= u64(1) << (code & 63) } else { set.others.push(char) }
+  }
+
+  set.others.sort()
+  set
+}
+
+pub inline fn CharSet.has(self, char: Char) -> Bool {
+  code = Int(char)
+  if code < 128 { return ((@ascii[code >> 6] >> (code & 63)) & 1) == 1 }
+  @others.get(@others.partition_point(other => other < char)) == char
+}
