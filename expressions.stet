@@ -81,6 +81,33 @@ pub fn syllable(label: Int, take body: Expr) -> Expr {
   body
 }
 
+// Counts from `low` up to `high`, including both.
+pub fn range(take low: Expr, high: Expr) -> Expr {
+  var whole = binary(low, high, :range)
+  whole.emit(:resume_range)
+  whole
+}
+
+// Arithmetic on every pair of results. If one doesn't fit in an Int, the search stops with
+// `overflow`.
+pub fn plus(take left: Expr, right: Expr) -> Expr { binary(left, right, :arithmetic(:plus)) }
+pub fn minus(take left: Expr, right: Expr) -> Expr { binary(left, right, :arithmetic(:minus)) }
+pub fn times(take left: Expr, right: Expr) -> Expr { binary(left, right, :arithmetic(:times)) }
+
+// A comparison yields its right operand for each pair of results that it holds for.
+pub fn equal(take left: Expr, right: Expr) -> Expr { binary(left, right, :compare(:equal)) }
+pub fn unequal(take left: Expr, right: Expr) -> Expr { binary(left, right, :compare(:unequal)) }
+pub fn less(take left: Expr, right: Expr) -> Expr { binary(left, right, :compare(:less)) }
+pub fn at_most(take left: Expr, right: Expr) -> Expr { binary(left, right, :compare(:at_most)) }
+
+// The right operand is run afresh for each result of the left one.
+fn binary(take left: Expr, right: Expr, op: Op) -> Expr {
+  left.emit(:push)
+  left.code.extend(right.code)
+  left.emit(op)
+  left
+}
+
 fn single(op: Op) -> Expr { Expr { code: [:op(op)] } }
 
 fn Expr.emit(edit self, op: Op) { @code.push(:op(op)) }

@@ -21,12 +21,13 @@ Reach is Shown {
 pub type Scansion = fits(List<Fit>) | no_fit(Reach)
 
 // The search stopped early, in the meter that's named. It says nothing about whether the line fits.
-pub type SearchError = out_of_steps(Text)
+pub type SearchError = out_of_steps(Text) | overflow(Text)
 
 SearchError is Shown {
   fn text(self) -> Text {
     match self {
       :out_of_steps(meter) => "the search used up max_steps while it was trying \"{meter}\""
+      :overflow(meter) => "a number grew too large while the search was trying \"{meter}\""
     }
   }
 }
@@ -92,6 +93,7 @@ fn Search.advance(edit self, edit steps_left: Int) -> Fit? fails SearchError {
         @start_meter()
       }
       :out_of_steps => fail :out_of_steps(meter)
+      :overflow => fail :overflow(meter)
     }
   }
 

@@ -2,9 +2,9 @@
 
 import random
 
-import bahr { Expr, Fit, Reach, Rulebook, Scansion, Syllable }
+import bahr { Expr, Fit, Reach, Rulebook, Scansion, SearchError, Syllable }
 import ./helpers { plenty }
-import ./model { Model, State, Term }
+import ./model { Model, Operator, State, Term }
 
 // The last two letters share their first byte.
 const letters: List<Text> = ["a", "b", "ā", "ī"]
@@ -18,14 +18,29 @@ fn random_terms(edit rng: random.Rng, depth: Int) -> List<Term> {
   List.filled_by(rng.below(4), _ => random_term(edit rng, depth))
 }
 
+// The model lists a whole range at once, so its bounds are small.
+fn random_bound(edit rng: random.Rng) -> Term {
+  :either(List.filled_by(rng.below(2) + 1, _ => match rng.below(4) {
+    0 => Term.position
+    1 => Term.text("a")
+    else => Term.number(rng.below(4) - 1)
+  }))
+}
+
+fn random_operator(edit rng: random.Rng) -> Operator {
+  operators = Operator.all.filter(operator => operator != :range)
+  operators[rng.below(operators.size)]
+}
+
 fn random_leaf(edit rng: random.Rng) -> Term {
-  match rng.below(12) {
+  match rng.below(13) {
     0 => :number(rng.below(5) - 1)
     1 => :position
     2 | 3 => :one_of(random_text(edit rng, 3))
     4 | 5 => :any_char
     6 => :at_end
     7 => :after(random_text(edit rng, 2))
+    8 => :number(if rng.below(4) == 0 { Int.max_value() } else { 2 })
     else => :text(random_text(edit rng, 2))
   }
 }
@@ -34,10 +49,13 @@ fn random_term(edit rng: random.Rng, depth: Int) -> Term {
   if depth == 0 or rng.below(6) == 0 { return random_leaf(edit rng) }
 
   inner = depth - 1
-  match rng.below(9) {
+  match rng.below(12) {
     0 => :syllable(rng.below(3), random_term(edit rng, inner))
     1 => :optional(random_term(edit rng, inner))
     2 => :repeat(random_term(edit rng, inner))
+    6 => :binary(:range, random_bound(edit rng), random_bound(edit rng))
+    7 | 8 =>
+      :binary(random_operator(edit rng), random_term(edit rng, inner), random_term(edit rng, inner))
     3..=5 => :sequence(random_terms(edit rng, inner))
     else => :either(random_terms(edit rng, inner))
   }
@@ -67,6 +85,20 @@ fn build(term: Term) -> Expr {
     :sequence(terms) => bahr.sequence(terms.map(build))
     :either(terms) => bahr.either(terms.map(build))
     :syllable(label, body) => bahr.syllable(label, build(body))
+    :binary(operator, left, right) => build_binary(operator, build(left), build(right))
+  }
+}
+
+fn build_binary(operator: Operator, left: Expr, right: Expr) -> Expr {
+  match operator {
+    :plus => bahr.plus(left, right)
+    :minus => bahr.minus(left, right)
+    :times => bahr.times(left, right)
+    :equal => bahr.equal(left, right)
+    :unequal => bahr.unequal(left, right)
+    :less => bahr.less(left, right)
+    :at_most => bahr.at_most(left, right)
+    :range => bahr.range(left, right)
   }
 }
 
@@ -82,7 +114,9 @@ fn fit_of(meter: Str, state: State, line: Str) -> Fit? {
   Fit { meter, syllables, value: state.value }
 }
 
-fn expected_scansion(model: Model, meters: Map<Text, Term>) -> Scansion {
+type Outcome = finished(Scansion) | stopped(SearchError)
+
+fn expected_outcome(model: Model, meters: Map<Text, Term>) -> Outcome {
   var fits = List<Fit>(), reached = Map<Text, Int>()
   for meter, term in meters {
     reached[meter] = 0
@@ -90,13 +124,15 @@ fn expected_scansion(model: Model, meters: Map<Text, Term>) -> Scansion {
       match event {
         :yielded(state) => if fit_of(meter, state, model.line) is some(fit) { fits.push(fit) }
         :reached(at) => reached[meter] = max(reached[meter], at)
+        :overflow => return :stopped(:overflow(meter))
       }
     }
   }
 
-  if not fits.is_empty() { return :fits(fits) }
+  if not fits.is_empty() { return :finished(:fits(fits)) }
   position = reached.values().max() else 0
-  :no_fit(Reach { position, meters: reached.keys().filter(meter => reached[meter] == position) })
+  leaders = reached.keys().filter(meter => reached[meter] == position)
+  :finished(:no_fit(Reach { position, meters: leaders }))
 }
 
 // Compares one random program on several lines, and returns how many of them fitted.
@@ -109,9 +145,10 @@ fn compare(edit rng: random.Rng) -> Int {
   var fitted = 0
   for _ in 0..6 {
     line = random_text(edit rng, 4)
-    expected = expected_scansion(Model { line }, meters)
-    expect program.scan(line, plenty) == expected
-    if expected is :fits(_) and not line.is_empty() { fitted += 1 }
+    expected = expected_outcome(Model { line }, meters)
+    actual = Outcome.finished(program.scan(line, plenty)) catch error { Outcome.stopped(error) }
+    expect actual == expected
+    if expected is :finished(:fits(_)) and not line.is_empty() { fitted += 1 }
   }
 
   fitted

@@ -3,6 +3,8 @@
 // An expression is evaluated to the whole list of what happens while it's resumed until it fails.
 // Each result carries its own copy of the state, so there's nothing here to restore.
 
+pub type Operator = plus | minus | times | equal | unequal | less | at_most | range
+
 pub type Term =
   | number(Int)
   | position
@@ -16,11 +18,12 @@ pub type Term =
   | sequence(List<Term>)
   | either(List<Term>)
   | syllable(Int, Term)
+  | binary(Operator, Term, Term)
 
 // Each syllable is its end and its label.
 pub data State { at: Int = 0, value: Int = 0, syllables: List<(Int, Int)> = [] }
 
-pub type Event = yielded(State) | reached(Int)
+pub type Event = yielded(State) | reached(Int) | overflow
 
 pub data Model { line: Text }
 
@@ -60,7 +63,32 @@ pub fn Model.events(self, term: Term, state: State) -> List<Event> {
       if after.at == (after.syllables.last()?.0 else 0) { return [] }
       yields(State { ..after, syllables: after.syllables + [(after.at, label)] }, label)
     })
+    :binary(operator, left, right) => for_each_result(@events(left, state), first => {
+      for_each_result(@events(right, first), second => apply(operator, first.value, second))
+    })
   }
+}
+
+fn apply(operator: Operator, left: Int, state: State) -> List<Event> {
+  right = state.value
+  match operator {
+    :plus => yields_if_it_fits(state, i128(left) + i128(right))
+    :minus => yields_if_it_fits(state, i128(left) - i128(right))
+    :times => yields_if_it_fits(state, i128(left) * i128(right))
+    :equal => if left == right { yields(state, right) } else { [] }
+    :unequal => if left != right { yields(state, right) } else { [] }
+    :less => if left < right { yields(state, right) } else { [] }
+    :at_most => if left <= right { yields(state, right) } else { [] }
+    :range => {
+      var events = List<Event>()
+      for value in left..=right { events += yields(state, value) }
+      events
+    }
+  }
+}
+
+fn yields_if_it_fits(state: State, exact: i128) -> List<Event> {
+  if Int.of(exact) is some(value) { yields(state, value) } else { [:overflow] }
 }
 
 fn Model.reads_char(self, state: State, is_wanted: fn(Char) -> Bool) -> List<Event> {

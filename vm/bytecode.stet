@@ -8,9 +8,19 @@ import ./char_set { CharSet }
 // A jump's distance from the next instruction. Code can therefore be moved without being changed.
 pub type Offset = i32
 
+pub type Arithmetic = plus | minus | times
+pub type Comparison = equal | unequal | less | at_most
+
 pub type Op =
   | number(Int)
   | position
+  // These take their left operand from the stack, and their right one from the value register.
+  | push
+  | arithmetic(Arithmetic)
+  | compare(Comparison)
+  // `range` skips the `resume_range` that follows it, which is where it's resumed.
+  | range
+  | resume_range
   // Scanning. A u32 is an index into one of Code's tables.
   | byte(u8)
   | text(u32)

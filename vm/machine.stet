@@ -1,6 +1,6 @@
 // The interpreter, which runs one meter's code on one line.
 
-import ./bytecode { Code }
+import ./bytecode { Arithmetic, Code, Comparison }
 import ./stack { Snapshot, Stack }
 import ./syllables { Boundaries }
 
@@ -18,7 +18,7 @@ pub type Machine {
   choices: List<Choice> = [],
 }
 
-pub type Stop = suspended | exhausted | out_of_steps
+pub type Stop = suspended | exhausted | out_of_steps | overflow
 
 pub fn Machine.new() -> Machine { Machine {} }
 
@@ -56,6 +56,36 @@ pub fn Machine.run(edit self, code: Code, line: [u8], edit steps_left: Int) -> S
       }
       :position => {
         value = position
+        continue
+      }
+      :push => {
+        @stack.push(value)
+        continue
+      }
+      :arithmetic(arithmetic) => {
+        value = calculate(arithmetic, @stack.peek(), value) else {
+          // Staying at this instruction makes a later call stop here too.
+          pc -= 1
+          stop = :overflow
+          break
+        }
+
+        _ = @stack.pop()
+        continue
+      }
+      :compare(comparison) => if holds(comparison, @stack.pop(), value) { continue }
+      :range => {
+        low = @stack.pop()
+        if low < value { @suspend_range(pc, position, low + 1, value) }
+        if low <= value {
+          value = low
+          pc += 1
+          continue
+        }
+      }
+      :resume_range => {
+        value = @stack.pop()
+        pc -= 2
         continue
       }
       :byte(byte) => if line.get(position) == byte {
@@ -128,4 +158,30 @@ pub fn Machine.run(edit self, code: Code, line: [u8], edit steps_left: Int) -> S
 
 inline fn Machine.suspend(edit self, pc: Size, position: Size) {
   @choices.push(Choice { pc, position, stack: @stack.save(), syllable_count: @boundaries.count() })
+}
+
+// Only the choice sees the rest of the range, so it's pushed just while the stack is saved.
+fn Machine.suspend_range(edit self, pc: Size, position: Size, low: Int, high: Int) {
+  @stack.push(low)
+  @stack.push(high)
+  @suspend(pc, position)
+  _ = @stack.pop()
+  _ = @stack.pop()
+}
+
+fn calculate(arithmetic: Arithmetic, left: Int, right: Int) -> Int? {
+  match arithmetic {
+    :plus => left.checked_add(right)
+    :minus => left.checked_sub(right)
+    :times => left.checked_mul(right)
+  }
+}
+
+fn holds(comparison: Comparison, left: Int, right: Int) -> Bool {
+  match comparison {
+    :equal => left == right
+    :unequal => left != right
+    :less => left < right
+    :at_most => left <= right
+  }
 }

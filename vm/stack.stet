@@ -32,6 +32,12 @@ pub fn Stack.pop(edit self) -> Int {
   cell.value
 }
 
+pub fn Stack.peek(self) -> Int {
+  require @top > 0
+
+  @cells[@top].value
+}
+
 pub fn Stack.save(edit self) -> Snapshot {
   snapshot = Snapshot { top: @top, last_frozen: @last_frozen }
   @last_frozen = max(@top, @last_frozen)

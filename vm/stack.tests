@@ -8,7 +8,9 @@ test "it agrees with a list that's copied whenever it's saved" (steps: List<Step
         stack.push(value)
         model.push(value)
       }
-      :pop => if model.pop() is some(value) { expect stack.pop() == value }
+      :pop => if model.pop() is some(value) {
+        expect stack.peek() == value and stack.pop() == value
+      }
       :save => saved.push((stack.save(), model))
       :restore => if saved.pop() is some((snapshot, values)) {
         stack.restore(snapshot)
