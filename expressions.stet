@@ -81,6 +81,15 @@ pub fn syllable(label: Int, take body: Expr) -> Expr {
   body
 }
 
+// Yields the value of a variable that the Rulebook declares.
+pub fn get(variable: Str) -> Expr { Expr { code: [:get(variable)] } }
+
+// Assigns each of the body's results to a variable, and yields it. Backtracking reverses that.
+pub fn set(variable: Str, take body: Expr) -> Expr {
+  body.code.push(:set(variable))
+  body
+}
+
 // Counts from `low` up to `high`, including both.
 pub fn range(take low: Expr, high: Expr) -> Expr {
   var whole = binary(low, high, :range)

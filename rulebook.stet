@@ -2,15 +2,20 @@
 
 part of bahr
 
-pub type Rulebook { meters: Map<Text, List<Instruction>> = Map() }
+pub type Rulebook {
+  meters: Map<Text, List<Instruction>> = Map(),
+  variables: Map<Text, Int> = Map(),
+}
 
 // A mistake in the editors' definitions. Each case holds the name that's at fault.
-pub type RulebookError = duplicate_meter(Text)
+pub type RulebookError = duplicate_meter(Text) | duplicate_variable(Text) | unknown_variable(Text)
 
 RulebookError is Shown {
   fn text(self) -> Text {
     match self {
       :duplicate_meter(name) => "there's already a meter named \"{name}\""
+      :duplicate_variable(name) => "there's already a variable named \"{name}\""
+      :unknown_variable(name) => "there's no variable named \"{name}\""
     }
   }
 }
@@ -24,7 +29,26 @@ pub fn Rulebook.meter(edit self, name: Str, take body: Expr) fails RulebookError
   @meters[name] = body.code
 }
 
-pub fn Rulebook.compile(self) -> Program {
-  linker.Linked { code, entries } = linker.link(@meters)
-  Program { code, entries, meter_names: @meters.keys() }
+// Declares a variable, which has its initial value at the start of every meter.
+pub fn Rulebook.variable(edit self, name: Str, initial: Int) fails RulebookError {
+  if @variables.has(name) { fail :duplicate_variable(name) }
+  @variables[name] = initial
+}
+
+// Fails if any expression uses a name that isn't defined, even one that would never be run.
+pub fn Rulebook.compile(self) -> Program fails RulebookError {
+  variable_names = @variables.keys()
+  linker.Linked { code, entries } = linker.link(@meters, variable_names) catch missing {
+    match missing {
+      :variable(name) => fail :unknown_variable(name)
+    }
+  }
+
+  Program {
+    code,
+    entries,
+    meter_names: @meters.keys(),
+    variable_names,
+    initial_values: @variables.values(),
+  }
 }

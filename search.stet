@@ -3,10 +3,17 @@
 part of bahr
 
 // A compiled Rulebook. It never changes, so any number of searches can use it at once.
-pub type Program { code: Code, entries: List<Size>, meter_names: List<Text> }
+pub type Program {
+  code: Code,
+  entries: List<Size>,
+  meter_names: List<Text>,
+  variable_names: List<Text>,
+  initial_values: List<Int>,
+}
 
-// One reading of a whole line. `value` is the result that the meter's body yielded.
-pub data Fit { meter: Text, syllables: List<Syllable>, value: Int }
+// One reading of a whole line. `value` is the result that the meter's body yielded, and `variables`
+// has the values that this reading left.
+pub data Fit { meter: Text, syllables: List<Syllable>, value: Int, variables: Map<Text, Int> }
 
 // How far into the line any reading got, and which meters got that far.
 pub data Reach { position: Size, meters: List<Text> }
@@ -48,13 +55,13 @@ pub fn Program.scan(self, line: Str, max_steps: Int) -> Scansion fails SearchErr
 pub type Search {
   program: read Program,
   line: Str,
-  machine: Machine = Machine(),
+  machine: Machine,
   // How far each finished meter got. The meter that's being tried is the one after them.
   reached: List<Size> = [],
 }
 
 pub fn Program.search(self, line: Str) -> Search {
-  var search = Search { program: self, line }
+  var search = Search { program: self, line, machine: Machine(@initial_values) }
   search.start_meter()
   search
 }
@@ -85,7 +92,7 @@ fn Search.advance(edit self, edit steps_left: Int) -> Fit? fails SearchError {
     match @machine.run(@program.code, @line, edit steps_left) {
       :suspended => if @fit(meter) is some(fit) {
         // A fit is paid for by its size, so that the steps limit the memory that fits can take.
-        steps_left -= fit.syllables.size
+        steps_left -= fit.syllables.size + fit.variables.size
         return fit
       }
       :exhausted => {
@@ -106,5 +113,8 @@ fn Search.start_meter(edit self) {
 
 // The reading that the machine has stopped at. A result that marked no syllables isn't one.
 fn Search.fit(self, meter: Str) -> Fit? {
-  Fit { syllables: try @machine.boundaries.divide(@line.size), meter, value: @machine.value }
+  divided = try @machine.boundaries.divide(@line.size)
+  var variables = Map<Text, Int>()
+  for index, name in @program.variable_names { variables[name] = @machine.variables.values[index] }
+  Fit { meter, syllables: divided, value: @machine.value, variables }
 }

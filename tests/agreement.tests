@@ -9,6 +9,10 @@ import ./model { Model, Operator, State, Term }
 // The last two letters share their first byte.
 const letters: List<Text> = ["a", "b", "ā", "ī"]
 
+const variables = Map<Text, Int>.of_pairs([("u", 0), ("v", 1)])
+
+fn random_variable(edit rng: random.Rng) -> Text { variables.keys()[rng.below(variables.size)] }
+
 fn random_text(edit rng: random.Rng, longest: Size) -> Text {
   // Most letters are the same one, so that random programs often match.
   List.filled_by(rng.below(longest + 1), _ => letters[max(rng.below(6) - 2, 0)]).join("")
@@ -33,7 +37,7 @@ fn random_operator(edit rng: random.Rng) -> Operator {
 }
 
 fn random_leaf(edit rng: random.Rng) -> Term {
-  match rng.below(13) {
+  match rng.below(14) {
     0 => :number(rng.below(5) - 1)
     1 => :position
     2 | 3 => :one_of(random_text(edit rng, 3))
@@ -41,6 +45,7 @@ fn random_leaf(edit rng: random.Rng) -> Term {
     6 => :at_end
     7 => :after(random_text(edit rng, 2))
     8 => :number(if rng.below(4) == 0 { Int.max_value() } else { 2 })
+    9 => :get(random_variable(edit rng))
     else => :text(random_text(edit rng, 2))
   }
 }
@@ -49,13 +54,14 @@ fn random_term(edit rng: random.Rng, depth: Int) -> Term {
   if depth == 0 or rng.below(6) == 0 { return random_leaf(edit rng) }
 
   inner = depth - 1
-  match rng.below(12) {
+  match rng.below(14) {
     0 => :syllable(rng.below(3), random_term(edit rng, inner))
     1 => :optional(random_term(edit rng, inner))
     2 => :repeat(random_term(edit rng, inner))
     6 => :binary(:range, random_bound(edit rng), random_bound(edit rng))
     7 | 8 =>
       :binary(random_operator(edit rng), random_term(edit rng, inner), random_term(edit rng, inner))
+    9 | 10 => :set(random_variable(edit rng), random_term(edit rng, inner))
     3..=5 => :sequence(random_terms(edit rng, inner))
     else => :either(random_terms(edit rng, inner))
   }
@@ -85,6 +91,8 @@ fn build(term: Term) -> Expr {
     :sequence(terms) => bahr.sequence(terms.map(build))
     :either(terms) => bahr.either(terms.map(build))
     :syllable(label, body) => bahr.syllable(label, build(body))
+    :get(name) => bahr.get(name)
+    :set(name, body) => bahr.set(name, build(body))
     :binary(operator, left, right) => build_binary(operator, build(left), build(right))
   }
 }
@@ -111,7 +119,7 @@ fn fit_of(meter: Str, state: State, line: Str) -> Fit? {
   }
 
   if state.at < line.size or start < line.size { return none }
-  Fit { meter, syllables, value: state.value }
+  Fit { meter, syllables, value: state.value, variables: state.variables }
 }
 
 type Outcome = finished(Scansion) | stopped(SearchError)
@@ -120,7 +128,7 @@ fn expected_outcome(model: Model, meters: Map<Text, Term>) -> Outcome {
   var fits = List<Fit>(), reached = Map<Text, Int>()
   for meter, term in meters {
     reached[meter] = 0
-    for event in model.events(term, State {}) {
+    for event in model.events(term, State { variables }) {
       match event {
         :yielded(state) => if fit_of(meter, state, model.line) is some(fit) { fits.push(fit) }
         :reached(at) => reached[meter] = max(reached[meter], at)
@@ -139,6 +147,7 @@ fn expected_outcome(model: Model, meters: Map<Text, Term>) -> Outcome {
 fn compare(edit rng: random.Rng) -> Int {
   meters = Map<Text, Term>.of_pairs([("x", random_meter(edit rng)), ("y", random_meter(edit rng))])
   var book = Rulebook()
+  for name, initial in variables { book.variable(name, initial) }
   for name, term in meters { book.meter(name, build(term)) }
   program = book.compile()
 

@@ -18,10 +18,17 @@ pub type Term =
   | sequence(List<Term>)
   | either(List<Term>)
   | syllable(Int, Term)
+  | get(Text)
+  | set(Text, Term)
   | binary(Operator, Term, Term)
 
 // Each syllable is its end and its label.
-pub data State { at: Int = 0, value: Int = 0, syllables: List<(Int, Int)> = [] }
+pub data State {
+  at: Int = 0,
+  value: Int = 0,
+  syllables: List<(Int, Int)> = [],
+  variables: Map<Text, Int>,
+}
 
 pub type Event = yielded(State) | reached(Int) | overflow
 
@@ -62,6 +69,12 @@ pub fn Model.events(self, term: Term, state: State) -> List<Event> {
     :syllable(label, body) => for_each_result(@events(body, state), after => {
       if after.at == (after.syllables.last()?.0 else 0) { return [] }
       yields(State { ..after, syllables: after.syllables + [(after.at, label)] }, label)
+    })
+    :get(name) => yields(state, state.variables[name])
+    :set(name, body) => for_each_result(@events(body, state), after => {
+      var assigned = after
+      assigned.variables[name] = after.value
+      [:yielded(assigned)]
     })
     :binary(operator, left, right) => for_each_result(@events(left, state), first => {
       for_each_result(@events(right, first), second => apply(operator, first.value, second))

@@ -14,6 +14,9 @@ pub type Comparison = equal | unequal | less | at_most
 pub type Op =
   | number(Int)
   | position
+  // A variable's operand is its index.
+  | get(u32)
+  | set(u32)
   // These take their left operand from the stack, and their right one from the value register.
   | push
   | arithmetic(Arithmetic)
@@ -40,6 +43,6 @@ pub type Op =
   | suspend
 
 // An instruction that may still refer to something that isn't in a table yet.
-pub type Instruction = op(Op) | text(Text) | one_of(Text) | after(Text)
+pub type Instruction = op(Op) | text(Text) | one_of(Text) | after(Text) | get(Text) | set(Text)
 
 pub data Code { ops: List<Op> = [], texts: List<Text> = [], char_sets: List<CharSet> = [] }

@@ -6,28 +6,41 @@ import ./char_set { CharSet }
 // The code, and where each meter starts in it.
 pub data Linked { code: Code, entries: List<Size> }
 
-pub fn link(meters: Map<Text, List<Instruction>>) -> Linked {
-  var code = Code {}, entries = List<Size>()
+// A name that's used but not defined.
+pub type Missing = variable(Text)
+
+type Linker { code: Code = Code {}, variables: Map<Text, u32> = Map() }
+
+pub fn link(meters: Map<Text, List<Instruction>>, variables: [Text]) -> Linked fails Missing {
+  var linker = Linker {}, entries = List<Size>()
+  for index, name in variables { linker.variables[name] = u32(index) }
+
   for _, body in meters {
-    entries.push(code.ops.size)
-    for instruction in body {
-      op = resolve(instruction, edit code)
-      code.ops.push(op)
-    }
+    entries.push(linker.code.ops.size)
+    linker.append(body)
 
     // A result only counts if it has read the whole line. Asking for another is a failure.
-    code.ops.extend([:at_end, :suspend, :backtrack])
+    linker.code.ops.extend([:at_end, :suspend, :backtrack])
   }
 
-  Linked { code, entries }
+  Linked { code: linker.code, entries }
 }
 
-fn resolve(instruction: Instruction, edit code: Code) -> Op {
+fn Linker.append(edit self, body: [Instruction]) fails Missing {
+  for instruction in body {
+    op = @resolve(instruction)
+    @code.ops.push(op)
+  }
+}
+
+fn Linker.resolve(edit self, instruction: Instruction) -> Op fails Missing {
   match instruction {
     :op(op) => op
-    :text(text) => :text(store(edit code.texts, text))
-    :one_of(chars) => :one_of(store(edit code.char_sets, CharSet.of(chars)))
-    :after(text) => :after(store(edit code.texts, text))
+    :text(text) => :text(store(edit @code.texts, text))
+    :one_of(chars) => :one_of(store(edit @code.char_sets, CharSet.of(chars)))
+    :after(text) => :after(store(edit @code.texts, text))
+    :get(name) => :get(@variables.get(name) else fail :variable(name))
+    :set(name) => :set(@variables.get(name) else fail :variable(name))
   }
 }
 

@@ -3,9 +3,10 @@
 import ./bytecode { Arithmetic, Code, Comparison }
 import ./stack { Snapshot, Stack }
 import ./syllables { Boundaries }
+import ./variables { Variables }
 
 // A suspended expression. It holds only sizes and indexes, so it's always as cheap to make.
-type Choice { pc: Size, position: Size, stack: Snapshot, syllable_count: Size }
+type Choice { pc: Size, position: Size, stack: Snapshot, syllable_count: Size, checkpoint: Size }
 
 pub type Machine {
   pc: Size = 0,
@@ -14,13 +15,16 @@ pub type Machine {
   // Only backtracking moves the position back, so this is brought up to date just before it does.
   pub readonly farthest: Size = 0,
   pub readonly boundaries: Boundaries = Boundaries(),
+  pub readonly variables: Variables,
   stack: Stack = Stack(),
   choices: List<Choice> = [],
 }
 
 pub type Stop = suspended | exhausted | out_of_steps | overflow
 
-pub fn Machine.new() -> Machine { Machine {} }
+pub fn Machine.new(take initial_values: List<Int>) -> Machine {
+  Machine { variables: Variables(initial_values) }
+}
 
 // Goes back to the start of the line, to run the code at `entry`. The memory is kept for reuse.
 pub fn Machine.start(edit self, entry: Size) {
@@ -28,6 +32,7 @@ pub fn Machine.start(edit self, entry: Size) {
   @position = 0
   @farthest = 0
   @boundaries.rewind(0)
+  @variables.rewind(0)
   @stack.clear()
   @choices.clear()
 }
@@ -56,6 +61,14 @@ pub fn Machine.run(edit self, code: Code, line: [u8], edit steps_left: Int) -> S
       }
       :position => {
         value = position
+        continue
+      }
+      :get(variable) => {
+        value = @variables.values[variable]
+        continue
+      }
+      :set(variable) => {
+        @variables.assign(variable, value)
         continue
       }
       :push => {
@@ -147,6 +160,7 @@ pub fn Machine.run(edit self, code: Code, line: [u8], edit steps_left: Int) -> S
     position = choice.position
     @stack.restore(choice.stack)
     @boundaries.rewind(choice.syllable_count)
+    @variables.rewind(choice.checkpoint)
   }
 
   @pc = pc
@@ -157,7 +171,13 @@ pub fn Machine.run(edit self, code: Code, line: [u8], edit steps_left: Int) -> S
 }
 
 inline fn Machine.suspend(edit self, pc: Size, position: Size) {
-  @choices.push(Choice { pc, position, stack: @stack.save(), syllable_count: @boundaries.count() })
+  @choices.push(Choice {
+    pc,
+    position,
+    stack: @stack.save(),
+    syllable_count: @boundaries.count(),
+    checkpoint: @variables.checkpoint(),
+  })
 }
 
 // Only the choice sees the rest of the range, so it's pushed just while the stack is saved.
