@@ -74,6 +74,35 @@ pub fn repeat(body: Expr) -> Expr {
   whole
 }
 
+// Yields the body's first result, and never resumes it.
+pub fn once(body: Expr) -> Expr { sequence([single(:fence), body, single(:cut)]) }
+
+// Yields at most the first `count` of the body's results.
+pub fn first(count: Size, body: Expr) -> Expr {
+  // The body is kept, so that the names in it are still checked.
+  if count == 0 { return sequence([single(:backtrack), body]) }
+  sequence([single(:fence), number(count), single(:push), body, single(:count_result)])
+}
+
+// Yields the results of `then` after the condition's first result, or those of `otherwise` if it
+// has none. The condition is never resumed, and what it read stays read.
+pub fn if_else(condition: Expr, then: Expr, otherwise: Expr) -> Expr {
+  cut = single(:cut)
+  sequence([single(:fence), either([sequence([condition, cut, then]), sequence([cut, otherwise])])])
+}
+
+// Yields the position if the body would have a result here. Whatever the body did is undone, and
+// doesn't count toward the farthest point.
+pub fn ahead(body: Expr) -> Expr { lookahead(body, true) }
+
+// The opposite of `ahead`: yields the position if the body would have no result here.
+pub fn not_ahead(body: Expr) -> Expr { lookahead(body, false) }
+
+fn lookahead(body: Expr, is_wanted: Bool) -> Expr {
+  look = single(:look(Offset(body.code.size + 1)))
+  sequence([look, body, single(:found), single(:end_look(is_wanted))])
+}
+
 // Runs the body, ends a syllable there, and yields the label. The syllable starts where the
 // previous one ended, and it fails if it would be empty.
 pub fn syllable(label: Int, take body: Expr) -> Expr {

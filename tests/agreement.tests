@@ -54,7 +54,7 @@ fn random_term(edit rng: random.Rng, depth: Int) -> Term {
   if depth == 0 or rng.below(6) == 0 { return random_leaf(edit rng) }
 
   inner = depth - 1
-  match rng.below(14) {
+  match rng.below(21) {
     0 => :syllable(rng.below(3), random_term(edit rng, inner))
     1 => :optional(random_term(edit rng, inner))
     2 => :repeat(random_term(edit rng, inner))
@@ -62,7 +62,16 @@ fn random_term(edit rng: random.Rng, depth: Int) -> Term {
     7 | 8 =>
       :binary(random_operator(edit rng), random_term(edit rng, inner), random_term(edit rng, inner))
     9 | 10 => :set(random_variable(edit rng), random_term(edit rng, inner))
-    3..=5 => :sequence(random_terms(edit rng, inner))
+    11 => :once(random_term(edit rng, inner))
+    12 => :first(rng.below(4), random_term(edit rng, inner))
+    13 => :if_else(
+      random_term(edit rng, inner),
+      random_term(edit rng, inner),
+      random_term(edit rng, inner),
+    )
+    14 => :ahead(random_term(edit rng, inner))
+    15 => :not_ahead(random_term(edit rng, inner))
+    3..=5 | 16 => :sequence(random_terms(edit rng, inner))
     else => :either(random_terms(edit rng, inner))
   }
 }
@@ -91,6 +100,12 @@ fn build(term: Term) -> Expr {
     :sequence(terms) => bahr.sequence(terms.map(build))
     :either(terms) => bahr.either(terms.map(build))
     :syllable(label, body) => bahr.syllable(label, build(body))
+    :once(body) => bahr.once(build(body))
+    :first(count, body) => bahr.first(count, build(body))
+    :if_else(condition, then, otherwise) =>
+      bahr.if_else(build(condition), build(then), build(otherwise))
+    :ahead(body) => bahr.ahead(build(body))
+    :not_ahead(body) => bahr.not_ahead(build(body))
     :get(name) => bahr.get(name)
     :set(name, body) => bahr.set(name, build(body))
     :binary(operator, left, right) => build_binary(operator, build(left), build(right))

@@ -18,6 +18,11 @@ pub type Term =
   | sequence(List<Term>)
   | either(List<Term>)
   | syllable(Int, Term)
+  | once(Term)
+  | first(Size, Term)
+  | if_else(Term, Term, Term)
+  | ahead(Term)
+  | not_ahead(Term)
   | get(Text)
   | set(Text, Term)
   | binary(Operator, Term, Term)
@@ -70,6 +75,21 @@ pub fn Model.events(self, term: Term, state: State) -> List<Event> {
       if after.at == (after.syllables.last()?.0 else 0) { return [] }
       yields(State { ..after, syllables: after.syllables + [(after.at, label)] }, label)
     })
+    :once(body) => until_result(1, @events(body, state))
+    :first(count, body) => until_result(count, @events(body, state))
+    :if_else(condition, then, otherwise) => {
+      tried = until_result(1, @events(condition, state))
+      if has_result(tried) {
+        for_each_result(tried, after => @events(then, after))
+      } else {
+        tried + @events(otherwise, state)
+      }
+    }
+    :ahead(body) | :not_ahead(body) => {
+      tried = until_result(1, @events(body, state))
+      if tried.has(:overflow) { return [:overflow] }
+      holds(has_result(tried) == (term is :ahead(_)), state)
+    }
     :get(name) => yields(state, state.variables[name])
     :set(name, body) => for_each_result(@events(body, state), after => {
       var assigned = after
@@ -123,3 +143,15 @@ fn moves(state: State, at: Int, value: Int) -> List<Event> {
 fn for_each_result(events: [Event], follow: fn(State) -> List<Event>) -> List<Event> {
   events.flat_map(event => if event is :yielded(state) { follow(state) } else { [event] })
 }
+
+// What happens if an expression isn't resumed once it has had this many results.
+fn until_result(count: Size, events: [Event]) -> List<Event> {
+  var kept = List<Event>()
+  for event in events {
+    if kept.count(earlier => earlier is :yielded(_)) < count { kept.push(event) }
+  }
+
+  kept
+}
+
+fn has_result(events: [Event]) -> Bool { events.any(event => event is :yielded(_)) }

@@ -1,4 +1,6 @@
-import bahr { Expr, Rulebook, either, get, number, plus, repeat, sequence, set, syllable, text }
+import bahr {
+  Expr, Rulebook, ahead, either, get, number, once, plus, repeat, sequence, set, syllable, text,
+}
 import ./helpers { fits_of }
 
 fn book_with_count() -> Rulebook {
@@ -14,6 +16,13 @@ test "backtracking reverses every assignment that was made since the choice" {
   dead_end = sequence([add_one(), add_one(), text("x")])
   book.meter("meter", sequence([add_one(), either([dead_end, add_one(), get("count")])]))
   expect fits_of(book.compile(), "").map(fit => fit.value) == [12, 11]
+}
+
+test "an assignment is reversed even if the choices around it were cut, or it was only looked at" {
+  var book = book_with_count()
+  committed = once(either([add_one(), number(0)]))
+  book.meter("meter", either([committed, sequence([ahead(add_one()), get("count")])]))
+  expect fits_of(book.compile(), "").map(fit => fit.value) == [11, 10]
 }
 
 test "each fit has the values that its own reading left" {

@@ -39,6 +39,17 @@ pub type Op =
   // A pass of a repetition pushes its position, and only loops if it has moved on from there.
   | push_position
   | loop_if_moved(Offset)
+  // `fence` pushes the number of choices, and `cut` pops it and drops those that were made since.
+  | fence
+  | cut
+  // Pops a count of results and a fence, and cuts if this is the last result that's allowed.
+  | count_result
+  // A lookahead is `look`, the body, `found` and `end_look`, whose operand says whether the body
+  // should have had a result. Either way it backtracks to `end_look`, undoing all that the body
+  // did.
+  | look(Offset)
+  | found
+  | end_look(Bool)
   // Hands a result to the machine's caller.
   | suspend
 

@@ -20,6 +20,9 @@ pub type Machine {
   choices: List<Choice> = [],
 }
 
+// What a lookahead's fence is replaced with once its body has had a result.
+const was_found = -1
+
 pub type Stop = suspended | exhausted | out_of_steps | overflow
 
 pub fn Machine.new(take initial_values: List<Int>) -> Machine {
@@ -148,6 +151,38 @@ pub fn Machine.run(edit self, code: Code, line: [u8], edit steps_left: Int) -> S
         pc += offset
         continue
       }
+      :fence => {
+        @stack.push(@choices.size)
+        continue
+      }
+      :cut => {
+        @cut(@stack.pop())
+        continue
+      }
+      :count_result => {
+        allowed = @stack.peek()
+        @stack.overwrite(allowed - 1)
+        _ = @stack.pop()
+        fence = @stack.pop()
+        if allowed == 1 { @cut(fence) }
+        continue
+      }
+      :look(offset) => {
+        @stack.push(@farthest)
+        @stack.push(@choices.size)
+        @suspend(pc + offset, position)
+        continue
+      }
+      :found => {
+        @cut(@stack.peek() + 1)  // This keeps the lookahead's own choice.
+        @stack.overwrite(was_found)
+      }
+      :end_look(is_wanted) => {
+        is_found = @stack.pop() == was_found
+        @farthest = @stack.pop()  // Looking at text isn't reading it.
+        value = position
+        if is_found == is_wanted { continue }
+      }
       :suspend => {
         stop = :suspended
         break
@@ -178,6 +213,13 @@ inline fn Machine.suspend(edit self, pc: Size, position: Size) {
     syllable_count: @boundaries.count(),
     checkpoint: @variables.checkpoint(),
   })
+}
+
+// Keeps only the oldest `fence` choices. The assignments that were made stay on the trail, so
+// resuming one of those still reverses them.
+fn Machine.cut(edit self, fence: Size) {
+  if @choices.get(fence) is some(oldest_dropped) { @stack.release(oldest_dropped.stack) }
+  @choices.truncate(fence)
 }
 
 // Only the choice sees the rest of the range, so it's pushed just while the stack is saved.

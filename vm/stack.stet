@@ -38,6 +38,14 @@ pub fn Stack.peek(self) -> Int {
   @cells[@top].value
 }
 
+// Changes the top value in place, so that snapshots which hold it see the change too. This is how a
+// value outlives backtracking.
+pub fn Stack.overwrite(edit self, value: Int) {
+  require @top > 0
+
+  @cells[@top].value = value
+}
+
 pub fn Stack.save(edit self) -> Snapshot {
   snapshot = Snapshot { top: @top, last_frozen: @last_frozen }
   @last_frozen = max(@top, @last_frozen)

@@ -45,3 +45,14 @@ test "saving copies nothing, and cells are used again once they're released" {
 
   expect stack.cells.size == 103
 }
+
+test "a snapshot sees a value that's overwritten" {
+  var stack = Stack()
+  stack.push(1)
+  snapshot = stack.save()
+  stack.overwrite(2)
+  _ = stack.pop()
+  stack.push(3)
+  stack.restore(snapshot)
+  expect stack.pop() == 2
+}
