@@ -110,6 +110,9 @@ pub fn syllable(label: Int, take body: Expr) -> Expr {
   body
 }
 
+// Yields the results of a rule that the Rulebook defines. A rule may call itself.
+pub fn call(rule: Str) -> Expr { Expr { code: [:call(rule)] } }
+
 // Yields the value of a variable that the Rulebook declares.
 pub fn get(variable: Str) -> Expr { Expr { code: [:get(variable)] } }
 

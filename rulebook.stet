@@ -3,24 +3,38 @@
 part of bahr
 
 pub type Rulebook {
+  rules: Map<Text, List<Instruction>> = Map(),
   meters: Map<Text, List<Instruction>> = Map(),
   variables: Map<Text, Int> = Map(),
 }
 
 // A mistake in the editors' definitions. Each case holds the name that's at fault.
-pub type RulebookError = duplicate_meter(Text) | duplicate_variable(Text) | unknown_variable(Text)
+pub type RulebookError =
+  | duplicate_rule(Text)
+  | duplicate_meter(Text)
+  | duplicate_variable(Text)
+  | unknown_rule(Text)
+  | unknown_variable(Text)
 
 RulebookError is Shown {
   fn text(self) -> Text {
     match self {
+      :duplicate_rule(name) => "there's already a rule named \"{name}\""
       :duplicate_meter(name) => "there's already a meter named \"{name}\""
       :duplicate_variable(name) => "there's already a variable named \"{name}\""
+      :unknown_rule(name) => "there's no rule named \"{name}\""
       :unknown_variable(name) => "there's no variable named \"{name}\""
     }
   }
 }
 
 pub fn Rulebook.new() -> Rulebook { Rulebook {} }
+
+// Defines a rule for `call`. Its code is shared by all of its callers.
+pub fn Rulebook.rule(edit self, name: Str, take body: Expr) fails RulebookError {
+  if @rules.has(name) { fail :duplicate_rule(name) }
+  @rules[name] = body.code
+}
 
 // Adds a meter, which fits a line whenever its body yields a result at the end of that line. Meters
 // are tried in the order that they were added.
@@ -38,8 +52,9 @@ pub fn Rulebook.variable(edit self, name: Str, initial: Int) fails RulebookError
 // Fails if any expression uses a name that isn't defined, even one that would never be run.
 pub fn Rulebook.compile(self) -> Program fails RulebookError {
   variable_names = @variables.keys()
-  linker.Linked { code, entries } = linker.link(@meters, variable_names) catch missing {
+  linker.Linked { code, entries } = linker.link(@rules, @meters, variable_names) catch missing {
     match missing {
+      :rule(name) => fail :unknown_rule(name)
       :variable(name) => fail :unknown_variable(name)
     }
   }

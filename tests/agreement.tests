@@ -11,6 +11,8 @@ const letters: List<Text> = ["a", "b", "ā", "ī"]
 
 const variables = Map<Text, Int>.of_pairs([("u", 0), ("v", 1)])
 
+const rule_names: List<Text> = ["p", "q", "r"]
+
 fn random_variable(edit rng: random.Rng) -> Text { variables.keys()[rng.below(variables.size)] }
 
 fn random_text(edit rng: random.Rng, longest: Size) -> Text {
@@ -18,8 +20,8 @@ fn random_text(edit rng: random.Rng, longest: Size) -> Text {
   List.filled_by(rng.below(longest + 1), _ => letters[max(rng.below(6) - 2, 0)]).join("")
 }
 
-fn random_terms(edit rng: random.Rng, depth: Int) -> List<Term> {
-  List.filled_by(rng.below(4), _ => random_term(edit rng, depth))
+fn random_terms(edit rng: random.Rng, depth: Int, rules: [Text]) -> List<Term> {
+  List.filled_by(rng.below(4), _ => random_term(edit rng, depth, rules))
 }
 
 // The model lists a whole range at once, so its bounds are small.
@@ -50,30 +52,50 @@ fn random_leaf(edit rng: random.Rng) -> Term {
   }
 }
 
-fn random_term(edit rng: random.Rng, depth: Int) -> Term {
-  if depth == 0 or rng.below(6) == 0 { return random_leaf(edit rng) }
+fn random_term(edit rng: random.Rng, depth: Int, rules: [Text]) -> Term {
+  if depth == 0 or rng.below(6) == 0 {
+    if rules.is_empty() or rng.below(4) > 0 { return random_leaf(edit rng) }
+    return :call(rules[rng.below(rules.size)])
+  }
 
   inner = depth - 1
   match rng.below(21) {
-    0 => :syllable(rng.below(3), random_term(edit rng, inner))
-    1 => :optional(random_term(edit rng, inner))
-    2 => :repeat(random_term(edit rng, inner))
+    0 => :syllable(rng.below(3), random_term(edit rng, inner, rules))
+    1 => :optional(random_term(edit rng, inner, rules))
+    2 => :repeat(random_term(edit rng, inner, rules))
     6 => :binary(:range, random_bound(edit rng), random_bound(edit rng))
-    7 | 8 =>
-      :binary(random_operator(edit rng), random_term(edit rng, inner), random_term(edit rng, inner))
-    9 | 10 => :set(random_variable(edit rng), random_term(edit rng, inner))
-    11 => :once(random_term(edit rng, inner))
-    12 => :first(rng.below(4), random_term(edit rng, inner))
-    13 => :if_else(
-      random_term(edit rng, inner),
-      random_term(edit rng, inner),
-      random_term(edit rng, inner),
+    7 | 8 => :binary(
+      random_operator(edit rng),
+      random_term(edit rng, inner, rules),
+      random_term(edit rng, inner, rules),
     )
-    14 => :ahead(random_term(edit rng, inner))
-    15 => :not_ahead(random_term(edit rng, inner))
-    3..=5 | 16 => :sequence(random_terms(edit rng, inner))
-    else => :either(random_terms(edit rng, inner))
+    9 | 10 => :set(random_variable(edit rng), random_term(edit rng, inner, rules))
+    11 => :once(random_term(edit rng, inner, rules))
+    12 => :first(rng.below(4), random_term(edit rng, inner, rules))
+    13 => :if_else(
+      random_term(edit rng, inner, rules),
+      random_term(edit rng, inner, rules),
+      random_term(edit rng, inner, rules),
+    )
+    14 => :ahead(random_term(edit rng, inner, rules))
+    15 => :not_ahead(random_term(edit rng, inner, rules))
+    3..=5 | 16 => :sequence(random_terms(edit rng, inner, rules))
+    else => :either(random_terms(edit rng, inner, rules))
   }
+}
+
+// The model can't stop an endless recursion. So a rule may call those that come after it, and any
+// other only once it has read a letter. They're defined in a random order.
+fn random_rules(edit rng: random.Rng) -> Map<Text, Term> {
+  var rules = List<(Text, Term)>()
+  for index, name in rule_names {
+    body = random_term(edit rng, 2, rule_names[index + 1..])
+    recursion = Term.sequence([:one_of("aā"), random_term(edit rng, 1, rule_names)])
+    rules.push((name, if rng.below(2) == 0 { body } else { :either([recursion, body]) }))
+  }
+
+  rng.shuffle(edit rules)
+  Map.of_pairs(rules)
 }
 
 // A random term seldom reads a whole line, so a last syllable may take up to two more letters.
@@ -81,7 +103,7 @@ fn random_meter(edit rng: random.Rng) -> Term {
   letter = Term.either(letters.map(spelling => Term.text(spelling)) + [Term.position])
   rest = Term.either([:syllable(9, :sequence([letter, letter])), :sequence([])])
   :sequence([
-    random_term(edit rng, 4),
+    random_term(edit rng, 4, rule_names),
     if rng.below(3) == 0 { :syllable(8, :position) } else { rest },
   ])
 }
@@ -106,6 +128,7 @@ fn build(term: Term) -> Expr {
       bahr.if_else(build(condition), build(then), build(otherwise))
     :ahead(body) => bahr.ahead(build(body))
     :not_ahead(body) => bahr.not_ahead(build(body))
+    :call(name) => bahr.call(name)
     :get(name) => bahr.get(name)
     :set(name, body) => bahr.set(name, build(body))
     :binary(operator, left, right) => build_binary(operator, build(left), build(right))
@@ -161,7 +184,9 @@ fn expected_outcome(model: Model, meters: Map<Text, Term>) -> Outcome {
 // Compares one random program on several lines, and returns how many of them fitted.
 fn compare(edit rng: random.Rng) -> Int {
   meters = Map<Text, Term>.of_pairs([("x", random_meter(edit rng)), ("y", random_meter(edit rng))])
+  rules = random_rules(edit rng)
   var book = Rulebook()
+  for name, term in rules { book.rule(name, build(term)) }
   for name, initial in variables { book.variable(name, initial) }
   for name, term in meters { book.meter(name, build(term)) }
   program = book.compile()
@@ -169,7 +194,7 @@ fn compare(edit rng: random.Rng) -> Int {
   var fitted = 0
   for _ in 0..6 {
     line = random_text(edit rng, 4)
-    expected = expected_outcome(Model { line }, meters)
+    expected = expected_outcome(Model { line, rules }, meters)
     actual = Outcome.finished(program.scan(line, plenty)) catch error { Outcome.stopped(error) }
     expect actual == expected
     if expected is :finished(:fits(_)) and not line.is_empty() { fitted += 1 }

@@ -23,6 +23,7 @@ pub type Term =
   | if_else(Term, Term, Term)
   | ahead(Term)
   | not_ahead(Term)
+  | call(Text)
   | get(Text)
   | set(Text, Term)
   | binary(Operator, Term, Term)
@@ -37,7 +38,7 @@ pub data State {
 
 pub type Event = yielded(State) | reached(Int) | overflow
 
-pub data Model { line: Text }
+pub data Model { line: Text, rules: Map<Text, Term> }
 
 pub fn Model.events(self, term: Term, state: State) -> List<Event> {
   match term {
@@ -90,6 +91,7 @@ pub fn Model.events(self, term: Term, state: State) -> List<Event> {
       if tried.has(:overflow) { return [:overflow] }
       holds(has_result(tried) == (term is :ahead(_)), state)
     }
+    :call(name) => @events(@rules[name], state)
     :get(name) => yields(state, state.variables[name])
     :set(name, body) => for_each_result(@events(body, state), after => {
       var assigned = after

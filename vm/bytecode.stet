@@ -36,6 +36,9 @@ pub type Op =
   | choice(Offset)
   | jump(Offset)
   | backtrack
+  // A call's operand is the rule's address.
+  | call(u32)
+  | leave
   // A pass of a repetition pushes its position, and only loops if it has moved on from there.
   | push_position
   | loop_if_moved(Offset)
@@ -54,6 +57,13 @@ pub type Op =
   | suspend
 
 // An instruction that may still refer to something that isn't in a table yet.
-pub type Instruction = op(Op) | text(Text) | one_of(Text) | after(Text) | get(Text) | set(Text)
+pub type Instruction =
+  | op(Op)
+  | text(Text)
+  | one_of(Text)
+  | after(Text)
+  | get(Text)
+  | set(Text)
+  | call(Text)
 
 pub data Code { ops: List<Op> = [], texts: List<Text> = [], char_sets: List<CharSet> = [] }

@@ -7,13 +7,33 @@ import ./char_set { CharSet }
 pub data Linked { code: Code, entries: List<Size> }
 
 // A name that's used but not defined.
-pub type Missing = variable(Text)
+pub type Missing = rule(Text) | variable(Text)
 
-type Linker { code: Code = Code {}, variables: Map<Text, u32> = Map() }
+type Linker {
+  code: Code = Code {},
+  addresses: Map<Text, u32> = Map(),
+  variables: Map<Text, u32> = Map(),
+}
 
-pub fn link(meters: Map<Text, List<Instruction>>, variables: [Text]) -> Linked fails Missing {
+pub fn link(
+  rules: Map<Text, List<Instruction>>,
+  meters: Map<Text, List<Instruction>>,
+  variables: [Text],
+) -> Linked fails Missing {
   var linker = Linker {}, entries = List<Size>()
   for index, name in variables { linker.variables[name] = u32(index) }
+
+  // The rules come first, each followed by a `leave`. One may call another that's defined later.
+  var address = 0
+  for name, body in rules {
+    linker.addresses[name] = u32(address)
+    address += body.size + 1
+  }
+
+  for _, body in rules {
+    linker.append(body)
+    linker.code.ops.push(:leave)
+  }
 
   for _, body in meters {
     entries.push(linker.code.ops.size)
@@ -39,6 +59,7 @@ fn Linker.resolve(edit self, instruction: Instruction) -> Op fails Missing {
     :text(text) => :text(store(edit @code.texts, text))
     :one_of(chars) => :one_of(store(edit @code.char_sets, CharSet.of(chars)))
     :after(text) => :after(store(edit @code.texts, text))
+    :call(name) => :call(@addresses.get(name) else fail :rule(name))
     :get(name) => :get(@variables.get(name) else fail :variable(name))
     :set(name) => :set(@variables.get(name) else fail :variable(name))
   }

@@ -143,6 +143,15 @@ pub fn Machine.run(edit self, code: Code, line: [u8], edit steps_left: Int) -> S
         continue
       }
       :backtrack => {}
+      :call(address) => {
+        @stack.push(pc)
+        pc = address
+        continue
+      }
+      :leave => {
+        pc = @stack.pop()
+        continue
+      }
       :push_position => {
         @stack.push(position)
         continue
