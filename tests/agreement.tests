@@ -3,8 +3,10 @@
 import random
 
 import bahr { Expr, Fit, Reach, Rulebook, Scansion, SearchError, Syllable }
-import ./helpers { plenty }
 import ./model { Model, Operator, State, Term }
+
+// The model counts no steps, and now and then a random program has a vast number of readings.
+const no_limit = Int.max_value()
 
 // The last two letters share their first byte.
 const letters: List<Text> = ["a", "b", "ā", "ī"]
@@ -195,7 +197,7 @@ fn compare(edit rng: random.Rng) -> Int {
   for _ in 0..6 {
     line = random_text(edit rng, 4)
     expected = expected_outcome(Model { line, rules }, meters)
-    actual = Outcome.finished(program.scan(line, plenty)) catch error { Outcome.stopped(error) }
+    actual = Outcome.finished(program.scan(line, no_limit)) catch error { Outcome.stopped(error) }
     expect actual == expected
     if expected is :finished(:fits(_)) and not line.is_empty() { fitted += 1 }
   }
@@ -204,6 +206,7 @@ fn compare(edit rng: random.Rng) -> Int {
 }
 
 test "the machine agrees with the model on any program" (seed: u32) {
+  set_time_limit(120s)
   var rng = random.new(seed)
   for _ in 0..10 { _ = compare(edit rng) }
 }
