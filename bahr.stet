@@ -10,6 +10,7 @@ part expressions, rulebook, search
 import ./vm/bytecode { Code, Instruction, Offset, Op }
 import ./vm/linker
 import ./vm/machine { Machine }
+import ./vm/prefixes { SharedPrefix }
 import ./vm/syllables
 
 pub type Syllable = syllables.Syllable

@@ -62,6 +62,7 @@ pub fn Rulebook.compile(self) -> Program fails RulebookError {
   Program {
     code,
     entries,
+    shared_prefixes: prefixes.find_shared(@meters),
     meter_names: @meters.keys(),
     variable_names,
     initial_values: @variables.values(),

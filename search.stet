@@ -6,6 +6,7 @@ part of bahr
 pub type Program {
   code: Code,
   entries: List<Size>,
+  shared_prefixes: List<SharedPrefix?>,
   meter_names: List<Text>,
   variable_names: List<Text>,
   initial_values: List<Int>,
@@ -56,9 +57,12 @@ pub type Search {
   program: read Program,
   line: Str,
   machine: Machine,
-  // How far each finished meter got. The meter that's being tried is the one after them.
-  reached: List<Size> = [],
+  // One for each meter that has finished. The meter that's being tried is the one after them.
+  attempts: List<Attempt> = [],
 }
+
+// How far a meter got into the line, and into its own code.
+type Attempt { farthest: Size, instructions: Size }
 
 pub fn Program.search(self, line: Str) -> Search {
   var search = Search { program: self, line, machine: Machine(@initial_values) }
@@ -78,17 +82,17 @@ pub fn Search.next(edit self, max_steps: Int) -> Fit? fails SearchError {
 // The farthest point that was reached by the meters that have been tried to their end. That's all
 // of them once `next` has returned none.
 pub fn Search.reach(self) -> Reach {
-  position = @reached.max() else 0
+  position = @attempts.max_by(attempt => attempt.farthest)?.farthest else 0
   var meters = List<Text>()
-  for meter, reached in @reached {
-    if reached == position { meters.push(@program.meter_names[meter]) }
+  for meter, attempt in @attempts {
+    if attempt.farthest == position { meters.push(@program.meter_names[meter]) }
   }
 
   Reach { position, meters }
 }
 
 fn Search.advance(edit self, edit steps_left: Int) -> Fit? fails SearchError {
-  while @program.meter_names.get(@reached.size) is some(meter) {
+  while @program.meter_names.get(@attempts.size) is some(meter) {
     match @machine.run(@program.code, @line, edit steps_left) {
       :suspended => if @fit(meter) is some(fit) {
         // A fit is paid for by its size, so that the steps limit the memory that fits can take.
@@ -96,7 +100,8 @@ fn Search.advance(edit self, edit steps_left: Int) -> Fit? fails SearchError {
         return fit
       }
       :exhausted => {
-        @reached.push(@machine.farthest)
+        instructions = @machine.code_end - @program.entries[@attempts.size]
+        @attempts.push(Attempt { farthest: @machine.farthest, instructions })
         @start_meter()
       }
       :out_of_steps => fail :out_of_steps(meter)
@@ -107,8 +112,20 @@ fn Search.advance(edit self, edit steps_left: Int) -> Fit? fails SearchError {
   none
 }
 
+// Starts the next meter whose outcome isn't known already.
 fn Search.start_meter(edit self) {
-  if @program.entries.get(@reached.size) is some(entry) { @machine.start(entry) }
+  while @program.entries.get(@attempts.size) is some(entry) {
+    attempt = @known_attempt(@attempts.size) else return @machine.start(entry)
+    @attempts.push(attempt)
+  }
+}
+
+// A meter would fail just as an earlier one did, if that ran only code that the two share. An
+// attempt that had a fit never qualifies, since it ran the instructions after its body.
+fn Search.known_attempt(self, meter: Size) -> Attempt? {
+  prefix = try @program.shared_prefixes[meter]
+  earlier = @attempts[prefix.meter]
+  if earlier.instructions <= prefix.size { earlier } else { none }
 }
 
 // The reading that the machine has stopped at. A result that marked no syllables isn't one.

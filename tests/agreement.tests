@@ -110,6 +110,19 @@ fn random_meter(edit rng: random.Rng) -> Term {
   ])
 }
 
+// The meters are made from a few parts, so that they often begin alike.
+fn random_meters(edit rng: random.Rng) -> Map<Text, Term> {
+  parts = List.filled_by(2, _ => random_term(edit rng, 2, rule_names))
+  endings = List.filled_by(2, _ => random_meter(edit rng))
+  var meters = Map<Text, Term>()
+  for name in ["w", "x", "y", "z"] {
+    start = List.filled_by(rng.below(2), _ => parts[rng.below(2)])
+    meters[name] = :sequence(start + [endings[rng.below(2)]])
+  }
+
+  meters
+}
+
 fn build(term: Term) -> Expr {
   match term {
     :number(value) => bahr.number(value)
@@ -185,7 +198,7 @@ fn expected_outcome(model: Model, meters: Map<Text, Term>) -> Outcome {
 
 // Compares one random program on several lines, and returns how many of them fitted.
 fn compare(edit rng: random.Rng) -> Int {
-  meters = Map<Text, Term>.of_pairs([("x", random_meter(edit rng)), ("y", random_meter(edit rng))])
+  meters = random_meters(edit rng)
   rules = random_rules(edit rng)
   var book = Rulebook()
   for name, term in rules { book.rule(name, build(term)) }

@@ -61,3 +61,21 @@ test "searches of one program don't disturb each other" {
     expect other.next(plenty) == fits_of(program, "aaaaa")[index]
   }
 }
+
+test "meters that begin like one that failed take no steps, but are still reported" {
+  var book = Rulebook()
+  for index in 0..1000 {
+    book.meter("{index}", syllable(0, sequence([text("dil"), text("-e"), text("{index}")])))
+  }
+
+  :no_fit(reach) = book.compile().scan("dil kā", 10) else panic("nothing should fit")
+  expect reach.position == 3 and reach.meters.size == 1000
+}
+
+test "a meter isn't skipped for beginning like one that failed later, or that fitted" {
+  var book = Rulebook()
+  book.meter("longer", sequence([syllable(0, text("a")), text("b")]))
+  book.meter("exact", syllable(0, text("a")))
+  book.meter("the same", syllable(0, text("a")))
+  expect fits_of(book.compile(), "a").map(fit => fit.meter) == ["exact", "the same"]
+}

@@ -14,6 +14,8 @@ pub type Machine {
   pub readonly value: Int = 0,
   // Only backtracking moves the position back, so this is brought up to date just before it does.
   pub readonly farthest: Size = 0,
+  // No instruction at this address or above it has been run.
+  pub readonly code_end: Size = 0,
   pub readonly boundaries: Boundaries = Boundaries(),
   pub readonly variables: Variables,
   stack: Stack = Stack(),
@@ -34,6 +36,7 @@ pub fn Machine.start(edit self, entry: Size) {
   @pc = entry
   @position = 0
   @farthest = 0
+  @code_end = entry
   @boundaries.rewind(0)
   @variables.rewind(0)
   @stack.clear()
@@ -45,7 +48,7 @@ pub fn Machine.start(edit self, entry: Size) {
 pub fn Machine.run(edit self, code: Code, line: [u8], edit steps_left: Int) -> Stop {
   // These are locals while the loop runs, so that they can stay in registers.
   var pc: Int = @pc, position: Int = @position, value = @value, steps = steps_left
-  var stop = Stop.exhausted
+  var code_end: Int = @code_end, stop = Stop.exhausted
 
   // An instruction that succeeds continues the loop, and one that fails falls out of the match.
   loop {
@@ -57,6 +60,7 @@ pub fn Machine.run(edit self, code: Code, line: [u8], edit steps_left: Int) -> S
     steps -= 1
     op = code.ops[pc]
     pc += 1
+    code_end = max(code_end, pc)
     match op {
       :number(number) => {
         value = number
@@ -210,6 +214,7 @@ pub fn Machine.run(edit self, code: Code, line: [u8], edit steps_left: Int) -> S
   @pc = pc
   @position = position
   @value = value
+  @code_end = code_end
   steps_left = steps
   stop
 }
