@@ -203,7 +203,13 @@ fn compare(edit rng: random.Rng) -> Int {
   var book = Rulebook()
   for name, term in rules { book.rule(name, build(term)) }
   for name, initial in variables { book.variable(name, initial) }
-  for name, term in meters { book.meter(name, build(term)) }
+
+  // A rule's code is optimized in other ways than a meter's, so each term is tried as both.
+  for name, term in meters {
+    book.rule(name, build(term))
+    book.meter(name, if rng.below(3) == 0 { bahr.call(name) } else { build(term) })
+  }
+
   program = book.compile()
 
   var fitted = 0

@@ -38,3 +38,11 @@ test "a rule has to be defined, and only once, even if it's never run" {
   book.rule("lnog", number(0))
   expect book.compile().scan("", plenty) is :no_fit(_)
 }
+
+test "a rule's alternatives that can't start with the next letter are passed over together" {
+  var book = Rulebook()
+  book.meter("meter", syllable(0, call("word")))
+  book.rule("word", either([call("numeral"), text("dil"), call("numeral")]))
+  book.rule("numeral", either(List.filled_by(1000, index => text("{index}"))))
+  expect book.compile().scan("dil", 20) is :fits([_])
+}

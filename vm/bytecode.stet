@@ -3,6 +3,7 @@
 // An expression's code either falls out of its end with a result in the value register and the
 // stack as it found it, or fails. Failing resumes the most recent choice.
 
+import ./byte_set { ByteSet }
 import ./char_set { CharSet }
 
 // A jump's distance from the next instruction. Code can therefore be moved without being changed.
@@ -53,6 +54,9 @@ pub type Op =
   | look(Offset)
   | found
   | end_look(Bool)
+  // These do the same as `choice` and `look`, but consult a Filter to save work.
+  | filtered_choice(Offset, u32)
+  | filtered_look(Offset, u32)
   // Hands a result to the machine's caller.
   | suspend
 
@@ -66,4 +70,13 @@ pub type Instruction =
   | set(Text)
   | call(Text)
 
-pub data Code { ops: List<Op> = [], texts: List<Text> = [], char_sets: List<CharSet> = [] }
+// The next bytes that could be of any use to the following instruction, and to the one at the
+// offset.
+pub data Filter { first: ByteSet, second: ByteSet }
+
+pub data Code {
+  ops: List<Op> = [],
+  texts: List<Text> = [],
+  char_sets: List<CharSet> = [],
+  filters: List<Filter> = [],
+}

@@ -19,3 +19,13 @@ pub inline fn CharSet.has(self, char: Char) -> Bool {
   if code < 128 { return ((@ascii[code >> 6] >> (code & 63)) & 1) == 1 }
   @others.get(@others.partition_point(other => other < char)) == char
 }
+
+// The bytes that the set's characters start with.
+pub fn CharSet.first_bytes(self) -> List<u8> {
+  var bytes = @others.map(char => "{char}"[0])
+  for code in 0..128 {
+    if @has(Char(u8(code))) { bytes.push(u8(code)) }
+  }
+
+  bytes
+}

@@ -2,6 +2,7 @@
 
 import ./bytecode { Code, Instruction, Op }
 import ./char_set { CharSet }
+import ./filters
 
 // The code, and where each meter starts in it.
 pub data Linked { code: Code, entries: List<Size> }
@@ -34,6 +35,10 @@ pub fn link(
     linker.append(body)
     linker.code.ops.push(:leave)
   }
+
+  // Meters get no filters. One would depend on code that's never run, and prefixes.stet relies on
+  // an outcome depending only on the code that was.
+  filters.add_filters(edit linker.code)
 
   for _, body in meters {
     entries.push(linker.code.ops.size)

@@ -1,5 +1,6 @@
 // The interpreter, which runs one meter's code on one line.
 
+import ./byte_set { end_of_line }
 import ./bytecode { Arithmetic, Code, Comparison }
 import ./stack { Snapshot, Stack }
 import ./syllables { Boundaries }
@@ -142,6 +143,16 @@ pub fn Machine.run(edit self, code: Code, line: [u8], edit steps_left: Int) -> S
         @suspend(pc + offset, position)
         continue
       }
+      :filtered_choice(offset, index) => {
+        next_byte = line.get(position) else end_of_line
+        if not code.filters[index].first.has(next_byte) {
+          pc += offset
+        } else if code.filters[index].second.has(next_byte) {
+          @suspend(pc + offset, position)
+        }
+
+        continue
+      }
       :jump(offset) => {
         pc += offset
         continue
@@ -184,6 +195,17 @@ pub fn Machine.run(edit self, code: Code, line: [u8], edit steps_left: Int) -> S
         @stack.push(@farthest)
         @stack.push(@choices.size)
         @suspend(pc + offset, position)
+        continue
+      }
+      :filtered_look(offset, index) => {
+        @stack.push(@farthest)
+        @stack.push(@choices.size)
+        if code.filters[index].first.has(line.get(position) else end_of_line) {
+          @suspend(pc + offset, position)
+        } else {
+          pc += offset
+        }
+
         continue
       }
       :found => {
