@@ -1,4 +1,4 @@
-import bahr { Expr, Fit, Reach, Rulebook, either, sequence, syllable, text }
+import bahr { Expr, Fit, Reach, Rulebook, SearchError, either, sequence, syllable, text }
 import ./helpers { farthest, fits_of, plenty, program_of }
 
 test "when nothing fits, the farthest point is reported, with the meters that reached it" {
@@ -78,4 +78,19 @@ test "a meter isn't skipped for beginning like one that failed later, or that fi
   book.meter("exact", syllable(0, text("a")))
   book.meter("the same", syllable(0, text("a")))
   expect fits_of(book.compile(), "a").map(fit => fit.meter) == ["exact", "the same"]
+}
+
+test "a search that stopped says why, and in which meter" {
+  expect "{SearchError.out_of_steps("hazaj")}"
+    == `the search used up max_steps while it was trying "hazaj"`
+  expect "{SearchError.overflow("hazaj")}"
+    == `a number grew too large while the search was trying "hazaj"`
+}
+
+test "fits are paid for by their size, so that a few steps can't fill memory" {
+  // Each further fit takes the machine a few instructions, but has a thousand syllables.
+  variants = bahr.range(bahr.number(1), bahr.number(100))
+  program = program_of(sequence([bahr.repeat(syllable(0, text("a"))), variants]))
+  expect program.scan("a".repeat(1000), 50_000) fails :out_of_steps("meter")
+  expect program.scan("a".repeat(1000), 1_000_000) is :fits(fits) and fits.size == 100
 }

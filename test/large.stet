@@ -1,0 +1,68 @@
+// Runs inputs far larger than any verse, which would show work that grows faster than its input.
+
+import bahr {
+  Program, Rulebook, call, either, get, number, plus, repeat, sequence, set, syllable, text,
+}
+import ../demo/urdu
+
+data WrongAnswer { input: Text }
+
+fn check(input: Str, is_right: Bool) {
+  if not is_right { fail WrongAnswer { input } }
+  Console.print("ok: {input}")
+}
+
+// Every syllable leaves a suspended rule and an assignment behind it.
+fn counting_program() -> Program {
+  var book = Rulebook()
+  book.variable("count", 0)
+  book.rule("letter", either([text("a"), text("ab")]))
+  counted = sequence([call("letter"), set("count", plus(get("count"), number(1)))])
+  book.meter("letters", repeat(syllable(0, counted)))
+  book.compile()
+}
+
+fn check_long_lines() {
+  size = 1_000_000
+  program = counting_program()
+  scansion = program.scan("a".repeat(size), 50 * size)
+  check(
+    "a million syllables",
+    scansion is :fits([fit]) and fit.syllables.size == size and fit.variables["count"] == size,
+  )
+
+  stuck = program.scan("a".repeat(size) + "x", 50 * size)
+  check("a million syllables, all given up", stuck is :no_fit(reach) and reach.position == size)
+}
+
+fn check_many_meters() {
+  var book = urdu.reading_rules()
+  for bits in 0..1 << 16 {
+    pattern = bits.to_radix(2, 16).replace("0", "-").replace("1", "=")
+    book.meter(pattern, urdu.meter(pattern))
+  }
+
+  scansion = book.compile().scan("hazāroñ ḳhvāhisheñ aisī ki har ḳhvāhish pe dam nikle", 10_000_000)
+  check(
+    "every meter of sixteen syllables",
+    scansion is :fits(fits) and fits.any(fit => fit.meter == "-===-===-===-==="),
+  )
+}
+
+fn check_many_rules() {
+  count = 100_000
+  var book = Rulebook()
+  for index in 0..count {
+    book.rule("{index}", either([text("x"), call("{index + 1}")]))
+  }
+
+  book.rule("{count}", text("a"))
+  book.meter("chain", syllable(0, call("0")))
+  check("a chain of 100,000 rules", book.compile().scan("a", 10 * count) is :fits([_]))
+}
+
+fn main() {
+  check_long_lines()
+  check_many_meters()
+  check_many_rules()
+}
