@@ -3,7 +3,7 @@
 import random
 
 import bahr { Expr, Fit, Reach, Rulebook, Scansion, SearchError, Syllable }
-import ./model { Model, Operator, State, Term }
+import ./model { Model, Operator, State, Term, TooManyEvents }
 
 // The model counts no steps, and now and then a random program has a vast number of readings.
 const no_limit = Int.max_value()
@@ -227,10 +227,13 @@ fn compare(edit rng: random.Rng) -> Int {
 test "the machine agrees with the model on any program" (seed: u32) {
   set_time_limit(120s)
   var rng = random.new(seed)
-  for _ in 0..10 { _ = compare(edit rng) }
+  for _ in 0..10 {
+    _ = compare(edit rng) catch TooManyEvents(_) { continue }
+  }
 }
 
 test "the random programs have plenty of lines that fit, and plenty that don't" {
+  // This also shows that the model seldom gives up, since here that would fail the test.
   var rng = random.new(1), fitted = 0
   for _ in 0..1000 { fitted += compare(edit rng) }
   expect 500 < fitted < 4000

@@ -38,9 +38,14 @@ pub data State {
 
 pub type Event = yielded(State) | reached(Int) | overflow
 
+// A few random programs have more results than could ever be listed.
+const max_events = 20_000
+
+pub data TooManyEvents {}
+
 pub data Model { line: Text, rules: Map<Text, Term> }
 
-pub fn Model.events(self, term: Term, state: State) -> List<Event> {
+pub fn Model.events(self, term: Term, state: State) -> List<Event> fails TooManyEvents {
   match term {
     :number(value) => yields(state, value)
     :position => yields(state, state.at)
@@ -142,8 +147,17 @@ fn moves(state: State, at: Int, value: Int) -> List<Event> {
 }
 
 // Replaces each result with the events that follow from it.
-fn for_each_result(events: [Event], follow: fn(State) -> List<Event>) -> List<Event> {
-  events.flat_map(event => if event is :yielded(state) { follow(state) } else { [event] })
+fn for_each_result(
+  events: [Event],
+  follow: fn(State) -> List<Event> fails TooManyEvents,
+) -> List<Event> fails TooManyEvents {
+  var followed = List<Event>()
+  for event in events {
+    followed += if event is :yielded(state) { follow(state) } else { [event] }
+    if followed.size > max_events { fail TooManyEvents {} }
+  }
+
+  followed
 }
 
 // What happens if an expression isn't resumed once it has had this many results.
