@@ -15,5 +15,19 @@
    as they were before it was tried.
 4. When nothing fits, I'm told the farthest point that was reached, and never that my verse is wrong.
 5. A search that was cut short is never passed off as one that found nothing.
-6. A mistake in my rules can't crash or hang the site.
+6. A mistake in my rules can't crash the site, or keep it busy beyond the steps that it allows.
 7. Suspending an expression costs the same however much has been read, so I can try many meters.
+
+## Other rules
+- Text that's read outside any `syllable` belongs to the next syllable, or to the last one if none
+  follows. So spaces and punctuation are covered too.
+- A syllable that would be empty fails, as does the outer of two nested ones that end together.
+- A result with no syllables is a fit only for an empty line.
+- The farthest point counts only what was read: not a text that matched in part, nor what a
+  lookahead saw. It's the end of the line if the line ran out before a meter did.
+- Every meter starts at the beginning of the line, with each variable at its initial value.
+- A number that overflows stops the search with `overflow`, and every later `next` fails the same way.
+- If `scan` stops early, it returns none of the fits that it had found. `search` gives each as it comes.
+- A name that's defined twice is refused at once, and one that's never defined is refused by
+  `compile`. Rules, meters and variables have separate names.
+- A rule that calls itself before it reads anything is allowed, and may use up the steps.
