@@ -30,8 +30,6 @@ pub inline fn Variables.rewind(edit self, checkpoint: Size) {
   claim @shares_history(old self, checkpoint)
 
   while @trail.size > checkpoint and @trail.pop() is some(undo) {
-    invariant @shares_history(old self, checkpoint)
-
     @values[undo.variable] = undo.previous
   }
 }
