@@ -118,8 +118,22 @@ pub fn get(variable: Str) -> Expr { Expr { code: [:get(variable)] } }
 
 // Assigns each of the body's results to a variable, and yields it. Backtracking reverses that.
 pub fn set(variable: Str, take body: Expr) -> Expr {
+  if increment(variable, body) is some(amount) { return Expr { code: [:add(variable, amount)] } }
+
   body.code.push(:set(variable))
   body
+}
+
+// The constant that the body adds to the variable, if that's all that it does.
+fn increment(variable: Str, body: Expr) -> i16? {
+  match body.code {
+    [:get(name), :op(:push), :op(:number(amount)), :op(:arithmetic(:plus))]
+        | [:op(:number(amount)), :op(:push), :get(name), :op(:arithmetic(:plus))]
+      if name == variable => i16.of(amount)
+    [:get(name), :op(:push), :op(:number(amount)), :op(:arithmetic(:minus))] if name == variable =>
+      i16.of(-i128(amount))
+    else => none
+  }
 }
 
 // Counts from `low` up to `high`, including both.

@@ -41,7 +41,7 @@ fn random_operator(edit rng: random.Rng) -> Operator {
 }
 
 fn random_leaf(edit rng: random.Rng) -> Term {
-  match rng.below(14) {
+  match rng.below(15) {
     0 => :number(rng.below(5) - 1)
     1 => :position
     2 | 3 => :one_of(random_text(edit rng, 3))
@@ -50,8 +50,18 @@ fn random_leaf(edit rng: random.Rng) -> Term {
     7 => :after(random_text(edit rng, 2))
     8 => :number(if rng.below(4) == 0 { Int.max_value() } else { 2 })
     9 => :get(random_variable(edit rng))
+    10 => random_count(edit rng, random_variable(edit rng))
     else => :text(random_text(edit rng, 2))
   }
+}
+
+fn random_count(edit rng: random.Rng, variable: Str) -> Term {
+  amount = Term.number([1, 1, 2, -1, 32_768, -32_768, Int.min_value()][rng.below(7)])
+  :set(variable, match rng.below(3) {
+    0 => :binary(:plus, amount, :get(variable))
+    1 => :binary(:plus, :get(variable), amount)
+    else => :binary(:minus, :get(variable), amount)
+  })
 }
 
 fn random_term(edit rng: random.Rng, depth: Int, rules: [Text]) -> Term {

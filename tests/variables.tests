@@ -44,3 +44,13 @@ test "a variable has to be declared, and only once" {
   book.meter("meter", if each(true, false) { get("cuont") } else { set("cuont", number(1)) })
   expect book.compile() fails :unknown_variable("cuont")
 }
+
+test "a count that overflows stops the search for good" {
+  var book = Rulebook()
+  book.variable("count", Int.max_value() - 1)
+  book.meter("meter", sequence([add_one(), add_one(), text("x")]))
+  program = book.compile()
+  var search = program.search("")
+  expect search.next(100) fails :overflow("meter")
+  expect search.next(100) fails :overflow("meter")
+}

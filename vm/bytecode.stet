@@ -18,6 +18,8 @@ pub type Op =
   // A variable's operand is its index.
   | get(u32)
   | set(u32)
+  // Adds a small constant to a variable, and yields the sum.
+  | add(u32, i16)
   // These take their left operand from the stack, and their right one from the value register.
   | push
   | arithmetic(Arithmetic)
@@ -68,6 +70,7 @@ pub type Instruction =
   | after(Text)
   | get(Text)
   | set(Text)
+  | add(Text, i16)
   | call(Text)
 
 // The next bytes that could be of any use to the following instruction, and to the one at the

@@ -65,9 +65,14 @@ fn Linker.resolve(edit self, instruction: Instruction) -> Op fails Missing {
     :one_of(chars) => :one_of(store(edit @code.char_sets, CharSet.of(chars)))
     :after(text) => :after(store(edit @code.texts, text))
     :call(name) => :call(@addresses.get(name) else fail :rule(name))
-    :get(name) => :get(@variables.get(name) else fail :variable(name))
-    :set(name) => :set(@variables.get(name) else fail :variable(name))
+    :get(name) => :get(@variable(name))
+    :set(name) => :set(@variable(name))
+    :add(name, amount) => :add(@variable(name), amount)
   }
+}
+
+fn Linker.variable(self, name: Str) -> u32 fails Missing {
+  @variables.get(name) else fail :variable(name)
 }
 
 fn store<T: Owned>(edit items: List<T>, take item: T) -> u32 {

@@ -79,14 +79,21 @@ pub fn Machine.run(edit self, code: Code, line: [u8], edit steps_left: Int) -> S
         @variables.assign(variable, value)
         continue
       }
+      :add(variable, amount) => {
+        value = @variables.values[variable].checked_add(amount) else {
+          stop = :overflow
+          break
+        }
+
+        @variables.assign(variable, value)
+        continue
+      }
       :push => {
         @stack.push(value)
         continue
       }
       :arithmetic(arithmetic) => {
         value = calculate(arithmetic, @stack.peek(), value) else {
-          // Staying at this instruction makes a later call stop here too.
-          pc -= 1
           stop = :overflow
           break
         }
@@ -233,7 +240,8 @@ pub fn Machine.run(edit self, code: Code, line: [u8], edit steps_left: Int) -> S
     @variables.rewind(choice.checkpoint)
   }
 
-  @pc = pc
+  // Staying at an instruction that overflowed makes a later call stop there too.
+  @pc = if stop is :overflow { pc - 1 } else { pc }
   @position = position
   @value = value
   @code_end = code_end
