@@ -7,8 +7,8 @@ pub module
 
 part expressions, rulebook, search
 
-import ./vm/bytecode { Code, Instruction, Offset, Op }
-import ./vm/linker
+import ./vm/bytecode { Fragment, Instruction, Offset, Op }
+import ./vm/linker { Linked }
 import ./vm/machine { Machine }
 import ./vm/prefixes { SharedPrefix }
 import ./vm/syllables

@@ -4,7 +4,7 @@ part of bahr
 
 // An expression yields any number of results, one at a time, and each is an Int. When something
 // fails, the most recent expression that has another result is resumed.
-pub type Expr { code: List<Instruction> }
+pub type Expr { code: List<Instruction>, spans: List<u32> = [] }
 
 pub fn number(value: Int) -> Expr { single(:number(value)) }
 
@@ -38,7 +38,7 @@ pub fn sequence(parts: [Expr]) -> Expr {
   if parts.is_empty() { return position() }
 
   var whole = Expr { code: [] }
-  for expr in parts { whole.code.extend(expr.code) }
+  for expr in parts { whole.append(expr) }
   whole
 }
 
@@ -51,12 +51,12 @@ pub fn either(alternatives: [Expr]) -> Expr {
   size = alternatives.sum(expr => expr.code.size + 2) - 2
   var whole = Expr { code: [] }
   for expr in alternatives[..alternatives.size - 1] {
-    whole.emit(:choice(Offset(expr.code.size + 1)))
-    whole.code.extend(expr.code)
-    whole.emit(:jump(Offset(size - whole.code.size - 1)))
+    whole.append_joint(:choice(Offset(expr.code.size + 1)))
+    whole.append(expr)
+    whole.append_joint(:jump(Offset(size - whole.code.size - 1)))
   }
 
-  whole.code.extend(last.code)
+  whole.append(last)
   whole
 }
 
@@ -75,20 +75,20 @@ pub fn repeat(body: Expr) -> Expr {
 }
 
 // Yields the body's first result, and never resumes it.
-pub fn once(body: Expr) -> Expr { sequence([single(:fence), body, single(:cut)]) }
+pub fn once(body: Expr) -> Expr { joined([single(:fence), body, single(:cut)]) }
 
 // Yields at most the first `count` of the body's results.
 pub fn first(count: Size, body: Expr) -> Expr {
   // The body is kept, so that the names in it are still checked.
-  if count == 0 { return sequence([single(:backtrack), body]) }
-  sequence([single(:fence), number(count), single(:push), body, single(:count_result)])
+  if count == 0 { return joined([single(:backtrack), body]) }
+  joined([single(:fence), number(count), single(:push), body, single(:count_result)])
 }
 
 // Yields the results of `then` after the condition's first result, or those of `otherwise` if it
 // has none. The condition is never resumed, and what it read stays read.
 pub fn if_else(condition: Expr, then: Expr, otherwise: Expr) -> Expr {
   cut = single(:cut)
-  sequence([single(:fence), either([sequence([condition, cut, then]), sequence([cut, otherwise])])])
+  joined([single(:fence), either([sequence([condition, cut, then]), sequence([cut, otherwise])])])
 }
 
 // Yields the position if the body would have a result here. Whatever the body did is undone, and
@@ -100,7 +100,7 @@ pub fn not_ahead(body: Expr) -> Expr { lookahead(body, false) }
 
 fn lookahead(body: Expr, is_wanted: Bool) -> Expr {
   look = single(:look(Offset(body.code.size + 1)))
-  sequence([look, body, single(:found), single(:end_look(is_wanted))])
+  joined([look, body, single(:found), single(:end_look(is_wanted))])
 }
 
 // Runs the body, ends a syllable there, and yields the label. The syllable starts where the
@@ -121,7 +121,7 @@ pub fn set(variable: Str, take body: Expr) -> Expr {
   if increment(variable, body) is some(amount) { return Expr { code: [:add(variable, amount)] } }
 
   body.code.push(:set(variable))
-  body
+  Expr { code: body.code }
 }
 
 // The constant that the body adds to the variable, if that's all that it does.
@@ -165,4 +165,28 @@ fn binary(take left: Expr, right: Expr, op: Op) -> Expr {
 
 fn single(op: Op) -> Expr { Expr { code: [:op(op)] } }
 
-fn Expr.emit(edit self, op: Op) { @code.push(:op(op)) }
+// The parts' code in a row, for parts that aren't all expressions by themselves.
+fn joined(parts: [Expr]) -> Expr {
+  var code = List<Instruction>()
+  for expr in parts { code.extend(expr.code) }
+  Expr { code }
+}
+
+// Adds an instruction that belongs with all of the code before it.
+fn Expr.emit(edit self, op: Op) {
+  @code.push(:op(op))
+  @spans.clear()
+}
+
+fn Expr.append(edit self, operand: Expr) {
+  @code.extend(operand.code)
+  if operand.spans.is_empty() { @spans.push(u32(operand.code.size)) }
+  @spans.extend(operand.spans)
+}
+
+fn Expr.append_joint(edit self, op: Op) {
+  @code.push(:op(op))
+  @spans.push(1)
+}
+
+fn Expr.into_fragment(take self) -> Fragment { Fragment { code: @code, spans: @spans } }

@@ -3,8 +3,8 @@
 part of bahr
 
 pub type Rulebook {
-  rules: Map<Text, List<Instruction>> = Map(),
-  meters: Map<Text, List<Instruction>> = Map(),
+  rules: Map<Text, Fragment> = Map(),
+  meters: Map<Text, Fragment> = Map(),
   variables: Map<Text, Int> = Map(),
 }
 
@@ -33,14 +33,14 @@ pub fn Rulebook.new() -> Rulebook { Rulebook {} }
 // Defines a rule for `call`. Its code is shared by all of its callers.
 pub fn Rulebook.rule(edit self, name: Str, take body: Expr) fails RulebookError {
   if @rules.has(name) { fail :duplicate_rule(name) }
-  @rules[name] = body.code
+  @rules[name] = body.into_fragment()
 }
 
 // Adds a meter, which fits a line whenever its body yields a result at the end of that line. Meters
 // are tried in the order that they were added.
 pub fn Rulebook.meter(edit self, name: Str, take body: Expr) fails RulebookError {
   if @meters.has(name) { fail :duplicate_meter(name) }
-  @meters[name] = body.code
+  @meters[name] = body.into_fragment()
 }
 
 // Declares a variable, which has its initial value at the start of every meter.
@@ -51,8 +51,7 @@ pub fn Rulebook.variable(edit self, name: Str, initial: Int) fails RulebookError
 
 // Fails if any expression uses a name that isn't defined, even one that would never be run.
 pub fn Rulebook.compile(self) -> Program fails RulebookError {
-  variable_names = @variables.keys()
-  linker.Linked { code, entries } = linker.link(@rules, @meters, variable_names) catch missing {
+  linked = linker.link(@rules, @meters, @variables) catch missing {
     match missing {
       :rule(name) => fail :unknown_rule(name)
       :variable(name) => fail :unknown_variable(name)
@@ -60,11 +59,9 @@ pub fn Rulebook.compile(self) -> Program fails RulebookError {
   }
 
   Program {
-    code,
-    entries,
+    linked,
     shared_prefixes: prefixes.find_shared(@meters),
     meter_names: @meters.keys(),
-    variable_names,
-    initial_values: @variables.values(),
+    variables: @variables,
   }
 }

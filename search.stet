@@ -4,12 +4,11 @@ part of bahr
 
 // A compiled Rulebook. It never changes, so any number of searches can use it at once.
 pub type Program {
-  code: Code,
-  entries: List<Size>,
+  linked: Linked,
   shared_prefixes: List<SharedPrefix?>,
   meter_names: List<Text>,
-  variable_names: List<Text>,
-  initial_values: List<Int>,
+  // Each fit starts with a copy of this, which saves hashing the names again.
+  variables: Map<Text, Int>,
 }
 
 // One reading of a whole line. `value` is the result that the meter's body yielded, and `variables`
@@ -65,7 +64,7 @@ pub type Search {
 type Attempt { farthest: Size, instructions: Size }
 
 pub fn Program.search(self, line: Str) -> Search {
-  var search = Search { program: self, line, machine: Machine(@initial_values) }
+  var search = Search { program: self, line, machine: Machine(@linked.initial_values) }
   search.start_meter()
   search
 }
@@ -93,14 +92,14 @@ pub fn Search.reach(self) -> Reach {
 
 fn Search.advance(edit self, edit steps_left: Int) -> Fit? fails SearchError {
   while @program.meter_names.get(@attempts.size) is some(meter) {
-    match @machine.run(@program.code, @line, edit steps_left) {
+    match @machine.run(@program.linked.code, @line, edit steps_left) {
       :suspended => if @fit(meter) is some(fit) {
         // A fit is paid for by its size, so that the steps limit the memory that fits can take.
         steps_left -= fit.syllables.size + fit.variables.size
         return fit
       }
       :exhausted => {
-        instructions = @machine.code_end - @program.entries[@attempts.size]
+        instructions = @machine.code_end - @program.linked.meters[@attempts.size]
         @attempts.push(Attempt { farthest: @machine.farthest, instructions })
         @start_meter()
       }
@@ -114,7 +113,7 @@ fn Search.advance(edit self, edit steps_left: Int) -> Fit? fails SearchError {
 
 // Starts the next meter whose outcome isn't known already.
 fn Search.start_meter(edit self) {
-  while @program.entries.get(@attempts.size) is some(entry) {
+  while @program.linked.meters.get(@attempts.size) is some(entry) {
     attempt = @known_attempt(@attempts.size) else return @machine.start(entry)
     @attempts.push(attempt)
   }
@@ -131,7 +130,7 @@ fn Search.known_attempt(self, meter: Size) -> Attempt? {
 // The reading that the machine has stopped at. A result that marked no syllables isn't one.
 fn Search.fit(self, meter: Str) -> Fit? {
   divided = try @machine.boundaries.divide(@line.size)
-  var variables = Map<Text, Int>()
-  for index, name in @program.variable_names { variables[name] = @machine.variables.values[index] }
+  var variables = @program.variables
+  for index, value in @machine.variables.values { variables.value_at(index) = value }
   Fit { meter, syllables: divided, value: @machine.value, variables }
 }

@@ -59,6 +59,8 @@ pub type Op =
   // These do the same as `choice` and `look`, but consult a Filter to save work.
   | filtered_choice(Offset, u32)
   | filtered_look(Offset, u32)
+  // Stands for a piece in a meter's outline (outlines.stet).
+  | recall(u32)
   // Hands a result to the machine's caller.
   | suspend
 
@@ -72,6 +74,10 @@ pub type Instruction =
   | set(Text)
   | add(Text, i16)
   | call(Text)
+
+// An expression's code. If it was made by `sequence` or `either`, `spans` has the size of each
+// operand, choice and jump in turn, with those of any operand that was made the same way.
+pub data Fragment { code: List<Instruction>, spans: List<u32> }
 
 // The next bytes that could be of any use to the following instruction, and to the one at the
 // offset.

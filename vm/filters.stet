@@ -64,7 +64,14 @@ fn prospects_at(address: Size, code: Code, known: [Prospects]) -> Prospects {
     :byte(byte) => reads([byte])
     :text(index) => reads([code.texts[index][0]])
     :one_of(index) => reads(code.char_sets[index].first_bytes())
-    :any_char | :add(_, _) | :arithmetic(_) | :cut | :count_result | :found | :suspend => anything
+    :any_char
+      | :add(_, _)
+      | :arithmetic(_)
+      | :cut
+      | :count_result
+      | :found
+      | :recall(_)
+      | :suspend => anything
     :backtrack => reads([])
     :leave => Prospects { acts: no_bytes, leaves: all_bytes }
     :call(rule) => known[rule].followed_by(known[next])

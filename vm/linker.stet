@@ -1,11 +1,21 @@
 // Joins assembled fragments into the code that the machine runs.
 
-import ./bytecode { Code, Instruction, Op }
+import ./bytecode { Code, Fragment, Instruction, Op }
 import ./char_set { CharSet }
 import ./filters
+import ./outlines { Outliner }
+import ./steering
 
-// The code, and where each meter starts in it.
-pub data Linked { code: Code, entries: List<Size> }
+// The code, and where each meter, each meter's outline and each piece starts in it.
+pub data Linked {
+  code: Code,
+  meters: List<u32>,
+  outlines: List<u32>,
+  pieces: List<u32>,
+  // Each variable's initial value, and the indexes of those that steer.
+  initial_values: List<Int>,
+  steering: List<u32>,
+}
 
 // A name that's used but not defined.
 pub type Missing = rule(Text) | variable(Text)
@@ -14,56 +24,71 @@ type Linker {
   code: Code = Code {},
   addresses: Map<Text, u32> = Map(),
   variables: Map<Text, u32> = Map(),
+  texts: Map<Text, u32> = Map(),
+  char_sets: Map<Text, u32> = Map(),
 }
 
 pub fn link(
-  rules: Map<Text, List<Instruction>>,
-  meters: Map<Text, List<Instruction>>,
-  variables: [Text],
+  rules: Map<Text, Fragment>,
+  meters: Map<Text, Fragment>,
+  variables: Map<Text, Int>,
 ) -> Linked fails Missing {
-  var linker = Linker {}, entries = List<Size>()
-  for index, name in variables { linker.variables[name] = u32(index) }
+  var linker = Linker {}
+  for name, _ in variables { linker.variables[name] = u32(linker.variables.size) }
 
   // The rules come first, each followed by a `leave`. One may call another that's defined later.
   var address = 0
   for name, body in rules {
     linker.addresses[name] = u32(address)
-    address += body.size + 1
+    address += body.code.size + 1
   }
 
-  for _, body in rules {
-    linker.append(body)
-    linker.code.ops.push(:leave)
-  }
+  for _, body in rules { _ = linker.append(body.code, [:leave]) }
 
   // Meters get no filters. One would depend on code that's never run, and prefixes.stet relies on
   // an outcome depending only on the code that was.
   filters.add_filters(edit linker.code)
+  entries = meters.map((_, body) => linker.append(body.code, meter_ending))
 
-  for _, body in meters {
-    entries.push(linker.code.ops.size)
-    linker.append(body)
-
-    // A result only counts if it has read the whole line. Asking for another is a failure.
-    linker.code.ops.extend([:at_end, :suspend, :backtrack])
+  initial_values = variables.values()
+  steerers = steering.find(linker.code.ops, initial_values)
+  var outliner = Outliner(rules, Set.of(steerers.map(index => copy variables.key_at(index))))
+  outline_entries = meters.map((_, body) => linker.append(outliner.outline(body), meter_ending))
+  pieces = outliner.pieces.map((code, _) => linker.append(code, piece_ending))
+  Linked {
+    code: linker.code,
+    meters: entries,
+    outlines: outline_entries,
+    pieces,
+    initial_values,
+    steering: steerers,
   }
-
-  Linked { code: linker.code, entries }
 }
 
-fn Linker.append(edit self, body: [Instruction]) fails Missing {
+// A meter's result only counts if it has read the whole line. Asking for another is a failure.
+const meter_ending: List<Op> = [:at_end, :suspend, :backtrack]
+const piece_ending: List<Op> = [:suspend, :backtrack]
+
+// Returns the address of the code that it adds.
+fn Linker.append(edit self, body: [Instruction], ending: [Op]) -> u32 fails Missing {
+  start = u32(@code.ops.size)
   for instruction in body {
     op = @resolve(instruction)
     @code.ops.push(op)
   }
+
+  @code.ops.extend(ending)
+  start
 }
 
 fn Linker.resolve(edit self, instruction: Instruction) -> Op fails Missing {
   match instruction {
     :op(op) => op
-    :text(text) => :text(store(edit @code.texts, text))
-    :one_of(chars) => :one_of(store(edit @code.char_sets, CharSet.of(chars)))
-    :after(text) => :after(store(edit @code.texts, text))
+    :text(text) => :text(@text(text))
+    :one_of(chars) => :one_of(
+      @char_sets.get_or_insert_by(chars, () => store(edit @code.char_sets, CharSet.of(chars)))
+    )
+    :after(text) => :after(@text(text))
     :call(name) => :call(@addresses.get(name) else fail :rule(name))
     :get(name) => :get(@variable(name))
     :set(name) => :set(@variable(name))
@@ -73,6 +98,10 @@ fn Linker.resolve(edit self, instruction: Instruction) -> Op fails Missing {
 
 fn Linker.variable(self, name: Str) -> u32 fails Missing {
   @variables.get(name) else fail :variable(name)
+}
+
+fn Linker.text(edit self, text: Text) -> u32 {
+  @texts.get_or_insert_by(text, () => store(edit @code.texts, text))
 }
 
 fn store<T: Owned>(edit items: List<T>, take item: T) -> u32 {

@@ -165,6 +165,7 @@ pub fn Machine.run(edit self, code: Code, line: [u8], edit steps_left: Int) -> S
         continue
       }
       :backtrack => {}
+      :recall(_) => panic("an outline can't be run")
       :call(address) => {
         @stack.push(pc)
         pc = address

@@ -1,0 +1,139 @@
+// Splits the meters into the pieces that they share, which are usually the calls for syllables.
+//
+// A meter's outline is its code with a `recall` for each piece. All that's left around those is
+// choices, forward jumps, and silent code, which has one result and can't affect what's read.
+
+import ./bytecode { Fragment, Instruction, Offset }
+
+// A rule that reads several syllables, such as a foot, is written out in its callers' outlines, so
+// that they share its pieces. One that's larger or deeper than this stays a piece, which is only
+// slower.
+const max_foot_size = 256
+const max_nesting = 16
+
+pub type Outliner {
+  rules: read Map<Text, Fragment>,
+  steering: Set<Text>,
+  // Every piece that was met, and whether it may mark a syllable. A draft recalls by position here.
+  drafted: Map<List<Instruction>, Bool> = Map(),
+  // The code and number of each piece that some meter's outline has.
+  pub readonly pieces: Map<List<Instruction>, u32> = Map(),
+  numbers: Map<u32, u32> = Map(),
+  feet: Map<Text, List<Instruction>?> = Map(),
+  marking_rules: Map<Text, Bool> = Map(),
+}
+
+// The rules have to define every name that's called.
+pub fn Outliner.new(rules: Map<Text, Fragment>, take steering: Set<Text>) -> Outliner {
+  Outliner { rules, steering }
+}
+
+pub fn Outliner.outline(edit self, meter: Fragment) -> List<Instruction> {
+  var outline = @draft(meter, 0)
+  for edit instruction in outline {
+    if instruction is :op(:recall(drafted)) { instruction = :op(:recall(@number(drafted))) }
+  }
+
+  outline
+}
+
+fn Outliner.number(edit self, drafted: u32) -> u32 {
+  number = @numbers.get_or_insert(drafted, u32(@pieces.size))
+  if number == @pieces.size { @pieces[@drafted.key_at(drafted)] = number }
+  number
+}
+
+fn Outliner.draft(edit self, body: Fragment, depth: Int) -> List<Instruction> {
+  var draft = List<Instruction>()
+  if body.spans.is_empty() {
+    @add_span(edit draft, body.code, depth)
+    return draft
+  }
+
+  // For the start of each span in the code, this has its start in the draft.
+  var moved = List.filled(body.code.size + 1, 0), joints = List<Int>(), start = 0
+  for size in body.spans {
+    span = body.code[start..start + size]
+    if span is [:op(:choice(_) | :jump(_))] {
+      joints.push(start)
+      draft.extend(span)
+    } else {
+      @add_span(edit draft, span, depth)
+    }
+
+    start += size
+    moved[start] = draft.size
+  }
+
+  for at in joints {
+    :op(:choice(offset) | :jump(offset)) = edit draft[moved[at]] else panic("this is a joint")
+    offset = Offset(moved[at + 1 + offset] - moved[at + 1])
+  }
+
+  draft
+}
+
+fn Outliner.add_span(edit self, edit draft: List<Instruction>, span: [Instruction], depth: Int) {
+  if span.all(instruction => @is_silent(instruction)) { return draft.extend(span) }
+
+  if span is [:call(rule)] {
+    @draft_foot(rule, depth + 1)
+    if @feet[rule] is some(foot) { return draft.extend(foot) }
+  }
+
+  position = @drafted.position(span) else @drafted.position_or_insert(span, @may_mark(span, 0))
+  draft.push(:op(:recall(u32(position))))
+}
+
+fn Outliner.is_silent(self, instruction: Instruction) -> Bool {
+  match instruction {
+    :op(:number(_) | :position) => true
+    :get(variable) | :set(variable) | :add(variable, _) => not @steering.has(variable)
+    else => false
+  }
+}
+
+// Decides whether a rule is a foot, unless that's been done. Inside itself, it's a piece.
+fn Outliner.draft_foot(edit self, rule: Str, depth: Int) {
+  if @feet.has(rule) { return }
+
+  @feet[rule] = none
+  rules = @rules
+  if depth > max_nesting or rules[rule].spans.size > max_foot_size { return }
+
+  draft = @draft(rules[rule], depth)
+  if draft.size <= max_foot_size and @most_syllables(draft) > 1 { @feet[rule] = draft }
+}
+
+// The most pieces that may mark a syllable, on any one way through a draft.
+fn Outliner.most_syllables(self, draft: [Instruction]) -> Int {
+  var most = List.filled(draft.size + 1, 0)
+  for at, instruction in reverse draft {
+    most[at] = match instruction {
+      :op(:recall(drafted)) => most[at + 1] + Int(@drafted.value_at(drafted))
+      :op(:choice(offset)) => max(most[at + 1], most[at + 1 + offset])
+      :op(:jump(offset)) => most[at + 1 + offset]
+      else => most[at + 1]
+    }
+  }
+
+  most[0]
+}
+
+// This only guides which rules are feet, so it can afford to miss a mark in a deep or circular
+// call.
+fn Outliner.may_mark(edit self, code: [Instruction], depth: Int) -> Bool {
+  rules = @rules
+  for instruction in code {
+    if instruction is :op(:end_syllable(_)) { return true }
+    :call(rule) = instruction else continue
+    if not @marking_rules.has(rule) {
+      @marking_rules[rule] = false
+      @marking_rules[rule] = depth < max_nesting and @may_mark(rules[rule].code, depth + 1)
+    }
+
+    if @marking_rules[rule] { return true }
+  }
+
+  false
+}

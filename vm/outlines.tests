@@ -1,0 +1,40 @@
+// A sequence or a choice of single instructions.
+fn spread(take code: List<Instruction>) -> Fragment {
+  Fragment { spans: List.filled(code.size, u32(1)), code }
+}
+
+fn sample_rules() -> Map<Text, Fragment> {
+  var rules = Map<Text, Fragment>()
+  rules["long"] = Fragment { code: [:text("ā"), :op(:end_syllable(2))], spans: [] }
+  rules["short"] = Fragment { code: [:text("ki"), :op(:end_syllable(1))], spans: [] }
+  rules["any"] = spread([:op(:choice(2)), :call("long"), :op(:jump(1)), :call("short")])
+  rules["foot"] = spread([:call("short"), :call("long")])
+  rules["endless"] = spread([:call("long"), :call("endless")])
+  rules
+}
+
+fn recall(piece: u32) -> Instruction { :op(:recall(piece)) }
+
+test "a foot is written out, and the jumps around it are stretched" {
+  rules = sample_rules()
+  var outliner = Outliner(rules, Set())
+  expect outliner.outline(spread([:op(:choice(2)), :call("foot"), :op(:jump(1)), :call("long")]))
+    == [:op(:choice(3)), recall(0), recall(1), :op(:jump(1)), recall(1)]
+  expect outliner.pieces.keys() == [[Instruction.call("short")], [Instruction.call("long")]]
+}
+
+test "a rule for one syllable stays a piece, as does a foot inside itself" {
+  rules = sample_rules()
+  var outliner = Outliner(rules, Set())
+  expect outliner.outline(spread([:call("any"), :call("endless")]))
+    == [recall(0), recall(1), recall(2)]
+  expect outliner.pieces.keys().map(code => code[0])
+    == [:call("any"), :call("long"), :call("endless")]
+}
+
+test "an assignment is silent unless its variable steers" {
+  rules = sample_rules()
+  var outliner = Outliner(rules, Set<Text>.of(["steers"]))
+  expect outliner.outline(spread([:add("counts", 1), :add("steers", 1)]))
+    == [:add("counts", 1), recall(0)]
+}
