@@ -7,6 +7,8 @@ pub module
 
 part expressions, rulebook, search
 
+import ./sieve/network { Network }
+import ./sieve/survey { Survey }
 import ./vm/bytecode { Fragment, Instruction, Offset, Op }
 import ./vm/linker { Linked }
 import ./vm/machine { Machine }

@@ -59,6 +59,7 @@ pub fn Rulebook.compile(self) -> Program fails RulebookError {
   }
 
   Program {
+    network: Network.of(linked),
     linked,
     shared_prefixes: prefixes.find_shared(@meters),
     meter_names: @meters.keys(),

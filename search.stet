@@ -5,6 +5,8 @@ part of bahr
 // A compiled Rulebook. It never changes, so any number of searches can use it at once.
 pub type Program {
   linked: Linked,
+  // This is none if the meters were too tangled to merge.
+  network: Network?,
   shared_prefixes: List<SharedPrefix?>,
   meter_names: List<Text>,
   // Each fit starts with a copy of this, which saves hashing the names again.
@@ -56,17 +58,23 @@ pub type Search {
   program: read Program,
   line: Str,
   machine: Machine,
+  guide: Guide = :unplanned,
   // One for each meter that has finished. The meter that's being tried is the one after them.
   attempts: List<Attempt> = [],
 }
+
+// What was learned about the line before any meter was tried.
+type Guide = unplanned | surveyed(Survey) | unaided
+
+// A plan covers every reading, so on a line that has a vast number it would hold up the first fit.
+// It's given up after this many steps for each instruction of the program, which changes no answer.
+const planning_steps_per_op = 64
 
 // How far a meter got into the line, and into its own code.
 type Attempt { farthest: Size, instructions: Size }
 
 pub fn Program.search(self, line: Str) -> Search {
-  var search = Search { program: self, line, machine: Machine(@linked.initial_values) }
-  search.start_meter()
-  search
+  Search { program: self, line, machine: Machine(@linked.initial_values) }
 }
 
 // Returns the next fit, or none when there are no more. If this call runs out of steps, nothing is
@@ -91,6 +99,11 @@ pub fn Search.reach(self) -> Reach {
 }
 
 fn Search.advance(edit self, edit steps_left: Int) -> Fit? fails SearchError {
+  if @guide is :unplanned {
+    @guide = @program.plan(@line, steps_left)
+    @start_meter()
+  }
+
   while @program.meter_names.get(@attempts.size) is some(meter) {
     match @machine.run(@program.linked.code, @line, edit steps_left) {
       :suspended => if @fit(meter) is some(fit) {
@@ -111,6 +124,13 @@ fn Search.advance(edit self, edit steps_left: Int) -> Fit? fails SearchError {
   none
 }
 
+// Planning has `max_steps` of its own, so a plan that's given up takes none from the search.
+fn Program.plan(self, line: Str, max_steps: Int) -> Guide {
+  merged = @network else return :unaided
+  steps = max_steps.clamp(0, planning_steps_per_op * @linked.code.ops.size)
+  :surveyed(Survey.of(@linked, merged, line, steps) else return :unaided)
+}
+
 // Starts the next meter whose outcome isn't known already.
 fn Search.start_meter(edit self) {
   while @program.linked.meters.get(@attempts.size) is some(entry) {
@@ -119,9 +139,14 @@ fn Search.start_meter(edit self) {
   }
 }
 
-// A meter would fail just as an earlier one did, if that ran only code that the two share. An
-// attempt that had a fit never qualifies, since it ran the instructions after its body.
 fn Search.known_attempt(self, meter: Size) -> Attempt? {
+  if @guide is :surveyed(found) {
+    if found.may_fit[meter] { return none }
+    return Attempt { farthest: found.farthest[meter], instructions: 0 }
+  }
+
+  // A meter would fail just as an earlier one did, if that ran only code that the two share. An
+  // attempt that had a fit never qualifies, since it ran the instructions after its body.
   prefix = try @program.shared_prefixes[meter]
   earlier = @attempts[prefix.meter]
   if earlier.instructions <= prefix.size { earlier } else { none }

@@ -2,7 +2,7 @@
 
 import random
 
-import bahr { Expr, Fit, Reach, Rulebook, Scansion, SearchError, Syllable }
+import bahr { Expr, Fit, Program, Reach, Rulebook, Scansion, SearchError, Syllable }
 import ./model { Model, Operator, State, Term, TooManyEvents }
 
 // The model counts no steps, and now and then a random program has a vast number of readings.
@@ -11,13 +11,14 @@ const no_limit = Int.max_value()
 // The last two letters share their first byte.
 const letters: List<Text> = ["a", "b", "ā", "ī"]
 
-const variables = Map<Text, Int>.of_pairs([("u", 0), ("v", 1)])
+const variables = Map<Text, Int>.of_pairs([("u", 0), ("v", 1), ("count", 5), ("note", 7)])
 
 const rule_names: List<Text> = ["p", "q", "r"]
 
-fn random_variable(edit rng: random.Rng) -> Text { variables.keys()[rng.below(variables.size)] }
+// The last two are left for verse.tests, where they never steer a search.
+fn random_variable(edit rng: random.Rng) -> Text { variables.keys()[rng.below(2)] }
 
-fn random_text(edit rng: random.Rng, longest: Size) -> Text {
+pub fn random_text(edit rng: random.Rng, longest: Size) -> Text {
   // Most letters are the same one, so that random programs often match.
   List.filled_by(rng.below(longest + 1), _ => letters[max(rng.below(6) - 2, 0)]).join("")
 }
@@ -64,7 +65,7 @@ fn random_count(edit rng: random.Rng, variable: Str) -> Term {
   })
 }
 
-fn random_term(edit rng: random.Rng, depth: Int, rules: [Text]) -> Term {
+pub fn random_term(edit rng: random.Rng, depth: Int, rules: [Text]) -> Term {
   if depth == 0 or rng.below(6) == 0 {
     if rules.is_empty() or rng.below(4) > 0 { return random_leaf(edit rng) }
     return :call(rules[rng.below(rules.size)])
@@ -133,7 +134,7 @@ fn random_meters(edit rng: random.Rng) -> Map<Text, Term> {
   meters
 }
 
-fn build(term: Term) -> Expr {
+pub fn build(term: Term) -> Expr {
   match term {
     :number(value) => bahr.number(value)
     :position => bahr.position()
@@ -185,34 +186,80 @@ fn fit_of(meter: Str, state: State, line: Str) -> Fit? {
   Fit { meter, syllables, value: state.value, variables: state.variables }
 }
 
-type Outcome = finished(Scansion) | stopped(SearchError)
+// Each fit with the reach just after it was found, and then the final reach or the failure.
+data Course { fits: List<(Fit, Reach)>, ending: Ending }
 
-fn expected_outcome(model: Model, meters: Map<Text, Term>) -> Outcome {
-  var fits = List<Fit>(), reached = Map<Text, Int>()
+type Ending = finished(Reach) | stopped(SearchError)
+
+fn reach_of(reached: Map<Text, Int>) -> Reach {
+  position = reached.values().max() else 0
+  Reach { position, meters: reached.keys().filter(meter => reached[meter] == position) }
+}
+
+fn expected_course(model: Model, meters: Map<Text, Term>) -> Course {
+  var fits = List<(Fit, Reach)>(), reached = Map<Text, Int>()
   for meter, term in meters {
-    reached[meter] = 0
+    var farthest = 0
     for event in model.events(term, State { variables }) {
       match event {
-        :yielded(state) => if fit_of(meter, state, model.line) is some(fit) { fits.push(fit) }
-        :reached(at) => reached[meter] = max(reached[meter], at)
-        :overflow => return :stopped(:overflow(meter))
+        :yielded(state) => if fit_of(meter, state, model.line) is some(fit) {
+          fits.push((fit, reach_of(reached)))
+        }
+        :reached(at) => farthest = max(farthest, at)
+        :overflow => return Course { fits, ending: :stopped(:overflow(meter)) }
       }
     }
+
+    reached[meter] = farthest
   }
 
-  if not fits.is_empty() { return :finished(:fits(fits)) }
-  position = reached.values().max() else 0
-  leaders = reached.keys().filter(meter => reached[meter] == position)
-  :finished(:no_fit(Reach { position, meters: leaders }))
+  Course { fits, ending: :finished(reach_of(reached)) }
+}
+
+// The first call's steps decide how much planning the search can do.
+fn actual_course(program: Program, line: Str, first_steps: Int, later_steps: Int) -> Course {
+  var search = program.search(line), fits = List<(Fit, Reach)>(), steps = first_steps
+  loop {
+    found = search.next(replace(edit steps, later_steps)) catch error {
+      if error is :out_of_steps(_) { continue }
+      return Course { fits, ending: :stopped(error) }
+    }
+
+    fit = found else return Course { fits, ending: :finished(search.reach()) }
+    fits.push((fit, search.reach()))
+  }
+}
+
+// Compares all that can be asked about a line, and returns whether it fitted.
+pub fn compare_line(program: Program, model: Model, meters: Map<Text, Term>) -> Bool {
+  expected = expected_course(model, meters)
+  for (first_steps, later_steps) in [(no_limit, 3), (0, no_limit)] {
+    expect actual_course(program, model.line, first_steps, later_steps) == expected
+  }
+
+  fits = expected.fits.map(((fit, _)) => fit)
+  scansion = program.scan(model.line, no_limit) catch error {
+    expect expected.ending == :stopped(error)
+    return false
+  }
+
+  :finished(reach) = expected.ending else panic("the scan should have stopped")
+  expect scansion == if fits.is_empty() { Scansion.no_fit(reach) } else { Scansion.fits(fits) }
+  not fits.is_empty()
+}
+
+pub fn book_of(rules: Map<Text, Term>) -> Rulebook {
+  var book = Rulebook()
+  for name, term in rules { book.rule(name, build(term)) }
+  for name, initial in variables { book.variable(name, initial) }
+  book
 }
 
 // Compares one random program on several lines, and returns how many of them fitted.
 fn compare(edit rng: random.Rng) -> Int {
   meters = random_meters(edit rng)
   rules = random_rules(edit rng)
-  var book = Rulebook()
-  for name, term in rules { book.rule(name, build(term)) }
-  for name, initial in variables { book.variable(name, initial) }
+  var book = book_of(rules)
 
   // A rule's code is optimized in other ways than a meter's, so each term is tried as both.
   for name, term in meters {
@@ -225,10 +272,7 @@ fn compare(edit rng: random.Rng) -> Int {
   var fitted = 0
   for _ in 0..6 {
     line = random_text(edit rng, 4)
-    expected = expected_outcome(Model { line, rules }, meters)
-    actual = Outcome.finished(program.scan(line, no_limit)) catch error { Outcome.stopped(error) }
-    expect actual == expected
-    if expected is :finished(:fits(_)) and not line.is_empty() { fitted += 1 }
+    if compare_line(program, Model { line, rules }, meters) and not line.is_empty() { fitted += 1 }
   }
 
   fitted

@@ -11,7 +11,7 @@ type Choice { pc: Size, position: Size, stack: Snapshot, syllable_count: Size, c
 
 pub type Machine {
   pc: Size = 0,
-  position: Size = 0,
+  pub readonly position: Size = 0,
   pub readonly value: Int = 0,
   // Only backtracking moves the position back, so this is brought up to date just before it does.
   pub readonly farthest: Size = 0,
@@ -28,6 +28,10 @@ const was_found = -1
 
 pub type Stop = suspended | exhausted | out_of_steps | overflow
 
+// All that a piece's results depend on, besides the line and the position: whether a syllable could
+// end here, and the values of the variables that steer.
+pub data Context { is_in_syllable: Bool, values: List<Int> }
+
 pub fn Machine.new(take initial_values: List<Int>) -> Machine {
   Machine { variables: Variables(initial_values) }
 }
@@ -42,6 +46,21 @@ pub fn Machine.start(edit self, entry: Size) {
   @variables.rewind(0)
   @stack.clear()
   @choices.clear()
+}
+
+// Like `start`, but as if some reading had led to this position and context.
+pub fn Machine.start_at(edit self, entry: Size, position: Size, context: Context, steering: [u32]) {
+  @start(entry)
+  @position = position
+  if not context.is_in_syllable { _ = @boundaries.mark(position, 0) }
+  for index, variable in steering { @variables.assign(variable, context.values[index]) }
+}
+
+pub fn Machine.context(self, steering: [u32]) -> Context {
+  Context {
+    is_in_syllable: @position > @boundaries.last_end(),
+    values: steering.map(variable => @variables.values[variable]),
+  }
 }
 
 // Runs until there's a result, or no choices or steps are left. Each instruction takes one step.

@@ -18,6 +18,9 @@ pub fn Boundaries.new() -> Boundaries { Boundaries {} }
 
 pub fn Boundaries.count(self) -> Size { @marked.size }
 
+// Where the syllable that's being read starts.
+pub fn Boundaries.last_end(self) -> Size { start_of(@marked, @marked.size) }
+
 // Ends a syllable, and returns true, unless that syllable would be empty.
 pub fn Boundaries.mark(edit self, end: Size, label: Int) -> Bool {
   claim result == (end > start_of(old @marked, old @marked.size))

@@ -1,0 +1,90 @@
+// Follows a line through the network to learn which meters may fit it, and how far the others get.
+// The machine runs each piece only once at each place, however many meters ask for it there.
+
+import ../vm/linker { Linked }
+import ../vm/machine { Context, Machine }
+import ./network { Network, Span }
+
+// Both lists have an item for each meter.
+pub data Survey { may_fit: List<Bool>, farthest: List<Size> }
+
+// The context is a position in the surveyor's `contexts`.
+data Place { position: Size, context: Size }
+
+// Where each of a piece's results leads, and how far it read.
+data Findings { places: Span, farthest: Size }
+
+type Surveyor {
+  linked: read Linked,
+  line: [u8],
+  machine: Machine,
+  steps_left: Int,
+  contexts: Map<Context, Size> = Map(),
+  findings: Map<(u32, Place), Findings> = Map(),
+  places: List<Place> = [],
+}
+
+// Returns none if the steps run out or a number overflows, and then nothing is known.
+pub fn Survey.of(linked: Linked, merged: Network, line: [u8], max_steps: Size) -> Survey? {
+  var surveyor = Surveyor {
+    linked,
+    line,
+    machine: Machine(linked.initial_values),
+    steps_left: max_steps,
+  }
+
+  count = linked.meters.size
+  var survey = Survey { may_fit: List.filled(count, false), farthest: List.filled(count, Size(0)) }
+  var pending: List<(u32, Place)> = [(network.origin, surveyor.place())]
+  while pending.pop() is some((node, place)) {
+    surveyor.steps_left -= merged.finishers(node).size
+    for meter in merged.finishers(node) {
+      survey.farthest[meter] = max(survey.farthest[meter], place.position)
+      if place.position == line.size { survey.may_fit[meter] = true }
+    }
+
+    for link in merged.links_from(node) {
+      if surveyor.steps_left <= 0 { return none }
+
+      findings = try surveyor.read_piece(link.piece, place)
+      meters = link.meters.of(merged.meters)
+      surveyor.steps_left -= meters.size + findings.places.of(surveyor.places).size
+      for meter in meters {
+        survey.farthest[meter] = max(survey.farthest[meter], findings.farthest)
+      }
+
+      for next in findings.places.of(surveyor.places) { pending.push((link.target, next)) }
+    }
+  }
+
+  survey
+}
+
+fn Surveyor.read_piece(edit self, piece: u32, place: Place) -> Findings? {
+  if @findings.get((piece, place)) is some(known) { return known }
+
+  context = @contexts.key_at(place.context)
+  @machine.start_at(@linked.pieces[piece], place.position, context, @linked.steering)
+  first = @places.size
+  loop {
+    @steps_left -= @linked.steering.size
+    match @machine.run(@linked.code, @line, edit @steps_left) {
+      :suspended => {
+        next = @place()
+        @places.push(next)
+      }
+      :exhausted => break
+      :out_of_steps | :overflow => return none
+    }
+  }
+
+  findings = Findings { places: Span(first, @places.size), farthest: @machine.farthest }
+  @findings[(piece, place)] = findings
+  findings
+}
+
+// The place that the machine has stopped at.
+fn Surveyor.place(edit self) -> Place {
+  context = @contexts.get_or_insert(@machine.context(@linked.steering), @contexts.size)
+  Place { position: @machine.position, context }
+}
