@@ -27,3 +27,9 @@ pub fn ByteSet.intersection(self, other: ByteSet) -> ByteSet {
   for i in 0..4 { set.words[i] &= other.words[i] }
   set
 }
+
+pub fn ByteSet.complement(self) -> ByteSet {
+  var set = self
+  for i in 0..4 { set.words[i] = ~set.words[i] }
+  set
+}

@@ -1,0 +1,238 @@
+// A decision says what a piece's results are, for any bytes that may be around the place where it
+// starts. It can be told those bytes one at a time, and gets simpler with each.
+//
+// Equal decisions have the same Id, so two texts that lead to one can share the rest of a table.
+
+import ../vm/byte_set { ByteSet }
+import ../vm/moves { Distance }
+
+pub type Id = u32
+
+// A decision looks at no more than this many bytes on either side of the start.
+pub const window = 64
+
+// The order in which bytes are told: backward from the start, and then forward from it.
+pub type Turn = u8
+
+pub const first_ahead: Turn = window
+pub const settled: Turn = 2 * window
+
+pub fn turn_of(offset: Int) -> Turn {
+  require -window <= offset < window
+
+  Turn(if offset < 0 { -1 - offset } else { first_ahead + offset })
+}
+
+// Beyond these, a decision is `unknown`, and the piece is left to the machine.
+const max_moves = 64
+const max_nesting = 250
+
+type Shape =
+  | unknown
+  // A position in `move_lists`, and how far the piece read.
+  | done(u32, Distance)
+  // If a byte is in a set, which is a position in `sets`, it's the first, and else the second.
+  | branch(Turn, u32, Id, Id)
+  // The results of one, and then those of the other, unless the first commits.
+  | both(Id, Id)
+  // `commit` drops the alternatives between itself and the nearest `scope` or `look` around it.
+  | commit(Id)
+  | scope(Id)
+  // If the first commits, it's the second, and else the third.
+  | look(Id, Id, Id)
+  // The decisions of two pieces, which are made together but kept apart.
+  | pair(Id, Id)
+
+// The first byte that a decision needs, a distance that it's sure to read, and its depth.
+data Facts { turn: Turn, least_read: Distance, nesting: u8 }
+
+pub const unknown: Id = 0
+
+pub data OutOfSteps {}
+
+pub type Decisions {
+  shapes: Map<Shape, Facts> = Map(),
+  sets: Map<ByteSet, ()> = Map(),
+  move_lists: Map<List<u32>, ()> = Map(),
+  // For each decision, the number of the last `tell` that reached it, and what it became then.
+  told: List<(u32, Id)> = [],
+  tellings: u32 = 0,
+  steps_left: Int,
+}
+
+pub fn Decisions.new(max_steps: Size) -> Decisions {
+  var decisions = Decisions { steps_left: max_steps }
+  decisions.shapes[:unknown] = Facts { turn: settled, least_read: Distance.max_value(), nesting: 0 }
+  decisions.move_lists[List<u32>()] = ()
+  decisions
+}
+
+// Takes a step, and fails if they've run out. Other calls take steps too, but leave that to this.
+pub fn Decisions.step(edit self) fails OutOfSteps {
+  if @steps_left <= 0 { fail OutOfSteps {} }
+  @steps_left -= 1
+}
+
+pub fn Decisions.turn(self, id: Id) -> Turn { @shapes.value_at(id).turn }
+
+fn Decisions.least_read(self, id: Id) -> Distance { @shapes.value_at(id).least_read }
+
+fn Decisions.shape(self, id: Id) -> Shape { @shapes.key_at(id) }
+
+fn Decisions.add(edit self, shape: Shape, parts: [Id], least_read: Distance) -> Id {
+  var facts = Facts { turn: settled, least_read, nesting: 0 }
+  if shape is :branch(turn, _, _, _) { facts.turn = turn }
+  for id in parts {
+    inner = @shapes.value_at(id)
+    facts.turn = min(facts.turn, inner.turn)
+    facts.nesting = max(facts.nesting, inner.nesting + 1)
+  }
+
+  @steps_left -= 1
+  if facts.nesting > max_nesting { unknown } else { Id(@shapes.position_or_insert(shape, facts)) }
+}
+
+const no_moves: u32 = 0
+
+pub fn Decisions.failure(edit self, farthest: Distance) -> Id { @done(no_moves, farthest) }
+
+pub fn Decisions.success(edit self, move: u32, length: Distance) -> Id {
+  @done(@move_list([move]), length)
+}
+
+fn Decisions.done(edit self, list: u32, farthest: Distance) -> Id {
+  @add(:done(list, farthest), [], farthest)
+}
+
+fn Decisions.move_list(edit self, list: [u32]) -> u32 {
+  u32(@move_lists.position_or_insert(list, ()))
+}
+
+pub fn Decisions.branch(edit self, offset: Int, bytes: ByteSet, yes: Id, no: Id) -> Id {
+  if offset < -window or offset >= window { return unknown }
+  @branch_at(turn_of(offset), u32(@sets.position_or_insert(bytes, ())), yes, no)
+}
+
+fn Decisions.branch_at(edit self, turn: Turn, set: u32, yes: Id, no: Id) -> Id {
+  if yes == no { return yes }
+  @add(:branch(turn, set, yes, no), [yes, no], min(@least_read(yes), @least_read(no)))
+}
+
+pub fn Decisions.both(edit self, first: Id, second: Id) -> Id {
+  match (@shape(first), @shape(second)) {
+    (:unknown | :commit(_), _) => first
+    (:done(list, farthest), _) if list == no_moves and farthest <= @least_read(second) => second
+    (_, :done(list, farthest)) if list == no_moves and farthest <= @least_read(first) => first
+    (:done(_, _), :unknown) => unknown
+    (:done(_, _), :commit(rest)) => @commit(@both(first, rest))
+    (:done(earlier, one_reach), :done(later, other_reach)) => {
+      list = @move_lists.key_at(earlier) + @move_lists.key_at(later)
+      if list.size > max_moves { return unknown }
+      @done(@move_list(list), max(one_reach, other_reach))
+    }
+    else => @add(:both(first, second), [first, second], @least_read(first))
+  }
+}
+
+pub fn Decisions.commit(edit self, rest: Id) -> Id {
+  @add(:commit(rest), [rest], @least_read(rest))
+}
+
+pub fn Decisions.scope(edit self, body: Id) -> Id {
+  match @shape(body) {
+    :unknown | :done(_, _) => body
+    :commit(rest) => rest
+    else => @add(:scope(body), [body], @least_read(body))
+  }
+}
+
+pub fn Decisions.look(edit self, body: Id, yes: Id, no: Id) -> Id {
+  match @shape(body) {
+    :unknown => unknown
+    :commit(_) => yes
+    :done(_, _) => no
+    else => @add(:look(body, yes, no), [body, yes, no], min(@least_read(yes), @least_read(no)))
+  }
+}
+
+pub fn Decisions.pair(edit self, first: Id, second: Id) -> Id {
+  if first == unknown or second == unknown { return unknown }
+  @add(:pair(first, second), [first, second], 0)
+}
+
+// Tells a decision the first byte that it needs. Returns what it becomes, and some bytes that would
+// do the same, including this one.
+pub fn Decisions.tell(edit self, id: Id, byte: u8) -> (Id, ByteSet) {
+  @tellings += 1
+  @told.grow_to(@shapes.size, (0, unknown))
+  var alike = byte_set.all_bytes
+  rest = @given(id, @turn(id), byte, edit alike)
+  (rest, alike)
+}
+
+fn Decisions.given(edit self, id: Id, now: Turn, byte: u8, edit alike: ByteSet) -> Id {
+  if @turn(id) != now { return id }
+  if @told[id].0 == @tellings { return @told[id].1 }
+
+  @steps_left -= 1
+  rest = match @shape(id) {
+    :unknown | :done(_, _) => id
+    :branch(turn, set, yes, no) if turn == now => {
+      bytes = @sets.key_at(set)
+      is_in = bytes.has(byte)
+      alike = alike.intersection(if is_in { bytes } else { bytes.complement() })
+      @given(if is_in { yes } else { no }, now, byte, edit alike)
+    }
+    :branch(turn, set, yes, no) => {
+      (then, otherwise) = @both_given(yes, no, now, byte, edit alike)
+      @branch_at(turn, set, then, otherwise)
+    }
+    :both(first, second) => {
+      earlier = @given(first, now, byte, edit alike)
+      is_final = @shape(earlier) is :commit(_)
+      if is_final { earlier } else { @both(earlier, @given(second, now, byte, edit alike)) }
+    }
+    :commit(inner) => @commit(@given(inner, now, byte, edit alike))
+    :scope(inner) => @scope(@given(inner, now, byte, edit alike))
+    :look(body, yes, no) => {
+      seen = @given(body, now, byte, edit alike)
+      if @turn(seen) == settled {
+        @given(@look(seen, yes, no), now, byte, edit alike)
+      } else {
+        (then, otherwise) = @both_given(yes, no, now, byte, edit alike)
+        @look(seen, then, otherwise)
+      }
+    }
+    :pair(first, second) => {
+      (one, other) = @both_given(first, second, now, byte, edit alike)
+      @pair(one, other)
+    }
+  }
+
+  @told[id] = (@tellings, rest)
+  rest
+}
+
+fn Decisions.both_given(
+  edit self,
+  a: Id,
+  b: Id,
+  now: Turn,
+  byte: u8,
+  edit alike: ByteSet,
+) -> (Id, Id) {
+  first = @given(a, now, byte, edit alike)
+  (first, @given(b, now, byte, edit alike))
+}
+
+// All of one piece's results, in order, and how far it read.
+pub data Verdict { moves: List<u32>, farthest: Distance }
+
+// What a settled decision says of each piece that was paired in it.
+pub fn Decisions.verdicts(self, id: Id) -> List<Verdict> {
+  match @shape(id) {
+    :pair(first, second) => @verdicts(first) + @verdicts(second)
+    :done(list, farthest) => [Verdict { moves: @move_lists.key_at(list), farthest }]
+    else => panic("the decision should be settled and known")
+  }
+}
