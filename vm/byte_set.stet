@@ -14,6 +14,8 @@ pub fn ByteSet.of(bytes: [u8]) -> ByteSet {
   set
 }
 
+pub fn ByteSet.of_ascii(bits: [u64; 2]) -> ByteSet { ByteSet { words: [bits[0], bits[1], 0, 0] } }
+
 pub fn ByteSet.has(self, byte: u8) -> Bool { ((@words[byte >> 6] >> (byte & 63)) & 1) == 1 }
 
 pub fn ByteSet.union(self, other: ByteSet) -> ByteSet {

@@ -1,5 +1,7 @@
 // A set of characters, for reading a line one character at a time.
 
+import ./byte_set { ByteSet }
+
 // ASCII is looked up by its bit. The others are sorted, and searched.
 pub type CharSet { ascii: [u64; 2], others: List<Char> }
 
@@ -28,4 +30,18 @@ pub fn CharSet.first_bytes(self) -> List<u8> {
   }
 
   bytes
+}
+
+// The set's characters in UTF-8: for each run of bytes that may come before the last, the last
+// ones.
+pub fn CharSet.encodings(self) -> Map<List<u8>, ByteSet> {
+  var encodings = Map<List<u8>, ByteSet>()
+  if @ascii != [0, 0] { encodings[List<u8>()] = ByteSet.of_ascii(@ascii) }
+  for char in @others {
+    bytes = "{char}".into_bytes()
+    edit last_bytes = encodings.get_or_insert(bytes[..bytes.size - 1], byte_set.no_bytes)
+    last_bytes = last_bytes.union(ByteSet.of(bytes.last_items(1)))
+  }
+
+  encodings
 }

@@ -295,7 +295,7 @@ fn Machine.suspend_range(edit self, pc: Size, position: Size, low: Int, high: In
   _ = @stack.pop()
 }
 
-fn calculate(arithmetic: Arithmetic, left: Int, right: Int) -> Int? {
+pub fn calculate(arithmetic: Arithmetic, left: Int, right: Int) -> Int? {
   match arithmetic {
     :plus => left.checked_add(right)
     :minus => left.checked_sub(right)
@@ -303,7 +303,7 @@ fn calculate(arithmetic: Arithmetic, left: Int, right: Int) -> Int? {
   }
 }
 
-fn holds(comparison: Comparison, left: Int, right: Int) -> Bool {
+pub fn holds(comparison: Comparison, left: Int, right: Int) -> Bool {
   match comparison {
     :equal => left == right
     :unequal => left != right

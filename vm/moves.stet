@@ -21,8 +21,19 @@ pub data Effects { marks: List<Mark> = [], changes: List<Change> = [] }
 // One result of a piece.
 pub data Move { piece: u32, length: Distance, effects: Effects, value: Value }
 
-pub fn Change.variable(self) -> u32 {
+fn Change.variable(self) -> u32 {
   match self {
     :set(variable, _) | :add(variable, _) => variable
+  }
+}
+
+// A variable that's added to is never also set, since it would then steer (steering.stet).
+pub fn Effects.record(edit self, change: Change) {
+  at = @changes.partition_point(other => other.variable() < change.variable())
+  if @changes.get(at)?.variable() != change.variable() { return @changes.insert(at, change) }
+
+  @changes[at] = match (@changes[at], change) {
+    (:add(variable, earlier), :add(_, later)) => :add(variable, earlier + later)
+    else => change
   }
 }

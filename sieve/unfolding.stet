@@ -1,0 +1,386 @@
+// Runs a piece's bytecode on no line in particular, to get its decision. Where the machine would
+// test a byte, this follows both ways. A way that can't be followed to its end is `unknown`.
+
+import ../vm/byte_set { ByteSet, end_of_line }
+import ../vm/bytecode { Comparison, Op }
+import ../vm/linker { Linked }
+import ../vm/machine { Context, calculate, holds }
+import ../vm/moves { Change, Distance, Effects, Mark, Move, Value }
+import ./decisions { Decisions, Id, OutOfSteps, unknown, window }
+
+// Each pass of a repetition and each number of a range makes the tables larger, so any more than
+// these are left to the machine.
+const max_passes = 4
+const max_range_size = 16
+
+// This bounds the recursion.
+const max_nesting = 100
+
+// A lookahead's body starts with a stack of its own, and what it reads doesn't count.
+data Registers {
+  pc: u32,
+  at: Distance = 0,
+  passes: u8 = 0,
+  is_looking: Bool = false,
+  // Positions in the unfolder's `cells` and `effects`.
+  stack: u32 = 0,
+  effects: u32 = 0,
+}
+
+data Cell { value: Value, below: u32 }
+
+pub type Unfolder {
+  linked: read Linked,
+  pub decisions: Decisions,
+  pub readonly moves: Map<Move, ()> = Map(),
+  context: Context,
+  cells: Map<Cell, ()> = Map(),
+  effects: Map<Effects, ()> = Map.of_pairs([(Effects {}, ())]),
+  // What came of the instructions that fork, in this context.
+  unfolded: Map<Registers, Id> = Map(),
+  nesting: Int = 0,
+}
+
+pub fn Unfolder.new(linked: Linked, take context: Context, max_steps: Size) -> Unfolder {
+  Unfolder { linked, context, decisions: Decisions(max_steps) }
+}
+
+pub fn Unfolder.unfold(edit self, piece: u32, context: Context) -> Id fails OutOfSteps {
+  if context != @context {
+    @context = context
+    @unfolded.clear()
+  }
+
+  @run(Registers { pc: @linked.pieces[piece] }, no_value)
+}
+
+// An expression never uses the value that it starts with.
+const no_value = Value.number(0)
+
+// Follows the instructions that have only one way to go on.
+fn Unfolder.run(edit self, start: Registers, first_value: Value) -> Id fails OutOfSteps {
+  var now = start, value = first_value
+  loop {
+    @decisions.step()
+    op = @linked.code.ops[now.pc]
+    now.pc += 1
+    match op {
+      :number(number) => value = :number(number)
+      :position => value = :position(now.at)
+      :get(variable) => value = @variable(now, variable)
+      :set(variable) => {
+        if @slot(variable) is not none and value is not :number(_) { return unknown }
+        @record(edit now, :set(variable, value))
+      }
+      :add(variable, amount) => {
+        value = @variable(now, variable)
+        if value is :number(before) {
+          value = :number(before.checked_add(amount) else return unknown)
+          @record(edit now, :set(variable, value))
+        } else {
+          @record(edit now, :add(variable, amount))
+        }
+      }
+      :push => @push(edit now, value)
+      :arithmetic(arithmetic) => {
+        (:number(left), :number(right)) = (@pop(edit now), value) else return unknown
+        value = :number(calculate(arithmetic, left, right) else return unknown)
+      }
+      :compare(comparison) => {
+        operand = @pop(edit now)
+        (:number(left), :number(right)) =
+          (operand, value) else return @compare_positions(now, comparison, operand, value)
+
+        if not holds(comparison, left, right) { return @failure(now) }
+      }
+      :range => return @count(@pop(edit now), value, now)
+      :end_syllable(label) => {
+        if not @is_in_syllable(@effects.key_at(now.effects), now.at) { return @failure(now) }
+        @mark(edit now, label)
+        value = :number(label)
+      }
+      :jump(offset) => now = now.jumped(offset)
+      :backtrack => return @failure(now)
+      :call(address) => {
+        @push(edit now, :number(now.pc))
+        now.pc = address
+      }
+      :leave => now.pc = u32(@pop_number(edit now))
+      :push_position => {
+        @push(edit now, :number(replace(edit now.passes, 0)))
+        @push(edit now, :number(now.at))
+      }
+      :loop_if_moved(offset) => {
+        if @pop_number(edit now) == now.at { return @failure(now) }
+        now.passes = u8(@pop_number(edit now) + 1)
+        if now.passes > max_passes { return unknown }
+        now = now.jumped(offset)
+      }
+      :cut | :count_result => {
+        if op is :count_result and @pop_number(edit now) > 1 { return unknown }
+        rest = @nested(now, value)
+        return @decisions.commit(rest)
+      }
+      :found => {
+        rest = @failure(now)
+        return @decisions.commit(rest)
+      }
+      :suspend => return @finish(now, value)
+      :resume_range | :end_look(_) | :recall(_) => panic("a piece's code doesn't run into this")
+      :byte(_)
+          | :text(_)
+          | :one_of(_)
+          | :any_char
+          | :after(_)
+          | :at_end
+          | :choice(_)
+          | :filtered_choice(_, _)
+          | :fence
+          | :look(_)
+          | :filtered_look(_, _) => {
+        if @unfolded.get(now) is some(known) { return known }
+        id = @fork(op, now)
+        @unfolded[now] = id
+        return id
+      }
+    }
+  }
+}
+
+fn Unfolder.nested(edit self, now: Registers, value: Value) -> Id fails OutOfSteps {
+  if @nesting >= max_nesting { return unknown }
+
+  @nesting += 1
+  id = @run(now, value)
+  @nesting -= 1
+  id
+}
+
+// Follows an instruction that doesn't use the value, and has several ways to go on.
+fn Unfolder.fork(edit self, op: Op, now: Registers) -> Id fails OutOfSteps {
+  linked = @linked
+  failure = @failure(now)
+  match op {
+    :byte(byte) => @read_text(now, [byte])
+    :text(index) => @read_text(now, linked.code.texts[index])
+    :one_of(index) => @read_one_of(now, linked.code.char_sets[index].encodings())
+    :any_char => {
+      var id = failure
+      for index, first_bytes in first_bytes_by_size {
+        rest = @read_on(now, index + 1, :char(now.at))
+        id = @decisions.branch(now.at, first_bytes, rest, id)
+      }
+
+      id
+    }
+    :after(index) => {
+      text = linked.code.texts[index]
+      rest = @nested(now, :position(now.at))
+      @if_text(Int(now.at) - text.size, text, rest, failure)
+    }
+    :at_end => {
+      rest = @nested(now, no_value)
+      @if_text(now.at, [end_of_line], rest, failure)
+    }
+    :choice(_) | :filtered_choice(_, _) => @choose(now.jumped(-1))
+    :fence => {
+      body = @nested(now, no_value)
+      @decisions.scope(body)
+    }
+    :look(offset) | :filtered_look(offset, _) => {
+      body = @nested(Registers { ..now, stack: 0, is_looking: true }, no_value)
+      rest = @nested(now.jumped(offset + 1), :position(now.at))
+      is_wanted = linked.code.ops[now.jumped(offset).pc] is :end_look(true)
+      if is_wanted {
+        @decisions.look(body, rest, failure)
+      } else {
+        @decisions.look(body, failure, rest)
+      }
+    }
+    else => panic("`run` follows the other instructions")
+  }
+}
+
+// The bytes that start a character of one, two, three and four bytes in UTF-8.
+const first_bytes_by_size = [(0, 0x80), (0xc0, 0xe0), (0xe0, 0xf0), (0xf0, 0xf8)].map(
+  ((low, high)) => {
+    ByteSet.of(List.filled_by(high - low, index => u8(low + index)))
+  }
+)
+
+fn Unfolder.read_on(edit self, now: Registers, size: Size, value: Value) -> Id fails OutOfSteps {
+  @nested(Registers { ..now, at: now.ahead(size) else return unknown }, value)
+}
+
+fn Unfolder.read_text(edit self, now: Registers, text: [u8]) -> Id fails OutOfSteps {
+  rest = if now.ahead(text.size) is some(end) {
+    @read_on(now, text.size, :position(end))
+  } else {
+    unknown
+  }
+
+  failure = @failure(now)
+  @if_text(now.at, text, rest, failure)
+}
+
+fn Unfolder.read_one_of(edit self, now: Registers, encodings: Map<List<u8>, ByteSet>) -> Id
+    fails OutOfSteps {
+  failure = @failure(now)
+  var ways = List<Id>()
+  for front, last_bytes in encodings {
+    rest = @read_on(now, front.size + 1, :char(now.at))
+    ending = @decisions.branch(front.size + now.at, last_bytes, rest, failure)
+    ways.push(@if_text(now.at, front, ending, failure))
+  }
+
+  @in_order(ways, failure)
+}
+
+fn Unfolder.if_text(edit self, offset: Int, text: [u8], yes: Id, no: Id) -> Id {
+  var id = yes
+  for index, byte in reverse text {
+    id = @decisions.branch(offset + index, ByteSet.of([byte]), id, no)
+  }
+
+  id
+}
+
+// Follows a whole chain of choices, so that a long list of words needs no deep recursion.
+fn Unfolder.choose(edit self, first: Registers) -> Id fails OutOfSteps {
+  var ways = List<Id>(), now = first
+  while @linked.code.ops[now.pc] is :choice(offset) | :filtered_choice(offset, _) {
+    ways.push(@nested(now.jumped(1), no_value))
+    now = now.jumped(offset + 1)
+  }
+
+  ways.push(@nested(Registers { ..now, passes: 0 }, no_value))
+  failure = @failure(now)
+  @in_order(ways, failure)
+}
+
+fn Unfolder.count(edit self, first: Value, last: Value, now: Registers) -> Id fails OutOfSteps {
+  (:number(low), :number(high)) = (first, last) else return unknown
+  if i128(high) - i128(low) >= max_range_size { return unknown }
+
+  var ways = List<Id>()
+  for number in low..=high { ways.push(@nested(now.jumped(1), :number(number))) }
+  failure = @failure(now)
+  @in_order(ways, failure)
+}
+
+fn Unfolder.in_order(edit self, ways: [Id], failure: Id) -> Id {
+  if ways.size <= 1 { return ways.first() else failure }
+
+  earlier = @in_order(ways[..ways.size / 2], failure)
+  later = @in_order(ways[ways.size / 2..], failure)
+  @decisions.both(earlier, later)
+}
+
+// A position can be compared with a small number by looking back for the line's start.
+fn Unfolder.compare_positions(
+  edit self,
+  now: Registers,
+  comparison: Comparison,
+  left: Value,
+  right: Value,
+) -> Id fails OutOfSteps {
+  rest = @nested(now, right)
+  failure = @failure(now)
+  (at, number, sign) = match (left, right) {
+    (:position(one), :position(other)) => return if holds(comparison, one, other) {
+      rest
+    } else {
+      failure
+    }
+    (:position(distance), :number(bound)) => (distance, bound, 1)
+    (:number(bound), :position(distance)) => (distance, bound, -1)
+    else => return unknown
+  }
+
+  if number < -window or number > window { return unknown }
+  below = if holds(comparison, -sign, 0) { rest } else { failure }
+  level = if holds(comparison, 0, 0) { rest } else { failure }
+  above = if holds(comparison, sign, 0) { rest } else { failure }
+  not_below = @if_start_before(number - at + 1, level, above)
+  @if_start_before(number - at, below, not_below)
+}
+
+// The bytes before the line are told as `end_of_line`, like those after it.
+fn Unfolder.if_start_before(edit self, position: Int, yes: Id, no: Id) -> Id {
+  if position <= 0 { no } else { @if_text(-position, [end_of_line], yes, no) }
+}
+
+fn Unfolder.failure(edit self, now: Registers) -> Id {
+  @decisions.failure(if now.is_looking { 0 } else { now.at })
+}
+
+fn Unfolder.finish(edit self, now: Registers, value: Value) -> Id {
+  piece = u32(@linked.pieces.partition_point(entry => entry < now.pc) - 1)
+  move = Move { piece, length: now.at, effects: @effects.key_at(now.effects), value }
+  @decisions.success(u32(@moves.position_or_insert(move, ())), now.at)
+}
+
+// The context that a move leads to from the one that was unfolded last.
+pub fn Unfolder.context_after(self, move: Move) -> Context {
+  var values = @context.values
+  for change in move.effects.changes {
+    if change is :set(variable, :number(number)) and @slot(variable) is some(slot) {
+      values[slot] = number
+    }
+  }
+
+  Context { is_in_syllable: @is_in_syllable(move.effects, move.length), values }
+}
+
+fn Unfolder.is_in_syllable(self, effects: Effects, at: Distance) -> Bool {
+  if effects.marks.last() is some(mark) { at > mark.end } else { at > 0 or @context.is_in_syllable }
+}
+
+// Where a context has a variable, if it's one that steers.
+fn Unfolder.slot(self, variable: u32) -> Int? {
+  slot = @linked.steering.partition_point(other => other < variable)
+  if @linked.steering.get(slot) == variable { slot } else { none }
+}
+
+fn Unfolder.variable(self, now: Registers, variable: u32) -> Value {
+  slot = @slot(variable) else return :variable(variable)
+  for change in @effects.key_at(now.effects).changes {
+    if change is :set(assigned, value) and assigned == variable { return value }
+  }
+
+  :number(@context.values[slot])
+}
+
+fn Unfolder.record(edit self, edit now: Registers, change: Change) {
+  var effects = copy @effects.key_at(now.effects)
+  effects.record(change)
+  now.effects = u32(@effects.position_or_insert(effects, ()))
+}
+
+fn Unfolder.mark(edit self, edit now: Registers, label: Int) {
+  var effects = copy @effects.key_at(now.effects)
+  effects.marks.push(Mark { end: now.at, label })
+  now.effects = u32(@effects.position_or_insert(effects, ()))
+}
+
+fn Unfolder.push(edit self, edit now: Registers, value: Value) {
+  now.stack = u32(@cells.position_or_insert(Cell { value, below: now.stack }, ()))
+}
+
+fn Unfolder.pop(self, edit now: Registers) -> Value {
+  cell = @cells.key_at(now.stack)
+  now.stack = cell.below
+  cell.value
+}
+
+fn Unfolder.pop_number(self, edit now: Registers) -> Int {
+  :number(number) = @pop(edit now) else panic("the machine's own cells hold numbers")
+  number
+}
+
+fn Registers.jumped(self, offset: Int) -> Registers { Registers { ..self, pc: u32(offset + @pc) } }
+
+// The distance after reading `size` more bytes, if that's inside the window.
+fn Registers.ahead(self, size: Size) -> Distance? {
+  if size + @at > window { none } else { Distance(size + @at) }
+}
