@@ -9,6 +9,7 @@ part expressions, rulebook, search
 
 import ./sieve/network { Network }
 import ./sieve/survey { Survey }
+import ./sieve/tables { Tables }
 import ./vm/bytecode { Fragment, Instruction, Offset, Op }
 import ./vm/linker { Linked }
 import ./vm/machine { Machine }

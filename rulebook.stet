@@ -59,7 +59,8 @@ pub fn Rulebook.compile(self) -> Program fails RulebookError {
   }
 
   Program {
-    network: Network.of(linked),
+    sieve: Network.of(linked)
+      .map(merged => Sieve { tables: Tables.of(linked, merged), network: merged }),
     linked,
     shared_prefixes: prefixes.find_shared(@meters),
     meter_names: @meters.keys(),

@@ -6,12 +6,14 @@ part of bahr
 pub type Program {
   linked: Linked,
   // This is none if the meters were too tangled to merge.
-  network: Network?,
+  sieve: Sieve?,
   shared_prefixes: List<SharedPrefix?>,
   meter_names: List<Text>,
   // Each fit starts with a copy of this, which saves hashing the names again.
   variables: Map<Text, Int>,
 }
+
+type Sieve { network: Network, tables: Tables }
 
 // One reading of a whole line. `value` is the result that the meter's body yielded, and `variables`
 // has the values that this reading left.
@@ -126,9 +128,9 @@ fn Search.advance(edit self, edit steps_left: Int) -> Fit? fails SearchError {
 
 // Planning has `max_steps` of its own, so a plan that's given up takes none from the search.
 fn Program.plan(self, line: Str, max_steps: Int) -> Guide {
-  merged = @network else return :unaided
+  sieve = @sieve else return :unaided
   steps = max_steps.clamp(0, planning_steps_per_op * @linked.code.ops.size)
-  :surveyed(Survey.of(@linked, merged, line, steps) else return :unaided)
+  :surveyed(Survey.of(@linked, sieve.network, line, steps) else return :unaided)
 }
 
 // Starts the next meter whose outcome isn't known already.

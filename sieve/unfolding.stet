@@ -32,7 +32,8 @@ data Cell { value: Value, below: u32 }
 pub type Unfolder {
   linked: read Linked,
   pub decisions: Decisions,
-  pub readonly moves: Map<Move, ()> = Map(),
+  // Each has the context that it leads to, so that a decision means the same in any context.
+  pub readonly moves: Map<(Move, Context), ()> = Map(),
   context: Context,
   cells: Map<Cell, ()> = Map(),
   effects: Map<Effects, ()> = Map.of_pairs([(Effects {}, ())]),
@@ -317,11 +318,10 @@ fn Unfolder.failure(edit self, now: Registers) -> Id {
 fn Unfolder.finish(edit self, now: Registers, value: Value) -> Id {
   piece = u32(@linked.pieces.partition_point(entry => entry < now.pc) - 1)
   move = Move { piece, length: now.at, effects: @effects.key_at(now.effects), value }
-  @decisions.success(u32(@moves.position_or_insert(move, ())), now.at)
+  @decisions.success(u32(@moves.position_or_insert((move, @context_after(move)), ())), now.at)
 }
 
-// The context that a move leads to from the one that was unfolded last.
-pub fn Unfolder.context_after(self, move: Move) -> Context {
+fn Unfolder.context_after(self, move: Move) -> Context {
   var values = @context.values
   for change in move.effects.changes {
     if change is :set(variable, :number(number)) and @slot(variable) is some(slot) {

@@ -14,7 +14,7 @@ fn lengths(take code: List<Instruction>, line: Str) -> List<Distance>? {
   }
 
   if id == unknown { return none }
-  unfolder.decisions.verdicts(id)[0].moves.map(move => unfolder.moves.key_at(move).length)
+  unfolder.decisions.verdicts(id)[0].moves.map(move => unfolder.moves.key_at(move).0.length)
 }
 
 test "a repetition is followed for a few passes, and is unknown beyond them" {

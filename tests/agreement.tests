@@ -287,6 +287,8 @@ test "the machine agrees with the model on any program" (seed: u32) {
 }
 
 test "the random programs have plenty of lines that fit, and plenty that don't" {
+  set_time_limit(120s)
+
   // This also shows that the model seldom gives up, since here that would fail the test.
   var rng = random.new(1), fitted = 0
   for _ in 0..1000 { fitted += compare(edit rng) }

@@ -1,0 +1,181 @@
+// The pieces' results, worked out for every text and context when the program is compiled.
+//
+// The pieces that the meters use most form one group, whose results are all found by one reading
+// of the text. Each of the others is a group by itself, and is only read where a meter asks for it.
+
+import ../vm/linker { Linked }
+import ../vm/machine { Context, Machine }
+import ../vm/moves { Distance, Move }
+import ./decisions { OutOfSteps }
+import ./network { Network, Span }
+import ./reader { Reader, State }
+import ./unfolding { Unfolder }
+
+// As much of a move as it takes to follow it. Its column is its piece's column in `targets`.
+pub data Hop { column: u8, length: Distance, context: u16, move: u16 }
+
+// Hops are followed this many at a time, with no branches. Column 0 leads nowhere, and fills gaps.
+pub const batch_size = 3
+
+const no_hop = Hop { column: 0, length: 0, context: 0, move: 0 }
+
+// A group's results at some place. `farthest` has the distance that each of its pieces read.
+pub data Outcome { batches: Span, farthest: Span, most_read: Distance }
+
+// A piece's group, and its position there. Its column is one more than that.
+pub data Seat { group: u32, index: u8 }
+
+pub const common_group = 0
+
+pub data Tables {
+  reader: Reader,
+  // For each context that was reached, the reader's start for each group.
+  starts: List<State>,
+  group_count: u32,
+  seats: List<Seat>,
+  // One for each of the reader's leaves.
+  outcomes: List<Outcome>,
+  batches: List<[Hop; batch_size]>,
+  distances: List<Distance>,
+  moves: List<Move>,
+  // For each node of the network, where each common piece leads, and whether it has other links.
+  targets: List<u32>,
+  column_count: u8,
+  has_rare_links: List<Bool>,
+}
+
+// These bound the time and memory that compiling takes. What's left out is left to the machine.
+const steps_per_op = 2_000
+const max_steps = 20_000_000
+
+// A piece is common if it has at least one in this many of the network's links.
+const common_share = 32
+
+type Builder {
+  unfolder: Unfolder,
+  rows: reader.Builder,
+  contexts: Map<Context, ()>,
+  starts: List<State> = [],
+  outcomes: List<Outcome> = [Outcome { batches: Span(0, 0), farthest: Span(0, 0), most_read: 0 }],
+  batches: List<[Hop; batch_size]> = [],
+  distances: List<Distance> = [],
+}
+
+pub fn Tables.of(linked: Linked, merged: Network) -> Tables {
+  groups = group_pieces(linked.pieces.size, merged)
+  var seats = List.filled(linked.pieces.size, Seat { group: 0, index: 0 })
+  for group, pieces in groups {
+    for index, piece in pieces { seats[piece] = Seat { group: u32(group), index: u8(index) } }
+  }
+
+  first = Machine(linked.initial_values).context(linked.steering)
+  var builder = Builder {
+    unfolder: Unfolder(linked, first, min(steps_per_op * linked.code.ops.size, max_steps)),
+    rows: reader.Builder(linked.code),
+    contexts: Map.of_pairs([(first, ())]),
+  }
+
+  builder.add_all(groups) catch OutOfSteps(_) {}
+
+  column_count = groups[common_group].size + 1
+  var targets = List.filled(merged.nodes.size * column_count, network.nowhere)
+  var has_rare_links = List.filled(merged.nodes.size, false)
+  for node in 0..merged.nodes.size {
+    for link in merged.links_from(u32(node)) {
+      seat = seats[link.piece]
+      if seat.group == common_group {
+        targets[node * column_count + seat.index + 1] = link.target
+      } else {
+        has_rare_links[node] = true
+      }
+    }
+  }
+
+  Builder { unfolder, rows, starts, outcomes, batches, distances, .. } = take builder
+  Tables {
+    moves: unfolder.moves.map((key, _) => key.0),
+    reader: rows.finish(),
+    starts,
+    group_count: u32(groups.size),
+    seats,
+    outcomes,
+    batches,
+    distances,
+    targets,
+    column_count: u8(column_count),
+    has_rare_links,
+  }
+}
+
+fn group_pieces(piece_count: Size, merged: Network) -> List<List<u32>> {
+  var counts = List.filled(piece_count, 0), groups: List<List<u32>> = [[]]
+  for link in merged.links { counts[link.piece] += 1 }
+  for piece, count in counts {
+    is_common = count * common_share >= merged.links.size
+    if is_common { groups[common_group].push(u32(piece)) } else { groups.push([u32(piece)]) }
+  }
+
+  groups
+}
+
+// A group's moves may lead to new contexts, which then get their turn.
+fn Builder.add_all(edit self, groups: [List<u32>]) fails OutOfSteps {
+  var done = 0
+  while done < @contexts.size {
+    context = copy @contexts.key_at(done)
+    for pieces in groups { @add_group(pieces, context) }
+    done += 1
+  }
+}
+
+fn Builder.add_group(edit self, pieces: [u32], context: Context) fails OutOfSteps {
+  var id = @unfolder.decisions.failure(0)
+  for index, piece in pieces {
+    unfolded = @unfolder.unfold(piece, context)
+    id = if index == 0 { unfolded } else { @unfolder.decisions.pair(id, unfolded) }
+  }
+
+  start = @rows.add(edit @unfolder.decisions, id)
+  while @outcomes.size < @rows.leaves.size { @add_outcome(@rows.leaves.key_at(@outcomes.size)) }
+  @starts.push(start)
+}
+
+fn Builder.add_outcome(edit self, leaf: decisions.Id) fails OutOfSteps {
+  first_batch = @batches.size
+  first_distance = @distances.size
+  var count = 0, most_read: Distance = 0
+  for index, verdict in @unfolder.decisions.verdicts(leaf) {
+    @distances.push(verdict.farthest)
+    most_read = max(most_read, verdict.farthest)
+    for number in verdict.moves {
+      (move, context) = @unfolder.moves.key_at(number)
+      if count % batch_size == 0 { @batches.push([no_hop; batch_size]) }
+      @batches[first_batch + count / batch_size][count % batch_size] = Hop {
+        column: u8(index + 1),
+        length: move.length,
+        context: u16.of(@contexts.position_or_insert(context, ())) else fail OutOfSteps {},
+        move: u16.of(number) else fail OutOfSteps {},
+      }
+
+      count += 1
+    }
+  }
+
+  @outcomes.push(Outcome {
+    batches: Span(first_batch, @batches.size),
+    farthest: Span(first_distance, @distances.size),
+    most_read,
+  })
+}
+
+// The leaf that has a group's results at a place. It's 0 if they aren't in the tables.
+pub inline fn Tables.leaf(
+  self,
+  group: u32,
+  context: u16,
+  line: [u8],
+  position: Size,
+) -> reader.Leaf {
+  start = @starts.get(Int(context) * @group_count + group) else reader.unknown
+  @reader.settle(start, line, position)
+}
