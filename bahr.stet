@@ -5,14 +5,16 @@
 
 pub module
 
-part expressions, rulebook, search
+part expressions, planning, rulebook, search
 
+import ./sieve/chart { Chart }
 import ./sieve/network { Network }
 import ./sieve/survey { Survey }
 import ./sieve/tables { Tables }
 import ./vm/bytecode { Fragment, Instruction, Offset, Op }
 import ./vm/linker { Linked }
 import ./vm/machine { Machine }
+import ./vm/moves { Readings }
 import ./vm/prefixes { SharedPrefix }
 import ./vm/syllables
 

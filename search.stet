@@ -13,8 +13,6 @@ pub type Program {
   variables: Map<Text, Int>,
 }
 
-type Sieve { network: Network, tables: Tables }
-
 // One reading of a whole line. `value` is the result that the meter's body yielded, and `variables`
 // has the values that this reading left.
 pub data Fit { meter: Text, syllables: List<Syllable>, value: Int, variables: Map<Text, Int> }
@@ -61,19 +59,9 @@ pub type Search {
   line: Str,
   machine: Machine,
   guide: Guide = :unplanned,
-  // One for each meter that has finished. The meter that's being tried is the one after them.
-  attempts: List<Attempt> = [],
+  // The meter that's being tried. All of those before it have finished.
+  meter: Size = 0,
 }
-
-// What was learned about the line before any meter was tried.
-type Guide = unplanned | surveyed(Survey) | unaided
-
-// A plan covers every reading, so on a line that has a vast number it would hold up the first fit.
-// It's given up after this many steps for each instruction of the program, which changes no answer.
-const planning_steps_per_op = 64
-
-// How far a meter got into the line, and into its own code.
-type Attempt { farthest: Size, instructions: Size }
 
 pub fn Program.search(self, line: Str) -> Search {
   Search { program: self, line, machine: Machine(@linked.initial_values) }
@@ -91,13 +79,8 @@ pub fn Search.next(edit self, max_steps: Int) -> Fit? fails SearchError {
 // The farthest point that was reached by the meters that have been tried to their end. That's all
 // of them once `next` has returned none.
 pub fn Search.reach(self) -> Reach {
-  position = @attempts.max_by(attempt => attempt.farthest)?.farthest else 0
-  var meters = List<Text>()
-  for meter, attempt in @attempts {
-    if attempt.farthest == position { meters.push(@program.meter_names[meter]) }
-  }
-
-  Reach { position, meters }
+  (position, meters) = @farthest()
+  Reach { position, meters: meters.map(meter => @program.meter_names[meter]) }
 }
 
 fn Search.advance(edit self, edit steps_left: Int) -> Fit? fails SearchError {
@@ -106,16 +89,16 @@ fn Search.advance(edit self, edit steps_left: Int) -> Fit? fails SearchError {
     @start_meter()
   }
 
-  while @program.meter_names.get(@attempts.size) is some(meter) {
-    match @machine.run(@program.linked.code, @line, edit steps_left) {
+  while @program.meter_names.get(@meter) is some(meter) {
+    readings = @guide.readings(@program, @meter)
+    match @machine.run(@program.linked.code, @line, readings, edit steps_left) {
       :suspended => if @fit(meter) is some(fit) {
         // A fit is paid for by its size, so that the steps limit the memory that fits can take.
         steps_left -= fit.syllables.size + fit.variables.size
         return fit
       }
       :exhausted => {
-        instructions = @machine.code_end - @program.linked.meters[@attempts.size]
-        @attempts.push(Attempt { farthest: @machine.farthest, instructions })
+        @finish_meter()
         @start_meter()
       }
       :out_of_steps => fail :out_of_steps(meter)
@@ -124,34 +107,6 @@ fn Search.advance(edit self, edit steps_left: Int) -> Fit? fails SearchError {
   }
 
   none
-}
-
-// Planning has `max_steps` of its own, so a plan that's given up takes none from the search.
-fn Program.plan(self, line: Str, max_steps: Int) -> Guide {
-  sieve = @sieve else return :unaided
-  steps = max_steps.clamp(0, planning_steps_per_op * @linked.code.ops.size)
-  :surveyed(Survey.of(@linked, sieve.network, line, steps) else return :unaided)
-}
-
-// Starts the next meter whose outcome isn't known already.
-fn Search.start_meter(edit self) {
-  while @program.linked.meters.get(@attempts.size) is some(entry) {
-    attempt = @known_attempt(@attempts.size) else return @machine.start(entry)
-    @attempts.push(attempt)
-  }
-}
-
-fn Search.known_attempt(self, meter: Size) -> Attempt? {
-  if @guide is :surveyed(found) {
-    if found.may_fit[meter] { return none }
-    return Attempt { farthest: found.farthest[meter], instructions: 0 }
-  }
-
-  // A meter would fail just as an earlier one did, if that ran only code that the two share. An
-  // attempt that had a fit never qualifies, since it ran the instructions after its body.
-  prefix = try @program.shared_prefixes[meter]
-  earlier = @attempts[prefix.meter]
-  if earlier.instructions <= prefix.size { earlier } else { none }
 }
 
 // The reading that the machine has stopped at. A result that marked no syllables isn't one.

@@ -118,6 +118,7 @@ fn Decisions.branch_at(edit self, turn: Turn, set: u32, yes: Id, no: Id) -> Id {
   @add(:branch(turn, set, yes, no), [yes, no], min(@least_read(yes), @least_read(no)))
 }
 
+// allow(may-not-terminate): a decision is no deeper than max_nesting.
 pub fn Decisions.both(edit self, first: Id, second: Id) -> Id {
   match (@shape(first), @shape(second)) {
     (:unknown | :commit(_), _) => first
@@ -170,6 +171,7 @@ pub fn Decisions.tell(edit self, id: Id, byte: u8) -> (Id, ByteSet) {
   (rest, alike)
 }
 
+// allow(may-not-terminate): a decision is no deeper than max_nesting.
 fn Decisions.given(edit self, id: Id, now: Turn, byte: u8, edit alike: ByteSet) -> Id {
   if @turn(id) != now { return id }
   if @told[id].0 == @tellings { return @told[id].1 }
@@ -229,6 +231,7 @@ fn Decisions.both_given(
 pub data Verdict { moves: List<u32>, farthest: Distance }
 
 // What a settled decision says of each piece that was paired in it.
+// allow(may-not-terminate): a decision is no deeper than max_nesting.
 pub fn Decisions.verdicts(self, id: Id) -> List<Verdict> {
   match @shape(id) {
     :pair(first, second) => @verdicts(first) + @verdicts(second)

@@ -82,6 +82,7 @@ pub fn Builder.add(edit self, edit source: Decisions, id: Id) -> State fails Out
 }
 
 // The state for a decision that has been told every byte before this turn.
+// allow(may-not-terminate): each call is for a later turn.
 fn Builder.state(edit self, edit source: Decisions, id: Id, next_turn: Turn) -> State
     fails OutOfSteps {
   needed = source.turn(id)

@@ -3,6 +3,7 @@
 
 import ../vm/linker { Linked }
 import ../vm/machine { Context, Machine }
+import ../vm/moves { Readings }
 import ./network { Network, Span }
 
 // Both lists have an item for each meter.
@@ -68,7 +69,7 @@ fn Surveyor.read_piece(edit self, piece: u32, place: Place) -> Findings? {
   first = @places.size
   loop {
     @steps_left -= @linked.steering.size
-    match @machine.run(@linked.code, @line, edit @steps_left) {
+    match @machine.run(@linked.code, @line, Readings.empty(), edit @steps_left) {
       :suspended => {
         next = @place()
         @places.push(next)

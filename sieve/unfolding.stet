@@ -59,6 +59,7 @@ pub fn Unfolder.unfold(edit self, piece: u32, context: Context) -> Id fails OutO
 const no_value = Value.number(0)
 
 // Follows the instructions that have only one way to go on.
+// allow(may-not-terminate): it only calls itself through `nested`, which limits the depth.
 fn Unfolder.run(edit self, start: Registers, first_value: Value) -> Id fails OutOfSteps {
   var now = start, value = first_value
   loop {
@@ -269,6 +270,7 @@ fn Unfolder.count(edit self, first: Value, last: Value, now: Registers) -> Id fa
   @in_order(ways, failure)
 }
 
+// allow(may-not-terminate): each call has half of the ways.
 fn Unfolder.in_order(edit self, ways: [Id], failure: Id) -> Id {
   if ways.size <= 1 { return ways.first() else failure }
 

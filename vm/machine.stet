@@ -2,12 +2,20 @@
 
 import ./byte_set { end_of_line }
 import ./bytecode { Arithmetic, Code, Comparison }
+import ./moves { Move, Readings, Value, no_branch }
 import ./stack { Snapshot, Stack }
 import ./syllables { Boundaries }
 import ./variables { Variables }
 
 // A suspended expression. It holds only sizes and indexes, so it's always as cheap to make.
-type Choice { pc: Size, position: Size, stack: Snapshot, syllable_count: Size, checkpoint: Size }
+type Choice {
+  pc: u32,
+  branch: u16,
+  position: Size,
+  stack: Snapshot,
+  syllable_count: Size,
+  checkpoint: Size,
+}
 
 pub type Machine {
   pc: Size = 0,
@@ -19,6 +27,8 @@ pub type Machine {
   pub readonly code_end: Size = 0,
   pub readonly boundaries: Boundaries = Boundaries(),
   pub readonly variables: Variables,
+  // In an outline, the first of the moves that may come next.
+  branch: u16 = no_branch,
   stack: Stack = Stack(),
   choices: List<Choice> = [],
 }
@@ -37,8 +47,9 @@ pub fn Machine.new(take initial_values: List<Int>) -> Machine {
 }
 
 // Goes back to the start of the line, to run the code at `entry`. The memory is kept for reuse.
-pub fn Machine.start(edit self, entry: Size) {
+pub fn Machine.start(edit self, entry: Size, branch: u16 = no_branch) {
   @pc = entry
+  @branch = branch
   @position = 0
   @farthest = 0
   @code_end = entry
@@ -65,7 +76,13 @@ pub fn Machine.context(self, steering: [u32]) -> Context {
 
 // Runs until there's a result, or no choices or steps are left. Each instruction takes one step.
 // Unless the choices ran out, another call carries on from where this one stopped.
-pub fn Machine.run(edit self, code: Code, line: [u8], edit steps_left: Int) -> Stop {
+pub fn Machine.run(
+  edit self,
+  code: Code,
+  line: [u8],
+  readings: Readings,
+  edit steps_left: Int,
+) -> Stop {
   // These are locals while the loop runs, so that they can stay in registers.
   var pc: Int = @pc, position: Int = @position, value = @value, steps = steps_left
   var code_end: Int = @code_end, stop = Stop.exhausted
@@ -184,7 +201,21 @@ pub fn Machine.run(edit self, code: Code, line: [u8], edit steps_left: Int) -> S
         continue
       }
       :backtrack => {}
-      :recall(_) => panic("an outline can't be run")
+      :recall(piece) => {
+        taken = readings.find(@branch, piece)
+        if taken != no_branch {
+          branch = readings.branches[taken]
+          @branch = readings.find(branch.next_sibling, piece)
+          if @branch != no_branch { @suspend(pc - 1, position) }
+
+          move = readings.moves[branch.move]
+          value = @make(move, position, line)
+          position += move.length
+          steps -= move.effects.changes.size
+          @branch = branch.first_child
+          continue
+        }
+      }
       :call(address) => {
         @stack.push(pc)
         pc = address
@@ -255,6 +286,7 @@ pub fn Machine.run(edit self, code: Code, line: [u8], edit steps_left: Int) -> S
     choice = @choices.pop() else break
     pc = choice.pc
     position = choice.position
+    @branch = choice.branch
     @stack.restore(choice.stack)
     @boundaries.rewind(choice.syllable_count)
     @variables.rewind(choice.checkpoint)
@@ -271,12 +303,39 @@ pub fn Machine.run(edit self, code: Code, line: [u8], edit steps_left: Int) -> S
 
 inline fn Machine.suspend(edit self, pc: Size, position: Size) {
   @choices.push(Choice {
-    pc,
+    pc: u32(pc),
+    branch: @branch,
     position,
     stack: @stack.save(),
     syllable_count: @boundaries.count(),
     checkpoint: @variables.checkpoint(),
   })
+}
+
+// Does what a piece that started here would have done, and returns its value.
+inline fn Machine.make(edit self, move: Move, start: Size, line: [u8]) -> Int {
+  for mark in move.effects.marks {
+    if not @boundaries.mark(start + mark.end, mark.label) { panic("a move has no empty syllable") }
+  }
+
+  for change in move.effects.changes {
+    match change {
+      :set(variable, value) => @variables.assign(variable, @evaluate(value, start, line))
+      :add(variable, amount) => @variables.assign(variable, @variables.values[variable] + amount)
+    }
+  }
+
+  @evaluate(move.value, start, line)
+}
+
+inline fn Machine.evaluate(self, value: Value, start: Size, line: [u8]) -> Int {
+  match value {
+    :number(number) => number
+    :position(distance) => start + distance
+    :char(distance) =>
+      Int(line.decode_char(start + distance)?.0 else panic("the move read this character"))
+    :variable(variable) => @variables.values[variable]
+  }
 }
 
 // Keeps only the oldest `fence` choices. The assignments that were made stay on the trail, so

@@ -43,6 +43,7 @@ fn Outliner.number(edit self, drafted: u32) -> u32 {
   number
 }
 
+// allow(may-not-terminate): `draft_foot` stops at max_nesting.
 fn Outliner.draft(edit self, body: Fragment, depth: Int) -> List<Instruction> {
   var draft = List<Instruction>()
   if body.spans.is_empty() {
@@ -122,6 +123,7 @@ fn Outliner.most_syllables(self, draft: [Instruction]) -> Int {
 
 // This only guides which rules are feet, so it can afford to miss a mark in a deep or circular
 // call.
+// allow(may-not-terminate): it stops at max_nesting.
 fn Outliner.may_mark(edit self, code: [Instruction], depth: Int) -> Bool {
   rules = @rules
   for instruction in code {

@@ -1,0 +1,102 @@
+// Decides which meters a search has to run, and keeps track of how far the others would have got.
+
+part of bahr
+
+type Sieve { network: Network, tables: Tables }
+
+// Each of these gives the same answers. They're in order from the fastest.
+type Guide =
+  | unplanned
+  // The outlines of the chart's meters are run. The number is how many of those have finished.
+  | charted(Chart, Size)
+  // The meters that may fit are run in full.
+  | surveyed(Survey)
+  // Every meter is run, unless it begins like one that failed. Each that has finished is listed.
+  | unaided(List<Attempt>)
+
+// How far a meter got into the line, and into its own code.
+type Attempt { farthest: Size, instructions: Size }
+
+// A plan covers every reading, so on a line that has a vast number it would hold up the first fit.
+// It's given up after this many steps for each instruction of the program.
+const planning_steps_per_op = 64
+
+// Planning has `max_steps` of its own, so a plan that's given up takes none from the search.
+fn Program.plan(self, line: Str, max_steps: Int) -> Guide {
+  sieve = @sieve else return :unaided([])
+  steps = max_steps.clamp(0, planning_steps_per_op * @linked.code.ops.size)
+  if Chart.of(sieve.tables, sieve.network, line, steps) is some(found) { return :charted(found, 0) }
+  :surveyed(Survey.of(@linked, sieve.network, line, steps) else return :unaided([]))
+}
+
+fn Program.charting_sieve(self) -> read Sieve { @sieve else panic("a chart comes from the sieve") }
+
+fn Guide.readings(self, program: Program, meter: Size) -> Readings {
+  :charted(found, _) = self else return Readings.empty()
+  Readings {
+    moves: program.charting_sieve().tables.moves,
+    branches: found.branches,
+    meter_bit: moves.meter_bit(meter),
+  }
+}
+
+// Starts the next meter whose outcome isn't known already.
+fn Search.start_meter(edit self) {
+  linked = @program.linked
+  match edit @guide {
+    :unplanned => panic("a search is planned before it starts")
+    :charted(found, finished) => {
+      @meter = found.meters.get(finished) else linked.meters.size
+      entry = linked.outlines.get(@meter) else return
+      return @machine.start(entry, found.branches[0].first_child)
+    }
+    :surveyed(found) => while found.may_fit.get(@meter) == false { @meter += 1 }
+    :unaided(attempts) => {
+      while @program.known_attempt(attempts) is some(attempt) { attempts.push(attempt) }
+      @meter = attempts.size
+    }
+  }
+
+  if linked.meters.get(@meter) is some(entry) { @machine.start(entry) }
+}
+
+// The next meter would fail just as an earlier one did, if that ran only code that the two share.
+// An attempt that had a fit never qualifies, since it ran the instructions after its body.
+fn Program.known_attempt(self, attempts: [Attempt]) -> Attempt? {
+  prefix = try (try @shared_prefixes.get(attempts.size))
+  earlier = attempts[prefix.meter]
+  if earlier.instructions <= prefix.size { earlier } else { none }
+}
+
+fn Search.finish_meter(edit self) {
+  if edit @guide is :unaided(attempts) {
+    instructions = @machine.code_end - @program.linked.meters[@meter]
+    attempts.push(Attempt { farthest: @machine.farthest, instructions })
+  }
+
+  if edit @guide is :charted(_, finished) { finished += 1 }
+  @meter += 1
+}
+
+// How far the meters that have finished got, and which of them got that far.
+fn Search.farthest(self) -> (Size, List<u32>) {
+  match @guide {
+    :unplanned => (0, [])
+    :charted(found, _) => {
+      sieve = @program.charting_sieve()
+      found.farthest(sieve.tables, sieve.network, @line, @meter)
+    }
+    :surveyed(found) => leaders(found.farthest[..@meter])
+    :unaided(attempts) => leaders(attempts.map(attempt => attempt.farthest))
+  }
+}
+
+fn leaders(positions: [Size]) -> (Size, List<u32>) {
+  farthest = positions.max() else 0
+  var meters = List<u32>()
+  for meter, reached in positions {
+    if reached == farthest { meters.push(u32(meter)) }
+  }
+
+  (farthest, meters)
+}
