@@ -50,13 +50,18 @@ pub const unknown: Id = 0
 
 pub data OutOfSteps {}
 
+data Telling { id: Id, rest: Id, alike: ByteSet }
+
+const no_telling = Telling { id: unknown, rest: unknown, alike: byte_set.no_bytes }
+const max_tellings = 1 << 14
+
 pub type Decisions {
   shapes: Map<Shape, Facts> = Map(),
   sets: Map<ByteSet, ()> = Map(),
   move_lists: Map<List<u32>, ()> = Map(),
-  // For each decision, the number of the last `tell` that reached it, and what it became then.
-  told: List<(u32, Id)> = [],
-  tellings: u32 = 0,
+  failures: List<Id> = [],
+  // The latest answers of `given`. Many decisions have large parts in common.
+  tellings: List<Telling> = [],
   steps_left: Int,
 }
 
@@ -64,6 +69,10 @@ pub fn Decisions.new(max_steps: Size) -> Decisions {
   var decisions = Decisions { steps_left: max_steps }
   decisions.shapes[:unknown] = Facts { turn: settled, least_read: Distance.max_value(), nesting: 0 }
   decisions.move_lists[List<u32>()] = ()
+  for farthest in 0..=window {
+    decisions.failures.push(decisions.done(no_moves, Distance(farthest)))
+  }
+
   decisions
 }
 
@@ -79,7 +88,7 @@ fn Decisions.least_read(self, id: Id) -> Distance { @shapes.value_at(id).least_r
 
 fn Decisions.shape(self, id: Id) -> Shape { @shapes.key_at(id) }
 
-fn Decisions.add(edit self, shape: Shape, parts: [Id], least_read: Distance) -> Id {
+inline fn Decisions.add(edit self, shape: Shape, parts: [Id], least_read: Distance) -> Id {
   var facts = Facts { turn: settled, least_read, nesting: 0 }
   if shape is :branch(turn, _, _, _) { facts.turn = turn }
   for id in parts {
@@ -94,7 +103,7 @@ fn Decisions.add(edit self, shape: Shape, parts: [Id], least_read: Distance) -> 
 
 const no_moves: u32 = 0
 
-pub fn Decisions.failure(edit self, farthest: Distance) -> Id { @done(no_moves, farthest) }
+pub fn Decisions.failure(self, farthest: Distance) -> Id { @failures[farthest] }
 
 pub fn Decisions.success(edit self, move: u32, length: Distance) -> Id {
   @done(@move_list([move]), length)
@@ -164,8 +173,8 @@ pub fn Decisions.pair(edit self, first: Id, second: Id) -> Id {
 // Tells a decision the first byte that it needs. Returns what it becomes, and some bytes that would
 // do the same, including this one.
 pub fn Decisions.tell(edit self, id: Id, byte: u8) -> (Id, ByteSet) {
-  @tellings += 1
-  @told.grow_to(@shapes.size, (0, unknown))
+  // The size stays a power of two. An answer that's left in the wrong slot is just never found.
+  @tellings.grow_to(min(1 << u64(@shapes.size).bit_width(), max_tellings), no_telling)
   var alike = byte_set.all_bytes
   rest = @given(id, @turn(id), byte, edit alike)
   (rest, alike)
@@ -174,10 +183,33 @@ pub fn Decisions.tell(edit self, id: Id, byte: u8) -> (Id, ByteSet) {
 // allow(may-not-terminate): a decision is no deeper than max_nesting.
 fn Decisions.given(edit self, id: Id, now: Turn, byte: u8, edit alike: ByteSet) -> Id {
   if @turn(id) != now { return id }
-  if @told[id].0 == @tellings { return @told[id].1 }
+  if @steps_left <= 0 { return unknown }
 
-  @steps_left -= 1
-  rest = match @shape(id) {
+  var slot = @slot(id, unnamed_byte)
+  if not @tellings[slot].answers(id, byte) { slot = @slot(id, byte) }
+  if not @tellings[slot].answers(id, byte) {
+    @steps_left -= 1
+    var own = byte_set.all_bytes
+    rest = @simplified(id, now, byte, edit own)
+    if own.has(unnamed_byte) { slot = @slot(id, unnamed_byte) }
+    @tellings[slot] = Telling { id, rest, alike: own }
+  }
+
+  alike = alike.intersection(@tellings[slot].alike)
+  @tellings[slot].rest
+}
+
+// UTF-8 never has this byte, so its slot holds the answer for all that a decision doesn't name.
+const unnamed_byte: u8 = 0xfe
+
+fn Decisions.slot(self, id: Id, byte: u8) -> Size {
+  (Int(id) + 1237 * Int(byte)) & (@tellings.size - 1)
+}
+
+fn Telling.answers(self, id: Id, byte: u8) -> Bool { @id == id and @alike.has(byte) }
+
+fn Decisions.simplified(edit self, id: Id, now: Turn, byte: u8, edit alike: ByteSet) -> Id {
+  match @shape(id) {
     :unknown | :done(_, _) => id
     :branch(turn, set, yes, no) if turn == now => {
       bytes = @sets.key_at(set)
@@ -210,9 +242,6 @@ fn Decisions.given(edit self, id: Id, now: Turn, byte: u8, edit alike: ByteSet) 
       @pair(one, other)
     }
   }
-
-  @told[id] = (@tellings, rest)
-  rest
 }
 
 fn Decisions.both_given(

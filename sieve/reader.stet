@@ -1,48 +1,63 @@
-// Decisions as tables, which take one lookup for each byte.
+// Decisions as tables, which are read a byte at a time.
 
 import ../vm/byte_set { ByteSet, end_of_line }
 import ../vm/bytecode { Code }
 import ./decisions { Decisions, Id, OutOfSteps, Turn, first_ahead, settled }
 
-// A row of `ahead`, a leaf or a row of `behind`, by which of these ranges it's in.
-pub type State = u16
+// Where a row starts in `ahead`, or a leaf, or where a row starts in `behind`, by its range.
+pub type State = u32
 
-const first_leaf = 0x8000
-const first_behind = 0xc000
+const first_leaf: State = 1 << 30
+const first_behind: State = 1 << 31
 
 // The number of a settled decision. Leaf 0 is the unknown one.
 pub type Leaf = u16
 
 pub const unknown: State = first_leaf
 
-// A row has the next state for each class of bytes.
-pub type Reader { classes: [u8; 256], width: u16, behind: List<State>, ahead: List<State> }
+// A row is the start of its pattern, and then each state that it can lead to. The pattern says
+// where in the row each class of bytes goes. Most rows share one, so the tables stay in the cache.
+pub type Reader { classes: [u8; 256], patterns: List<u8>, behind: List<u32>, ahead: List<u32> }
 
 // Reads backward from the position and then forward, for as long as the state needs.
 pub inline fn Reader.settle(self, start: State, line: [u8], position: Size) -> Leaf {
-  var state = Int(start), at: Int = position
+  var state = start, at: Int = position
   while state >= first_behind {
     at -= 1
-    state = @behind[(state - first_behind) * @width + @classes[line.get(at) else end_of_line]]
+    state = @next(@behind, state - first_behind, line.get(at) else end_of_line)
   }
 
   at = position
   while state < first_leaf {
-    state = @ahead[state * @width + @classes[line.get(at) else end_of_line]]
+    state = @next(@ahead, state, line.get(at) else end_of_line)
     at += 1
   }
 
   Leaf(state - first_leaf)
 }
 
+inline fn Reader.next(self, rows: [u32], row: Size, byte: u8) -> State {
+  rows[row + @patterns[Int(rows[row]) + @classes[byte]]]
+}
+
 pub type Builder {
   classes: [u8; 256],
   // A byte of each class.
   samples: List<u8>,
-  behind: Map<List<State>, ()> = Map(),
-  ahead: Map<List<State>, ()> = Map(),
+  patterns: Pool<u8> = Pool {},
+  behind: Pool<u32> = Pool {},
+  ahead: Pool<u32> = Pool {},
   pub readonly leaves: Map<Id, ()> = Map.of_pairs([(decisions.unknown, ())]),
   states: Map<(Id, Turn), State> = Map(),
+}
+
+// Lists that are stored end to end, with no two alike.
+type Pool<T: Key + Plain> { items: List<T> = [], starts: Map<List<T>, u32> = Map() }
+
+fn Pool.add(edit self, list: [T]) -> u32 {
+  start = @starts.get_or_insert(list, u32(@items.size))
+  if start == @items.size { @items.extend(list) }
+  start
 }
 
 // Each byte that the code names is a class by itself. The others differ only in the size of the
@@ -76,7 +91,7 @@ fn named_bytes(code: Code) -> ByteSet {
   named
 }
 
-// Returns the state to start at. It fails if the steps or the states run out.
+// Returns the state to start at. It fails if the steps or the leaves run out.
 pub fn Builder.add(edit self, edit source: Decisions, id: Id) -> State fails OutOfSteps {
   @state(edit source, id, 0)
 }
@@ -87,24 +102,29 @@ fn Builder.state(edit self, edit source: Decisions, id: Id, next_turn: Turn) -> 
     fails OutOfSteps {
   needed = source.turn(id)
   if needed == settled {
-    return numbered(first_leaf, @leaves.position_or_insert(id, ()), first_behind)
+    return first_leaf + (Leaf.of(@leaves.position_or_insert(id, ())) else fail OutOfSteps {})
   }
 
   turn = if needed >= first_ahead { max(next_turn, first_ahead) } else { next_turn }
   if @states.get((id, turn)) is some(known) { return known }
 
-  var row = List.filled(@samples.size, unknown), filled = byte_set.no_bytes
-  for first, byte in copy @samples {
-    if filled.has(byte) { continue }
+  // Every byte is told before any is followed, while the decision's parts are still remembered.
+  var ways = List<(Id, ByteSet)>(), told = byte_set.no_bytes
+  for byte in @samples {
+    if told.has(byte) { continue }
 
+    way = if turn == needed { source.tell(id, byte) } else { (id, byte_set.all_bytes) }
     source.step()
-    (rest, alike) = if turn == needed { source.tell(id, byte) } else { (id, byte_set.all_bytes) }
-    next = @state(edit source, rest, turn + 1)
-    for class in first..row.size {
-      if alike.has(@samples[class]) { row[class] = next }
-    }
+    told = told.union(way.1)
+    ways.push(way)
+  }
 
-    filled = filled.union(alike)
+  var row = List.filled(@samples.size, unknown)
+  for (rest, alike) in ways {
+    next = @state(edit source, rest, turn + 1)
+    for class, byte in @samples {
+      if alike.has(byte) { row[class] = next }
+    }
   }
 
   state = @row_state(row, turn)
@@ -113,29 +133,26 @@ fn Builder.state(edit self, edit source: Decisions, id: Id, next_turn: Turn) -> 
 }
 
 // A row is left out if its byte doesn't matter, and no byte beyond it does either.
-fn Builder.row_state(edit self, row: [State], turn: Turn) -> State fails OutOfSteps {
+fn Builder.row_state(edit self, row: [State], turn: Turn) -> State {
   is_last = if turn < first_ahead { row[0] < first_behind } else { row[0] >= first_leaf }
   if is_last and row.all(state => state == row[0]) { return row[0] }
-  if turn >= first_ahead {
-    return numbered(0, @ahead.position_or_insert(row, ()), first_leaf)
-  }
 
-  numbered(first_behind, @behind.position_or_insert(row, ()), 0x10000)
-}
+  var packed: List<u32> = [0]
+  pattern = row.map(state => {
+    index = packed[1..].find(state) else (packed.size - 1)
+    if index == packed.size - 1 { packed.push(state) }
+    u8(index + 1)
+  })
 
-fn numbered(first: Size, index: Size, end: Size) -> State fails OutOfSteps {
-  if first + index >= end { fail OutOfSteps {} }
-  State(first + index)
+  packed[0] = @patterns.add(pattern)
+  if turn >= first_ahead { @ahead.add(packed) } else { first_behind + @behind.add(packed) }
 }
 
 pub fn Builder.finish(take self) -> Reader {
-  width = u16(@samples.size)
-  Reader { classes: @classes, width, behind: joined(@behind, width), ahead: joined(@ahead, width) }
-}
-
-fn joined(rows: Map<List<State>, ()>, width: Size) -> List<State> {
-  var all = List<State>()
-  all.reserve_exact(rows.size * width)
-  for row, _ in rows { all.extend(row) }
-  all
+  Reader {
+    classes: @classes,
+    patterns: @patterns.items,
+    behind: @behind.items,
+    ahead: @ahead.items,
+  }
 }

@@ -15,7 +15,7 @@ import ./unfolding { Unfolder }
 pub data Hop { column: u8, length: Distance, context: u16, move: u16 }
 
 // Hops are followed this many at a time, with no branches. Column 0 leads nowhere, and fills gaps.
-pub const batch_size = 3
+pub const batch_size = 2
 
 const no_hop = Hop { column: 0, length: 0, context: 0, move: 0 }
 
@@ -120,15 +120,21 @@ fn group_pieces(piece_count: Size, merged: Network) -> List<List<u32>> {
 
 // A group's moves may lead to new contexts, which then get their turn.
 fn Builder.add_all(edit self, groups: [List<u32>]) fails OutOfSteps {
-  var done = 0
+  // These are the starts that are the same in a syllable as between two.
+  var by_values = Map<(Int, List<Int>), State>(), done = 0
   while done < @contexts.size {
     context = copy @contexts.key_at(done)
-    for pieces in groups { @add_group(pieces, context) }
+    for group, pieces in groups {
+      start = by_values.get((group, context.values)) else @add_group(pieces, context)
+      if not @unfolder.has_asked_in_syllable { by_values[(group, context.values)] = start }
+      @starts.push(start)
+    }
+
     done += 1
   }
 }
 
-fn Builder.add_group(edit self, pieces: [u32], context: Context) fails OutOfSteps {
+fn Builder.add_group(edit self, pieces: [u32], context: Context) -> State fails OutOfSteps {
   var id = @unfolder.decisions.failure(0)
   for index, piece in pieces {
     unfolded = @unfolder.unfold(piece, context)
@@ -137,7 +143,7 @@ fn Builder.add_group(edit self, pieces: [u32], context: Context) fails OutOfStep
 
   start = @rows.add(edit @unfolder.decisions, id)
   while @outcomes.size < @rows.leaves.size { @add_outcome(@rows.leaves.key_at(@outcomes.size)) }
-  @starts.push(start)
+  start
 }
 
 fn Builder.add_outcome(edit self, leaf: decisions.Id) fails OutOfSteps {

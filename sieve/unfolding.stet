@@ -35,6 +35,8 @@ pub type Unfolder {
   // Each has the context that it leads to, so that a decision means the same in any context.
   pub readonly moves: Map<(Move, Context), ()> = Map(),
   context: Context,
+  // Whether anything that was unfolded in this context has depended on its `is_in_syllable`.
+  pub readonly has_asked_in_syllable: Bool = false,
   cells: Map<Cell, ()> = Map(),
   effects: Map<Effects, ()> = Map.of_pairs([(Effects {}, ())]),
   // What came of the instructions that fork, in this context.
@@ -49,6 +51,7 @@ pub fn Unfolder.new(linked: Linked, take context: Context, max_steps: Size) -> U
 pub fn Unfolder.unfold(edit self, piece: u32, context: Context) -> Id fails OutOfSteps {
   if context != @context {
     @context = context
+    @has_asked_in_syllable = false
     @unfolded.clear()
   }
 
@@ -97,7 +100,7 @@ fn Unfolder.run(edit self, start: Registers, first_value: Value) -> Id fails Out
       }
       :range => return @count(@pop(edit now), value, now)
       :end_syllable(label) => {
-        if not @is_in_syllable(@effects.key_at(now.effects), now.at) { return @failure(now) }
+        if not @is_in_syllable(now) { return @failure(now) }
         @mark(edit now, label)
         value = :number(label)
       }
@@ -123,10 +126,7 @@ fn Unfolder.run(edit self, start: Registers, first_value: Value) -> Id fails Out
         rest = @nested(now, value)
         return @decisions.commit(rest)
       }
-      :found => {
-        rest = @failure(now)
-        return @decisions.commit(rest)
-      }
+      :found => return @decisions.commit(@failure(now))
       :suspend => return @finish(now, value)
       :resume_range | :end_look(_) | :recall(_) => panic("a piece's code doesn't run into this")
       :byte(_)
@@ -221,8 +221,7 @@ fn Unfolder.read_text(edit self, now: Registers, text: [u8]) -> Id fails OutOfSt
     unknown
   }
 
-  failure = @failure(now)
-  @if_text(now.at, text, rest, failure)
+  @if_text(now.at, text, rest, @failure(now))
 }
 
 fn Unfolder.read_one_of(edit self, now: Registers, encodings: Map<List<u8>, ByteSet>) -> Id
@@ -256,8 +255,7 @@ fn Unfolder.choose(edit self, first: Registers) -> Id fails OutOfSteps {
   }
 
   ways.push(@nested(Registers { ..now, passes: 0 }, no_value))
-  failure = @failure(now)
-  @in_order(ways, failure)
+  @in_order(ways, @failure(now))
 }
 
 fn Unfolder.count(edit self, first: Value, last: Value, now: Registers) -> Id fails OutOfSteps {
@@ -266,8 +264,7 @@ fn Unfolder.count(edit self, first: Value, last: Value, now: Registers) -> Id fa
 
   var ways = List<Id>()
   for number in low..=high { ways.push(@nested(now.jumped(1), :number(number))) }
-  failure = @failure(now)
-  @in_order(ways, failure)
+  @in_order(ways, @failure(now))
 }
 
 // allow(may-not-terminate): each call has half of the ways.
@@ -313,29 +310,34 @@ fn Unfolder.if_start_before(edit self, position: Int, yes: Id, no: Id) -> Id {
   if position <= 0 { no } else { @if_text(-position, [end_of_line], yes, no) }
 }
 
-fn Unfolder.failure(edit self, now: Registers) -> Id {
+fn Unfolder.failure(self, now: Registers) -> Id {
   @decisions.failure(if now.is_looking { 0 } else { now.at })
 }
 
 fn Unfolder.finish(edit self, now: Registers, value: Value) -> Id {
   piece = u32(@linked.pieces.partition_point(entry => entry < now.pc) - 1)
   move = Move { piece, length: now.at, effects: @effects.key_at(now.effects), value }
-  @decisions.success(u32(@moves.position_or_insert((move, @context_after(move)), ())), now.at)
+  context = @context_at(now)
+  @decisions.success(u32(@moves.position_or_insert((move, context), ())), now.at)
 }
 
-fn Unfolder.context_after(self, move: Move) -> Context {
+fn Unfolder.context_at(edit self, now: Registers) -> Context {
   var values = @context.values
-  for change in move.effects.changes {
+  for change in @effects.key_at(now.effects).changes {
     if change is :set(variable, :number(number)) and @slot(variable) is some(slot) {
       values[slot] = number
     }
   }
 
-  Context { is_in_syllable: @is_in_syllable(move.effects, move.length), values }
+  Context { is_in_syllable: @is_in_syllable(now), values }
 }
 
-fn Unfolder.is_in_syllable(self, effects: Effects, at: Distance) -> Bool {
-  if effects.marks.last() is some(mark) { at > mark.end } else { at > 0 or @context.is_in_syllable }
+fn Unfolder.is_in_syllable(edit self, now: Registers) -> Bool {
+  if @effects.key_at(now.effects).marks.last() is some(mark) { return now.at > mark.end }
+  if now.at > 0 { return true }
+
+  @has_asked_in_syllable = true
+  @context.is_in_syllable
 }
 
 // Where a context has a variable, if it's one that steers.
