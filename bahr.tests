@@ -10,14 +10,9 @@ fn first_moves(program: Program, line: Str) -> List<(Text, List<Int>)>? {
   leaf = known.leaf(tables.common_group, 0, line, 0)
   if leaf == 0 { return none }
 
-  var found = List<(Text, List<Int>)>()
-  for batch in known.outcomes[leaf].batches.of(known.batches) {
-    for hop in batch.filter(hop => hop.column > 0) {
-      found.push((line[..hop.length], known.moves[hop.move].effects.marks.map(mark => mark.label)))
-    }
-  }
-
-  found
+  known.outcomes[leaf].hops.of(known.hops).map(hop => {
+    (copy line[..hop.length], known.moves[hop.move].effects.marks.map(mark => mark.label))
+  })
 }
 
 test "the demo's syllables are in the tables, unless the gap after one is very long" {

@@ -1,127 +1,119 @@
 // Follows a line through the network by the tables. It finds what a survey would, and also keeps
 // the moves of each reading that gets to a meter's end, so that the machine can recall them.
 
+import hint
 import ../vm/moves { Branch, meter_bit, no_branch }
-import ./network { Network, nowhere }
-import ./reader { Leaf }
-import ./tables { Hop, Tables, batch_size, common_group }
+import ./lattice { Arrival, Lattice, Place }
+import ./network { Network, finished, nowhere }
+import ./tables { Tables, common_group }
 
-// Where a reading stands, after making `move` from the visit `parent`. The leaf has the results
-// of the common pieces there.
-data Visit { node: u32, position: u32, context: u16, move: u16, parent: u16, leaf: Leaf }
+// Where a reading stands, after one more move than the visit `parent`.
+data Visit { node: u32, arrival: Arrival, parent: u16 }
 
 const first_visit = Visit {
   node: network.origin,
-  position: 0,
-  context: 0,
-  move: 0,
+  arrival: Arrival { place: 0, move: 0 },
   parent: 0,
-  leaf: 0,
 }
 
 pub type Chart {
-  // A visit's children are in the order of their pieces' results.
+  lattice: Lattice,
+  // The first `count` are in use. A visit's children are in the order of their pieces' results.
   visits: List<Visit>,
+  count: Size = 1,
   // One for each visit.
   pub readonly branches: List<Branch> = [],
   // The meters that may fit, in order.
   pub readonly meters: List<u32> = [],
 }
 
-// A place's leaf, which saves reading the text again for the other visits there.
-data Remembered { position: u32, context: u16, leaf: Leaf }
-
-const memory_size = 128
-
 // Returns none if it takes more than `max_visits`, or needs something that isn't in the tables.
 pub fn Chart.of(known: Tables, merged: Network, line: [u8], max_visits: Size) -> Chart? {
-  if line.size > u32.max_value() { return none }
-
   limit = min(max_visits, u16.max_value())
-  var visits = List.filled(256, first_visit), count = 1, done = 0
-  var memory = [Remembered { position: 0, context: 0, leaf: 0 }; memory_size]
-  while done < count {
-    if count > limit { return none }
+  var chart = Chart { lattice: Lattice(), visits: List.filled(256, first_visit) }, done: Size = 0
+  while done < chart.count {
+    if not chart.follow_any(known, merged, line, u16(done), limit) { return none }
 
-    visit = visits[done]
-    slot = (2 * Int(visit.position) + visit.context) % memory_size
-    var leaf = memory[slot].leaf
-    if leaf == 0
-        or memory[slot].position != visit.position
-        or memory[slot].context != visit.context {
-      leaf = known.leaf(common_group, visit.context, line, visit.position)
-      if leaf == 0 { return none }
-      memory[slot] = Remembered { position: visit.position, context: visit.context, leaf }
-    }
+    room = min(chart.visits.size, limit)
+    (done, chart.count) =
+      follow_simple(known, chart.lattice.places, edit chart.visits[..room], done + 1, chart.count)
+  }
 
-    visits[done].leaf = leaf
-    row = Int(visit.node) * known.column_count
-    for batch in known.outcomes[leaf].batches.of(known.batches) {
-      if count + batch_size > visits.size { visits.grow_by(visits.size, first_visit) }
-      for hop in batch {
-        target = known.targets[row + hop.column]
-        visits[count] = visit.after(hop, target, u16(done))
-        count += Int(target != nowhere)
-      }
-    }
+  chart.meters.sort()
+  chart.meters.dedup()
+  chart
+}
 
-    if known.has_rare_links[visit.node] {
-      for link in merged.links_from(visit.node) {
-        group = known.seats[link.piece].group
-        if group == common_group { continue }
+// Follows visits for as long as they're of the usual kind, with no branch that depends on the line.
+// Returns how many have then been followed, and how many there are.
+fn follow_simple(
+  known: Tables,
+  places: [Place],
+  edit visits: [Visit],
+  first: Size,
+  first_count: Size,
+) -> (Size, Size) {
+  require visits.size <= u16.max_value()
 
-        rare = known.leaf(group, visit.context, line, visit.position)
-        if rare == 0 or count > limit { return none }
-        for batch in known.outcomes[rare].batches.of(known.batches) {
-          if count + batch_size > visits.size { visits.grow_by(visits.size, first_visit) }
-          for hop in batch {
-            visits[count] = visit.after(hop, link.target, u16(done))
-            count += Int(hop.column > 0)
-          }
-        }
-      }
+  hint.no_inline()
+  var done = first, count = first_count
+  while done < count and count + 2 <= visits.size {
+    node = visits[done].node
+    place = places[visits[done].arrival.place]
+    if not place.is_simple or node == finished or known.has_rare_links[node] { break }
+
+    for exit in place.exits {
+      target = known.targets[Int(node) * known.column_count + exit.column]
+      visits[count] = Visit { node: target, arrival: exit.arrival, parent: u16(done) }
+      count += Int(target != nowhere)
     }
 
     done += 1
   }
 
-  visits.truncate(count)
-  var chart = Chart { visits }
-  chart.gather_fits(merged, line.size)
-  chart
+  (done, count)
 }
 
-fn Visit.after(self, hop: Hop, node: u32, parent: u16) -> Visit {
-  Visit {
-    node,
-    position: @position + hop.length,
-    context: hop.context,
-    move: hop.move,
-    parent,
-    leaf: 0,
-  }
-}
+// Follows a visit of any kind. Returns false if the chart has to be given up.
+fn Chart.follow_any(
+  edit self,
+  known: Tables,
+  merged: Network,
+  line: [u8],
+  index: u16,
+  limit: Size,
+) -> Bool {
+  visit = @visits[index]
+  if visit.node == finished { @add_reading(merged, index) }
+  @lattice.explore(known, line, visit.arrival.place)
+  for link in merged.links_from(visit.node) {
+    seat = known.seats[link.piece]
+    leaf = @lattice.leaf(known, seat.group, line, visit.arrival.place)
+    if leaf == 0 or @count > limit { return false }
 
-fn Chart.gather_fits(edit self, merged: Network, line_size: Size) {
-  for index in 0..@visits.size {
-    if @visits[index].position != line_size { continue }
+    for hop in known.outcomes[leaf].hops.of(known.hops) {
+      if hop.column != seat.index + 1 { continue }
 
-    var bits: u32 = 0
-    for meter in merged.finishers(@visits[index].node) {
-      @meters.push(meter)
-      bits |= meter_bit(meter)
+      arrival = @lattice.arrive(visit.arrival.place, hop) else return false
+      if @count + 2 > @visits.size { @visits.grow_by(@visits.size, first_visit) }
+      @visits[@count] = Visit { node: link.target, arrival, parent: index }
+      @count += 1
     }
-
-    if bits != 0 { @add_reading(u16(index), bits) }
   }
 
-  @meters.sort()
-  @meters.dedup()
+  @count <= limit
 }
 
-// Links a visit and its ancestors into the branches, as leading to the ends of these meters.
-fn Chart.add_reading(edit self, last: u16, bits: u32) {
-  @branches.grow_to(@visits.size, Branch {})
+// Adds a finished visit and its ancestors to the branches.
+fn Chart.add_reading(edit self, merged: Network, last: u16) {
+  var bits: u32 = 0
+  ending = merged.links_from(@visits[@visits[last].parent].node)[0]
+  for meter in ending.meters.of(merged.meters) {
+    @meters.push(meter)
+    bits |= meter_bit(meter)
+  }
+
+  @branches.grow_to(@count, Branch {})
   var index = last
   while index != 0 {
     visit = @visits[index]
@@ -130,7 +122,7 @@ fn Chart.add_reading(edit self, last: u16, bits: u32) {
 
     @branches[index].meters |= bits
     if before == 0 {
-      @branches[index].move = visit.move
+      @branches[index].move = visit.arrival.move
       @adopt(visit.parent, index)
     }
 
@@ -162,23 +154,16 @@ pub fn Chart.farthest(
   meter_count: Size,
 ) -> (Size, List<u32>) {
   var leaders = Leaders { meter_count }
-  for visit in reverse @visits {
-    most_read = known.outcomes[visit.leaf].most_read
-    if visit.position + most_read < leaders.position and not known.has_rare_links[visit.node] {
-      continue
-    }
+  for visit in reverse @visits[..@count] {
+    place = @lattice.places[visit.arrival.place]
+    is_behind = place.position + known.outcomes[place.leaf].most_read < leaders.position
+    if is_behind and not known.has_rare_links[visit.node] { continue }
 
-    leaders.offer(visit.position, merged.finishers(visit.node))
     for link in merged.links_from(visit.node) {
       seat = known.seats[link.piece]
-      leaf = if seat.group == common_group {
-        visit.leaf
-      } else {
-        known.leaf(seat.group, visit.context, line, visit.position)
-      }
-
+      leaf = @lattice.leaf(known, seat.group, line, visit.arrival.place)
       distance = known.outcomes[leaf].farthest.of(known.distances)[seat.index]
-      leaders.offer(visit.position + distance, link.meters.of(merged.meters))
+      leaders.offer(place.position + distance, link.meters.of(merged.meters))
     }
   }
 

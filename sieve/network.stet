@@ -15,30 +15,27 @@ pub fn Span.of<T: Any>(self, items: [T]) -> [T] {
   items[@start..@end]
 }
 
-// Where the meters stand after some series of pieces, and which of them may end there.
-pub data Node { links: Span, finishers: Span }
-
 // A piece that may come next, and the meters that would try it.
 pub data Link { piece: u32, target: u32, meters: Span }
 
 // No link leads to `nowhere`, so it can stand for the lack of one.
 pub const nowhere: u32 = 0
-pub const origin: u32 = 1
+pub const finished: u32 = 1
+pub const origin: u32 = 2
 
-// Each span of `meters` is in rising order.
-pub data Network { nodes: List<Node>, links: List<Link>, meters: List<u32> }
+// A node is where the meters stand after some series of pieces, and has a span of `links`. Each
+// span of `meters` is in rising order.
+pub data Network { nodes: List<Span>, links: List<Link>, meters: List<u32> }
 
 // Merging can take exponential time, so it's given up after this many steps for each instruction.
 const steps_per_op = 64
 
-// An instruction that an outline waits at: a `recall`, or else the meter's end.
+// A `recall` that an outline waits at.
 data Wait { piece: u32, address: u32 }
-
-const no_piece = u32.max_value()
 
 type Builder {
   ops: [Op],
-  // What each node waits for, sorted by piece and then by address.
+  // What each node from `finished` on waits for, sorted by piece and then by address.
   waits: Map<List<Wait>, u32> = Map(),
   // The number of the last search that passed each address.
   passed: List<u32>,
@@ -51,27 +48,21 @@ pub fn Network.of(linked: Linked) -> Network? {
 
   ops = linked.code.ops
   var builder = Builder { ops, passed: List.filled(ops.size, u32(0)) }
-  builder.waits[List<Wait>()] = nowhere
+  builder.waits[List<Wait>()] = finished
   _ = builder.node_at(linked.outlines)
 
-  var network = Network { nodes: [], links: [], meters: [] }
-  while network.nodes.size < builder.waits.size {
-    waits = copy builder.waits.key_at(network.nodes.size)
+  var network = Network { nodes: [Span(0, 0)], links: [], meters: [] }
+  while network.nodes.size - finished < builder.waits.size {
+    waits = copy builder.waits.key_at(network.nodes.size - finished)
     first_link = network.links.size
-    var finishers = Span(0, 0)
     for alike in waits.chunks_by(wait => wait.piece) {
       meters = network.add_meters(alike, linked.outlines)
-      if alike[0].piece == no_piece {
-        finishers = meters
-      } else {
-        target = builder.node_at(alike.map(wait => wait.address + 1))
-        network.links.push(Link { piece: alike[0].piece, target, meters })
-      }
-
+      target = builder.node_at(alike.map(wait => wait.address + 1))
+      network.links.push(Link { piece: alike[0].piece, target, meters })
       if builder.steps > steps_per_op * ops.size { return none }
     }
 
-    network.nodes.push(Node { links: Span(first_link, network.links.size), finishers })
+    network.nodes.push(Span(first_link, network.links.size))
   }
 
   network
@@ -88,7 +79,7 @@ fn Builder.node_at(edit self, take pending: List<u32>) -> u32 {
     @steps += 1
     match @ops[address] {
       :recall(piece) => waits.push(Wait { piece, address })
-      :at_end => waits.push(Wait { piece: no_piece, address })
+      :suspend => {}
       :choice(offset) => pending.extend([u32(Int(address) + 1 + offset), address + 1])
       :jump(offset) => pending.push(u32(Int(address) + 1 + offset))
       else => pending.push(address + 1)
@@ -96,7 +87,7 @@ fn Builder.node_at(edit self, take pending: List<u32>) -> u32 {
   }
 
   waits.sort_by(wait => (wait.piece, wait.address))
-  @waits.get_or_insert(waits, u32(@waits.size))
+  @waits.get_or_insert(waits, u32(@waits.size + finished))
 }
 
 fn Network.add_meters(edit self, waits: [Wait], outlines: [u32]) -> Span {
@@ -109,6 +100,5 @@ fn Network.add_meters(edit self, waits: [Wait], outlines: [u32]) -> Span {
   Span(start, @meters.size)
 }
 
-pub fn Network.links_from(self, node: u32) -> [Link] { @nodes[node].links.of(@links) }
-
-pub fn Network.finishers(self, node: u32) -> [u32] { @nodes[node].finishers.of(@meters) }
+// The links are in the order of their pieces, so the one for `outlines.ending` would be first.
+pub fn Network.links_from(self, node: u32) -> [Link] { @nodes[node].of(@links) }

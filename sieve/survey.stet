@@ -4,6 +4,7 @@
 import ../vm/linker { Linked }
 import ../vm/machine { Context, Machine }
 import ../vm/moves { Readings }
+import ../vm/outlines { ending }
 import ./network { Network, Span }
 
 // Both lists have an item for each meter.
@@ -38,12 +39,6 @@ pub fn Survey.of(linked: Linked, merged: Network, line: [u8], max_steps: Size) -
   var survey = Survey { may_fit: List.filled(count, false), farthest: List.filled(count, Size(0)) }
   var pending: List<(u32, Place)> = [(network.origin, surveyor.place())]
   while pending.pop() is some((node, place)) {
-    surveyor.steps_left -= merged.finishers(node).size
-    for meter in merged.finishers(node) {
-      survey.farthest[meter] = max(survey.farthest[meter], place.position)
-      if place.position == line.size { survey.may_fit[meter] = true }
-    }
-
     for link in merged.links_from(node) {
       if surveyor.steps_left <= 0 { return none }
 
@@ -52,6 +47,7 @@ pub fn Survey.of(linked: Linked, merged: Network, line: [u8], max_steps: Size) -
       surveyor.steps_left -= meters.size + findings.places.of(surveyor.places).size
       for meter in meters {
         survey.farthest[meter] = max(survey.farthest[meter], findings.farthest)
+        if link.piece == ending and place.position == line.size { survey.may_fit[meter] = true }
       }
 
       for next in findings.places.of(surveyor.places) { pending.push((link.target, next)) }

@@ -6,6 +6,7 @@
 import ../vm/linker { Linked }
 import ../vm/machine { Context, Machine }
 import ../vm/moves { Distance, Move }
+import ../vm/outlines { ending }
 import ./decisions { OutOfSteps }
 import ./network { Network, Span }
 import ./reader { Reader, State }
@@ -14,13 +15,8 @@ import ./unfolding { Unfolder }
 // As much of a move as it takes to follow it. Its column is its piece's column in `targets`.
 pub data Hop { column: u8, length: Distance, context: u16, move: u16 }
 
-// Hops are followed this many at a time, with no branches. Column 0 leads nowhere, and fills gaps.
-pub const batch_size = 2
-
-const no_hop = Hop { column: 0, length: 0, context: 0, move: 0 }
-
 // A group's results at some place. `farthest` has the distance that each of its pieces read.
-pub data Outcome { batches: Span, farthest: Span, most_read: Distance }
+pub data Outcome { hops: Span, farthest: Span, most_read: Distance }
 
 // A piece's group, and its position there. Its column is one more than that.
 pub data Seat { group: u32, index: u8 }
@@ -35,10 +31,11 @@ pub data Tables {
   seats: List<Seat>,
   // One for each of the reader's leaves.
   outcomes: List<Outcome>,
-  batches: List<[Hop; batch_size]>,
+  hops: List<Hop>,
   distances: List<Distance>,
   moves: List<Move>,
   // For each node of the network, where each common piece leads, and whether it has other links.
+  // Column 0 always leads nowhere.
   targets: List<u32>,
   column_count: u8,
   has_rare_links: List<Bool>,
@@ -56,8 +53,8 @@ type Builder {
   rows: reader.Builder,
   contexts: Map<Context, ()>,
   starts: List<State> = [],
-  outcomes: List<Outcome> = [Outcome { batches: Span(0, 0), farthest: Span(0, 0), most_read: 0 }],
-  batches: List<[Hop; batch_size]> = [],
+  outcomes: List<Outcome> = [Outcome { hops: Span(0, 0), farthest: Span(0, 0), most_read: 0 }],
+  hops: List<Hop> = [],
   distances: List<Distance> = [],
 }
 
@@ -91,7 +88,7 @@ pub fn Tables.of(linked: Linked, merged: Network) -> Tables {
     }
   }
 
-  Builder { unfolder, rows, starts, outcomes, batches, distances, .. } = take builder
+  Builder { unfolder, rows, starts, outcomes, hops, distances, .. } = take builder
   Tables {
     moves: unfolder.moves.map((key, _) => key.0),
     reader: rows.finish(),
@@ -99,7 +96,7 @@ pub fn Tables.of(linked: Linked, merged: Network) -> Tables {
     group_count: u32(groups.size),
     seats,
     outcomes,
-    batches,
+    hops,
     distances,
     targets,
     column_count: u8(column_count),
@@ -111,7 +108,7 @@ fn group_pieces(piece_count: Size, merged: Network) -> List<List<u32>> {
   var counts = List.filled(piece_count, 0), groups: List<List<u32>> = [[]]
   for link in merged.links { counts[link.piece] += 1 }
   for piece, count in counts {
-    is_common = count * common_share >= merged.links.size
+    is_common = piece == ending or count * common_share >= merged.links.size
     if is_common { groups[common_group].push(u32(piece)) } else { groups.push([u32(piece)]) }
   }
 
@@ -147,28 +144,25 @@ fn Builder.add_group(edit self, pieces: [u32], context: Context) -> State fails 
 }
 
 fn Builder.add_outcome(edit self, leaf: decisions.Id) fails OutOfSteps {
-  first_batch = @batches.size
+  first_hop = @hops.size
   first_distance = @distances.size
-  var count = 0, most_read: Distance = 0
+  var most_read: Distance = 0
   for index, verdict in @unfolder.decisions.verdicts(leaf) {
     @distances.push(verdict.farthest)
     most_read = max(most_read, verdict.farthest)
     for number in verdict.moves {
       (move, context) = @unfolder.moves.key_at(number)
-      if count % batch_size == 0 { @batches.push([no_hop; batch_size]) }
-      @batches[first_batch + count / batch_size][count % batch_size] = Hop {
+      @hops.push(Hop {
         column: u8(index + 1),
         length: move.length,
         context: u16.of(@contexts.position_or_insert(context, ())) else fail OutOfSteps {},
         move: u16.of(number) else fail OutOfSteps {},
-      }
-
-      count += 1
+      })
     }
   }
 
   @outcomes.push(Outcome {
-    batches: Span(first_batch, @batches.size),
+    hops: Span(first_hop, @hops.size),
     farthest: Span(first_distance, @distances.size),
     most_read,
   })

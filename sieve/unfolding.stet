@@ -6,6 +6,7 @@ import ../vm/bytecode { Comparison, Op }
 import ../vm/linker { Linked }
 import ../vm/machine { Context, calculate, holds }
 import ../vm/moves { Change, Distance, Effects, Mark, Move, Value }
+import ../vm/outlines { ending }
 import ./decisions { Decisions, Id, OutOfSteps, unknown, window }
 
 // Each pass of a repetition and each number of a range makes the tables larger, so any more than
@@ -55,11 +56,8 @@ pub fn Unfolder.unfold(edit self, piece: u32, context: Context) -> Id fails OutO
     @unfolded.clear()
   }
 
-  @run(Registers { pc: @linked.pieces[piece] }, no_value)
+  @run(Registers { pc: @linked.pieces[piece] }, :kept)
 }
-
-// An expression never uses the value that it starts with.
-const no_value = Value.number(0)
 
 // Follows the instructions that have only one way to go on.
 // allow(may-not-terminate): it only calls itself through `nested`, which limits the depth.
@@ -181,16 +179,16 @@ fn Unfolder.fork(edit self, op: Op, now: Registers) -> Id fails OutOfSteps {
       @if_text(Int(now.at) - text.size, text, rest, failure)
     }
     :at_end => {
-      rest = @nested(now, no_value)
+      rest = @nested(now, :kept)
       @if_text(now.at, [end_of_line], rest, failure)
     }
     :choice(_) | :filtered_choice(_, _) => @choose(now.jumped(-1))
     :fence => {
-      body = @nested(now, no_value)
+      body = @nested(now, :kept)
       @decisions.scope(body)
     }
     :look(offset) | :filtered_look(offset, _) => {
-      body = @nested(Registers { ..now, stack: 0, is_looking: true }, no_value)
+      body = @nested(Registers { ..now, stack: 0, is_looking: true }, :kept)
       rest = @nested(now.jumped(offset + 1), :position(now.at))
       is_wanted = linked.code.ops[now.jumped(offset).pc] is :end_look(true)
       if is_wanted {
@@ -230,8 +228,8 @@ fn Unfolder.read_one_of(edit self, now: Registers, encodings: Map<List<u8>, Byte
   var ways = List<Id>()
   for front, last_bytes in encodings {
     rest = @read_on(now, front.size + 1, :char(now.at))
-    ending = @decisions.branch(front.size + now.at, last_bytes, rest, failure)
-    ways.push(@if_text(now.at, front, ending, failure))
+    last = @decisions.branch(front.size + now.at, last_bytes, rest, failure)
+    ways.push(@if_text(now.at, front, last, failure))
   }
 
   @in_order(ways, failure)
@@ -250,11 +248,11 @@ fn Unfolder.if_text(edit self, offset: Int, text: [u8], yes: Id, no: Id) -> Id {
 fn Unfolder.choose(edit self, first: Registers) -> Id fails OutOfSteps {
   var ways = List<Id>(), now = first
   while @linked.code.ops[now.pc] is :choice(offset) | :filtered_choice(offset, _) {
-    ways.push(@nested(now.jumped(1), no_value))
+    ways.push(@nested(now.jumped(1), :kept))
     now = now.jumped(offset + 1)
   }
 
-  ways.push(@nested(Registers { ..now, passes: 0 }, no_value))
+  ways.push(@nested(Registers { ..now, passes: 0 }, :kept))
   @in_order(ways, @failure(now))
 }
 
@@ -316,12 +314,23 @@ fn Unfolder.failure(self, now: Registers) -> Id {
 
 fn Unfolder.finish(edit self, now: Registers, value: Value) -> Id {
   piece = u32(@linked.pieces.partition_point(entry => entry < now.pc) - 1)
-  move = Move { piece, length: now.at, effects: @effects.key_at(now.effects), value }
-  context = @context_at(now)
+  is_in_syllable = piece != ending and @is_in_syllable(now)
+  context = Context { is_in_syllable, values: @steering_values(now) }
+
+  // An outline never reads a variable that steers, so only the last values need to be assigned.
+  var effects = copy @effects.key_at(now.effects)
+  effects.changes.retain(change => @slot(change.variable()) is none)
+  if piece == ending {
+    for slot, variable in @linked.steering {
+      effects.record(:set(variable, :number(context.values[slot])))
+    }
+  }
+
+  move = Move { piece, length: now.at, effects, value }
   @decisions.success(u32(@moves.position_or_insert((move, context), ())), now.at)
 }
 
-fn Unfolder.context_at(edit self, now: Registers) -> Context {
+fn Unfolder.steering_values(self, now: Registers) -> List<Int> {
   var values = @context.values
   for change in @effects.key_at(now.effects).changes {
     if change is :set(variable, :number(number)) and @slot(variable) is some(slot) {
@@ -329,7 +338,7 @@ fn Unfolder.context_at(edit self, now: Registers) -> Context {
     }
   }
 
-  Context { is_in_syllable: @is_in_syllable(now), values }
+  values
 }
 
 fn Unfolder.is_in_syllable(edit self, now: Registers) -> Bool {

@@ -53,7 +53,7 @@ pub fn link(
   initial_values = variables.values()
   steerers = steering.find(linker.code.ops, initial_values)
   var outliner = Outliner(rules, Set.of(steerers.map(index => copy variables.key_at(index))))
-  outline_entries = meters.map((_, body) => linker.append(outliner.outline(body), meter_ending))
+  outline_entries = meters.map((_, body) => linker.append(outliner.outline(body), piece_ending))
   pieces = outliner.pieces.map((code, _) => linker.append(code, piece_ending))
   Linked {
     code: linker.code,

@@ -209,7 +209,8 @@ pub fn Machine.run(
           if @branch != no_branch { @suspend(pc - 1, position) }
 
           move = readings.moves[branch.move]
-          value = @make(move, position, line)
+          @make(move, position, line)
+          if move.value is not :kept { value = @evaluate(move.value, position, line) }
           position += move.length
           steps -= move.effects.changes.size
           @branch = branch.first_child
@@ -312,8 +313,8 @@ inline fn Machine.suspend(edit self, pc: Size, position: Size) {
   })
 }
 
-// Does what a piece that started here would have done, and returns its value.
-inline fn Machine.make(edit self, move: Move, start: Size, line: [u8]) -> Int {
+// Does what a piece that started here would have done.
+inline fn Machine.make(edit self, move: Move, start: Size, line: [u8]) {
   for mark in move.effects.marks {
     if not @boundaries.mark(start + mark.end, mark.label) { panic("a move has no empty syllable") }
   }
@@ -324,8 +325,6 @@ inline fn Machine.make(edit self, move: Move, start: Size, line: [u8]) -> Int {
       :add(variable, amount) => @variables.assign(variable, @variables.values[variable] + amount)
     }
   }
-
-  @evaluate(move.value, start, line)
 }
 
 inline fn Machine.evaluate(self, value: Value, start: Size, line: [u8]) -> Int {
@@ -335,6 +334,7 @@ inline fn Machine.evaluate(self, value: Value, start: Size, line: [u8]) -> Int {
     :char(distance) =>
       Int(line.decode_char(start + distance)?.0 else panic("the move read this character"))
     :variable(variable) => @variables.values[variable]
+    :kept => panic("an expression never uses the value that it starts with")
   }
 }
 

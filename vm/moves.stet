@@ -10,6 +10,8 @@ pub type Value =
   | char(Distance)
   // What the variable holds once the move's changes are made.
   | variable(u32)
+  // The value that the piece started with.
+  | kept
 
 pub data Mark { end: Distance, label: Int }
 
@@ -18,10 +20,10 @@ pub type Change = set(u32, Value) | add(u32, Int)
 // What a piece leaves behind. There's at most one change for each variable, in their order.
 pub data Effects { marks: List<Mark> = [], changes: List<Change> = [] }
 
-// One result of a piece.
+// One result of a piece. Its changes to the variables that steer are left to the meter's ending.
 pub data Move { piece: u32, length: Distance, effects: Effects, value: Value }
 
-fn Change.variable(self) -> u32 {
+pub fn Change.variable(self) -> u32 {
   match self {
     :set(variable, _) | :add(variable, _) => variable
   }

@@ -11,13 +11,16 @@ import ./bytecode { Fragment, Instruction, Offset }
 const max_foot_size = 256
 const max_nesting = 16
 
+// Every outline ends with this piece, which tests for the end of the line.
+pub const ending: u32 = 0
+
 pub type Outliner {
   rules: read Map<Text, Fragment>,
   steering: Set<Text>,
   // Every piece that was met, and whether it may mark a syllable. A draft recalls by position here.
   drafted: Map<List<Instruction>, Bool> = Map(),
   // The code and number of each piece that some meter's outline has.
-  pub readonly pieces: Map<List<Instruction>, u32> = Map(),
+  pub readonly pieces: Map<List<Instruction>, u32> = Map.of_pairs([([:op(:at_end)], ending)]),
   numbers: Map<u32, u32> = Map(),
   feet: Map<Text, List<Instruction>?> = Map(),
   marking_rules: Map<Text, Bool> = Map(),
@@ -34,6 +37,7 @@ pub fn Outliner.outline(edit self, meter: Fragment) -> List<Instruction> {
     if instruction is :op(:recall(drafted)) { instruction = :op(:recall(@number(drafted))) }
   }
 
+  outline.push(:op(:recall(ending)))
   outline
 }
 

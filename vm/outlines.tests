@@ -19,16 +19,16 @@ test "a foot is written out, and the jumps around it are stretched" {
   rules = sample_rules()
   var outliner = Outliner(rules, Set())
   expect outliner.outline(spread([:op(:choice(2)), :call("foot"), :op(:jump(1)), :call("long")]))
-    == [:op(:choice(3)), recall(0), recall(1), :op(:jump(1)), recall(1)]
-  expect outliner.pieces.keys() == [[Instruction.call("short")], [Instruction.call("long")]]
+    == [:op(:choice(3)), recall(1), recall(2), :op(:jump(1)), recall(2), recall(ending)]
+  expect outliner.pieces.keys()[1..] == [[Instruction.call("short")], [Instruction.call("long")]]
 }
 
 test "a rule for one syllable stays a piece, as does a foot inside itself" {
   rules = sample_rules()
   var outliner = Outliner(rules, Set())
   expect outliner.outline(spread([:call("any"), :call("endless")]))
-    == [recall(0), recall(1), recall(2)]
-  expect outliner.pieces.keys().map(code => code[0])
+    == [recall(1), recall(2), recall(3), recall(ending)]
+  expect outliner.pieces.keys()[1..].map(code => code[0])
     == [:call("any"), :call("long"), :call("endless")]
 }
 
@@ -36,5 +36,5 @@ test "an assignment is silent unless its variable steers" {
   rules = sample_rules()
   var outliner = Outliner(rules, Set<Text>.of(["steers"]))
   expect outliner.outline(spread([:add("counts", 1), :add("steers", 1)]))
-    == [:add("counts", 1), recall(0)]
+    == [:add("counts", 1), recall(1), recall(ending)]
 }
