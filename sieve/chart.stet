@@ -30,7 +30,7 @@ pub type Chart {
 // Returns none if it takes more than `max_visits`, or needs something that isn't in the tables.
 pub fn Chart.of(known: Tables, merged: Network, line: [u8], max_visits: Size) -> Chart? {
   limit = min(max_visits, u16.max_value())
-  var chart = Chart { lattice: Lattice(), visits: List.filled(256, first_visit) }, done: Size = 0
+  var chart = Chart { lattice: Lattice(), visits: List.filled(160, first_visit) }, done: Size = 0
   while done < chart.count {
     if not chart.follow_any(known, merged, line, u16(done), limit) { return none }
 

@@ -48,7 +48,7 @@ data Facts { turn: Turn, least_read: Distance, nesting: u8 }
 
 pub const unknown: Id = 0
 
-pub data OutOfSteps {}
+pub data TooLarge {}
 
 data Telling { id: Id, rest: Id, alike: ByteSet }
 
@@ -77,8 +77,8 @@ pub fn Decisions.new(max_steps: Size) -> Decisions {
 }
 
 // Takes a step, and fails if they've run out. Other calls take steps too, but leave that to this.
-pub fn Decisions.step(edit self) fails OutOfSteps {
-  if @steps_left <= 0 { fail OutOfSteps {} }
+pub fn Decisions.step(edit self) fails TooLarge {
+  if @steps_left <= 0 { fail TooLarge {} }
   @steps_left -= 1
 }
 

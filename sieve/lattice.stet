@@ -1,6 +1,8 @@
 // The places in a line where a piece may start, and the moves between them. The text at each place
 // is read only once, however many readings come there.
 
+import hint
+
 import ./reader { Leaf }
 import ./tables { Hop, Tables, common_group }
 
@@ -16,48 +18,46 @@ const no_exit = Exit { arrival: Arrival { place: 0, move: 0 }, column: 0 }
 pub data Place {
   position: u32,
   context: u16,
-  // The place that was in the same bucket before it.
-  earlier: u16,
-  exits: [Exit; 2] = [no_exit; 2],
   leaf: Leaf = 0,
+  exits: [Exit; 2] = [no_exit; 2],
   is_simple: Bool = false,
 }
+
+const line_start = Place { position: 0, context: 0 }
 
 const bucket_count = 128
 
 // Exploring goes on for this many places beyond the one that's needed, which covers most lines.
-const places_at_once = 64
+const places_at_once = 40
 
 pub type Lattice {
+  // The first `count` are in use, and the first `explored` of those have been explored.
   pub readonly places: List<Place>,
+  count: Size = 1,
   explored: Size = 0,
-  // The latest place for each remainder of a position. Every chain ends at place 0.
+  // The latest place with each hash. One that's pushed out may be added again, which does no harm.
   buckets: [u16; bucket_count] = [0; bucket_count],
 }
 
-pub fn Lattice.new() -> Lattice {
-  var places = List<Place>()
-  places.reserve(places_at_once)
-  places.push(Place { position: 0, context: 0, earlier: 0 })
-  Lattice { places }
+pub fn Lattice.new() -> Lattice { Lattice { places: List.filled(places_at_once, line_start) } }
+
+pub inline fn Lattice.explore(edit self, known: Tables, line: [u8], needed: Size) {
+  if needed >= @explored { @explore_until(known, line, needed + places_at_once) }
 }
 
-pub fn Lattice.explore(edit self, known: Tables, line: [u8], needed: Size) {
-  if needed < @explored { return }
-
-  while @explored < min(@places.size, needed + places_at_once) {
-    index = u16(@explored)
-    leaf = known.leaf(common_group, @places[index].context, line, @places[index].position)
-    hops = known.outcomes[leaf].hops.of(known.hops)
-    @places[index].leaf = leaf
-    @places[index].is_simple = leaf != 0 and hops.size <= 2
-    for number, hop in hops {
-      if @arrive(index, hop) is some(arrival) {
-        if number < 2 {
-          @places[index].exits[number] = Exit { arrival, column: hop.column }
-        }
-      } else {
-        @places[index].is_simple = false
+fn Lattice.explore_until(edit self, known: Tables, line: [u8], end: Int) {
+  hint.no_inline()
+  while @explored < min(@count, end) {
+    Place { position, context, .. } = @places[@explored]
+    leaf = known.leaf(common_group, context, line, position)
+    outcome = known.outcomes[leaf]
+    is_simple = outcome.is_simple and @make_room()
+    @places[@explored].leaf = leaf
+    @places[@explored].is_simple = is_simple
+    if is_simple {
+      for index, hop in outcome.first_hops {
+        arrival = @find_or_add(position, hop)
+        @places[@explored].exits[index] = Exit { arrival, column: hop.column }
       }
     }
 
@@ -65,22 +65,29 @@ pub fn Lattice.explore(edit self, known: Tables, line: [u8], needed: Size) {
   }
 }
 
-// Finds or adds the place that a hop leads to. Returns none if there are too many.
-pub inline fn Lattice.arrive(edit self, start: u16, hop: Hop) -> Arrival? {
-  position = @places[start].position + hop.length
-  bucket = position % bucket_count
-  var place = @buckets[bucket]
-  while @places[place].position != position or @places[place].context != hop.context {
-    if place == 0 {
-      place = try u16.of(@places.size)
-      @places.push(Place { position, context: hop.context, earlier: @buckets[bucket] })
-      @buckets[bucket] = place
-      break
-    }
+// The place that a hop leads to, or none if there are too many places.
+pub fn Lattice.arrive(edit self, start: u16, hop: Hop) -> Arrival? {
+  if @make_room() { @find_or_add(@places[start].position, hop) } else { none }
+}
 
-    place = @places[place].earlier
-  }
+// Returns whether two more places can be added.
+inline fn Lattice.make_room(edit self) -> Bool {
+  if @count + 2 > @places.size { @places.grow_by(@places.size, line_start) }
+  @count + 2 <= u16.max_value()
+}
 
+// Whether the place is new is too hard to predict, so this has no branch.
+inline fn Lattice.find_or_add(edit self, start: u32, hop: Hop) -> Arrival {
+  position = start + hop.length
+  bucket = (4 * Int(position) + hop.context) % bucket_count
+  latest = Int(@buckets[bucket])
+  difference = (@places[latest].position ^ position) | (@places[latest].context ^ hop.context)
+  is_new = Int((difference != 0) & (hop.column != 0))
+  place = u16(latest + is_new * (@count - latest))
+  @places[@count].position = position
+  @places[@count].context = hop.context
+  @buckets[bucket] = place
+  @count += is_new
   Arrival { place, move: hop.move }
 }
 

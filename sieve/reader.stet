@@ -2,62 +2,68 @@
 
 import ../vm/byte_set { ByteSet, end_of_line }
 import ../vm/bytecode { Code }
-import ./decisions { Decisions, Id, OutOfSteps, Turn, first_ahead, settled }
+import ./decisions { Decisions, Id, TooLarge, Turn, first_ahead, settled }
 
-// Where a row starts in `ahead`, or a leaf, or where a row starts in `behind`, by its range.
+// From the top bit down, this has whether its byte is behind the start, the number of its pattern,
+// and where its row starts. Pattern 0 marks a leaf, which has its own number in place of a row.
 pub type State = u32
 
-const first_leaf: State = 1 << 30
-const first_behind: State = 1 << 31
+const behind: State = 1 << 31
+const row_bits = 19
+const max_cells = 1 << row_bits
+const max_patterns = 1 << (31 - row_bits)
 
 // The number of a settled decision. Leaf 0 is the unknown one.
 pub type Leaf = u16
 
-pub const unknown: State = first_leaf
+pub const unknown: State = 0
 
-// A row is the start of its pattern, and then each state that it can lead to. The pattern says
-// where in the row each class of bytes goes. Most rows share one, so the tables stay in the cache.
-pub type Reader { classes: [u8; 256], patterns: List<u8>, behind: List<u32>, ahead: List<u32> }
+// A row of cells has each state that can come next, and a pattern says which of them each class of
+// bytes leads to. Most rows are short and share a pattern, so the tables stay in the cache.
+pub type Reader {
+  cells: List<State>,
+  // The patterns lie side by side, with a column for each class. A byte's column starts here.
+  columns: [u32; 256],
+  patterns: List<u8>,
+}
 
 // Reads backward from the position and then forward, for as long as the state needs.
 pub inline fn Reader.settle(self, start: State, line: [u8], position: Size) -> Leaf {
   var state = start, at: Int = position
-  while state >= first_behind {
+  while state >= behind {
     at -= 1
-    state = @next(@behind, state - first_behind, line.get(at) else end_of_line)
+    state = @next(state, line.get(at) else end_of_line)
   }
 
   at = position
-  while state < first_leaf {
-    state = @next(@ahead, state, line.get(at) else end_of_line)
+  while not is_leaf(state) {
+    state = @next(state, line.get(at) else end_of_line)
     at += 1
   }
 
-  Leaf(state - first_leaf)
+  Leaf(state)
 }
 
-inline fn Reader.next(self, rows: [u32], row: Size, byte: u8) -> State {
-  rows[row + @patterns[Int(rows[row]) + @classes[byte]]]
+inline fn Reader.next(self, state: State, byte: u8) -> State {
+  row = Int(state % max_cells)
+  pattern = Int((state >> row_bits) % max_patterns)
+  @cells.prefetch(row)
+  @cells[row + @patterns[pattern + @columns[byte]]]
 }
+
+fn is_leaf(state: State) -> Bool { state < max_cells }
 
 pub type Builder {
   classes: [u8; 256],
   // A byte of each class.
   samples: List<u8>,
-  patterns: Pool<u8> = Pool {},
-  behind: Pool<u32> = Pool {},
-  ahead: Pool<u32> = Pool {},
+  sampled: ByteSet = byte_set.no_bytes,
+  patterns: Map<List<u8>, ()> = Map.of_pairs([([], ())]),
+  // Where each row starts in `cells`.
+  rows: Map<List<State>, u32> = Map(),
+  cells: List<State> = [],
   pub readonly leaves: Map<Id, ()> = Map.of_pairs([(decisions.unknown, ())]),
   states: Map<(Id, Turn), State> = Map(),
-}
-
-// Lists that are stored end to end, with no two alike.
-type Pool<T: Key + Plain> { items: List<T> = [], starts: Map<List<T>, u32> = Map() }
-
-fn Pool.add(edit self, list: [T]) -> u32 {
-  start = @starts.get_or_insert(list, u32(@items.size))
-  if start == @items.size { @items.extend(list) }
-  start
 }
 
 // Each byte that the code names is a class by itself. The others differ only in the size of the
@@ -72,6 +78,7 @@ pub fn Builder.new(code: Code) -> Builder {
     builder.classes[byte] = kinds.get_or_insert(kind, u8(builder.samples.size - 1))
   }
 
+  builder.sampled = ByteSet.of(builder.samples)
   builder
 }
 
@@ -91,18 +98,18 @@ fn named_bytes(code: Code) -> ByteSet {
   named
 }
 
-// Returns the state to start at. It fails if the steps or the leaves run out.
-pub fn Builder.add(edit self, edit source: Decisions, id: Id) -> State fails OutOfSteps {
+// Returns the state to start at. It fails if the steps or the room for states run out.
+pub fn Builder.add(edit self, edit source: Decisions, id: Id) -> State fails TooLarge {
   @state(edit source, id, 0)
 }
 
 // The state for a decision that has been told every byte before this turn.
 // allow(may-not-terminate): each call is for a later turn.
 fn Builder.state(edit self, edit source: Decisions, id: Id, next_turn: Turn) -> State
-    fails OutOfSteps {
+    fails TooLarge {
   needed = source.turn(id)
   if needed == settled {
-    return first_leaf + (Leaf.of(@leaves.position_or_insert(id, ())) else fail OutOfSteps {})
+    return Leaf.of(@leaves.position_or_insert(id, ())) else fail TooLarge {}
   }
 
   turn = if needed >= first_ahead { max(next_turn, first_ahead) } else { next_turn }
@@ -119,40 +126,40 @@ fn Builder.state(edit self, edit source: Decisions, id: Id, next_turn: Turn) -> 
     ways.push(way)
   }
 
-  var row = List.filled(@samples.size, unknown)
+  var row = List<State>(), pattern = List.filled(@samples.size, u8(0))
   for (rest, alike) in ways {
     next = @state(edit source, rest, turn + 1)
-    for class, byte in @samples {
-      if alike.has(byte) { row[class] = next }
+    cell = row.find(next) else row.size
+    if cell == row.size { row.push(next) }
+    if cell > 0 {
+      alike.intersection(@sampled).for_each(byte => pattern[@classes[byte]] = u8(cell))
     }
   }
 
-  state = @row_state(row, turn)
+  state = @row_state(row, pattern, turn)
   @states[(id, turn)] = state
   state
 }
 
 // A row is left out if its byte doesn't matter, and no byte beyond it does either.
-fn Builder.row_state(edit self, row: [State], turn: Turn) -> State {
-  is_last = if turn < first_ahead { row[0] < first_behind } else { row[0] >= first_leaf }
-  if is_last and row.all(state => state == row[0]) { return row[0] }
+fn Builder.row_state(edit self, row: [State], pattern: [u8], turn: Turn) -> State fails TooLarge {
+  is_behind = turn < first_ahead
+  if row is [only] and (is_leaf(only) or (is_behind and only < behind)) { return only }
 
-  var packed: List<u32> = [0]
-  pattern = row.map(state => {
-    index = packed[1..].find(state) else (packed.size - 1)
-    if index == packed.size - 1 { packed.push(state) }
-    u8(index + 1)
-  })
-
-  packed[0] = @patterns.add(pattern)
-  if turn >= first_ahead { @ahead.add(packed) } else { first_behind + @behind.add(packed) }
+  start = @rows.get_or_insert(row, u32(@cells.size))
+  if start == @cells.size { @cells.extend(row) }
+  number = @patterns.position_or_insert(pattern, ())
+  if start >= max_cells or number >= max_patterns { fail TooLarge {} }
+  (if is_behind { behind } else { 0 }) | (State(number) << row_bits) | start
 }
 
-pub fn Builder.finish(take self) -> Reader {
-  Reader {
-    classes: @classes,
-    patterns: @patterns.items,
-    behind: @behind.items,
-    ahead: @ahead.items,
+pub fn Builder.finish(self) -> Reader {
+  count = @patterns.size
+  var patterns = List.filled(count * @samples.size, u8(0)), columns = [u32(0); 256]
+  for number in 0..count {
+    for class, cell in @patterns.key_at(number) { patterns[class * count + number] = cell }
   }
+
+  for byte, class in @classes { columns[byte] = u32(count * class) }
+  Reader { cells: @cells, columns, patterns }
 }

@@ -7,7 +7,7 @@ import ../vm/linker { Linked }
 import ../vm/machine { Context, Machine }
 import ../vm/moves { Distance, Move }
 import ../vm/outlines { ending }
-import ./decisions { OutOfSteps }
+import ./decisions { TooLarge }
 import ./network { Network, Span }
 import ./reader { Reader, State }
 import ./unfolding { Unfolder }
@@ -15,8 +15,17 @@ import ./unfolding { Unfolder }
 // As much of a move as it takes to follow it. Its column is its piece's column in `targets`.
 pub data Hop { column: u8, length: Distance, context: u16, move: u16 }
 
-// A group's results at some place. `farthest` has the distance that each of its pieces read.
-pub data Outcome { hops: Span, farthest: Span, most_read: Distance }
+const no_hop = Hop { column: 0, length: 0, context: 0, move: 0 }
+
+// A group's results at some place. `farthest` has the distance that each of its pieces read. It's
+// simple if the results are known, and `first_hops` has them all.
+pub data Outcome {
+  first_hops: [Hop; 2] = [no_hop; 2],
+  is_simple: Bool = false,
+  most_read: Distance = 0,
+  hops: Span = Span(0, 0),
+  farthest: Span = Span(0, 0),
+}
 
 // A piece's group, and its position there. Its column is one more than that.
 pub data Seat { group: u32, index: u8 }
@@ -53,7 +62,7 @@ type Builder {
   rows: reader.Builder,
   contexts: Map<Context, ()>,
   starts: List<State> = [],
-  outcomes: List<Outcome> = [Outcome { hops: Span(0, 0), farthest: Span(0, 0), most_read: 0 }],
+  outcomes: List<Outcome> = [Outcome {}],
   hops: List<Hop> = [],
   distances: List<Distance> = [],
 }
@@ -72,7 +81,7 @@ pub fn Tables.of(linked: Linked, merged: Network) -> Tables {
     contexts: Map.of_pairs([(first, ())]),
   }
 
-  builder.add_all(groups) catch OutOfSteps(_) {}
+  builder.add_all(groups) catch TooLarge(_) {}
 
   column_count = groups[common_group].size + 1
   var targets = List.filled(merged.nodes.size * column_count, network.nowhere)
@@ -116,7 +125,7 @@ fn group_pieces(piece_count: Size, merged: Network) -> List<List<u32>> {
 }
 
 // A group's moves may lead to new contexts, which then get their turn.
-fn Builder.add_all(edit self, groups: [List<u32>]) fails OutOfSteps {
+fn Builder.add_all(edit self, groups: [List<u32>]) fails TooLarge {
   // These are the starts that are the same in a syllable as between two.
   var by_values = Map<(Int, List<Int>), State>(), done = 0
   while done < @contexts.size {
@@ -131,7 +140,7 @@ fn Builder.add_all(edit self, groups: [List<u32>]) fails OutOfSteps {
   }
 }
 
-fn Builder.add_group(edit self, pieces: [u32], context: Context) -> State fails OutOfSteps {
+fn Builder.add_group(edit self, pieces: [u32], context: Context) -> State fails TooLarge {
   var id = @unfolder.decisions.failure(0)
   for index, piece in pieces {
     unfolded = @unfolder.unfold(piece, context)
@@ -143,7 +152,7 @@ fn Builder.add_group(edit self, pieces: [u32], context: Context) -> State fails 
   start
 }
 
-fn Builder.add_outcome(edit self, leaf: decisions.Id) fails OutOfSteps {
+fn Builder.add_outcome(edit self, leaf: decisions.Id) fails TooLarge {
   first_hop = @hops.size
   first_distance = @distances.size
   var most_read: Distance = 0
@@ -155,13 +164,15 @@ fn Builder.add_outcome(edit self, leaf: decisions.Id) fails OutOfSteps {
       @hops.push(Hop {
         column: u8(index + 1),
         length: move.length,
-        context: u16.of(@contexts.position_or_insert(context, ())) else fail OutOfSteps {},
-        move: u16.of(number) else fail OutOfSteps {},
+        context: u16.of(@contexts.position_or_insert(context, ())) else fail TooLarge {},
+        move: u16.of(number) else fail TooLarge {},
       })
     }
   }
 
   @outcomes.push(Outcome {
+    first_hops: [@hops.get(first_hop) else no_hop, @hops.get(first_hop + 1) else no_hop],
+    is_simple: @hops.size <= first_hop + 2,
     hops: Span(first_hop, @hops.size),
     farthest: Span(first_distance, @distances.size),
     most_read,

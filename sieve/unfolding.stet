@@ -7,7 +7,7 @@ import ../vm/linker { Linked }
 import ../vm/machine { Context, calculate, holds }
 import ../vm/moves { Change, Distance, Effects, Mark, Move, Value }
 import ../vm/outlines { ending }
-import ./decisions { Decisions, Id, OutOfSteps, unknown, window }
+import ./decisions { Decisions, Id, TooLarge, unknown, window }
 
 // Each pass of a repetition and each number of a range makes the tables larger, so any more than
 // these are left to the machine.
@@ -49,7 +49,7 @@ pub fn Unfolder.new(linked: Linked, take context: Context, max_steps: Size) -> U
   Unfolder { linked, context, decisions: Decisions(max_steps) }
 }
 
-pub fn Unfolder.unfold(edit self, piece: u32, context: Context) -> Id fails OutOfSteps {
+pub fn Unfolder.unfold(edit self, piece: u32, context: Context) -> Id fails TooLarge {
   if context != @context {
     @context = context
     @has_asked_in_syllable = false
@@ -61,7 +61,7 @@ pub fn Unfolder.unfold(edit self, piece: u32, context: Context) -> Id fails OutO
 
 // Follows the instructions that have only one way to go on.
 // allow(may-not-terminate): it only calls itself through `nested`, which limits the depth.
-fn Unfolder.run(edit self, start: Registers, first_value: Value) -> Id fails OutOfSteps {
+fn Unfolder.run(edit self, start: Registers, first_value: Value) -> Id fails TooLarge {
   var now = start, value = first_value
   loop {
     @decisions.step()
@@ -147,7 +147,7 @@ fn Unfolder.run(edit self, start: Registers, first_value: Value) -> Id fails Out
   }
 }
 
-fn Unfolder.nested(edit self, now: Registers, value: Value) -> Id fails OutOfSteps {
+fn Unfolder.nested(edit self, now: Registers, value: Value) -> Id fails TooLarge {
   if @nesting >= max_nesting { return unknown }
 
   @nesting += 1
@@ -157,7 +157,7 @@ fn Unfolder.nested(edit self, now: Registers, value: Value) -> Id fails OutOfSte
 }
 
 // Follows an instruction that doesn't use the value, and has several ways to go on.
-fn Unfolder.fork(edit self, op: Op, now: Registers) -> Id fails OutOfSteps {
+fn Unfolder.fork(edit self, op: Op, now: Registers) -> Id fails TooLarge {
   linked = @linked
   failure = @failure(now)
   match op {
@@ -208,11 +208,11 @@ const first_bytes_by_size = [(0, 0x80), (0xc0, 0xe0), (0xe0, 0xf0), (0xf0, 0xf8)
   }
 )
 
-fn Unfolder.read_on(edit self, now: Registers, size: Size, value: Value) -> Id fails OutOfSteps {
+fn Unfolder.read_on(edit self, now: Registers, size: Size, value: Value) -> Id fails TooLarge {
   @nested(Registers { ..now, at: now.ahead(size) else return unknown }, value)
 }
 
-fn Unfolder.read_text(edit self, now: Registers, text: [u8]) -> Id fails OutOfSteps {
+fn Unfolder.read_text(edit self, now: Registers, text: [u8]) -> Id fails TooLarge {
   rest = if now.ahead(text.size) is some(end) {
     @read_on(now, text.size, :position(end))
   } else {
@@ -223,7 +223,7 @@ fn Unfolder.read_text(edit self, now: Registers, text: [u8]) -> Id fails OutOfSt
 }
 
 fn Unfolder.read_one_of(edit self, now: Registers, encodings: Map<List<u8>, ByteSet>) -> Id
-    fails OutOfSteps {
+    fails TooLarge {
   failure = @failure(now)
   var ways = List<Id>()
   for front, last_bytes in encodings {
@@ -245,7 +245,7 @@ fn Unfolder.if_text(edit self, offset: Int, text: [u8], yes: Id, no: Id) -> Id {
 }
 
 // Follows a whole chain of choices, so that a long list of words needs no deep recursion.
-fn Unfolder.choose(edit self, first: Registers) -> Id fails OutOfSteps {
+fn Unfolder.choose(edit self, first: Registers) -> Id fails TooLarge {
   var ways = List<Id>(), now = first
   while @linked.code.ops[now.pc] is :choice(offset) | :filtered_choice(offset, _) {
     ways.push(@nested(now.jumped(1), :kept))
@@ -256,7 +256,7 @@ fn Unfolder.choose(edit self, first: Registers) -> Id fails OutOfSteps {
   @in_order(ways, @failure(now))
 }
 
-fn Unfolder.count(edit self, first: Value, last: Value, now: Registers) -> Id fails OutOfSteps {
+fn Unfolder.count(edit self, first: Value, last: Value, now: Registers) -> Id fails TooLarge {
   (:number(low), :number(high)) = (first, last) else return unknown
   if i128(high) - i128(low) >= max_range_size { return unknown }
 
@@ -281,7 +281,7 @@ fn Unfolder.compare_positions(
   comparison: Comparison,
   left: Value,
   right: Value,
-) -> Id fails OutOfSteps {
+) -> Id fails TooLarge {
   rest = @nested(now, right)
   failure = @failure(now)
   (at, number, sign) = match (left, right) {

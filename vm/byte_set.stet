@@ -35,3 +35,13 @@ pub fn ByteSet.complement(self) -> ByteSet {
   for i in 0..4 { set.words[i] = ~set.words[i] }
   set
 }
+
+pub fn ByteSet.for_each(self, visit: fn(u8)) {
+  for index, word in @words {
+    var rest = word
+    while rest != 0 {
+      visit(u8(64 * index + rest.trailing_zeros()))
+      rest &= rest - 1
+    }
+  }
+}
