@@ -13,7 +13,7 @@ import ./sieve/survey { Survey }
 import ./sieve/tables { Tables }
 import ./vm/bytecode { Fragment, Instruction, Offset, Op }
 import ./vm/linker { Linked }
-import ./vm/machine { Machine }
+import ./vm/machine { Machine, Stop }
 import ./vm/moves { Readings }
 import ./vm/prefixes { SharedPrefix }
 import ./vm/syllables

@@ -31,13 +31,16 @@ fn Program.plan(self, line: Str, max_steps: Int) -> Guide {
 
 fn Program.charting_sieve(self) -> read Sieve { @sieve else panic("a chart comes from the sieve") }
 
-fn Guide.readings(self, program: Program, meter: Size) -> Readings {
-  :charted(found, _) = self else return Readings.empty()
-  Readings {
-    moves: program.charting_sieve().tables.moves,
+fn Search.run_meter(edit self, edit steps_left: Int) -> Stop {
+  code = @program.linked.code
+  :charted(found, _) = @guide else return @machine.run(code, @line, edit steps_left)
+  readings = Readings {
+    moves: @program.charting_sieve().tables.moves,
     branches: found.branches,
-    meter_bit: moves.meter_bit(meter),
+    meter_bit: moves.meter_bit(@meter),
   }
+
+  @machine.run_outline(code.ops, @line, readings, edit steps_left)
 }
 
 // Starts the next meter whose outcome isn't known already.

@@ -90,8 +90,7 @@ fn Search.advance(edit self, edit steps_left: Int) -> Fit? fails SearchError {
   }
 
   while @program.meter_names.get(@meter) is some(meter) {
-    readings = @guide.readings(@program, @meter)
-    match @machine.run(@program.linked.code, @line, readings, edit steps_left) {
+    match @run_meter(edit steps_left) {
       :suspended => if @fit(meter) is some(fit) {
         // A fit is paid for by its size, so that the steps limit the memory that fits can take.
         steps_left -= fit.syllables.size + fit.variables.size

@@ -84,7 +84,7 @@ fn Chart.follow_any(
   limit: Size,
 ) -> Bool {
   visit = @visits[index]
-  if visit.node == finished { @add_reading(merged, index) }
+  if visit.node == finished { @add_reading(known, merged, index) }
   @lattice.explore(known, line, visit.arrival.place)
   for link in merged.links_from(visit.node) {
     seat = known.seats[link.piece]
@@ -105,7 +105,7 @@ fn Chart.follow_any(
 }
 
 // Adds a finished visit and its ancestors to the branches.
-fn Chart.add_reading(edit self, merged: Network, last: u16) {
+fn Chart.add_reading(edit self, known: Tables, merged: Network, last: u16) {
   var bits: u32 = 0
   ending = merged.links_from(@visits[@visits[last].parent].node)[0]
   for meter in ending.meters.of(merged.meters) {
@@ -122,6 +122,7 @@ fn Chart.add_reading(edit self, merged: Network, last: u16) {
 
     @branches[index].meters |= bits
     if before == 0 {
+      @branches[index].piece = known.moves[visit.arrival.move].piece
       @branches[index].move = visit.arrival.move
       @adopt(visit.parent, index)
     }

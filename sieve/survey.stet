@@ -3,7 +3,6 @@
 
 import ../vm/linker { Linked }
 import ../vm/machine { Context, Machine }
-import ../vm/moves { Readings }
 import ../vm/outlines { ending }
 import ./network { Network, Span }
 
@@ -65,7 +64,7 @@ fn Surveyor.read_piece(edit self, piece: u32, place: Place) -> Findings? {
   first = @places.size
   loop {
     @steps_left -= @linked.steering.size
-    match @machine.run(@linked.code, @line, Readings.empty(), edit @steps_left) {
+    match @machine.run(@linked.code, @line, edit @steps_left) {
       :suspended => {
         next = @place()
         @places.push(next)

@@ -1,7 +1,9 @@
 // The interpreter, which runs one meter's code on one line.
 
+part recalling
+
 import ./byte_set { end_of_line }
-import ./bytecode { Arithmetic, Code, Comparison }
+import ./bytecode { Arithmetic, Code, Comparison, Op }
 import ./moves { Move, Readings, Value, no_branch }
 import ./stack { Snapshot, Stack }
 import ./syllables { Boundaries }
@@ -76,13 +78,7 @@ pub fn Machine.context(self, steering: [u32]) -> Context {
 
 // Runs until there's a result, or no choices or steps are left. Each instruction takes one step.
 // Unless the choices ran out, another call carries on from where this one stopped.
-pub fn Machine.run(
-  edit self,
-  code: Code,
-  line: [u8],
-  readings: Readings,
-  edit steps_left: Int,
-) -> Stop {
+pub fn Machine.run(edit self, code: Code, line: [u8], edit steps_left: Int) -> Stop {
   // These are locals while the loop runs, so that they can stay in registers.
   var pc: Int = @pc, position: Int = @position, value = @value, steps = steps_left
   var code_end: Int = @code_end, stop = Stop.exhausted
@@ -201,22 +197,7 @@ pub fn Machine.run(
         continue
       }
       :backtrack => {}
-      :recall(piece) => {
-        taken = readings.find(@branch, piece)
-        if taken != no_branch {
-          branch = readings.branches[taken]
-          @branch = readings.find(branch.next_sibling, piece)
-          if @branch != no_branch { @suspend(pc - 1, position) }
-
-          move = readings.moves[branch.move]
-          @make(move, position, line)
-          if move.value is not :kept { value = @evaluate(move.value, position, line) }
-          position += move.length
-          steps -= move.effects.changes.size
-          @branch = branch.first_child
-          continue
-        }
-      }
+      :recall(_) => panic("only an outline has this, and `run_outline` runs those")
       :call(address) => {
         @stack.push(pc)
         pc = address
@@ -287,10 +268,7 @@ pub fn Machine.run(
     choice = @choices.pop() else break
     pc = choice.pc
     position = choice.position
-    @branch = choice.branch
-    @stack.restore(choice.stack)
-    @boundaries.rewind(choice.syllable_count)
-    @variables.rewind(choice.checkpoint)
+    @restore(choice)
   }
 
   // Staying at an instruction that overflowed makes a later call stop there too.
@@ -313,29 +291,13 @@ inline fn Machine.suspend(edit self, pc: Size, position: Size) {
   })
 }
 
-// Does what a piece that started here would have done.
-inline fn Machine.make(edit self, move: Move, start: Size, line: [u8]) {
-  for mark in move.effects.marks {
-    if not @boundaries.mark(start + mark.end, mark.label) { panic("a move has no empty syllable") }
-  }
-
-  for change in move.effects.changes {
-    match change {
-      :set(variable, value) => @variables.assign(variable, @evaluate(value, start, line))
-      :add(variable, amount) => @variables.assign(variable, @variables.values[variable] + amount)
-    }
-  }
-}
-
-inline fn Machine.evaluate(self, value: Value, start: Size, line: [u8]) -> Int {
-  match value {
-    :number(number) => number
-    :position(distance) => start + distance
-    :char(distance) =>
-      Int(line.decode_char(start + distance)?.0 else panic("the move read this character"))
-    :variable(variable) => @variables.values[variable]
-    :kept => panic("an expression never uses the value that it starts with")
-  }
+// Puts back all that a choice saved, apart from `pc` and `position`, which the loops keep in
+// locals.
+inline fn Machine.restore(edit self, choice: Choice) {
+  @branch = choice.branch
+  @stack.restore(choice.stack)
+  @boundaries.rewind(choice.syllable_count)
+  @variables.rewind(choice.checkpoint)
 }
 
 // Keeps only the oldest `fence` choices. The assignments that were made stay on the trail, so

@@ -42,7 +42,13 @@ pub fn Effects.record(edit self, change: Change) {
 
 // A move in the tree of a line's readings, whose root is branch 0. `meters` has the bit of each
 // meter that some reading through here gets to the end of.
-pub data Branch { meters: u32 = 0, move: u16 = 0, first_child: u16 = 0, next_sibling: u16 = 0 }
+pub data Branch {
+  meters: u32 = 0,
+  piece: u32 = 0,
+  move: u16 = 0,
+  first_child: u16 = 0,
+  next_sibling: u16 = 0,
+}
 
 pub const no_branch: u16 = 0
 
@@ -52,14 +58,12 @@ pub fn meter_bit(meter: Size) -> u32 { u32(1) << (meter % 32) }
 // What the machine needs to run a meter's outline.
 pub data Readings { moves: [Move], branches: [Branch], meter_bit: u32 }
 
-pub fn Readings.empty() -> Readings { Readings { moves: [], branches: [], meter_bit: 0 } }
-
 // The first of a branch and its later siblings that's a result of this piece, and may be of use.
 pub inline fn Readings.find(self, first: u16, piece: u32) -> u16 {
   var index = first
   while index != no_branch {
     branch = @branches[index]
-    if branch.meters & @meter_bit != 0 and @moves[branch.move].piece == piece { break }
+    if branch.meters & @meter_bit != 0 and branch.piece == piece { break }
     index = branch.next_sibling
   }
 

@@ -14,7 +14,12 @@ fn start_of(marked: [Boundary], index: Size) -> Size {
   if index == 0 { 0 } else { marked[index - 1].end }
 }
 
-pub fn Boundaries.new() -> Boundaries { Boundaries {} }
+// This has room for the syllables of a usual line.
+pub fn Boundaries.new() -> Boundaries {
+  var marked = List<Boundary>()
+  marked.reserve(32)
+  Boundaries { marked }
+}
 
 pub fn Boundaries.count(self) -> Size { @marked.size }
 
