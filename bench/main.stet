@@ -35,7 +35,10 @@ fn crossed_meters() -> Program {
 fn bare_choices() -> Program {
   var book = Rulebook()
   flips = sequence(List.filled(20, either([number(0), number(1)])))
-  book.meter("flips", bahr.equal(number(2), flips))
+
+  // A long range isn't compiled into tables, so this leaves the choices to the machine.
+  opening = bahr.once(bahr.range(number(0), number(100)))
+  book.meter("flips", bahr.equal(number(2), sequence([opening, flips])))
   book.compile()
 }
 

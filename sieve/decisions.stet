@@ -27,6 +27,9 @@ pub fn turn_of(offset: Int) -> Turn {
 const max_moves = 64
 const max_nesting = 250
 
+// A new decision takes this many steps, so that the steps limit memory as well as time.
+const steps_per_shape = 32
+
 type Shape =
   | unknown
   // A position in `move_lists`, and how far the piece read.
@@ -56,7 +59,11 @@ const no_telling = Telling { id: unknown, rest: unknown, alike: byte_set.no_byte
 const max_tellings = 1 << 14
 
 pub type Decisions {
-  shapes: Map<Shape, Facts> = Map(),
+  // Both have an item for each Id.
+  shapes: List<Shape> = [:unknown],
+  facts: List<Facts> = [Facts { turn: settled, least_read: Distance.max_value(), nesting: 0 }],
+  // A hash table of the Ids, with `unknown` in its free slots. A Map would take twice the memory.
+  index: List<Id> = List.filled(256, unknown),
   sets: Map<ByteSet, ()> = Map(),
   move_lists: Map<List<u32>, ()> = Map(),
   failures: List<Id> = [],
@@ -66,13 +73,13 @@ pub type Decisions {
 }
 
 pub fn Decisions.new(max_steps: Size) -> Decisions {
-  var decisions = Decisions { steps_left: max_steps }
-  decisions.shapes[:unknown] = Facts { turn: settled, least_read: Distance.max_value(), nesting: 0 }
+  var decisions = Decisions { steps_left: 0 }
   decisions.move_lists[List<u32>()] = ()
   for farthest in 0..=window {
     decisions.failures.push(decisions.done(no_moves, Distance(farthest)))
   }
 
+  decisions.steps_left = max_steps
   decisions
 }
 
@@ -82,23 +89,68 @@ pub fn Decisions.step(edit self) fails TooLarge {
   @steps_left -= 1
 }
 
-pub fn Decisions.turn(self, id: Id) -> Turn { @shapes.value_at(id).turn }
+pub fn Decisions.turn(self, id: Id) -> Turn { @facts[id].turn }
 
-fn Decisions.least_read(self, id: Id) -> Distance { @shapes.value_at(id).least_read }
+fn Decisions.least_read(self, id: Id) -> Distance { @facts[id].least_read }
 
-fn Decisions.shape(self, id: Id) -> Shape { @shapes.key_at(id) }
+fn Decisions.shape(self, id: Id) -> Shape { @shapes[id] }
 
 inline fn Decisions.add(edit self, shape: Shape, parts: [Id], least_read: Distance) -> Id {
   var facts = Facts { turn: settled, least_read, nesting: 0 }
   if shape is :branch(turn, _, _, _) { facts.turn = turn }
   for id in parts {
-    inner = @shapes.value_at(id)
+    inner = @facts[id]
     facts.turn = min(facts.turn, inner.turn)
     facts.nesting = max(facts.nesting, inner.nesting + 1)
   }
 
   @steps_left -= 1
-  if facts.nesting > max_nesting { unknown } else { Id(@shapes.position_or_insert(shape, facts)) }
+  if facts.nesting > max_nesting { return unknown }
+
+  var slot = @first_slot(shape)
+  while @index[slot] != unknown {
+    if @shapes[@index[slot]] == shape { return @index[slot] }
+    slot = (slot + 1) & (@index.size - 1)
+  }
+
+  @insert(shape, facts, slot)
+}
+
+fn Decisions.insert(edit self, shape: Shape, facts: Facts, slot: Size) -> Id {
+  id = Id(@shapes.size)
+  @shapes.push(shape)
+  @facts.push(facts)
+  @index[slot] = id
+  @steps_left -= steps_per_shape
+  if 3 * @shapes.size > 2 * @index.size { @grow_index() }
+  id
+}
+
+fn Decisions.grow_index(edit self) {
+  @index.grow_by(@index.size, unknown)
+  @index.fill(unknown)
+  for id in 1..@shapes.size {
+    var slot = @first_slot(@shapes[id])
+    while @index[slot] != unknown { slot = (slot + 1) & (@index.size - 1) }
+    @index[slot] = Id(id)
+  }
+}
+
+inline fn Decisions.first_slot(self, shape: Shape) -> Size {
+  words: [u32; 4] = match shape {
+    :unknown => [0, 0, 0, 0]
+    :done(list, farthest) => [1, list, farthest, 0]
+    :branch(turn, set, yes, no) => [u32(turn) + 7, set, yes, no]
+    :both(first, second) => [2, first, second, 0]
+    :commit(inner) => [3, inner, 0, 0]
+    :scope(inner) => [4, inner, 0, 0]
+    :look(body, yes, no) => [5, body, yes, no]
+    :pair(first, second) => [6, first, second, 0]
+  }
+
+  var hash: u64 = 0
+  for word in words { hash = (hash +% u64(word)) *% 0x9e37_79b9_7f4a_7c15 }
+  Int(hash >> 32) & (@index.size - 1)
 }
 
 const no_moves: u32 = 0

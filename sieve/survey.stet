@@ -25,6 +25,9 @@ type Surveyor {
   places: List<Place> = [],
 }
 
+// Following a link takes about as long as this many instructions.
+const steps_per_link = 16
+
 // Returns none if the steps run out or a number overflows, and then nothing is known.
 pub fn Survey.of(linked: Linked, merged: Network, line: [u8], max_steps: Size) -> Survey? {
   var surveyor = Surveyor {
@@ -37,13 +40,16 @@ pub fn Survey.of(linked: Linked, merged: Network, line: [u8], max_steps: Size) -
   count = linked.meters.size
   var survey = Survey { may_fit: List.filled(count, false), farthest: List.filled(count, Size(0)) }
   var pending: List<(u32, Place)> = [(network.origin, surveyor.place())]
+  var visited = Set<(u32, Place)>()
   while pending.pop() is some((node, place)) {
+    if not visited.add((node, place)) { continue }
+
     for link in merged.links_from(node) {
       if surveyor.steps_left <= 0 { return none }
 
       findings = try surveyor.read_piece(link.piece, place)
       meters = link.meters.of(merged.meters)
-      surveyor.steps_left -= meters.size + findings.places.of(surveyor.places).size
+      surveyor.steps_left -= steps_per_link + meters.size + findings.places.of(surveyor.places).size
       for meter in meters {
         survey.farthest[meter] = max(survey.farthest[meter], findings.farthest)
         if link.piece == ending and place.position == line.size { survey.may_fit[meter] = true }

@@ -52,7 +52,7 @@ pub data Tables {
 
 // These bound the time and memory that compiling takes. What's left out is left to the machine.
 const steps_per_op = 2_000
-const max_steps = 20_000_000
+const max_steps = 60_000_000
 
 // A piece is common if it has at least one in this many of the network's links.
 const common_share = 32
