@@ -94,7 +94,7 @@ fn Chart.follow_any(
     for hop in known.outcomes[leaf].hops.of(known.hops) {
       if hop.column != seat.index + 1 { continue }
 
-      arrival = @lattice.arrive(visit.arrival.place, hop) else return false
+      arrival = @lattice.arrive(known, visit.arrival.place, hop) else return false
       if @count + 2 > @visits.size { @visits.grow_by(@visits.size, first_visit) }
       @visits[@count] = Visit { node: link.target, arrival, parent: index }
       @count += 1
@@ -113,6 +113,12 @@ fn Chart.add_reading(edit self, known: Tables, merged: Network, last: u16) {
     bits |= meter_bit(meter)
   }
 
+  @add_branches(known, last, bits)
+  context = @lattice.places[@visits[last].arrival.place].context
+  @branches[last].move = known.first_ending + context / 2
+}
+
+fn Chart.add_branches(edit self, known: Tables, last: u16, bits: u32) {
   @branches.grow_to(@count, Branch {})
   var index = last
   while index != 0 {

@@ -27,8 +27,8 @@ pub fn turn_of(offset: Int) -> Turn {
 const max_moves = 64
 const max_nesting = 250
 
-// A new decision takes this many steps, so that the steps limit memory as well as time.
-const steps_per_shape = 32
+// Storing something new takes this many steps, so that the steps limit memory as well as time.
+pub const steps_to_store = 32
 
 type Shape =
   | unknown
@@ -83,10 +83,10 @@ pub fn Decisions.new(max_steps: Size) -> Decisions {
   decisions
 }
 
-// Takes a step, and fails if they've run out. Other calls take steps too, but leave that to this.
-pub fn Decisions.step(edit self) fails TooLarge {
+// Takes steps, and fails if they've run out. Other calls take steps too, but leave that to this.
+pub fn Decisions.step(edit self, count: Int = 1) fails TooLarge {
   if @steps_left <= 0 { fail TooLarge {} }
-  @steps_left -= 1
+  @steps_left -= count
 }
 
 pub fn Decisions.turn(self, id: Id) -> Turn { @facts[id].turn }
@@ -121,7 +121,7 @@ fn Decisions.insert(edit self, shape: Shape, facts: Facts, slot: Size) -> Id {
   @shapes.push(shape)
   @facts.push(facts)
   @index[slot] = id
-  @steps_left -= steps_per_shape
+  @steps_left -= steps_to_store
   if 3 * @shapes.size > 2 * @index.size { @grow_index() }
   id
 }

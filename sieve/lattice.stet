@@ -55,8 +55,9 @@ fn Lattice.explore_until(edit self, known: Tables, line: [u8], end: Int) {
     @places[@explored].leaf = leaf
     @places[@explored].is_simple = is_simple
     if is_simple {
+      shifted = known.shifted[context / 2]
       for index, hop in outcome.first_hops {
-        arrival = @find_or_add(position, hop)
+        arrival = @find_or_add(position, shifted, hop)
         @places[@explored].exits[index] = Exit { arrival, column: hop.column }
       }
     }
@@ -66,8 +67,9 @@ fn Lattice.explore_until(edit self, known: Tables, line: [u8], end: Int) {
 }
 
 // The place that a hop leads to, or none if there are too many places.
-pub fn Lattice.arrive(edit self, start: u16, hop: Hop) -> Arrival? {
-  if @make_room() { @find_or_add(@places[start].position, hop) } else { none }
+pub fn Lattice.arrive(edit self, known: Tables, start: u16, hop: Hop) -> Arrival? {
+  Place { position, context, .. } = @places[start]
+  if @make_room() { @find_or_add(position, known.shifted[context / 2], hop) } else { none }
 }
 
 // Returns whether two more places can be added.
@@ -77,15 +79,16 @@ inline fn Lattice.make_room(edit self) -> Bool {
 }
 
 // Whether the place is new is too hard to predict, so this has no branch.
-inline fn Lattice.find_or_add(edit self, start: u32, hop: Hop) -> Arrival {
+inline fn Lattice.find_or_add(edit self, start: u32, shifted: [u16], hop: Hop) -> Arrival {
+  context = shifted[hop.shift]
   position = start + hop.length
-  bucket = (4 * Int(position) + hop.context) % bucket_count
+  bucket = (5 * Int(position) + context) % bucket_count
   latest = Int(@buckets[bucket])
-  difference = (@places[latest].position ^ position) | (@places[latest].context ^ hop.context)
+  difference = (@places[latest].position ^ position) | (@places[latest].context ^ context)
   is_new = Int((difference != 0) & (hop.column != 0))
   place = u16(latest + is_new * (@count - latest))
   @places[@count].position = position
-  @places[@count].context = hop.context
+  @places[@count].context = context
   @buckets[bucket] = place
   @count += is_new
   Arrival { place, move: hop.move }

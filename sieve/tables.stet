@@ -5,7 +5,7 @@
 
 import ../vm/linker { Linked }
 import ../vm/machine { Context, Machine }
-import ../vm/moves { Distance, Move }
+import ../vm/moves { Change, Distance, Effects, Move }
 import ../vm/outlines { ending }
 import ./decisions { TooLarge }
 import ./network { Network, Span }
@@ -13,9 +13,9 @@ import ./reader { Reader, State }
 import ./unfolding { Unfolder }
 
 // As much of a move as it takes to follow it. Its column is its piece's column in `targets`.
-pub data Hop { column: u8, length: Distance, context: u16, move: u16 }
+pub data Hop { column: u8, length: Distance, shift: u16, move: u16 }
 
-const no_hop = Hop { column: 0, length: 0, context: 0, move: 0 }
+const no_hop = Hop { column: 0, length: 0, shift: 0, move: 0 }
 
 // A group's results at some place. `farthest` has the distance that each of its pieces read. It's
 // simple if the results are known, and `first_hops` has them all.
@@ -34,15 +34,20 @@ pub const common_group = 0
 
 pub data Tables {
   reader: Reader,
-  // For each context that was reached, the reader's start for each group.
+  // A context's number is twice that of its values, plus one if it's in a syllable. For each one
+  // that was reached, this has the reader's start for each group.
   starts: List<State>,
+  // For each number of values, the context that each shift leads to.
+  shifted: List<List<u16>>,
   group_count: u32,
   seats: List<Seat>,
   // One for each of the reader's leaves.
   outcomes: List<Outcome>,
   hops: List<Hop>,
   distances: List<Distance>,
+  // From `first_ending` on, these end a meter and assign each list of values.
   moves: List<Move>,
+  first_ending: u32,
   // For each node of the network, where each common piece leads, and whether it has other links.
   // Column 0 always leads nowhere.
   targets: List<u32>,
@@ -60,7 +65,8 @@ const common_share = 32
 type Builder {
   unfolder: Unfolder,
   rows: reader.Builder,
-  contexts: Map<Context, ()>,
+  values: Map<List<Int>, ()>,
+  shifted: List<List<u16>> = [],
   starts: List<State> = [],
   outcomes: List<Outcome> = [Outcome {}],
   hops: List<Hop> = [],
@@ -78,7 +84,7 @@ pub fn Tables.of(linked: Linked, merged: Network) -> Tables {
   var builder = Builder {
     unfolder: Unfolder(linked, first, min(steps_per_op * linked.code.ops.size, max_steps)),
     rows: reader.Builder(linked.code),
-    contexts: Map.of_pairs([(first, ())]),
+    values: Map.of_pairs([(first.values, ())]),
   }
 
   builder.add_all(groups) catch TooLarge(_) {}
@@ -97,9 +103,12 @@ pub fn Tables.of(linked: Linked, merged: Network) -> Tables {
     }
   }
 
-  Builder { unfolder, rows, starts, outcomes, hops, distances, .. } = take builder
+  Builder { unfolder, rows, starts, outcomes, hops, distances, values, shifted } = take builder
   Tables {
-    moves: unfolder.moves.map((key, _) => key.0),
+    moves: unfolder.moves.map((key, _) => key.0)
+      + values.map((last, _) => ending_move(linked.steering, last)),
+    first_ending: u32(unfolder.moves.size),
+    shifted,
     reader: rows.finish(),
     starts,
     group_count: u32(groups.size),
@@ -124,20 +133,44 @@ fn group_pieces(piece_count: Size, merged: Network) -> List<List<u32>> {
   groups
 }
 
-// A group's moves may lead to new contexts, which then get their turn.
+// An outline never reads a variable that steers, so only the last values need to be assigned.
+fn ending_move(steering: [u32], values: [Int]) -> Move {
+  changes = List.filled_by(values.size, slot => Change.set(steering[slot], :number(values[slot])))
+  Move { piece: ending, length: 0, effects: Effects { changes }, value: :kept }
+}
+
+// A group's moves may lead to new values, which then get their turn.
 fn Builder.add_all(edit self, groups: [List<u32>]) fails TooLarge {
-  // These are the starts that are the same in a syllable as between two.
-  var by_values = Map<(Int, List<Int>), State>(), done = 0
-  while done < @contexts.size {
-    context = copy @contexts.key_at(done)
-    for group, pieces in groups {
-      start = by_values.get((group, context.values)) else @add_group(pieces, context)
-      if not @unfolder.has_asked_in_syllable { by_values[(group, context.values)] = start }
+  while @shifted.size < @values.size {
+    values = copy @values.key_at(@shifted.size)
+    @shifted.push([0])
+
+    // These are the first groups' starts, which are the same in a syllable as between two.
+    var shared = List<State>()
+    for pieces in groups {
+      start = @add_group(pieces, Context { is_in_syllable: false, values })
       @starts.push(start)
+      if not @unfolder.has_asked_in_syllable { shared.push(start) }
     }
 
-    done += 1
+    @starts.extend(shared)
+    for pieces in groups[shared.size..] {
+      start = @add_group(pieces, Context { is_in_syllable: true, values })
+      @starts.push(start)
+    }
   }
+}
+
+fn Builder.add_shifts(edit self) fails TooLarge {
+  edit row = @shifted[@shifted.size - 1]
+  for shift, context in @unfolder.shifted {
+    @unfolder.decisions.step(max(shift - row.size, 0))
+    row.grow_to(shift + 1, 0)
+    number = 2 * @values.position_or_insert(context.values, ()) + Int(context.is_in_syllable)
+    row[shift] = u16.of(number) else fail TooLarge {}
+  }
+
+  @unfolder.shifted.clear()
 }
 
 fn Builder.add_group(edit self, pieces: [u32], context: Context) -> State fails TooLarge {
@@ -147,6 +180,7 @@ fn Builder.add_group(edit self, pieces: [u32], context: Context) -> State fails 
     id = if index == 0 { unfolded } else { @unfolder.decisions.pair(id, unfolded) }
   }
 
+  @add_shifts()
   start = @rows.add(edit @unfolder.decisions, id)
   while @outcomes.size < @rows.leaves.size { @add_outcome(@rows.leaves.key_at(@outcomes.size)) }
   start
@@ -160,11 +194,11 @@ fn Builder.add_outcome(edit self, leaf: decisions.Id) fails TooLarge {
     @distances.push(verdict.farthest)
     most_read = max(most_read, verdict.farthest)
     for number in verdict.moves {
-      (move, context) = @unfolder.moves.key_at(number)
+      (move, shift) = @unfolder.moves.key_at(number)
       @hops.push(Hop {
         column: u8(index + 1),
         length: move.length,
-        context: u16.of(@contexts.position_or_insert(context, ())) else fail TooLarge {},
+        shift: u16.of(shift) else fail TooLarge {},
         move: u16.of(number) else fail TooLarge {},
       })
     }

@@ -7,15 +7,16 @@ import ../vm/linker { Linked }
 import ../vm/machine { Context, calculate, holds }
 import ../vm/moves { Change, Distance, Effects, Mark, Move, Value }
 import ../vm/outlines { ending }
-import ./decisions { Decisions, Id, TooLarge, unknown, window }
+import ./decisions { Decisions, Id, TooLarge, steps_to_store, unknown, window }
 
 // Each pass of a repetition and each number of a range makes the tables larger, so any more than
 // these are left to the machine.
 const max_passes = 4
 const max_range_size = 16
 
-// This bounds the recursion.
+// These bound the recursion, and the memory for one context.
 const max_nesting = 100
+const max_entries = 500_000
 
 // A lookahead's body starts with a stack of its own, and what it reads doesn't count.
 data Registers {
@@ -30,11 +31,17 @@ data Registers {
 
 data Cell { value: Value, below: u32 }
 
+// How a move changes the context. Contexts in which a piece does the same get the same decision.
+data Shift { is_in_syllable: Bool, changes: List<Change> }
+
 pub type Unfolder {
   linked: read Linked,
   pub decisions: Decisions,
-  // Each has the context that it leads to, so that a decision means the same in any context.
-  pub readonly moves: Map<(Move, Context), ()> = Map(),
+  // A move's changes to the variables that steer are kept apart, as a position in `shifts`.
+  pub readonly moves: Map<(Move, u32), ()> = Map(),
+  shifts: Map<Shift, ()> = Map(),
+  // The context that each shift has led to, since this was last cleared.
+  pub shifted: Map<u32, Context> = Map(),
   context: Context,
   // Whether anything that was unfolded in this context has depended on its `is_in_syllable`.
   pub readonly has_asked_in_syllable: Bool = false,
@@ -54,6 +61,7 @@ pub fn Unfolder.unfold(edit self, piece: u32, context: Context) -> Id fails TooL
     @context = context
     @has_asked_in_syllable = false
     @unfolded.clear()
+    @cells.clear()
   }
 
   @run(Registers { pc: @linked.pieces[piece] }, :kept)
@@ -79,10 +87,9 @@ fn Unfolder.run(edit self, start: Registers, first_value: Value) -> Id fails Too
         value = @variable(now, variable)
         if value is :number(before) {
           value = :number(before.checked_add(amount) else return unknown)
-          @record(edit now, :set(variable, value))
-        } else {
-          @record(edit now, :add(variable, amount))
         }
+
+        @record(edit now, :add(variable, amount))
       }
       :push => @push(edit now, value)
       :arithmetic(arithmetic) => {
@@ -107,6 +114,7 @@ fn Unfolder.run(edit self, start: Registers, first_value: Value) -> Id fails Too
       :call(address) => {
         @push(edit now, :number(now.pc))
         now.pc = address
+        if @cells.size > max_entries { fail TooLarge {} }
       }
       :leave => now.pc = u32(@pop_number(edit now))
       :push_position => {
@@ -141,6 +149,7 @@ fn Unfolder.run(edit self, start: Registers, first_value: Value) -> Id fails Too
         if @unfolded.get(now) is some(known) { return known }
         id = @fork(op, now)
         @unfolded[now] = id
+        if @unfolded.size + @cells.size > max_entries { fail TooLarge {} }
         return id
       }
     }
@@ -312,33 +321,23 @@ fn Unfolder.failure(self, now: Registers) -> Id {
   @decisions.failure(if now.is_looking { 0 } else { now.at })
 }
 
-fn Unfolder.finish(edit self, now: Registers, value: Value) -> Id {
+fn Unfolder.finish(edit self, now: Registers, value: Value) -> Id fails TooLarge {
   piece = u32(@linked.pieces.partition_point(entry => entry < now.pc) - 1)
-  is_in_syllable = piece != ending and @is_in_syllable(now)
-  context = Context { is_in_syllable, values: @steering_values(now) }
-
-  // An outline never reads a variable that steers, so only the last values need to be assigned.
   var effects = copy @effects.key_at(now.effects)
+  changes = effects.changes.filter(change => @slot(change.variable()) is not none)
   effects.changes.retain(change => @slot(change.variable()) is none)
-  if piece == ending {
-    for slot, variable in @linked.steering {
-      effects.record(:set(variable, :number(context.values[slot])))
-    }
+
+  is_in_syllable = piece != ending and @is_in_syllable(now)
+  shift = u32(@shifts.position_or_insert(Shift { is_in_syllable, changes }, ()))
+  if not @shifted.has(shift) {
+    @decisions.step(@linked.steering.size)
+    values =
+      @linked.steering.map(variable => @steering_value(now, variable) else panic("it steers"))
+    @shifted[shift] = Context { is_in_syllable, values }
   }
 
   move = Move { piece, length: now.at, effects, value }
-  @decisions.success(u32(@moves.position_or_insert((move, context), ())), now.at)
-}
-
-fn Unfolder.steering_values(self, now: Registers) -> List<Int> {
-  var values = @context.values
-  for change in @effects.key_at(now.effects).changes {
-    if change is :set(variable, :number(number)) and @slot(variable) is some(slot) {
-      values[slot] = number
-    }
-  }
-
-  values
+  @decisions.success(u32(@moves.position_or_insert((move, shift), ())), now.at)
 }
 
 fn Unfolder.is_in_syllable(edit self, now: Registers) -> Bool {
@@ -356,24 +355,34 @@ fn Unfolder.slot(self, variable: u32) -> Int? {
 }
 
 fn Unfolder.variable(self, now: Registers, variable: u32) -> Value {
-  slot = @slot(variable) else return :variable(variable)
-  for change in @effects.key_at(now.effects).changes {
-    if change is :set(assigned, value) and assigned == variable { return value }
+  :number(@steering_value(now, variable) else return :variable(variable))
+}
+
+fn Unfolder.steering_value(self, now: Registers, variable: u32) -> Int? {
+  before = @context.values[try @slot(variable)]
+  match @effects.key_at(now.effects).changes.first_where(change => change.variable() == variable) {
+    some(:set(_, :number(number))) => number
+    some(:add(_, amount)) => before + amount
+    else => before
   }
-
-  :number(@context.values[slot])
 }
 
-fn Unfolder.record(edit self, edit now: Registers, change: Change) {
-  var effects = copy @effects.key_at(now.effects)
-  effects.record(change)
-  now.effects = u32(@effects.position_or_insert(effects, ()))
+fn Unfolder.record(edit self, edit now: Registers, change: Change) fails TooLarge {
+  @edit_effects(edit now, (edit effects) => effects.record(change))
 }
 
-fn Unfolder.mark(edit self, edit now: Registers, label: Int) {
+fn Unfolder.mark(edit self, edit now: Registers, label: Int) fails TooLarge {
+  mark = Mark { end: now.at, label }
+  @edit_effects(edit now, (edit effects) => effects.marks.push(mark))
+}
+
+fn Unfolder.edit_effects(edit self, edit now: Registers, update: fn(edit Effects)) fails TooLarge {
   var effects = copy @effects.key_at(now.effects)
-  effects.marks.push(Mark { end: now.at, label })
+  update(edit effects)
+  count = @effects.size
   now.effects = u32(@effects.position_or_insert(effects, ()))
+  size = 1 + effects.marks.size + effects.changes.size
+  @decisions.step(if @effects.size > count { size * steps_to_store } else { size })
 }
 
 fn Unfolder.push(edit self, edit now: Registers, value: Value) {

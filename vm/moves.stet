@@ -29,13 +29,14 @@ pub fn Change.variable(self) -> u32 {
   }
 }
 
-// A variable that's added to is never also set, since it would then steer (steering.stet).
+// A variable that's both set and added to steers (steering.stet), so it's only set to numbers.
 pub fn Effects.record(edit self, change: Change) {
   at = @changes.partition_point(other => other.variable() < change.variable())
   if @changes.get(at)?.variable() != change.variable() { return @changes.insert(at, change) }
 
   @changes[at] = match (@changes[at], change) {
     (:add(variable, earlier), :add(_, later)) => :add(variable, earlier + later)
+    (:set(variable, :number(number)), :add(_, later)) => :set(variable, :number(number + later))
     else => change
   }
 }
@@ -45,7 +46,7 @@ pub fn Effects.record(edit self, change: Change) {
 pub data Branch {
   meters: u32 = 0,
   piece: u32 = 0,
-  move: u16 = 0,
+  move: u32 = 0,
   first_child: u16 = 0,
   next_sibling: u16 = 0,
 }
