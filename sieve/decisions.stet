@@ -35,7 +35,7 @@ type Shape =
   // A position in `move_lists`, and how far the piece read.
   | done(u32, Distance)
   // If a byte is in a set, which is a position in `sets`, it's the first, and else the second.
-  | branch(Turn, u32, Id, Id)
+  | branch(Turn, u16, Id, Id)
   // The results of one, and then those of the other, unless the first commits.
   | both(Id, Id)
   // `commit` drops the alternatives between itself and the nearest `scope` or `look` around it.
@@ -171,10 +171,11 @@ fn Decisions.move_list(edit self, list: [u32]) -> u32 {
 
 pub fn Decisions.branch(edit self, offset: Int, bytes: ByteSet, yes: Id, no: Id) -> Id {
   if offset < -window or offset >= window { return unknown }
-  @branch_at(turn_of(offset), u32(@sets.position_or_insert(bytes, ())), yes, no)
+  set = u16.of(@sets.position_or_insert(bytes, ())) else return unknown
+  @branch_at(turn_of(offset), set, yes, no)
 }
 
-fn Decisions.branch_at(edit self, turn: Turn, set: u32, yes: Id, no: Id) -> Id {
+fn Decisions.branch_at(edit self, turn: Turn, set: u16, yes: Id, no: Id) -> Id {
   if yes == no { return yes }
   @add(:branch(turn, set, yes, no), [yes, no], min(@least_read(yes), @least_read(no)))
 }

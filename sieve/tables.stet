@@ -10,7 +10,7 @@ import ../vm/outlines { ending }
 import ./decisions { TooLarge }
 import ./network { Network, Span }
 import ./reader { Reader, State }
-import ./unfolding { Unfolder }
+import ./unfolding { Unfolder, Unfolding }
 
 // As much of a move as it takes to follow it. Its column is its piece's column in `targets`.
 pub data Hop { column: u8, length: Distance, shift: u16, move: u16 }
@@ -82,7 +82,7 @@ pub fn Tables.of(linked: Linked, merged: Network) -> Tables {
 
   first = Machine(linked.initial_values).context(linked.steering)
   var builder = Builder {
-    unfolder: Unfolder(linked, first, min(steps_per_op * linked.code.ops.size, max_steps)),
+    unfolder: Unfolder(linked, min(steps_per_op * linked.code.ops.size, max_steps)),
     rows: reader.Builder(linked.code),
     values: Map.of_pairs([(first.values, ())]),
   }
@@ -145,43 +145,36 @@ fn Builder.add_all(edit self, groups: [List<u32>]) fails TooLarge {
     values = copy @values.key_at(@shifted.size)
     @shifted.push([0])
 
-    // These are the first groups' starts, which are the same in a syllable as between two.
-    var shared = List<State>()
+    // A group's start is usually the same in a syllable as between two.
+    var shared = List<State?>()
     for pieces in groups {
-      start = @add_group(pieces, Context { is_in_syllable: false, values })
+      unfolded = @unfolder.unfold(pieces, Context { is_in_syllable: false, values })
+      start = @add_group(unfolded)
       @starts.push(start)
-      if not @unfolder.has_asked_in_syllable { shared.push(start) }
+      shared.push(if unfolded.has_asked_in_syllable { none } else { start })
     }
 
-    @starts.extend(shared)
-    for pieces in groups[shared.size..] {
-      start = @add_group(pieces, Context { is_in_syllable: true, values })
+    for group, pieces in groups {
+      start = shared[group]
+        else @add_group(@unfolder.unfold(pieces, Context { is_in_syllable: true, values }))
       @starts.push(start)
     }
   }
 }
 
-fn Builder.add_shifts(edit self) fails TooLarge {
+fn Builder.add_shifts(edit self, shifted: Map<u32, Context>) fails TooLarge {
   edit row = @shifted[@shifted.size - 1]
-  for shift, context in @unfolder.shifted {
+  for shift, context in shifted {
     @unfolder.decisions.step(max(shift - row.size, 0))
     row.grow_to(shift + 1, 0)
     number = 2 * @values.position_or_insert(context.values, ()) + Int(context.is_in_syllable)
     row[shift] = u16.of(number) else fail TooLarge {}
   }
-
-  @unfolder.shifted.clear()
 }
 
-fn Builder.add_group(edit self, pieces: [u32], context: Context) -> State fails TooLarge {
-  var id = @unfolder.decisions.failure(0)
-  for index, piece in pieces {
-    unfolded = @unfolder.unfold(piece, context)
-    id = if index == 0 { unfolded } else { @unfolder.decisions.pair(id, unfolded) }
-  }
-
-  @add_shifts()
-  start = @rows.add(edit @unfolder.decisions, id)
+fn Builder.add_group(edit self, unfolded: Unfolding) -> State fails TooLarge {
+  @add_shifts(unfolded.shifted)
+  start = @rows.add(edit @unfolder.decisions, unfolded.decision)
   while @outcomes.size < @rows.leaves.size { @add_outcome(@rows.leaves.key_at(@outcomes.size)) }
   start
 }

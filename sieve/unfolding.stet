@@ -40,31 +40,47 @@ pub type Unfolder {
   // A move's changes to the variables that steer are kept apart, as a position in `shifts`.
   pub readonly moves: Map<(Move, u32), ()> = Map(),
   shifts: Map<Shift, ()> = Map(),
-  // The context that each shift has led to, since this was last cleared.
-  pub shifted: Map<u32, Context> = Map(),
-  context: Context,
-  // Whether anything that was unfolded in this context has depended on its `is_in_syllable`.
-  pub readonly has_asked_in_syllable: Bool = false,
-  cells: Map<Cell, ()> = Map(),
   effects: Map<Effects, ()> = Map.of_pairs([(Effects {}, ())]),
-  // What came of the instructions that fork, in this context.
+  // The rest is for one call of `unfold`.
+  context: Context = Context { is_in_syllable: false, values: [] },
+  shifted: Map<u32, Context> = Map(),
+  has_asked_in_syllable: Bool = false,
+  cells: Map<Cell, ()> = Map(),
+  // What came of the instructions that fork.
   unfolded: Map<Registers, Id> = Map(),
   nesting: Int = 0,
 }
 
-pub fn Unfolder.new(linked: Linked, take context: Context, max_steps: Size) -> Unfolder {
-  Unfolder { linked, context, decisions: Decisions(max_steps) }
+pub data Unfolding {
+  decision: Id,
+  // The context that each of its moves' shifts leads to.
+  shifted: Map<u32, Context>,
+  // If this is false, the context's `is_in_syllable` made no difference.
+  has_asked_in_syllable: Bool,
 }
 
-pub fn Unfolder.unfold(edit self, piece: u32, context: Context) -> Id fails TooLarge {
-  if context != @context {
-    @context = context
-    @has_asked_in_syllable = false
-    @unfolded.clear()
-    @cells.clear()
+pub fn Unfolder.new(linked: Linked, max_steps: Size) -> Unfolder {
+  Unfolder { linked, decisions: Decisions(max_steps) }
+}
+
+// The pieces' decisions are paired, in order.
+pub fn Unfolder.unfold(edit self, pieces: [u32], take context: Context) -> Unfolding
+    fails TooLarge {
+  @decisions.step(context.values.size)
+  @context = context
+  var decision = unknown
+  for index, piece in pieces {
+    own = @run(Registers { pc: @linked.pieces[piece] }, :kept)
+    decision = if index == 0 { own } else { @decisions.pair(decision, own) }
   }
 
-  @run(Registers { pc: @linked.pieces[piece] }, :kept)
+  @cells = Map()
+  @unfolded = Map()
+  Unfolding {
+    decision,
+    shifted: replace(edit @shifted, Map()),
+    has_asked_in_syllable: replace(edit @has_asked_in_syllable, false),
+  }
 }
 
 // Follows the instructions that have only one way to go on.
