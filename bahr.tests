@@ -3,12 +3,13 @@ import random
 import ./bench/archive/corpus { Corpus }
 import ./bench/archive/site
 import ./demo/urdu
+import ./sieve/reader { unknown_leaf }
 
 // Each result of the common pieces at the start of a line, as its spelling and its labels.
 fn first_moves(program: Program, line: Str) -> List<(Text, List<Int>)>? {
   known = (program.sieve else panic("the meters should merge")).tables
   leaf = known.leaf(tables.common_group, 0, line, 0)
-  if leaf == 0 { return none }
+  if leaf == unknown_leaf { return none }
 
   known.outcomes[leaf].hops.of(known.hops).map(hop => {
     (copy line[..hop.length], known.moves[hop.move].effects.marks.map(mark => mark.label))
@@ -62,4 +63,61 @@ test "an archive's lines are charted, and get the plain machine's answers" {
   for _ in 0..100 {
     expect checked_guide(program, source.random_line(edit rng)) is :charted(_, _)
   }
+}
+
+fn program_of(meters: [Expr]) -> Program {
+  var book = Rulebook()
+  book.variable("v", 0)
+  for index, meter in meters { book.meter("{index}", meter) }
+  book.compile()
+}
+
+fn letters(count: Size, body: Expr) -> Expr { sequence(List.filled(count, syllable(0, body))) }
+
+test "a chart grows to hold a long line, or many readings" {
+  long = program_of([letters(700, one_of("aā"))])
+  expect checked_guide(long, "aā".repeat(each(349, 350))) is :charted(_, _)
+
+  ambiguous = program_of([letters(10, either([text("a"), text("aa")]))])
+  expect checked_guide(ambiguous, "a".repeat(13)) is :charted(_, _)
+}
+
+test "a line with too many readings for a chart is surveyed" {
+  set_time_limit(120s)
+  program = program_of([letters(16, either([text("a"), text("aa")]))])
+  expect checked_guide(program, "a".repeat(each(31, 33))) is :surveyed(_)
+}
+
+test "a place where too many pieces have results is surveyed" {
+  count = each(100, 200)
+  program = program_of(List.filled_by(count, label => syllable(label, text("a"))))
+  expect (checked_guide(program, "a") is :charted(_, _)) == (count == 100)
+}
+
+test "a variable with endless values is in the tables for as long as the steps lasted" {
+  set_time_limit(120s)
+  digit = either([sequence([text("a"), number(1)]), sequence([text("b"), number(2)])])
+  shift = set("v", plus(times(get("v"), number(2)), digit))
+  program = program_of([letters(2, shift), letters(30, shift)])
+  expect checked_guide(program, "ab") is :charted(_, _)
+  expect checked_guide(program, "ab".repeat(15)) is :surveyed(_)
+}
+
+test "meters that are too tangled to merge are all run in full" {
+  set_time_limit(120s)
+  (a, b) = (syllable(1, text("a")), syllable(2, text("b")))
+  program = program_of(List.filled_by(24, fixed => {
+    sequence(List.filled_by(24, index => if index == fixed { a } else { either([a, b]) }))
+  }))
+
+  expect program.sieve is none
+  expect program.scan("b".repeat(22) + "ab", 10_000) is :fits([fit]) and fit.meter == "22"
+}
+
+test "planning counts the links that it tries and the meters that it lists, as well as its visits" {
+  many_links = List.filled_by(300, index => syllable(0, text("b{index}")))
+  many_meters = List.filled(300, syllable(0, text("a")))
+  program = program_of(each(many_links, many_meters))
+  expect program.plan("a", 100) is :unaided(_)
+  expect program.plan("a", 1000) is :charted(_, _)
 }

@@ -4,7 +4,8 @@
 import hint
 import ../vm/moves { Branch, meter_bit, no_branch }
 import ./lattice { Arrival, Lattice, Place }
-import ./network { Network, finished, nowhere }
+import ./network { Network, Span, finished, nowhere }
+import ./reader { unknown_leaf }
 import ./tables { Tables, common_group }
 
 // Where a reading stands, after one more move than the visit `parent`.
@@ -21,20 +22,32 @@ pub type Chart {
   // The first `count` are in use. A visit's children are in the order of their pieces' results.
   visits: List<Visit>,
   count: Size = 1,
+  // The steps that may be spent on visits, at one each. Other work is taken off as it's done.
+  allowance: Int,
   // One for each visit.
   pub readonly branches: List<Branch> = [],
   // The meters that may fit, in order.
   pub readonly meters: List<u32> = [],
 }
 
-// Returns none if it takes more than `max_visits`, or needs something that isn't in the tables.
-pub fn Chart.of(known: Tables, merged: Network, line: [u8], max_visits: Size) -> Chart? {
-  limit = min(max_visits, u16.max_value())
-  var chart = Chart { lattice: Lattice(), visits: List.filled(160, first_visit) }, done: Size = 0
-  while done < chart.count {
-    if not chart.follow_any(known, merged, line, u16(done), limit) { return none }
+const max_visits = u16.max_value()
 
-    room = min(chart.visits.size, limit)
+// The machine looks through a visit's children in one step, so there mustn't be too many.
+const max_children = 128
+
+// Returns none if it takes too many steps or visits, or needs something that isn't in the tables.
+pub fn Chart.of(known: Tables, merged: Network, line: [u8], max_steps: Size) -> Chart? {
+  var chart = Chart {
+    lattice: Lattice(),
+    visits: List.filled(160, first_visit),
+    allowance: max_steps,
+  }
+
+  var done: Size = 0
+  while done < chart.count {
+    if not chart.follow_any(known, merged, line, u16(done)) { return none }
+
+    room = min(chart.visits.size, chart.limit())
     (done, chart.count) =
       follow_simple(known, chart.lattice.places, edit chart.visits[..room], done + 1, chart.count)
   }
@@ -53,7 +66,7 @@ fn follow_simple(
   first: Size,
   first_count: Size,
 ) -> (Size, Size) {
-  require visits.size <= u16.max_value()
+  require visits.size <= max_visits
 
   hint.no_inline()
   var done = first, count = first_count
@@ -75,21 +88,16 @@ fn follow_simple(
 }
 
 // Follows a visit of any kind. Returns false if the chart has to be given up.
-fn Chart.follow_any(
-  edit self,
-  known: Tables,
-  merged: Network,
-  line: [u8],
-  index: u16,
-  limit: Size,
-) -> Bool {
+fn Chart.follow_any(edit self, known: Tables, merged: Network, line: [u8], index: u16) -> Bool {
+  first_child = @count
   visit = @visits[index]
   if visit.node == finished { @add_reading(known, merged, index) }
   @lattice.explore(known, line, visit.arrival.place)
   for link in merged.links_from(visit.node) {
     seat = known.seats[link.piece]
     leaf = @lattice.leaf(known, seat.group, line, visit.arrival.place)
-    if leaf == 0 or @count > limit { return false }
+    @allowance -= 1
+    if leaf == unknown_leaf or @count > @limit() { return false }
 
     for hop in known.outcomes[leaf].hops.of(known.hops) {
       if hop.column != seat.index + 1 { continue }
@@ -101,8 +109,10 @@ fn Chart.follow_any(
     }
   }
 
-  @count <= limit
+  @count <= @limit() and @count - first_child <= max_children
 }
+
+fn Chart.limit(self) -> Int { min(@allowance, max_visits) }
 
 // Adds a finished visit and its ancestors to the branches.
 fn Chart.add_reading(edit self, known: Tables, merged: Network, last: u16) {
@@ -111,6 +121,7 @@ fn Chart.add_reading(edit self, known: Tables, merged: Network, last: u16) {
   for meter in ending.meters.of(merged.meters) {
     @meters.push(meter)
     bits |= meter_bit(meter)
+    @allowance -= 1
   }
 
   @add_branches(known, last, bits)
@@ -160,34 +171,22 @@ pub fn Chart.farthest(
   line: [u8],
   meter_count: Size,
 ) -> (Size, List<u32>) {
-  var leaders = Leaders { meter_count }
+  var farthest: Size = 0, leaders = List<Span>()
   for visit in reverse @visits[..@count] {
     place = @lattice.places[visit.arrival.place]
-    is_behind = place.position + known.outcomes[place.leaf].most_read < leaders.position
+    is_behind = place.position + known.outcomes[place.leaf].most_read < farthest
     if is_behind and not known.has_rare_links[visit.node] { continue }
 
     for link in merged.links_from(visit.node) {
       seat = known.seats[link.piece]
       leaf = @lattice.leaf(known, seat.group, line, visit.arrival.place)
       distance = known.outcomes[leaf].farthest.of(known.distances)[seat.index]
-      leaders.offer(place.position + distance, link.meters.of(merged.meters))
+      reached = Int(place.position) + distance
+      if reached < farthest or merged.meters[link.meters.start] >= meter_count { continue }
+      if replace(edit farthest, reached) < reached { leaders.clear() }
+      leaders.push(link.meters)
     }
   }
 
-  leaders.meters.sort()
-  leaders.meters.dedup()
-  (leaders.position, leaders.meters)
-}
-
-data Leaders { meter_count: Size, position: Size = 0, meters: List<u32> = [] }
-
-// The meters are in rising order.
-fn Leaders.offer(edit self, position: Size, meters: [u32]) {
-  if position < @position { return }
-
-  for meter in meters {
-    if meter >= @meter_count { return }
-    if replace(edit @position, position) < position { @meters.clear() }
-    @meters.push(meter)
-  }
+  (farthest, merged.meters_in(leaders, meter_count))
 }

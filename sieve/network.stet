@@ -27,8 +27,10 @@ pub const origin: u32 = 2
 // span of `meters` is in rising order.
 pub data Network { nodes: List<Span>, links: List<Link>, meters: List<u32> }
 
-// Merging can take exponential time, so it's given up after this many steps for each instruction.
-const steps_per_op = 64
+// Merging can take exponential time, so it's given up after this many steps, and some more for each
+// instruction. Every meter is then run in full.
+const base_steps = 2_000_000
+const steps_per_op = 4
 
 // A `recall` that an outline waits at.
 data Wait { piece: u32, address: u32 }
@@ -59,7 +61,7 @@ pub fn Network.of(linked: Linked) -> Network? {
       meters = network.add_meters(alike, linked.outlines)
       target = builder.node_at(alike.map(wait => wait.address + 1))
       network.links.push(Link { piece: alike[0].piece, target, meters })
-      if builder.steps > steps_per_op * ops.size { return none }
+      if builder.steps > base_steps + steps_per_op * ops.size { return none }
     }
 
     network.nodes.push(Span(first_link, network.links.size))
@@ -102,3 +104,16 @@ fn Network.add_meters(edit self, waits: [Wait], outlines: [u32]) -> Span {
 
 // The links are in the order of their pieces, so the one for `outlines.ending` would be first.
 pub fn Network.links_from(self, node: u32) -> [Link] { @nodes[node].of(@links) }
+
+// The meters below `end` that are in any of these spans, in order.
+pub fn Network.meters_in(self, take spans: List<Span>, end: Size) -> List<u32> {
+  spans.sort_by(span => span.start)
+  spans.dedup()
+
+  var meters = List<u32>()
+  for span in spans { meters.extend(span.of(@meters)) }
+  meters.retain(meter => meter < end)
+  meters.sort()
+  meters.dedup()
+  meters
+}

@@ -13,10 +13,10 @@ const row_bits = 19
 const max_cells = 1 << row_bits
 const max_patterns = 1 << (31 - row_bits)
 
-// The number of a settled decision. Leaf 0 is the unknown one.
+// The number of a settled decision.
 pub type Leaf = u16
 
-pub const unknown: State = 0
+pub const unknown_leaf: Leaf = 0
 
 // A row of cells has each state that can come next, and a pattern says which of them each class of
 // bytes leads to. Most rows are short and share a pattern, so the tables stay in the cache.

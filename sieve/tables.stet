@@ -206,7 +206,7 @@ fn Builder.add_outcome(edit self, leaf: decisions.Id) fails TooLarge {
   })
 }
 
-// The leaf that has a group's results at a place. It's 0 if they aren't in the tables.
+// The leaf that has a group's results at a place.
 pub inline fn Tables.leaf(
   self,
   group: u32,
@@ -214,6 +214,6 @@ pub inline fn Tables.leaf(
   line: [u8],
   position: Size,
 ) -> reader.Leaf {
-  start = @starts.get(Int(context) * @group_count + group) else reader.unknown
+  start = @starts.get(Int(context) * @group_count + group) else reader.unknown_leaf
   @reader.settle(start, line, position)
 }
