@@ -78,13 +78,16 @@ test "a chart grows to hold a long line, or many readings" {
   long = program_of([letters(700, one_of("aā"))])
   expect checked_guide(long, "aā".repeat(each(349, 350))) is :charted(_, _)
 
-  ambiguous = program_of([letters(10, either([text("a"), text("aa")]))])
-  expect checked_guide(ambiguous, "a".repeat(13)) is :charted(_, _)
+  ambiguous = program_of([letters(7, either([text("a"), text("aa")]))])
+  expect checked_guide(ambiguous, "a".repeat(10)) is :charted(_, _)
 }
 
 test "a line with too many readings for a chart is surveyed" {
   set_time_limit(120s)
-  program = program_of([letters(16, either([text("a"), text("aa")]))])
+
+  // With the longer second meter there are steps to spare, and it's the visits that run out.
+  program =
+    program_of([letters(16, either([text("a"), text("aa")])), letters(each(1, 10_000), text("b"))])
   expect checked_guide(program, "a".repeat(each(31, 33))) is :surveyed(_)
 }
 

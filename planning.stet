@@ -19,13 +19,21 @@ type Attempt { farthest: Size, instructions: Size }
 
 // A plan covers every reading, so on a line that has a vast number it would hold up the first fit.
 // It's given up after this many steps for each instruction of the program.
-const planning_steps_per_op = 64
+const chart_steps_per_op = 8
+const survey_steps_per_op = 64
 
 // Planning has `max_steps` of its own, so a plan that's given up takes none from the search.
 fn Program.plan(self, line: Str, max_steps: Int) -> Guide {
   sieve = @sieve else return :unaided([])
-  steps = max_steps.clamp(0, planning_steps_per_op * @linked.code.ops.size)
-  if Chart.of(sieve.tables, sieve.network, line, steps) is some(found) { return :charted(found, 0) }
+  size = @linked.code.ops.size
+  charted =
+    Chart.of(sieve.tables, sieve.network, line, max_steps.clamp(0, chart_steps_per_op * size))
+  if take charted is some(found) { return :charted(found, 0) }
+
+  // A survey costs as much as running one meter, and only saves running the others.
+  if @meter_names.size == 1 { return :unaided([]) }
+
+  steps = max_steps.clamp(0, survey_steps_per_op * size)
   :surveyed(Survey.of(@linked, sieve.network, line, steps) else return :unaided([]))
 }
 

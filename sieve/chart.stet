@@ -38,8 +38,8 @@ const max_children = 128
 // Returns none if it takes too many steps or visits, or needs something that isn't in the tables.
 pub fn Chart.of(known: Tables, merged: Network, line: [u8], max_steps: Size) -> Chart? {
   var chart = Chart {
-    lattice: Lattice(),
-    visits: List.filled(160, first_visit),
+    lattice: Lattice(line.size),
+    visits: List.filled(min(8 + 3 * line.size, 256), first_visit),
     allowance: max_steps,
   }
 

@@ -39,7 +39,9 @@ pub type Lattice {
   buckets: [u16; bucket_count] = [0; bucket_count],
 }
 
-pub fn Lattice.new() -> Lattice { Lattice { places: List.filled(places_at_once, line_start) } }
+pub fn Lattice.new(line_size: Size) -> Lattice {
+  Lattice { places: List.filled(min(4 + line_size, places_at_once), line_start) }
+}
 
 pub inline fn Lattice.explore(edit self, known: Tables, line: [u8], needed: Size) {
   if needed >= @explored { @explore_until(known, line, needed + places_at_once) }
