@@ -24,8 +24,8 @@ test "the demo's syllables are in the tables, unless the gap after one is very l
   expect first_moves(program, "kyā{" ".repeat(20)}hai") is none
 }
 
-fn all_answers(program: Program, line: Str, take guide: Guide) -> (List<Fit>, Reach) {
-  var search = program.search(line), fits = List<Fit>()
+fn all_answers(take search: Search, take guide: Guide) -> (List<Fit>, Reach) {
+  var fits = List<Fit>()
   search.guide = guide
   search.start_meter()
   while search.next(Int.max_value()) is some(fit) { fits.push(fit) }
@@ -34,8 +34,9 @@ fn all_answers(program: Program, line: Str, take guide: Guide) -> (List<Fit>, Re
 
 // Returns the guide that was planned, having checked it against running every meter in full.
 fn checked_guide(program: Program, line: Str) -> Guide {
-  guide = program.plan(line, Int.max_value())
-  expect all_answers(program, line, guide) == all_answers(program, line, :unaided([]))
+  search = program.search(line)
+  guide = program.plan(search.line, Int.max_value())
+  expect all_answers(search, guide) == all_answers(search, :unaided([]))
   guide
 }
 

@@ -1,7 +1,6 @@
 // Follows a line through the network by the tables. It finds what a survey would, and also keeps
 // the moves of each reading that gets to a meter's end, so that the machine can recall them.
 
-import hint
 import ../vm/moves { Branch, meter_bit, no_branch }
 import ./lattice { Arrival, Lattice, Place }
 import ./network { Network, Span, finished, nowhere }
@@ -68,7 +67,6 @@ fn follow_simple(
 ) -> (Size, Size) {
   require visits.size <= max_visits
 
-  hint.no_inline()
   var done = first, count = first_count
   while done < count and count + 2 <= visits.size {
     node = visits[done].node

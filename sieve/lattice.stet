@@ -1,8 +1,6 @@
 // The places in a line where a piece may start, and the moves between them. The text at each place
 // is read only once, however many readings come there.
 
-import hint
-
 import ./reader { Leaf }
 import ./tables { Hop, Tables, common_group }
 
@@ -48,7 +46,6 @@ pub inline fn Lattice.explore(edit self, known: Tables, line: [u8], needed: Size
 }
 
 fn Lattice.explore_until(edit self, known: Tables, line: [u8], end: Int) {
-  hint.no_inline()
   while @explored < min(@count, end) {
     Place { position, context, .. } = @places[@explored]
     leaf = known.leaf(common_group, context, line, position)

@@ -1,4 +1,4 @@
-import bahr { Expr, Fit, Program, Rulebook }
+import bahr { Expr, Fit, Program, Rulebook, Scansion }
 
 // More steps than any test needs.
 pub const plenty = 10_000_000
@@ -9,8 +9,21 @@ pub fn program_of(body: Expr) -> Program {
   book.compile()
 }
 
+// Scans a line, and checks that the machine gives the same answer with no plan to guide it.
+fn checked_scan(program: Program, line: Str) -> Scansion {
+  scansion = program.scan(line, plenty)
+
+  // A search is planned by its first call, so this one gets no plan.
+  var search = program.search(line), fits = List<Fit>()
+  _ = search.next(0) catch :out_of_steps(_) { none }
+  while search.next(plenty) is some(fit) { fits.push(fit) }
+  expect scansion
+    == if fits.is_empty() { Scansion.no_fit(search.reach()) } else { Scansion.fits(fits) }
+  scansion
+}
+
 pub fn fits_of(program: Program, line: Str) -> List<Fit> {
-  match program.scan(line, plenty) {
+  match checked_scan(program, line) {
     :fits(fits) => fits
     :no_fit(_) => []
   }
@@ -30,6 +43,6 @@ pub fn dotted(fit: Fit, line: Str) -> Text {
 
 // The farthest point reached, or none if the line fits.
 pub fn farthest(body: Expr, line: Str) -> Int? {
-  :no_fit(reach) = program_of(body).scan(line, plenty) else return none
+  :no_fit(reach) = checked_scan(program_of(body), line) else return none
   reach.position
 }
