@@ -1,8 +1,13 @@
 // Runs inputs far larger than any verse, which would show work that grows faster than its input.
 
+import random
+
 import bahr {
   Program, Rulebook, call, either, get, number, plus, repeat, sequence, set, syllable, text,
 }
+import ../bench/archive/corpus { Corpus }
+import ../bench/archive/site
+import ../bench/archive/totals { scan_archive }
 import ../demo/urdu
 
 data WrongAnswer { input: Text }
@@ -61,7 +66,17 @@ fn check_many_rules() {
   check("a chain of 100,000 rules", book.compile().scan("a", 10 * count) is :fits([_]))
 }
 
+// The digest is the one that the machine gave before it had a sieve, by running every meter.
+fn check_archive() {
+  var rng = random.new(1)
+  source = Corpus(edit rng, 500, 300)
+  lines = List.filled_by(100_000, _ => source.random_line(edit rng))
+  scanned = scan_archive(site.rulebook(source).compile(), lines)
+  check("an archive of 100,000 lines", scanned.digest == -7_037_940_420_527_520_289)
+}
+
 fn main() {
+  check_archive()
   check_long_lines()
   check_many_meters()
   check_many_rules()
