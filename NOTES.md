@@ -15,7 +15,8 @@
    as they were before it was tried.
 4. When nothing fits, I'm told the farthest point that was reached, and never that my verse is wrong.
 5. A search that was cut short is never passed off as one that found nothing.
-6. A mistake in my rules can't crash the site, or keep it busy beyond the steps that it allows.
+6. A mistake in my rules can't crash the site, and the time that it can take is bounded by the
+   steps that the site allows.
 7. Suspending an expression costs the same however much has been read, so I can try many meters.
 
 ## Other rules
@@ -27,6 +28,8 @@
   lookahead saw. It's the end of the line if the line ran out before a meter did.
 - Every meter starts at the beginning of the line, with each variable at its initial value.
 - A number that overflows stops the search with `overflow`, and every later `next` fails the same way.
+- How many steps a search takes isn't part of its answer. It's usually far fewer if the search was
+  planned, so the meter that `out_of_steps` names can differ too.
 - If `scan` stops early, it returns none of the fits that it had found. `search` gives each as it comes.
 - A name that's defined twice is refused at once, and one that's never defined is refused by
   `compile`. Rules, meters and variables have separate names.

@@ -75,11 +75,29 @@ often in a rule.
   choose the limit. A million steps take a few milliseconds, and can hold some tens of megabytes.
   Running out is the failure `out_of_steps`, and never a line that doesn't fit. After it, `next` can
   be called again to carry on.
+- `scan` and the first `next` begin by planning which meters to run. That has steps of its own, at
+  most twice `max_steps`. If they run out, every meter is run, and the answers are the same.
 - Text is compared exactly, so give the rules and the lines the same case and Unicode form.
 
-Suspending an expression pushes 48 bytes, and copies nothing. Meters that begin with the same calls
-share their failures. On one core, bench/main.stet takes about 10 µs to try a line against 16
-meters, and 50 µs against 256.
+## Speed
+Suspending an expression pushes 48 bytes, and copies nothing. `compile` merges all the meters into
+one network, and runs the rules that they call ahead of time, to make tables of their results. A line
+is first followed through those. The machine then runs only the meters that fit, and recalls each
+syllable from the tables. So compile a rulebook once, and keep the Program.
+
+| On one core | To compile | For a line |
+|-|-|-|
+| The demo's 16 meters (bench/main.stet) | 8 ms | 2 µs |
+| 300 meters and 500 listed words, reading about three fits a line (bench/archive/main.stet) | 0.1 s, and briefly 10 MB | 8 µs |
+
+A line that needs something outside the tables gets the same answers, but its rules have to be run.
+That takes about 20 µs with the demo, and over a millisecond with 500 listed words. The tables leave out:
+- A fifth pass of a `repeat`, `first` of more than one result, and a `range` of over 16 numbers.
+- Text that's over 64 bytes from where a meter's call began, arithmetic on a position or a
+  character, and a comparison of a character.
+- The values of a variable beyond the first few dozen or hundred, if the rules test it or compute
+  with it. Compiling can spend two seconds and 60 MB on such a variable before it gives up. One that's
+  only assigned, or only counted by a constant, costs nothing.
 
 ## What's proved, and what's tested
 Proved, for calls that return:
@@ -90,6 +108,7 @@ Proved, for calls that return:
 
 Only tested, by examples and by comparing random programs with a plain model (tests/model.tests):
 which readings come out and their order, where their boundaries fall, restoring the position, the
-farthest point, and that the shortcuts change no answer. The limit on steps and the lack of crashes
-are tested too, and test/large.stet runs a million syllables, 65,536 meters and 100,000 rules. The
-interpreter's indexes are checked at run time.
+farthest point, the values of a fit's variables, and that the tables and other shortcuts change no
+answer. The limit on steps and the lack of crashes are tested too, and test/large.stet runs 100,000
+lines, a million syllables, 65,536 meters and 100,000 rules. The indexes in the interpreter and the
+tables are checked at run time.

@@ -1,7 +1,8 @@
 // A goal-directed machine for fitting lines of verse to meters.
 //
 // Build expressions by calls (expressions.stet), name them in a Rulebook (rulebook.stet), and scan
-// lines with the Program that it compiles (search.stet). Positions are byte offsets into the line.
+// lines with the Program that it compiles (search.stet and planning.stet). Positions are byte
+// offsets into the line.
 
 pub module
 

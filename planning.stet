@@ -22,7 +22,7 @@ type Attempt { farthest: Size, instructions: Size }
 const chart_steps_per_op = 8
 const survey_steps_per_op = 64
 
-// Planning has `max_steps` of its own, so a plan that's given up takes none from the search.
+// Each kind of plan has `max_steps` of its own, so one that's given up takes none from the search.
 fn Program.plan(self, line: Str, max_steps: Int) -> Guide {
   sieve = @sieve else return :unaided([])
   size = @linked.code.ops.size

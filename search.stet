@@ -42,7 +42,8 @@ SearchError is Shown {
 }
 
 // Returns every fit of every meter, in order, or else the farthest point that was reached. Whatever
-// the rules do, it stops within `max_steps`, and a step's time and memory are bounded on average.
+// the rules do, it stops within `max_steps` once it has made its plan, which takes at most twice as
+// many. A step's time and memory are bounded on average.
 pub fn Program.scan(self, line: Str, max_steps: Int) -> Scansion fails SearchError {
   claim if succeeds and result is :fits(fits) {
     fits.size > 0 and every fit in fits { syllables.is_end_to_end(fit.syllables, line.size) }
