@@ -4,6 +4,9 @@ import ./bench/archive/corpus { Corpus }
 import ./bench/archive/site
 import ./demo/urdu
 import ./sieve/reader { unknown_leaf }
+import ./tests/agreement { Trial }
+import ./tests/verse
+import ./tests/wide
 
 // Each result of the common pieces at the start of a line, as its spelling and its labels.
 fn first_moves(program: Program, line: Str) -> List<(Text, List<Int>)>? {
@@ -124,4 +127,60 @@ test "planning counts the links that it tries and the meters that it lists, as w
   program = program_of(each(many_links, many_meters))
   expect program.plan("a", 100) is :unaided(_)
   expect program.plan("a", 1000) is :charted(_, _)
+}
+
+// How a line of a random trial was planned, and the number of the meter for each of its fits.
+data Planned { line: Text, is_charted: Bool, is_surveyed: Bool, meters: List<Int> }
+
+// A chart leaves few lines to the survey, so this also checks one of every line that can have one.
+fn plans(trial: Trial) -> List<Planned> {
+  program = trial.program
+  trial.lines.filter_map(line => {
+    search = program.search(line)
+    answers = all_answers(search, :unaided([])) catch :overflow(_) { return none }
+    if Survey.of(program.linked, program.charting_sieve().network, search.line, 1_000_000)
+        is some(found) {
+      expect all_answers(search, :surveyed(found)) == answers
+    }
+
+    guide = program.plan(search.line, Int.max_value())
+    Planned {
+      line,
+      is_charted: guide is :charted(_, _),
+      is_surveyed: guide is :surveyed(_),
+      meters: answers.0.filter_map(fit => program.meter_names.find(fit.meter)),
+    }
+  })
+}
+
+// A sieve that gave up on every line would pass all the comparisons with the model.
+test "the small random trials have plenty of lines of each plan, that fit and that don't" {
+  set_time_limit(120s)
+  var rng = random.new(1), lines = List<Planned>()
+  is_verse = each(false, true)
+  for _ in 0..100 {
+    trial = if is_verse { verse.random_trial(edit rng) } else { agreement.random_trial(edit rng) }
+    lines += plans(trial)
+  }
+
+  for has_fit in [false, true] {
+    alike = lines.filter(planned => planned.meters.is_empty() != has_fit)
+    expect alike.count(planned => planned.is_charted) >= if is_verse { 200 } else { 70 }
+    expect alike.count(planned => planned.is_surveyed) >= 30
+  }
+}
+
+test "the wide random trials reach shared bits, long lines and wide letters in the tables" {
+  set_time_limit(120s)
+  var rng = random.new(1), lines = List<Planned>()
+  for _ in 0..60 { lines += plans(wide.random_trial(edit rng)) }
+  expect lines.count(planned => planned.is_surveyed) >= 30
+  expect lines.count(planned => planned.is_charted and planned.meters.is_empty()) >= 70
+
+  fitted = lines.filter(planned => planned.is_charted and not planned.meters.is_empty())
+  expect fitted.count(planned => planned.line.size > 64) >= 15
+  expect fitted.count(planned => planned.meters.any(meter => planned.meters.has(meter + 32))) >= 40
+  for size in 1..=4 {
+    expect fitted.count(planned => planned.line.chars.any(char => char.utf8_size() == size)) >= 60
+  }
 }

@@ -231,7 +231,7 @@ fn actual_course(program: Program, line: Str, first_steps: Int, later_steps: Int
 }
 
 // Compares all that can be asked about a line, and returns whether it fitted.
-pub fn compare_line(program: Program, model: Model, meters: Map<Text, Term>) -> Bool {
+fn compare_line(program: Program, model: Model, meters: Map<Text, Term>) -> Bool {
   expected = expected_course(model, meters)
   for (first_steps, later_steps) in [(no_limit, 3), (0, no_limit)] {
     expect actual_course(program, model.line, first_steps, later_steps) == expected
@@ -255,8 +255,20 @@ pub fn book_of(rules: Map<Text, Term>) -> Rulebook {
   book
 }
 
-// Compares one random program on several lines, and returns how many of them fitted.
-fn compare(edit rng: random.Rng) -> Int {
+// A random program, as both the machine and the model take it, and some lines to try it on.
+pub data Trial {
+  program: Program,
+  rules: Map<Text, Term>,
+  meters: Map<Text, Term>,
+  lines: List<Text>,
+}
+
+// Compares the two on each line, and returns the lines that fitted.
+pub fn Trial.compare(self) -> List<Text> {
+  @lines.filter(line => compare_line(@program, Model { line, rules: @rules }, @meters))
+}
+
+pub fn random_trial(edit rng: random.Rng) -> Trial {
   meters = random_meters(edit rng)
   rules = random_rules(edit rng)
   var book = book_of(rules)
@@ -267,22 +279,15 @@ fn compare(edit rng: random.Rng) -> Int {
     book.meter(name, if rng.below(3) == 0 { bahr.call(name) } else { build(term) })
   }
 
-  program = book.compile()
-
-  var fitted = 0
-  for _ in 0..6 {
-    line = random_text(edit rng, 4)
-    if compare_line(program, Model { line, rules }, meters) and not line.is_empty() { fitted += 1 }
-  }
-
-  fitted
+  lines = List.filled_by(6, _ => random_text(edit rng, 4))
+  Trial { program: book.compile(), rules, meters, lines }
 }
 
 test "the machine agrees with the model on any program" (seed: u32) {
   set_time_limit(120s)
   var rng = random.new(seed)
   for _ in 0..10 {
-    _ = compare(edit rng) catch TooManyEvents(_) { continue }
+    _ = random_trial(edit rng).compare() catch TooManyEvents(_) { continue }
   }
 }
 
@@ -291,6 +296,9 @@ test "the random programs have plenty of lines that fit, and plenty that don't" 
 
   // This also shows that the model seldom gives up, since here that would fail the test.
   var rng = random.new(1), fitted = 0
-  for _ in 0..1000 { fitted += compare(edit rng) }
+  for _ in 0..1000 {
+    fitted += random_trial(edit rng).compare().count(line => not line.is_empty())
+  }
+
   expect 500 < fitted < 4000
 }

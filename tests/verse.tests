@@ -3,7 +3,7 @@
 
 import random { Rng }
 
-import ./agreement { book_of, build, compare_line, random_term, random_text }
+import ./agreement { Trial, book_of, build, random_term, random_text }
 import ./model { Model, Term, TooManyEvents }
 
 const syllables: List<Text> = ["long", "short", "odd"]
@@ -45,7 +45,7 @@ fn random_aside(edit rng: Rng) -> Term {
   }
 }
 
-fn random_syllable(edit rng: Rng) -> Term {
+pub fn random_syllable(edit rng: Rng) -> Term {
   :either(List.filled_by(1 + rng.below(2), label => {
     var parts = List.filled_by(rng.below(3), _ => random_aside(edit rng))
     reading = random_reading(edit rng)
@@ -55,7 +55,7 @@ fn random_syllable(edit rng: Rng) -> Term {
   }))
 }
 
-fn random_pattern(edit rng: Rng, depth: Int, rules: [Text]) -> Term {
+pub fn random_pattern(edit rng: Rng, depth: Int, rules: [Text]) -> Term {
   :sequence(List.filled_by(1 + rng.below(3), _ => match rng.below(if depth == 0 { 9 } else { 14 }) {
     0 => random_aside(edit rng)
     1 => random_reading(edit rng)
@@ -66,9 +66,8 @@ fn random_pattern(edit rng: Rng, depth: Int, rules: [Text]) -> Term {
   }))
 }
 
-// Compares one random program on several lines, and returns how many of them fitted.
-fn compare(edit rng: Rng) -> Int {
-  var rules = Map<Text, Term>(), meters = Map<Text, Term>(), fitted = 0
+pub fn random_trial(edit rng: Rng) -> Trial {
+  var rules = Map<Text, Term>(), meters = Map<Text, Term>()
   for name in syllables { rules[name] = random_syllable(edit rng) }
   rules["foot"] = random_pattern(edit rng, 1, syllables)
 
@@ -78,25 +77,21 @@ fn compare(edit rng: Rng) -> Int {
     book.meter("{index}", build(meters["{index}"]))
   }
 
-  program = book.compile()
-  for _ in 0..10 {
-    fitted += Int(compare_line(program, Model { line: random_text(edit rng, 7), rules }, meters))
-  }
-
-  fitted
+  lines = List.filled_by(10, _ => random_text(edit rng, 7))
+  Trial { program: book.compile(), rules, meters, lines }
 }
 
 test "the machine agrees with the model on meters that share their syllables" (seed: u32) {
   set_time_limit(120s)
   var rng = random.new(seed)
   for _ in 0..3 {
-    _ = compare(edit rng) catch TooManyEvents(_) { continue }
+    _ = random_trial(edit rng).compare() catch TooManyEvents(_) { continue }
   }
 }
 
 test "the random meters have plenty of lines that fit, and plenty that don't" {
   set_time_limit(120s)
   var rng = random.new(1), fitted = 0
-  for _ in 0..200 { fitted += compare(edit rng) }
+  for _ in 0..200 { fitted += random_trial(edit rng).compare().size }
   expect 400 < fitted < 1600
 }
