@@ -1,0 +1,110 @@
+// Compares the machine with the model on both sides of each limit of the tables. Beyond a limit the
+// tables should say that they don't know, and a slip there would give a wrong answer instead.
+
+import ./agreement { Trial, book_of, build }
+import ./model { Operator, Term }
+
+// Tries the body as a syllable, at the start of each line and after each of its letters. Returns
+// how many lines fitted.
+fn compare(body: Term, lines: [Text]) -> Int {
+  rules = Map<Text, Term>.of_pairs([("edge", :syllable(1, body))])
+  lines.count(line => {
+    var meters = Map<Text, Term>()
+    for skipped in 0..=line.char_count() {
+      letters = List.filled(skipped, Term.syllable(0, :any_char))
+      meters["{skipped}"] = :sequence(letters + [Term.call("edge")])
+    }
+
+    trial_of(rules, meters, [line]).compare() == [line]
+  })
+}
+
+fn trial_of(rules: Map<Text, Term>, meters: Map<Text, Term>, lines: [Text]) -> Trial {
+  var book = book_of(rules)
+  for name, term in meters { book.meter(name, build(term)) }
+  Trial { program: book.compile(), rules, meters, lines }
+}
+
+test "reading at the end of the window, with a letter that may lie across it" {
+  set_time_limit(120s)
+  front = "a".repeat(each(60..=65))
+  letter = each("b", "ā", "ḳ", "𝔞")
+  lines: List<Text> = [front + letter, front + "𝔟", front]
+  for last in [Term.text(letter), :one_of(letter)] {
+    expect compare(:sequence([:text(front), last]), lines) == 1
+  }
+
+  expect compare(:text(front + letter), lines) == 1
+  expect compare(:sequence([:text(front), :any_char]), lines) == 2
+}
+
+test "looking ahead to the end of the window" {
+  front = "a".repeat(each(62..=66))
+  lines: List<Text> = [front, front + "b", front + "c"]
+  for last in [Term.at_end, :text("b")] {
+    seen = Term.sequence([:text(front), last])
+    meters = Map<Text, Term>.of_pairs([
+      ("seen", :sequence([:ahead(seen), :syllable(0, :text("a"))])),
+      ("unseen", :sequence([:not_ahead(seen), :syllable(0, :text("aa"))])),
+    ])
+
+    // No line fits, but the farthest point tells which meter got past its lookahead.
+    expect trial_of(Map(), meters, lines).compare().is_empty()
+  }
+}
+
+test "looking back to the start of the window" {
+  set_time_limit(120s)
+  behind = "a".repeat(each(61..=65))
+  lines: List<Text> = ["b{behind}x", "c{behind}x", "{behind}x", "cb{behind}x"]
+  expect compare(:sequence([:after("b{behind}"), :text("x")]), lines) == 2
+  expect compare(:sequence([:text("x"), :after("b{behind}x")]), lines) == 2
+}
+
+test "comparing the position with a number at the edge of the window" {
+  set_time_limit(120s)
+  bound = Term.number(each(-65, -64, -1, 0, 63, 64, 65))
+  operator = each(Operator.equal, :unequal, :less, :at_most)
+  var meters = Map<Text, Term>()
+  for test in [Term.binary(operator, :position, bound), :binary(operator, bound, :position)] {
+    for tested in [Term.sequence([test, :any_char]), :sequence([:any_char, test])] {
+      letter = Term.if_else(tested, :syllable(1, :position), :syllable(0, :any_char))
+      meters["{meters.size}"] = :sequence(List.filled(67, letter))
+    }
+  }
+
+  expect trial_of(Map(), meters, ["a".repeat(67)]).compare().size == 1
+}
+
+test "the last pass of a repetition, the last number of a range, and a piece's last result" {
+  more = each(0..3)
+  run = Term.sequence([:text("b"), :repeat(:text("a"))])
+  expect compare(run, ["b" + "a".repeat(3 + more), "b" + "a".repeat(3 + more) + "c"]) == 1
+
+  numbers = Term.binary(:range, :number(1), :number(15 + more))
+  results = Term.either(List.filled_by(63 + more, index => Term.number(index)))
+  for many in [numbers, results] {
+    expect compare(:sequence([:text("a"), :set("note", many)]), ["a", "ab"]) == 1
+  }
+}
+
+test "a piece that's nested about as deeply as the tables follow" {
+  tests = List.filled(each(97..=102), Term.after("a"))
+  expect compare(:sequence([Term.text("a")] + tests + [Term.text("b")]), ["ab", "aab", "aa"]) == 2
+}
+
+test "a foot that's about as large or as deep as an outline writes out" {
+  set_time_limit(120s)
+  letter = Term.syllable(0, :text("a"))
+  more = each(0..4)
+  var rules = Map<Text, Term>.of_pairs([("0", letter)])
+  for depth in 1..=15 + more {
+    rules["{depth}"] = :sequence([letter, :optional(:call("{depth - 1}"))])
+  }
+
+  rules["large"] = :sequence(List.filled(255 + more, letter))
+  meters =
+    Map<Text, Term>.of_pairs([("deep", :call("{15 + more}")), ("large", :optional(:call("large")))])
+  lines = [16, 17, 254, 255, 256].map(size => "a".repeat(size + more))
+  expect trial_of(rules, meters, lines).compare() == [lines[0], lines[3]]
+}
