@@ -65,5 +65,6 @@ pub fn Rulebook.compile(self) -> Program fails RulebookError {
     shared_prefixes: prefixes.find_shared(@meters),
     meter_names: @meters.keys(),
     variables: @variables,
+    variable_names_size: @variables.keys().sum(name => name.size),
   }
 }

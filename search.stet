@@ -11,6 +11,7 @@ pub type Program {
   meter_names: List<Text>,
   // Each fit starts with a copy of this, which saves hashing the names again.
   variables: Map<Text, Int>,
+  variable_names_size: Size,
 }
 
 // One reading of a whole line. `value` is the result that the meter's body yielded, and `variables`
@@ -94,7 +95,9 @@ fn Search.advance(edit self, edit steps_left: Int) -> Fit? fails SearchError {
     match @run_meter(edit steps_left) {
       :suspended => if @fit(meter) is some(fit) {
         // A fit is paid for by its size, so that the steps limit the memory that fits can take.
-        steps_left -= fit.syllables.size + fit.variables.size
+        steps_left -= fit.syllables.size
+          + fit.variables.size
+          + (meter.size + @program.variable_names_size) / machine.bytes_per_step
         return fit
       }
       :exhausted => {

@@ -94,3 +94,25 @@ test "fits are paid for by their size, so that a few steps can't fill memory" {
   expect program.scan("a".repeat(1000), 50_000) fails :out_of_steps("meter")
   expect program.scan("a".repeat(1000), 1_000_000) is :fits(fits) and fits.size == 100
 }
+
+test "a fit pays for its copies of long names too" {
+  long = "n".repeat(6400)
+  (meter, variable) = if each(true, false) { (long[..], "v") } else { ("m", long[..]) }
+  var book = Rulebook()
+  book.variable(variable, 0)
+  book.meter(meter, bahr.range(bahr.number(1), bahr.number(100)))
+  program = book.compile()
+  expect program.scan("", 9000) fails :out_of_steps(_)
+  expect program.scan("", 11_000) is :fits(fits) and fits.size == 100
+}
+
+test "comparing a long text is paid for by its size, unless the line is too short to hold it" {
+  literal = "a".repeat(6400) + "b"
+  tries = bahr.range(bahr.number(1), bahr.number(100))
+  skip = bahr.once(bahr.optional(text("a".repeat(6401))))
+  program = program_of(sequence([skip, tries, each(text(literal), bahr.after(literal))]))
+  line = "a".repeat(20_000)
+  expect program.scan(line, 9000) fails :out_of_steps("meter")
+  expect program.scan(line, 11_000) is :no_fit(_)
+  expect program.scan("aaa", 1000) is :no_fit(_)
+}

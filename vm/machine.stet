@@ -38,6 +38,9 @@ pub type Machine {
 // What a lookahead's fence is replaced with once its body has had a result.
 const was_found = -1
 
+// Comparing or copying this many bytes counts as a step, since a text can be of any size.
+pub const bytes_per_step = 64
+
 pub type Stop = suspended | exhausted | out_of_steps | overflow
 
 // All that a piece's results depend on, besides the line and the position: whether a syllable could
@@ -76,8 +79,9 @@ pub fn Machine.context(self, steering: [u32]) -> Context {
   }
 }
 
-// Runs until there's a result, or no choices or steps are left. Each instruction takes one step.
-// Unless the choices ran out, another call carries on from where this one stopped.
+// Runs until there's a result, or no choices or steps are left. Each instruction takes one step,
+// or more for a long text. Unless the choices ran out, another call carries on from where this one
+// stopped.
 pub fn Machine.run(edit self, code: Code, line: [u8], edit steps_left: Int) -> Stop {
   // These are locals while the loop runs, so that they can stay in registers.
   var pc: Int = @pc, position: Int = @position, value = @value, steps = steps_left
@@ -153,10 +157,14 @@ pub fn Machine.run(edit self, code: Code, line: [u8], edit steps_left: Int) -> S
         value = position
         continue
       }
-      :text(index) => if line[position..].starts_with(code.texts[index]) {
-        position += code.texts[index].size
-        value = position
-        continue
+      :text(index) => {
+        text = code.texts[index]
+        steps -= min(text.size, line.size) / bytes_per_step
+        if line[position..].starts_with(text) {
+          position += text.size
+          value = position
+          continue
+        }
       }
       :one_of(index) => if line.decode_char(position) is some((char, size))
           and code.char_sets[index].has(char) {
@@ -169,9 +177,13 @@ pub fn Machine.run(edit self, code: Code, line: [u8], edit steps_left: Int) -> S
         value = Int(char)
         continue
       }
-      :after(index) => if line[..position].ends_with(code.texts[index]) {
-        value = position
-        continue
+      :after(index) => {
+        text = code.texts[index]
+        steps -= min(text.size, line.size) / bytes_per_step
+        if line[..position].ends_with(text) {
+          value = position
+          continue
+        }
       }
       :at_end => if position == line.size { continue }
       :end_syllable(label) => if @boundaries.mark(position, label) {
