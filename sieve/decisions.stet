@@ -27,7 +27,8 @@ pub fn turn_of(offset: Int) -> Turn {
 const max_moves = 64
 const max_nesting = 250
 
-// Storing something new takes this many steps, so that the steps limit memory as well as time.
+// Storing something new takes this many steps, and one for each byte of any list that it holds. So
+// the steps limit memory as well as time.
 pub const steps_to_store = 32
 
 type Shape =
@@ -88,6 +89,9 @@ pub fn Decisions.step(edit self, count: Int = 1) fails TooLarge {
   if @steps_left <= 0 { fail TooLarge {} }
   @steps_left -= count
 }
+
+// Takes the steps for storing something whose lists hold this many bytes.
+pub fn Decisions.store(edit self, bytes: Int = 0) fails TooLarge { @step(steps_to_store + bytes) }
 
 pub fn Decisions.turn(self, id: Id) -> Turn { @facts[id].turn }
 
@@ -166,11 +170,16 @@ fn Decisions.done(edit self, list: u32, farthest: Distance) -> Id {
 }
 
 fn Decisions.move_list(edit self, list: [u32]) -> u32 {
-  u32(@move_lists.position_or_insert(list, ()))
+  count = @move_lists.size
+  position = @move_lists.position_or_insert(list, ())
+  if position == count { @steps_left -= steps_to_store + 4 * list.size }
+  u32(position)
 }
 
 pub fn Decisions.branch(edit self, offset: Int, bytes: ByteSet, yes: Id, no: Id) -> Id {
   if offset < -window or offset >= window { return unknown }
+
+  @steps_left -= 1
   set = u16.of(@sets.position_or_insert(bytes, ())) else return unknown
   @branch_at(turn_of(offset), set, yes, no)
 }

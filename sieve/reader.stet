@@ -137,6 +137,7 @@ fn Builder.state(edit self, edit source: Decisions, id: Id, next_turn: Turn) -> 
   }
 
   state = @row_state(row, pattern, turn)
+  source.store()
   @states[(id, turn)] = state
   state
 }

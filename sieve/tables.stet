@@ -15,6 +15,7 @@ import ./unfolding { Unfolder, Unfolding }
 // As much of a move as it takes to follow it. Its column is its piece's column in `targets`.
 pub data Hop { column: u8, length: Distance, shift: u16, move: u16 }
 
+const bytes_per_hop = 6
 const no_hop = Hop { column: 0, length: 0, shift: 0, move: 0 }
 
 // A group's results at some place. `farthest` has the distance that each of its pieces read. It's
@@ -56,7 +57,7 @@ pub data Tables {
 }
 
 // These bound the time and memory that compiling takes. What's left out is left to the machine.
-const steps_per_op = 2_000
+const steps_per_op = 3_000
 const max_steps = 60_000_000
 
 // A piece is common if it has at least one in this many of the network's links.
@@ -104,10 +105,10 @@ pub fn Tables.of(linked: Linked, merged: Network) -> Tables {
   }
 
   Builder { unfolder, rows, starts, outcomes, hops, distances, values, shifted } = take builder
+  results = unfolder.into_moves()
   Tables {
-    moves: unfolder.moves.map((key, _) => key.0)
-      + values.map((last, _) => ending_move(linked.steering, last)),
-    first_ending: u32(unfolder.moves.size),
+    first_ending: u32(results.size),
+    moves: results + values.map((last, _) => ending_move(linked.steering, last)),
     shifted,
     reader: rows.finish(),
     starts,
@@ -165,8 +166,15 @@ fn Builder.add_all(edit self, groups: [List<u32>]) fails TooLarge {
 fn Builder.add_shifts(edit self, shifted: Map<u32, Context>) fails TooLarge {
   edit row = @shifted[@shifted.size - 1]
   for shift, context in shifted {
-    @unfolder.decisions.step(max(shift - row.size, 0))
+    // A cell has two bytes, and the row may have room for as many cells again.
+    @unfolder.decisions.step(4 * max(shift - row.size, 0))
     row.grow_to(shift + 1, 0)
+
+    // New values are kept twice: as they are, and as the changes of an ending.
+    if not @values.has(context.values) {
+      @unfolder.decisions.store((8 + moves.bytes_per_effect) * context.values.size)
+    }
+
     number = 2 * @values.position_or_insert(context.values, ()) + Int(context.is_in_syllable)
     row[shift] = u16.of(number) else fail TooLarge {}
   }
@@ -184,6 +192,7 @@ fn Builder.add_outcome(edit self, leaf: decisions.Id) fails TooLarge {
   first_distance = @distances.size
   var most_read: Distance = 0
   for index, verdict in @unfolder.decisions.verdicts(leaf) {
+    @unfolder.decisions.store(bytes_per_hop * verdict.moves.size)
     @distances.push(verdict.farthest)
     most_read = max(most_read, verdict.farthest)
     for number in verdict.moves {

@@ -5,7 +5,7 @@ import ../vm/byte_set { ByteSet, end_of_line }
 import ../vm/bytecode { Comparison, Op }
 import ../vm/linker { Linked }
 import ../vm/machine { Context, calculate, holds }
-import ../vm/moves { Change, Distance, Effects, Mark, Move, Value }
+import ../vm/moves { Change, Distance, Effects, Mark, Move, Value, bytes_per_effect }
 import ../vm/outlines { ending }
 import ./decisions { Decisions, Id, TooLarge, steps_to_store, unknown, window }
 
@@ -36,6 +36,8 @@ data Shift { is_in_syllable: Bool, changes: List<Change> }
 
 pub type Unfolder {
   linked: read Linked,
+  // Those of each set of characters.
+  encodings: List<Frozen<Map<List<u8>, ByteSet>>>,
   pub decisions: Decisions,
   // A move's changes to the variables that steer are kept apart, as a position in `shifts`.
   pub readonly moves: Map<(Move, u32), ()> = Map(),
@@ -60,12 +62,14 @@ pub data Unfolding {
 }
 
 pub fn Unfolder.new(linked: Linked, max_steps: Size) -> Unfolder {
-  Unfolder { linked, decisions: Decisions(max_steps) }
+  encodings = linked.code.char_sets.map(chars => Frozen.of(chars.encodings()))
+  Unfolder { linked, encodings, decisions: Decisions(max_steps) }
 }
 
 // The pieces' decisions are paired, in order.
 pub fn Unfolder.unfold(edit self, pieces: [u32], take context: Context) -> Unfolding
     fails TooLarge {
+  @decisions.store()
   @decisions.step(context.values.size)
   @context = context
   var decision = unknown
@@ -81,6 +85,12 @@ pub fn Unfolder.unfold(edit self, pieces: [u32], take context: Context) -> Unfol
     shifted: replace(edit @shifted, Map()),
     has_asked_in_syllable: replace(edit @has_asked_in_syllable, false),
   }
+}
+
+pub fn Unfolder.into_moves(take self) -> List<Move> {
+  var all = List<Move>()
+  for (move, _), _ in take @moves { all.push(move) }
+  all
 }
 
 // Follows the instructions that have only one way to go on.
@@ -173,6 +183,7 @@ fn Unfolder.run(edit self, start: Registers, first_value: Value) -> Id fails Too
 }
 
 fn Unfolder.nested(edit self, now: Registers, value: Value) -> Id fails TooLarge {
+  @decisions.step()
   if @nesting >= max_nesting { return unknown }
 
   @nesting += 1
@@ -188,7 +199,7 @@ fn Unfolder.fork(edit self, op: Op, now: Registers) -> Id fails TooLarge {
   match op {
     :byte(byte) => @read_text(now, [byte])
     :text(index) => @read_text(now, linked.code.texts[index])
-    :one_of(index) => @read_one_of(now, linked.code.char_sets[index].encodings())
+    :one_of(index) => @read_one_of(now, copy @encodings[index])
     :any_char => {
       var id = failure
       for index, first_bytes in first_bytes_by_size {
@@ -262,7 +273,9 @@ fn Unfolder.read_one_of(edit self, now: Registers, encodings: Map<List<u8>, Byte
 
 fn Unfolder.if_text(edit self, offset: Int, text: [u8], yes: Id, no: Id) -> Id {
   var id = yes
-  for index, byte in reverse text {
+
+  // Wherever the text starts, one of these bytes is outside the window, and hides any after it.
+  for index, byte in reverse text.first_items(2 * window + 1) {
     id = @decisions.branch(offset + index, ByteSet.of([byte]), id, no)
   }
 
@@ -340,20 +353,24 @@ fn Unfolder.failure(self, now: Registers) -> Id {
 fn Unfolder.finish(edit self, now: Registers, value: Value) -> Id fails TooLarge {
   piece = u32(@linked.pieces.partition_point(entry => entry < now.pc) - 1)
   var effects = copy @effects.key_at(now.effects)
+  size = effects.count()
   changes = effects.changes.filter(change => @slot(change.variable()) is not none)
   effects.changes.retain(change => @slot(change.variable()) is none)
 
   is_in_syllable = piece != ending and @is_in_syllable(now)
   shift = u32(@shifts.position_or_insert(Shift { is_in_syllable, changes }, ()))
   if not @shifted.has(shift) {
-    @decisions.step(@linked.steering.size)
+    @decisions.store(8 * @linked.steering.size)
     values =
       @linked.steering.map(variable => @steering_value(now, variable) else panic("it steers"))
     @shifted[shift] = Context { is_in_syllable, values }
   }
 
   move = Move { piece, length: now.at, effects, value }
-  @decisions.success(u32(@moves.position_or_insert((move, shift), ())), now.at)
+  count = @moves.size
+  number = @moves.position_or_insert((move, shift), ())
+  if number == count { @decisions.store(bytes_per_effect * size) } else { @decisions.step(size) }
+  @decisions.success(u32(number), now.at)
 }
 
 fn Unfolder.is_in_syllable(edit self, now: Registers) -> Bool {
@@ -376,7 +393,7 @@ fn Unfolder.variable(self, now: Registers, variable: u32) -> Value {
 
 fn Unfolder.steering_value(self, now: Registers, variable: u32) -> Int? {
   before = @context.values[try @slot(variable)]
-  match @effects.key_at(now.effects).changes.first_where(change => change.variable() == variable) {
+  match @effects.key_at(now.effects).change_to(variable) {
     some(:set(_, :number(number))) => number
     some(:add(_, amount)) => before + amount
     else => before
@@ -397,7 +414,7 @@ fn Unfolder.edit_effects(edit self, edit now: Registers, update: fn(edit Effects
   update(edit effects)
   count = @effects.size
   now.effects = u32(@effects.position_or_insert(effects, ()))
-  size = 1 + effects.marks.size + effects.changes.size
+  size = 1 + effects.count()
   @decisions.step(if @effects.size > count { size * steps_to_store } else { size })
 }
 

@@ -20,6 +20,9 @@ pub type Change = set(u32, Value) | add(u32, Int)
 // What a piece leaves behind. There's at most one change for each variable, in their order.
 pub data Effects { marks: List<Mark> = [], changes: List<Change> = [] }
 
+// The most memory that a mark or a change takes.
+pub const bytes_per_effect = 24
+
 // One result of a piece. Its changes to the variables that steer are left to the meter's ending.
 pub data Move { piece: u32, length: Distance, effects: Effects, value: Value }
 
@@ -29,9 +32,21 @@ pub fn Change.variable(self) -> u32 {
   }
 }
 
+pub fn Effects.count(self) -> Int { @marks.size + @changes.size }
+
+// Where the change to this variable is, or would go.
+fn Effects.slot(self, variable: u32) -> Size {
+  @changes.partition_point(other => other.variable() < variable)
+}
+
+pub fn Effects.change_to(self, variable: u32) -> Change? {
+  change = try @changes.get(@slot(variable))
+  if change.variable() == variable { change } else { none }
+}
+
 // A variable that's both set and added to steers (steering.stet), so it's only set to numbers.
 pub fn Effects.record(edit self, change: Change) {
-  at = @changes.partition_point(other => other.variable() < change.variable())
+  at = @slot(change.variable())
   if @changes.get(at)?.variable() != change.variable() { return @changes.insert(at, change) }
 
   @changes[at] = match (@changes[at], change) {
