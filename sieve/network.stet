@@ -32,6 +32,10 @@ pub data Network { nodes: List<Span>, links: List<Link>, meters: List<u32> }
 const base_steps = 2_000_000
 const steps_per_op = 4
 
+// A node takes far more memory than a step, so it's also given up once it has this many, and one
+// more for each instruction.
+const base_nodes = 100_000
+
 // A `recall` that an outline waits at.
 data Wait { piece: u32, address: u32 }
 
@@ -62,6 +66,7 @@ pub fn Network.of(linked: Linked) -> Network? {
       target = builder.node_at(alike.map(wait => wait.address + 1))
       network.links.push(Link { piece: alike[0].piece, target, meters })
       if builder.steps > base_steps + steps_per_op * ops.size { return none }
+      if builder.waits.size > base_nodes + ops.size { return none }
     }
 
     network.nodes.push(Span(first_link, network.links.size))

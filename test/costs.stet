@@ -23,6 +23,9 @@ type Hazard =
   | large_char_set
   | many_outcomes
   | many_lists
+  | many_nodes
+  | many_feet
+  | long_name_in_foot
 
 fn count(variable: Str) -> Expr { set(variable, plus(get(variable), number(1))) }
 
@@ -88,6 +91,29 @@ fn costly_rule(edit book: Rulebook, hazard: Hazard) -> Expr {
     }
     :many_lists =>
       either(List.filled_by(60, at => sequence([sees_a(at), set("v", number(at)), text("a")])))
+    :many_nodes => {
+      // Any set of these meters may be left after the opening, and each set has its own nodes.
+      pieces = List.filled_by(30, label => syllable(label, text("a")))
+      for fixed in 0..8 {
+        var parts = List.filled(8, either(pieces[..2])) + [copies(65, sequence(pieces))]
+        parts[fixed] = pieces[0]
+        book.meter("tangled {fixed}", sequence(parts))
+      }
+
+      text("a")
+    }
+    :many_feet => {
+      book.rule("foot", copies(250, syllable(0, text("a"))))
+      book.meter("feet", copies(10_000, call("foot")))
+      text("a")
+    }
+    :long_name_in_foot => {
+      name = "n".repeat(200_000)
+      book.variable(name, 0)
+      book.rule("foot", sequence([syllable(0, text("a")), count(name), syllable(0, text("a"))]))
+      book.meter("feet", copies(5000, call("foot")))
+      text("a")
+    }
   }
 }
 

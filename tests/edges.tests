@@ -108,3 +108,12 @@ test "a foot that's about as large or as deep as an outline writes out" {
   lines = [16, 17, 254, 255, 256].map(size => "a".repeat(size + more))
   expect trial_of(rules, meters, lines).compare() == [lines[0], lines[3]]
 }
+
+test "a foot that's written out in some meters, and stays a piece once there's no more room" {
+  set_time_limit(120s)
+  letter = Term.syllable(0, :text("a"))
+  foot = Term.sequence([letter, letter] + List.filled(250, Term.number(1)))
+  rules = Map<Text, Term>.of_pairs([("foot", foot)])
+  meters = Map.of(List.filled_by(450, index => "{index}"), name => (name, Term.call("foot")))
+  expect trial_of(rules, meters, ["a", "aa", "aab"]).compare() == ["aa"]
+}

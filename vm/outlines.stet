@@ -4,12 +4,18 @@
 // choices, forward jumps, and silent code, which has one result and can't affect what's read.
 
 import ./bytecode { Fragment, Instruction, Offset }
+import ./machine { bytes_per_step }
 
 // A rule that reads several syllables, such as a foot, is written out in its callers' outlines, so
 // that they share its pieces. One that's larger or deeper than this stays a piece, which is only
 // slower.
 const max_foot_size = 256
 const max_nesting = 16
+
+// Writing feet out may add this many instructions in all, and some more for each call. After that
+// they stay pieces too, so that a small rulebook can't have vast outlines.
+const base_room = 100_000
+const room_per_call = 16
 
 // Every outline ends with this piece, which tests for the end of the line.
 pub const ending: u32 = 0
@@ -24,6 +30,7 @@ pub type Outliner {
   numbers: Map<u32, u32> = Map(),
   feet: Map<Text, List<Instruction>?> = Map(),
   marking_rules: Map<Text, Bool> = Map(),
+  room: Int = base_room,
 }
 
 // The rules have to define every name that's called.
@@ -83,11 +90,23 @@ fn Outliner.add_span(edit self, edit draft: List<Instruction>, span: [Instructio
 
   if span is [:call(rule)] {
     @draft_foot(rule, depth + 1)
-    if @feet[rule] is some(foot) { return draft.extend(foot) }
+    @room += room_per_call
+    if @feet[rule] is some(foot) and foot.sum(room_for) <= @room {
+      @room -= foot.sum(room_for)
+      return draft.extend(foot)
+    }
   }
 
   position = @drafted.position(span) else @drafted.position_or_insert(span, @may_mark(span, 0))
   draft.push(:op(:recall(u32(position))))
+}
+
+// Each copy of an instruction has its own copy of any name.
+fn room_for(instruction: Instruction) -> Int {
+  match instruction {
+    :get(variable) | :set(variable) | :add(variable, _) => 1 + variable.size / bytes_per_step
+    else => 1
+  }
 }
 
 fn Outliner.is_silent(self, instruction: Instruction) -> Bool {
