@@ -114,8 +114,8 @@ fn Search.advance(edit self, edit steps_left: Int) -> Fit? fails SearchError {
 
 // The reading that the machine has stopped at. A result that marked no syllables isn't one.
 fn Search.fit(self, meter: Str) -> Fit? {
-  divided = try @machine.boundaries.divide(@line.size)
+  divided = try @machine.reading.boundaries.divide(@line.size)
   var variables = @program.variables
-  for index, value in @machine.variables.values { variables.value_at(index) = value }
+  for index, value in @machine.reading.variables.values { variables.value_at(index) = value }
   Fit { meter, syllables: divided, value: @machine.value, variables }
 }

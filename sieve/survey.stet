@@ -88,5 +88,5 @@ fn Surveyor.read_piece(edit self, piece: u32, place: Place) -> Findings? {
 // The place that the machine has stopped at.
 fn Surveyor.place(edit self) -> Place {
   context = @contexts.get_or_insert(@machine.context(@linked.steering), @contexts.size)
-  Place { position: @machine.position, context }
+  Place { position: @machine.reading.position, context }
 }

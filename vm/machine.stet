@@ -5,34 +5,20 @@ part recalling
 import ./byte_set { end_of_line }
 import ./bytecode { Arithmetic, Code, Comparison, Op }
 import ./moves { Move, Readings, Value, no_branch }
-import ./stack { Snapshot, Stack }
-import ./syllables { Boundaries }
-import ./variables { Variables }
-
-// A suspended expression. It holds only sizes and indexes, so it's always as cheap to make.
-type Choice {
-  pc: u32,
-  branch: u16,
-  position: Size,
-  stack: Snapshot,
-  syllable_count: Size,
-  checkpoint: Size,
-}
+import ./reading { Reading }
+import ./stack { Stack }
 
 pub type Machine {
   pc: Size = 0,
-  pub readonly position: Size = 0,
   pub readonly value: Int = 0,
   // Only backtracking moves the position back, so this is brought up to date just before it does.
   pub readonly farthest: Size = 0,
   // No instruction at this address or above it has been run.
   pub readonly code_end: Size = 0,
-  pub readonly boundaries: Boundaries = Boundaries(),
-  pub readonly variables: Variables,
+  pub readonly reading: Reading,
   // In an outline, the first of the moves that may come next.
   branch: u16 = no_branch,
   stack: Stack = Stack(),
-  choices: List<Choice> = [],
 }
 
 // What a lookahead's fence is replaced with once its body has had a result.
@@ -48,34 +34,31 @@ pub type Stop = suspended | exhausted | out_of_steps | overflow
 pub data Context { is_in_syllable: Bool, values: List<Int> }
 
 pub fn Machine.new(take initial_values: List<Int>) -> Machine {
-  Machine { variables: Variables(initial_values) }
+  Machine { reading: Reading(initial_values) }
 }
 
 // Goes back to the start of the line, to run the code at `entry`. The memory is kept for reuse.
 pub fn Machine.start(edit self, entry: Size, branch: u16 = no_branch) {
   @pc = entry
   @branch = branch
-  @position = 0
   @farthest = 0
   @code_end = entry
-  @boundaries.rewind(0)
-  @variables.rewind(0)
+  @reading.restart()
   @stack.clear()
-  @choices.clear()
 }
 
 // Like `start`, but as if some reading had led to this position and context.
 pub fn Machine.start_at(edit self, entry: Size, position: Size, context: Context, steering: [u32]) {
   @start(entry)
-  @position = position
-  if not context.is_in_syllable { _ = @boundaries.mark(position, 0) }
-  for index, variable in steering { @variables.assign(variable, context.values[index]) }
+  @reading.advance(position)
+  if not context.is_in_syllable { _ = @reading.mark(0) }
+  for index, variable in steering { @reading.assign(variable, context.values[index]) }
 }
 
 pub fn Machine.context(self, steering: [u32]) -> Context {
   Context {
-    is_in_syllable: @position > @boundaries.last_end(),
-    values: steering.map(variable => @variables.values[variable]),
+    is_in_syllable: @reading.position > @reading.boundaries.last_end(),
+    values: steering.map(variable => @reading.variables.values[variable]),
   }
 }
 
@@ -84,7 +67,7 @@ pub fn Machine.context(self, steering: [u32]) -> Context {
 // stopped.
 pub fn Machine.run(edit self, code: Code, line: [u8], edit steps_left: Int) -> Stop {
   // These are locals while the loop runs, so that they can stay in registers.
-  var pc: Int = @pc, position: Int = @position, value = @value, steps = steps_left
+  var pc: Int = @pc, value = @value, steps = steps_left
   var code_end: Int = @code_end, stop = Stop.exhausted
 
   // An instruction that succeeds continues the loop, and one that fails falls out of the match.
@@ -104,24 +87,24 @@ pub fn Machine.run(edit self, code: Code, line: [u8], edit steps_left: Int) -> S
         continue
       }
       :position => {
-        value = position
+        value = @reading.position
         continue
       }
       :get(variable) => {
-        value = @variables.values[variable]
+        value = @reading.variables.values[variable]
         continue
       }
       :set(variable) => {
-        @variables.assign(variable, value)
+        @reading.assign(variable, value)
         continue
       }
       :add(variable, amount) => {
-        value = @variables.values[variable].checked_add(amount) else {
+        value = @reading.variables.values[variable].checked_add(amount) else {
           stop = :overflow
           break
         }
 
-        @variables.assign(variable, value)
+        @reading.assign(variable, value)
         continue
       }
       :push => {
@@ -140,7 +123,7 @@ pub fn Machine.run(edit self, code: Code, line: [u8], edit steps_left: Int) -> S
       :compare(comparison) => if holds(comparison, @stack.pop(), value) { continue }
       :range => {
         low = @stack.pop()
-        if low < value { @suspend_range(pc, position, low + 1, value) }
+        if low < value { @suspend_range(pc, low + 1, value) }
         if low <= value {
           value = low
           pc += 1
@@ -152,54 +135,54 @@ pub fn Machine.run(edit self, code: Code, line: [u8], edit steps_left: Int) -> S
         pc -= 2
         continue
       }
-      :byte(byte) => if line.get(position) == byte {
-        position += 1
-        value = position
+      :byte(byte) => if line.get(@reading.position) == byte {
+        @reading.advance(1)
+        value = @reading.position
         continue
       }
       :text(index) => {
         text = code.texts[index]
         steps -= min(text.size, line.size) / bytes_per_step
-        if line[position..].starts_with(text) {
-          position += text.size
-          value = position
+        if line[@reading.position..].starts_with(text) {
+          @reading.advance(text.size)
+          value = @reading.position
           continue
         }
       }
-      :one_of(index) => if line.decode_char(position) is some((char, size))
+      :one_of(index) => if line.decode_char(@reading.position) is some((char, size))
           and code.char_sets[index].has(char) {
-        position += size
+        @reading.advance(size)
         value = Int(char)
         continue
       }
-      :any_char => if line.decode_char(position) is some((char, size)) {
-        position += size
+      :any_char => if line.decode_char(@reading.position) is some((char, size)) {
+        @reading.advance(size)
         value = Int(char)
         continue
       }
       :after(index) => {
         text = code.texts[index]
         steps -= min(text.size, line.size) / bytes_per_step
-        if line[..position].ends_with(text) {
-          value = position
+        if line[..@reading.position].ends_with(text) {
+          value = @reading.position
           continue
         }
       }
-      :at_end => if position == line.size { continue }
-      :end_syllable(label) => if @boundaries.mark(position, label) {
+      :at_end => if @reading.position == line.size { continue }
+      :end_syllable(label) => if @reading.mark(label) {
         value = label
         continue
       }
       :choice(offset) => {
-        @suspend(pc + offset, position)
+        @suspend(pc + offset)
         continue
       }
       :filtered_choice(offset, index) => {
-        next_byte = line.get(position) else end_of_line
+        next_byte = line.get(@reading.position) else end_of_line
         if not code.filters[index].first.has(next_byte) {
           pc += offset
         } else if code.filters[index].second.has(next_byte) {
-          @suspend(pc + offset, position)
+          @suspend(pc + offset)
         }
 
         continue
@@ -220,15 +203,15 @@ pub fn Machine.run(edit self, code: Code, line: [u8], edit steps_left: Int) -> S
         continue
       }
       :push_position => {
-        @stack.push(position)
+        @stack.push(@reading.position)
         continue
       }
-      :loop_if_moved(offset) => if @stack.pop() < position {
+      :loop_if_moved(offset) => if @stack.pop() < @reading.position {
         pc += offset
         continue
       }
       :fence => {
-        @stack.push(@choices.size)
+        @stack.push(@reading.choices.size)
         continue
       }
       :cut => {
@@ -245,15 +228,15 @@ pub fn Machine.run(edit self, code: Code, line: [u8], edit steps_left: Int) -> S
       }
       :look(offset) => {
         @stack.push(@farthest)
-        @stack.push(@choices.size)
-        @suspend(pc + offset, position)
+        @stack.push(@reading.choices.size)
+        @suspend(pc + offset)
         continue
       }
       :filtered_look(offset, index) => {
         @stack.push(@farthest)
-        @stack.push(@choices.size)
-        if code.filters[index].first.has(line.get(position) else end_of_line) {
-          @suspend(pc + offset, position)
+        @stack.push(@reading.choices.size)
+        if code.filters[index].first.has(line.get(@reading.position) else end_of_line) {
+          @suspend(pc + offset)
         } else {
           pc += offset
         }
@@ -267,7 +250,7 @@ pub fn Machine.run(edit self, code: Code, line: [u8], edit steps_left: Int) -> S
       :end_look(is_wanted) => {
         is_found = @stack.pop() == was_found
         @farthest = @stack.pop()  // Looking at text isn't reading it.
-        value = position
+        value = @reading.position
         if is_found == is_wanted { continue }
       }
       :suspend => {
@@ -276,54 +259,39 @@ pub fn Machine.run(edit self, code: Code, line: [u8], edit steps_left: Int) -> S
       }
     }
 
-    @farthest = max(@farthest, position)
-    choice = @choices.pop() else break
-    pc = choice.pc
-    position = choice.position
-    @restore(choice)
+    @farthest = max(@farthest, @reading.position)
+    pc = @resume() else break
   }
 
   // Staying at an instruction that overflowed makes a later call stop there too.
   @pc = if stop is :overflow { pc - 1 } else { pc }
-  @position = position
   @value = value
   @code_end = code_end
   steps_left = steps
   stop
 }
 
-inline fn Machine.suspend(edit self, pc: Size, position: Size) {
-  @choices.push(Choice {
-    pc: u32(pc),
-    branch: @branch,
-    position,
-    stack: @stack.save(),
-    syllable_count: @boundaries.count(),
-    checkpoint: @variables.checkpoint(),
-  })
-}
+inline fn Machine.suspend(edit self, pc: Size) { @reading.suspend(u32(pc), @branch, @stack.save()) }
 
-// Puts back all that a choice saved, apart from `pc` and `position`, which the loops keep in
-// locals.
-inline fn Machine.restore(edit self, choice: Choice) {
+// Goes back to the latest choice, and returns its `pc`, which the loops keep in a local.
+inline fn Machine.resume(edit self) -> u32? {
+  choice = try @reading.resume()
   @branch = choice.branch
   @stack.restore(choice.stack)
-  @boundaries.rewind(choice.syllable_count)
-  @variables.rewind(choice.checkpoint)
+  choice.pc
 }
 
-// Keeps only the oldest `fence` choices. The assignments that were made stay on the trail, so
-// resuming one of those still reverses them.
+// Keeps only the oldest `fence` choices.
 fn Machine.cut(edit self, fence: Size) {
-  if @choices.get(fence) is some(oldest_dropped) { @stack.release(oldest_dropped.stack) }
-  @choices.truncate(fence)
+  if @reading.choices.get(fence) is some(oldest_dropped) { @stack.release(oldest_dropped.stack) }
+  @reading.cut(fence)
 }
 
 // Only the choice sees the rest of the range, so it's pushed just while the stack is saved.
-fn Machine.suspend_range(edit self, pc: Size, position: Size, low: Int, high: Int) {
+fn Machine.suspend_range(edit self, pc: Size, low: Int, high: Int) {
   @stack.push(low)
   @stack.push(high)
-  @suspend(pc, position)
+  @suspend(pc)
   _ = @stack.pop()
   _ = @stack.pop()
 }

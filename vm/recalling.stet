@@ -11,7 +11,7 @@ pub fn Machine.run_outline(
   readings: Readings,
   edit steps_left: Int,
 ) -> Stop {
-  var pc: Int = @pc, position: Int = @position, steps = steps_left, stop = Stop.exhausted
+  var pc: Int = @pc, steps = steps_left, stop = Stop.exhausted
   loop {
     if steps <= 0 {
       stop = :out_of_steps
@@ -26,11 +26,10 @@ pub fn Machine.run_outline(
       if taken != no_branch {
         branch = readings.branches[taken]
         @branch = readings.find(branch.next_sibling, piece)
-        if @branch != no_branch { @suspend(pc - 1, position) }
+        if @branch != no_branch { @suspend(pc - 1) }
 
         move = readings.moves[branch.move]
-        @make(move, position, line)
-        position += move.length
+        @make(move, line)
         steps -= move.effects.changes.size
         @branch = branch.first_child
         continue
@@ -39,7 +38,7 @@ pub fn Machine.run_outline(
       if @is_dead_end(ops[pc], readings) {
         pc += offset
       } else if not @is_dead_end(ops[pc + offset], readings) {
-        @suspend(pc + offset, position)
+        @suspend(pc + offset)
       }
 
       continue
@@ -50,18 +49,14 @@ pub fn Machine.run_outline(
       stop = :suspended
       break
     } else if op is not :backtrack {
-      @run_silent(op, position)
+      @run_silent(op)
       continue
     }
 
-    choice = @choices.pop() else break
-    pc = choice.pc
-    position = choice.position
-    @restore(choice)
+    pc = @resume() else break
   }
 
   @pc = pc
-  @position = position
   steps_left = steps
   stop
 }
@@ -70,30 +65,35 @@ inline fn Machine.is_dead_end(self, op: Op, readings: Readings) -> Bool {
   op is :recall(piece) and readings.find(@branch, piece) == no_branch
 }
 
-fn Machine.run_silent(edit self, op: Op, position: Size) {
+fn Machine.run_silent(edit self, op: Op) {
   match op {
     :number(number) => @value = number
-    :position => @value = position
-    :get(variable) => @value = @variables.values[variable]
-    :set(variable) => @variables.assign(variable, @value)
+    :position => @value = @reading.position
+    :get(variable) => @value = @reading.variables.values[variable]
+    :set(variable) => @reading.assign(variable, @value)
     :add(variable, amount) => {
-      @value = @variables.values[variable] + amount
-      @variables.assign(variable, @value)
+      @value = @reading.variables.values[variable] + amount
+      @reading.assign(variable, @value)
     }
     else => panic("an outline has no other instructions")
   }
 }
 
 // Does what a piece that started here would have done.
-inline fn Machine.make(edit self, move: Move, start: Size, line: [u8]) {
+inline fn Machine.make(edit self, move: Move, line: [u8]) {
+  start = @reading.position
+  var done: moves.Distance = 0
   for mark in move.effects.marks {
-    if not @boundaries.mark(start + mark.end, mark.label) { panic("a move has no empty syllable") }
+    @reading.advance(mark.end - replace(edit done, mark.end))
+    if not @reading.mark(mark.label) { panic("a move has no empty syllable") }
   }
 
+  @reading.advance(move.length - done)
   for change in move.effects.changes {
     match change {
-      :set(variable, value) => @variables.assign(variable, @evaluate(value, start, line))
-      :add(variable, amount) => @variables.assign(variable, @variables.values[variable] + amount)
+      :set(variable, value) => @reading.assign(variable, @evaluate(value, start, line))
+      :add(variable, amount) =>
+        @reading.assign(variable, @reading.variables.values[variable] + amount)
     }
   }
 
@@ -107,7 +107,7 @@ fn Machine.evaluate(self, value: Value, start: Size, line: [u8]) -> Int {
     :position(distance) => start + distance
     :char(distance) =>
       Int(line.decode_char(start + distance)?.0 else panic("the move read this character"))
-    :variable(variable) => @variables.values[variable]
+    :variable(variable) => @reading.variables.values[variable]
     :kept => @value
   }
 }

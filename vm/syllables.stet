@@ -5,9 +5,9 @@ pub data Syllable { start: Size, end: Size, label: Int }
 
 // Only the ends are kept. Each syllable starts where the one before it ended, so they can't
 // overlap.
-type Boundary { end: Size, label: Int }
+pub data Boundary { end: Size, label: Int }
 
-pub type Boundaries { marked: List<Boundary> = [] }
+pub type Boundaries { pub readonly marked: List<Boundary> = [] }
   claim every i in 0..@marked.size { start_of(@marked, i) < @marked[i].end }
 
 fn start_of(marked: [Boundary], index: Size) -> Size {
@@ -22,6 +22,11 @@ pub fn Boundaries.new() -> Boundaries {
 }
 
 pub fn Boundaries.count(self) -> Size { @marked.size }
+
+// Rewinding to this count would leave these syllables.
+pub spec fn Boundaries.had(self, count: Int, earlier: [Boundary]) -> Bool {
+  count == earlier.size and earlier.is_prefix_of(@marked)
+}
 
 // Where the syllable that's being read starts.
 pub fn Boundaries.last_end(self) -> Size { start_of(@marked, @marked.size) }

@@ -34,6 +34,13 @@ pub inline fn Variables.rewind(edit self, checkpoint: Size) {
   }
 }
 
+// Rewinding to this checkpoint would give these values.
+pub spec fn Variables.had(self, checkpoint: Int, earlier: [Int]) -> Bool {
+  0 <= checkpoint <= @trail.size
+    and earlier.size == @values.size
+    and every i in 0..@values.size { earlier[i] == undone(i, @values[i], @trail, checkpoint) }
+}
+
 // Rewinding either one to any checkpoint up to `last` would give the same values.
 spec fn Variables.shares_history(self, other: Variables, last: Int) -> Bool {
   @values.size == other.values.size and every checkpoint in 0..=last {

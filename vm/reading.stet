@@ -1,0 +1,125 @@
+// The reading that's being tried, and the choices that it can go back to. Both of the machine's
+// loops can change it only by these methods, so what's proved here holds for each of them.
+
+import ./stack { Snapshot }
+import ./syllables { Boundaries, Boundary }
+import ./variables { Variables }
+
+// A copy of all that backtracking has to restore. Only proofs make one.
+pub spec data Progress { position: Int, syllables: List<Boundary>, values: List<Int> }
+
+// A suspended expression. It holds only sizes and indexes, so it's always as cheap to make.
+pub type Choice {
+  pub readonly pc: u32,
+  pub readonly branch: u16,
+  pub readonly stack: Snapshot,
+  position: Size,
+  syllable_count: Size,
+  checkpoint: Size,
+  made_at: ProofOnly<Progress>,
+}
+
+pub type Reading {
+  pub readonly position: Size = 0,
+  pub readonly boundaries: Boundaries = Boundaries(),
+  pub readonly variables: Variables,
+  pub readonly choices: List<Choice> = [],
+  initial_values: ProofOnly<List<Int>>,
+}
+  // Whatever has happened since, the start and each choice can still be gone back to.
+  claim @variables.had(0, @initial_values)
+  claim every choice in @choices {
+    choice.position == choice.made_at.position
+      and @boundaries.had(choice.syllable_count, choice.made_at.syllables)
+      and @variables.had(choice.checkpoint, choice.made_at.values)
+  }
+  // Going back to one choice undoes nothing that an older one needs.
+  claim every j in 0..@choices.size {
+    every i in 0..j {
+      @choices[i].syllable_count <= @choices[j].syllable_count
+        and @choices[i].checkpoint <= @choices[j].checkpoint
+    }
+  }
+  // No other method loses, adds or reorders an alternative.
+  claim every method except [restart, suspend, resume, cut] { identical(@choices, old @choices) }
+  claim every method { @initial_values == old @initial_values }
+
+pub spec fn Reading.progress(self) -> Progress {
+  Progress { position: @position, syllables: @boundaries.marked, values: @variables.values }
+}
+
+pub fn Reading.new(take initial_values: List<Int>) -> Reading {
+  claim result.initial_values == old initial_values
+
+  Reading { initial_values: proof_only(initial_values), variables: Variables(initial_values) }
+}
+
+// Goes back to the start of the line. The memory is kept for reuse.
+pub fn Reading.restart(edit self) {
+  // One meter leaves nothing behind for the next.
+  claim @progress() == Progress { position: 0, syllables: [], values: @initial_values }
+  claim @choices.is_empty()
+
+  @position = 0
+  @choices.clear()
+  @boundaries.rewind(0)
+  @variables.rewind(0)
+}
+
+// Reads this many more bytes.
+pub inline fn Reading.advance(edit self, size: Size) {
+  claim @progress() == Progress { ..(old self).progress(), position: old @position + size }
+
+  @position += size
+}
+
+// Ends a syllable here, and returns true, unless that syllable would be empty.
+pub inline fn Reading.mark(edit self, label: Int) -> Bool { @boundaries.mark(@position, label) }
+
+pub inline fn Reading.assign(edit self, variable: Size, value: Int) {
+  @variables.assign(variable, value)
+}
+
+// Makes a choice. The arguments are the machine's own state, which `resume` hands back.
+pub inline fn Reading.suspend(edit self, pc: u32, branch: u16, stack: Snapshot) {
+  claim @choices.last() is some(choice)
+    and identical(@choices, old @choices + [choice])
+    and choice.made_at == @progress()
+    and (choice.pc, choice.branch, choice.stack) == (pc, branch, stack)
+  claim @progress() == (old self).progress()
+
+  @choices.push(Choice {
+    pc,
+    branch,
+    stack,
+    position: @position,
+    syllable_count: @boundaries.count(),
+    checkpoint: @variables.checkpoint(),
+    made_at: proof_only(@progress()),
+  })
+}
+
+// Gives up what was done since the latest choice, and returns that choice.
+pub inline fn Reading.resume(edit self) -> Choice? {
+  // It's always the most recent choice that's resumed, and only once.
+  claim (result is none) == (old @choices).is_empty()
+  claim identical(old @choices, if result is some(choice) { @choices + [choice] } else { @choices })
+
+  // The reading that was given up leaves no trace.
+  claim if result is some(choice) { @progress() == choice.made_at }
+
+  choice = try @choices.pop()
+  @position = choice.position
+  @boundaries.rewind(choice.syllable_count)
+  @variables.rewind(choice.checkpoint)
+  choice
+}
+
+// Keeps only the oldest `fence` choices. The assignments that were made stay on the trail, so
+// resuming one of those still reverses them.
+pub inline fn Reading.cut(edit self, fence: Size) {
+  claim identical(@choices[..], (old @choices).first_items(fence))
+  claim @progress() == (old self).progress()
+
+  @choices.truncate(fence)
+}
