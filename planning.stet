@@ -82,7 +82,7 @@ fn Program.known_attempt(self, attempts: [Attempt]) -> Attempt? {
 fn Search.finish_meter(edit self) {
   if edit @guide is :unaided(attempts) {
     instructions = @machine.code_end - @program.linked.meters[@meter]
-    attempts.push(Attempt { farthest: @machine.farthest, instructions })
+    attempts.push(Attempt { farthest: @machine.reading.farthest, instructions })
   }
 
   if edit @guide is :charted(_, finished) { finished += 1 }
@@ -103,6 +103,12 @@ fn Search.farthest(self) -> (Size, List<u32>) {
 }
 
 fn leaders(positions: [Size]) -> (Size, List<u32>) {
+  // No meter got farther than the point that's reported, and some meter got there.
+  claim every reached in positions { reached <= result.0 }
+  claim if positions.is_empty() { result.0 == 0 } else { positions.has(result.0) }
+  claim result.1.map(meter => Int(meter))
+    == range_list(0, positions.size).filter(meter => positions[meter] == result.0)
+
   farthest = positions.max() else 0
   var meters = List<u32>()
   for meter, reached in positions {

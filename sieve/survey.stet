@@ -80,7 +80,7 @@ fn Surveyor.read_piece(edit self, piece: u32, place: Place) -> Findings? {
     }
   }
 
-  findings = Findings { places: Span(first, @places.size), farthest: @machine.farthest }
+  findings = Findings { places: Span(first, @places.size), farthest: @machine.reading.farthest }
   @findings[(piece, place)] = findings
   findings
 }

@@ -11,8 +11,6 @@ import ./stack { Stack }
 pub type Machine {
   pc: Size = 0,
   pub readonly value: Int = 0,
-  // Only backtracking moves the position back, so this is brought up to date just before it does.
-  pub readonly farthest: Size = 0,
   // No instruction at this address or above it has been run.
   pub readonly code_end: Size = 0,
   pub readonly reading: Reading,
@@ -41,7 +39,6 @@ pub fn Machine.new(take initial_values: List<Int>) -> Machine {
 pub fn Machine.start(edit self, entry: Size, branch: u16 = no_branch) {
   @pc = entry
   @branch = branch
-  @farthest = 0
   @code_end = entry
   @reading.restart()
   @stack.clear()
@@ -227,16 +224,16 @@ pub fn Machine.run(edit self, code: Code, line: [u8], edit steps_left: Int) -> S
         continue
       }
       :look(offset) => {
-        @stack.push(@farthest)
         @stack.push(@reading.choices.size)
         @suspend(pc + offset)
+        @reading.start_looking()
         continue
       }
       :filtered_look(offset, index) => {
-        @stack.push(@farthest)
         @stack.push(@reading.choices.size)
         if code.filters[index].first.has(line.get(@reading.position) else end_of_line) {
           @suspend(pc + offset)
+          @reading.start_looking()
         } else {
           pc += offset
         }
@@ -249,7 +246,6 @@ pub fn Machine.run(edit self, code: Code, line: [u8], edit steps_left: Int) -> S
       }
       :end_look(is_wanted) => {
         is_found = @stack.pop() == was_found
-        @farthest = @stack.pop()  // Looking at text isn't reading it.
         value = @reading.position
         if is_found == is_wanted { continue }
       }
@@ -259,7 +255,6 @@ pub fn Machine.run(edit self, code: Code, line: [u8], edit steps_left: Int) -> S
       }
     }
 
-    @farthest = max(@farthest, @reading.position)
     pc = @resume() else break
   }
 

@@ -6,13 +6,19 @@ import ./syllables { Boundaries, Boundary }
 import ./variables { Variables }
 
 // A copy of all that backtracking has to restore. Only proofs make one.
-pub spec data Progress { position: Int, syllables: List<Boundary>, values: List<Int> }
+pub spec data Progress {
+  position: Int,
+  syllables: List<Boundary>,
+  values: List<Int>,
+  is_looking: Bool,
+}
 
 // A suspended expression. It holds only sizes and indexes, so it's always as cheap to make.
 pub type Choice {
   pub readonly pc: u32,
   pub readonly branch: u16,
   pub readonly stack: Snapshot,
+  is_looking: Bool,
   position: Size,
   syllable_count: Size,
   checkpoint: Size,
@@ -24,12 +30,16 @@ pub type Reading {
   pub readonly boundaries: Boundaries = Boundaries(),
   pub readonly variables: Variables,
   pub readonly choices: List<Choice> = [],
+  pub readonly farthest: Size = 0,
+  // Whether this is inside a lookahead, which only backtracking can leave.
+  is_looking: Bool = false,
   initial_values: ProofOnly<List<Int>>,
 }
   // Whatever has happened since, the start and each choice can still be gone back to.
   claim @variables.had(0, @initial_values)
   claim every choice in @choices {
     choice.position == choice.made_at.position
+      and choice.is_looking == choice.made_at.is_looking
       and @boundaries.had(choice.syllable_count, choice.made_at.syllables)
       and @variables.had(choice.checkpoint, choice.made_at.values)
   }
@@ -43,9 +53,18 @@ pub type Reading {
   // No other method loses, adds or reorders an alternative.
   claim every method except [restart, suspend, resume, cut] { identical(@choices, old @choices) }
   claim every method { @initial_values == old @initial_values }
+  // No reading is ever past the farthest point, and only reading on moves that point.
+  claim @is_looking or @position <= @farthest
+  claim every choice in @choices { choice.is_looking or choice.position <= @farthest }
+  claim every method except [restart, advance] { @farthest == old @farthest }
 
 pub spec fn Reading.progress(self) -> Progress {
-  Progress { position: @position, syllables: @boundaries.marked, values: @variables.values }
+  Progress {
+    position: @position,
+    syllables: @boundaries.marked,
+    values: @variables.values,
+    is_looking: @is_looking,
+  }
 }
 
 pub fn Reading.new(take initial_values: List<Int>) -> Reading {
@@ -57,10 +76,13 @@ pub fn Reading.new(take initial_values: List<Int>) -> Reading {
 // Goes back to the start of the line. The memory is kept for reuse.
 pub fn Reading.restart(edit self) {
   // One meter leaves nothing behind for the next.
-  claim @progress() == Progress { position: 0, syllables: [], values: @initial_values }
-  claim @choices.is_empty()
+  claim @progress()
+    == Progress { position: 0, syllables: [], values: @initial_values, is_looking: false }
+  claim @choices.is_empty() and @farthest == 0
 
   @position = 0
+  @farthest = 0
+  @is_looking = false
   @choices.clear()
   @boundaries.rewind(0)
   @variables.rewind(0)
@@ -69,8 +91,18 @@ pub fn Reading.restart(edit self) {
 // Reads this many more bytes.
 pub inline fn Reading.advance(edit self, size: Size) {
   claim @progress() == Progress { ..(old self).progress(), position: old @position + size }
+  claim @farthest == if @is_looking { old @farthest } else { max(old @farthest, @position) }
 
   @position += size
+  if not @is_looking { @farthest = max(@farthest, @position) }
+}
+
+// What's read from here on doesn't count toward the farthest point, until an earlier choice is
+// resumed.
+pub inline fn Reading.start_looking(edit self) {
+  claim @progress() == Progress { ..(old self).progress(), is_looking: true }
+
+  @is_looking = true
 }
 
 // Ends a syllable here, and returns true, unless that syllable would be empty.
@@ -92,6 +124,7 @@ pub inline fn Reading.suspend(edit self, pc: u32, branch: u16, stack: Snapshot) 
     pc,
     branch,
     stack,
+    is_looking: @is_looking,
     position: @position,
     syllable_count: @boundaries.count(),
     checkpoint: @variables.checkpoint(),
@@ -110,6 +143,7 @@ pub inline fn Reading.resume(edit self) -> Choice? {
 
   choice = try @choices.pop()
   @position = choice.position
+  @is_looking = choice.is_looking
   @boundaries.rewind(choice.syllable_count)
   @variables.rewind(choice.checkpoint)
   choice

@@ -3,7 +3,8 @@
 
 part of machine
 
-// This is `run` for the few instructions that an outline has, and doesn't track the farthest point.
+// This is `run` for the few instructions that an outline has. The farthest point is the chart's to
+// give.
 pub fn Machine.run_outline(
   edit self,
   ops: [Op],
