@@ -184,3 +184,9 @@ test "the wide random trials reach shared bits, long lines and wide letters in t
     expect fitted.count(planned => planned.line.chars.any(char => char.utf8_size() == size)) >= 60
   }
 }
+
+test "a reading that stops short isn't a fit, even by a chart that says that the line has ended" {
+  program = program_of([letters(1, text("a"))])
+  expect all_answers(program.search("a"), program.plan("a", 1000)).0.size == 1
+  expect all_answers(program.search("ab"), program.plan("a", 1000)).0.is_empty()
+}

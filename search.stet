@@ -73,6 +73,7 @@ pub fn Program.search(self, line: Str) -> Search {
 // lost, and another one carries on from the same place.
 pub fn Search.next(edit self, max_steps: Int) -> Fit? fails SearchError {
   claim if succeeds and result is some(fit) { syllables.is_end_to_end(fit.syllables, @line.size) }
+  claim if succeeds and result is not none { @machine.reading.position == @line.size }
 
   var steps_left = max_steps
   @advance(edit steps_left)
@@ -112,9 +113,18 @@ fn Search.advance(edit self, edit steps_left: Int) -> Fit? fails SearchError {
   none
 }
 
-// The reading that the machine has stopped at. A result that marked no syllables isn't one.
+// The reading that the machine has stopped at. A result that marked no syllables isn't a fit, and
+// nor is one that stopped short, whatever the tables said of the line's end.
 fn Search.fit(self, meter: Str) -> Fit? {
-  divided = try @machine.reading.boundaries.divide(@line.size)
+  spec reading = @machine.reading
+
+  claim (result is not none)
+    == (reading.position == @line.size and (reading.boundaries.count() > 0 or @line.is_empty()))
+  claim if result is some(fit) { syllables.is_end_to_end(fit.syllables, @line.size) }
+
+  if @machine.reading.position != @line.size { return none }
+
+  divided = try @machine.reading.divide()
   var variables = @program.variables
   for index, value in @machine.reading.variables.values { variables.value_at(index) = value }
   Fit { meter, syllables: divided, value: @machine.value, variables }

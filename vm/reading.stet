@@ -2,7 +2,7 @@
 // loops can change it only by these methods, so what's proved here holds for each of them.
 
 import ./stack { Snapshot }
-import ./syllables { Boundaries, Boundary }
+import ./syllables { Boundaries, Boundary, Syllable }
 import ./variables { Variables }
 
 // A copy of all that backtracking has to restore. Only proofs make one.
@@ -53,6 +53,11 @@ pub type Reading {
   // No other method loses, adds or reorders an alternative.
   claim every method except [restart, suspend, resume, cut] { identical(@choices, old @choices) }
   claim every method { @initial_values == old @initial_values }
+  // No syllable ends beyond what has been read.
+  claim @boundaries.last_end() <= @position
+  claim every choice in @choices {
+    if choice.made_at.syllables.last() is some(last) { last.end <= choice.position }
+  }
   // No reading is ever past the farthest point, and only reading on moves that point.
   claim @is_looking or @position <= @farthest
   claim every choice in @choices { choice.is_looking or choice.position <= @farthest }
@@ -107,6 +112,14 @@ pub inline fn Reading.start_looking(edit self) {
 
 // Ends a syllable here, and returns true, unless that syllable would be empty.
 pub inline fn Reading.mark(edit self, label: Int) -> Bool { @boundaries.mark(@position, label) }
+
+// Divides all that has been read, and no more. Returns none if there's no syllable to cover it.
+pub fn Reading.divide(self) -> List<Syllable>? {
+  claim if result is some(divided) { syllables.is_end_to_end(divided, @position) }
+  claim never panics
+
+  @boundaries.divide(@position)
+}
 
 pub inline fn Reading.assign(edit self, variable: Size, value: Int) {
   @variables.assign(variable, value)
