@@ -50,6 +50,11 @@ pub fn Program.scan(self, line: Str, max_steps: Int) -> Scansion fails SearchErr
     fits.size > 0 and every fit in fits { syllables.is_end_to_end(fit.syllables, line.size) }
   }
 
+  // A search that was cut short is never passed off as a whole one.
+  claim if succeeds {
+    Search.advance never failed and last Search.advance returned none
+  }
+
   var search = @search(line), fits = List<Fit>(), steps_left = max_steps
   while search.advance(edit steps_left) is some(fit) { fits.push(fit) }
   if fits.is_empty() { :no_fit(search.reach()) } else { :fits(fits) }
@@ -74,6 +79,8 @@ pub fn Program.search(self, line: Str) -> Search {
 pub fn Search.next(edit self, max_steps: Int) -> Fit? fails SearchError {
   claim if succeeds and result is some(fit) { syllables.is_end_to_end(fit.syllables, @line.size) }
   claim if succeeds and result is not none { @machine.reading.position == @line.size }
+  claim if succeeds and result is none { @is_finished() }
+  claim if succeeds { Search.advance never failed }
 
   var steps_left = max_steps
   @advance(edit steps_left)
@@ -86,7 +93,19 @@ pub fn Search.reach(self) -> Reach {
   Reach { position, meters: meters.map(meter => @program.meter_names[meter]) }
 }
 
+// No meter is left to try.
+spec fn Search.is_finished(self) -> Bool { @meter >= @program.meter_names.size }
+
 fn Search.advance(edit self, edit steps_left: Int) -> Fit? fails SearchError {
+  // A meter is only left once it has no alternative to resume, and a run that's cut short fails.
+  claim before Search.finish_meter(search) {
+    last Search.run_meter returned :exhausted and search.machine.reading.choices.is_empty()
+  }
+
+  claim succeeds
+    == not (Search.run_meter returned :out_of_steps or Search.run_meter returned :overflow)
+  claim if succeeds and result is none { @is_finished() }
+
   if @guide is :unplanned {
     @guide = @program.plan(@line, steps_left)
     @start_meter()

@@ -36,6 +36,8 @@ const max_children = 128
 
 // Returns none if it takes too many steps or visits, or needs something that isn't in the tables.
 pub fn Chart.of(known: Tables, merged: Network, line: [u8], max_steps: Size) -> Chart? {
+  claim if result is not none { Chart.follow_any never returned false }
+
   var chart = Chart {
     lattice: Lattice(line.size),
     visits: List.filled(min(8 + 3 * line.size, 256), first_visit),
@@ -87,6 +89,13 @@ fn follow_simple(
 
 // Follows a visit of any kind. Returns false if the chart has to be given up.
 fn Chart.follow_any(edit self, known: Tables, merged: Network, line: [u8], index: u16) -> Bool {
+  // What the tables don't know is never taken for a piece with no results.
+  claim if result {
+    every Lattice.leaf(_, _, _, _, _) returned leaf { leaf != unknown_leaf }
+  }
+
+  claim if result { Lattice.arrive never returned none }
+
   first_child = @count
   visit = @visits[index]
   if visit.node == finished { @add_reading(known, merged, index) }

@@ -30,6 +30,8 @@ const steps_per_link = 16
 
 // Returns none if the steps run out or a number overflows, and then nothing is known.
 pub fn Survey.of(linked: Linked, merged: Network, line: [u8], max_steps: Size) -> Survey? {
+  claim if result is not none { Surveyor.read_piece never returned none }
+
   var surveyor = Surveyor {
     linked,
     line,
@@ -63,6 +65,8 @@ pub fn Survey.of(linked: Linked, merged: Network, line: [u8], max_steps: Size) -
 }
 
 fn Surveyor.read_piece(edit self, piece: u32, place: Place) -> Findings? {
+  claim (result is none) == (Machine.run returned :out_of_steps or Machine.run returned :overflow)
+
   if @findings.get((piece, place)) is some(known) { return known }
 
   context = @contexts.key_at(place.context)

@@ -27,6 +27,15 @@ pub const bytes_per_step = 64
 
 pub type Stop = suspended | exhausted | out_of_steps | overflow
 
+// A run only gives up once its steps are gone, and it can't get any other answer for free.
+pub spec fn is_paid_for(stop: Stop, steps_before: Int, steps_after: Int) -> Bool {
+  if stop is :out_of_steps {
+    steps_after <= min(steps_before, 0)
+  } else {
+    steps_before > max(steps_after, 0)
+  }
+}
+
 // All that a piece's results depend on, besides the line and the position: whether a syllable could
 // end here, and the values of the variables that steer.
 pub data Context { is_in_syllable: Bool, values: List<Int> }
@@ -63,6 +72,9 @@ pub fn Machine.context(self, steering: [u32]) -> Context {
 // or more for a long text. Unless the choices ran out, another call carries on from where this one
 // stopped.
 pub fn Machine.run(edit self, code: Code, line: [u8], edit steps_left: Int) -> Stop {
+  claim if result is :exhausted { @reading.choices.is_empty() }
+  claim is_paid_for(result, old steps_left, steps_left)
+
   // These are locals while the loop runs, so that they can stay in registers.
   var pc: Int = @pc, value = @value, steps = steps_left
   var code_end: Int = @code_end, stop = Stop.exhausted

@@ -12,6 +12,9 @@ pub fn Machine.run_outline(
   readings: Readings,
   edit steps_left: Int,
 ) -> Stop {
+  claim if result is :exhausted { @reading.choices.is_empty() }
+  claim is_paid_for(result, old steps_left, steps_left)
+
   var pc: Int = @pc, steps = steps_left, stop = Stop.exhausted
   loop {
     if steps <= 0 {
