@@ -63,7 +63,12 @@ fn Search.start_meter(edit self) {
     }
     :surveyed(found) => while found.may_fit.get(@meter) == false { @meter += 1 }
     :unaided(attempts) => {
-      while @program.known_attempt(attempts) is some(attempt) { attempts.push(attempt) }
+      while @program.known_attempt(attempts) is some(attempt) {
+        decreases @program.shared_prefixes.size - attempts.size
+
+        attempts.push(attempt)
+      }
+
       @meter = attempts.size
     }
   }

@@ -55,10 +55,28 @@ pub fn Program.scan(self, line: Str, max_steps: Int) -> Scansion fails SearchErr
     Search.advance never failed and last Search.advance returned none
   }
 
+  // Whatever the rules do, it ends, and what it returns has been paid for.
+  claim terminates
+  claim if succeeds and result is :fits(fits) {
+    fits.sum(steps_for) <= max_steps + steps_for(fits[fits.size - 1]) - 1
+  }
+
   var search = @search(line), fits = List<Fit>(), steps_left = max_steps
-  while search.advance(edit steps_left) is some(fit) { fits.push(fit) }
+  while search.advance(edit steps_left) is some(fit) {
+    decreases max(steps_left, 0)
+    invariant fits.sum(steps_for) + steps_left <= max_steps
+    invariant if fits.last() is some(last) {
+      fits.sum(steps_for) <= max_steps + steps_for(last) - 1
+    }
+
+    fits.push(fit)
+  }
+
   if fits.is_empty() { :no_fit(search.reach()) } else { :fits(fits) }
 }
+
+// The least that a fit costs. The last one may be found with only one step left.
+spec fn steps_for(fit: Fit) -> Int { 1 + fit.syllables.size + fit.variables.size }
 
 // A search of one line, which is suspended between one fit and the next.
 pub type Search {
@@ -81,6 +99,7 @@ pub fn Search.next(edit self, max_steps: Int) -> Fit? fails SearchError {
   claim if succeeds and result is not none { @machine.reading.position == @line.size }
   claim if succeeds and result is none { @is_finished() }
   claim if succeeds { Search.advance never failed }
+  claim terminates
 
   var steps_left = max_steps
   @advance(edit steps_left)
@@ -89,6 +108,8 @@ pub fn Search.next(edit self, max_steps: Int) -> Fit? fails SearchError {
 // The farthest point that was reached by the meters that have been tried to their end. That's all
 // of them once `next` has returned none.
 pub fn Search.reach(self) -> Reach {
+  claim terminates
+
   (position, meters) = @farthest()
   Reach { position, meters: meters.map(meter => @program.meter_names[meter]) }
 }
@@ -105,6 +126,9 @@ fn Search.advance(edit self, edit steps_left: Int) -> Fit? fails SearchError {
   claim succeeds
     == not (Search.run_meter returned :out_of_steps or Search.run_meter returned :overflow)
   claim if succeeds and result is none { @is_finished() }
+  claim if succeeds and result is some(fit) {
+    old steps_left > 0 and steps_left + steps_for(fit) <= old steps_left
+  }
 
   if @guide is :unplanned {
     @guide = @program.plan(@line, steps_left)
@@ -112,6 +136,9 @@ fn Search.advance(edit self, edit steps_left: Int) -> Fit? fails SearchError {
   }
 
   while @program.meter_names.get(@meter) is some(meter) {
+    decreases max(steps_left, 0)
+    invariant steps_left <= old steps_left
+
     match @run_meter(edit steps_left) {
       :suspended => if @fit(meter) is some(fit) {
         // A fit is paid for by its size, so that the steps limit the memory that fits can take.

@@ -28,6 +28,12 @@ pub type Chart {
   // The meters that may fit, in order.
   pub readonly meters: List<u32> = [],
 }
+  claim has_parents_first(@visits)
+
+// Going from child to parent always leads to the first visit.
+spec fn has_parents_first(visits: [Visit]) -> Bool {
+  every index in 1..visits.size { visits[index].parent < index }
+}
 
 const max_visits = u16.max_value()
 
@@ -46,6 +52,8 @@ pub fn Chart.of(known: Tables, merged: Network, line: [u8], max_steps: Size) -> 
 
   var done: Size = 0
   while done < chart.count {
+    decreases max_visits + 1 - done
+
     if not chart.follow_any(known, merged, line, u16(done)) { return none }
 
     room = min(chart.visits.size, chart.limit())
@@ -69,6 +77,9 @@ fn follow_simple(
 ) -> (Size, Size) {
   require visits.size <= max_visits
 
+  claim result.0 >= first
+  claim if has_parents_first(old visits) { has_parents_first(visits) }
+
   var done = first, count = first_count
   while done < count and count + 2 <= visits.size {
     node = visits[done].node
@@ -89,6 +100,8 @@ fn follow_simple(
 
 // Follows a visit of any kind. Returns false if the chart has to be given up.
 fn Chart.follow_any(edit self, known: Tables, merged: Network, line: [u8], index: u16) -> Bool {
+  proved require index < @count
+
   // What the tables don't know is never taken for a piece with no results.
   claim if result {
     every Lattice.leaf(_, _, _, _, _) returned leaf { leaf != unknown_leaf }
@@ -140,6 +153,8 @@ fn Chart.add_branches(edit self, known: Tables, last: u16, bits: u32) {
   @branches.grow_to(@count, Branch {})
   var index = last
   while index != 0 {
+    decreases index
+
     visit = @visits[index]
     before = @branches[index].meters
     if before | bits == before { return }
@@ -158,15 +173,17 @@ fn Chart.add_branches(edit self, known: Tables, last: u16, bits: u32) {
 fn Chart.adopt(edit self, parent: u16, child: u16) {
   var previous = no_branch, next = @branches[parent].first_child
   while next != no_branch and next < child {
+    decreases moves.room_from(next)
+
     previous = next
-    next = @branches[next].next_sibling
+    next = @branches[next].next_sibling(next)
   }
 
-  @branches[child].next_sibling = next
+  @branches[child].set_next_sibling(child, next)
   if previous == no_branch {
     @branches[parent].first_child = child
   } else {
-    @branches[previous].next_sibling = child
+    @branches[previous].set_next_sibling(previous, child)
   }
 }
 

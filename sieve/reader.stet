@@ -2,7 +2,7 @@
 
 import ../vm/byte_set { ByteSet, end_of_line }
 import ../vm/bytecode { Code }
-import ./decisions { Decisions, Id, TooLarge, Turn, first_ahead, settled }
+import ./decisions { Decisions, Id, TooLarge, Turn, first_ahead, settled, window }
 
 // From the top bit down, this has whether its byte is behind the start, the number of its pattern,
 // and where its row starts. Pattern 0 marks a leaf, which has its own number in place of a row.
@@ -27,16 +27,17 @@ pub type Reader {
   patterns: List<u8>,
 }
 
-// Reads backward from the position and then forward, for as long as the state needs.
+// Reads backward from the position and then forward, for as long as the state needs. None needs
+// more than the window.
 pub inline fn Reader.settle(self, start: State, line: [u8], position: Size) -> Leaf {
   var state = start, at: Int = position
-  while state >= behind {
+  while state >= behind and at > position - window {
     at -= 1
     state = @next(state, line.get(at) else end_of_line)
   }
 
   at = position
-  while not is_leaf(state) {
+  while not is_leaf(state) and at < position + window {
     state = @next(state, line.get(at) else end_of_line)
     at += 1
   }

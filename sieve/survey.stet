@@ -44,6 +44,8 @@ pub fn Survey.of(linked: Linked, merged: Network, line: [u8], max_steps: Size) -
   var pending: List<(u32, Place)> = [(network.origin, surveyor.place())]
   var visited = Set<(u32, Place)>()
   while pending.pop() is some((node, place)) {
+    decreases (max(surveyor.steps_left, 0), pending.size)
+
     if not visited.add((node, place)) { continue }
 
     for link in merged.links_from(node) {
@@ -66,6 +68,7 @@ pub fn Survey.of(linked: Linked, merged: Network, line: [u8], max_steps: Size) -
 
 fn Surveyor.read_piece(edit self, piece: u32, place: Place) -> Findings? {
   claim (result is none) == (Machine.run returned :out_of_steps or Machine.run returned :overflow)
+  claim @steps_left <= old @steps_left
 
   if @findings.get((piece, place)) is some(known) { return known }
 
@@ -73,6 +76,8 @@ fn Surveyor.read_piece(edit self, piece: u32, place: Place) -> Findings? {
   @machine.start_at(@linked.pieces[piece], place.position, context, @linked.steering)
   first = @places.size
   loop {
+    decreases max(@steps_left, 0)
+
     @steps_left -= @linked.steering.size
     match @machine.run(@linked.code, @line, edit @steps_left) {
       :suspended => {

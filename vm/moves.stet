@@ -63,10 +63,25 @@ pub data Branch {
   piece: u32 = 0,
   move: u32 = 0,
   first_child: u16 = 0,
-  next_sibling: u16 = 0,
+  // How far on the next sibling is, or 0 if there's none. So siblings can't form a circle.
+  sibling_gap: u16 = 0,
 }
 
 pub const no_branch: u16 = 0
+
+// The next sibling of this branch, which is at `index`.
+pub inline fn Branch.next_sibling(self, index: u16) -> u16 {
+  if @sibling_gap == 0 { no_branch } else { index + @sibling_gap }
+}
+
+pub fn Branch.set_next_sibling(edit self, index: u16, sibling: u16) {
+  @sibling_gap = if sibling == no_branch { 0 } else { sibling - index }
+}
+
+// How many branches could come from this one on, as siblings.
+pub spec fn room_from(index: u16) -> Int {
+  if index == no_branch { 0 } else { (1 << 16) - index }
+}
 
 // Meters share bits, which at worst has one try a reading in vain.
 pub fn meter_bit(meter: Size) -> u32 { u32(1) << (meter % 32) }
@@ -78,9 +93,11 @@ pub data Readings { moves: [Move], branches: [Branch], meter_bit: u32 }
 pub inline fn Readings.find(self, first: u16, piece: u32) -> u16 {
   var index = first
   while index != no_branch {
+    decreases room_from(index)
+
     branch = @branches[index]
     if branch.meters & @meter_bit != 0 and branch.piece == piece { break }
-    index = branch.next_sibling
+    index = branch.next_sibling(index)
   }
 
   index

@@ -29,7 +29,7 @@ pub fn Machine.run_outline(
       taken = readings.find(@branch, piece)
       if taken != no_branch {
         branch = readings.branches[taken]
-        @branch = readings.find(branch.next_sibling, piece)
+        @branch = readings.find(branch.next_sibling(taken), piece)
         if @branch != no_branch { @suspend(pc - 1) }
 
         move = readings.moves[branch.move]
