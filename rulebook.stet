@@ -51,6 +51,9 @@ pub fn Rulebook.variable(edit self, name: Str, initial: Int) fails RulebookError
 
 // Fails if any expression uses a name that isn't defined, even one that would never be run.
 pub fn Rulebook.compile(self) -> Program fails RulebookError {
+  // It runs the editors' rules, which may never end by themselves.
+  claim terminates
+
   linked = linker.link(@rules, @meters, @variables) catch missing {
     match missing {
       :rule(name) => fail :unknown_rule(name)

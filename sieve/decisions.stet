@@ -72,6 +72,21 @@ pub type Decisions {
   tellings: List<Telling> = [],
   steps_left: Int,
 }
+  // A decision is made of earlier ones, so taking one apart comes to an end.
+  claim @facts.size == @shapes.size
+  claim every id, shape in @shapes { is_made_before(shape, id) }
+  claim every method { @fuel() <= (old self).fuel() }
+
+// The steps that are left, as a measure for the loops and recursions that spend them.
+pub spec fn Decisions.fuel(self) -> Int { max(@steps_left, 0) }
+
+spec fn is_made_before(shape: Shape, id: Int) -> Bool {
+  match shape {
+    :commit(rest) => rest < id
+    :pair(first, second) => first < id and second < id
+    else => true
+  }
+}
 
 pub fn Decisions.new(max_steps: Size) -> Decisions {
   var decisions = Decisions { steps_left: 0 }
@@ -85,13 +100,15 @@ pub fn Decisions.new(max_steps: Size) -> Decisions {
 }
 
 // Takes steps, and fails if they've run out. Other calls take steps too, but leave that to this.
-pub fn Decisions.step(edit self, count: Int = 1) fails TooLarge {
+pub fn Decisions.step(edit self, count: Size = 1) fails TooLarge {
+  claim if succeeds and count > 0 { @fuel() < (old self).fuel() }
+
   if @steps_left <= 0 { fail TooLarge {} }
   @steps_left -= count
 }
 
 // Takes the steps for storing something whose lists hold this many bytes.
-pub fn Decisions.store(edit self, bytes: Int = 0) fails TooLarge { @step(steps_to_store + bytes) }
+pub fn Decisions.store(edit self, bytes: Size = 0) fails TooLarge { @step(steps_to_store + bytes) }
 
 pub fn Decisions.turn(self, id: Id) -> Turn { @facts[id].turn }
 
@@ -100,6 +117,8 @@ fn Decisions.least_read(self, id: Id) -> Distance { @facts[id].least_read }
 fn Decisions.shape(self, id: Id) -> Shape { @shapes[id] }
 
 inline fn Decisions.add(edit self, shape: Shape, parts: [Id], least_read: Distance) -> Id {
+  proved require if parts.all(id => id < @shapes.size) { is_made_before(shape, @shapes.size) }
+
   var facts = Facts { turn: settled, least_read, nesting: 0 }
   if shape is :branch(turn, _, _, _) { facts.turn = turn }
   for id in parts {
@@ -111,16 +130,24 @@ inline fn Decisions.add(edit self, shape: Shape, parts: [Id], least_read: Distan
   @steps_left -= 1
   if facts.nesting > max_nesting { return unknown }
 
-  var slot = @first_slot(shape)
-  while @index[slot] != unknown {
-    if @shapes[@index[slot]] == shape { return @index[slot] }
-    slot = (slot + 1) & (@index.size - 1)
+  slot = @find_slot(shape)
+  if @index[slot] != unknown { @index[slot] } else { @insert(shape, facts, slot) }
+}
+
+// The slot that has this shape, or else the free one where it belongs.
+inline fn Decisions.find_slot(self, shape: Shape) -> Size {
+  first = @first_slot(shape)
+  for distance in 0..@index.size {
+    slot = (first + distance) & (@index.size - 1)
+    if @index[slot] == unknown or @shapes[@index[slot]] == shape { return slot }
   }
 
-  @insert(shape, facts, slot)
+  panic("a third of the slots are free")
 }
 
 fn Decisions.insert(edit self, shape: Shape, facts: Facts, slot: Size) -> Id {
+  proved require is_made_before(shape, @shapes.size)
+
   id = Id(@shapes.size)
   @shapes.push(shape)
   @facts.push(facts)
@@ -133,11 +160,7 @@ fn Decisions.insert(edit self, shape: Shape, facts: Facts, slot: Size) -> Id {
 fn Decisions.grow_index(edit self) {
   @index.grow_by(@index.size, unknown)
   @index.fill(unknown)
-  for id in 1..@shapes.size {
-    var slot = @first_slot(@shapes[id])
-    while @index[slot] != unknown { slot = (slot + 1) & (@index.size - 1) }
-    @index[slot] = Id(id)
-  }
+  for id in 1..@shapes.size { @index[@find_slot(@shapes[id])] = Id(id) }
 }
 
 inline fn Decisions.first_slot(self, shape: Shape) -> Size {
@@ -189,8 +212,11 @@ fn Decisions.branch_at(edit self, turn: Turn, set: u16, yes: Id, no: Id) -> Id {
   @add(:branch(turn, set, yes, no), [yes, no], min(@least_read(yes), @least_read(no)))
 }
 
-// allow(may-not-terminate): a decision is no deeper than max_nesting.
+// allow(deep-input): a decision is no deeper than max_nesting.
 pub fn Decisions.both(edit self, first: Id, second: Id) -> Id {
+  claim terminates
+  decreases second
+
   match (@shape(first), @shape(second)) {
     (:unknown | :commit(_), _) => first
     (:done(list, farthest), _) if list == no_moves and farthest <= @least_read(second) => second
@@ -242,8 +268,11 @@ pub fn Decisions.tell(edit self, id: Id, byte: u8) -> (Id, ByteSet) {
   (rest, alike)
 }
 
-// allow(may-not-terminate): a decision is no deeper than max_nesting.
+// allow(deep-input): a decision is no deeper than max_nesting.
 fn Decisions.given(edit self, id: Id, now: Turn, byte: u8, edit alike: ByteSet) -> Id {
+  claim terminates
+  decreases (@fuel(), 0)
+
   if @turn(id) != now { return id }
   if @steps_left <= 0 { return unknown }
 
@@ -271,6 +300,8 @@ fn Decisions.slot(self, id: Id, byte: u8) -> Size {
 fn Telling.answers(self, id: Id, byte: u8) -> Bool { @id == id and @alike.has(byte) }
 
 fn Decisions.simplified(edit self, id: Id, now: Turn, byte: u8, edit alike: ByteSet) -> Id {
+  decreases (@fuel(), 2)
+
   match @shape(id) {
     :unknown | :done(_, _) => id
     :branch(turn, set, yes, no) if turn == now => {
@@ -314,6 +345,8 @@ fn Decisions.both_given(
   byte: u8,
   edit alike: ByteSet,
 ) -> (Id, Id) {
+  decreases (@fuel(), 1)
+
   first = @given(a, now, byte, edit alike)
   (first, @given(b, now, byte, edit alike))
 }
@@ -322,8 +355,11 @@ fn Decisions.both_given(
 pub data Verdict { moves: List<u32>, farthest: Distance }
 
 // What a settled decision says of each piece that was paired in it.
-// allow(may-not-terminate): a decision is no deeper than max_nesting.
+// allow(deep-input): a decision is no deeper than max_nesting.
 pub fn Decisions.verdicts(self, id: Id) -> List<Verdict> {
+  claim terminates
+  decreases id
+
   match @shape(id) {
     :pair(first, second) => @verdicts(first) + @verdicts(second)
     :done(list, farthest) => [Verdict { moves: @move_lists.key_at(list), farthest }]

@@ -59,6 +59,8 @@ pub fn Network.of(linked: Linked) -> Network? {
 
   var network = Network { nodes: [Span(0, 0)], links: [], meters: [] }
   while network.nodes.size - finished < builder.waits.size {
+    decreases (1 << 32) - network.nodes.size  // No Map is larger.
+
     waits = copy builder.waits.key_at(network.nodes.size - finished)
     first_link = network.links.size
     for alike in waits.chunks_by(wait => wait.piece) {
@@ -81,6 +83,8 @@ fn Builder.node_at(edit self, take pending: List<u32>) -> u32 {
   var waits = List<Wait>()
   pending.reverse()
   while pending.pop() is some(address) {
+    decreases (@passed.count(search => search != @searches), pending.size)
+
     if replace(edit @passed[address], @searches) == @searches { continue }
 
     @steps += 1

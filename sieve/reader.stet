@@ -105,9 +105,10 @@ pub fn Builder.add(edit self, edit source: Decisions, id: Id) -> State fails Too
 }
 
 // The state for a decision that has been told every byte before this turn.
-// allow(may-not-terminate): each call is for a later turn.
 fn Builder.state(edit self, edit source: Decisions, id: Id, next_turn: Turn) -> State
     fails TooLarge {
+  decreases Turn.max_value() - next_turn
+
   needed = source.turn(id)
   if needed == settled {
     return Leaf.of(@leaves.position_or_insert(id, ())) else fail TooLarge {}

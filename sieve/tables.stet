@@ -143,6 +143,8 @@ fn ending_move(steering: [u32], values: [Int]) -> Move {
 // A group's moves may lead to new values, which then get their turn.
 fn Builder.add_all(edit self, groups: [List<u32>]) fails TooLarge {
   while @shifted.size < @values.size {
+    decreases (1 << 32) - @shifted.size  // No Map is larger.
+
     values = copy @values.key_at(@shifted.size)
     @shifted.push([0])
 
@@ -183,7 +185,7 @@ fn Builder.add_shifts(edit self, shifted: Map<u32, Context>) fails TooLarge {
 fn Builder.add_group(edit self, unfolded: Unfolding) -> State fails TooLarge {
   @add_shifts(unfolded.shifted)
   start = @rows.add(edit @unfolder.decisions, unfolded.decision)
-  while @outcomes.size < @rows.leaves.size { @add_outcome(@rows.leaves.key_at(@outcomes.size)) }
+  for leaf in @outcomes.size..@rows.leaves.size { @add_outcome(@rows.leaves.key_at(leaf)) }
   start
 }
 

@@ -50,7 +50,6 @@ pub type Unfolder {
   cells: Map<Cell, ()> = Map(),
   // What came of the instructions that fork.
   unfolded: Map<Registers, Id> = Map(),
-  nesting: Int = 0,
 }
 
 pub data Unfolding {
@@ -74,7 +73,7 @@ pub fn Unfolder.unfold(edit self, pieces: [u32], take context: Context) -> Unfol
   @context = context
   var decision = unknown
   for index, piece in pieces {
-    own = @run(Registers { pc: @linked.pieces[piece] }, :kept)
+    own = @nested(Registers { pc: @linked.pieces[piece] }, :kept)
     decision = if index == 0 { own } else { @decisions.pair(decision, own) }
   }
 
@@ -94,10 +93,13 @@ pub fn Unfolder.into_moves(take self) -> List<Move> {
 }
 
 // Follows the instructions that have only one way to go on.
-// allow(may-not-terminate): it only calls itself through `nested`, which limits the depth.
-fn Unfolder.run(edit self, start: Registers, first_value: Value) -> Id fails TooLarge {
+fn Unfolder.run(edit self, start: Registers, first_value: Value) -> Id fails TooLarge | TooDeep {
+  max_depth max_nesting
+
   var now = start, value = first_value
   loop {
+    decreases @decisions.fuel()
+
     @decisions.step()
     op = @linked.code.ops[now.pc]
     now.pc += 1
@@ -184,12 +186,7 @@ fn Unfolder.run(edit self, start: Registers, first_value: Value) -> Id fails Too
 
 fn Unfolder.nested(edit self, now: Registers, value: Value) -> Id fails TooLarge {
   @decisions.step()
-  if @nesting >= max_nesting { return unknown }
-
-  @nesting += 1
-  id = @run(now, value)
-  @nesting -= 1
-  id
+  @run(now, value) catch TooDeep(_) { unknown }
 }
 
 // Follows an instruction that doesn't use the value, and has several ways to go on.
@@ -286,8 +283,10 @@ fn Unfolder.if_text(edit self, offset: Int, text: [u8], yes: Id, no: Id) -> Id {
 fn Unfolder.choose(edit self, first: Registers) -> Id fails TooLarge {
   var ways = List<Id>(), now = first
   while @linked.code.ops[now.pc] is :choice(offset) | :filtered_choice(offset, _) {
+    decreases u32.max_value() - now.pc
+
     ways.push(@nested(now.jumped(1), :kept))
-    now = now.jumped(offset + 1)
+    now.pc += u32(offset) + 1
   }
 
   ways.push(@nested(Registers { ..now, passes: 0 }, :kept))
@@ -303,8 +302,10 @@ fn Unfolder.count(edit self, first: Value, last: Value, now: Registers) -> Id fa
   @in_order(ways, @failure(now))
 }
 
-// allow(may-not-terminate): each call has half of the ways.
+// allow(deep-input): each call has half of the ways.
 fn Unfolder.in_order(edit self, ways: [Id], failure: Id) -> Id {
+  claim terminates
+
   if ways.size <= 1 { return ways.first() else failure }
 
   earlier = @in_order(ways[..ways.size / 2], failure)

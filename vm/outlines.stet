@@ -54,8 +54,13 @@ fn Outliner.number(edit self, drafted: u32) -> u32 {
   number
 }
 
-// allow(may-not-terminate): `draft_foot` stops at max_nesting.
+spec fn levels_left(depth: Int) -> Int { max(max_nesting - depth, 0) }
+
+// allow(deep-input): `draft_foot` stops at max_nesting.
 fn Outliner.draft(edit self, body: Fragment, depth: Int) -> List<Instruction> {
+  claim terminates
+  decreases (levels_left(depth), 2)
+
   var draft = List<Instruction>()
   if body.spans.is_empty() {
     @add_span(edit draft, body.code, depth)
@@ -86,6 +91,8 @@ fn Outliner.draft(edit self, body: Fragment, depth: Int) -> List<Instruction> {
 }
 
 fn Outliner.add_span(edit self, edit draft: List<Instruction>, span: [Instruction], depth: Int) {
+  decreases (levels_left(depth), 1)
+
   if span.all(instruction => @is_silent(instruction)) { return draft.extend(span) }
 
   if span is [:call(rule)] {
@@ -119,6 +126,8 @@ fn Outliner.is_silent(self, instruction: Instruction) -> Bool {
 
 // Decides whether a rule is a foot, unless that's been done. Inside itself, it's a piece.
 fn Outliner.draft_foot(edit self, rule: Str, depth: Int) {
+  decreases (levels_left(depth - 1), 0)
+
   if @feet.has(rule) { return }
 
   @feet[rule] = none
@@ -146,8 +155,11 @@ fn Outliner.most_syllables(self, draft: [Instruction]) -> Int {
 
 // This only guides which rules are feet, so it can afford to miss a mark in a deep or circular
 // call.
-// allow(may-not-terminate): it stops at max_nesting.
+// allow(deep-input): it stops at max_nesting.
 fn Outliner.may_mark(edit self, code: [Instruction], depth: Int) -> Bool {
+  claim terminates
+  decreases levels_left(depth)
+
   rules = @rules
   for instruction in code {
     if instruction is :op(:end_syllable(_)) { return true }
