@@ -110,6 +110,27 @@ test "a variable with endless values is in the tables for as long as the steps l
   expect checked_guide(program, "ab".repeat(15)) is :surveyed(_)
 }
 
+test "the pieces that the tables have no room for, in patterns or in cells, are left out" {
+  set_time_limit(120s)
+  has_many_patterns = each(true, false)
+  var pieces = List<Expr>(), spellings = List<Text>()
+  for index in 1..=5000 {
+    // Each set of letters needs a pattern of its own, and each text two cells for each byte.
+    chars = "abcdefghijklm".char_list()
+      .filter(char => (index >> (Int(char) - 'a')) & 1 == 1)
+      .map(char => "{char}")
+    spelling = if has_many_patterns { chars[0] } else { index.zero_pad(60) }
+    pieces.push(
+      syllable(0, if has_many_patterns { one_of(chars.join("")) } else { text(spelling) })
+    )
+    spellings.push(spelling)
+  }
+
+  program = program_of([sequence(pieces[..3000]), sequence(pieces)])
+  expect checked_guide(program, spellings[..3000].join("")) is :charted(_, _)
+  expect checked_guide(program, spellings.join("")) is :surveyed(_)
+}
+
 test "meters that are too tangled to merge are all run in full" {
   set_time_limit(120s)
   (a, b) = (syllable(1, text("a")), syllable(2, text("b")))
