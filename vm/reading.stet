@@ -84,6 +84,7 @@ pub fn Reading.restart(edit self) {
   claim @progress()
     == Progress { position: 0, syllables: [], values: @initial_values, is_looking: false }
   claim @choices.is_empty() and @farthest == 0
+  claim never panics
 
   @position = 0
   @farthest = 0
@@ -132,6 +133,7 @@ pub inline fn Reading.suspend(edit self, pc: u32, branch: u16, stack: Snapshot) 
     and choice.made_at == @progress()
     and (choice.pc, choice.branch, choice.stack) == (pc, branch, stack)
   claim @progress() == (old self).progress()
+  claim never panics
 
   @choices.push(Choice {
     pc,
@@ -153,6 +155,7 @@ pub inline fn Reading.resume(edit self) -> Choice? {
 
   // The reading that was given up leaves no trace.
   claim if result is some(choice) { @progress() == choice.made_at }
+  claim never panics
 
   choice = try @choices.pop()
   @position = choice.position

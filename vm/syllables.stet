@@ -11,6 +11,8 @@ pub type Boundaries { pub readonly marked: List<Boundary> = [] }
   claim every i in 0..@marked.size { start_of(@marked, i) < @marked[i].end }
 
 fn start_of(marked: [Boundary], index: Size) -> Size {
+  require index <= marked.size
+
   if index == 0 { 0 } else { marked[index - 1].end }
 }
 

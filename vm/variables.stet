@@ -3,6 +3,7 @@
 type Undo { variable: Size, previous: Int }
 
 pub type Variables { pub readonly values: List<Int>, trail: List<Undo> }
+  claim every undo in @trail { undo.variable < @values.size }
 
 pub fn Variables.new(take initial: List<Int>) -> Variables {
   Variables { values: initial, trail: [] }
