@@ -78,8 +78,7 @@ pub fn Machine.run(edit self, code: Code, line: [u8], edit steps_left: Int) -> S
   claim is_paid_for(result, old steps_left, steps_left)
 
   // These are locals while the loop runs, so that they can stay in registers.
-  var pc: Int = @pc, value = @value, steps = steps_left
-  var code_end: Int = @code_end, stop = Stop.exhausted
+  var pc: Int = @pc, value = @value, steps = steps_left, stop = Stop.exhausted
 
   // An instruction that succeeds continues the loop, and one that fails falls out of the match.
   loop {
@@ -91,7 +90,7 @@ pub fn Machine.run(edit self, code: Code, line: [u8], edit steps_left: Int) -> S
     steps -= 1
     op = code.ops[pc]
     pc += 1
-    code_end = max(code_end, pc)
+    if pc > @code_end { @code_end = pc }
     match op {
       :number(number) => {
         value = number
@@ -275,7 +274,6 @@ pub fn Machine.run(edit self, code: Code, line: [u8], edit steps_left: Int) -> S
   // Staying at an instruction that overflowed makes a later call stop there too.
   @pc = if stop is :overflow { pc - 1 } else { pc }
   @value = value
-  @code_end = code_end
   steps_left = steps
   stop
 }
