@@ -61,6 +61,19 @@ test "looking back to the start of the window" {
   expect compare(:sequence([:text("x"), :after("b{behind}x")]), lines) == 2
 }
 
+test "looking back over the whole window, from its far end" {
+  set_time_limit(120s)
+  (behind, read) = ("a".repeat(each(63..=65)), "b".repeat(63))
+  body = Term.sequence([:text(read), :any_char, :after("{behind}{read}x")])
+  expect compare(body, ["{behind}{read}x", "{behind}{read}y", "{behind[1..]}{read}x"]) == 1
+}
+
+test "the first and last letter of each size, whether or not a rule names it" {
+  letters = "\u{0}\u{7f}\u{80}\u{7ff}\u{800}\u{ffff}\u{10000}\u{10ffff}"
+  body = Term.either([:any_char, :one_of(each("", letters))])
+  expect compare(body, letters.chars.map(letter => "{letter}{letter}")) == 8
+}
+
 test "comparing the position with a number at the edge of the window" {
   set_time_limit(120s)
   bound = Term.number(each(-65, -64, -1, 0, 63, 64, 65))
@@ -91,6 +104,13 @@ test "the last pass of a repetition, the last number of a range, and a piece's l
 test "a piece that's nested about as deeply as the tables follow" {
   tests = List.filled(each(97..=102), Term.after("a"))
   expect compare(:sequence([Term.text("a")] + tests + [Term.text("b")]), ["ab", "aab", "aa"]) == 2
+}
+
+test "a piece that tests about as many bytes in a row as a decision can hold" {
+  set_time_limit(120s)
+  tests = [50, 50, 50, 50, each(45..=52)].map(size => Term.after("a".repeat(size)))
+  lines = [49, 52].map(size => "a".repeat(size) + "b")
+  expect compare(:sequence(tests + [Term.text("b")]), lines) == 1
 }
 
 test "a foot that's about as large or as deep as an outline writes out" {
