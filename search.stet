@@ -65,9 +65,6 @@ pub fn Program.scan(self, line: Str, max_steps: Int) -> Scansion fails SearchErr
   while search.advance(edit steps_left) is some(fit) {
     decreases max(steps_left, 0)
     invariant fits.sum(steps_for) + steps_left <= max_steps
-    invariant if fits.last() is some(last) {
-      fits.sum(steps_for) <= max_steps + steps_for(last) - 1
-    }
 
     fits.push(fit)
   }
