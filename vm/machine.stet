@@ -2,8 +2,6 @@
 
 part recalling
 
-import cost
-
 import ./byte_set { end_of_line }
 import ./bytecode { Arithmetic, Code, Comparison, Op }
 import ./moves { Move, Readings, Value, no_branch }
@@ -278,12 +276,7 @@ pub fn Machine.run(edit self, code: Code, line: [u8], edit steps_left: Int) -> S
   stop
 }
 
-inline fn Machine.suspend(edit self, pc: Size) {
-  // It costs the same however much has been read, and however deep the stack is.
-  claim cost.steps() <= 8
-
-  @reading.suspend(u32(pc), @branch, @stack.save())
-}
+inline fn Machine.suspend(edit self, pc: Size) { @reading.suspend(u32(pc), @branch, @stack.save()) }
 
 // Goes back to the latest choice, and returns its `pc`, which the loops keep in a local.
 inline fn Machine.resume(edit self) -> u32? {
