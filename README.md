@@ -71,8 +71,9 @@ often in a rule.
   alternatives. A `Fit` has its meter's name, its syllables, its result and its variables. If there
   are none, a `Reach` has the farthest position, and the meters that got there.
 - `program.search(line)` finds them one at a time, with `next(max_steps)` and then `reach()`.
-- A step is about one instruction. Rules can loop forever or have a vast number of readings, so you
-  choose the limit. A million steps take a few milliseconds, and can hold some tens of megabytes.
+- A step is about one instruction, or 64 bytes of a text that's compared or of the names that a fit
+  copies. Rules can loop forever or have a vast number of readings, so you choose the limit.
+  A million steps take a few milliseconds, and can hold some tens of megabytes.
   Running out is the failure `out_of_steps`, and never a line that doesn't fit. After it, `next` can
   be called again to carry on.
 - `scan` and the first `next` begin by planning which meters to run. That has steps of its own, at
@@ -96,19 +97,35 @@ That takes about 20 µs with the demo, and over a millisecond with 500 listed wo
 - Text that's over 64 bytes from where a meter's call began, arithmetic on a position or a
   character, and a comparison of a character.
 - The values of a variable beyond the first few dozen or hundred, if the rules test it or compute
-  with it. Compiling can spend two seconds and 60 MB on such a variable before it gives up. One that's
-  only assigned, or only counted by a constant, costs nothing.
+  with it. One that's only assigned, or only counted by a constant, costs nothing.
+
+`compile` has a limit of its own on running the rules, and leaves out whatever it hasn't reached by
+then. The costliest rulebooks that we've built take it about a second and 70 MB. Beyond that, its
+time and memory grow with the size of the rulebook.
 
 ## What's proved, and what's tested
-Proved, for calls that return:
-- The syllables of every fit that `scan` or `next` returns run from the start of the line to its
-  end, and none is empty. So each byte is in exactly one.
-- Rewinding the variables to a checkpoint gives each the value that it had there, whatever was
-  assigned since. That the machine rewinds to the right checkpoint is only tested.
+A proof here is about calls that don't panic. The numbers are those of the rules in NOTES.md.
 
-Only tested, by examples and by comparing random programs with a plain model (tests/model.tests):
-which readings come out and their order, where their boundaries fall, restoring the position, the
-farthest point, the values of a fit's variables, and that the tables and other shortcuts change no
-answer. The limit on steps and the lack of crashes are tested too, and test/large.stet runs 100,000
-lines, a million syllables, 65,536 meters and 100,000 rules. The indexes in the interpreter and the
-tables are checked at run time.
+| Rule | Proved | Where the proof stops, and only tests go on |
+|-|-|-|
+| 1. Order | A failure resumes the most recent choice that's left, and only once. A cut drops only the choices since its fence. | That each expression makes the right choices and cuts, and so which readings come out and in what order. |
+| 2. Coverage | A fit's syllables run from the start of the line to its end, and none is empty, so each byte is in exactly one. No fit is returned unless the machine stands at the line's end, which is checked for each one. | That the machine only moves over text that the rules accept, and where the boundaries fall. |
+| 3. No trace | Resuming a choice gives the position, the syllables and the variables just what they had when it was made. Restarting gives them their first values. Both of the machine's loops have to go through this code (vm/reading.stet). | Restoring operands and return addresses, restarting for each meter, and copying the variables into a fit. |
+| 4. Farthest point | The machine's farthest point is the greatest position that it has read to outside a lookahead. Given each meter's point, the greatest is picked, with just the meters that got there. | Marking where a lookahead starts, and passing each meter's point on. Most lines get their point from the tables, and none of that is proved. |
+| 5. Cut short | `scan` and `next` fail if the machine runs out of steps or overflows, and only leave a meter that they've started once it has no choice left. A plan is dropped if its run of a rule was cut short, or its general loop met a gap in the tables. | That the meters and alternatives that a plan or a shortcut skips couldn't have fitted, and that the chart's fast loop stops at a gap. |
+| 6. No harm | `compile`, `scan`, `next` and `reach` always end, whatever the rules do. Leaving out the last fit, `scan` returns fewer than `max_steps` fits, syllables and variables in all. Putting back the position, the syllables and the variables can't panic. | How much time and memory a call takes, and that nothing else panics. |
+| 7. Cheap to suspend | Nothing. | Its memory is tested, and its time on a line of a million syllables. |
+
+**Checked at run time:** the indexes, conversions and sums in the compiler, the interpreter and the
+tables. They rely on the bytecode and the tables being well formed, which isn't proved, and would
+panic if those weren't. `stet add` counts about 270 such guards and 13 calls of `panic`. It also
+counts 11 loops that may not end, since it doesn't use the proofs that they do.
+
+**The tests:**
+- Random programs are compared with a plain model (tests/model.tests), with a plan and without. They
+  include ones with up to 69 meters, lines of over 64 bytes and letters of up to four. bahr.tests
+  counts that enough of their lines go through the tables, and enough around them.
+- tests/edges.tests makes that comparison on both sides of the tables' limits.
+- tests/careless.tests runs what the model can't, such as endless recursion and extreme numbers.
+- test/costs.stet compiles rulebooks that are built to be costly, under limits on time and memory.
+- test/large.stet runs 100,000 lines, a million syllables, 65,536 meters and 100,000 rules.

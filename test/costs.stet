@@ -9,7 +9,7 @@ import bahr {
   range, sequence, set, syllable, text, times,
 }
 
-// The time is several times what any of them takes, to allow for a slow machine.
+// The time is over ten times what any of them takes, to allow for a slow machine.
 const limits = tasks.Limits { cpu: :total(15s), memory: 100 << 20 }
 
 type Hazard =
