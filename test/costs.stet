@@ -18,7 +18,9 @@ type Hazard =
   | many_rare_pieces
   | many_changes
   | many_results
+  | many_moves
   | many_stacks
+  | many_sums
   | long_texts
   | large_char_set
   | many_outcomes
@@ -47,6 +49,16 @@ fn on_many_stacks(depth: Size, take body: Expr) -> Expr {
   body
 }
 
+// Yields each number of this many hexadecimal digits.
+fn every_number(digits: Size) -> Expr {
+  var numbers = number(0)
+  for _ in 0..digits {
+    numbers = plus(times(numbers, number(16)), range(number(0), number(15)))
+  }
+
+  numbers
+}
+
 fn sees_a(distance: Size) -> Expr { ahead(sequence([copies(distance, one_of("ab")), text("a")])) }
 
 // Returns the body of the hazard's syllable, having defined anything else that it needs.
@@ -65,17 +77,18 @@ fn costly_rule(edit book: Rulebook, hazard: Hazard) -> Expr {
       sequence(tested_counts(edit book, 1000) + [tests])
     }
     :many_results => {
-      var numbers = number(0)
-      for _ in 0..5 {
-        numbers = plus(times(numbers, number(16)), range(number(0), number(15)))
-      }
-
+      numbers = every_number(5)
       for index in 0..500 { book.variable("v{index}", 0) }
       book.rule("results", sequence(List.filled_by(500, index => count("v{index}")) + [numbers]))
       book.meter("results", call("results"))
       text("a")
     }
+    :many_moves => {
+      book.meter("moves", every_number(6))
+      text("a")
+    }
     :many_stacks => sequence([endless_count, on_many_stacks(4, text("a"))])
+    :many_sums => on_many_stacks(6, equal(number(1), number(2)))
     :long_texts => {
       long = "a".repeat(200_000)
       on_many_stacks(4, either([text(long), after(long)]))
