@@ -5,12 +5,12 @@
 import tasks
 
 import bahr {
-  Expr, Rulebook, after, ahead, any_char, call, either, equal, get, less, number, one_of, plus,
-  range, sequence, set, syllable, text, times,
+  Expr, Rulebook, RulebookError, after, ahead, any_char, call, either, equal, get, less, number,
+  one_of, plus, range, sequence, set, syllable, text, times,
 }
 
 // The time is over ten times what any of them takes, to allow for a slow machine.
-const limits = tasks.Limits { cpu: :total(15s), memory: 100 << 20 }
+pub const limits = tasks.Limits { cpu: :total(15s), memory: 100 << 20 }
 
 type Hazard =
   | many_counts
@@ -29,9 +29,9 @@ type Hazard =
   | many_feet
   | long_name_in_foot
 
-fn count(variable: Str) -> Expr { set(variable, plus(get(variable), number(1))) }
+pub fn count(variable: Str) -> Expr { set(variable, plus(get(variable), number(1))) }
 
-fn copies(size: Size, body: Expr) -> Expr { sequence(List.filled(size, body)) }
+pub fn copies(size: Size, body: Expr) -> Expr { sequence(List.filled(size, body)) }
 
 // Declares this many variables, and gives each an expression that counts it and tests it.
 fn tested_counts(edit book: Rulebook, size: Size) -> List<Expr> {
@@ -59,7 +59,9 @@ fn every_number(digits: Size) -> Expr {
   numbers
 }
 
-fn sees_a(distance: Size) -> Expr { ahead(sequence([copies(distance, one_of("ab")), text("a")])) }
+pub fn sees_a(distance: Size) -> Expr {
+  ahead(sequence([copies(distance, one_of("ab")), text("a")]))
+}
 
 // Returns the body of the hazard's syllable, having defined anything else that it needs.
 fn costly_rule(edit book: Rulebook, hazard: Hazard) -> Expr {
@@ -130,22 +132,18 @@ fn costly_rule(edit book: Rulebook, hazard: Hazard) -> Expr {
   }
 }
 
-fn costly_book(hazard: Hazard) -> Rulebook {
+// The first meter is an honest one, and has to fit whatever the costly rule did to the tables.
+pub fn has_first_fit(define_costly: fn(edit Rulebook) -> Expr fails RulebookError) -> Bool {
   var book = Rulebook()
   book.meter("plain", syllable(0, text("aa")))
   book.variable("v", 0)
-  rule = costly_rule(edit book, hazard)
-  book.rule("costly", syllable(0, rule))
+  rule = define_costly(edit book)
+  book.rule("costly", rule)
   for size in 2..=3 { book.meter("{size}", copies(size, call("costly"))) }
 
   // A larger program is given more steps to compile in, and this gets it the most that any does.
   book.rule("padding", copies(30_000, text("a")))
-  book
-}
-
-// The first meter is an honest one, and has to fit whatever the others did to the tables.
-fn has_first_fit(hazard: Hazard) -> Bool {
-  program = costly_book(hazard).compile()
+  program = book.compile()
   var search = program.search("aa")
   search.next(1000)?.meter == "plain"
 }
@@ -158,8 +156,10 @@ fn main() {
     if not chosen.is_empty() and not chosen.has(hazard.name) { continue }
 
     Console.print(hazard.name)
-    if not tasks.isolated(limits: limits, () => has_first_fit(hazard)) {
-      fail WrongAnswer { hazard }
-    }
+    is_right = tasks.isolated(limits: limits, () => {
+      has_first_fit((edit book) => syllable(0, costly_rule(edit book, hazard)))
+    })
+
+    if not is_right { fail WrongAnswer { hazard } }
   }
 }
