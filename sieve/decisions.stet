@@ -29,7 +29,7 @@ const max_nesting = 250
 
 // Storing something new takes this many steps, and one for each byte of any list that it holds. So
 // the steps limit memory as well as time.
-pub const steps_to_store = 32
+const steps_to_store = 32
 
 type Shape =
   | unknown
@@ -107,7 +107,7 @@ pub fn Decisions.step(edit self, count: Size = 1) fails TooLarge {
   @steps_left -= count
 }
 
-// Takes the steps for storing something whose lists hold this many bytes.
+// Takes the steps for storing something, with this many bytes in its lists or other large parts.
 pub fn Decisions.store(edit self, bytes: Size = 0) fails TooLarge { @step(steps_to_store + bytes) }
 
 pub fn Decisions.turn(self, id: Id) -> Turn { @facts[id].turn }

@@ -5,9 +5,11 @@ import ../vm/byte_set { ByteSet, end_of_line }
 import ../vm/bytecode { Comparison, Op }
 import ../vm/linker { Linked }
 import ../vm/machine { Context, calculate, holds }
-import ../vm/moves { Change, Distance, Effects, Mark, Move, Value, bytes_per_effect }
+import ../vm/moves {
+  Change, Distance, Effects, Mark, Move, Value, bytes_per_effect, bytes_per_move,
+}
 import ../vm/outlines { ending }
-import ./decisions { Decisions, Id, TooLarge, steps_to_store, unknown, window }
+import ./decisions { Decisions, Id, TooLarge, unknown, window }
 
 // Each pass of a repetition and each number of a range makes the tables larger, so any more than
 // these are left to the machine.
@@ -101,6 +103,8 @@ fn Unfolder.run(edit self, start: Registers, first_value: Value) -> Id fails Too
     decreases @decisions.fuel()
 
     @decisions.step()
+    if @unfolded.size + @cells.size > max_entries { fail TooLarge {} }
+
     op = @linked.code.ops[now.pc]
     now.pc += 1
     match op {
@@ -142,7 +146,6 @@ fn Unfolder.run(edit self, start: Registers, first_value: Value) -> Id fails Too
       :call(address) => {
         @push(edit now, :number(now.pc))
         now.pc = address
-        if @cells.size > max_entries { fail TooLarge {} }
       }
       :leave => now.pc = u32(@pop_number(edit now))
       :push_position => {
@@ -177,7 +180,6 @@ fn Unfolder.run(edit self, start: Registers, first_value: Value) -> Id fails Too
         if @unfolded.get(now) is some(known) { return known }
         id = @fork(op, now)
         @unfolded[now] = id
-        if @unfolded.size + @cells.size > max_entries { fail TooLarge {} }
         return id
       }
     }
@@ -370,7 +372,13 @@ fn Unfolder.finish(edit self, now: Registers, value: Value) -> Id fails TooLarge
   move = Move { piece, length: now.at, effects, value }
   count = @moves.size
   number = @moves.position_or_insert((move, shift), ())
-  if number == count { @decisions.store(bytes_per_effect * size) } else { @decisions.step(size) }
+  @decisions.step(size)
+
+  // A new move takes its place here, and later another in the tables.
+  if number == count {
+    @decisions.store(2 * bytes_per_move + bytes_per_effect * size)
+  }
+
   @decisions.success(u32(number), now.at)
 }
 
@@ -416,7 +424,10 @@ fn Unfolder.edit_effects(edit self, edit now: Registers, update: fn(edit Effects
   count = @effects.size
   now.effects = u32(@effects.position_or_insert(effects, ()))
   size = 1 + effects.count()
-  @decisions.step(if @effects.size > count { size * steps_to_store } else { size })
+  @decisions.step(size)
+
+  // A list that has just grown may have room for as many items again.
+  if @effects.size > count { @decisions.store(2 * bytes_per_effect * size) }
 }
 
 fn Unfolder.push(edit self, edit now: Registers, value: Value) {

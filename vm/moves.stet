@@ -26,6 +26,9 @@ pub const bytes_per_effect = 24
 // One result of a piece. Its changes to the variables that steer are left to the meter's ending.
 pub data Move { piece: u32, length: Distance, effects: Effects, value: Value }
 
+// The memory that a move takes, apart from its marks and changes.
+pub const bytes_per_move = 80
+
 pub fn Change.variable(self) -> u32 {
   match self {
     :set(variable, _) | :add(variable, _) => variable
