@@ -33,6 +33,16 @@ test "running out of steps is a failure, and not a line that doesn't fit" {
   expect program.scan("", each(0, -1, Int.min_value())) fails :out_of_steps("meter")
 }
 
+test "the reach of a search that was cut short, or that had a fit, doesn't say that nothing fits" {
+  program = program_of(ambiguous(2))
+  var search = program.search("aaaa")
+  expect search.next(1) fails :out_of_steps("meter")
+  expect not "{search.reach()}".contains("no complete reading")
+
+  expect search.next(plenty) is not none and search.next(plenty) is none
+  expect not "{search.reach()}".contains("no complete reading")
+}
+
 test "the first fit doesn't wait for the others" {
   program = program_of(ambiguous(60))
   line = "a".repeat(61)
