@@ -1,7 +1,7 @@
 // Runs the rules that the model can't: endless recursion, vast ranges and counts, and any numbers
 // and text at all. None may crash, and a plan mustn't change any answer that's found.
 
-import bahr { Fit, Program, Reach, Rulebook }
+import bahr { Fit, Program, Reach, Rulebook, Search }
 import ./agreement { build }
 import ./model { Term }
 
@@ -39,15 +39,25 @@ fn program_of(draft: Draft) -> Program {
 
 type Ending = finished(Reach) | overflow(Text) | unfinished
 
+fn says_nothing_fits(search: Search) -> Bool { "{search.reach()}".contains("no complete reading") }
+
+// However a search stands, it only says that nothing fits once it has finished with no fit.
 fn course(program: Program, line: Str, first_steps: Int) -> (List<Fit>, Ending) {
   var search = program.search(line), fits = List<Fit>(), steps = first_steps
   for _ in 0..30 {
+    expect not says_nothing_fits(search)
     found = search.next(replace(edit steps, 300)) catch error {
       :overflow(meter) = error else continue
+      expect not says_nothing_fits(search)
       return (fits, :overflow(meter))
     }
 
-    fits.push(found else return (fits, :finished(search.reach())))
+    fit = found else {
+      expect says_nothing_fits(search) == fits.is_empty()
+      return (fits, :finished(search.reach()))
+    }
+
+    fits.push(fit)
   }
 
   (fits, :unfinished)
