@@ -70,7 +70,9 @@ often in a rule.
 - `program.scan(line, max_steps)` returns all the fits, by meter and then in the order of your
   alternatives. A `Fit` has its meter's name, its syllables, its result and its variables. If there
   are none, a `Reach` has the farthest position, and the meters that got there.
-- `program.search(line)` finds them one at a time, with `next(max_steps)` and then `reach()`.
+- `program.search(line)` finds them one at a time, with `next(max_steps)` and then `reach()`. That
+  covers the meters that have been tried in full, and its `nothing_fits` is only true once the search
+  has finished with no fit.
 - A step is about one instruction, or 64 bytes of a text that's compared or of the names that a fit
   copies. Rules can loop forever or have a vast number of readings, so you choose the limit.
   A million steps take a few milliseconds, and can hold some tens of megabytes.

@@ -18,12 +18,17 @@ pub type Program {
 // has the values that this reading left.
 pub data Fit { meter: Text, syllables: List<Syllable>, value: Int, variables: Map<Text, Int> }
 
-// How far into the line any reading got, and which meters got that far.
-pub data Reach { position: Size, meters: List<Text> }
+// How far into the line any reading got, and which meters got that far. `nothing_fits` is false if
+// the search has had a fit, or hasn't finished.
+pub data Reach { position: Size, meters: List<Text>, nothing_fits: Bool = true }
 
 // The rules may be what's lacking, so this speaks of them, and passes no judgment on the verse.
 Reach is Shown {
   fn text(self) -> Text {
+    if not @nothing_fits {
+      return "the meters that were tried in full reached byte {@position}"
+    }
+
     "these rules found no complete reading; the farthest they reached was byte {@position}"
   }
 }
@@ -55,6 +60,8 @@ pub fn Program.scan(self, line: Str, max_steps: Int) -> Scansion fails SearchErr
     Search.advance never failed and last Search.advance returned none
   }
 
+  claim if succeeds and result is :no_fit(reach) { reach.nothing_fits }
+
   // Whatever the rules do, it ends, and what it returns has been paid for.
   claim terminates
   claim if succeeds and result is :fits(fits) {
@@ -65,6 +72,7 @@ pub fn Program.scan(self, line: Str, max_steps: Int) -> Scansion fails SearchErr
   while search.advance(edit steps_left) is some(fit) {
     decreases max(steps_left, 0)
     invariant fits.sum(steps_for) + steps_left <= max_steps
+    invariant if fits.is_empty() { not search.has_fitted }
 
     fits.push(fit)
   }
@@ -83,6 +91,7 @@ pub type Search {
   guide: Guide = :unplanned,
   // The meter that's being tried. All of those before it have finished.
   meter: Size = 0,
+  has_fitted: Bool = false,
 }
 
 pub fn Program.search(self, line: Str) -> Search {
@@ -98,6 +107,10 @@ pub fn Search.next(edit self, max_steps: Int) -> Fit? fails SearchError {
   claim if succeeds { Search.advance never failed }
   claim terminates
 
+  // So `reach` never says that nothing fits after a call that failed, or after a fit.
+  claim if fails { not @is_finished() }
+  claim @has_fitted == (old @has_fitted or (succeeds and result is not none))
+
   var steps_left = max_steps
   @advance(edit steps_left)
 }
@@ -105,10 +118,15 @@ pub fn Search.next(edit self, max_steps: Int) -> Fit? fails SearchError {
 // The farthest point that was reached by the meters that have been tried to their end. That's all
 // of them once `next` has returned none.
 pub fn Search.reach(self) -> Reach {
+  claim result.nothing_fits == (@is_finished() and not @has_fitted)
   claim terminates
 
   (position, meters) = @farthest()
-  Reach { position, meters: meters.map(meter => @program.meter_names[meter]) }
+  Reach {
+    position,
+    meters: meters.map(meter => @program.meter_names[meter]),
+    nothing_fits: @meter >= @program.meter_names.size and not @has_fitted,
+  }
 }
 
 // No meter is left to try.
@@ -122,7 +140,8 @@ fn Search.advance(edit self, edit steps_left: Int) -> Fit? fails SearchError {
 
   claim succeeds
     == not (Search.run_meter returned :out_of_steps or Search.run_meter returned :overflow)
-  claim if succeeds and result is none { @is_finished() }
+  claim @is_finished() == (succeeds and result is none)
+  claim @has_fitted == (old @has_fitted or (succeeds and result is not none))
   claim if succeeds and result is some(fit) {
     old steps_left > 0 and steps_left + steps_for(fit) <= old steps_left
   }
@@ -142,6 +161,7 @@ fn Search.advance(edit self, edit steps_left: Int) -> Fit? fails SearchError {
         steps_left -= fit.syllables.size
           + fit.variables.size
           + (meter.size + @program.variable_names_size) / machine.bytes_per_step
+        @has_fitted = true
         return fit
       }
       :exhausted => {

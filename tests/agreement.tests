@@ -191,9 +191,10 @@ data Course { fits: List<(Fit, Reach)>, ending: Ending }
 
 type Ending = finished(Reach) | stopped(SearchError)
 
-fn reach_of(reached: Map<Text, Int>) -> Reach {
+fn reach_of(reached: Map<Text, Int>, nothing_fits: Bool) -> Reach {
   position = reached.values().max() else 0
-  Reach { position, meters: reached.keys().filter(meter => reached[meter] == position) }
+  meters = reached.keys().filter(meter => reached[meter] == position)
+  Reach { position, meters, nothing_fits }
 }
 
 fn expected_course(model: Model, meters: Map<Text, Term>) -> Course {
@@ -203,7 +204,7 @@ fn expected_course(model: Model, meters: Map<Text, Term>) -> Course {
     for event in model.events(term, State { variables }) {
       match event {
         :yielded(state) => if fit_of(meter, state, model.line) is some(fit) {
-          fits.push((fit, reach_of(reached)))
+          fits.push((fit, reach_of(reached, false)))
         }
         :reached(at) => farthest = max(farthest, at)
         :overflow => return Course { fits, ending: :stopped(:overflow(meter)) }
@@ -213,7 +214,7 @@ fn expected_course(model: Model, meters: Map<Text, Term>) -> Course {
     reached[meter] = farthest
   }
 
-  Course { fits, ending: :finished(reach_of(reached)) }
+  Course { fits, ending: :finished(reach_of(reached, fits.is_empty())) }
 }
 
 // The first call's steps decide how much planning the search can do.

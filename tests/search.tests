@@ -40,7 +40,7 @@ test "the reach of a search that was cut short, or that had a fit, doesn't say t
   expect not "{search.reach()}".contains("no complete reading")
 
   expect search.next(plenty) is not none and search.next(plenty) is none
-  expect not "{search.reach()}".contains("no complete reading")
+  expect "{search.reach()}" == "the meters that were tried in full reached byte 4"
 }
 
 test "the first fit doesn't wait for the others" {
