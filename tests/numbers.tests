@@ -27,5 +27,5 @@ test "an overflow stops the search for good, and isn't taken for a failed altern
   var search = program.search("")
   expect search.next(plenty)?.value == Int.max_value()
   expect search.next(plenty) fails :overflow("meter")
-  expect search.next(plenty) fails :overflow("meter")
+  expect search.next(each(plenty, 0)) fails :overflow("meter")
 }
