@@ -41,7 +41,8 @@ type Ending = finished(Reach) | overflow(Text) | unfinished
 
 fn says_nothing_fits(search: Search) -> Bool { "{search.reach()}".contains("no complete reading") }
 
-// However a search stands, it only says that nothing fits once it has finished with no fit.
+// However a search stands, it only says that nothing fits once it has finished with no fit. And
+// whatever steps it's given after an overflow, it fails the same way.
 fn course(program: Program, line: Str, first_steps: Int) -> (List<Fit>, Ending) {
   var search = program.search(line), fits = List<Fit>(), steps = first_steps
   for _ in 0..30 {
@@ -49,6 +50,10 @@ fn course(program: Program, line: Str, first_steps: Int) -> (List<Fit>, Ending) 
     found = search.next(replace(edit steps, 300)) catch error {
       :overflow(meter) = error else continue
       expect not says_nothing_fits(search)
+      for later_steps in [first_steps, -first_steps, 1, Int.max_value()] {
+        expect search.next(later_steps) fails :overflow(later_meter) and later_meter == meter
+      }
+
       return (fits, :overflow(meter))
     }
 
