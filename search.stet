@@ -92,6 +92,7 @@ pub type Search {
   // The meter that's being tried. All of those before it have finished.
   meter: Size = 0,
   has_fitted: Bool = false,
+  has_overflowed: Bool = false,
 }
 
 pub fn Program.search(self, line: Str) -> Search {
@@ -138,14 +139,15 @@ fn Search.advance(edit self, edit steps_left: Int) -> Fit? fails SearchError {
     last Search.run_meter returned :exhausted and search.machine.reading.choices.is_empty()
   }
 
-  claim succeeds
-    == not (Search.run_meter returned :out_of_steps or Search.run_meter returned :overflow)
+  claim fails == (@has_overflowed or Search.run_meter returned :out_of_steps)
+  claim @has_overflowed == (old @has_overflowed or Search.run_meter returned :overflow)
   claim @is_finished() == (succeeds and result is none)
   claim @has_fitted == (old @has_fitted or (succeeds and result is not none))
   claim if succeeds and result is some(fit) {
     old steps_left > 0 and steps_left + steps_for(fit) <= old steps_left
   }
 
+  if @has_overflowed { fail :overflow(@program.meter_names[@meter]) }
   if @guide is :unplanned {
     @guide = @program.plan(@line, steps_left)
     @start_meter()
@@ -169,7 +171,10 @@ fn Search.advance(edit self, edit steps_left: Int) -> Fit? fails SearchError {
         @start_meter()
       }
       :out_of_steps => fail :out_of_steps(meter)
-      :overflow => fail :overflow(meter)
+      :overflow => {
+        @has_overflowed = true
+        fail :overflow(meter)
+      }
     }
   }
 

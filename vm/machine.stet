@@ -69,8 +69,8 @@ pub fn Machine.context(self, steering: [u32]) -> Context {
 }
 
 // Runs until there's a result, or no choices or steps are left. Each instruction takes one step,
-// or more for a long text. Unless the choices ran out, another call carries on from where this one
-// stopped.
+// or more for a long text. After a result, or once the steps have run out, another call carries on
+// from where this one stopped.
 pub fn Machine.run(edit self, code: Code, line: [u8], edit steps_left: Int) -> Stop {
   claim if result is :exhausted { @reading.choices.is_empty() }
   claim is_paid_for(result, old steps_left, steps_left)
@@ -120,12 +120,11 @@ pub fn Machine.run(edit self, code: Code, line: [u8], edit steps_left: Int) -> S
         continue
       }
       :arithmetic(arithmetic) => {
-        value = calculate(arithmetic, @stack.peek(), value) else {
+        value = calculate(arithmetic, @stack.pop(), value) else {
           stop = :overflow
           break
         }
 
-        _ = @stack.pop()
         continue
       }
       :compare(comparison) => if holds(comparison, @stack.pop(), value) { continue }
@@ -269,8 +268,7 @@ pub fn Machine.run(edit self, code: Code, line: [u8], edit steps_left: Int) -> S
     pc = @resume() else break
   }
 
-  // Staying at an instruction that overflowed makes a later call stop there too.
-  @pc = if stop is :overflow { pc - 1 } else { pc }
+  @pc = pc
   @value = value
   steps_left = steps
   stop
