@@ -40,6 +40,10 @@ fn Program.plan(self, line: Str, max_steps: Int) -> Guide {
 fn Program.charting_sieve(self) -> read Sieve { @sieve else panic("a chart comes from the sieve") }
 
 fn Search.run_meter(edit self, edit steps_left: Int) -> Stop {
+  // Whichever loop is run, its answer is passed on as it is.
+  claim every Machine.run returned stop { stop == result }
+  claim every Machine.run_outline returned stop { stop == result }
+
   code = @program.linked.code
   :charted(found, _) = @guide else return @machine.run(code, @line, edit steps_left)
   readings = Readings {

@@ -61,6 +61,7 @@ pub fn Program.scan(self, line: Str, max_steps: Int) -> Scansion fails SearchErr
   }
 
   claim if succeeds and result is :no_fit(reach) { reach.nothing_fits }
+  claim if succeeds and result is :fits(fits) { fits.size == Search.advance.calls.size - 1 }
 
   // Whatever the rules do, it ends, and what it returns has been paid for.
   claim terminates
@@ -137,6 +138,10 @@ fn Search.advance(edit self, edit steps_left: Int) -> Fit? fails SearchError {
   // A meter is only left once it has no alternative to resume, and a run that's cut short fails.
   claim before Search.finish_meter(search) {
     last Search.run_meter returned :exhausted and search.machine.reading.choices.is_empty()
+  }
+
+  claim if Search.finish_meter never called and old @guide is not :unplanned {
+    @meter == old @meter
   }
 
   claim fails == (@has_overflowed or Search.run_meter returned :out_of_steps)
