@@ -6,6 +6,12 @@
   are returned, since the editors wrote both.
 - **Is there an assignment that isn't reversible?** The spec names only reversible ones, so every
   assignment is. Nothing can then leak from a reading that failed, or from one meter to the next.
+- **Should `compile` tell the editors when their rules have outgrown its tables?** Today it doesn't.
+  The answers stay right, but every line can get hundreds of times slower, and run out of steps that
+  used to be plenty (README.md, Speed). It could report that, or take its limit as an argument.
+- **Should one careless meter stop the others?** Today it does. If a meter loops forever or
+  overflows, `scan` fails for that line, and `search` never gets to the later meters. Each meter could
+  have steps of its own instead, and a scan could list those that were cut short beside its fits.
 
 ## Rules that must always hold
 1. Every reading that my rules allow comes out, in the order that I wrote my alternatives, and no
@@ -29,7 +35,8 @@
 - Every meter starts at the beginning of the line, with each variable at its initial value.
 - A number that overflows stops the search with `overflow`, and every later `next` fails the same way.
 - How many steps a search takes isn't part of its answer. It's usually far fewer if the search was
-  planned, so the meter that `out_of_steps` names can differ too.
+  planned, though a foot with many choices in a row that read nothing can take far more. The meter
+  that `out_of_steps` names can differ too.
 - If `scan` stops early, it returns none of the fits that it had found. `search` gives each as it comes.
 - A name that's defined twice is refused at once, and one that's never defined is refused by
   `compile`. Rules, meters and variables have separate names.

@@ -75,7 +75,7 @@ often in a rule.
   has finished with no fit.
 - A step is about one instruction, or 64 bytes of a text that's compared or of the names that a fit
   copies. Rules can loop forever or have a vast number of readings, so you choose the limit.
-  A million steps take a few milliseconds, and can hold some tens of megabytes.
+  A million steps usually take a few milliseconds. The worst that we've seen are 60 ms and 100 MB.
   Running out is the failure `out_of_steps`, and never a line that doesn't fit. After it, `next` can
   be called again to carry on.
 - `scan` and the first `next` begin by planning which meters to run. That has steps of its own, at
@@ -102,19 +102,25 @@ That takes about 20 µs with the demo, and over a millisecond with 500 listed wo
   with it. One that's only assigned, or only counted by a constant, costs nothing.
 
 `compile` has a limit of its own on running the rules, and leaves out whatever it hasn't reached by
-then. The costliest rulebooks that we've built take it about a second and 70 MB. Beyond that, its
+then. The costliest rulebooks that we've built take it about a second and 75 MB. Beyond that, its
 time and memory grow with the size of the rulebook.
 
+It doesn't tell you when it has reached that limit, and one costly part can slow every line. The
+archive's rules take 12 µs a line with 4,000 listed words, and 5 ms with 4,500, when some ordinary
+lines need over a million steps. With 500 words, adding one meter that's a `repeat` of a syllable
+takes them from 8 µs to 0.5 ms.
+
 ## What's proved, and what's tested
-A proof here is about calls that don't panic. The numbers are those of the rules in NOTES.md.
+A proof here is about calls that don't panic. None says that a line that should fit does, or that
+any number of steps is enough. The numbers are those of the rules in NOTES.md.
 
 | Rule | Proved | Where the proof stops, and only tests go on |
 |-|-|-|
-| 1. Order | A failure resumes the most recent choice that's left, and only once. A cut drops only the choices since its fence. | That each expression makes the right choices and cuts, and so which readings come out and in what order. |
+| 1. Order | A failure resumes the most recent choice that's left, and only once. A cut drops only the choices since its fence. `scan` returns as many fits as its search found. | That each expression makes the right choices and cuts, and so which readings come out and in what order. |
 | 2. Coverage | A fit's syllables run from the start of the line to its end, and none is empty, so each byte is in exactly one. No fit is returned unless the machine stands at the line's end, which is checked for each one. | That the machine only moves over text that the rules accept, and where the boundaries fall. |
 | 3. No trace | Resuming a choice gives the position, the syllables and the variables just what they had when it was made. Restarting gives them their first values. Both of the machine's loops have to go through this code (vm/reading.stet). | Restoring operands and return addresses, restarting for each meter, and copying the variables into a fit. |
 | 4. Farthest point | The machine's farthest point is the greatest position that it has read to outside a lookahead. Given each meter's point, the greatest is picked, with just the meters that got there. | Marking where a lookahead starts, and passing each meter's point on. Most lines get their point from the tables, and none of that is proved. |
-| 5. Cut short | `scan` and `next` fail if the machine runs out of steps or overflows, and only leave a meter that they've started once it has no choice left. A plan is dropped if its run of a rule was cut short, or its general loop met a gap in the tables. | That the meters and alternatives that a plan or a shortcut skips couldn't have fitted, and that the chart's fast loop stops at a gap. |
+| 5. Cut short | `scan` and `next` fail if the machine runs out of steps or overflows, and only leave a meter that they've started once it has no choice left. `reach` only says that nothing fits once the search has finished with no fit. A plan is dropped if its run of a rule was cut short, or its general loop met a gap in the tables. | That the meters and alternatives that a plan or a shortcut skips couldn't have fitted, and that the chart's fast loop stops at a gap. |
 | 6. No harm | `compile`, `scan`, `next` and `reach` always end, whatever the rules do. Leaving out the last fit, `scan` returns fewer than `max_steps` fits, syllables and variables in all. Putting back the position, the syllables and the variables can't panic. | How much time and memory a call takes, and that nothing else panics. |
 | 7. Cheap to suspend | Nothing. | Its memory is tested, and its time on a line of a million syllables. |
 
@@ -130,4 +136,5 @@ counts 11 loops that may not end, since it doesn't use the proofs that they do.
 - tests/edges.tests makes that comparison on both sides of the tables' limits.
 - tests/careless.tests runs what the model can't, such as endless recursion and extreme numbers.
 - test/costs.stet compiles rulebooks that are built to be costly, under limits on time and memory.
+  test/nestings.stet holds 300 random ones to the same limits.
 - test/large.stet runs 100,000 lines, a million syllables, 65,536 meters and 100,000 rules.
