@@ -10,9 +10,9 @@ import ../bench/archive/site
 import ../bench/archive/totals { scan_archive }
 import ../demo/urdu
 
-data WrongAnswer { input: Text }
+pub data WrongAnswer { input: Text }
 
-fn check(input: Str, is_right: Bool) {
+pub fn check(input: Str, is_right: Bool) {
   if not is_right { fail WrongAnswer { input } }
   Console.print("ok: {input}")
 }

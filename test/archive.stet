@@ -1,0 +1,48 @@
+// Scans the archive's first 500 lines under the limits that a site would set, and with the changes
+// to its rulebook that are likeliest to slow every line.
+
+import random
+
+import bahr { Expr, Program, Rulebook, Scansion, call, either, optional, repeat, sequence }
+import ../bench/archive/corpus { Corpus }
+import ../bench/archive/site
+import ./large { check }
+
+fn archive(word_count: Size) -> (Rulebook, List<Text>) {
+  var rng = random.new(1)
+  source = Corpus(edit rng, word_count, 300)
+  (site.rulebook(source), List.filled_by(500, _ => source.random_line(edit rng)))
+}
+
+// This fails if any line runs out of steps.
+fn scan_all(program: Program, lines: [Text], max_steps: Int) -> List<Scansion> {
+  lines.map(line => program.scan(line, max_steps))
+}
+
+// How many lines fit, and how many fits they have in all.
+fn count_fits(scansions: [Scansion]) -> (Int, Int) {
+  counts = scansions.map(scansion => if scansion is :fits(fits) { fits.size } else { 0 })
+  (counts.count(count => count > 0), counts.sum())
+}
+
+fn with_free_verse(take book: Rulebook, syllables: Expr) -> Program {
+  book.meter("free", sequence([call("gap"), syllables]))
+  book.compile()
+}
+
+fn check_free_verse() {
+  (book, lines) = archive(500)
+  any_syllable = either([call("="), call("-")])
+  var written_out = sequence([])
+  for _ in 0..40 {
+    written_out = optional(sequence([copy any_syllable, written_out]))
+  }
+
+  expected = scan_all(with_free_verse(book, written_out), lines, 1_000_000)
+  check("free verse, written out", count_fits(expected) == (484, 52_878))
+
+  repeated = with_free_verse(book, repeat(any_syllable))
+  check("free verse, by a repeat", scan_all(repeated, lines, 1_000_000) == expected)
+}
+
+fn main() { check_free_verse() }
