@@ -5,6 +5,7 @@ import ./bench/archive/site
 import ./demo/urdu
 import ./sieve/reader { unknown_leaf }
 import ./tests/agreement { Trial }
+import ./tests/loops
 import ./tests/verse
 import ./tests/wide
 
@@ -188,6 +189,22 @@ test "the small random trials have plenty of lines of each plan, that fit and th
     alike = lines.filter(planned => planned.meters.is_empty() != has_fit)
     expect alike.count(planned => planned.is_charted) >= if is_verse { 200 } else { 70 }
     expect alike.count(planned => planned.is_surveyed) >= 30
+  }
+}
+
+test "the random loops have plenty of lines of each plan, with passes that may read nothing" {
+  set_time_limit(120s)
+  var rng = random.new(1), lines = List<Planned>()
+  for _ in 0..100 {
+    trial = loops.random_trial(edit rng)
+    links = trial.program.charting_sieve().network.links
+    if links.any(link => link.empty_target != link.target) { lines += plans(trial) }
+  }
+
+  for has_fit in [false, true] {
+    alike = lines.filter(planned => planned.meters.is_empty() != has_fit)
+    expect alike.count(planned => planned.is_charted) >= 30
+    expect alike.count(planned => planned.is_surveyed) >= 5
   }
 }
 

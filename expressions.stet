@@ -66,11 +66,12 @@ pub fn optional(take body: Expr) -> Expr { either([body, position()]) }
 // Runs the body as many times as it can, and then fewer, down to none. Each result is the position.
 // A pass that reads nothing fails, since it could be repeated forever.
 pub fn repeat(body: Expr) -> Expr {
-  var whole = single(:choice(Offset(body.code.size + 2)))
-  whole.emit(:push_position)
-  whole.code.extend(body.code)
-  whole.emit(:loop_if_moved(Offset(-whole.code.size - 1)))
-  whole.emit(:position)
+  var whole = Expr { code: [] }
+  whole.append_joint(:choice(Offset(body.code.size + 2)))
+  whole.append_joint(:push_position)
+  whole.append(body)
+  whole.append_joint(:loop_if_moved(Offset(-whole.code.size - 1)))
+  whole.append(position())
   whole
 }
 

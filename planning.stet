@@ -25,7 +25,7 @@ const survey_steps_per_op = 64
 // Each kind of plan has `max_steps` of its own, so one that's given up takes none from the search.
 fn Program.plan(self, line: Str, max_steps: Int) -> Guide {
   sieve = @sieve else return :unaided([])
-  size = @linked.code.ops.size
+  size = @linked.written_out_size
   charted =
     Chart.of(sieve.tables, sieve.network, line, max_steps.clamp(0, chart_steps_per_op * size))
   if take charted is some(found) { return :charted(found, 0) }

@@ -120,11 +120,12 @@ fn Chart.follow_any(edit self, known: Tables, merged: Network, line: [u8], index
     if leaf == unknown_leaf or @count > @limit() { return false }
 
     for hop in known.outcomes[leaf].hops.of(known.hops) {
-      if hop.column != seat.index + 1 { continue }
+      node = link.target_after(hop.length)
+      if hop.column != seat.index + 1 or node == nowhere { continue }
 
       arrival = @lattice.arrive(known, visit.arrival.place, hop) else return false
       if @count + 2 > @visits.size { @visits.grow_by(@visits.size, first_visit) }
-      @visits[@count] = Visit { node: link.target, arrival, parent: index }
+      @visits[@count] = Visit { node, arrival, parent: index }
       @count += 1
     }
   }

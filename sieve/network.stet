@@ -15,10 +15,15 @@ pub fn Span.of<T: Any>(self, items: [T]) -> [T] {
   items[@start..@end]
 }
 
-// A piece that may come next, and the meters that would try it.
-pub data Link { piece: u32, target: u32, meters: Span }
+// A piece that may come next, and the meters that would try it. A result that reads nothing leads
+// to `empty_target`, since it can't be all of a pass of a `repeat`.
+pub data Link { piece: u32, target: u32, empty_target: u32, meters: Span }
 
-// No link leads to `nowhere`, so it can stand for the lack of one.
+pub fn Link.target_after(self, length: Int) -> u32 {
+  if length == 0 { @empty_target } else { @target }
+}
+
+// No meter goes on from `nowhere`, so it can stand for the lack of a link.
 pub const nowhere: u32 = 0
 pub const finished: u32 = 1
 pub const origin: u32 = 2
@@ -36,14 +41,21 @@ const steps_per_op = 4
 // more for each instruction.
 const base_nodes = 100_000
 
+// Where an outline stands, and whether it's in a pass of a `repeat` that has read nothing yet. Only
+// the innermost pass matters, since once that has read something, so have those around it.
+data Spot { address: u32, is_pass_empty: Bool = false }
+
+fn Spot.next(self, offset: Int = 0) -> Spot { Spot { ..self, address: u32(offset + 1 + @address) } }
+
 // A `recall` that an outline waits at.
-data Wait { piece: u32, address: u32 }
+data Wait { piece: u32, spot: Spot }
 
 type Builder {
   ops: [Op],
+  may_be_empty: [Bool],
   // What each node from `finished` on waits for, sorted by piece and then by address.
   waits: Map<List<Wait>, u32> = Map(),
-  // The number of the last search that passed each address.
+  // The number of the last search that passed each spot.
   passed: List<u32>,
   searches: u32 = 0,
   steps: Int = 0,
@@ -53,9 +65,14 @@ pub fn Network.of(linked: Linked) -> Network? {
   if linked.outlines.is_empty() { return none }
 
   ops = linked.code.ops
-  var builder = Builder { ops, passed: List.filled(ops.size, u32(0)) }
+  var builder = Builder {
+    ops,
+    may_be_empty: linked.may_be_empty,
+    passed: List.filled(2 * ops.size, u32(0)),
+  }
+
   builder.waits[List<Wait>()] = finished
-  _ = builder.node_at(linked.outlines)
+  _ = builder.node_at(linked.outlines.map(address => Spot { address }))
 
   var network = Network { nodes: [Span(0, 0)], links: [], meters: [] }
   while network.nodes.size - finished < builder.waits.size {
@@ -65,8 +82,7 @@ pub fn Network.of(linked: Linked) -> Network? {
     first_link = network.links.size
     for alike in waits.chunks_by(wait => wait.piece) {
       meters = network.add_meters(alike, linked.outlines)
-      target = builder.node_at(alike.map(wait => wait.address + 1))
-      network.links.push(Link { piece: alike[0].piece, target, meters })
+      network.links.push(builder.link(alike, meters))
       if builder.steps > base_steps + steps_per_op * ops.size { return none }
       if builder.waits.size > base_nodes + ops.size { return none }
     }
@@ -77,34 +93,54 @@ pub fn Network.of(linked: Linked) -> Network? {
   network
 }
 
-// The node for all that can be reached from these addresses without reading a piece.
-fn Builder.node_at(edit self, take pending: List<u32>) -> u32 {
+// The waits are all for one piece.
+fn Builder.link(edit self, waits: [Wait], meters: Span) -> Link {
+  target = @node_at(waits.map(wait => Spot { address: wait.spot.address + 1 }))
+  var link = Link { piece: waits[0].piece, target, empty_target: target, meters }
+  if waits.any(wait => wait.spot.is_pass_empty) {
+    // If that leaves nothing to wait for, it's because every pass failed.
+    node = @node_at(waits.map(wait => wait.spot.next()))
+    link.empty_target = if node == finished { nowhere } else { node }
+  }
+
+  link
+}
+
+// The node for all that can be reached from these spots without reading a piece.
+fn Builder.node_at(edit self, take pending: List<Spot>) -> u32 {
   @searches += 1
   var waits = List<Wait>()
   pending.reverse()
-  while pending.pop() is some(address) {
+  while pending.pop() is some(spot) {
     decreases (@passed.count(search => search != @searches), pending.size)
 
-    if replace(edit @passed[address], @searches) == @searches { continue }
+    Spot { address, is_pass_empty } = spot
+    if replace(edit @passed[2 * Int(address) + Int(is_pass_empty)], @searches) == @searches {
+      continue
+    }
 
     @steps += 1
     match @ops[address] {
-      :recall(piece) => waits.push(Wait { piece, address })
+      // Before a piece that always reads, an empty pass is like any other, and can share its node.
+      :recall(piece) if is_pass_empty and not @may_be_empty[piece] => pending.push(Spot { address })
+      :recall(piece) => waits.push(Wait { piece, spot })
       :suspend => {}
-      :choice(offset) => pending.extend([u32(Int(address) + 1 + offset), address + 1])
-      :jump(offset) => pending.push(u32(Int(address) + 1 + offset))
-      else => pending.push(address + 1)
+      :choice(offset) => pending.extend([spot.next(offset), spot.next()])
+      :jump(offset) => pending.push(spot.next(offset))
+      :push_position => pending.push(Spot { address: address + 1, is_pass_empty: true })
+      :loop_if_moved(offset) => if not is_pass_empty { pending.push(spot.next(offset)) }
+      else => pending.push(spot.next())
     }
   }
 
-  waits.sort_by(wait => (wait.piece, wait.address))
+  waits.sort_by(wait => (wait.piece, wait.spot.address, wait.spot.is_pass_empty))
   @waits.get_or_insert(waits, u32(@waits.size + finished))
 }
 
 fn Network.add_meters(edit self, waits: [Wait], outlines: [u32]) -> Span {
   start = @meters.size
   for wait in waits {
-    meter = u32(outlines.partition_point(entry => entry <= wait.address) - 1)
+    meter = u32(outlines.partition_point(entry => entry <= wait.spot.address) - 1)
     if @meters[start..].last() != meter { @meters.push(meter) }
   }
 

@@ -59,7 +59,9 @@ pub fn Survey.of(linked: Linked, merged: Network, line: [u8], max_steps: Size) -
         if link.piece == ending and place.position == line.size { survey.may_fit[meter] = true }
       }
 
-      for next in findings.places.of(surveyor.places) { pending.push((link.target, next)) }
+      for next in findings.places.of(surveyor.places) {
+        pending.push((link.target_after(next.position - place.position), next))
+      }
     }
   }
 

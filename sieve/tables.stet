@@ -49,8 +49,8 @@ pub data Tables {
   // From `first_ending` on, these end a meter and assign each list of values.
   moves: List<Move>,
   first_ending: u32,
-  // For each node of the network, where each common piece leads, and whether it has other links.
-  // Column 0 always leads nowhere.
+  // For each node of the network, where each common piece leads, and whether it has other links,
+  // or one with two targets. Column 0 always leads nowhere.
   targets: List<u32>,
   column_count: u8,
   has_rare_links: List<Bool>,
@@ -83,7 +83,7 @@ pub fn Tables.of(linked: Linked, merged: Network) -> Tables {
 
   first = Machine(linked.initial_values).context(linked.steering)
   var builder = Builder {
-    unfolder: Unfolder(linked, min(steps_per_op * linked.code.ops.size, max_steps)),
+    unfolder: Unfolder(linked, min(steps_per_op * linked.written_out_size, max_steps)),
     rows: reader.Builder(linked.code),
     values: Map.of_pairs([(first.values, ())]),
   }
@@ -96,7 +96,7 @@ pub fn Tables.of(linked: Linked, merged: Network) -> Tables {
   for node in 0..merged.nodes.size {
     for link in merged.links_from(u32(node)) {
       seat = seats[link.piece]
-      if seat.group == common_group {
+      if seat.group == common_group and link.empty_target == link.target {
         targets[node * column_count + seat.index + 1] = link.target
       } else {
         has_rare_links[node] = true

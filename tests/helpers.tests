@@ -41,6 +41,11 @@ pub fn dotted(fit: Fit, line: Str) -> Text {
   fit.syllables.map(syllable => line[syllable.start..syllable.end]).join(".")
 }
 
+// Each syllable as start-end:label.
+pub fn spelled(fit: Fit) -> Text {
+  fit.syllables.map(syllable => "{syllable.start}-{syllable.end}:{syllable.label}").join(" ")
+}
+
 // The farthest point reached, or none if the line fits.
 pub fn farthest(body: Expr, line: Str) -> Int? {
   :no_fit(reach) = checked_scan(program_of(body), line) else return none

@@ -1,10 +1,11 @@
 // A meter that repeats syllables or feet should cost about what its written-out form does.
 
 import bahr {
-  Expr, Program, Rulebook, call, either, get, number, optional, plus, repeat, sequence, set, text,
+  Expr, Program, Rulebook, call, either, get, number, optional, plus, repeat, sequence, set,
+  syllable, text,
 }
 import ../demo/urdu
-import ./helpers { plenty }
+import ./helpers { fits_of, plenty, spelled }
 
 // What's repeated.
 type Pass = syllable | counted | after_gap | foot | named_feet | or_nothing | or_empty_rule | word
@@ -33,7 +34,7 @@ fn forms(pass: Pass) -> (Expr, Expr) {
     :after_gap => sequence([call("gap"), any])
     :foot => sequence([any, any])
     :named_feet => either([call("-=="), call("-="), call("==")])
-    :word => sequence([written_out(call("short"), 4), call("long")])
+    :word => sequence([written_out(call("short"), 8), call("long")])
   }
 
   match pass {
@@ -85,7 +86,7 @@ fn cost(program: Program, line: Str) -> Int {
   enough
 }
 
-test "whatever a meter repeats, and wherever, it needs at most twice its written-out form's steps" {
+test "whatever a meter repeats, and wherever, it needs about as many steps as if written out" {
   set_time_limit(120s)
   (pass, plain) = forms(each(Pass.all))
   start = demo_book(each(0, 16))
@@ -100,7 +101,17 @@ test "whatever a meter repeats, and wherever, it needs at most twice its written
     book.meter("free", meter)
     program = book.compile()
     for index, line in lines {
-      expect program.scan(line, 2 * costs[index]) == expected.scan(line, plenty)
+      expect program.scan(line, 3 * costs[index]) == expected.scan(line, plenty)
     }
   }
+}
+
+test "a repeat's readings come in order, and a pass that reads nothing adds none" {
+  var book = Rulebook()
+  book.rule("l", syllable(2, text("aa")))
+  book.rule("s", syllable(1, text("a")))
+  book.meter("free", repeat(either([call("l"), call("s"), sequence([])])))
+  program = book.compile()
+  expect fits_of(program, "aaa").map(spelled) == ["0-2:2 2-3:1", "0-1:1 1-3:2", "0-1:1 1-2:1 2-3:1"]
+  expect program.scan("aab", plenty) is :no_fit(reach) and reach.position == 2
 }

@@ -23,7 +23,7 @@ fn random_reading(edit rng: Rng) -> Term {
 }
 
 // A test or an assignment.
-fn random_aside(edit rng: Rng) -> Term {
+pub fn random_aside(edit rng: Rng) -> Term {
   small = Term.number(rng.below(4))
   match rng.below(16) {
     0 | 1 => count("count")

@@ -75,8 +75,9 @@ pub type Instruction =
   | add(Text, i16)
   | call(Text)
 
-// An expression's code. If it was made by `sequence` or `either`, `spans` has the size of each
-// operand, choice and jump in turn, with those of any operand that was made the same way.
+// An expression's code. If it was made by `sequence`, `either` or `repeat`, `spans` has the size of
+// each operand and each instruction that joins them in turn, with those of any operand that was
+// made the same way.
 pub data Fragment { code: List<Instruction>, spans: List<u32> }
 
 // The next bytes that could be of any use to the following instruction, and to the one at the

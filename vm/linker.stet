@@ -12,9 +12,14 @@ pub data Linked {
   meters: List<u32>,
   outlines: List<u32>,
   pieces: List<u32>,
+  // For each piece, whether it may have a result that reads nothing.
+  may_be_empty: List<Bool>,
   // Each variable's initial value, and the indexes of those that steer.
   initial_values: List<Int>,
   steering: List<u32>,
+  // About how many instructions there would be if the outlines' loops were written out. Limits go
+  // by this, so that a meter isn't given fewer steps for being brief.
+  written_out_size: Size,
 }
 
 // A name that's used but not defined.
@@ -55,14 +60,27 @@ pub fn link(
   var outliner = Outliner(rules, Set.of(steerers.map(index => copy variables.key_at(index))))
   outline_entries = meters.map((_, body) => linker.append(outliner.outline(body), piece_ending))
   pieces = outliner.pieces.map((code, _) => linker.append(code, piece_ending))
+  outline_ops = linker.code.ops[(outline_entries.first() else pieces[0])..pieces[0]]
+  written_out_size = linker.code.ops.size + copies_per_loop * outline_ops.sum(loop_size)
   Linked {
     code: linker.code,
     meters: entries,
     outlines: outline_entries,
     pieces,
+    may_be_empty: outliner.may_be_empty,
     initial_values,
     steering: steerers,
+    written_out_size,
   }
+}
+
+// Writing out enough passes for the longest lines of verse would put about this many copies of a
+// loop in a meter and its outline.
+const copies_per_loop = 256
+
+// The size of the loop that an instruction closes, if any.
+fn loop_size(op: Op) -> Int {
+  if op is :loop_if_moved(offset) { -offset } else { 0 }
 }
 
 // A meter's result only counts if it has read the whole line. Asking for another is a failure.

@@ -1,7 +1,7 @@
 // Splits the meters into the pieces that they share, which are usually the calls for syllables.
 //
 // A meter's outline is its code with a `recall` for each piece. All that's left around those is
-// choices, forward jumps, and silent code, which has one result and can't affect what's read.
+// choices, jumps, loops and silent code, which has one result and can't affect what's read.
 
 import ./bytecode { Fragment, Instruction, Offset }
 import ./machine { bytes_per_step }
@@ -27,9 +27,12 @@ pub type Outliner {
   drafted: Map<List<Instruction>, Bool> = Map(),
   // The code and number of each piece that some meter's outline has.
   pub readonly pieces: Map<List<Instruction>, u32> = Map.of_pairs([([:op(:at_end)], ending)]),
+  // For each of those, whether it may have a result that reads nothing.
+  pub readonly may_be_empty: List<Bool> = [true],
   numbers: Map<u32, u32> = Map(),
   feet: Map<Text, List<Instruction>?> = Map(),
   marking_rules: Map<Text, Bool> = Map(),
+  reading_rules: Map<Text, Bool> = Map(),
   room: Int = base_room,
 }
 
@@ -50,7 +53,13 @@ pub fn Outliner.outline(edit self, meter: Fragment) -> List<Instruction> {
 
 fn Outliner.number(edit self, drafted: u32) -> u32 {
   number = @numbers.get_or_insert(drafted, u32(@pieces.size))
-  if number == @pieces.size { @pieces[@drafted.key_at(drafted)] = number }
+  if number == @pieces.size {
+    code = copy @drafted.key_at(drafted)
+    always_reads = @always_reads(code, 0)
+    @may_be_empty.push(not always_reads)
+    @pieces[code] = number
+  }
+
   number
 }
 
@@ -69,9 +78,9 @@ fn Outliner.draft(edit self, body: Fragment, depth: Int) -> List<Instruction> {
 
   // For the start of each span in the code, this has its start in the draft.
   var moved = List.filled(body.code.size + 1, 0), joints = List<Int>(), start = 0
-  for size in body.spans {
+  for size in @spans_of(body) {
     span = body.code[start..start + size]
-    if span is [:op(:choice(_) | :jump(_))] {
+    if span is [:op(:choice(_) | :jump(_) | :push_position | :loop_if_moved(_))] {
       joints.push(start)
       draft.extend(span)
     } else {
@@ -83,11 +92,34 @@ fn Outliner.draft(edit self, body: Fragment, depth: Int) -> List<Instruction> {
   }
 
   for at in joints {
-    :op(:choice(offset) | :jump(offset)) = edit draft[moved[at]] else panic("this is a joint")
-    offset = Offset(moved[at + 1 + offset] - moved[at + 1])
+    if edit draft[moved[at]] is :op(:choice(offset) | :jump(offset) | :loop_if_moved(offset)) {
+      offset = Offset(moved[at + 1 + offset] - moved[at + 1])
+    }
   }
 
   draft
+}
+
+// A `repeat` of syllables becomes a loop in the outline, since as a piece it would have a result
+// for every series of them. Any other, such as one of spaces, is kept whole.
+fn Outliner.spans_of(edit self, body: Fragment) -> List<Int> {
+  var spans = List<Int>(), start = 0, end = 0
+  for size in body.spans {
+    if start == end {
+      end += size
+      if size == 1
+          and body.code[start..] is [:op(:choice(offset)), :op(:push_position), ..]
+          and not @may_mark(body.code[end..end + offset], 0) {
+        end += offset + 1
+      }
+
+      spans.push(end - start)
+    }
+
+    start += size
+  }
+
+  spans
 }
 
 fn Outliner.add_span(edit self, edit draft: List<Instruction>, span: [Instruction], depth: Int) {
@@ -132,25 +164,26 @@ fn Outliner.draft_foot(edit self, rule: Str, depth: Int) {
 
   @feet[rule] = none
   rules = @rules
-  if depth > max_nesting or rules[rule].spans.size > max_foot_size { return }
+  if depth > max_nesting or @spans_of(rules[rule]).size > max_foot_size { return }
 
   draft = @draft(rules[rule], depth)
-  if draft.size <= max_foot_size and @most_syllables(draft) > 1 { @feet[rule] = draft }
+  if draft.size <= max_foot_size and @has_several_syllables(draft) { @feet[rule] = draft }
 }
 
-// The most pieces that may mark a syllable, on any one way through a draft.
-fn Outliner.most_syllables(self, draft: [Instruction]) -> Int {
+// Whether some way through a draft has more than one piece that may mark a syllable.
+fn Outliner.has_several_syllables(self, draft: [Instruction]) -> Bool {
   var most = List.filled(draft.size + 1, 0)
   for at, instruction in reverse draft {
     most[at] = match instruction {
       :op(:recall(drafted)) => most[at + 1] + Int(@drafted.value_at(drafted))
       :op(:choice(offset)) => max(most[at + 1], most[at + 1 + offset])
       :op(:jump(offset)) => most[at + 1 + offset]
+      :op(:loop_if_moved(_)) => return true
       else => most[at + 1]
     }
   }
 
-  most[0]
+  most[0] > 1
 }
 
 // This only guides which rules are feet, so it can afford to miss a mark in a deep or circular
@@ -173,4 +206,36 @@ fn Outliner.may_mark(edit self, code: [Instruction], depth: Int) -> Bool {
   }
 
   false
+}
+
+// Whether every way to the end of this code reads something. A deep or circular call is taken to
+// read nothing.
+// allow(deep-input): it stops at max_nesting.
+fn Outliner.always_reads(edit self, code: [Instruction], depth: Int) -> Bool {
+  claim terminates
+  decreases levels_left(depth)
+
+  rules = @rules
+  var reached_unread = Set.of([0])
+  for at, instruction in code {
+    if not reached_unread.has(at) { continue }
+
+    if instruction is :op(:choice(offset) | :jump(offset) | :look(offset)) {
+      reached_unread.add(at + 1 + offset)
+    }
+
+    if instruction is :call(rule) and not @reading_rules.has(rule) {
+      @reading_rules[rule] = false
+      @reading_rules[rule] = depth < max_nesting and @always_reads(rules[rule].code, depth + 1)
+    }
+
+    match instruction {
+      :text(_) | :one_of(_) | :op(:byte(_) | :any_char | :loop_if_moved(_)) => {}
+      :op(:jump(_) | :backtrack | :found) => {}
+      :call(rule) if @reading_rules[rule] => {}
+      else => reached_unread.add(at + 1)
+    }
+  }
+
+  not reached_unread.has(code.size)
 }

@@ -38,3 +38,15 @@ test "an assignment is silent unless its variable steers" {
   expect outliner.outline(spread([:add("counts", 1), :add("steers", 1)]))
     == [:add("counts", 1), recall(1), recall(ending)]
 }
+
+fn repeated(pass: Instruction) -> List<Instruction> {
+  [:op(:choice(3)), :op(:push_position), pass, :op(:loop_if_moved(-4)), :op(:position)]
+}
+
+test "a repeat of syllables is a loop, and one of letters is a piece" {
+  rules = sample_rules()
+  var outliner = Outliner(rules, Set())
+  expect outliner.outline(spread(repeated(:text("ā")) + repeated(:call("any"))))
+    == [recall(1)] + repeated(recall(2)) + [recall(ending)]
+  expect outliner.may_be_empty == [true, true, false]
+}

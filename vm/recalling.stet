@@ -52,6 +52,11 @@ pub fn Machine.run_outline(
     } else if op is :suspend {
       stop = :suspended
       break
+    } else if op is :loop_if_moved(offset) {
+      if @stack.pop() < @reading.position {
+        pc += offset
+        continue
+      }
     } else if op is not :backtrack {
       @run_silent(op)
       continue
@@ -73,6 +78,7 @@ fn Machine.run_silent(edit self, op: Op) {
   match op {
     :number(number) => @value = number
     :position => @value = @reading.position
+    :push_position => @stack.push(@reading.position)
     :get(variable) => @value = @reading.variables.values[variable]
     :set(variable) => @reading.assign(variable, @value)
     :add(variable, amount) => {
