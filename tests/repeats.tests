@@ -11,7 +11,7 @@ import ./helpers { fits_of, plenty, spelled }
 type Pass = syllable | counted | after_gap | foot | named_feet | or_nothing | or_empty_rule | word
 
 // Where the repetition is.
-type Home = meter | rule | inner_rule
+type Home = meter | rule | inner_rule | recursion | inner_recursion
 
 // Each has more syllables than the tables follow passes.
 const lines: List<Text> = [
@@ -45,13 +45,19 @@ fn forms(pass: Pass) -> (Expr, Expr) {
   }
 }
 
-fn repeated(edit book: Rulebook, pass: Expr, home: Home) -> Expr {
+// A recursion is given the plain pass, since one that read nothing would never end.
+fn repeated(edit book: Rulebook, pass: Expr, plain: Expr, home: Home) -> Expr {
   match home {
     :meter => return repeat(pass)
     :rule => book.rule("passes", repeat(pass))
     :inner_rule => {
       book.rule("passes", sequence([call("gap"), call("inner")]))
       book.rule("inner", repeat(pass))
+    }
+    :recursion => book.rule("passes", optional(sequence([plain, call("passes")])))
+    :inner_recursion => {
+      book.rule("passes", optional(call("inner")))
+      book.rule("inner", sequence([plain, optional(call("inner"))]))
     }
   }
 
@@ -97,7 +103,7 @@ test "whatever a meter repeats, and wherever, it needs about as many steps as if
 
   for home in Home.all {
     var book = copy start
-    meter = repeated(edit book, pass, home)
+    meter = repeated(edit book, pass, plain, home)
     book.meter("free", meter)
     program = book.compile()
     for index, line in lines {
