@@ -1,5 +1,5 @@
 // Compares the machine with the model on random meters that repeat their syllables, in passes that
-// may be nested, or read nothing.
+// may be nested or read nothing, or by recursion.
 
 import random { Rng }
 
@@ -23,6 +23,16 @@ pub fn random_trial(edit rng: Rng) -> Trial {
   for name in ["long", "short"] { rules[name] = random_syllable(edit rng) }
   rules["maybe"] = :either([:syllable(3, :text("a")), :set("u", :number(1))])
   rules["foot"] = random_part(edit rng, 2, rules.keys())
+
+  // The model can't stop an endless recursion, so this reads a letter before it calls itself.
+  front = random_part(edit rng, 1, rules.keys())
+  letter = Term.syllable(4, :one_of("aā"))
+  exit = random_part(edit rng, 0, rules.keys())
+  rules["more"] = match rng.below(3) {
+    0 => :either([:sequence([front, letter, :call("more")]), exit])
+    1 => :sequence([letter, front, :either([exit, :call("more")])])
+    else => :sequence([letter, :optional(:call("more")), exit])
+  }
 
   // Whether this reads on shows whether "maybe" has had a result that read nothing.
   sequel = Term.optional(:sequence([:binary(:equal, :get("u"), :number(1)), :any_char]))

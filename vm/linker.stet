@@ -80,7 +80,7 @@ const copies_per_loop = 256
 
 // The size of the loop that an instruction closes, if any.
 fn loop_size(op: Op) -> Int {
-  if op is :loop_if_moved(offset) { -offset } else { 0 }
+  if op is :loop_if_moved(offset) | :jump(offset) and offset < 0 { -offset } else { 0 }
 }
 
 // A meter's result only counts if it has read the whole line. Asking for another is a failure.

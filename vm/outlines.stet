@@ -42,7 +42,7 @@ pub fn Outliner.new(rules: Map<Text, Fragment>, take steering: Set<Text>) -> Out
 }
 
 pub fn Outliner.outline(edit self, meter: Fragment) -> List<Instruction> {
-  var outline = @draft(meter, 0)
+  var outline = @draft(meter, none, 0)
   for edit instruction in outline {
     if instruction is :op(:recall(drafted)) { instruction = :op(:recall(@number(drafted))) }
   }
@@ -65,8 +65,9 @@ fn Outliner.number(edit self, drafted: u32) -> u32 {
 
 spec fn levels_left(depth: Int) -> Int { max(max_nesting - depth, 0) }
 
+// `rule` is the body's name, unless it's a meter.
 // allow(deep-input): `draft_foot` stops at max_nesting.
-fn Outliner.draft(edit self, body: Fragment, depth: Int) -> List<Instruction> {
+fn Outliner.draft(edit self, body: Fragment, rule: Str?, depth: Int) -> List<Instruction> {
   claim terminates
   decreases (levels_left(depth), 2)
 
@@ -83,6 +84,9 @@ fn Outliner.draft(edit self, body: Fragment, depth: Int) -> List<Instruction> {
     if span is [:op(:choice(_) | :jump(_) | :push_position | :loop_if_moved(_))] {
       joints.push(start)
       draft.extend(span)
+    } else if span is [:call(callee)] and rule == callee and @can_start_again(body.code, start) {
+      joints.push(start)
+      draft.push(:op(:jump(Offset(-start - 1))))
     } else {
       @add_span(edit draft, span, depth)
     }
@@ -122,6 +126,19 @@ fn Outliner.spans_of(edit self, body: Fragment) -> List<Int> {
   spans
 }
 
+// Whether a rule's call of itself can be a jump to its start. It has to be the last thing that the
+// rule does, and come after something was read, or the network would hide an endless recursion.
+fn Outliner.can_start_again(edit self, code: [Instruction], call: Size) -> Bool {
+  var next = call + 1
+  while code.get(next) is some(:op(:jump(offset))) {
+    decreases code.size - next
+
+    next += 1 + Size(offset)
+  }
+
+  next == code.size and @always_reads(code[..call], 0)
+}
+
 fn Outliner.add_span(edit self, edit draft: List<Instruction>, span: [Instruction], depth: Int) {
   decreases (levels_left(depth), 1)
 
@@ -156,7 +173,7 @@ fn Outliner.is_silent(self, instruction: Instruction) -> Bool {
   }
 }
 
-// Decides whether a rule is a foot, unless that's been done. Inside itself, it's a piece.
+// Decides whether a rule is a foot, unless that's been done. Inside itself, it's a piece or a jump.
 fn Outliner.draft_foot(edit self, rule: Str, depth: Int) {
   decreases (levels_left(depth - 1), 0)
 
@@ -166,7 +183,7 @@ fn Outliner.draft_foot(edit self, rule: Str, depth: Int) {
   rules = @rules
   if depth > max_nesting or @spans_of(rules[rule]).size > max_foot_size { return }
 
-  draft = @draft(rules[rule], depth)
+  draft = @draft(rules[rule], rule, depth)
   if draft.size <= max_foot_size and @has_several_syllables(draft) { @feet[rule] = draft }
 }
 
@@ -177,6 +194,7 @@ fn Outliner.has_several_syllables(self, draft: [Instruction]) -> Bool {
     most[at] = match instruction {
       :op(:recall(drafted)) => most[at + 1] + Int(@drafted.value_at(drafted))
       :op(:choice(offset)) => max(most[at + 1], most[at + 1 + offset])
+      :op(:jump(offset)) if offset < 0 => 1  // Any syllable before this can come again.
       :op(:jump(offset)) => most[at + 1 + offset]
       :op(:loop_if_moved(_)) => return true
       else => most[at + 1]

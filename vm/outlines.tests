@@ -9,7 +9,10 @@ fn sample_rules() -> Map<Text, Fragment> {
   rules["short"] = Fragment { code: [:text("ki"), :op(:end_syllable(1))], spans: [] }
   rules["any"] = spread([:op(:choice(2)), :call("long"), :op(:jump(1)), :call("short")])
   rules["foot"] = spread([:call("short"), :call("long")])
-  rules["endless"] = spread([:call("long"), :call("endless")])
+  rules["endless"] = spread([:call("long"), :call("endless"), :call("long")])
+  rules["longs"] = spread([:call("long"), :call("longs")])
+  rules["stuck"] =
+    spread([:op(:choice(2)), :call("long"), :op(:jump(1)), :op(:position), :call("stuck")])
   rules
 }
 
@@ -27,7 +30,7 @@ test "a rule for one syllable stays a piece, as does a foot inside itself" {
   rules = sample_rules()
   var outliner = Outliner(rules, Set())
   expect outliner.outline(spread([:call("any"), :call("endless")]))
-    == [recall(1), recall(2), recall(3), recall(ending)]
+    == [recall(1), recall(2), recall(3), recall(2), recall(ending)]
   expect outliner.pieces.keys()[1..].map(code => code[0])
     == [:call("any"), :call("long"), :call("endless")]
 }
@@ -49,4 +52,11 @@ test "a repeat of syllables is a loop, and one of letters is a piece" {
   expect outliner.outline(spread(repeated(:text("ā")) + repeated(:call("any"))))
     == [recall(1)] + repeated(recall(2)) + [recall(ending)]
   expect outliner.may_be_empty == [true, true, false]
+}
+
+test "a foot that ends by calling itself is a loop, unless it may have read nothing" {
+  rules = sample_rules()
+  var outliner = Outliner(rules, Set())
+  expect outliner.outline(spread([:call("longs")])) == [recall(1), :op(:jump(-2)), recall(ending)]
+  expect outliner.outline(spread([:call("stuck")])) is [.., :op(:recall(2)), _]
 }
