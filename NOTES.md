@@ -6,12 +6,10 @@
   are returned, since the editors wrote both.
 - **Is there an assignment that isn't reversible?** The spec names only reversible ones, so every
   assignment is. Nothing can then leak from a reading that failed, or from one meter to the next.
-- **Should `compile` tell the editors when their rules have outgrown its tables?** Today it doesn't.
-  The answers stay right, but every line can get hundreds of times slower, and run out of steps that
-  used to be plenty (README.md, Speed). It could report that, or take its limit as an argument.
-- **Should one careless meter stop the others?** Today it does. If a meter loops forever or
-  overflows, `scan` fails for that line, and `search` never gets to the later meters. Each meter could
-  have steps of its own instead, and a scan could list those that were cut short beside its fits.
+- **Does "everything that one `scan` or `next` does" include passing over a meter?** It's taken to
+  mean all the work that a line or a mistake in the rules can multiply. Setting up the variables,
+  skipping a meter that's known to fail and listing it in a Reach still take no steps. Each is done
+  once in a search.
 
 ## Rules that must always hold
 1. Every reading that my rules allow comes out, in the order that I wrote my alternatives, and no
@@ -21,9 +19,10 @@
    as they were before it was tried.
 4. When nothing fits, I'm told the farthest point that was reached, and never that my verse is wrong.
 5. A search that was cut short is never passed off as one that found nothing.
-6. A mistake in my rules can't crash the site, and the time that it can take is bounded by the
-   steps that the site allows.
+6. A mistake in my rules can't crash the site, or keep it busy beyond the steps that it allows.
 7. Suspending an expression costs the same however much has been read, so I can try many meters.
+8. The limit that I give compiling never changes the fits, their order, or the farthest point.
+9. Giving up a meter changes no other meter's fits, and is never passed off as finding nothing.
 
 ## Other rules
 - Text that's read outside any `syllable` belongs to the next syllable, or to the last one if none
@@ -33,7 +32,15 @@
 - The farthest point counts only what was read: not a text that matched in part, nor what a
   lookahead saw. It's the end of the line if the line ran out before a meter did.
 - Every meter starts at the beginning of the line, with each variable at its initial value.
-- A number that overflows stops the search with `overflow`, and every later `next` fails the same way.
+- A number that overflows stops the search with `overflow`, and every later `next` fails the same
+  way, until that meter is given up.
+- The fits that a meter gave before it was given up still stand.
+- Planning leaves at least a quarter of a call's steps for running the meters, unless its last
+  instruction overdraws them.
+- A limit on compiling covers running the rules ahead of time. Linking them and merging the meters
+  are always done, in time that grows with the size of the rulebook.
+- If some rule is too large to prepare and the steps run out too, the Program says that they ran out,
+  since more may still help the other rules.
 - How many steps a search takes isn't part of its answer. It's usually far fewer if the search was
   planned, though a foot with many choices in a row that read nothing can take far more. The meter
   that `out_of_steps` names can differ too.
