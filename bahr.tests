@@ -36,10 +36,12 @@ fn all_answers(take search: Search, take guide: Guide) -> (List<Fit>, Reach) {
   (fits, search.reach())
 }
 
+fn Program.plan_within(self, line: Str, take steps: Int) -> Guide { @plan(line, edit steps) }
+
 // Returns the guide that was planned, having checked it against running every meter in full.
 fn checked_guide(program: Program, line: Str) -> Guide {
   search = program.search(line)
-  guide = program.plan(search.line, Int.max_value())
+  guide = program.plan_within(search.line, Int.max_value())
   expect all_answers(search, guide) == all_answers(search, :unaided([]))
   guide
 }
@@ -147,8 +149,19 @@ test "planning counts the links that it tries and the meters that it lists, as w
   many_links = List.filled_by(300, index => syllable(0, text("b{index}")))
   many_meters = List.filled(300, syllable(0, text("a")))
   program = program_of(each(many_links, many_meters))
-  expect program.plan("a", 100) is :unaided(_)
-  expect program.plan("a", 1000) is :charted(_, _)
+  expect program.plan_within("a", 100) is :unaided(_)
+  expect program.plan_within("a", 1000) is :charted(_, _)
+}
+
+test "a plan is paid for even if it's given up, and leaves a quarter of the steps" {
+  program = program_of(List.filled_by(each(1, 40), index => letters(30 + index, text("a"))))
+  for max_steps in 0..200 {
+    var steps_left = max_steps
+    guide = program.plan("a".repeat(30), edit steps_left)
+    expect max_steps - steps_left >= min(max_steps / 2, 30)
+    expect 4 * steps_left >= max_steps
+    if max_steps is 59 | 199 { expect (guide is :charted(_, _)) == (max_steps == 199) }
+  }
 }
 
 // How a line of a random trial was planned, and the number of the meter for each of its fits.
@@ -160,12 +173,12 @@ fn plans(trial: Trial) -> List<Planned> {
   trial.lines.filter_map(line => {
     search = program.search(line)
     answers = all_answers(search, :unaided([])) catch :overflow(_) { return none }
-    if Survey.of(program.linked, program.charting_sieve().network, search.line, 1_000_000)
+    if Survey.of(program.linked, program.charting_sieve().network, search.line, 1_000_000).0
         is some(found) {
       expect all_answers(search, :surveyed(found)) == answers
     }
 
-    guide = program.plan(search.line, Int.max_value())
+    guide = program.plan_within(search.line, Int.max_value())
     Planned {
       line,
       is_charted: guide is :charted(_, _),
@@ -225,6 +238,6 @@ test "the wide random trials reach shared bits, long lines and wide letters in t
 
 test "a reading that stops short isn't a fit, even by a chart that says that the line has ended" {
   program = program_of([letters(1, text("a"))])
-  expect all_answers(program.search("a"), program.plan("a", 1000)).0.size == 1
-  expect all_answers(program.search("ab"), program.plan("a", 1000)).0.is_empty()
+  expect all_answers(program.search("a"), program.plan_within("a", 1000)).0.size == 1
+  expect all_answers(program.search("ab"), program.plan_within("a", 1000)).0.is_empty()
 }

@@ -22,19 +22,30 @@ type Attempt { farthest: Size, instructions: Size }
 const chart_steps_per_op = 8
 const survey_steps_per_op = 64
 
-// Each kind of plan has `max_steps` of its own, so one that's given up takes none from the search.
-fn Program.plan(self, line: Str, max_steps: Int) -> Guide {
+// A plan is paid for whether or not it's given up.
+fn Program.plan(self, line: Str, edit steps_left: Int) -> Guide {
+  claim old steps_left - steps_left
+    == Chart.of.calls.sum(call => call.result?.1 else 0)
+      + Survey.of.calls.sum(call => call.result?.1 else 0)
+
   sieve = @sieve else return :unaided([])
-  size = @linked.written_out_size
-  charted =
-    Chart.of(sieve.tables, sieve.network, line, max_steps.clamp(0, chart_steps_per_op * size))
+  (charted, chart_steps) =
+    Chart.of(sieve.tables, sieve.network, line, @plan_limit(steps_left, chart_steps_per_op))
+  steps_left -= chart_steps
   if take charted is some(found) { return :charted(found, 0) }
 
   // A survey costs as much as running one meter, and only saves running the others.
   if @meter_names.size == 1 { return :unaided([]) }
 
-  steps = max_steps.clamp(0, survey_steps_per_op * size)
-  :surveyed(Survey.of(@linked, sieve.network, line, steps) else return :unaided([]))
+  (surveyed, survey_steps) =
+    Survey.of(@linked, sieve.network, line, @plan_limit(steps_left, survey_steps_per_op))
+  steps_left -= survey_steps
+  :surveyed(surveyed else return :unaided([]))
+}
+
+// A plan may come to nothing, so it only gets half of the steps that are left.
+fn Program.plan_limit(self, steps_left: Int, steps_per_op: Size) -> Size {
+  (steps_left / 2).clamp(0, steps_per_op * @linked.written_out_size)
 }
 
 fn Program.charting_sieve(self) -> read Sieve { @sieve else panic("a chart comes from the sieve") }

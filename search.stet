@@ -48,8 +48,8 @@ SearchError is Shown {
 }
 
 // Returns every fit of every meter, in order, or else the farthest point that was reached. Whatever
-// the rules do, it stops within `max_steps` once it has made its plan, which takes at most twice as
-// many. A step's time and memory are bounded on average.
+// the rules do, it stops within `max_steps`, planning included, though its last instruction or fit
+// may overdraw them. A step's time and memory are bounded on average.
 pub fn Program.scan(self, line: Str, max_steps: Int) -> Scansion fails SearchError {
   claim if succeeds and result is :fits(fits) {
     fits.size > 0 and every fit in fits { syllables.is_end_to_end(fit.syllables, line.size) }
@@ -152,9 +152,15 @@ fn Search.advance(edit self, edit steps_left: Int) -> Fit? fails SearchError {
     old steps_left > 0 and steps_left + steps_for(fit) <= old steps_left
   }
 
+  // The plan and the meters draw on the same steps.
+  claim before Program.plan(_, _, steps) { steps == old steps_left }
+  claim before Search.run_meter(_, steps) {
+    every Program.plan(_, _, after_plan) returned _ { steps <= after_plan }
+  }
+
   if @has_overflowed { fail :overflow(@program.meter_names[@meter]) }
   if @guide is :unplanned {
-    @guide = @program.plan(@line, steps_left)
+    @guide = @program.plan(@line, edit steps_left)
     @start_meter()
   }
 

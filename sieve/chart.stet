@@ -29,6 +29,7 @@ pub type Chart {
   pub readonly meters: List<u32> = [],
 }
   claim has_parents_first(@visits)
+  claim @count <= @allowance
 
 // Going from child to parent always leads to the first visit.
 spec fn has_parents_first(visits: [Visit]) -> Bool {
@@ -40,9 +41,14 @@ const max_visits = u16.max_value()
 // The machine looks through a visit's children in one step, so there mustn't be too many.
 const max_children = 128
 
-// Returns none if it takes too many steps or visits, or needs something that isn't in the tables.
-pub fn Chart.of(known: Tables, merged: Network, line: [u8], max_steps: Size) -> Chart? {
-  claim if result is not none { Chart.follow_any never returned false }
+// Returns the chart and the steps that it took. There's no chart if it takes too many steps or
+// visits, or needs something that isn't in the tables.
+pub fn Chart.of(known: Tables, merged: Network, line: [u8], max_steps: Size) -> (Chart?, Size) {
+  claim if result.0 is not none { Chart.follow_any never returned false }
+  claim Chart.follow_any.calls.size <= result.1 <= max_steps
+  claim if result.0 is some(chart) { result.1 >= chart.count }
+
+  if max_steps == 0 { return (none, 0) }
 
   var chart = Chart {
     lattice: Lattice(line.size),
@@ -54,7 +60,9 @@ pub fn Chart.of(known: Tables, merged: Network, line: [u8], max_steps: Size) -> 
   while done < chart.count {
     decreases max_visits + 1 - done
 
-    if not chart.follow_any(known, merged, line, u16(done)) { return none }
+    if not chart.follow_any(known, merged, line, u16(done)) {
+      return (none, max_steps - chart.steps_left())
+    }
 
     room = min(chart.visits.size, chart.limit())
     (done, chart.count) =
@@ -63,7 +71,8 @@ pub fn Chart.of(known: Tables, merged: Network, line: [u8], max_steps: Size) -> 
 
   chart.meters.sort()
   chart.meters.dedup()
-  chart
+  steps = max_steps - chart.steps_left()
+  (chart, steps)
 }
 
 // Follows visits for as long as they're of the usual kind, with no branch that depends on the line.
@@ -111,17 +120,18 @@ fn Chart.follow_any(edit self, known: Tables, merged: Network, line: [u8], index
 
   first_child = @count
   visit = @visits[index]
-  if visit.node == finished { @add_reading(known, merged, index) }
+  if visit.node == finished and not @add_reading(known, merged, index) { return false }
+
   @lattice.explore(known, line, visit.arrival.place)
   for link in merged.links_from(visit.node) {
     seat = known.seats[link.piece]
     leaf = @lattice.leaf(known, seat.group, line, visit.arrival.place)
-    @allowance -= 1
-    if leaf == unknown_leaf or @count > @limit() { return false }
+    if not @spend(1) or leaf == unknown_leaf { return false }
 
     for hop in known.outcomes[leaf].hops.of(known.hops) {
       node = link.target_after(hop.length)
       if hop.column != seat.index + 1 or node == nowhere { continue }
+      if @count >= @limit() { return false }
 
       arrival = @lattice.arrive(known, visit.arrival.place, hop) else return false
       if @count + 2 > @visits.size { @visits.grow_by(@visits.size, first_visit) }
@@ -130,24 +140,36 @@ fn Chart.follow_any(edit self, known: Tables, merged: Network, line: [u8], index
     }
   }
 
-  @count <= @limit() and @count - first_child <= max_children
+  @count - first_child <= max_children
 }
 
 fn Chart.limit(self) -> Int { min(@allowance, max_visits) }
 
-// Adds a finished visit and its ancestors to the branches.
-fn Chart.add_reading(edit self, known: Tables, merged: Network, last: u16) {
-  var bits: u32 = 0
+fn Chart.steps_left(self) -> Int { @allowance - @count }
+
+// Takes this many steps and returns true, unless there aren't that many.
+fn Chart.spend(edit self, steps: Size) -> Bool {
+  if steps > @steps_left() { return false }
+  @allowance -= steps
+  true
+}
+
+// Adds a finished visit and its ancestors to the branches. Returns false if the steps run out.
+fn Chart.add_reading(edit self, known: Tables, merged: Network, last: u16) -> Bool {
   ending = merged.links_from(@visits[@visits[last].parent].node)[0]
-  for meter in ending.meters.of(merged.meters) {
+  meters = ending.meters.of(merged.meters)
+  if not @spend(meters.size) { return false }
+
+  var bits: u32 = 0
+  for meter in meters {
     @meters.push(meter)
     bits |= meter_bit(meter)
-    @allowance -= 1
   }
 
   @add_branches(known, last, bits)
   context = @lattice.places[@visits[last].arrival.place].context
   @branches[last].move = known.first_ending + context / 2
+  true
 }
 
 fn Chart.add_branches(edit self, known: Tables, last: u16, bits: u32) {

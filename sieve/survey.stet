@@ -28,9 +28,14 @@ type Surveyor {
 // Following a link takes about as long as this many instructions.
 const steps_per_link = 16
 
-// Returns none if the steps run out or a number overflows, and then nothing is known.
-pub fn Survey.of(linked: Linked, merged: Network, line: [u8], max_steps: Size) -> Survey? {
-  claim if result is not none { Surveyor.read_piece never returned none }
+// Returns the survey and the steps that it took. There's no survey if the steps run out or a number
+// overflows, and then nothing is known.
+pub fn Survey.of(linked: Linked, merged: Network, line: [u8], max_steps: Size) -> (Survey?, Size) {
+  claim if result.0 is not none { Surveyor.read_piece never returned none }
+  claim every Surveyor.follow(surveyor) returned _ { result.1 == max_steps - surveyor.steps_left }
+
+  // Each meter takes a step at least, so with fewer there's no use in setting them up.
+  if max_steps < linked.meters.size { return (none, 0) }
 
   var surveyor = Surveyor {
     linked,
@@ -39,27 +44,33 @@ pub fn Survey.of(linked: Linked, merged: Network, line: [u8], max_steps: Size) -
     steps_left: max_steps,
   }
 
-  count = linked.meters.size
+  survey = surveyor.follow(merged)
+  (survey, max_steps - surveyor.steps_left)
+}
+
+fn Surveyor.follow(edit self, merged: Network) -> Survey? {
+  count = @linked.meters.size
   var survey = Survey { may_fit: List.filled(count, false), farthest: List.filled(count, Size(0)) }
-  var pending: List<(u32, Place)> = [(network.origin, surveyor.place())]
+  var pending: List<(u32, Place)> = [(network.origin, @place())]
   var visited = Set<(u32, Place)>()
   while pending.pop() is some((node, place)) {
-    decreases (max(surveyor.steps_left, 0), pending.size)
+    decreases (max(@steps_left, 0), pending.size)
 
     if not visited.add((node, place)) { continue }
 
     for link in merged.links_from(node) {
-      if surveyor.steps_left <= 0 { return none }
-
-      findings = try surveyor.read_piece(link.piece, place)
+      findings = try @read_piece(link.piece, place)
       meters = link.meters.of(merged.meters)
-      surveyor.steps_left -= steps_per_link + meters.size + findings.places.of(surveyor.places).size
+      steps = steps_per_link + meters.size + findings.places.of(@places).size
+      if steps > @steps_left { return none }
+
+      @steps_left -= steps
       for meter in meters {
         survey.farthest[meter] = max(survey.farthest[meter], findings.farthest)
-        if link.piece == ending and place.position == line.size { survey.may_fit[meter] = true }
+        if link.piece == ending and place.position == @line.size { survey.may_fit[meter] = true }
       }
 
-      for next in findings.places.of(surveyor.places) {
+      for next in findings.places.of(@places) {
         pending.push((link.target_after(next.position - place.position), next))
       }
     }

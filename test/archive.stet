@@ -25,6 +25,12 @@ fn count_fits(scansions: [Scansion]) -> (Int, Int) {
   (counts.count(count => count > 0), counts.sum())
 }
 
+fn check_usual_words() {
+  (book, lines) = archive(500)
+  scansions = scan_all(book.compile(), lines, 100_000)
+  check("500 words", count_fits(scansions) == (381, 1580))
+}
+
 fn with_free_verse(take book: Rulebook, syllables: Expr) -> Program {
   book.meter("free", sequence([call("gap"), syllables]))
   book.compile()
@@ -45,4 +51,7 @@ fn check_free_verse() {
   check("free verse, by a repeat", scan_all(repeated, lines, 1_000_000) == expected)
 }
 
-fn main() { check_free_verse() }
+fn main() {
+  check_usual_words()
+  check_free_verse()
+}

@@ -63,6 +63,42 @@ test "a search that runs out of steps can carry on, and loses nothing" {
   expect search.next(steps) is none
 }
 
+// Counts up to this number, in three steps for each, and then fails.
+fn idle(count: Int) -> Expr {
+  bahr.equal(bahr.number(0), bahr.range(bahr.number(1), bahr.number(count)))
+}
+
+test "the steps that a survey takes are gone when the meters are run" {
+  var book = Rulebook()
+  book.rule("room to plan", sequence(List.filled(1000, text("a"))))
+  book.rule("slow", either([idle(1000), syllable(0, text("a"))]))
+  for name in ["x", "y", "z"] { book.meter(name, bahr.call("slow")) }
+  program = book.compile()
+
+  // The rule takes 3,000 steps. It's run by the survey, and then by each meter.
+  expect program.scan("a", 11_900) fails :out_of_steps("z")
+  expect program.scan("a", 12_500) is :fits([_, _, _])
+}
+
+test "the steps of a plan that's given up are gone too" {
+  var book = Rulebook()
+  book.rule("room to plan", sequence(List.filled(1000, text("a"))))
+  book.meter("slow", either([idle(1000), syllable(0, text("a"))]))
+  book.meter("endless", idle(Int.max_value()))
+  program = book.compile()
+
+  var hurried = program.search("a"), patient = program.search("a")
+  expect hurried.next(5900) fails :out_of_steps("slow")
+  expect patient.next(6200)?.meter == "slow"
+}
+
+test "the steps that a chart takes are gone when the meter is run" {
+  // Each syllable takes a step to chart, one to recall and one to return.
+  program = program_of(sequence(List.filled(1000, syllable(0, text("a")))))
+  expect program.scan("a".repeat(1000), 2900) fails :out_of_steps("meter")
+  expect program.scan("a".repeat(1000), 3200) is :fits([_])
+}
+
 test "searches of one program don't disturb each other" {
   program = program_of(ambiguous(3))
   var one = program.search("aaaa"), other = program.search("aaaaa")
