@@ -19,4 +19,5 @@ import ./vm/moves { Readings }
 import ./vm/prefixes { SharedPrefix }
 import ./vm/syllables
 
+pub type Preparation = tables.Preparation
 pub type Syllable = syllables.Syllable

@@ -111,6 +111,25 @@ test "a variable with endless values is in the tables for as long as the steps l
   program = program_of([letters(2, shift), letters(30, shift)])
   expect checked_guide(program, "ab") is :charted(_, _)
   expect checked_guide(program, "ab".repeat(15)) is :surveyed(_)
+  expect program.preparation() == :out_of_steps
+}
+
+test "at every limit, preparing has only finished if more steps would add nothing to the tables" {
+  set_time_limit(120s)
+  var book = Rulebook()
+  book.variable("v", 0)
+  flip = set("v", minus(number(1), get("v")))
+  book.meter("flips", letters(2, sequence([either([text("a"), text("ab")]), flip])))
+  whole = book.compile(Int.max_value()).charting_sieve().tables
+  expect book.compile(0).charting_sieve().tables.first_ending == 0  // There are no moves.
+  for limit in 0..100_000 {
+    known = book.compile(limit).charting_sieve().tables
+    expect known.preparation
+      == if known.starts == whole.starts { Preparation.finished } else { Preparation.out_of_steps }
+    if known.preparation is :finished { return }
+  }
+
+  panic("preparing should have finished")
 }
 
 test "the pieces that the tables have no room for, in patterns or in cells, are left out" {
@@ -132,6 +151,7 @@ test "the pieces that the tables have no room for, in patterns or in cells, are 
   program = program_of([sequence(pieces[..3000]), sequence(pieces)])
   expect checked_guide(program, spellings[..3000].join("")) is :charted(_, _)
   expect checked_guide(program, spellings.join("")) is :surveyed(_)
+  expect program.preparation() == :outgrown
 }
 
 test "meters that are too tangled to merge are all run in full" {
@@ -141,7 +161,7 @@ test "meters that are too tangled to merge are all run in full" {
     sequence(List.filled_by(24, index => if index == fixed { a } else { either([a, b]) }))
   }))
 
-  expect program.sieve is none
+  expect program.sieve is none and program.preparation() == :outgrown
   expect program.scan("b".repeat(22) + "ab", 10_000) is :fits([fit]) and fit.meter == "22"
 }
 

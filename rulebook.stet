@@ -50,9 +50,15 @@ pub fn Rulebook.variable(edit self, name: Str, initial: Int) fails RulebookError
 }
 
 // Fails if any expression uses a name that isn't defined, even one that would never be run.
-pub fn Rulebook.compile(self) -> Program fails RulebookError {
+// `max_steps` limits running the rules ahead of time, in place of the built-in limit.
+pub fn Rulebook.compile(self, max_steps: Int? = none) -> Program fails RulebookError {
   // It runs the editors' rules, which may never end by themselves.
   claim terminates
+
+  // An early stop is never passed off as finished.
+  claim if succeeds and result.preparation() is :finished {
+    tables.Builder.add_all never failed and (@meters.is_empty() or Network.of never returned none)
+  }
 
   linked = linker.link(@rules, @meters, @variables) catch missing {
     match missing {
@@ -61,13 +67,20 @@ pub fn Rulebook.compile(self) -> Program fails RulebookError {
     }
   }
 
+  steps = max_steps else tables.default_steps(linked)
   Program {
     sieve: Network.of(linked)
-      .map(merged => Sieve { tables: Tables.of(linked, merged), network: merged }),
+      .map(merged => Sieve { tables: Tables.of(linked, merged, steps), network: merged }),
     linked,
     shared_prefixes: prefixes.find_shared(@meters),
     meter_names: @meters.keys(),
     variables: @variables,
     variable_names_size: @variables.keys().sum(name => name.size),
   }
+}
+
+// Whether compiling prepared all that it could. Scans give the same answers either way.
+pub fn Program.preparation(self) -> Preparation {
+  if @sieve is some(sieve) { return sieve.tables.preparation }
+  if @meter_names.is_empty() { :finished } else { :outgrown }
 }

@@ -52,7 +52,8 @@ data Facts { turn: Turn, least_read: Distance, nesting: u8 }
 
 pub const unknown: Id = 0
 
-pub data TooLarge {}
+// What preparing the tables ran out of. No number of steps would make more room.
+pub type Shortage = steps | room
 
 data Telling { id: Id, rest: Id, alike: ByteSet }
 
@@ -71,6 +72,8 @@ pub type Decisions {
   // The latest answers of `given`. Many decisions have large parts in common.
   tellings: List<Telling> = [],
   steps_left: Int,
+  // Whether any decision was left unknown for its size.
+  pub readonly has_oversized: Bool = false,
 }
   // A decision is made of earlier ones, so taking one apart comes to an end.
   claim @facts.size == @shapes.size
@@ -88,7 +91,7 @@ spec fn is_made_before(shape: Shape, id: Int) -> Bool {
   }
 }
 
-pub fn Decisions.new(max_steps: Size) -> Decisions {
+pub fn Decisions.new(max_steps: Int) -> Decisions {
   var decisions = Decisions { steps_left: 0 }
   decisions.move_lists[List<u32>()] = ()
   for farthest in 0..=window {
@@ -100,15 +103,21 @@ pub fn Decisions.new(max_steps: Size) -> Decisions {
 }
 
 // Takes steps, and fails if they've run out. Other calls take steps too, but leave that to this.
-pub fn Decisions.step(edit self, count: Size = 1) fails TooLarge {
+pub fn Decisions.step(edit self, count: Size = 1) fails Shortage {
   claim if succeeds and count > 0 { @fuel() < (old self).fuel() }
 
-  if @steps_left <= 0 { fail TooLarge {} }
+  if @steps_left <= 0 { fail Shortage.steps }
   @steps_left -= count
 }
 
 // Takes the steps for storing something, with this many bytes in its lists or other large parts.
-pub fn Decisions.store(edit self, bytes: Size = 0) fails TooLarge { @step(steps_to_store + bytes) }
+pub fn Decisions.store(edit self, bytes: Size = 0) fails Shortage { @step(steps_to_store + bytes) }
+
+// Stands for a decision that's too large to make. The others can still be made.
+pub fn Decisions.oversized(edit self) -> Id {
+  @has_oversized = true
+  unknown
+}
 
 pub fn Decisions.turn(self, id: Id) -> Turn { @facts[id].turn }
 
@@ -128,7 +137,7 @@ inline fn Decisions.add(edit self, shape: Shape, parts: [Id], least_read: Distan
   }
 
   @steps_left -= 1
-  if facts.nesting > max_nesting { return unknown }
+  if facts.nesting > max_nesting { return @oversized() }
 
   slot = @find_slot(shape)
   if @index[slot] != unknown { @index[slot] } else { @insert(shape, facts, slot) }
@@ -203,7 +212,7 @@ pub fn Decisions.branch(edit self, offset: Int, bytes: ByteSet, yes: Id, no: Id)
   if offset < -window or offset >= window { return unknown }
 
   @steps_left -= 1
-  set = u16.of(@sets.position_or_insert(bytes, ())) else return unknown
+  set = u16.of(@sets.position_or_insert(bytes, ())) else return @oversized()
   @branch_at(turn_of(offset), set, yes, no)
 }
 
@@ -225,7 +234,7 @@ pub fn Decisions.both(edit self, first: Id, second: Id) -> Id {
     (:done(_, _), :commit(rest)) => @commit(@both(first, rest))
     (:done(earlier, one_reach), :done(later, other_reach)) => {
       list = @move_lists.key_at(earlier) + @move_lists.key_at(later)
-      if list.size > max_moves { return unknown }
+      if list.size > max_moves { return @oversized() }
       @done(@move_list(list), max(one_reach, other_reach))
     }
     else => @add(:both(first, second), [first, second], @least_read(first))

@@ -2,7 +2,7 @@
 
 import ../vm/byte_set { ByteSet, end_of_line }
 import ../vm/bytecode { Code }
-import ./decisions { Decisions, Id, TooLarge, Turn, first_ahead, settled, window }
+import ./decisions { Decisions, Id, Shortage, Turn, first_ahead, settled, window }
 
 // From the top bit down, this has whether its byte is behind the start, the number of its pattern,
 // and where its row starts. Pattern 0 marks a leaf, which has its own number in place of a row.
@@ -100,18 +100,18 @@ fn named_bytes(code: Code) -> ByteSet {
 }
 
 // Returns the state to start at. It fails if the steps or the room for states run out.
-pub fn Builder.add(edit self, edit source: Decisions, id: Id) -> State fails TooLarge {
+pub fn Builder.add(edit self, edit source: Decisions, id: Id) -> State fails Shortage {
   @state(edit source, id, 0)
 }
 
 // The state for a decision that has been told every byte before this turn.
 fn Builder.state(edit self, edit source: Decisions, id: Id, next_turn: Turn) -> State
-    fails TooLarge {
+    fails Shortage {
   decreases Turn.max_value() - next_turn
 
   needed = source.turn(id)
   if needed == settled {
-    return Leaf.of(@leaves.position_or_insert(id, ())) else fail TooLarge {}
+    return Leaf.of(@leaves.position_or_insert(id, ())) else fail Shortage.room
   }
 
   turn = if needed >= first_ahead { max(next_turn, first_ahead) } else { next_turn }
@@ -145,14 +145,14 @@ fn Builder.state(edit self, edit source: Decisions, id: Id, next_turn: Turn) -> 
 }
 
 // A row is left out if its byte doesn't matter, and no byte beyond it does either.
-fn Builder.row_state(edit self, row: [State], pattern: [u8], turn: Turn) -> State fails TooLarge {
+fn Builder.row_state(edit self, row: [State], pattern: [u8], turn: Turn) -> State fails Shortage {
   is_behind = turn < first_ahead
   if row is [only] and (is_leaf(only) or (is_behind and only < behind)) { return only }
 
   start = @rows.get_or_insert(row, u32(@cells.size))
   if start == @cells.size { @cells.extend(row) }
   number = @patterns.position_or_insert(pattern, ())
-  if start >= max_cells or number >= max_patterns { fail TooLarge {} }
+  if start >= max_cells or number >= max_patterns { fail Shortage.room }
   (if is_behind { behind } else { 0 }) | (State(number) << row_bits) | start
 }
 

@@ -7,7 +7,7 @@ import ../vm/linker { Linked }
 import ../vm/machine { Context, Machine }
 import ../vm/moves { Change, Distance, Effects, Move }
 import ../vm/outlines { ending }
-import ./decisions { TooLarge }
+import ./decisions { Shortage }
 import ./network { Network, Span }
 import ./reader { Reader, State }
 import ./unfolding { Unfolder, Unfolding }
@@ -33,7 +33,23 @@ pub data Seat { group: u32, index: u8 }
 
 pub const common_group = 0
 
+// How running the rules ahead of time ended. Whatever wasn't prepared is left to the machine, which
+// gives the same answers in more steps.
+pub type Preparation = finished | out_of_steps | outgrown
+
+Preparation is Shown {
+  fn text(self) -> Text {
+    match self {
+      :finished => "preparing the rules finished"
+      :out_of_steps => "preparing the rules ran out of steps, so lines may be slow to scan; a higher limit may help"
+      :outgrown =>
+        "the rules outgrew what can be prepared, whatever the limit, so lines may be slow to scan"
+    }
+  }
+}
+
 pub data Tables {
+  preparation: Preparation,
   reader: Reader,
   // A context's number is twice that of its values, plus one if it's in a syllable. For each one
   // that was reached, this has the reader's start for each group.
@@ -56,9 +72,13 @@ pub data Tables {
   has_rare_links: List<Bool>,
 }
 
-// These bound the time and memory that compiling takes. What's left out is left to the machine.
+// These bound the time and memory that compiling takes, unless the site gives a limit of its own.
 const steps_per_op = 3_000
-const max_steps = 60_000_000
+const most_default_steps = 60_000_000
+
+pub fn default_steps(linked: Linked) -> Int {
+  min(steps_per_op * linked.written_out_size, most_default_steps)
+}
 
 // A piece is common if it has at least one in this many of the network's links.
 const common_share = 32
@@ -74,7 +94,11 @@ type Builder {
   distances: List<Distance> = [],
 }
 
-pub fn Tables.of(linked: Linked, merged: Network) -> Tables {
+pub fn Tables.of(linked: Linked, merged: Network, max_steps: Int) -> Tables {
+  // An early stop is never passed off as finished, nor one kind of stop as the other.
+  claim if result.preparation is :finished { Builder.add_all never failed }
+  claim (result.preparation is :out_of_steps) == (Builder.add_all failed :steps)
+
   groups = group_pieces(linked.pieces.size, merged)
   var seats = List.filled(linked.pieces.size, Seat { group: 0, index: 0 })
   for group, pieces in groups {
@@ -83,12 +107,12 @@ pub fn Tables.of(linked: Linked, merged: Network) -> Tables {
 
   first = Machine(linked.initial_values).context(linked.steering)
   var builder = Builder {
-    unfolder: Unfolder(linked, min(steps_per_op * linked.written_out_size, max_steps)),
+    unfolder: Unfolder(linked, max_steps),
     rows: reader.Builder(linked.code),
     values: Map.of_pairs([(first.values, ())]),
   }
 
-  builder.add_all(groups) catch TooLarge(_) {}
+  preparation = builder.prepare(groups)
 
   column_count = groups[common_group].size + 1
   var targets = List.filled(merged.nodes.size * column_count, network.nowhere)
@@ -107,6 +131,7 @@ pub fn Tables.of(linked: Linked, merged: Network) -> Tables {
   Builder { unfolder, rows, starts, outcomes, hops, distances, values, shifted } = take builder
   results = unfolder.into_moves()
   Tables {
+    preparation,
     first_ending: u32(results.size),
     moves: results + values.map((last, _) => ending_move(linked.steering, last)),
     shifted,
@@ -140,8 +165,18 @@ fn ending_move(steering: [u32], values: [Int]) -> Move {
   Move { piece: ending, length: 0, effects: Effects { changes }, value: :kept }
 }
 
+fn Builder.prepare(edit self, groups: [List<u32>]) -> Preparation {
+  @add_all(groups) catch shortage {
+    return if shortage is :steps { :out_of_steps } else { :outgrown }
+  }
+
+  if @unfolder.decisions.has_oversized { :outgrown } else { :finished }
+}
+
 // A group's moves may lead to new values, which then get their turn.
-fn Builder.add_all(edit self, groups: [List<u32>]) fails TooLarge {
+fn Builder.add_all(edit self, groups: [List<u32>]) fails Shortage {
+  claim if succeeds { @shifted.size >= @values.size }
+
   while @shifted.size < @values.size {
     decreases (1 << 32) - @shifted.size  // No Map is larger.
 
@@ -165,7 +200,7 @@ fn Builder.add_all(edit self, groups: [List<u32>]) fails TooLarge {
   }
 }
 
-fn Builder.add_shifts(edit self, shifted: Map<u32, Context>) fails TooLarge {
+fn Builder.add_shifts(edit self, shifted: Map<u32, Context>) fails Shortage {
   edit row = @shifted[@shifted.size - 1]
   for shift, context in shifted {
     // A cell has two bytes, and the row may have room for as many cells again.
@@ -178,18 +213,18 @@ fn Builder.add_shifts(edit self, shifted: Map<u32, Context>) fails TooLarge {
     }
 
     number = 2 * @values.position_or_insert(context.values, ()) + Int(context.is_in_syllable)
-    row[shift] = u16.of(number) else fail TooLarge {}
+    row[shift] = u16.of(number) else fail Shortage.room
   }
 }
 
-fn Builder.add_group(edit self, unfolded: Unfolding) -> State fails TooLarge {
+fn Builder.add_group(edit self, unfolded: Unfolding) -> State fails Shortage {
   @add_shifts(unfolded.shifted)
   start = @rows.add(edit @unfolder.decisions, unfolded.decision)
   for leaf in @outcomes.size..@rows.leaves.size { @add_outcome(@rows.leaves.key_at(leaf)) }
   start
 }
 
-fn Builder.add_outcome(edit self, leaf: decisions.Id) fails TooLarge {
+fn Builder.add_outcome(edit self, leaf: decisions.Id) fails Shortage {
   first_hop = @hops.size
   first_distance = @distances.size
   var most_read: Distance = 0
@@ -202,8 +237,8 @@ fn Builder.add_outcome(edit self, leaf: decisions.Id) fails TooLarge {
       @hops.push(Hop {
         column: u8(index + 1),
         length: move.length,
-        shift: u16.of(shift) else fail TooLarge {},
-        move: u16.of(number) else fail TooLarge {},
+        shift: u16.of(shift) else fail Shortage.room,
+        move: u16.of(number) else fail Shortage.room,
       })
     }
   }

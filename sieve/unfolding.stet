@@ -9,7 +9,7 @@ import ../vm/moves {
   Change, Distance, Effects, Mark, Move, Value, bytes_per_effect, bytes_per_move,
 }
 import ../vm/outlines { ending }
-import ./decisions { Decisions, Id, TooLarge, unknown, window }
+import ./decisions { Decisions, Id, Shortage, unknown, window }
 
 // Each pass of a repetition and each number of a range makes the tables larger, so any more than
 // these are left to the machine.
@@ -62,14 +62,14 @@ pub data Unfolding {
   has_asked_in_syllable: Bool,
 }
 
-pub fn Unfolder.new(linked: Linked, max_steps: Size) -> Unfolder {
+pub fn Unfolder.new(linked: Linked, max_steps: Int) -> Unfolder {
   encodings = linked.code.char_sets.map(chars => Frozen.of(chars.encodings()))
   Unfolder { linked, encodings, decisions: Decisions(max_steps) }
 }
 
 // The pieces' decisions are paired, in order.
 pub fn Unfolder.unfold(edit self, pieces: [u32], take context: Context) -> Unfolding
-    fails TooLarge {
+    fails Shortage {
   @decisions.store()
   @decisions.step(context.values.size)
   @context = context
@@ -95,7 +95,7 @@ pub fn Unfolder.into_moves(take self) -> List<Move> {
 }
 
 // Follows the instructions that have only one way to go on.
-fn Unfolder.run(edit self, start: Registers, first_value: Value) -> Id fails TooLarge | TooDeep {
+fn Unfolder.run(edit self, start: Registers, first_value: Value) -> Id fails Shortage | TooDeep {
   max_depth max_nesting
 
   var now = start, value = first_value
@@ -103,7 +103,7 @@ fn Unfolder.run(edit self, start: Registers, first_value: Value) -> Id fails Too
     decreases @decisions.fuel()
 
     @decisions.step()
-    if @unfolded.size + @cells.size > max_entries { fail TooLarge {} }
+    if @unfolded.size + @cells.size > max_entries { fail Shortage.room }
 
     op = @linked.code.ops[now.pc]
     now.pc += 1
@@ -186,13 +186,13 @@ fn Unfolder.run(edit self, start: Registers, first_value: Value) -> Id fails Too
   }
 }
 
-fn Unfolder.nested(edit self, now: Registers, value: Value) -> Id fails TooLarge {
+fn Unfolder.nested(edit self, now: Registers, value: Value) -> Id fails Shortage {
   @decisions.step()
-  @run(now, value) catch TooDeep(_) { unknown }
+  @run(now, value) catch TooDeep(_) { @decisions.oversized() }
 }
 
 // Follows an instruction that doesn't use the value, and has several ways to go on.
-fn Unfolder.fork(edit self, op: Op, now: Registers) -> Id fails TooLarge {
+fn Unfolder.fork(edit self, op: Op, now: Registers) -> Id fails Shortage {
   linked = @linked
   failure = @failure(now)
   match op {
@@ -243,11 +243,11 @@ const first_bytes_by_size = [(0, 0x80), (0xc0, 0xe0), (0xe0, 0xf0), (0xf0, 0xf8)
   }
 )
 
-fn Unfolder.read_on(edit self, now: Registers, size: Size, value: Value) -> Id fails TooLarge {
+fn Unfolder.read_on(edit self, now: Registers, size: Size, value: Value) -> Id fails Shortage {
   @nested(Registers { ..now, at: now.ahead(size) else return unknown }, value)
 }
 
-fn Unfolder.read_text(edit self, now: Registers, text: [u8]) -> Id fails TooLarge {
+fn Unfolder.read_text(edit self, now: Registers, text: [u8]) -> Id fails Shortage {
   rest = if now.ahead(text.size) is some(end) {
     @read_on(now, text.size, :position(end))
   } else {
@@ -258,7 +258,7 @@ fn Unfolder.read_text(edit self, now: Registers, text: [u8]) -> Id fails TooLarg
 }
 
 fn Unfolder.read_one_of(edit self, now: Registers, encodings: Map<List<u8>, ByteSet>) -> Id
-    fails TooLarge {
+    fails Shortage {
   failure = @failure(now)
   var ways = List<Id>()
   for front, last_bytes in encodings {
@@ -282,7 +282,7 @@ fn Unfolder.if_text(edit self, offset: Int, text: [u8], yes: Id, no: Id) -> Id {
 }
 
 // Follows a whole chain of choices, so that a long list of words needs no deep recursion.
-fn Unfolder.choose(edit self, first: Registers) -> Id fails TooLarge {
+fn Unfolder.choose(edit self, first: Registers) -> Id fails Shortage {
   var ways = List<Id>(), now = first
   while @linked.code.ops[now.pc] is :choice(offset) | :filtered_choice(offset, _) {
     decreases u32.max_value() - now.pc
@@ -295,7 +295,7 @@ fn Unfolder.choose(edit self, first: Registers) -> Id fails TooLarge {
   @in_order(ways, @failure(now))
 }
 
-fn Unfolder.count(edit self, first: Value, last: Value, now: Registers) -> Id fails TooLarge {
+fn Unfolder.count(edit self, first: Value, last: Value, now: Registers) -> Id fails Shortage {
   (:number(low), :number(high)) = (first, last) else return unknown
   if i128(high) - i128(low) >= max_range_size { return unknown }
 
@@ -322,7 +322,7 @@ fn Unfolder.compare_positions(
   comparison: Comparison,
   left: Value,
   right: Value,
-) -> Id fails TooLarge {
+) -> Id fails Shortage {
   rest = @nested(now, right)
   failure = @failure(now)
   (at, number, sign) = match (left, right) {
@@ -353,7 +353,7 @@ fn Unfolder.failure(self, now: Registers) -> Id {
   @decisions.failure(if now.is_looking { 0 } else { now.at })
 }
 
-fn Unfolder.finish(edit self, now: Registers, value: Value) -> Id fails TooLarge {
+fn Unfolder.finish(edit self, now: Registers, value: Value) -> Id fails Shortage {
   piece = u32(@linked.pieces.partition_point(entry => entry < now.pc) - 1)
   var effects = copy @effects.key_at(now.effects)
   size = effects.count()
@@ -409,16 +409,16 @@ fn Unfolder.steering_value(self, now: Registers, variable: u32) -> Int? {
   }
 }
 
-fn Unfolder.record(edit self, edit now: Registers, change: Change) fails TooLarge {
+fn Unfolder.record(edit self, edit now: Registers, change: Change) fails Shortage {
   @edit_effects(edit now, (edit effects) => effects.record(change))
 }
 
-fn Unfolder.mark(edit self, edit now: Registers, label: Int) fails TooLarge {
+fn Unfolder.mark(edit self, edit now: Registers, label: Int) fails Shortage {
   mark = Mark { end: now.at, label }
   @edit_effects(edit now, (edit effects) => effects.marks.push(mark))
 }
 
-fn Unfolder.edit_effects(edit self, edit now: Registers, update: fn(edit Effects)) fails TooLarge {
+fn Unfolder.edit_effects(edit self, edit now: Registers, update: fn(edit Effects)) fails Shortage {
   var effects = copy @effects.key_at(now.effects)
   update(edit effects)
   count = @effects.size

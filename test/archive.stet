@@ -27,8 +27,32 @@ fn count_fits(scansions: [Scansion]) -> (Int, Int) {
 
 fn check_usual_words() {
   (book, lines) = archive(500)
-  scansions = scan_all(book.compile(), lines, 100_000)
-  check("500 words", count_fits(scansions) == (381, 1580))
+  program = book.compile()
+  scansions = scan_all(program, lines, 100_000)
+  check("500 words", program.preparation() is :finished and count_fits(scansions) == (381, 1580))
+
+  unprepared = book.compile(0)
+  check(
+    "500 words, unprepared",
+    unprepared.preparation() is :out_of_steps
+      and scan_all(unprepared, lines, 100_000_000) == scansions,
+  )
+}
+
+fn check_many_words() {
+  (book, lines) = archive(4500)
+  check(
+    "4,500 words, at the built-in limit",
+    book.compile().preparation() is :out_of_steps
+      and book.compile(60_000_000).preparation() is :out_of_steps,
+  )
+
+  program = book.compile(2_000_000_000)
+  check(
+    "4,500 words, at a higher limit",
+    program.preparation() is :finished
+      and count_fits(scan_all(program, lines, 100_000)) == (342, 1225),
+  )
 }
 
 fn with_free_verse(take book: Rulebook, syllables: Expr) -> Program {
@@ -53,5 +77,6 @@ fn check_free_verse() {
 
 fn main() {
   check_usual_words()
+  check_many_words()
   check_free_verse()
 }
