@@ -80,7 +80,14 @@ fn Surveyor.follow(edit self, merged: Network) -> Survey? {
 }
 
 fn Surveyor.read_piece(edit self, piece: u32, place: Place) -> Findings? {
-  claim (result is none) == (Machine.run returned :out_of_steps or Machine.run returned :overflow)
+  claim if result is not none {
+    Machine.run never returned :out_of_steps and Machine.run never returned :overflow
+  }
+
+  claim if result is none and @steps_left >= @linked.steering.size {
+    Machine.run returned :out_of_steps or Machine.run returned :overflow
+  }
+
   claim @steps_left <= old @steps_left
 
   if @findings.get((piece, place)) is some(known) { return known }
@@ -90,6 +97,8 @@ fn Surveyor.read_piece(edit self, piece: u32, place: Place) -> Findings? {
   first = @places.size
   loop {
     decreases max(@steps_left, 0)
+
+    if @steps_left < @linked.steering.size { return none }
 
     @steps_left -= @linked.steering.size
     match @machine.run(@linked.code, @line, edit @steps_left) {

@@ -92,6 +92,17 @@ test "the steps of a plan that's given up are gone too" {
   expect patient.next(6200)?.meter == "slow"
 }
 
+test "a survey that can't pay for copying the variables leaves the steps to the meters" {
+  var book = Rulebook()
+  names = List.filled_by(600, index => "{index}")
+  for name in names { book.variable(name, 0) }
+  book.meter("plain", syllable(0, text("a")))
+  book.meter("tests", sequence(names.map(name => bahr.equal(bahr.get(name), bahr.number(1)))))
+  program = book.compile(0)
+  var search = program.search("a")
+  expect search.next(each(100, 600, 1210))?.meter == "plain"
+}
+
 test "the steps that a chart takes are gone when the meter is run" {
   // Each syllable takes a step to chart, one to recall and one to return.
   program = program_of(sequence(List.filled(1000, syllable(0, text("a")))))
