@@ -31,7 +31,6 @@ test "the demo's syllables are in the tables, unless the gap after one is very l
 fn all_answers(take search: Search, take guide: Guide) -> (List<Fit>, Reach) {
   var fits = List<Fit>()
   search.guide = guide
-  search.start_meter()
   while search.next(Int.max_value()) is some(fit) { fits.push(fit) }
   (fits, search.reach())
 }

@@ -11,11 +11,14 @@ type Guide =
   | charted(Chart, Size)
   // The meters that may fit are run in full.
   | surveyed(Survey)
-  // Every meter is run, unless it begins like one that failed. Each that has finished is listed.
+  // Every meter is run, unless it begins like one that failed. Each that has been left is listed.
   | unaided(List<Attempt>)
 
 // How far a meter got into the line, and into its own code.
 type Attempt { farthest: Size, instructions: Size }
+
+// A meter that was given up might have gone on to any of its code, so it rules out no other.
+const given_up_attempt = Attempt { farthest: 0, instructions: Size.largest() }
 
 // A plan covers every reading, so on a line that has a vast number it would hold up the first fit.
 // It's given up after this many steps for each instruction of the program.
@@ -100,39 +103,50 @@ fn Program.known_attempt(self, attempts: [Attempt]) -> Attempt? {
 }
 
 fn Search.finish_meter(edit self) {
-  if edit @guide is :unaided(attempts) {
-    instructions = @machine.code_end - @program.linked.meters[@meter]
-    attempts.push(Attempt { farthest: @machine.reading.farthest, instructions })
-  }
+  instructions = @machine.code_end - @program.linked.meters[@meter]
+  @leave_meter(Attempt { farthest: @machine.reading.farthest, instructions })
+}
 
+fn Search.leave_meter(edit self, attempt: Attempt) {
+  if edit @guide is :unaided(attempts) { attempts.push(attempt) }
   if edit @guide is :charted(_, finished) { finished += 1 }
   @meter += 1
 }
 
 // How far the meters that have finished got, and which of them got that far.
 fn Search.farthest(self) -> (Size, List<u32>) {
+  claim every meter in result.1 { not @given_up.has(meter) }
+
   match @guide {
     :unplanned => (0, [])
     :charted(found, _) => {
       sieve = @program.charting_sieve()
-      found.farthest(sieve.tables, sieve.network, @line, @meter)
+      found.farthest(sieve.tables, sieve.network, @line, @meter, @given_up)
     }
-    :surveyed(found) => leaders(found.farthest[..@meter])
-    :unaided(attempts) => leaders(attempts.map(attempt => attempt.farthest))
+    :surveyed(found) => leaders(found.farthest[..@meter], @given_up)
+    :unaided(attempts) => leaders(attempts.map(attempt => attempt.farthest), @given_up)
   }
 }
 
-fn leaders(positions: [Size]) -> (Size, List<u32>) {
-  // No meter got farther than the point that's reported, and some meter got there.
-  claim every reached in positions { reached <= result.0 }
-  claim if positions.is_empty() { result.0 == 0 } else { positions.has(result.0) }
-  claim result.1.map(meter => Int(meter))
-    == range_list(0, positions.size).filter(meter => positions[meter] == result.0)
+fn leaders(positions: [Size], given_up: Set<Size>) -> (Size, List<u32>) {
+  // Of the meters that weren't given up, none got farther than the point that's reported, and some
+  // meter got there.
+  claim every meter, reached in positions { given_up.has(meter) or reached <= result.0 }
+  claim result.0 == 0
+    or any meter, reached in positions { reached == result.0 and not given_up.has(meter) }
+  claim result.1.map(meter => Int(meter)) == range_list(0, positions.size)
+    .filter(meter => positions[meter] == result.0 and not given_up.has(meter))
 
-  farthest = positions.max() else 0
-  var meters = List<u32>()
+  var farthest: Size = 0, meters = List<u32>()
   for meter, reached in positions {
-    if reached == farthest { meters.push(u32(meter)) }
+    invariant farthest == 0
+      or any other, at in positions { at == farthest and not given_up.has(other) }
+
+    if not given_up.has(meter) { farthest = max(farthest, reached) }
+  }
+
+  for meter, reached in positions {
+    if reached == farthest and not given_up.has(meter) { meters.push(u32(meter)) }
   }
 
   (farthest, meters)

@@ -19,17 +19,25 @@ pub type Program {
 pub data Fit { meter: Text, syllables: List<Syllable>, value: Int, variables: Map<Text, Int> }
 
 // How far into the line any reading got, and which meters got that far. `nothing_fits` is false if
-// the search has had a fit, or hasn't finished.
-pub data Reach { position: Size, meters: List<Text>, nothing_fits: Bool = true }
+// the search has had a fit, hasn't finished, or has given up a meter. Those that it gave up are
+// listed in order, and don't count toward the rest.
+pub data Reach {
+  position: Size,
+  meters: List<Text>,
+  nothing_fits: Bool = true,
+  given_up: List<Text> = [],
+}
 
 // The rules may be what's lacking, so this speaks of them, and passes no judgment on the verse.
 Reach is Shown {
   fn text(self) -> Text {
-    if not @nothing_fits {
-      return "the meters that were tried in full reached byte {@position}"
+    if @nothing_fits {
+      return "these rules found no complete reading; the farthest they reached was byte {@position}"
     }
 
-    "these rules found no complete reading; the farthest they reached was byte {@position}"
+    tried = "the meters that were tried in full reached byte {@position}"
+    names = @given_up.map(meter => "\"{meter}\"").join(", ")
+    if @given_up.is_empty() { tried } else { "{tried}; the search gave up {names}" }
   }
 }
 
@@ -90,11 +98,15 @@ pub type Search {
   line: Str,
   machine: Machine,
   guide: Guide = :unplanned,
-  // The meter that's being tried. All of those before it have finished.
+  // The meter that's being tried. All of those before it have finished, or were given up.
   meter: Size = 0,
+  state: MeterState = :unstarted,
+  given_up: Set<Size> = Set(),
   has_fitted: Bool = false,
-  has_overflowed: Bool = false,
 }
+
+// The last two are how the latest `next` failed.
+type MeterState = unstarted | started | out_of_steps | overflowed
 
 pub fn Program.search(self, line: Str) -> Search {
   Search { program: self, line, machine: Machine(@linked.initial_values) }
@@ -113,21 +125,48 @@ pub fn Search.next(edit self, max_steps: Int) -> Fit? fails SearchError {
   claim if fails { not @is_finished() }
   claim @has_fitted == (old @has_fitted or (succeeds and result is not none))
 
+  // Only the site gives up a meter, and it can do that after any failure.
+  claim @has_failed() == fails and identical(@given_up, old @given_up)
+
   var steps_left = max_steps
   @advance(edit steps_left)
 }
 
-// The farthest point that was reached by the meters that have been tried to their end. That's all
-// of them once `next` has returned none.
+// If the latest `next` failed, this gives up the meter that it named, and the following one goes on
+// with the later meters. At any other time it does nothing.
+pub fn Search.give_up(edit self) {
+  claim if (old self).has_failed() {
+    @given_up.has(old @meter) and @meter == old @meter + 1 and @state is :unstarted
+  } else {
+    @meter == old @meter and @state == old @state and identical(@given_up, old @given_up)
+  }
+
+  claim every meter: Size {
+    meter == old @meter or @given_up.has(meter) == (old @given_up).has(meter)
+  }
+
+  if @state is :unstarted | :started { return }
+
+  @given_up.add(@meter)
+  @leave_meter(given_up_attempt)
+  @state = :unstarted
+}
+
+spec fn Search.has_failed(self) -> Bool { @state is :out_of_steps | :overflowed }
+
+// The farthest point that was reached by the meters that have been tried to their end. Once `next`
+// has returned none, that's all but those that were given up.
 pub fn Search.reach(self) -> Reach {
-  claim result.nothing_fits == (@is_finished() and not @has_fitted)
+  claim result.nothing_fits == (@is_finished() and not @has_fitted and @given_up.is_empty())
+  claim result.given_up.size == @given_up.size
   claim terminates
 
   (position, meters) = @farthest()
   Reach {
     position,
     meters: meters.map(meter => @program.meter_names[meter]),
-    nothing_fits: @meter >= @program.meter_names.size and not @has_fitted,
+    nothing_fits: @meter >= @program.meter_names.size and not @has_fitted and @given_up.is_empty(),
+    given_up: @given_up.map(meter => @program.meter_names[meter]),
   }
 }
 
@@ -140,12 +179,15 @@ fn Search.advance(edit self, edit steps_left: Int) -> Fit? fails SearchError {
     last Search.run_meter returned :exhausted and search.machine.reading.choices.is_empty()
   }
 
-  claim if Search.finish_meter never called and old @guide is not :unplanned {
+  claim never uses Search.leave_meter except [Search.finish_meter]
+  claim if Search.finish_meter never called and old @state is not :unstarted {
     @meter == old @meter
   }
 
-  claim fails == (@has_overflowed or Search.run_meter returned :out_of_steps)
-  claim @has_overflowed == (old @has_overflowed or Search.run_meter returned :overflow)
+  claim fails == (@state is :overflowed or Search.run_meter returned :out_of_steps)
+  claim (@state is :overflowed)
+    == (old @state is :overflowed or Search.run_meter returned :overflow)
+  claim @has_failed() == fails
   claim @is_finished() == (succeeds and result is none)
   claim @has_fitted == (old @has_fitted or (succeeds and result is not none))
   claim if succeeds and result is some(fit) {
@@ -158,11 +200,10 @@ fn Search.advance(edit self, edit steps_left: Int) -> Fit? fails SearchError {
     every Program.plan(_, _, after_plan) returned _ { steps <= after_plan }
   }
 
-  if @has_overflowed { fail :overflow(@program.meter_names[@meter]) }
-  if @guide is :unplanned {
-    @guide = @program.plan(@line, edit steps_left)
-    @start_meter()
-  }
+  if @state is :overflowed { fail :overflow(@program.meter_names[@meter]) }
+  if @guide is :unplanned { @guide = @program.plan(@line, edit steps_left) }
+  if @state is :unstarted { @start_meter() }
+  @state = :started
 
   while @program.meter_names.get(@meter) is some(meter) {
     decreases max(steps_left, 0)
@@ -181,9 +222,12 @@ fn Search.advance(edit self, edit steps_left: Int) -> Fit? fails SearchError {
         @finish_meter()
         @start_meter()
       }
-      :out_of_steps => fail :out_of_steps(meter)
+      :out_of_steps => {
+        @state = :out_of_steps
+        fail :out_of_steps(meter)
+      }
       :overflow => {
-        @has_overflowed = true
+        @state = :overflowed
         fail :overflow(meter)
       }
     }

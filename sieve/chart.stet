@@ -210,13 +210,15 @@ fn Chart.adopt(edit self, parent: u16, child: u16) {
   }
 }
 
-// How far the first `meter_count` meters got, and which of them got that far.
+// How far the first `meter_count` meters got, and which of them got that far, leaving out those
+// that were given up.
 pub fn Chart.farthest(
   self,
   known: Tables,
   merged: Network,
   line: [u8],
   meter_count: Size,
+  given_up: Set<Size>,
 ) -> (Size, List<u32>) {
   var farthest: Size = 0, leaders = List<Span>()
   for visit in reverse @visits[..@count] {
@@ -230,10 +232,16 @@ pub fn Chart.farthest(
       distance = known.outcomes[leaf].farthest.of(known.distances)[seat.index]
       reached = Int(place.position) + distance
       if reached < farthest or merged.meters[link.meters.start] >= meter_count { continue }
+      if link.meters.of(merged.meters).all(meter => meter >= meter_count or given_up.has(meter)) {
+        continue
+      }
+
       if replace(edit farthest, reached) < reached { leaders.clear() }
       leaders.push(link.meters)
     }
   }
 
-  (farthest, merged.meters_in(leaders, meter_count))
+  var meters = merged.meters_in(leaders, meter_count)
+  meters.retain(meter => not given_up.has(meter))
+  (farthest, meters)
 }

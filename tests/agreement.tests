@@ -269,6 +269,46 @@ pub fn Trial.compare(self) -> List<Text> {
   @lines.filter(line => compare_line(@program, Model { line, rules: @rules }, @meters))
 }
 
+// Searches a line a few steps at a time, and gives up meters at random. Each of the others has to
+// have just the fits and the farthest point that the model gives it by itself.
+pub fn Trial.compare_giving_up(self, line: Str, first_steps: Int, edit rng: random.Rng) {
+  model = Model { line, rules: @rules }
+  courses = @meters.map((name, term) => expected_course(model, Map.of_pairs([(name, term)])))
+  var search = @program.search(line), steps = first_steps
+  var fits = List<Fit>(), given_up = List<Text>()
+  loop {
+    found = search.next(replace(edit steps, 1 + rng.below(8))) catch error {
+      (:out_of_steps(meter) | :overflow(meter)) = error
+      if rng.below(6) == 0 {
+        search.give_up()
+        given_up.push(meter)
+        expect not search.reach().nothing_fits
+      }
+
+      continue
+    }
+
+    fits.push(found else break)
+    search.give_up()
+  }
+
+  var expected = List<Fit>(), reached = Map<Text, Int>()
+  for index, meter in @meters.keys() {
+    own = courses[index].fits.map(((fit, _)) => fit)
+    if given_up.has(meter) {
+      expected.extend(own.first_items(fits.count(fit => fit.meter == meter)))
+    } else {
+      :finished(reach) = courses[index].ending else panic("only giving up gets past an overflow")
+      expected.extend(own)
+      reached[meter] = reach.position
+    }
+  }
+
+  expect fits == expected
+  expect search.reach()
+    == Reach { ..reach_of(reached, fits.is_empty() and given_up.is_empty()), given_up }
+}
+
 pub fn random_trial(edit rng: random.Rng) -> Trial {
   meters = random_meters(edit rng)
   rules = random_rules(edit rng)
