@@ -6,7 +6,7 @@ import tasks
 
 import bahr {
   Expr, Rulebook, RulebookError, after, ahead, any_char, call, either, equal, get, less, number,
-  one_of, plus, range, sequence, set, syllable, text, times,
+  one_of, plus, range, repeat, sequence, set, syllable, text, times,
 }
 
 // The time is over ten times what any of them takes, to allow for a slow machine.
@@ -26,6 +26,7 @@ type Hazard =
   | many_outcomes
   | many_lists
   | many_nodes
+  | many_loops
   | many_feet
   | long_name_in_foot
 
@@ -115,6 +116,12 @@ fn costly_rule(edit book: Rulebook, hazard: Hazard) -> Expr {
         book.meter("tangled {fixed}", sequence(parts))
       }
 
+      text("a")
+    }
+    :many_loops => {
+      // The loops are all back at their starts only after billions of syllables.
+      maybe = syllable(0, either([text("a"), text("")]))
+      for size in 2..=30 { book.meter("loop {size}", repeat(copies(size, maybe))) }
       text("a")
     }
     :many_feet => {

@@ -54,6 +54,24 @@ fn check_many_meters() {
   )
 }
 
+fn check_many_given_up() {
+  count = 1 << 16
+  var book = Rulebook()
+  book.rule("loop", call("loop"))
+  for index in 0..count { book.meter("{index}", call("loop")) }
+  program = book.compile()
+  var search = program.search("a")
+  for _ in 0..count {
+    _ = search.next(100) catch :out_of_steps(_) { none }
+    search.give_up()
+  }
+
+  check(
+    "65,536 meters, all given up",
+    search.next(100) is none and search.reach().given_up.size == count,
+  )
+}
+
 fn check_many_rules() {
   count = 100_000
   var book = Rulebook()
@@ -79,5 +97,6 @@ fn main() {
   check_archive()
   check_long_lines()
   check_many_meters()
+  check_many_given_up()
   check_many_rules()
 }
