@@ -172,6 +172,28 @@ test "planning counts the links that it tries and the meters that it lists, as w
   expect program.plan_within("a", 1000) is :charted(_, _)
 }
 
+test "a survey pays for each meter at each link" {
+  var book = Rulebook(), steps_left = 100_000
+  for index in 0..300 { book.meter("{index}", letters(10, text("a"))) }
+  expect book.compile(0).plan("a".repeat(10), edit steps_left) is :surveyed(_)
+  expect steps_left <= 100_000 - 3000
+}
+
+test "a chart pays for the places that it explores, even those that no meter comes to" {
+  set_time_limit(120s)
+  [left, right] = [1, 2].map(digit => {
+    sequence([text("a"), set("v", plus(times(get("v"), number(2)), number(digit)))])
+  }) else panic("there are two")
+
+  // Both pieces are common, so each letter doubles the places, though there's only one reading.
+  var book = Rulebook(), steps_left = 100_000
+  book.variable("v", 0)
+  book.meter("never", sequence([text("x"), letters(7, left)]))
+  book.meter("right", letters(7, right))
+  expect book.compile(5_000_000).plan("a".repeat(7), edit steps_left) is :charted(_, _)
+  expect steps_left <= 100_000 - 100
+}
+
 test "a plan is paid for even if it's given up, and leaves a quarter of the steps" {
   program = program_of(List.filled_by(each(1, 40), index => letters(30 + index, text("a"))))
   for max_steps in 0..200 {

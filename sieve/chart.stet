@@ -122,6 +122,9 @@ fn Chart.follow_any(edit self, known: Tables, merged: Network, line: [u8], index
   visit = @visits[index]
   if visit.node == finished and not @add_reading(known, merged, index) { return false }
 
+  // Places are explored in order, so any that come before this one have to be paid for too.
+  if not @spend(max(visit.arrival.place - @lattice.explored, 0)) { return false }
+
   @lattice.explore(known, line, visit.arrival.place)
   for link in merged.links_from(visit.node) {
     seat = known.seats[link.piece]

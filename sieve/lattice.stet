@@ -32,7 +32,7 @@ pub type Lattice {
   // The first `count` are in use, and the first `explored` of those have been explored.
   pub readonly places: List<Place>,
   count: Size = 1,
-  explored: Size = 0,
+  pub readonly explored: Size = 0,
   // The latest place with each hash. One that's pushed out may be added again, which does no harm.
   buckets: [u16; bucket_count] = [0; bucket_count],
 }
