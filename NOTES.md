@@ -35,10 +35,8 @@
 - A number that overflows stops the search with `overflow`, and every later `next` fails the same
   way, until that meter is given up.
 - The fits that a meter gave before it was given up still stand.
-- Planning leaves at least a quarter of a call's steps for running the meters, unless its last
-  instruction overdraws them.
-- A limit on compiling covers running the rules ahead of time. Linking them and merging the meters
-  are always done, in time that grows with the size of the rulebook.
+- `out_of_steps` names the meter that was being tried when the steps ended. The plan or an earlier
+  meter may have used most of them, so a site may want to call `next` again before it gives that one up.
 - If some rule is too large to prepare and the steps run out too, the Program says that they ran out,
   since more may still help the other rules.
 - How many steps a search takes isn't part of its answer. It's usually far fewer if the search was

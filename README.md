@@ -72,14 +72,18 @@ often in a rule.
   are none, a `Reach` has the farthest position, and the meters that got there.
 - `program.search(line)` finds them one at a time, with `next(max_steps)` and then `reach()`. That
   covers the meters that have been tried in full, and its `nothing_fits` is only true once the search
-  has finished with no fit.
+  has finished with no fit and no meter given up.
+- When the latest `next` has failed, for steps or an overflow, `search.give_up()` gives up the meter
+  that it named, and the following `next` goes on with the later ones. At any other time it does
+  nothing. A Reach lists those meters in `given_up`, and leaves them out of its position and its meters.
 - A step is about one instruction, or 64 bytes of a text that's compared or of the names that a fit
   copies. Rules can loop forever or have a vast number of readings, so you choose the limit.
   A million steps usually take a few milliseconds. The worst that we've seen are 60 ms and 100 MB.
   Running out is the failure `out_of_steps`, and never a line that doesn't fit. After it, `next` can
   be called again to carry on.
-- `scan` and the first `next` begin by planning which meters to run. That has steps of its own, at
-  most twice `max_steps`. If they run out, every meter is run, and the answers are the same.
+- `scan` and the first `next` begin by planning which meters to run. That comes out of `max_steps`
+  too, and gets at most three quarters of them. If that isn't enough, every meter is run, and the
+  answers are the same. Only a call's last instruction or fit may overdraw its steps.
 - Text is compared exactly, so give the rules and the lines the same case and Unicode form.
 
 ## Speed
@@ -94,21 +98,40 @@ syllable from the tables. So compile a rulebook once, and keep the Program.
 | 300 meters and 500 listed words, reading about three fits a line (bench/archive/main.stet) | 0.1 s, and briefly 10 MB | 8 µs |
 
 A line that needs something outside the tables gets the same answers, but its rules have to be run.
-That takes about 20 µs with the demo, and over a millisecond with 500 listed words. The tables leave out:
-- A fifth pass of a `repeat`, `first` of more than one result, and a `range` of over 16 numbers.
+That takes about 20 µs with the demo, and over a millisecond with 500 listed words. The tables always
+leave out:
+- A fifth pass of a `repeat` that isn't a loop (see below), `first` of more than one result, and a
+  `range` of over 16 numbers.
 - Text that's over 64 bytes from where a meter's call began, arithmetic on a position or a
   character, and a comparison of a character.
-- The values of a variable beyond the first few dozen or hundred, if the rules test it or compute
-  with it. One that's only assigned, or only counted by a constant, costs nothing.
+- A comparison of a position with a number beyond ±64, a position or a character that's assigned to
+  a variable whose value the rules use, and arithmetic that overflows.
 
-`compile` has a limit of its own on running the rules, and leaves out whatever it hasn't reached by
-then. The costliest rulebooks that we've built take it about a second and 75 MB. Beyond that, its
-time and memory grow with the size of the rulebook.
+A `repeat` of syllables or feet is a loop in the network, and costs about what its written-out form
+does. So is a rule that reads a syllable and ends by calling itself. A loop can be in a meter or in
+a rule that it calls, inside `sequence`, `either`, `optional` and `repeat`. Syllables that are repeated
+in any other way, as inside `once` or by two rules that call each other, can use up compiling's steps.
 
-It doesn't tell you when it has reached that limit, and one costly part can slow every line. The
-archive's rules take 12 µs a line with 4,000 listed words, and 5 ms with 4,500, when some ordinary
-lines need over a million steps. With 500 words, adding one meter that's a `repeat` of a syllable
-takes them from 8 µs to 0.5 ms.
+### The limit on compiling
+`book.compile(max_steps)` limits running the rules ahead of time, and with zero or less, none are
+run. A plain `compile()` allows 3,000 steps for each instruction, with loops counted as if they were
+written out, and at most 60 million. The costliest rulebooks that we've built then take about a second
+and 75 MB. With two billion steps, they took up to 36 s or 1.5 GB. Linking the rules and merging the
+meters are done whatever the limit, in time and memory that grow with the size of the rulebook.
+
+The limit never changes an answer, but one costly rule can slow every line. So show the editors
+`program.preparation()`, which prints in words. None of its values is a failure.
+
+| Value | What happened |
+|-|-|
+| `finished` | Everything was prepared, but for what the tables always leave out. |
+| `out_of_steps` | The limit was reached, so a higher one may help. |
+| `outgrown` | No limit would be enough. The tables are full, the meters are too tangled to merge, or a syllable has over 64 results, or about a hundred tests in a row. |
+
+Each value of a variable takes steps and room, if the rules test it or compute with it. One that's
+only assigned, or only counted by a constant, costs nothing. The archive's rules finish with 4,000
+listed words. With 4,500 they run out of steps, and a line takes over 5 ms, until the limit is raised.
+With 9,000 they've outgrown the tables.
 
 ## What's proved, and what's tested
 A proof here is about calls that don't panic. None says that a line that should fit does, or that
@@ -119,10 +142,12 @@ any number of steps is enough. The numbers are those of the rules in NOTES.md.
 | 1. Order | A failure resumes the most recent choice that's left, and only once. A cut drops only the choices since its fence. `scan` returns as many fits as its search found. | That each expression makes the right choices and cuts, and so which readings come out and in what order. |
 | 2. Coverage | A fit's syllables run from the start of the line to its end, and none is empty, so each byte is in exactly one. No fit is returned unless the machine stands at the line's end, which is checked for each one. | That the machine only moves over text that the rules accept, and where the boundaries fall. |
 | 3. No trace | Resuming a choice gives the position, the syllables and the variables just what they had when it was made. Restarting gives them their first values. Both of the machine's loops have to go through this code (vm/reading.stet). | Restoring operands and return addresses, restarting for each meter, and copying the variables into a fit. |
-| 4. Farthest point | The machine's farthest point is the greatest position that it has read to outside a lookahead. Given each meter's point, the greatest is picked, with just the meters that got there. | Marking where a lookahead starts, and passing each meter's point on. Most lines get their point from the tables, and none of that is proved. |
+| 4. Farthest point | The machine's farthest point is the greatest position that it has read to outside a lookahead. Given each meter's point, the greatest is picked, with just the meters that got there, leaving out any that were given up. | Marking where a lookahead starts, and passing each meter's point on. Most lines get their point from the tables, and none of that is proved. |
 | 5. Cut short | `scan` and `next` fail if the machine runs out of steps or overflows, and only leave a meter that they've started once it has no choice left. `reach` only says that nothing fits once the search has finished with no fit. A plan is dropped if its run of a rule was cut short, or its general loop met a gap in the tables. | That the meters and alternatives that a plan or a shortcut skips couldn't have fitted, and that the chart's fast loop stops at a gap. |
-| 6. No harm | `compile`, `scan`, `next` and `reach` always end, whatever the rules do. Leaving out the last fit, `scan` returns fewer than `max_steps` fits, syllables and variables in all. Putting back the position, the syllables and the variables can't panic. | How much time and memory a call takes, and that nothing else panics. |
+| 6. No harm | `compile`, `scan`, `next` and `reach` always end, whatever the rules do. The steps that a plan says it took come out of the call's, even if it's given up, and a chart takes at least one for each of its visits. Leaving out the last fit, `scan` returns fewer than `max_steps` fits, syllables and variables in all. Putting back the position, the syllables and the variables can't panic. | That a plan counts the rest of its work, how much time and memory a call takes, and that nothing else panics. |
 | 7. Cheap to suspend | Nothing. | Its memory is tested, and its time on a line of a million syllables. |
+| 8. Compiling's limit | A Program only says `finished` if its meters were merged and building its tables wasn't stopped. The tables say `out_of_steps` just when they were stopped for steps. | That the limit changes no answer, and that a syllable that's too large is reported. |
+| 9. Giving up | `give_up` records the meter and moves on by one if the latest `next` failed, and otherwise does neither. `next` never gives one up. A meter that was given up isn't among those picked as farthest, and `nothing_fits` is then false. | That the other meters' fits stay the same, and that a point from the tables leaves that meter out. |
 
 **Checked at run time:** the indexes, conversions and sums in the compiler, the interpreter and the
 tables. They rely on the bytecode and the tables being well formed, which isn't proved, and would
@@ -133,8 +158,12 @@ counts 11 loops that may not end, since it doesn't use the proofs that they do.
 - Random programs are compared with a plain model (tests/model.tests), with a plan and without. They
   include ones with up to 69 meters, lines of over 64 bytes and letters of up to four. bahr.tests
   counts that enough of their lines go through the tables, and enough around them.
-- tests/edges.tests makes that comparison on both sides of the tables' limits.
+- The same comparison is made on meters with loops (tests/loops.tests), under random limits on
+  compiling (tests/preparation.tests), and with meters given up at random (tests/giving_up.tests).
+- tests/repeats.tests compares the steps of repeating meters with those of their written-out forms.
+- tests/edges.tests compares with the model on both sides of the tables' limits.
 - tests/careless.tests runs what the model can't, such as endless recursion and extreme numbers.
 - test/costs.stet compiles rulebooks that are built to be costly, under limits on time and memory.
   test/nestings.stet holds 300 random ones to the same limits.
+- test/archive.stet scans the archive under a site's limits, with free verse and with 4,500 words.
 - test/large.stet runs 100,000 lines, a million syllables, 65,536 meters and 100,000 rules.
