@@ -151,7 +151,7 @@ any number of steps is enough. The numbers are those of the rules in NOTES.md.
 
 **Checked at run time:** the indexes, conversions and sums in the compiler, the interpreter and the
 tables. They rely on the bytecode and the tables being well formed, which isn't proved, and would
-panic if those weren't. `stet add` counts about 270 such guards and 13 calls of `panic`. It also
+panic if those weren't. `stet add` counts about 300 such guards and 12 calls of `panic`. It also
 counts 11 loops that may not end, since it doesn't use the proofs that they do.
 
 **The tests:**

@@ -59,6 +59,8 @@ pub fn Chart.of(known: Tables, merged: Network, line: [u8], max_steps: Size) -> 
   var done: Size = 0
   while done < chart.count {
     decreases max_visits + 1 - done
+    invariant done <= chart.count and chart.allowance <= max_steps
+    invariant Chart.follow_any.calls.size <= done
 
     if not chart.follow_any(known, merged, line, u16(done)) {
       return (none, max_steps - chart.steps_left())
@@ -86,7 +88,8 @@ fn follow_simple(
 ) -> (Size, Size) {
   require visits.size <= max_visits
 
-  claim result.0 >= first
+  claim first <= result.0 <= max(first, result.1)
+  claim first_count <= result.1 <= max(first_count, visits.size)
   claim if has_parents_first(old visits) { has_parents_first(visits) }
 
   var done = first, count = first_count
@@ -117,6 +120,7 @@ fn Chart.follow_any(edit self, known: Tables, merged: Network, line: [u8], index
   }
 
   claim if result { Lattice.arrive never returned none }
+  claim @count >= old @count and @allowance <= old @allowance
 
   first_child = @count
   visit = @visits[index]
