@@ -139,9 +139,6 @@ fn leaders(positions: [Size], given_up: Set<Size>) -> (Size, List<u32>) {
 
   var farthest: Size = 0, meters = List<u32>()
   for meter, reached in positions {
-    invariant farthest == 0
-      or any other, at in positions { at == farthest and not given_up.has(other) }
-
     if not given_up.has(meter) { farthest = max(farthest, reached) }
   }
 

@@ -60,7 +60,7 @@ pub fn Chart.of(known: Tables, merged: Network, line: [u8], max_steps: Size) -> 
   while done < chart.count {
     decreases max_visits + 1 - done
     invariant done <= chart.count and chart.allowance <= max_steps
-    invariant Chart.follow_any.calls.size <= done
+    invariant Chart.follow_any.calls.size <= done  // Each call is for a visit, which took a step.
 
     if not chart.follow_any(known, merged, line, u16(done)) {
       return (none, max_steps - chart.steps_left())
