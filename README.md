@@ -110,7 +110,8 @@ leave out:
 A `repeat` of syllables or feet is a loop in the network, and costs about what its written-out form
 does. So is a rule that reads a syllable and ends by calling itself. A loop can be in a meter or in
 a rule that it calls, inside `sequence`, `either`, `optional` and `repeat`. Syllables that are repeated
-in any other way, as inside `once` or by two rules that call each other, can use up compiling's steps.
+in any other way, as inside `once`, by two rules that call each other or in a rule of hundreds of
+parts, can use up compiling's steps.
 
 ### The limit on compiling
 `book.compile(max_steps)` limits running the rules ahead of time, and with zero or less, none are

@@ -3,6 +3,7 @@
 // The pieces that the meters use most form one group, whose results are all found by one reading
 // of the text. Each of the others is a group by itself, and is only read where a meter asks for it.
 
+import ../vm/bytecode { loop_size }
 import ../vm/linker { Linked }
 import ../vm/machine { Context, Machine }
 import ../vm/moves { Change, Distance, Effects, Move }
@@ -83,6 +84,9 @@ pub fn default_steps(linked: Linked) -> Int {
 // A piece is common if it has at least one in this many of the network's links.
 const common_share = 32
 
+// A loop has few links but follows them often, so each of its recalls counts as this many more.
+const links_per_looped_recall = 20
+
 type Builder {
   unfolder: Unfolder,
   rows: reader.Builder,
@@ -99,7 +103,7 @@ pub fn Tables.of(linked: Linked, merged: Network, max_steps: Int) -> Tables {
   claim if result.preparation is :finished { Builder.add_all never failed }
   claim (result.preparation is :out_of_steps) == (Builder.add_all failed :steps)
 
-  groups = group_pieces(linked.pieces.size, merged)
+  groups = group_pieces(linked, merged)
   var seats = List.filled(linked.pieces.size, Seat { group: 0, index: 0 })
   for group, pieces in groups {
     for index, piece in pieces { seats[piece] = Seat { group: u32(group), index: u8(index) } }
@@ -148,11 +152,19 @@ pub fn Tables.of(linked: Linked, merged: Network, max_steps: Int) -> Tables {
   }
 }
 
-fn group_pieces(piece_count: Size, merged: Network) -> List<List<u32>> {
-  var counts = List.filled(piece_count, 0), groups: List<List<u32>> = [[]]
+fn group_pieces(linked: Linked, merged: Network) -> List<List<u32>> {
+  var counts = List.filled(linked.pieces.size, 0), groups: List<List<u32>> = [[]]
   for link in merged.links { counts[link.piece] += 1 }
+
+  var loop_start: Int = linked.code.ops.size
+  for address, op in reverse linked.code.ops {
+    loop_start = min(loop_start, address + 1 - loop_size(op))
+    if op is :recall(piece) and address >= loop_start { counts[piece] += links_per_looped_recall }
+  }
+
+  total = counts.sum()
   for piece, count in counts {
-    is_common = piece == ending or count * common_share >= merged.links.size
+    is_common = piece == ending or count * common_share >= total
     if is_common { groups[common_group].push(u32(piece)) } else { groups.push([u32(piece)]) }
   }
 

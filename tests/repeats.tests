@@ -8,7 +8,16 @@ import ../demo/urdu
 import ./helpers { fits_of, plenty, spelled }
 
 // What's repeated.
-type Pass = syllable | counted | after_gap | foot | named_feet | or_nothing | or_empty_rule | word
+type Pass =
+  | syllable
+  | counted
+  | after_gap
+  | foot
+  | named_feet
+  | many_feet
+  | or_nothing
+  | or_empty_rule
+  | word
 
 // Where the repetition is.
 type Home = meter | rule | inner_rule | recursion | inner_recursion
@@ -34,6 +43,7 @@ fn forms(pass: Pass) -> (Expr, Expr) {
     :after_gap => sequence([call("gap"), any])
     :foot => sequence([any, any])
     :named_feet => either([call("-=="), call("-="), call("==")])
+    :many_feet => either([any] + List.filled(45, sequence([text("z"), call("-==")])))
     :word => sequence([written_out(call("short"), 8), call("long")])
   }
 

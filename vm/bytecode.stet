@@ -64,6 +64,11 @@ pub type Op =
   // Hands a result to the machine's caller.
   | suspend
 
+// The size of the loop that an instruction closes, or 0.
+pub fn loop_size(op: Op) -> Int {
+  if op is :loop_if_moved(offset) | :jump(offset) and offset < 0 { -offset } else { 0 }
+}
+
 // An instruction that may still refer to something that isn't in a table yet.
 pub type Instruction =
   | op(Op)

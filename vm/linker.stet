@@ -1,6 +1,6 @@
 // Joins assembled fragments into the code that the machine runs.
 
-import ./bytecode { Code, Fragment, Instruction, Op }
+import ./bytecode { Code, Fragment, Instruction, Op, loop_size }
 import ./char_set { CharSet }
 import ./filters
 import ./outlines { Outliner }
@@ -77,11 +77,6 @@ pub fn link(
 // Writing out enough passes for the longest lines of verse would put about this many copies of a
 // loop in a meter and its outline.
 const copies_per_loop = 256
-
-// The size of the loop that an instruction closes, if any.
-fn loop_size(op: Op) -> Int {
-  if op is :loop_if_moved(offset) | :jump(offset) and offset < 0 { -offset } else { 0 }
-}
 
 // A meter's result only counts if it has read the whole line. Asking for another is a failure.
 const meter_ending: List<Op> = [:at_end, :suspend, :backtrack]

@@ -3,7 +3,7 @@
 // A meter's outline is its code with a `recall` for each piece. All that's left around those is
 // choices, jumps, loops and silent code, which has one result and can't affect what's read.
 
-import ./bytecode { Fragment, Instruction, Offset }
+import ./bytecode { Fragment, Instruction, Offset, loop_size }
 import ./machine { bytes_per_step }
 
 // A rule that reads several syllables, such as a foot, is written out in its callers' outlines, so
@@ -11,6 +11,9 @@ import ./machine { bytes_per_step }
 // slower.
 const max_foot_size = 256
 const max_nesting = 16
+
+// A loop costs far more as a piece, so the feet that it repeats may make it this large.
+const max_looping_foot_size = 4096
 
 // Writing feet out may add this many instructions in all, and some more for each call. After that
 // they stay pieces too, so that a small rulebook can't have vast outlines.
@@ -184,7 +187,9 @@ fn Outliner.draft_foot(edit self, rule: Str, depth: Int) {
   if depth > max_nesting or @spans_of(rules[rule]).size > max_foot_size { return }
 
   draft = @draft(rules[rule], rule, depth)
-  if draft.size <= max_foot_size and @has_several_syllables(draft) { @feet[rule] = draft }
+  has_loop = draft.any(instruction => instruction is :op(op) and loop_size(op) > 0)
+  max_size = if has_loop { max_looping_foot_size } else { max_foot_size }
+  if draft.size <= max_size and @has_several_syllables(draft) { @feet[rule] = draft }
 }
 
 // Whether some way through a draft has more than one piece that may mark a syllable.
