@@ -6,10 +6,6 @@
   are returned, since the editors wrote both.
 - **Is there an assignment that isn't reversible?** The spec names only reversible ones, so every
   assignment is. Nothing can then leak from a reading that failed, or from one meter to the next.
-- **Does "everything that one `scan` or `next` does" include passing over a meter?** It's taken to
-  mean all the work that a line or a mistake in the rules can multiply. Setting up the variables,
-  skipping a meter that's known to fail and listing it in a Reach still take no steps. Each is done
-  once in a search.
 
 ## Rules that must always hold
 1. Every reading that my rules allow comes out, in the order that I wrote my alternatives, and no
@@ -23,6 +19,11 @@
 7. Suspending an expression costs the same however much has been read, so I can try many meters.
 8. The limit that I give compiling never changes the fits, their order, or the farthest point.
 9. Giving up a meter changes no other meter's fits, and is never passed off as finding nothing.
+10. A poem's answer never disagrees with its lines scanned singly, and reordering the lines never
+    changes the tally.
+11. A partial reading is one that my rules really made, from the line's start, with no gap and never
+    past the farthest point.
+12. A poem that was cut short is never passed off as scanned.
 
 ## Other rules
 - Text that's read outside any `syllable` belongs to the next syllable, or to the last one if none
@@ -46,3 +47,13 @@
 - A name that's defined twice is refused at once, and one that's never defined is refused by
   `compile`. Rules, meters and variables have separate names.
 - A rule that calls itself before it reads anything is allowed, and may use up the steps.
+- Setting up the variables, and passing over or listing a meter, take no steps, once for each line.
+- A family may be listed before its meters are defined. It may have the name of one of its own meters,
+  but not of any other, even one that's in another family.
+- A family that's named twice among those to try is tried once. With an empty list none is tried, so
+  each line is a miss at byte 0, in no meter.
+- If a poem's cost and one of its families are both unknown, it's the cost that's refused.
+- An empty line in a poem is scanned like any other.
+- A syllable counts toward a partial reading as soon as it has ended, even if its rule then fails.
+- Every line of a poem is searched before any miss is looked into. So a failure names the first line
+  whose search stopped, and only otherwise a line whose partial reading was being found.
