@@ -6,7 +6,7 @@
 
 pub module
 
-part expressions, planning, rulebook, search
+part expressions, families, planning, rulebook, search
 
 import ./sieve/chart { Chart }
 import ./sieve/network { Network }

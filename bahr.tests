@@ -282,3 +282,13 @@ test "a reading that stops short isn't a fit, even by a chart that says that the
   expect all_answers(program.search("a"), program.plan_within("a", 1000)).0.size == 1
   expect all_answers(program.search("ab"), program.plan_within("a", 1000)).0.is_empty()
 }
+
+test "families are in the order of their earliest meters, and any other meter is one by itself" {
+  var book = Rulebook()
+  book.family("late", ["d", "c"])
+  book.family("early", ["e", "a"])
+  for name in ["a", "b", "c", "d", "e"] { book.meter(name, text(name)) }
+  families = book.compile().families
+  expect families.names.keys() == ["early", "b", "late"]
+  expect families.of_meter == [0, 1, 2, 2, 0]
+}

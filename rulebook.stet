@@ -6,6 +6,7 @@ pub type Rulebook {
   rules: Map<Text, Fragment> = Map(),
   meters: Map<Text, Fragment> = Map(),
   variables: Map<Text, Int> = Map(),
+  families: Map<Text, List<Text>> = Map(),
 }
 
 // A mistake in the editors' definitions. Each case holds the name that's at fault.
@@ -13,8 +14,13 @@ pub type RulebookError =
   | duplicate_rule(Text)
   | duplicate_meter(Text)
   | duplicate_variable(Text)
+  | duplicate_family(Text)
   | unknown_rule(Text)
   | unknown_variable(Text)
+  | unknown_meter(Text)
+  | empty_family(Text)
+  | meter_listed_twice(Text)
+  | family_named_like_meter(Text)
 
 RulebookError is Shown {
   fn text(self) -> Text {
@@ -22,8 +28,13 @@ RulebookError is Shown {
       :duplicate_rule(name) => "there's already a rule named \"{name}\""
       :duplicate_meter(name) => "there's already a meter named \"{name}\""
       :duplicate_variable(name) => "there's already a variable named \"{name}\""
+      :duplicate_family(name) => "there's already a family named \"{name}\""
       :unknown_rule(name) => "there's no rule named \"{name}\""
       :unknown_variable(name) => "there's no variable named \"{name}\""
+      :unknown_meter(name) => "there's no meter named \"{name}\""
+      :empty_family(name) => "the family \"{name}\" has no meters"
+      :meter_listed_twice(name) => "the meter \"{name}\" is listed twice in the families"
+      :family_named_like_meter(name) => "the family \"{name}\" has the name of a meter outside it"
     }
   }
 }
@@ -49,7 +60,14 @@ pub fn Rulebook.variable(edit self, name: Str, initial: Int) fails RulebookError
   @variables[name] = initial
 }
 
-// Fails if any expression uses a name that isn't defined, even one that would never be run.
+// Lists meters that may alternate within a poem. They keep the order in which they're added.
+pub fn Rulebook.family(edit self, name: Str, take meters: List<Text>) fails RulebookError {
+  if @families.has(name) { fail :duplicate_family(name) }
+  @families[name] = meters
+}
+
+// Fails if any expression uses a name that isn't defined, even one that would never be run, or if
+// there's a mistake in the families.
 // `max_steps` limits running the rules ahead of time, in place of the built-in limit.
 pub fn Rulebook.compile(self, max_steps: Int? = none) -> Program fails RulebookError {
   // It runs the editors' rules, which may never end by themselves.
@@ -67,6 +85,7 @@ pub fn Rulebook.compile(self, max_steps: Int? = none) -> Program fails RulebookE
     }
   }
 
+  families = Families.of(@families, @meters)
   steps = max_steps else tables.default_steps(linked)
   Program {
     sieve: Network.of(linked)
@@ -74,6 +93,7 @@ pub fn Rulebook.compile(self, max_steps: Int? = none) -> Program fails RulebookE
     linked,
     shared_prefixes: prefixes.find_shared(@meters),
     meter_names: @meters.keys(),
+    families,
     variables: @variables,
     variable_names_size: @variables.keys().sum(name => name.size),
   }

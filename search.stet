@@ -9,6 +9,7 @@ pub type Program {
   sieve: Sieve?,
   shared_prefixes: List<SharedPrefix?>,
   meter_names: List<Text>,
+  families: Families,
   // Each fit starts with a copy of this, which saves hashing the names again.
   variables: Map<Text, Int>,
   variable_names_size: Size,
