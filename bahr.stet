@@ -10,6 +10,7 @@ part expressions, families, planning, rulebook, search
 
 import ./sieve/chart { Chart }
 import ./sieve/network { Network }
+import ./sieve/selection { Selection }
 import ./sieve/survey { Survey }
 import ./sieve/tables { Tables }
 import ./vm/bytecode { Fragment, Instruction, Offset, Op }

@@ -292,3 +292,55 @@ test "families are in the order of their earliest meters, and any other meter is
   expect families.names.keys() == ["early", "b", "late"]
   expect families.of_meter == [0, 1, 2, 2, 0]
 }
+
+fn all_fits(take search: Search) -> List<Fit> {
+  var fits = List<Fit>()
+  while search.next(Int.max_value()) is some(fit) { fits.push(fit) }
+  fits
+}
+
+test "leaving meters out changes no other meter's fits, however the line is planned" (seed: u32) {
+  set_time_limit(120s)
+  var rng = random.new(seed)
+  trial = if rng.below(2) == 0 {
+    verse.random_trial(edit rng)
+  } else {
+    loops.random_trial(edit rng)
+  }
+
+  program = trial.program
+  is_tried = program.meter_names.map(_ => rng.below(2) == 0)
+  for line in trial.lines {
+    fits = all_fits(program.search(line)) catch :overflow(_) { continue }
+    expected =
+      fits.filter(fit => program.meter_names.find(fit.meter) is some(meter) and is_tried[meter])
+    search = Search { ..program.search(line), tried: Selection.of(is_tried) }
+    expect all_fits(search) == expected
+    expect all_fits(Search { ..search, guide: :unaided([]) }) == expected
+
+    network = program.charting_sieve().network
+    if Survey.of(program.linked, network, line, 1_000_000, search.tried).0 is some(found) {
+      expect all_fits(Search { ..search, guide: :surveyed(found) }) == expected
+    }
+  }
+}
+
+test "a plan doesn't follow a meter that's left out, and takes few steps to pass over it" {
+  set_time_limit(120s)
+  vast = letters(40, either([text("a"), text("a")]))
+  endless = sequence([letters(1, text("a")), equal(number(0), range(number(1), number(1 << 60)))])
+  tried = Selection.only(List.filled_by(33, meter => meter == 0))
+  line = "a".repeat(20)
+
+  var steps_left = 1_000_000
+  charted = program_of([letters(20, text("a"))] + List.filled(32, vast))
+  expect charted.plan(line, edit steps_left, tried) is :charted(found, _) and found.meters == [0]
+  expect 1_000_000 - steps_left < 60
+
+  // A range this long isn't in the tables.
+  steps_left = 1_000_000
+  surveyed = program_of([letters(20, text("a"))] + List.filled(32, endless))
+  expect surveyed.plan(line, edit steps_left, tried) is :surveyed(survey)
+    and survey.farthest == [20] + List.filled(32, Size(0))
+  expect 1_000_000 - steps_left < 500
+}

@@ -11,14 +11,16 @@ type Guide =
   | charted(Chart, Size)
   // The meters that may fit are run in full.
   | surveyed(Survey)
-  // Every meter is run, unless it begins like one that failed. Each that has been left is listed.
+  // Every meter is run, unless it's left out or begins like one that failed. Each that has been
+  // left is listed.
   | unaided(List<Attempt>)
 
 // How far a meter got into the line, and into its own code.
 type Attempt { farthest: Size, instructions: Size }
 
-// A meter that was given up might have gone on to any of its code, so it rules out no other.
-const given_up_attempt = Attempt { farthest: 0, instructions: Size.largest() }
+// A meter that was given up or left out might have gone on to any of its code, so it rules out no
+// other.
+const unfinished_attempt = Attempt { farthest: 0, instructions: Size.largest() }
 
 // A plan covers every reading, so on a line that has a vast number it would hold up the first fit.
 // It's given up after this many steps for each instruction of the program.
@@ -26,14 +28,14 @@ const chart_steps_per_op = 8
 const survey_steps_per_op = 64
 
 // A plan is paid for whether or not it's given up.
-fn Program.plan(self, line: Str, edit steps_left: Int) -> Guide {
+fn Program.plan(self, line: Str, edit steps_left: Int, tried: Selection = :all) -> Guide {
   claim old steps_left - steps_left
     == Chart.of.calls.sum(call => call.result?.1 else 0)
       + Survey.of.calls.sum(call => call.result?.1 else 0)
 
   sieve = @sieve else return :unaided([])
   (charted, chart_steps) =
-    Chart.of(sieve.tables, sieve.network, line, @plan_limit(steps_left, chart_steps_per_op))
+    Chart.of(sieve.tables, sieve.network, line, @plan_limit(steps_left, chart_steps_per_op), tried)
   steps_left -= chart_steps
   if take charted is some(found) { return :charted(found, 0) }
 
@@ -41,7 +43,7 @@ fn Program.plan(self, line: Str, edit steps_left: Int) -> Guide {
   if @meter_names.size == 1 { return :unaided([]) }
 
   (surveyed, survey_steps) =
-    Survey.of(@linked, sieve.network, line, @plan_limit(steps_left, survey_steps_per_op))
+    Survey.of(@linked, sieve.network, line, @plan_limit(steps_left, survey_steps_per_op), tried)
   steps_left -= survey_steps
   :surveyed(surveyed else return :unaided([]))
 }
@@ -81,7 +83,7 @@ fn Search.start_meter(edit self) {
     }
     :surveyed(found) => while found.may_fit.get(@meter) == false { @meter += 1 }
     :unaided(attempts) => {
-      while @program.known_attempt(attempts) is some(attempt) {
+      while @program.known_attempt(attempts, @tried) is some(attempt) {
         decreases @program.shared_prefixes.size - attempts.size
 
         attempts.push(attempt)
@@ -96,8 +98,11 @@ fn Search.start_meter(edit self) {
 
 // The next meter would fail just as an earlier one did, if that ran only code that the two share.
 // An attempt that had a fit never qualifies, since it ran the instructions after its body.
-fn Program.known_attempt(self, attempts: [Attempt]) -> Attempt? {
-  prefix = try (try @shared_prefixes.get(attempts.size))
+fn Program.known_attempt(self, attempts: [Attempt], tried: Selection) -> Attempt? {
+  shared = try @shared_prefixes.get(attempts.size)
+  if not tried.has(attempts.size) { return unfinished_attempt }
+
+  prefix = try shared
   earlier = attempts[prefix.meter]
   if earlier.instructions <= prefix.size { earlier } else { none }
 }

@@ -98,6 +98,7 @@ pub type Search {
   program: read Program,
   line: Str,
   machine: Machine,
+  tried: Selection = :all,
   guide: Guide = :unplanned,
   // The meter that's being tried. All of those before it have finished, or were given up.
   meter: Size = 0,
@@ -149,7 +150,7 @@ pub fn Search.give_up(edit self) {
   if @state is :unstarted | :started { return }
 
   @given_up.add(@meter)
-  @leave_meter(given_up_attempt)
+  @leave_meter(unfinished_attempt)
   @state = :unstarted
 }
 
@@ -202,7 +203,7 @@ fn Search.advance(edit self, edit steps_left: Int) -> Fit? fails SearchError {
   }
 
   if @state is :overflowed { fail :overflow(@program.meter_names[@meter]) }
-  if @guide is :unplanned { @guide = @program.plan(@line, edit steps_left) }
+  if @guide is :unplanned { @guide = @program.plan(@line, edit steps_left, @tried) }
   if @state is :unstarted { @start_meter() }
   @state = :started
 

@@ -5,6 +5,7 @@ import ../vm/moves { Branch, meter_bit, no_branch }
 import ./lattice { Arrival, Lattice, Place }
 import ./network { Network, Span, finished, nowhere }
 import ./reader { unknown_leaf }
+import ./selection { Selection }
 import ./tables { Tables, common_group }
 
 // Where a reading stands, after one more move than the visit `parent`.
@@ -43,7 +44,13 @@ const max_children = 128
 
 // Returns the chart and the steps that it took. There's no chart if it takes too many steps or
 // visits, or needs something that isn't in the tables.
-pub fn Chart.of(known: Tables, merged: Network, line: [u8], max_steps: Size) -> (Chart?, Size) {
+pub fn Chart.of(
+  known: Tables,
+  merged: Network,
+  line: [u8],
+  max_steps: Size,
+  tried: Selection,
+) -> (Chart?, Size) {
   claim if result.0 is not none { Chart.follow_any never returned false }
   claim Chart.follow_any.calls.size <= result.1 <= max_steps
   claim if result.0 is some(chart) { result.1 >= chart.count }
@@ -62,8 +69,14 @@ pub fn Chart.of(known: Tables, merged: Network, line: [u8], max_steps: Size) -> 
     invariant done <= chart.count and chart.allowance <= max_steps
     invariant Chart.follow_any.calls.size <= done  // Each call is for a visit, which took a step.
 
-    if not chart.follow_any(known, merged, line, u16(done)) {
+    if not chart.follow_any(known, merged, tried, line, u16(done)) {
       return (none, max_steps - chart.steps_left())
+    }
+
+    // The fast loop would follow the meters that are left out too.
+    if tried is not :all {
+      done += 1
+      continue
     }
 
     room = min(chart.visits.size, chart.limit())
@@ -111,7 +124,14 @@ fn follow_simple(
 }
 
 // Follows a visit of any kind. Returns false if the chart has to be given up.
-fn Chart.follow_any(edit self, known: Tables, merged: Network, line: [u8], index: u16) -> Bool {
+fn Chart.follow_any(
+  edit self,
+  known: Tables,
+  merged: Network,
+  tried: Selection,
+  line: [u8],
+  index: u16,
+) -> Bool {
   proved require index < @count
 
   // What the tables don't know is never taken for a piece with no results.
@@ -124,16 +144,20 @@ fn Chart.follow_any(edit self, known: Tables, merged: Network, line: [u8], index
 
   first_child = @count
   visit = @visits[index]
-  if visit.node == finished and not @add_reading(known, merged, index) { return false }
+  if visit.node == finished and not @add_reading(known, merged, tried, index) { return false }
 
   // Places are explored in order, so any that come before this one have to be paid for too.
   if not @spend(max(visit.arrival.place - @lattice.explored, 0)) { return false }
 
   @lattice.explore(known, line, visit.arrival.place)
   for link in merged.links_from(visit.node) {
+    (is_tried, steps) = tried.has_any(link.meters.of(merged.meters))
+    if not @spend(1 + steps) { return false }
+    if not is_tried { continue }
+
     seat = known.seats[link.piece]
     leaf = @lattice.leaf(known, seat.group, line, visit.arrival.place)
-    if not @spend(1) or leaf == unknown_leaf { return false }
+    if leaf == unknown_leaf { return false }
 
     for hop in known.outcomes[leaf].hops.of(known.hops) {
       node = link.target_after(hop.length)
@@ -162,13 +186,21 @@ fn Chart.spend(edit self, steps: Size) -> Bool {
 }
 
 // Adds a finished visit and its ancestors to the branches. Returns false if the steps run out.
-fn Chart.add_reading(edit self, known: Tables, merged: Network, last: u16) -> Bool {
+fn Chart.add_reading(
+  edit self,
+  known: Tables,
+  merged: Network,
+  tried: Selection,
+  last: u16,
+) -> Bool {
   ending = merged.links_from(@visits[@visits[last].parent].node)[0]
   meters = ending.meters.of(merged.meters)
-  if not @spend(meters.size) { return false }
+  if not @spend(tried.steps_to_list(meters)) { return false }
 
   var bits: u32 = 0
   for meter in meters {
+    if not tried.has(meter) { continue }
+
     @meters.push(meter)
     bits |= meter_bit(meter)
   }

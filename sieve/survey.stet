@@ -5,8 +5,9 @@ import ../vm/linker { Linked }
 import ../vm/machine { Context, Machine }
 import ../vm/outlines { ending }
 import ./network { Network, Span }
+import ./selection { Selection }
 
-// Both lists have an item for each meter.
+// Both lists have an item for each meter. One that's left out can't fit, and gets nowhere.
 pub data Survey { may_fit: List<Bool>, farthest: List<Size> }
 
 // The context is a position in the surveyor's `contexts`.
@@ -17,6 +18,7 @@ data Findings { places: Span, farthest: Size }
 
 type Surveyor {
   linked: read Linked,
+  tried: Selection,
   line: [u8],
   machine: Machine,
   steps_left: Int,
@@ -30,7 +32,13 @@ const steps_per_link = 16
 
 // Returns the survey and the steps that it took. There's no survey if the steps run out or a number
 // overflows, and then nothing is known.
-pub fn Survey.of(linked: Linked, merged: Network, line: [u8], max_steps: Size) -> (Survey?, Size) {
+pub fn Survey.of(
+  linked: Linked,
+  merged: Network,
+  line: [u8],
+  max_steps: Size,
+  tried: Selection = :all,
+) -> (Survey?, Size) {
   claim if result.0 is not none { Surveyor.read_piece never returned none }
   claim every Surveyor.follow(surveyor) returned _ { result.1 == max_steps - surveyor.steps_left }
 
@@ -39,6 +47,7 @@ pub fn Survey.of(linked: Linked, merged: Network, line: [u8], max_steps: Size) -
 
   var surveyor = Surveyor {
     linked,
+    tried,
     line,
     machine: Machine(linked.initial_values),
     steps_left: max_steps,
@@ -59,13 +68,20 @@ fn Surveyor.follow(edit self, merged: Network) -> Survey? {
     if not visited.add((node, place)) { continue }
 
     for link in merged.links_from(node) {
-      findings = try @read_piece(link.piece, place)
       meters = link.meters.of(merged.meters)
-      steps = steps_per_link + meters.size + findings.places.of(@places).size
-      if steps > @steps_left { return none }
+      (is_tried, steps_to_pass) = @tried.has_any(meters)
+      if not is_tried {
+        if not @spend(1 + steps_to_pass) { return none }
+        continue
+      }
 
-      @steps_left -= steps
+      findings = try @read_piece(link.piece, place)
+      steps = steps_per_link + @tried.steps_to_list(meters) + findings.places.of(@places).size
+      if not @spend(steps) { return none }
+
       for meter in meters {
+        if not @tried.has(meter) { continue }
+
         survey.farthest[meter] = max(survey.farthest[meter], findings.farthest)
         if link.piece == ending and place.position == @line.size { survey.may_fit[meter] = true }
       }
@@ -77,6 +93,13 @@ fn Surveyor.follow(edit self, merged: Network) -> Survey? {
   }
 
   survey
+}
+
+// Takes this many steps and returns true, unless there aren't that many.
+fn Surveyor.spend(edit self, steps: Int) -> Bool {
+  if steps > @steps_left { return false }
+  @steps_left -= steps
+  true
 }
 
 fn Surveyor.read_piece(edit self, piece: u32, place: Place) -> Findings? {
