@@ -11,6 +11,8 @@ type Prospects {
   acts: ByteSet,
   // It may get to the end of its rule, and then the caller decides.
   leaves: ByteSet,
+  // Whatever the byte, it may end a syllable first, which only a partial reading would show.
+  may_mark: Bool = false,
 }
 
 const anything = Prospects { acts: all_bytes, leaves: no_bytes }
@@ -28,6 +30,7 @@ pub fn add_filters(edit code: Code) {
     code.filters.push(Filter {
       first: prospects[address + 1].possible(),
       second: prospects[address + 1 + offset].possible(),
+      may_mark: prospects[address + 1].may_mark or prospects[address + 1 + offset].may_mark,
     })
 
     is_choice = code.ops[address] is :choice(_)
@@ -80,6 +83,7 @@ fn prospects_at(address: Size, code: Code, known: [Prospects]) -> Prospects {
       known[next].union(known[next + offset])
     :range => known[next + 1]
     :resume_range => known[address - 1]
+    :end_syllable(_) => Prospects { ..known[next], may_mark: true }
 
     // These either fail or go on, and backtracking undoes them.
     :number(_)
@@ -90,7 +94,6 @@ fn prospects_at(address: Size, code: Code, known: [Prospects]) -> Prospects {
       | :compare(_)
       | :after(_)
       | :at_end
-      | :end_syllable(_)
       | :push_position
       | :fence
       | :end_look(_) => known[next]
@@ -104,7 +107,11 @@ fn reads(first_bytes: [u8]) -> Prospects {
 fn Prospects.possible(self) -> ByteSet { @acts.union(@leaves) }
 
 fn Prospects.union(self, other: Prospects) -> Prospects {
-  Prospects { acts: @acts.union(other.acts), leaves: @leaves.union(other.leaves) }
+  Prospects {
+    acts: @acts.union(other.acts),
+    leaves: @leaves.union(other.leaves),
+    may_mark: @may_mark or other.may_mark,
+  }
 }
 
 // The prospects of calling a rule that has these ones.
@@ -112,5 +119,6 @@ fn Prospects.followed_by(self, rest: Prospects) -> Prospects {
   Prospects {
     acts: @acts.union(@leaves.intersection(rest.acts)),
     leaves: @leaves.intersection(rest.leaves),
+    may_mark: @may_mark or (@leaves != no_bytes and rest.may_mark),
   }
 }

@@ -17,6 +17,8 @@ pub type Machine {
   // In an outline, the first of the moves that may come next.
   branch: u16 = no_branch,
   stack: Stack = Stack(),
+  // With a goal, `run` keeps the partial reading, and tries no more once that has got this far.
+  pub goal: Size? = none,
 }
 
 // What a lookahead's fence is replaced with once its body has had a result.
@@ -176,7 +178,7 @@ pub fn Machine.run(edit self, code: Code, line: [u8], edit steps_left: Int) -> S
         }
       }
       :at_end => if @reading.position == line.size { continue }
-      :end_syllable(label) => if @reading.mark(label) {
+      :end_syllable(label) => if @reading.mark(label) and not @stop_at_goal() {
         value = label
         continue
       }
@@ -186,7 +188,9 @@ pub fn Machine.run(edit self, code: Code, line: [u8], edit steps_left: Int) -> S
       }
       :filtered_choice(offset, index) => {
         next_byte = line.get(@reading.position) else end_of_line
-        if not code.filters[index].first.has(next_byte) {
+        if @goal is not none and code.filters[index].may_mark {
+          @suspend(pc + offset)
+        } else if not code.filters[index].first.has(next_byte) {
           pc += offset
         } else if code.filters[index].second.has(next_byte) {
           @suspend(pc + offset)
@@ -288,6 +292,17 @@ inline fn Machine.resume(edit self) -> u32? {
 fn Machine.cut(edit self, fence: Size) {
   if @reading.choices.get(fence) is some(oldest_dropped) { @stack.release(oldest_dropped.stack) }
   @reading.cut(fence)
+}
+
+// Called when a syllable has ended. If the goal is reached, this drops every choice and returns
+// true.
+inline fn Machine.stop_at_goal(edit self) -> Bool {
+  goal = @goal else return false
+  @reading.keep_if_farthest()
+  if @reading.boundaries.kept_end() < goal { return false }
+
+  @cut(0)
+  true
 }
 
 // Only the choice sees the rest of the range, so it's pushed just while the stack is saved.

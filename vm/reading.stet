@@ -62,6 +62,10 @@ pub type Reading {
   claim @is_looking or @position <= @farthest
   claim every choice in @choices { choice.is_looking or choice.position <= @farthest }
   claim every method except [restart, advance] { @farthest == old @farthest }
+  // The partial reading is only ever a copy of a real one, and isn't past the farthest point
+  // either.
+  claim every method except [restart, keep_if_farthest] { @boundaries.kept == old @boundaries.kept }
+  claim @boundaries.kept_end() <= @farthest
 
 pub spec fn Reading.progress(self) -> Progress {
   Progress {
@@ -83,7 +87,7 @@ pub fn Reading.restart(edit self) {
   // One meter leaves nothing behind for the next.
   claim @progress()
     == Progress { position: 0, syllables: [], values: @initial_values, is_looking: false }
-  claim @choices.is_empty() and @farthest == 0
+  claim @choices.is_empty() and @farthest == 0 and @boundaries.kept.is_empty()
   claim never panics
 
   @position = 0
@@ -91,6 +95,7 @@ pub fn Reading.restart(edit self) {
   @is_looking = false
   @choices.clear()
   @boundaries.rewind(0)
+  @boundaries.drop_kept()
   @variables.rewind(0)
 }
 
@@ -113,6 +118,18 @@ pub inline fn Reading.start_looking(edit self) {
 
 // Ends a syllable here, and returns true, unless that syllable would be empty.
 pub inline fn Reading.mark(edit self, label: Int) -> Bool { @boundaries.mark(@position, label) }
+
+// Keeps the syllables so far as the partial reading, unless they're a lookahead's, or an earlier
+// one's went as far.
+pub fn Reading.keep_if_farthest(edit self) {
+  spec is_farthest =
+    not (old @is_looking) and (old @boundaries).last_end() > (old @boundaries).kept_end()
+
+  claim @boundaries.kept == if is_farthest { @boundaries.marked } else { old @boundaries.kept }
+  claim @progress() == (old self).progress()
+
+  if not @is_looking and @boundaries.last_end() > @boundaries.kept_end() { @boundaries.keep() }
+}
 
 // Divides all that has been read, and no more. Returns none if there's no syllable to cover it.
 pub fn Reading.divide(self) -> List<Syllable>? {

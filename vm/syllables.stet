@@ -7,8 +7,17 @@ pub data Syllable { start: Size, end: Size, label: Int }
 // overlap.
 pub data Boundary { end: Size, label: Int }
 
-pub type Boundaries { pub readonly marked: List<Boundary> = [] }
+pub type Boundaries {
+  pub readonly marked: List<Boundary> = [],
+  // A copy of what was marked at some time, which rewinding leaves alone.
+  pub readonly kept: List<Boundary> = [],
+  // No boundary before this one has been marked again since that time.
+  unchanged: Size = 0,
+}
   claim every i in 0..@marked.size { start_of(@marked, i) < @marked[i].end }
+  claim every i in 0..@kept.size { start_of(@kept, i) < @kept[i].end }
+  claim @unchanged <= @kept.size
+    and every i in 0..min(@unchanged, @marked.size) { @kept[i] == @marked[i] }
 
 fn start_of(marked: [Boundary], index: Size) -> Size {
   require index <= marked.size
@@ -39,12 +48,45 @@ pub fn Boundaries.mark(edit self, end: Size, label: Int) -> Bool {
   claim @marked == if result { old @marked + [Boundary { end, label }] } else { old @marked }
 
   if end <= start_of(@marked, @marked.size) { return false }
+  @unchanged = min(@unchanged, @marked.size)
   @marked.push(Boundary { end, label })
   true
 }
 
 // Forgets the syllables that were marked since there were `count` of them.
 pub fn Boundaries.rewind(edit self, count: Size) { @marked.truncate(count) }
+
+// Only what's new is copied, so this costs no more than marking it did.
+pub fn Boundaries.keep(edit self) {
+  claim @kept == @marked and @marked == old @marked
+
+  @kept.truncate(min(@unchanged, @marked.size))
+  @kept.extend(@marked[@kept.size..])
+  @unchanged = @marked.size
+}
+
+pub fn Boundaries.drop_kept(edit self) {
+  claim @kept.is_empty() and @marked == old @marked
+
+  @unchanged = 0
+  @kept.clear()
+}
+
+pub fn Boundaries.kept_end(self) -> Size { start_of(@kept, @kept.size) }
+
+// The last one isn't stretched over what was read after it.
+pub fn Boundaries.kept_syllables(self) -> List<Syllable> {
+  claim is_end_to_end(result, @kept_end())
+  claim result.size == @kept.size and every i, syllable in result {
+    syllable.end == @kept[i].end and syllable.label == @kept[i].label
+  }
+
+  List.filled_by(@kept.size, i => Syllable {
+    start: start_of(@kept, i),
+    end: @kept[i].end,
+    label: @kept[i].label,
+  })
+}
 
 // Divides a line that has been read to its end. The last syllable takes whatever was read after
 // it, such as punctuation. Returns none if there's text, but no syllable to cover it.
