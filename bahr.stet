@@ -6,7 +6,7 @@
 
 pub module
 
-part expressions, families, planning, rulebook, search
+part expressions, families, planning, rulebook, search, tally
 
 import ./sieve/chart { Chart }
 import ./sieve/network { Network }
