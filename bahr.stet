@@ -1,12 +1,12 @@
 // A goal-directed machine for fitting lines of verse to meters.
 //
 // Build expressions by calls (expressions.stet), name them in a Rulebook (rulebook.stet), and scan
-// lines with the Program that it compiles (search.stet and planning.stet). Positions are byte
-// offsets into the line.
+// lines with the Program that it compiles (search.stet and planning.stet), or whole poems
+// (poems.stet). Positions are byte offsets into the line.
 
 pub module
 
-part expressions, families, planning, rulebook, search, tally
+part expressions, families, misses, planning, poems, rulebook, search, tally
 
 import ./sieve/chart { Chart }
 import ./sieve/network { Network }

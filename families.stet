@@ -27,3 +27,13 @@ fn Families.of(listed: Map<Text, List<Text>>, meters: Map<Text, Fragment>) -> Fa
 
   Families { names, of_meter }
 }
+
+// For each meter, whether it's in one of these families. If none are given, every meter counts.
+fn Families.meters_in(self, wanted: [Text]?) -> List<Bool> fails PoemError {
+  var is_wanted = List.filled(@names.size, wanted is none)
+  for name in wanted else [] {
+    is_wanted[@names.position(name) else fail :unknown_family(name)] = true
+  }
+
+  @of_meter.map(family => is_wanted[family])
+}

@@ -108,6 +108,7 @@ fn Program.known_attempt(self, attempts: [Attempt], tried: Selection) -> Attempt
 }
 
 fn Search.finish_meter(edit self) {
+  if @machine.goal is not none { @keep_partial() }
   instructions = @machine.code_end - @program.linked.meters[@meter]
   @leave_meter(Attempt { farthest: @machine.reading.farthest, instructions })
 }

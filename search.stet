@@ -105,6 +105,8 @@ pub type Search {
   state: MeterState = :unstarted,
   given_up: Set<Size> = Set(),
   has_fitted: Bool = false,
+  // The best of the finished meters' partial readings, if the machine has a goal.
+  partial: PartialReading? = none,
 }
 
 // The last two are how the latest `next` failed.
