@@ -11,7 +11,7 @@ const no_limit = Int.max_value()
 // The last two letters share their first byte.
 const letters: List<Text> = ["a", "b", "ā", "ī"]
 
-const variables = Map<Text, Int>.of_pairs([("u", 0), ("v", 1), ("count", 5), ("note", 7)])
+pub const variables = Map<Text, Int>.of_pairs([("u", 0), ("v", 1), ("count", 5), ("note", 7)])
 
 const rule_names: List<Text> = ["p", "q", "r"]
 
@@ -174,7 +174,7 @@ fn build_binary(operator: Operator, left: Expr, right: Expr) -> Expr {
   }
 }
 
-fn fit_of(meter: Str, state: State, line: Str) -> Fit? {
+pub fn fit_of(meter: Str, state: State, line: Str) -> Fit? {
   var syllables = List<Syllable>(), start = 0
   for index, (marked, label) in state.syllables {
     end = if index == state.syllables.size - 1 { line.size } else { marked }
@@ -207,6 +207,7 @@ fn expected_course(model: Model, meters: Map<Text, Term>) -> Course {
           fits.push((fit, reach_of(reached, false)))
         }
         :reached(at) => farthest = max(farthest, at)
+        :ended(_) => {}
         :overflow => return Course { fits, ending: :stopped(:overflow(meter)) }
       }
     }

@@ -36,10 +36,11 @@ pub data State {
   variables: Map<Text, Int>,
 }
 
-pub type Event = yielded(State) | reached(Int) | overflow
+// `ended` has the syllables so far, each time that one is ended.
+pub type Event = yielded(State) | reached(Int) | ended(List<(Int, Int)>) | overflow
 
 // A few random programs have more results than could ever be listed.
-const max_events = 20_000
+const max_events = 40_000
 
 pub data TooManyEvents {}
 
@@ -79,7 +80,8 @@ pub fn Model.events(self, term: Term, state: State) -> List<Event> fails TooMany
     :either(terms) => terms.flat_map(alternative => @events(alternative, state))
     :syllable(label, body) => for_each_result(@events(body, state), after => {
       if after.at == (after.syllables.last()?.0 else 0) { return [] }
-      yields(State { ..after, syllables: after.syllables + [(after.at, label)] }, label)
+      syllables = after.syllables + [(after.at, label)]
+      [Event.ended(syllables)] + yields(State { ..after, syllables }, label)
     })
     :once(body) => until_result(1, @events(body, state))
     :first(count, body) => until_result(count, @events(body, state))
