@@ -73,15 +73,16 @@ pub fn Chart.of(
       return (none, max_steps - chart.steps_left())
     }
 
-    // The fast loop would follow the meters that are left out too.
-    if tried is not :all {
-      done += 1
-      continue
-    }
-
     room = min(chart.visits.size, chart.limit())
-    (done, chart.count) =
-      follow_simple(known, chart.lattice.places, edit chart.visits[..room], done + 1, chart.count)
+    (done, chart.count) = follow_simple(
+      known,
+      merged,
+      tried,
+      chart.lattice.places,
+      edit chart.visits[..room],
+      done + 1,
+      chart.count,
+    )
   }
 
   chart.meters.sort()
@@ -94,6 +95,8 @@ pub fn Chart.of(
 // Returns how many have then been followed, and how many there are.
 fn follow_simple(
   known: Tables,
+  merged: Network,
+  tried: Selection,
   places: [Place],
   edit visits: [Visit],
   first: Size,
@@ -110,6 +113,9 @@ fn follow_simple(
     node = visits[done].node
     place = places[visits[done].arrival.place]
     if not place.is_simple or node == finished or known.has_rare_links[node] { break }
+
+    // If only meters that are left out come here, `follow_any` has to stop them.
+    if tried is :only(is_tried) and not is_tried[merged.some_meter_at(node)] { break }
 
     for exit in place.exits {
       target = known.targets[Int(node) * known.column_count + exit.column]

@@ -150,6 +150,9 @@ fn Network.add_meters(edit self, waits: [Wait], outlines: [u32]) -> Span {
 // The links are in the order of their pieces, so the one for `outlines.ending` would be first.
 pub fn Network.links_from(self, node: u32) -> [Link] { @nodes[node].of(@links) }
 
+// One of the meters that go on from this node, which has to have a link.
+pub fn Network.some_meter_at(self, node: u32) -> u32 { @meters[@links_from(node)[0].meters.start] }
+
 // The meters below `end` that are in any of these spans, in order.
 pub fn Network.meters_in(self, take spans: List<Span>, end: Size) -> List<u32> {
   spans.sort_by(span => span.start)
