@@ -47,9 +47,9 @@ pub fn Program.scan_poem(
 
   is_tried = @families.meters_in(families)
   tried = Selection.of(is_tried)
-  var steps_left = max_steps, found = List<LineFits>()
+  var budget = Budget(max_steps), found = List<LineFits>()
   for index, line in lines {
-    fits = @line_fits(line, tried, cost_index, edit steps_left) catch reason {
+    fits = @line_fits(line, tried, cost_index, edit budget) catch reason {
       fail :stopped(index, reason)
     }
 
@@ -65,7 +65,7 @@ pub fn Program.scan_poem(
     if family is some(number) and found[index].by_family.swap_remove(number) is some(preferred) {
       scanned.push(:fitted(preferred.fit, preferred.fit_count))
     } else {
-      miss = @miss(line, family, compared, edit steps_left) catch reason {
+      miss = @miss(line, family, compared, edit budget.steps_left) catch reason {
         fail :stopped(index, reason)
       }
 
@@ -88,14 +88,35 @@ fn Program.line_fits(
   line: Str,
   tried: Selection,
   cost_index: Size?,
-  edit steps_left: Int,
+  edit budget: Budget,
 ) -> LineFits fails SearchError {
   var search = @search(line), fits = LineFits {}
   search.tried = tried
-  while search.advance(edit steps_left) is some(fit) {
+  search.guide = budget.plan((edit steps_left) => @plan(line, edit steps_left, tried))
+  while search.advance(edit budget.steps_left) is some(fit) {
     cost = if cost_index is some(index) { fit.variables.value_at(index) } else { 0 }
     fits.add(@families.of_meter[search.meter], fit, cost)
   }
 
   fits
+}
+
+// A plan may take three quarters of the steps that it's offered, and come to nothing. If every
+// line's were offered all that's left, a few of them could leave none for running the meters.
+type Budget { steps_left: Int, largest_offer: Int }
+
+fn Budget.new(max_steps: Int) -> Budget {
+  Budget { steps_left: max_steps, largest_offer: max_steps }
+}
+
+// The offer shrinks by four steps for every three that are taken, so a poem's plans together get at
+// most three quarters of its steps.
+fn Budget.plan(edit self, make_plan: fn(edit Int) -> Guide) -> Guide {
+  offer = min(@steps_left, @largest_offer)
+  var unused = offer
+  guide = make_plan(edit unused)
+  taken = offer - unused
+  @steps_left -= taken
+  @largest_offer -= taken + taken.ceil_div(3)
+  guide
 }

@@ -160,3 +160,36 @@ test "a poem that fails says why, and counts its lines from 1" {
   expect "{PoemError.stopped(1, :overflow("big"))}"
     == `in line 2, a number grew too large while the search was trying "big"`
 }
+
+test "plans that come to nothing leave a quarter of the poem's steps for the meters" {
+  set_time_limit(120s)
+
+  // A plan has to pass over each of these, but running "one" takes seven steps for a line.
+  var book = book_of([("one", a())])
+  for index in 0..1000 { book.meter("{index}", syllable(index, text("b"))) }
+  poem = book.compile().scan_poem(List.filled<Text>(100, "a"), 4 * 700, families: ["one"])
+  expect tally_of(poem) == "(one, 100, 0)"
+}
+
+test "a poem of one line that fits takes just the steps that the line does by itself" {
+  program =
+    book_of([("long", sequence(List.filled(20, either([b(), a()])))), ("short", a())]).compile()
+  (line, max_steps) = ("a".repeat(20), each(0..200))
+  is_scanned = (program.scan(line, max_steps) is :fits(_)) catch :out_of_steps(_) { false }
+  is_poem_scanned = (program.scan_poem([line], max_steps).tally.size == 1) catch :stopped(0, _) {
+    false
+  }
+
+  expect is_poem_scanned == is_scanned
+  if max_steps is 0 | 199 { expect is_scanned == (max_steps == 199) }
+}
+
+test "meters that are known to fail take no steps, though a miss lists them" {
+  set_time_limit(120s)
+  var book = Rulebook()
+  for index in 0..1000 { book.meter("{index}", sequence([a(), b(), text("{index}")])) }
+  poem = book.compile().scan_poem(List.filled<Text>(10, "ax"), 4 * 10 * 6)
+  expect poem.lines.all(
+    line => line is :missed(miss) and miss.meters.size == 1000 and miss.partial?.meter == "0"
+  )
+}
