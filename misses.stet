@@ -17,15 +17,18 @@ Miss is Shown {
   }
 }
 
-// None of the tried meters may fit the line. The tables leave out the syllables of a rule that goes
-// on to fail, so the meters have to be run in full.
-fn Program.miss(self, line: Str, family: Size?, tried: Selection, edit steps_left: Int) -> Miss
+// None of the tried meters may fit the line.
+fn Program.miss(self, line: Str, family: Size?, tried: Selection, edit budget: Budget) -> Miss
     fails SearchError {
   var search = @search(line)
   search.tried = tried
-  search.guide = :unaided([])
+  search.guide = budget.plan((edit steps_left) => @plan_miss(line, edit steps_left, tried))
   search.machine.goal = line.size
-  if search.advance(edit steps_left) is not none { panic("these meters had no fit before") }
+  if search.guide is :surveyed(Survey { last_syllable: some(last), .. }) {
+    search.machine.goal = last.end
+  }
+
+  if search.advance(edit budget.steps_left) is not none { panic("these meters had no fit before") }
 
   (position, meters) = search.farthest()
   Miss {
@@ -34,6 +37,20 @@ fn Program.miss(self, line: Str, family: Size?, tried: Selection, edit steps_lef
     meters: meters.filter(meter => tried.has(meter)).map(meter => @meter_names[meter]),
     partial: search.partial,
   }
+}
+
+// A chart is no use, since the tables leave out the syllables of a rule that goes on to fail. But
+// after a survey, only the meter that has the partial reading needs to be run.
+fn Program.plan_miss(self, line: Str, edit steps_left: Int, tried: Selection) -> Guide {
+  sieve = @sieve else return :unaided([])
+  limit = @plan_limit(steps_left, survey_steps_per_op)
+  (surveyed, steps) =
+    Survey.of(@linked, sieve.network, line, limit, tried, finds_last_syllable: true)
+  steps_left -= steps
+
+  var survey = surveyed else return :unaided([])
+  if survey.last_syllable is some(last) { survey.may_fit[last.meter] = true }
+  :surveyed(survey)
 }
 
 // Takes the partial reading of the meter that has just finished, unless an earlier one got as far.

@@ -65,7 +65,7 @@ pub fn Program.scan_poem(
     if family is some(number) and found[index].by_family.swap_remove(number) is some(preferred) {
       scanned.push(:fitted(preferred.fit, preferred.fit_count))
     } else {
-      miss = @miss(line, family, compared, edit budget.steps_left) catch reason {
+      miss = @miss(line, family, compared, edit budget) catch reason {
         fail :stopped(index, reason)
       }
 

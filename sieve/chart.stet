@@ -157,9 +157,9 @@ fn Chart.follow_any(
 
   @lattice.explore(known, line, visit.arrival.place)
   for link in merged.links_from(visit.node) {
-    (is_tried, steps) = tried.has_any(link.meters.of(merged.meters))
+    (first_tried, steps) = tried.first_of(link.meters.of(merged.meters))
     if not @spend(1 + steps) { return false }
-    if not is_tried { continue }
+    if first_tried is none { continue }
 
     seat = known.seats[link.piece]
     leaf = @lattice.leaf(known, seat.group, line, visit.arrival.place)

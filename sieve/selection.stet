@@ -17,10 +17,10 @@ pub inline fn Selection.has(self, meter: Size) -> Bool {
 // A line can bring a plan past the same meters many times, so passing over this many takes a step.
 const meters_per_step = 16
 
-// Whether any of these meters is tried, and the steps that it took to find out.
-pub fn Selection.has_any(self, meters: [u32]) -> (Bool, Size) {
-  first = meters.find_where(meter => @has(meter))
-  (first is not none, (first else meters.size) / meters_per_step)
+// The first of these meters that's tried, and the steps that it took to find.
+pub fn Selection.first_of(self, meters: [u32]) -> (u32?, Size) {
+  passed = meters.find_where(meter => @has(meter)) else meters.size
+  (meters.get(passed), passed / meters_per_step)
 }
 
 // The steps that it takes to list those of these meters that are tried.

@@ -8,13 +8,16 @@ import ./network { Network, Span }
 import ./selection { Selection }
 
 // Both lists have an item for each meter. One that's left out can't fit, and gets nowhere.
-pub data Survey { may_fit: List<Bool>, farthest: List<Size> }
+pub data Survey { may_fit: List<Bool>, farthest: List<Size>, last_syllable: LastSyllable? = none }
+
+// The farthest that a syllable was ended outside a lookahead, and the first meter to end one there.
+pub data LastSyllable { end: Size, meter: u32 }
 
 // The context is a position in the surveyor's `contexts`.
 data Place { position: Size, context: Size }
 
-// Where each of a piece's results leads, and how far it read.
-data Findings { places: Span, farthest: Size }
+// Where each of a piece's results leads, how far it read, and how far it ended a syllable, or 0.
+data Findings { places: Span, farthest: Size, last_end: Size }
 
 type Surveyor {
   linked: read Linked,
@@ -31,13 +34,14 @@ type Surveyor {
 const steps_per_link = 16
 
 // Returns the survey and the steps that it took. There's no survey if the steps run out or a number
-// overflows, and then nothing is known.
+// overflows, and then nothing is known. It only has a `last_syllable` if that's asked for.
 pub fn Survey.of(
   linked: Linked,
   merged: Network,
   line: [u8],
   max_steps: Size,
   tried: Selection = :all,
+  finds_last_syllable: Bool = false,
 ) -> (Survey?, Size) {
   claim if result.0 is not none { Surveyor.read_piece never returned none }
   claim every Surveyor.follow(surveyor) returned _ { result.1 == max_steps - surveyor.steps_left }
@@ -52,6 +56,9 @@ pub fn Survey.of(
     machine: Machine(linked.initial_values),
     steps_left: max_steps,
   }
+
+  // This goal is never reached, so each piece still has all of its results.
+  if finds_last_syllable { surveyor.machine.goal = Size.largest() }
 
   survey = surveyor.follow(merged)
   (survey, max_steps - surveyor.steps_left)
@@ -69,8 +76,8 @@ fn Surveyor.follow(edit self, merged: Network) -> Survey? {
 
     for link in merged.links_from(node) {
       meters = link.meters.of(merged.meters)
-      (is_tried, steps_to_pass) = @tried.has_any(meters)
-      if not is_tried {
+      (first_tried, steps_to_pass) = @tried.first_of(meters)
+      first_meter = first_tried else {
         if not @spend(1 + steps_to_pass) { return none }
         continue
       }
@@ -78,6 +85,10 @@ fn Surveyor.follow(edit self, merged: Network) -> Survey? {
       findings = try @read_piece(link.piece, place)
       steps = steps_per_link + @tried.steps_to_list(meters) + findings.places.of(@places).size
       if not @spend(steps) { return none }
+
+      if findings.last_end > 0 {
+        survey.note(LastSyllable { end: findings.last_end, meter: first_meter })
+      }
 
       for meter in meters {
         if not @tried.has(meter) { continue }
@@ -93,6 +104,15 @@ fn Surveyor.follow(edit self, merged: Network) -> Survey? {
   }
 
   survey
+}
+
+fn Survey.note(edit self, syllable: LastSyllable) {
+  if @last_syllable is some(known)
+      and (known.end, -Int(known.meter)) >= (syllable.end, -Int(syllable.meter)) {
+    return
+  }
+
+  @last_syllable = syllable
 }
 
 // Takes this many steps and returns true, unless there aren't that many.
@@ -134,7 +154,12 @@ fn Surveyor.read_piece(edit self, piece: u32, place: Place) -> Findings? {
     }
   }
 
-  findings = Findings { places: Span(first, @places.size), farthest: @machine.reading.farthest }
+  findings = Findings {
+    places: Span(first, @places.size),
+    farthest: @machine.reading.farthest,
+    last_end: @machine.reading.boundaries.kept_end(),
+  }
+
   @findings[(piece, place)] = findings
   findings
 }

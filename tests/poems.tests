@@ -193,3 +193,23 @@ test "meters that are known to fail take no steps, though a miss lists them" {
     line => line is :missed(miss) and miss.meters.size == 1000 and miss.partial?.meter == "0"
   )
 }
+
+test "a miss doesn't wait for each of a vast number of readings" {
+  letter = either([a(), syllable(2, text("a"))])
+  program = book_of([("free", bahr.repeat(letter)), ("short", b())]).compile()
+  poem = program.scan_poem(["a", "a".repeat(40) + "x"], 100_000)
+  expect poem.lines[1] is :missed(Miss { position: 40, partial: some(partial), .. })
+    and partial.syllables.map(piece => piece.label) == List.filled(40, 1)
+}
+
+test "finding a partial reading comes out of the limit" {
+  // A search passes over the first alternative, since no "x" follows. But it ends a syllable first.
+  slow = sequence([bahr.range(number(1), number(10_000)), syllable(1, bahr.position()), text("x")])
+  var book = book_of([("meter", sequence([text("a"), call("rest"), text("c"), b()]))])
+  book.rule("rest", either([slow, text("b")]))
+  program = book.compile()
+  expect program.scan("abc", 100) is :no_fit(_)
+  expect program.scan_poem(["abcb", "abc"], 1000) fails :stopped(1, :out_of_steps("meter"))
+  expect lines_of(program.scan_poem(["abcb", "abc"], plenty))[1]
+    == "miss at 3 in [meter], partial meter 0-1:1"
+}
