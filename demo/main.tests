@@ -12,3 +12,20 @@ test "a line that doesn't fit is shown as far as it was read" {
     "  read as far as \"dil-e nādāñ tujhe ye kyā sūjhī \", in: khafif",
   ]
 }
+
+test "a poem is shown with its tally, and with a partial reading of the line that's missed" {
+  var stdout = FakeStdout.new()
+  with Console = edit stdout { print_poem(urdu.program(), sample_poem) }
+
+  expect stdout.out.utf8_lossy().lines() == [
+    "mujtass: 2 of 3 lines, at a cost of 6",
+    "guloñ meñ rang bhare bād-e nau-bahār chale",
+    "  mujtass, open ending (1 fit): gu·loñ·meñ·ran·g·bha·re·bā·d-e·nau·ba·hā·r·cha·le  -=-=--==-=-=--=",
+    "jo ham pe guzrī so guzrī magar shab-e hijrāñ",
+    "  mujtass (1 fit): jo·ham·pe·guz·rī·so·guz·rī·ma·gar·sha·b-e·hij·rāñ  -=-=--==-=-===",
+    "hamāre ashk āqibat sañvār chale",
+    "  these rules found no complete reading in \"mujtass\"; the farthest they reached was byte 15",
+    "  read as far as \"hamāre ashk ā\", in: mujtass; mujtass, open ending",
+    "  mujtass, in part: ha·mā·re·ash·k  -=-=-",
+  ]
+}

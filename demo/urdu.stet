@@ -30,6 +30,9 @@ pub const meters: List<(Text, Text)> = [
   ("kamil", "--=-= --=-= --=-= --=-="),
 ]
 
+// Each of these may alternate with its open ending within a poem.
+const families: List<Text> = ["khafif", "mujtass", "ramal makhbun"]
+
 // The reading rules, with no meters yet.
 pub fn reading_rules() -> Rulebook {
   var book = Rulebook()
@@ -109,5 +112,6 @@ pub fn meter(pattern: Str) -> Expr fails UnknownMark {
 pub fn program() -> bahr.Program {
   var book = reading_rules()
   for (name, pattern) in meters { book.meter(name, meter(pattern)) }
+  for name in families { book.family(name, [name, "{name}, open ending"]) }
   book.compile()
 }

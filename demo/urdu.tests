@@ -1,4 +1,5 @@
-import bahr { Fit }
+import bahr { Fit, Reach }
+import ../tests/helpers { lines_of, tally_of }
 
 fn fits(line: Str) -> List<Fit> {
   :fits(found) = program().scan(line, 100_000) else return []
@@ -45,4 +46,27 @@ test "well-known lines fit the meters they were written in" {
 
 test "a pattern with an unknown mark is refused" {
   expect meter("=-u") fails UnknownMark { mark: 'u' }
+}
+
+test "a line that has lost a word is a miss in the poem's family, though other meters get farther" {
+  lines: List<Text> = [
+    "guloñ meñ rang bhare bād-e nau-bahār chale",
+    "jo ham pe guzrī so guzrī magar shab-e hijrāñ",
+    "hamāre ashk āqibat sañvār chale",
+  ]
+
+  poem = program().scan_poem(lines, 1_000_000, "shortened vowels")
+  expect tally_of(poem) == "(mujtass, 2, 6)"
+  expect poem.lines[0] is :fitted(first, 1) and first.meter == "mujtass, open ending"
+  expect poem.lines[1] is :fitted(second, 1) and second.meter == "mujtass"
+  expect lines_of(poem)[2]
+    == "miss at 15 in [mujtass; mujtass, open ending], partial mujtass 0-2:1 2-5:2 5-8:1 8-11:2 11-13:1"
+  expect program().scan(lines[2], 1_000_000)
+    == :no_fit(Reach { position: 18, meters: ["hazaj", "hazaj musaddas"] })
+}
+
+test "an open ending is in its meter's family" {
+  name = each("khafif", "mujtass", "ramal makhbun")
+  expect program().scan_poem(["x"], 1000, families: ["{name}"]).lines[0] is :missed(miss)
+    and miss.meters == ["{name}", "{name}, open ending"]
 }

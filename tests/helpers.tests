@@ -1,4 +1,4 @@
-import bahr { Expr, Fit, Program, Rulebook, Scansion }
+import bahr { Expr, Fit, Poem, Program, Rulebook, Scansion, Syllable }
 
 // More steps than any test needs.
 pub const plenty = 10_000_000
@@ -42,12 +42,32 @@ pub fn dotted(fit: Fit, line: Str) -> Text {
 }
 
 // Each syllable as start-end:label.
-pub fn spelled(fit: Fit) -> Text {
-  fit.syllables.map(syllable => "{syllable.start}-{syllable.end}:{syllable.label}").join(" ")
+pub fn spelled(fit: Fit) -> Text { spelled_out(fit.syllables) }
+
+fn spelled_out(syllables: [Syllable]) -> Text {
+  syllables.map(syllable => "{syllable.start}-{syllable.end}:{syllable.label}").join(" ")
 }
 
 // The farthest point reached, or none if the line fits.
 pub fn farthest(body: Expr, line: Str) -> Int? {
   :no_fit(reach) = checked_scan(program_of(body), line) else return none
   reach.position
+}
+
+pub fn tally_of(poem: Poem) -> Text {
+  poem.tally.map(entry => "({entry.family}, {entry.lines}, {entry.total})").join(", ")
+}
+
+// A meter and its syllables, each as start-end:label.
+fn reading_of(meter: Str, syllables: [Syllable]) -> Text { "{meter} " + spelled_out(syllables) }
+
+pub fn lines_of(poem: Poem) -> List<Text> {
+  poem.lines.map(line => match line {
+    :fitted(fit, count) => "{reading_of(fit.meter, fit.syllables)}, of {count}"
+    :missed(miss) => {
+      partial =
+        miss.partial.map(reading => reading_of(reading.meter, reading.syllables)) else "none"
+      "miss at {miss.position} in [{miss.meters.join("; ")}], partial {partial}"
+    }
+  })
 }

@@ -1,8 +1,8 @@
 import bahr {
-  Expr, Miss, Poem, PoemError, PoemLine, Program, Rulebook, Syllable, ahead, call, either, number,
-  plus, sequence, set, syllable, text,
+  Expr, Miss, Poem, PoemError, PoemLine, Program, Rulebook, ahead, call, either, number, plus,
+  sequence, set, syllable, text,
 }
-import ./helpers { plenty }
+import ./helpers { lines_of, plenty, tally_of }
 
 fn a() -> Expr { syllable(1, text("a")) }
 fn b() -> Expr { syllable(2, text("b")) }
@@ -14,24 +14,6 @@ fn book_of(meters: [(Str, Expr)]) -> Rulebook {
   book.rule("loop", call("loop"))
   for (name, body) in meters { book.meter(name, body) }
   book
-}
-
-pub fn tally_of(poem: Poem) -> Text {
-  poem.tally.map(entry => "({entry.family}, {entry.lines}, {entry.total})").join(", ")
-}
-
-fn spelled(meter: Str, syllables: [Syllable]) -> Text {
-  "{meter} " + syllables.map(piece => "{piece.start}-{piece.end}:{piece.label}").join(" ")
-}
-
-pub fn lines_of(poem: Poem) -> List<Text> {
-  poem.lines.map(line => match line {
-    :fitted(fit, count) => "{spelled(fit.meter, fit.syllables)}, of {count}"
-    :missed(miss) => {
-      partial = miss.partial.map(reading => spelled(reading.meter, reading.syllables)) else "none"
-      "miss at {miss.position} in [{miss.meters.join("; ")}], partial {partial}"
-    }
-  })
 }
 
 fn program_with_family() -> Program {
