@@ -3,7 +3,7 @@
 
 import random
 
-import bahr { Expr, Program, Rulebook, Scansion, call, either, optional, repeat, sequence }
+import bahr { Expr, Program, Reach, Rulebook, Scansion, call, either, optional, repeat, sequence }
 import ../bench/archive/corpus { Corpus }
 import ../bench/archive/site
 import ./large { check }
@@ -36,6 +36,31 @@ fn check_usual_words() {
     "500 words, unprepared",
     unprepared.preparation() is :out_of_steps
       and scan_all(unprepared, lines, 100_000_000) == scansions,
+  )
+}
+
+fn check_poems() {
+  (book, lines) = archive(500)
+  program = book.compile()
+  poem = program.scan_poem(lines, 100_000_000, "shortened vowels")
+  leaders = poem.tally[..4].map(entry => "({entry.family}, {entry.lines}, {entry.total})")
+  check(
+    "500 lines as one poem",
+    poem.tally.size == 244
+      and leaders.join(", ")
+        == "(meter 62, 18, 5), (meter 2, 16, 13), (meter 187, 16, 20), (meter 236, 15, 8)"
+      and poem.lines.count(line => line is :missed(_)) == 482,
+  )
+
+  unfitted = lines.filter(line => program.scan(line, 100_000) is :no_fit(_))
+  misses = program.scan_poem(unfitted, 20_000_000).lines
+  check(
+    "119 lines that fit nothing as one poem",
+    misses.map(line => if line is :missed(miss) {
+      Scansion.no_fit(Reach { position: miss.position, meters: miss.meters })
+    } else {
+      Scansion.fits([])
+    }) == scan_all(program, unfitted, 100_000),
   )
 }
 
@@ -77,6 +102,7 @@ fn check_free_verse() {
 
 fn main() {
   check_usual_words()
+  check_poems()
   check_many_words()
   check_free_verse()
 }

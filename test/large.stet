@@ -38,6 +38,13 @@ fn check_long_lines() {
 
   stuck = program.scan("a".repeat(size) + "x", 50 * size)
   check("a million syllables, all given up", stuck is :no_fit(reach) and reach.position == size)
+
+  // Each syllable gives a longer partial reading than the last.
+  poem = program.scan_poem(["a".repeat(size) + "x"], 200 * size)
+  check(
+    "a partial reading of a million syllables",
+    poem.lines is [:missed(miss)] and miss.partial?.syllables.size == size,
+  )
 }
 
 fn check_many_meters() {
@@ -51,6 +58,40 @@ fn check_many_meters() {
   check(
     "every meter of sixteen syllables",
     scansion is :fits(fits) and fits.any(fit => fit.meter == "-===-===-===-==="),
+  )
+}
+
+fn check_many_families() {
+  count = 1 << 16
+  var book = Rulebook()
+  for index in 0..count {
+    book.meter("{index}", syllable(0, text("a")))
+    book.family("family {index}", ["{index}"])
+  }
+
+  poem = book.compile().scan_poem(["a", "b", "a"], 10_000_000)
+  check(
+    "65,536 families that all fit",
+    poem.tally.size == count
+      and poem.tally.all(entry => entry.lines == 2)
+      and poem.tally[0].family == "family 0",
+  )
+}
+
+fn check_long_poem() {
+  count = 100_000
+  lines = List.filled_by<Text>(count, index => if index % 10 == 0 {
+    "dil-e nādāñ tujhe ye kyā sūjhī hai"
+  } else {
+    "dil-e nādāñ tujhe huā kyā hai"
+  })
+
+  poem = urdu.program().scan_poem(lines, 1000 * count, "shortened vowels")
+  check(
+    "a poem of 100,000 lines",
+    poem.tally is [only]
+      and only.lines == 90_000
+      and poem.lines.count(line => line is :missed(_)) == 10_000,
   )
 }
 
@@ -97,6 +138,8 @@ fn main() {
   check_archive()
   check_long_lines()
   check_many_meters()
+  check_many_families()
+  check_long_poem()
   check_many_given_up()
   check_many_rules()
 }

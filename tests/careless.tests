@@ -83,6 +83,22 @@ fn check(program: Program, line: Str, first_steps: Int) {
   }
 }
 
+// If a poem is scanned at all, a line is missed just where it stops by itself, and its partial
+// reading is a start of the line that's no longer than that.
+fn check_poem(program: Program, line: Str, max_steps: Int) {
+  poem = program.scan_poem([line], max_steps) catch :stopped(0, _) { return }
+  scansion = program.scan(line, max_steps)
+  :missed(miss) = poem.lines[0] else {
+    expect scansion is :fits(_)
+    return
+  }
+
+  expect scansion == :no_fit(Reach { position: miss.position, meters: miss.meters })
+  partial = miss.partial else return
+  read = partial.syllables.map(syllable => line[syllable.start..syllable.end]).join("")
+  expect line[..miss.position].starts_with(read)
+}
+
 test "careless rules don't crash, however few steps the plan has" (
   draft: Draft,
   line: Text,
@@ -91,7 +107,10 @@ test "careless rules don't crash, however few steps the plan has" (
   set_time_limit(120s)
   program = program_of(draft)
   for steps in [Int(few_steps), 5000] {
-    for tried in [line[..], "", "aāḳ𝔞"] { check(program, tried, steps) }
+    for tried in [line[..], "", "aāḳ𝔞"] {
+      check(program, tried, steps)
+      check_poem(program, tried, steps)
+    }
   }
 }
 
@@ -119,5 +138,8 @@ test "a rule that calls itself from inside any kind of expression doesn't crash"
   )
 
   program = program_of(Draft { terms: [body], initial: each(1, Int.min_value(), Int.max_value()) })
-  for line in ["", "aāḳ𝔞"] { check(program, line, 5000) }
+  for line in ["", "aāḳ𝔞"] {
+    check(program, line, 5000)
+    check_poem(program, line, 5000)
+  }
 }
