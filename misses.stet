@@ -9,6 +9,11 @@ pub data Miss { family: Text?, position: Size, meters: List<Text>, partial: Part
 // The first reading to end a syllable as far into the line as any did, outside a lookahead.
 pub data PartialReading { meter: Text, syllables: List<Syllable> }
 
+// It has a syllable, and each starts where the last one ended, from the line's start.
+spec fn PartialReading.has_no_gap(self) -> Bool {
+  @syllables.last() is some(last) and syllables.is_end_to_end(@syllables, last.end)
+}
+
 // Like a Reach, this speaks of the rules, and passes no judgment on the verse.
 Miss is Shown {
   fn text(self) -> Text {
@@ -20,6 +25,12 @@ Miss is Shown {
 // None of the tried meters may fit the line.
 fn Program.miss(self, line: Str, family: Size?, tried: Selection, edit budget: Budget) -> Miss
     fails SearchError {
+  claim if succeeds {
+    Search.advance never failed and last Search.advance returned none
+  }
+
+  claim if succeeds and result.partial is some(partial) { partial.has_no_gap() }
+
   var search = @search(line)
   search.tried = tried
   search.guide = budget.plan((edit steps_left) => @plan_miss(line, edit steps_left, tried))

@@ -39,6 +39,16 @@ pub fn Program.scan_poem(
   cost: Str? = none,
   families: [Text]? = none,
 ) -> Poem fails PoemError {
+  // A poem that was cut short is never passed off as scanned.
+  claim if succeeds {
+    Program.line_fits never failed
+      and Program.miss never failed
+      and Program.line_fits.calls.size == lines.size
+      and result.lines.size == lines.size
+  }
+
+  claim terminates
+
   cost_index = if cost is some(name) {
     @variables.position(name) else fail :unknown_variable(name)
   } else {
@@ -90,10 +100,18 @@ fn Program.line_fits(
   cost_index: Size?,
   edit budget: Budget,
 ) -> LineFits fails SearchError {
+  claim if succeeds {
+    Search.advance never failed and last Search.advance returned none
+  }
+
+  claim if succeeds { LineFits.add.calls.size == Search.advance.calls.size - 1 }
+
   var search = @search(line), fits = LineFits {}
   search.tried = tried
   search.guide = budget.plan((edit steps_left) => @plan(line, edit steps_left, tried))
   while search.advance(edit budget.steps_left) is some(fit) {
+    decreases max(budget.steps_left, 0)
+
     cost = if cost_index is some(index) { fit.variables.value_at(index) } else { 0 }
     fits.add(@families.of_meter[search.meter], fit, cost)
   }

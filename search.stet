@@ -108,6 +108,7 @@ pub type Search {
   // The best of the finished meters' partial readings, if the machine has a goal.
   partial: PartialReading? = none,
 }
+  claim if @partial is some(reading) { reading.has_no_gap() }
 
 // The last two are how the latest `next` failed.
 type MeterState = unstarted | started | out_of_steps | overflowed
