@@ -53,6 +53,8 @@ fn Program.miss(self, line: Str, family: Size?, tried: Selection, edit budget: B
 // A chart is no use, since the tables leave out the syllables of a rule that goes on to fail. But
 // after a survey, only the meter that has the partial reading needs to be run.
 fn Program.plan_miss(self, line: Str, edit steps_left: Int, tried: Selection) -> Guide {
+  claim old steps_left - steps_left == Survey.of.calls.sum(call => call.result?.1 else 0)
+
   sieve = @sieve else return :unaided([])
   limit = @plan_limit(steps_left, survey_steps_per_op)
   (surveyed, steps) =

@@ -74,7 +74,13 @@ fn Surveyor.follow(edit self, merged: Network) -> Survey? {
 
     if not visited.add((node, place)) { continue }
 
+    spec steps_before = @steps_left
+    spec pending_before = pending.size
     for link in merged.links_from(node) {
+      // Each link takes a step, so the steps run down whenever more is pending.
+      invariant 0 <= @steps_left < steps_before
+        or (@steps_left == steps_before and pending.size == pending_before)
+
       meters = link.meters.of(merged.meters)
       (first_tried, steps_to_pass) = @tried.first_of(meters)
       first_meter = first_tried else {
@@ -116,7 +122,7 @@ fn Survey.note(edit self, syllable: LastSyllable) {
 }
 
 // Takes this many steps and returns true, unless there aren't that many.
-fn Surveyor.spend(edit self, steps: Int) -> Bool {
+fn Surveyor.spend(edit self, steps: Size) -> Bool {
   if steps > @steps_left { return false }
   @steps_left -= steps
   true
