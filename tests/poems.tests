@@ -195,3 +195,13 @@ test "finding a partial reading comes out of the limit" {
   expect lines_of(program.scan_poem(["abcb", "abc"], plenty))[1]
     == "miss at 3 in [meter], partial meter 0-1:1"
 }
+
+test "an alternative that's sure to fail without ending a syllable is still passed over for a miss" {
+  vast = sequence([bahr.range(number(1), number(Int.max_value())), text("x")])
+  marking = sequence([syllable(1, bahr.position()), text("y")])
+  var book = book_of([("meter", sequence([text("a"), call("rest")]))])
+  book.rule("rest", either(each([vast, marking, b()], [marking, vast, b()])))
+  program = book.compile()
+  expect program.scan("ac", 1000) is :no_fit(_)
+  expect lines_of(program.scan_poem(["ac"], 1000)) == ["miss at 1 in [meter], partial meter 0-1:1"]
+}

@@ -86,8 +86,8 @@ pub type Instruction =
 pub data Fragment { code: List<Instruction>, spans: List<u32> }
 
 // The next bytes that could be of any use to the following instruction, and to the one at the
-// offset. `may_mark` is true if either could end a syllable on its way to failing at another byte.
-pub data Filter { first: ByteSet, second: ByteSet, may_mark: Bool }
+// offset. The flags say whether each could end a syllable on its way to failing at another byte.
+pub data Filter { first: ByteSet, second: ByteSet, first_may_mark: Bool, second_may_mark: Bool }
 
 pub data Code {
   ops: List<Op> = [],

@@ -30,7 +30,8 @@ pub fn add_filters(edit code: Code) {
     code.filters.push(Filter {
       first: prospects[address + 1].possible(),
       second: prospects[address + 1 + offset].possible(),
-      may_mark: prospects[address + 1].may_mark or prospects[address + 1 + offset].may_mark,
+      first_may_mark: prospects[address + 1].may_mark,
+      second_may_mark: prospects[address + 1 + offset].may_mark,
     })
 
     is_choice = code.ops[address] is :choice(_)

@@ -188,11 +188,10 @@ pub fn Machine.run(edit self, code: Code, line: [u8], edit steps_left: Int) -> S
       }
       :filtered_choice(offset, index) => {
         next_byte = line.get(@reading.position) else end_of_line
-        if @goal is not none and code.filters[index].may_mark {
-          @suspend(pc + offset)
-        } else if not code.filters[index].first.has(next_byte) {
+        filter = code.filters[index]
+        if not @is_worth_trying(filter.first.has(next_byte), filter.first_may_mark) {
           pc += offset
-        } else if code.filters[index].second.has(next_byte) {
+        } else if @is_worth_trying(filter.second.has(next_byte), filter.second_may_mark) {
           @suspend(pc + offset)
         }
 
@@ -292,6 +291,11 @@ inline fn Machine.resume(edit self) -> u32? {
 fn Machine.cut(edit self, fence: Size) {
   if @reading.choices.get(fence) is some(oldest_dropped) { @stack.release(oldest_dropped.stack) }
   @reading.cut(fence)
+}
+
+// An alternative that's sure to fail can still give the partial reading.
+inline fn Machine.is_worth_trying(self, may_succeed: Bool, may_mark: Bool) -> Bool {
+  may_succeed or (may_mark and @goal is not none)
 }
 
 // Called when a syllable has ended. If the goal is reached, this drops every choice and returns
