@@ -350,6 +350,7 @@ fn kept_labels(rule: Expr, line: Str, goal: Size = 100) -> List<Int> {
   var book = Rulebook(), machine = Machine([]), steps_left = 1000
   book.rule("rule", rule)
   book.rule("end", syllable(9, position()))
+  book.rule("nothing", position())
   book.meter("meter", call("rule"))
   linked = book.compile(0).linked
   machine.goal = goal
@@ -365,7 +366,9 @@ test "the machine keeps the first reading to end a syllable farthest, outside a 
 }
 
 test "an alternative that's sure to fail is still tried if it would end a syllable first" {
-  doomed = sequence([each(syllable(9, position()), call("end"), optional(call("end"))), text("x")])
+  end = syllable(9, position())
+  doomed =
+    sequence([each(end, call("end"), optional(end), sequence([call("nothing"), end])), text("x")])
   alternatives =
     each<List<Expr>>([doomed, text("b")], [text("b"), doomed], [text("y"), text("z"), doomed])
   expect kept_labels(sequence([text("a"), either(alternatives)]), "abc") == [9]
