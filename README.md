@@ -39,7 +39,8 @@ dilx: these rules found no complete reading; the farthest they reached was byte 
 ```
 
 demo/urdu.stet has fuller rules and sixteen meters to start from. `stet build demo/main.stet -o tmp/demo`
-builds a program that scans some of Ghalib's lines with them, or the lines that you pass it.
+builds a program that scans some of Ghalib's lines with them, or the lines that you pass it. Put
+`--poem` first to scan them as one poem.
 
 ## Expressions
 Every result is an Int. Where the table names none, it's the position, which is a byte offset.
@@ -85,6 +86,42 @@ often in a rule.
   too, and gets at most three quarters of them. If that isn't enough, every meter is run, and the
   answers are the same. Only a call's last instruction or fit may overdraw its steps.
 - Text is compared exactly, so give the rules and the lines the same case and Unicode form.
+
+## Poems
+`book.family(name, meters)` lists meters that may alternate within a poem. A meter that's in no family
+is one by itself, under its own name. Families are ordered by their earliest meters. A repeated name is
+refused at once. `compile` refuses an empty family, an unknown meter, a meter that's listed twice, and
+a family that's named like a meter outside it.
+
+```stet fragment
+book.family("khafif", ["khafif", "khafif, open ending"])
+poem = book.compile().scan_poem(lines, 10_000_000, cost: "shortened vowels")
+for line in poem.lines {
+  match line {
+    :fitted(fit, count) => Console.print("{fit.meter}, the best of {count}")
+    :missed(miss) => Console.print("{miss}")
+  }
+}
+```
+- `cost` names the variable that holds a fit's cost, which is otherwise 0. A line's preferred fit in
+  a family is its cheapest, or on a tie, the first to come out.
+- `families` lists the ones to try, in any order. The other meters are never run. An unknown variable
+  or family is refused before any line is read.
+- `poem.tally` has each family that fits a line, with how many `lines` it fits and the `total` cost of
+  their preferred fits, as an i128. Most lines comes first, then the lowest total, then the families'
+  order. The first is the poem's family.
+- `poem.lines` has each line's preferred fit in that family and its number of fits there, or else a
+  `Miss`. That has the farthest point of the family's meters, those that got there, and a partial
+  reading. If the tally is empty, it covers all the meters that were tried.
+- A partial reading is the first that ended a syllable farthest into the line, outside a lookahead. Its
+  last syllable isn't stretched over later text. There's none if no syllable was ended.
+- `max_steps` covers the whole poem, with its partial readings. Running out or an overflow fails the
+  call with `stopped`, which has the line's index, from 0, and the SearchError. All the lines' plans
+  together get at most three quarters of the steps.
+
+A poem whose lines fit takes about as long as they do singly. A miss can't use the tables. With the
+archive it takes about 0.2 ms and 20,000 steps in a family of one meter, and 0.6 ms and 80,000 steps
+over all 300. Compiling prepares every meter, so a careless one that's left out can still slow a poem.
 
 ## Speed
 Suspending an expression pushes 48 bytes, and copies nothing. `compile` merges all the meters into
@@ -145,15 +182,18 @@ any number of steps is enough. The numbers are those of the rules in NOTES.md.
 | 3. No trace | Resuming a choice gives the position, the syllables and the variables just what they had when it was made. Restarting gives them their first values. Both of the machine's loops have to go through this code (vm/reading.stet). | Restoring operands and return addresses, restarting for each meter, and copying the variables into a fit. |
 | 4. Farthest point | The machine's farthest point is the greatest position that it has read to outside a lookahead. Given each meter's point, the greatest is picked, with just the meters that got there, leaving out any that were given up. | Marking where a lookahead starts, and passing each meter's point on. Most lines get their point from the tables, and none of that is proved. |
 | 5. Cut short | `scan` and `next` fail if the machine runs out of steps or overflows, and only leave a meter that they've started once it has no choice left. `reach` only says that nothing fits once the search has finished with no fit. A plan is dropped if its run of a rule was cut short, or its general loop met a gap in the tables. | That the meters and alternatives that a plan or a shortcut skips couldn't have fitted, and that the chart's fast loop stops at a gap. |
-| 6. No harm | `compile`, `scan`, `next` and `reach` always end, whatever the rules do. The steps that a plan says it took come out of the call's, even if it's given up, and a chart takes at least one for each of its visits. Leaving out the last fit, `scan` returns fewer than `max_steps` fits, syllables and variables in all. Putting back the position, the syllables and the variables can't panic. | That a plan counts the rest of its work, how much time and memory a call takes, and that nothing else panics. |
+| 6. No harm | `compile`, `scan`, `scan_poem`, `next` and `reach` always end, whatever the rules do. In `scan` and `next`, the steps that a plan says it took come out of the call's, even if it's given up, and a chart takes at least one for each of its visits. Leaving out the last fit, `scan` returns fewer than `max_steps` fits, syllables and variables in all. Putting back the position, the syllables and the variables can't panic. | That a plan counts the rest of its work, that a poem keeps to its limit, how much time and memory a call takes, and that nothing else panics. |
 | 7. Cheap to suspend | Nothing. | Its memory is tested, and its time on a line of a million syllables. |
 | 8. Compiling's limit | A Program only says `finished` if its meters were merged and building its tables wasn't stopped. The tables say `out_of_steps` just when they were stopped for steps. | That the limit changes no answer, and that a syllable that's too large is reported. |
 | 9. Giving up | `give_up` records the meter and moves on by one if the latest `next` failed, and otherwise does neither. `next` never gives one up. A meter that was given up isn't among those picked as farthest, and `nothing_fits` is then false. | That the other meters' fits stay the same, and that a point from the tables leaves that meter out. |
+| 10. Poems | Only a cheaper fit displaces a preferred one, and each adds one to its family's count. Given each line's preferred fits, the tally has just the families that fit a line, with their exact counts and totals, in the stated order. Reordering those lines gives the same tally. | Grouping the meters into families and leaving some out, finding each fit's family and cost, and copying the results into the Poem. So it's only tested that a poem agrees with its lines scanned singly. |
+| 11. Partial readings | A partial reading starts at the line's start, with no gap and no empty syllable. What the machine keeps is a copy of its syllables at some time outside a lookahead, is only replaced by one that ends farther on, and is never past the machine's farthest point. | That every syllable is considered, which meter's reading is given, and that it isn't past the Miss's point, which usually comes from a survey. |
+| 12. A poem cut short | `scan_poem` only succeeds if it made as many searches for fits as there are lines, and those and the searches for its misses all ran to their ends. It then has as many entries as lines. | Which line and meter a failure names. |
 
-**Checked at run time:** the indexes, conversions and sums in the compiler, the interpreter and the
-tables. They rely on the bytecode and the tables being well formed, which isn't proved, and would
-panic if those weren't. `stet add` counts about 300 such guards and 12 calls of `panic`. It also
-counts 11 loops that may not end, since it doesn't use the proofs that they do.
+**Checked at run time:** the indexes, conversions and sums in the compiler, the interpreter, the
+tables and poems. They rely on the bytecode and the tables being well formed, which isn't proved, and would
+panic if those weren't. `stet add` counts about 320 such guards and 13 calls of `panic`. It also
+counts 12 loops that may not end, since it doesn't use the proofs that they do.
 
 **The tests:**
 - Random programs are compared with a plain model (tests/model.tests), with a plan and without. They
@@ -161,10 +201,13 @@ counts 11 loops that may not end, since it doesn't use the proofs that they do.
   counts that enough of their lines go through the tables, and enough around them.
 - The same comparison is made on meters with loops (tests/loops.tests), under random limits on
   compiling (tests/preparation.tests), and with meters given up at random (tests/giving_up.tests).
+- tests/poem_model.tests compares random poems with the model, with random families, costs and limits.
 - tests/repeats.tests compares the steps of repeating meters with those of their written-out forms.
 - tests/edges.tests compares with the model on both sides of the tables' limits.
 - tests/careless.tests runs what the model can't, such as endless recursion and extreme numbers.
 - test/costs.stet compiles rulebooks that are built to be costly, under limits on time and memory.
   test/nestings.stet holds 300 random ones to the same limits.
-- test/archive.stet scans the archive under a site's limits, with free verse and with 4,500 words.
-- test/large.stet runs 100,000 lines, a million syllables, 65,536 meters and 100,000 rules.
+- test/archive.stet scans the archive under a site's limits, with free verse, with 4,500 words
+  and as a poem.
+- test/large.stet runs 100,000 lines, a million syllables, 65,536 meters and 100,000 rules, and
+  all but the last as poems too.
