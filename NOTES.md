@@ -57,3 +57,5 @@
 - A syllable counts toward a partial reading as soon as it has ended, even if its rule then fails.
 - Every line of a poem is searched before any miss is looked into. So a failure names the first line
   whose search stopped, and only otherwise a line whose partial reading was being found.
+- A plan can pass over a meter that's left out many times in one line, so it does take steps for that,
+  from planning's share.
