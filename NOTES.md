@@ -1,6 +1,11 @@
 # Notes
 
 ## Open questions about the spec
+- **When case is ignored, what's the position after a capital whose small form has another size?**
+  "İ" has two bytes and "i" one, and there are about two dozen more like it. Every position is taken
+  to be a byte offset into the line as it was typed, even one that a rule yields, so that it can always
+  be used to cut that line. So a rule that counts bytes, as by comparing the position with 1, can tell
+  such a capital from its small form. That's the one exception to rule 13.
 - **Does "each covers the whole line exactly once" also forbid equal readings?** It's taken to mean
   that a reading has no gap and no overlap. If two alternatives lead to the same syllables, both
   are returned, since the editors wrote both.
@@ -24,6 +29,8 @@
 11. A partial reading is one that my rules really made, from the line's start, with no gap and never
     past the farthest point.
 12. A poem that was cut short is never passed off as scanned.
+13. When my rulebook ignores case, my rules accept a letter just where they accept its small form.
+14. Unless I ask it to ignore case, every letter is compared exactly, and no line is slower for the setting.
 
 ## Other rules
 - Text that's read outside any `syllable` belongs to the next syllable, or to the last one if none
@@ -47,7 +54,8 @@
 - A name that's defined twice is refused at once, and one that's never defined is refused by
   `compile`. Rules, meters and variables have separate names.
 - A rule that calls itself before it reads anything is allowed, and may use up the steps.
-- Setting up the variables, and passing over or listing a meter, take no steps, once for each line.
+- Setting up the variables, finding the line's small forms, and passing over or listing a meter, take
+  no steps, once for each line.
 - A family may be listed before its meters are defined. It may have the name of one of its own meters,
   but not of any other, even one that's in another family.
 - A family that's named twice among those to try is tried once. With an empty list none is tried, so
@@ -59,3 +67,7 @@
   whose search stopped, and only otherwise a line whose partial reading was being found.
 - A plan can pass over a meter that's left out many times in one line, so it does take steps for that,
   from planning's share.
+- Ignoring case can be asked for more than once, and can't be switched off again. It doesn't change a
+  Program that was compiled earlier.
+- Only the small form counts, whatever the language or the letters around it. So "İ" and "I" are both
+  "i", but "ı" isn't, "Σ" is "σ" and never "ς", and "ß" isn't "ss".
