@@ -2,7 +2,7 @@
 //
 // Build expressions by calls (expressions.stet), name them in a Rulebook (rulebook.stet), and scan
 // lines with the Program that it compiles (search.stet and planning.stet), or whole poems
-// (poems.stet). Positions are byte offsets into the line.
+// (poems.stet). Positions are byte offsets into the line as it was typed.
 
 pub module
 
@@ -14,6 +14,7 @@ import ./sieve/selection { Selection }
 import ./sieve/survey { Survey }
 import ./sieve/tables { Tables }
 import ./vm/bytecode { Fragment, Instruction, Offset, Op }
+import ./vm/line { Line }
 import ./vm/linker { Linked }
 import ./vm/machine { Machine, Stop }
 import ./vm/moves { Readings }

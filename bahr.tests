@@ -35,7 +35,7 @@ fn all_answers(take search: Search, take guide: Guide) -> (List<Fit>, Reach) {
   (fits, search.reach())
 }
 
-fn Program.plan_within(self, line: Str, take steps: Int) -> Guide { @plan(line, edit steps) }
+fn Program.plan_within(self, line: Line, take steps: Int) -> Guide { @plan(line, edit steps) }
 
 // Returns the guide that was planned, having checked it against running every meter in full.
 fn checked_guide(program: Program, line: Str) -> Guide {
@@ -168,14 +168,14 @@ test "planning counts the links that it tries and the meters that it lists, as w
   many_links = List.filled_by(300, index => syllable(0, text("b{index}")))
   many_meters = List.filled(300, syllable(0, text("a")))
   program = program_of(each(many_links, many_meters))
-  expect program.plan_within("a", 100) is :unaided(_)
-  expect program.plan_within("a", 1000) is :charted(_, _)
+  expect program.plan_within(Line.exact("a"), 100) is :unaided(_)
+  expect program.plan_within(Line.exact("a"), 1000) is :charted(_, _)
 }
 
 test "a survey pays for each meter at each link" {
   var book = Rulebook(), steps_left = 100_000
   for index in 0..300 { book.meter("{index}", letters(10, text("a"))) }
-  expect book.compile(0).plan("a".repeat(10), edit steps_left) is :surveyed(_)
+  expect book.compile(0).plan(Line.exact("a".repeat(10)), edit steps_left) is :surveyed(_)
   expect steps_left <= 100_000 - 3000
 }
 
@@ -190,7 +190,7 @@ test "a chart pays for the places that it explores, even those that no meter com
   book.variable("v", 0)
   book.meter("never", sequence([text("x"), letters(7, left)]))
   book.meter("right", letters(7, right))
-  expect book.compile(5_000_000).plan("a".repeat(7), edit steps_left) is :charted(_, _)
+  expect book.compile(5_000_000).plan(Line.exact("a".repeat(7)), edit steps_left) is :charted(_, _)
   expect steps_left <= 100_000 - 100
 }
 
@@ -198,7 +198,7 @@ test "a plan is paid for even if it's given up, and leaves a quarter of the step
   program = program_of(List.filled_by(each(1, 40), index => letters(30 + index, text("a"))))
   for max_steps in 0..200 {
     var steps_left = max_steps
-    guide = program.plan("a".repeat(30), edit steps_left)
+    guide = program.plan(Line.exact("a".repeat(30)), edit steps_left)
     expect max_steps - steps_left >= min(max_steps / 2, 30)
     expect 4 * steps_left >= max_steps
     if max_steps is 59 | 199 { expect (guide is :charted(_, _)) == (max_steps == 199) }
@@ -279,8 +279,8 @@ test "the wide random trials reach shared bits, long lines and wide letters in t
 
 test "a reading that stops short isn't a fit, even by a chart that says that the line has ended" {
   program = program_of([letters(1, text("a"))])
-  expect all_answers(program.search("a"), program.plan_within("a", 1000)).0.size == 1
-  expect all_answers(program.search("ab"), program.plan_within("a", 1000)).0.is_empty()
+  expect all_answers(program.search("a"), program.plan_within(Line.exact("a"), 1000)).0.size == 1
+  expect all_answers(program.search("ab"), program.plan_within(Line.exact("a"), 1000)).0.is_empty()
 }
 
 test "families are in the order of their earliest meters, and any other meter is one by itself" {
@@ -319,7 +319,7 @@ test "leaving meters out changes no other meter's fits, however the line is plan
     expect all_fits(Search { ..search, guide: :unaided([]) }) == expected
 
     network = program.charting_sieve().network
-    if Survey.of(program.linked, network, line, 1_000_000, search.tried).0 is some(found) {
+    if Survey.of(program.linked, network, search.line, 1_000_000, search.tried).0 is some(found) {
       expect all_fits(Search { ..search, guide: :surveyed(found) }) == expected
     }
   }
@@ -334,13 +334,14 @@ test "a plan doesn't follow a meter that's left out, and takes few steps to pass
 
   var steps_left = 1_000_000
   charted = program_of([letters(20, text("a"))] + List.filled(32, vast))
-  expect charted.plan(line, edit steps_left, tried) is :charted(found, _) and found.meters == [0]
+  expect charted.plan(Line.exact(line), edit steps_left, tried) is :charted(found, _)
+    and found.meters == [0]
   expect 1_000_000 - steps_left < 60
 
   // A range this long isn't in the tables.
   steps_left = 1_000_000
   surveyed = program_of([letters(20, text("a"))] + List.filled(32, endless))
-  expect surveyed.plan(line, edit steps_left, tried) is :surveyed(survey)
+  expect surveyed.plan(Line.exact(line), edit steps_left, tried) is :surveyed(survey)
     and survey.farthest == [20] + List.filled(32, Size(0))
   expect 1_000_000 - steps_left < 500
 }
@@ -355,7 +356,7 @@ fn kept_labels(rule: Expr, line: Str, goal: Size = 100) -> List<Int> {
   linked = book.compile(0).linked
   machine.goal = goal
   machine.start(linked.meters[0])
-  expect machine.run(linked.code, line, edit steps_left) == :exhausted
+  expect machine.run(linked.code, Line.exact(line), edit steps_left) == :exhausted
   machine.reading.boundaries.kept.map(boundary => boundary.label)
 }
 

@@ -11,7 +11,7 @@ pub fn number(value: Int) -> Expr { single(:number(value)) }
 // Yields the current position.
 pub fn position() -> Expr { single(:position) }
 
-// Reads exactly this text, and yields the position after it.
+// Reads this text, and yields the position after it.
 pub fn text(literal: Str) -> Expr {
   match literal.size {
     0 => position()
@@ -20,10 +20,10 @@ pub fn text(literal: Str) -> Expr {
   }
 }
 
-// Reads any one of these characters, and yields its code point.
+// Reads any one of these characters, and yields its code point, as `any_char` does.
 pub fn one_of(chars: Str) -> Expr { Expr { code: [:one_of(chars)] } }
 
-// Reads one character, and yields its code point.
+// Reads one character, and yields its code point, or its small form's if case is ignored.
 pub fn any_char() -> Expr { single(:any_char) }
 
 // Yields the position if it's the end of the line.

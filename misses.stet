@@ -33,8 +33,8 @@ fn Program.miss(self, line: Str, family: Size?, tried: Selection, edit budget: B
 
   var search = @search(line)
   search.tried = tried
-  search.guide = budget.plan((edit steps_left) => @plan_miss(line, edit steps_left, tried))
-  search.machine.goal = line.size
+  search.guide = budget.plan((edit steps_left) => @plan_miss(search.line, edit steps_left, tried))
+  search.machine.goal = search.line.text().size
   if search.guide is :surveyed(Survey { last_syllable: some(last), .. }) {
     search.machine.goal = last.end
   }
@@ -44,7 +44,7 @@ fn Program.miss(self, line: Str, family: Size?, tried: Selection, edit budget: B
   (position, meters) = search.farthest()
   Miss {
     family: family.map(number => copy @families.names.key_at(number)),
-    position,
+    position: search.line.offset(position),
     meters: meters.filter(meter => tried.has(meter)).map(meter => @meter_names[meter]),
     partial: search.partial,
   }
@@ -52,7 +52,7 @@ fn Program.miss(self, line: Str, family: Size?, tried: Selection, edit budget: B
 
 // A chart is no use, since the tables leave out the syllables of a rule that goes on to fail. But
 // after a survey, only the meter that has the partial reading needs to be run.
-fn Program.plan_miss(self, line: Str, edit steps_left: Int, tried: Selection) -> Guide {
+fn Program.plan_miss(self, line: Line, edit steps_left: Int, tried: Selection) -> Guide {
   claim old steps_left - steps_left == Survey.of.calls.sum(call => call.result?.1 else 0)
 
   sieve = @sieve else return :unaided([])
@@ -69,10 +69,10 @@ fn Program.plan_miss(self, line: Str, edit steps_left: Int, tried: Selection) ->
 // Takes the partial reading of the meter that has just finished, unless an earlier one got as far.
 fn Search.keep_partial(edit self) {
   boundaries = @machine.reading.boundaries
-  if boundaries.kept_end() <= (@partial?.syllables.last()?.end else 0) { return }
+  if @line.offset(boundaries.kept_end()) <= (@partial?.syllables.last()?.end else 0) { return }
 
   @partial = PartialReading {
     meter: @program.meter_names[@meter],
-    syllables: boundaries.kept_syllables(),
+    syllables: @line.as_typed(boundaries.kept_syllables()),
   }
 }

@@ -28,16 +28,18 @@ const chart_steps_per_op = 8
 const survey_steps_per_op = 64
 
 // A plan is paid for whether or not it's given up.
-fn Program.plan(self, line: Str, edit steps_left: Int, tried: Selection = :all) -> Guide {
+fn Program.plan(self, line: Line, edit steps_left: Int, tried: Selection = :all) -> Guide {
   claim old steps_left - steps_left
     == Chart.of.calls.sum(call => call.result?.1 else 0)
       + Survey.of.calls.sum(call => call.result?.1 else 0)
 
   sieve = @sieve else return :unaided([])
-  (charted, chart_steps) =
-    Chart.of(sieve.tables, sieve.network, line, @plan_limit(steps_left, chart_steps_per_op), tried)
-  steps_left -= chart_steps
-  if take charted is some(found) { return :charted(found, 0) }
+  if not (line.is_resized() and sieve.tables.counts_bytes) {
+    limit = @plan_limit(steps_left, chart_steps_per_op)
+    (charted, chart_steps) = Chart.of(sieve.tables, sieve.network, line.text(), limit, tried)
+    steps_left -= chart_steps
+    if take charted is some(found) { return :charted(found, 0) }
+  }
 
   // A survey costs as much as running one meter, and only saves running the others.
   if @meter_names.size == 1 { return :unaided([]) }
@@ -119,7 +121,7 @@ fn Search.leave_meter(edit self, attempt: Attempt) {
   @meter += 1
 }
 
-// How far the meters that have finished got, and which of them got that far.
+// The position that the meters that have finished got to, and which of them got that far.
 fn Search.farthest(self) -> (Size, List<u32>) {
   claim every meter in result.1 { not @given_up.has(meter) }
 
@@ -127,7 +129,7 @@ fn Search.farthest(self) -> (Size, List<u32>) {
     :unplanned => (0, [])
     :charted(found, _) => {
       sieve = @program.charting_sieve()
-      found.farthest(sieve.tables, sieve.network, @line, @meter, @given_up)
+      found.farthest(sieve.tables, sieve.network, @line.text(), @meter, @given_up)
     }
     :surveyed(found) => leaders(found.farthest[..@meter], @given_up)
     :unaided(attempts) => leaders(attempts.map(attempt => attempt.farthest), @given_up)

@@ -7,6 +7,7 @@ pub type Rulebook {
   meters: Map<Text, Fragment> = Map(),
   variables: Map<Text, Int> = Map(),
   families: Map<Text, List<Text>> = Map(),
+  ignores_case: Bool = false,
 }
 
 // A mistake in the editors' definitions. Each case holds the name that's at fault.
@@ -66,6 +67,10 @@ pub fn Rulebook.family(edit self, name: Str, take meters: List<Text>) fails Rule
   @families[name] = meters
 }
 
+// Makes characters the same if they have the same small form, by Unicode's simple lower-case
+// mapping. It covers all the rules and meters, whenever they're defined, but not their names.
+pub fn Rulebook.ignore_case(edit self) { @ignores_case = true }
+
 // Fails if any expression uses a name that isn't defined, even one that would never be run, or if
 // there's a mistake in the families.
 // `max_steps` limits running the rules ahead of time, in place of the built-in limit.
@@ -78,7 +83,7 @@ pub fn Rulebook.compile(self, max_steps: Int? = none) -> Program fails RulebookE
     tables.Builder.add_all never failed and (@meters.is_empty() or Network.of never returned none)
   }
 
-  linked = linker.link(@rules, @meters, @variables) catch missing {
+  linked = linker.link(@rules, @meters, @variables, @ignores_case) catch missing {
     match missing {
       :rule(name) => fail :unknown_rule(name)
       :variable(name) => fail :unknown_variable(name)
@@ -91,6 +96,7 @@ pub fn Rulebook.compile(self, max_steps: Int? = none) -> Program fails RulebookE
     sieve: Network.of(linked)
       .map(merged => Sieve { tables: Tables.of(linked, merged, steps), network: merged }),
     linked,
+    ignores_case: @ignores_case,
     shared_prefixes: prefixes.find_shared(@meters),
     meter_names: @meters.keys(),
     families,

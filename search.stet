@@ -5,6 +5,7 @@ part of bahr
 // A compiled Rulebook. It never changes, so any number of searches can use it at once.
 pub type Program {
   linked: Linked,
+  ignores_case: Bool,
   // This is none if the meters were too tangled to merge.
   sieve: Sieve?,
   shared_prefixes: List<SharedPrefix?>,
@@ -96,7 +97,7 @@ spec fn steps_for(fit: Fit) -> Int { 1 + fit.syllables.size + fit.variables.size
 // A search of one line, which is suspended between one fit and the next.
 pub type Search {
   program: read Program,
-  line: Str,
+  line: Line,
   machine: Machine,
   tried: Selection = :all,
   guide: Guide = :unplanned,
@@ -114,14 +115,21 @@ pub type Search {
 type MeterState = unstarted | started | out_of_steps | overflowed
 
 pub fn Program.search(self, line: Str) -> Search {
-  Search { program: self, line, machine: Machine(@linked.initial_values) }
+  Search {
+    program: self,
+    line: if @ignores_case { Line.ignoring_case(line) } else { Line.exact(line) },
+    machine: Machine(@linked.initial_values),
+  }
 }
 
 // Returns the next fit, or none when there are no more. If this call runs out of steps, nothing is
 // lost, and another one carries on from the same place.
 pub fn Search.next(edit self, max_steps: Int) -> Fit? fails SearchError {
-  claim if succeeds and result is some(fit) { syllables.is_end_to_end(fit.syllables, @line.size) }
-  claim if succeeds and result is not none { @machine.reading.position == @line.size }
+  claim if succeeds and result is some(fit) {
+    syllables.is_end_to_end(fit.syllables, @line.typed.size)
+  }
+
+  claim if succeeds and result is not none { @machine.reading.position == @line.text().size }
   claim if succeeds and result is none { @is_finished() }
   claim if succeeds { Search.advance never failed }
   claim terminates
@@ -168,7 +176,7 @@ pub fn Search.reach(self) -> Reach {
 
   (position, meters) = @farthest()
   Reach {
-    position,
+    position: @line.offset(position),
     meters: meters.map(meter => @program.meter_names[meter]),
     nothing_fits: @meter >= @program.meter_names.size and not @has_fitted and @given_up.is_empty(),
     given_up: @given_up.map(meter => @program.meter_names[meter]),
@@ -247,13 +255,14 @@ fn Search.fit(self, meter: Str) -> Fit? {
   spec reading = @machine.reading
 
   claim (result is not none)
-    == (reading.position == @line.size and (reading.boundaries.count() > 0 or @line.is_empty()))
-  claim if result is some(fit) { syllables.is_end_to_end(fit.syllables, @line.size) }
+    == (reading.position == @line.text().size
+      and (reading.boundaries.count() > 0 or @line.text().is_empty()))
+  claim if result is some(fit) { syllables.is_end_to_end(fit.syllables, @line.typed.size) }
 
-  if @machine.reading.position != @line.size { return none }
+  if @machine.reading.position != @line.text().size { return none }
 
   divided = try @machine.reading.divide()
   var variables = @program.variables
   for index, value in @machine.reading.variables.values { variables.value_at(index) = value }
-  Fit { meter, syllables: divided, value: @machine.value, variables }
+  Fit { meter, syllables: @line.as_typed(divided), value: @machine.value, variables }
 }

@@ -1,6 +1,7 @@
 // Follows a line through the network to learn which meters may fit it, and how far the others get.
 // The machine runs each piece only once at each place, however many meters ask for it there.
 
+import ../vm/line { Line }
 import ../vm/linker { Linked }
 import ../vm/machine { Context, Machine }
 import ../vm/outlines { ending }
@@ -22,7 +23,7 @@ data Findings { places: Span, farthest: Size, last_end: Size }
 type Surveyor {
   linked: read Linked,
   tried: Selection,
-  line: [u8],
+  line: read Line,
   machine: Machine,
   steps_left: Int,
   contexts: Map<Context, Size> = Map(),
@@ -38,7 +39,7 @@ const steps_per_link = 16
 pub fn Survey.of(
   linked: Linked,
   merged: Network,
-  line: [u8],
+  line: Line,
   max_steps: Size,
   tried: Selection = :all,
   finds_last_syllable: Bool = false,
@@ -100,7 +101,9 @@ fn Surveyor.follow(edit self, merged: Network) -> Survey? {
         if not @tried.has(meter) { continue }
 
         survey.farthest[meter] = max(survey.farthest[meter], findings.farthest)
-        if link.piece == ending and place.position == @line.size { survey.may_fit[meter] = true }
+        if link.piece == ending and place.position == @line.text().size {
+          survey.may_fit[meter] = true
+        }
       }
 
       for next in findings.places.of(@places) {

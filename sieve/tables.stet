@@ -51,6 +51,9 @@ Preparation is Shown {
 
 pub data Tables {
   preparation: Preparation,
+  // Whether they compare a position with a number above 0. They count the bytes that are read, so
+  // they're then wrong for a line whose small letters have other sizes than those that were typed.
+  counts_bytes: Bool,
   reader: Reader,
   // A context's number is twice that of its values, plus one if it's in a syllable. For each one
   // that was reached, this has the reader's start for each group.
@@ -133,9 +136,11 @@ pub fn Tables.of(linked: Linked, merged: Network, max_steps: Int) -> Tables {
   }
 
   Builder { unfolder, rows, starts, outcomes, hops, distances, values, shifted } = take builder
+  counts_bytes = unfolder.counts_bytes
   results = unfolder.into_moves()
   Tables {
     preparation,
+    counts_bytes,
     first_ending: u32(results.size),
     moves: results + values.map((last, _) => ending_move(linked.steering, last)),
     shifted,

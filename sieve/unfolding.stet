@@ -45,6 +45,8 @@ pub type Unfolder {
   pub readonly moves: Map<(Move, u32), ()> = Map(),
   shifts: Map<Shift, ()> = Map(),
   effects: Map<Effects, ()> = Map.of_pairs([(Effects {}, ())]),
+  // Whether a decision has counted the bytes from the line's start, beyond asking if there are any.
+  pub readonly counts_bytes: Bool = false,
   // The rest is for one call of `unfold`.
   context: Context = Context { is_in_syllable: false, values: [] },
   shifted: Map<u32, Context> = Map(),
@@ -337,6 +339,8 @@ fn Unfolder.compare_positions(
   }
 
   if number < -window or number > window { return unknown }
+  if number > 0 { @counts_bytes = true }
+
   below = if holds(comparison, -sign, 0) { rest } else { failure }
   level = if holds(comparison, 0, 0) { rest } else { failure }
   above = if holds(comparison, sign, 0) { rest } else { failure }

@@ -1,5 +1,7 @@
 // Joins assembled fragments into the code that the machine runs.
 
+import unicode
+
 import ./bytecode { Code, Fragment, Instruction, Op, loop_size }
 import ./char_set { CharSet }
 import ./filters
@@ -26,6 +28,7 @@ pub data Linked {
 pub type Missing = rule(Text) | variable(Text)
 
 type Linker {
+  ignores_case: Bool,
   code: Code = Code {},
   addresses: Map<Text, u32> = Map(),
   variables: Map<Text, u32> = Map(),
@@ -33,12 +36,14 @@ type Linker {
   char_sets: Map<Text, u32> = Map(),
 }
 
+// Code that ignores case is spelled in small letters, and its lines have to be too (line.stet).
 pub fn link(
   rules: Map<Text, Fragment>,
   meters: Map<Text, Fragment>,
   variables: Map<Text, Int>,
+  ignores_case: Bool = false,
 ) -> Linked fails Missing {
-  var linker = Linker {}
+  var linker = Linker { ignores_case }
   for name, _ in variables { linker.variables[name] = u32(linker.variables.size) }
 
   // The rules come first, each followed by a `leave`. One may call another that's defined later.
@@ -86,12 +91,28 @@ const piece_ending: List<Op> = [:suspend, :backtrack]
 fn Linker.append(edit self, body: [Instruction], ending: [Op]) -> u32 fails Missing {
   start = u32(@code.ops.size)
   for instruction in body {
-    op = @resolve(instruction)
+    op = if @ignores_case and lowered(instruction) is some(small) {
+      @resolve(small)
+    } else {
+      @resolve(instruction)
+    }
+
     @code.ops.push(op)
   }
 
   @code.ops.extend(ending)
   start
+}
+
+// The instruction in small letters, or none if it spells nothing.
+fn lowered(instruction: Instruction) -> Instruction? {
+  match instruction {
+    :op(:byte(byte)) => :op(:byte(byte.lower_ascii()))
+    :text(text) => :text(unicode.lower_simple(text))
+    :one_of(chars) => :one_of(unicode.lower_simple(chars))
+    :after(text) => :after(unicode.lower_simple(text))
+    :op(_) | :get(_) | :set(_) | :add(_, _) | :call(_) => none
+  }
 }
 
 fn Linker.resolve(edit self, instruction: Instruction) -> Op fails Missing {

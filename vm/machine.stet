@@ -4,6 +4,7 @@ part recalling
 
 import ./byte_set { end_of_line }
 import ./bytecode { Arithmetic, Code, Comparison, Op }
+import ./line { Line }
 import ./moves { Move, Readings, Value, no_branch }
 import ./reading { Reading }
 import ./stack { Stack }
@@ -73,9 +74,11 @@ pub fn Machine.context(self, steering: [u32]) -> Context {
 // Runs until there's a result, or no choices or steps are left. Each instruction takes one step,
 // or more for a long text. After a result, or once the steps have run out, another call carries on
 // from where this one stopped.
-pub fn Machine.run(edit self, code: Code, line: [u8], edit steps_left: Int) -> Stop {
+pub fn Machine.run(edit self, code: Code, line: Line, edit steps_left: Int) -> Stop {
   claim if result is :exhausted { @reading.choices.is_empty() }
   claim is_paid_for(result, old steps_left, steps_left)
+
+  bytes = line.text().bytes
 
   // These are locals while the loop runs, so that they can stay in registers.
   var pc: Int = @pc, value = @value, steps = steps_left, stop = Stop.exhausted
@@ -97,7 +100,7 @@ pub fn Machine.run(edit self, code: Code, line: [u8], edit steps_left: Int) -> S
         continue
       }
       :position => {
-        value = @reading.position
+        value = line.offset(@reading.position)
         continue
       }
       :get(variable) => {
@@ -144,40 +147,40 @@ pub fn Machine.run(edit self, code: Code, line: [u8], edit steps_left: Int) -> S
         pc -= 2
         continue
       }
-      :byte(byte) => if line.get(@reading.position) == byte {
+      :byte(byte) => if bytes.get(@reading.position) == byte {
         @reading.advance(1)
-        value = @reading.position
+        value = line.offset(@reading.position)
         continue
       }
       :text(index) => {
         text = code.texts[index]
-        steps -= min(text.size, line.size) / bytes_per_step
-        if line[@reading.position..].starts_with(text) {
+        steps -= min(text.size, bytes.size) / bytes_per_step
+        if bytes[@reading.position..].starts_with(text) {
           @reading.advance(text.size)
-          value = @reading.position
+          value = line.offset(@reading.position)
           continue
         }
       }
-      :one_of(index) => if line.decode_char(@reading.position) is some((char, size))
+      :one_of(index) => if bytes.decode_char(@reading.position) is some((char, size))
           and code.char_sets[index].has(char) {
         @reading.advance(size)
         value = Int(char)
         continue
       }
-      :any_char => if line.decode_char(@reading.position) is some((char, size)) {
+      :any_char => if bytes.decode_char(@reading.position) is some((char, size)) {
         @reading.advance(size)
         value = Int(char)
         continue
       }
       :after(index) => {
         text = code.texts[index]
-        steps -= min(text.size, line.size) / bytes_per_step
-        if line[..@reading.position].ends_with(text) {
-          value = @reading.position
+        steps -= min(text.size, bytes.size) / bytes_per_step
+        if bytes[..@reading.position].ends_with(text) {
+          value = line.offset(@reading.position)
           continue
         }
       }
-      :at_end => if @reading.position == line.size { continue }
+      :at_end => if @reading.position == bytes.size { continue }
       :end_syllable(label) => if @reading.mark(label) and not @stop_at_goal() {
         value = label
         continue
@@ -187,7 +190,7 @@ pub fn Machine.run(edit self, code: Code, line: [u8], edit steps_left: Int) -> S
         continue
       }
       :filtered_choice(offset, index) => {
-        next_byte = line.get(@reading.position) else end_of_line
+        next_byte = bytes.get(@reading.position) else end_of_line
         filter = code.filters[index]
         if not @is_worth_trying(filter.first.has(next_byte), filter.first_may_mark) {
           pc += offset
@@ -244,7 +247,7 @@ pub fn Machine.run(edit self, code: Code, line: [u8], edit steps_left: Int) -> S
       }
       :filtered_look(offset, index) => {
         @stack.push(@reading.choices.size)
-        if code.filters[index].first.has(line.get(@reading.position) else end_of_line) {
+        if code.filters[index].first.has(bytes.get(@reading.position) else end_of_line) {
           @suspend(pc + offset)
           @reading.start_looking()
         } else {
@@ -259,7 +262,7 @@ pub fn Machine.run(edit self, code: Code, line: [u8], edit steps_left: Int) -> S
       }
       :end_look(is_wanted) => {
         is_found = @stack.pop() == was_found
-        value = @reading.position
+        value = line.offset(@reading.position)
         if is_found == is_wanted { continue }
       }
       :suspend => {

@@ -8,7 +8,7 @@ part of machine
 pub fn Machine.run_outline(
   edit self,
   ops: [Op],
-  line: [u8],
+  line: Line,
   readings: Readings,
   edit steps_left: Int,
 ) -> Stop {
@@ -58,7 +58,7 @@ pub fn Machine.run_outline(
         continue
       }
     } else if op is not :backtrack {
-      @run_silent(op)
+      @run_silent(op, line)
       continue
     }
 
@@ -74,10 +74,10 @@ inline fn Machine.is_dead_end(self, op: Op, readings: Readings) -> Bool {
   op is :recall(piece) and readings.find(@branch, piece) == no_branch
 }
 
-fn Machine.run_silent(edit self, op: Op) {
+fn Machine.run_silent(edit self, op: Op, line: Line) {
   match op {
     :number(number) => @value = number
-    :position => @value = @reading.position
+    :position => @value = line.offset(@reading.position)
     :push_position => @stack.push(@reading.position)
     :get(variable) => @value = @reading.variables.values[variable]
     :set(variable) => @reading.assign(variable, @value)
@@ -90,7 +90,7 @@ fn Machine.run_silent(edit self, op: Op) {
 }
 
 // Does what a piece that started here would have done.
-inline fn Machine.make(edit self, move: Move, line: [u8]) {
+inline fn Machine.make(edit self, move: Move, line: Line) {
   start = @reading.position
   var done: moves.Distance = 0
   for mark in move.effects.marks {
@@ -111,12 +111,13 @@ inline fn Machine.make(edit self, move: Move, line: [u8]) {
   @value = if move.value is :number(number) { number } else { @evaluate(move.value, start, line) }
 }
 
-fn Machine.evaluate(self, value: Value, start: Size, line: [u8]) -> Int {
+fn Machine.evaluate(self, value: Value, start: Size, line: Line) -> Int {
   match value {
     :number(number) => number
-    :position(distance) => start + distance
-    :char(distance) =>
-      Int(line.decode_char(start + distance)?.0 else panic("the move read this character"))
+    :position(distance) => line.offset(start + distance)
+    :char(distance) => Int(
+      line.text().bytes.decode_char(start + distance)?.0 else panic("the move read this character")
+    )
     :variable(variable) => @reading.variables.values[variable]
     :kept => @value
   }
