@@ -114,7 +114,7 @@ pub type Search {
 // The last two are how the latest `next` failed.
 type MeterState = unstarted | started | out_of_steps | overflowed
 
-pub fn Program.search(self, line: Str) -> Search {
+pub inline fn Program.search(self, line: Str) -> Search {
   Search {
     program: self,
     line: if @ignores_case { Line.ignoring_case(line) } else { Line.exact(line) },

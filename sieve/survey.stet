@@ -67,6 +67,7 @@ pub fn Survey.of(
 
 fn Surveyor.follow(edit self, merged: Network) -> Survey? {
   count = @linked.meters.size
+  line_size = @line.text().size
   var survey = Survey { may_fit: List.filled(count, false), farthest: List.filled(count, Size(0)) }
   var pending: List<(u32, Place)> = [(network.origin, @place())]
   var visited = Set<(u32, Place)>()
@@ -101,9 +102,7 @@ fn Surveyor.follow(edit self, merged: Network) -> Survey? {
         if not @tried.has(meter) { continue }
 
         survey.farthest[meter] = max(survey.farthest[meter], findings.farthest)
-        if link.piece == ending and place.position == @line.text().size {
-          survey.may_fit[meter] = true
-        }
+        if link.piece == ending and place.position == line_size { survey.may_fit[meter] = true }
       }
 
       for next in findings.places.of(@places) {

@@ -58,7 +58,7 @@ pub inline fn Line.offset(self, position: Size) -> Size {
 }
 
 // Turns the syllables' positions into offsets.
-pub fn Line.as_typed(self, take syllables: List<Syllable>) -> List<Syllable> {
+pub inline fn Line.as_typed(self, take syllables: List<Syllable>) -> List<Syllable> {
   if not @is_resized() { return syllables }
 
   syllables.map(syllable => {

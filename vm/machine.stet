@@ -78,7 +78,24 @@ pub fn Machine.run(edit self, code: Code, line: Line, edit steps_left: Int) -> S
   claim if result is :exhausted { @reading.choices.is_empty() }
   claim is_paid_for(result, old steps_left, steps_left)
 
-  bytes = line.text().bytes
+  // Few lines are resized, so the others get a copy of the loop that never looks up an offset.
+  if line.is_resized() {
+    @interpret(code, line.text(), position => line.offset(position), edit steps_left)
+  } else {
+    @interpret(code, line.text(), position => position, edit steps_left)
+  }
+}
+
+// A rule is only ever given a position's offset in the typed line.
+fn Machine.interpret(
+  edit self,
+  code: Code,
+  line: [u8],
+  offset_of: pure fn(Size) -> Size,
+  edit steps_left: Int,
+) -> Stop {
+  claim if result is :exhausted { @reading.choices.is_empty() }
+  claim is_paid_for(result, old steps_left, steps_left)
 
   // These are locals while the loop runs, so that they can stay in registers.
   var pc: Int = @pc, value = @value, steps = steps_left, stop = Stop.exhausted
@@ -100,7 +117,7 @@ pub fn Machine.run(edit self, code: Code, line: Line, edit steps_left: Int) -> S
         continue
       }
       :position => {
-        value = line.offset(@reading.position)
+        value = offset_of(@reading.position)
         continue
       }
       :get(variable) => {
@@ -147,40 +164,40 @@ pub fn Machine.run(edit self, code: Code, line: Line, edit steps_left: Int) -> S
         pc -= 2
         continue
       }
-      :byte(byte) => if bytes.get(@reading.position) == byte {
+      :byte(byte) => if line.get(@reading.position) == byte {
         @reading.advance(1)
-        value = line.offset(@reading.position)
+        value = offset_of(@reading.position)
         continue
       }
       :text(index) => {
         text = code.texts[index]
-        steps -= min(text.size, bytes.size) / bytes_per_step
-        if bytes[@reading.position..].starts_with(text) {
+        steps -= min(text.size, line.size) / bytes_per_step
+        if line[@reading.position..].starts_with(text) {
           @reading.advance(text.size)
-          value = line.offset(@reading.position)
+          value = offset_of(@reading.position)
           continue
         }
       }
-      :one_of(index) => if bytes.decode_char(@reading.position) is some((char, size))
+      :one_of(index) => if line.decode_char(@reading.position) is some((char, size))
           and code.char_sets[index].has(char) {
         @reading.advance(size)
         value = Int(char)
         continue
       }
-      :any_char => if bytes.decode_char(@reading.position) is some((char, size)) {
+      :any_char => if line.decode_char(@reading.position) is some((char, size)) {
         @reading.advance(size)
         value = Int(char)
         continue
       }
       :after(index) => {
         text = code.texts[index]
-        steps -= min(text.size, bytes.size) / bytes_per_step
-        if bytes[..@reading.position].ends_with(text) {
-          value = line.offset(@reading.position)
+        steps -= min(text.size, line.size) / bytes_per_step
+        if line[..@reading.position].ends_with(text) {
+          value = offset_of(@reading.position)
           continue
         }
       }
-      :at_end => if @reading.position == bytes.size { continue }
+      :at_end => if @reading.position == line.size { continue }
       :end_syllable(label) => if @reading.mark(label) and not @stop_at_goal() {
         value = label
         continue
@@ -190,7 +207,7 @@ pub fn Machine.run(edit self, code: Code, line: Line, edit steps_left: Int) -> S
         continue
       }
       :filtered_choice(offset, index) => {
-        next_byte = bytes.get(@reading.position) else end_of_line
+        next_byte = line.get(@reading.position) else end_of_line
         filter = code.filters[index]
         if not @is_worth_trying(filter.first.has(next_byte), filter.first_may_mark) {
           pc += offset
@@ -247,7 +264,7 @@ pub fn Machine.run(edit self, code: Code, line: Line, edit steps_left: Int) -> S
       }
       :filtered_look(offset, index) => {
         @stack.push(@reading.choices.size)
-        if code.filters[index].first.has(bytes.get(@reading.position) else end_of_line) {
+        if code.filters[index].first.has(line.get(@reading.position) else end_of_line) {
           @suspend(pc + offset)
           @reading.start_looking()
         } else {
@@ -262,7 +279,7 @@ pub fn Machine.run(edit self, code: Code, line: Line, edit steps_left: Int) -> S
       }
       :end_look(is_wanted) => {
         is_found = @stack.pop() == was_found
-        value = line.offset(@reading.position)
+        value = offset_of(@reading.position)
         if is_found == is_wanted { continue }
       }
       :suspend => {

@@ -15,6 +15,30 @@ pub fn Machine.run_outline(
   claim if result is :exhausted { @reading.choices.is_empty() }
   claim is_paid_for(result, old steps_left, steps_left)
 
+  if line.is_resized() {
+    @interpret_outline(
+      ops,
+      line.text(),
+      position => line.offset(position),
+      readings,
+      edit steps_left,
+    )
+  } else {
+    @interpret_outline(ops, line.text(), position => position, readings, edit steps_left)
+  }
+}
+
+fn Machine.interpret_outline(
+  edit self,
+  ops: [Op],
+  line: [u8],
+  offset_of: pure fn(Size) -> Size,
+  readings: Readings,
+  edit steps_left: Int,
+) -> Stop {
+  claim if result is :exhausted { @reading.choices.is_empty() }
+  claim is_paid_for(result, old steps_left, steps_left)
+
   var pc: Int = @pc, steps = steps_left, stop = Stop.exhausted
   loop {
     if steps <= 0 {
@@ -33,7 +57,7 @@ pub fn Machine.run_outline(
         if @branch != no_branch { @suspend(pc - 1) }
 
         move = readings.moves[branch.move]
-        @make(move, line)
+        @make(move, line, offset_of)
         steps -= move.effects.changes.size
         @branch = branch.first_child
         continue
@@ -58,7 +82,7 @@ pub fn Machine.run_outline(
         continue
       }
     } else if op is not :backtrack {
-      @run_silent(op, line)
+      @run_silent(op, offset_of)
       continue
     }
 
@@ -74,10 +98,10 @@ inline fn Machine.is_dead_end(self, op: Op, readings: Readings) -> Bool {
   op is :recall(piece) and readings.find(@branch, piece) == no_branch
 }
 
-fn Machine.run_silent(edit self, op: Op, line: Line) {
+fn Machine.run_silent(edit self, op: Op, offset_of: pure fn(Size) -> Size) {
   match op {
     :number(number) => @value = number
-    :position => @value = line.offset(@reading.position)
+    :position => @value = offset_of(@reading.position)
     :push_position => @stack.push(@reading.position)
     :get(variable) => @value = @reading.variables.values[variable]
     :set(variable) => @reading.assign(variable, @value)
@@ -90,7 +114,7 @@ fn Machine.run_silent(edit self, op: Op, line: Line) {
 }
 
 // Does what a piece that started here would have done.
-inline fn Machine.make(edit self, move: Move, line: Line) {
+inline fn Machine.make(edit self, move: Move, line: [u8], offset_of: pure fn(Size) -> Size) {
   start = @reading.position
   var done: moves.Distance = 0
   for mark in move.effects.marks {
@@ -101,23 +125,32 @@ inline fn Machine.make(edit self, move: Move, line: Line) {
   @reading.advance(move.length - done)
   for change in move.effects.changes {
     match change {
-      :set(variable, value) => @reading.assign(variable, @evaluate(value, start, line))
+      :set(variable, value) => @reading.assign(variable, @evaluate(value, start, line, offset_of))
       :add(variable, amount) =>
         @reading.assign(variable, @reading.variables.values[variable] + amount)
     }
   }
 
   // A syllable's label is by far the most common value.
-  @value = if move.value is :number(number) { number } else { @evaluate(move.value, start, line) }
+  @value = if move.value is :number(number) {
+    number
+  } else {
+    @evaluate(move.value, start, line, offset_of)
+  }
 }
 
-fn Machine.evaluate(self, value: Value, start: Size, line: Line) -> Int {
+fn Machine.evaluate(
+  self,
+  value: Value,
+  start: Size,
+  line: [u8],
+  offset_of: pure fn(Size) -> Size,
+) -> Int {
   match value {
     :number(number) => number
-    :position(distance) => line.offset(start + distance)
-    :char(distance) => Int(
-      line.text().bytes.decode_char(start + distance)?.0 else panic("the move read this character")
-    )
+    :position(distance) => offset_of(start + distance)
+    :char(distance) =>
+      Int(line.decode_char(start + distance)?.0 else panic("the move read this character"))
     :variable(variable) => @reading.variables.values[variable]
     :kept => @value
   }
