@@ -6,6 +6,7 @@ import ./demo/urdu
 import ./sieve/reader { unknown_leaf }
 import ./tests/agreement { Trial }
 import ./tests/loops
+import ./tests/mixed_case { any_trial, in_mixed_case }
 import ./tests/verse
 import ./tests/wide
 
@@ -275,6 +276,31 @@ test "the wide random trials reach shared bits, long lines and wide letters in t
   for size in 1..=4 {
     expect fitted.count(planned => planned.line.chars.any(char => char.utf8_size() == size)) >= 60
   }
+}
+
+test "the random trials in mixed case have plenty of resized lines of each plan" {
+  set_time_limit(120s)
+  var rng = random.new(1), lines = List<Planned>()
+  for _ in 0..150 {
+    trial = in_mixed_case(any_trial(edit rng), edit rng)
+    lines += plans(trial).filter(planned => trial.program.search(planned.line).line.is_resized())
+  }
+
+  for has_fit in [false, true] {
+    alike = lines.filter(planned => planned.meters.is_empty() != has_fit)
+    expect alike.count(planned => planned.is_charted) >= 30
+    expect alike.count(planned => planned.is_surveyed) >= 30
+  }
+}
+
+test "a resized line is charted, unless the tables count bytes" {
+  var book = Rulebook()
+  book.ignore_case()
+  bound = each(-1, 0, 1)
+  book.meter("meter", letters(2, sequence([unequal(position(), number(bound)), any_char()])))
+  program = book.compile()
+  expect checked_guide(program, "IK") is :charted(_, _)
+  expect (checked_guide(program, "İK") is :charted(_, _)) == (bound < 1)
 }
 
 test "a reading that stops short isn't a fit, even by a chart that says that the line has ended" {

@@ -263,17 +263,22 @@ pub data Trial {
   rules: Map<Text, Term>,
   meters: Map<Text, Term>,
   lines: List<Text>,
+  ignores_case: Bool = false,
+}
+
+pub fn Trial.model(self, line: Str) -> Model {
+  Model { line, rules: @rules, ignores_case: @ignores_case }
 }
 
 // Compares the two on each line, and returns the lines that fitted.
 pub fn Trial.compare(self) -> List<Text> {
-  @lines.filter(line => compare_line(@program, Model { line, rules: @rules }, @meters))
+  @lines.filter(line => compare_line(@program, @model(line), @meters))
 }
 
 // Searches a line a few steps at a time, and gives up meters at random. Each of the others has to
 // have just the fits and the farthest point that the model gives it by itself.
 pub fn Trial.compare_giving_up(self, line: Str, first_steps: Int, edit rng: random.Rng) {
-  model = Model { line, rules: @rules }
+  model = @model(line)
   courses = @meters.map((name, term) => expected_course(model, Map.of_pairs([(name, term)])))
   var search = @program.search(line), steps = first_steps
   var fits = List<Fit>(), given_up = List<Text>()

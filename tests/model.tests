@@ -3,6 +3,8 @@
 // An expression is evaluated to the whole list of what happens while it's resumed until it fails.
 // Each result carries its own copy of the state, so there's nothing here to restore.
 
+import unicode
+
 pub type Operator = plus | minus | times | equal | unequal | less | at_most | range
 
 pub type Term =
@@ -44,20 +46,34 @@ const max_events = 40_000
 
 pub data TooManyEvents {}
 
-pub data Model { line: Text, rules: Map<Text, Term> }
+pub data Model { line: Text, rules: Map<Text, Term>, ignores_case: Bool = false }
+
+// Two characters are the same if this is the same for both, and it's what reading one yields.
+fn Model.form(self, char: Char) -> Char {
+  if @ignores_case { unicode.lower_char(char) } else { char }
+}
+
+fn Model.are_same(self, one: [Char], other: [Char]) -> Bool {
+  one.map(char => @form(char)) == other.map(char => @form(char))
+}
 
 pub fn Model.events(self, term: Term, state: State) -> List<Event> fails TooManyEvents {
   match term {
     :number(value) => yields(state, value)
     :position => yields(state, state.at)
     :text(literal) => {
-      end = state.at + literal.size
-      if @line[state.at..].starts_with(literal) { moves(state, end, end) } else { [] }
+      next = copy @line[state.at..].char_list().first_items(literal.char_count())
+      end = state.at + next.sum(char => char.utf8_size())
+      if @are_same(next, literal.char_list()) { moves(state, end, end) } else { [] }
     }
-    :one_of(chars) => @reads_char(state, char => chars.char_list().has(char))
+    :one_of(chars) =>
+      @reads_char(state, char => chars.chars.any(listed => @form(listed) == @form(char)))
     :any_char => @reads_char(state, _ => true)
     :at_end => holds(state.at == @line.size, state)
-    :after(literal) => holds(@line[..state.at].ends_with(literal), state)
+    :after(literal) => {
+      before = copy @line[..state.at].char_list().last_items(literal.char_count())
+      holds(@are_same(before, literal.char_list()), state)
+    }
     :optional(body) => @events(body, state) + yields(state, state.at)
     :repeat(body) => {
       passes = @events(body, state)
@@ -135,7 +151,7 @@ fn yields_if_it_fits(state: State, exact: i128) -> List<Event> {
 
 fn Model.reads_char(self, state: State, is_wanted: fn(Char) -> Bool) -> List<Event> {
   char = @line[state.at..].char_list().first() else return []
-  if is_wanted(char) { moves(state, state.at + char.utf8_size(), Int(char)) } else { [] }
+  if is_wanted(char) { moves(state, state.at + char.utf8_size(), Int(@form(char))) } else { [] }
 }
 
 fn holds(is_true: Bool, state: State) -> List<Event> {

@@ -5,10 +5,8 @@ import random { Rng }
 
 import bahr { Fit, Miss, PartialReading, Poem, PoemError, PoemLine, Program, Syllable, Tally }
 import ./agreement { Trial, book_of, build, fit_of, variables }
-import ./loops
-import ./model { Event, Model, State, TooManyEvents }
-import ./verse
-import ./wide
+import ./mixed_case { any_trial, in_mixed_case }
+import ./model { Event, State, TooManyEvents }
 
 data Family { name: Text, meters: List<Text> }
 
@@ -68,7 +66,7 @@ fn expected_answer(trial: Trial, families: [Family], cost: Str?) -> Answer {
   meters = trial.meters.keys().filter(meter => families.any(family => family.meters.has(meter)))
   var lines = List<List<Run>>()
   for index, line in trial.lines {
-    model = Model { line, rules: trial.rules }
+    model = trial.model(line)
     runs = meters.map(meter => Run {
       meter,
       line,
@@ -110,6 +108,7 @@ fn expected_answer(trial: Trial, families: [Family], cost: Str?) -> Answer {
 // Puts each meter in one of two listed families, or in none. Returns all the families in order.
 fn random_program(edit rng: Rng, trial: Trial) -> (Program, List<Family>) {
   var book = book_of(trial.rules), homes = Map<Text, List<Text>>()
+  if trial.ignores_case { book.ignore_case() }
   for name, term in trial.meters {
     // A rule's code is optimized in other ways than a meter's.
     book.rule(name, build(term))
@@ -126,15 +125,8 @@ fn random_program(edit rng: Rng, trial: Trial) -> (Program, List<Family>) {
   (program, homes.map((name, meters) => Family { name, meters }))
 }
 
-// Compares the two on a random poem, under a random limit too, and returns the answer.
-fn compare(edit rng: Rng) -> Answer {
-  var trial = match rng.below(10) {
-    0 => wide.random_trial(edit rng)
-    1..=3 => agreement.random_trial(edit rng)
-    4..=6 => loops.random_trial(edit rng)
-    else => verse.random_trial(edit rng)
-  }
-
+// Compares the two on a trial's lines as a poem, under a random limit too, and returns the answer.
+fn compare(take trial: Trial, edit rng: Rng) -> Answer {
   // A short poem is likelier to have an empty tally.
   if rng.below(2) == 0 { trial.lines.truncate(2) }
   (program, all) = random_program(edit rng, trial)
@@ -171,14 +163,21 @@ fn compare(edit rng: Rng) -> Answer {
 test "a poem's answer agrees with the model, unless it fails for lack of steps" (seed: u32) {
   set_time_limit(120s)
   var rng = random.new(seed)
-  _ = compare(edit rng) catch TooManyEvents(_) { return }
+  _ = compare(any_trial(edit rng), edit rng) catch TooManyEvents(_) { return }
+}
+
+test "a poem in mixed case agrees with the model" (seed: u32) {
+  set_time_limit(120s)
+  var rng = random.new(seed)
+  trial = in_mixed_case(any_trial(edit rng), edit rng)
+  _ = compare(trial, edit rng) catch TooManyEvents(_) { return }
 }
 
 test "the random poems have plenty of every kind of line" {
   set_time_limit(120s)
   var rng = random.new(1), lines = List<PoemLine>()
   for _ in 0..300 {
-    if compare(edit rng) is :scanned(poem) { lines += poem.lines }
+    if compare(any_trial(edit rng), edit rng) is :scanned(poem) { lines += poem.lines }
   }
 
   misses = lines.filter_map(line => if line is :missed(miss) { miss } else { none })

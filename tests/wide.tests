@@ -14,7 +14,7 @@ const named_letters = "abāīūḳḍṭṳ𝔞𝔟𝕞".char_list()
 // No rule names these, so the tables know them only by their size.
 const other_letters = "z\u{0}\u{7f}دह\u{ffff}😀\u{10ffff}".char_list()
 
-fn pick<T: Copy>(edit rng: Rng, items: [T]) -> T { items[rng.below(items.size)] }
+pub fn pick<T: Copy>(edit rng: Rng, items: [T]) -> T { items[rng.below(items.size)] }
 
 // Replaces each of the small programs' four letters with one of the alphabet's.
 fn respelled(literal: Str, alphabet: [Char]) -> Text {
@@ -30,31 +30,46 @@ fn stretched(edit rng: Rng, literal: Str) -> Text {
   literal.repeat((52 + rng.below(16)) / literal.size)
 }
 
+// Changes each of a term's parts that has no parts of its own.
+pub fn with_leaves(term: Term, change: fn(Term) -> Term) -> Term {
+  match term {
+    :number(_)
+      | :position
+      | :any_char
+      | :at_end
+      | :call(_)
+      | :get(_)
+      | :text(_)
+      | :after(_)
+      | :one_of(_) => change(term)
+    :sequence(terms) => :sequence(terms.map(inner => with_leaves(inner, change)))
+    :either(terms) => :either(terms.map(inner => with_leaves(inner, change)))
+    :optional(body) => :optional(with_leaves(body, change))
+    :repeat(body) => :repeat(with_leaves(body, change))
+    :syllable(label, body) => :syllable(label, with_leaves(body, change))
+    :once(body) => :once(with_leaves(body, change))
+    :first(count, body) => :first(count, with_leaves(body, change))
+    :ahead(body) => :ahead(with_leaves(body, change))
+    :not_ahead(body) => :not_ahead(with_leaves(body, change))
+    :set(name, body) => :set(name, with_leaves(body, change))
+    :binary(operator, left, right) =>
+      :binary(operator, with_leaves(left, change), with_leaves(right, change))
+    :if_else(condition, then, otherwise) => :if_else(
+      with_leaves(condition, change),
+      with_leaves(then, change),
+      with_leaves(otherwise, change),
+    )
+  }
+}
+
 // Turns a term of the small programs into one with other letters, and some longer texts.
 fn widened(edit rng: Rng, term: Term, alphabet: [Char]) -> Term {
-  match term {
-    :number(_) | :position | :any_char | :at_end | :call(_) | :get(_) => term
+  with_leaves(term, leaf => match leaf {
     :text(literal) => :text(stretched(edit rng, respelled(literal, alphabet)))
     :after(literal) => :after(stretched(edit rng, respelled(literal, alphabet)))
     :one_of(chars) => :one_of(respelled(chars, alphabet))
-    :sequence(terms) => :sequence(terms.map(inner => widened(edit rng, inner, alphabet)))
-    :either(terms) => :either(terms.map(inner => widened(edit rng, inner, alphabet)))
-    :optional(body) => :optional(widened(edit rng, body, alphabet))
-    :repeat(body) => :repeat(widened(edit rng, body, alphabet))
-    :syllable(label, body) => :syllable(label, widened(edit rng, body, alphabet))
-    :once(body) => :once(widened(edit rng, body, alphabet))
-    :first(count, body) => :first(count, widened(edit rng, body, alphabet))
-    :ahead(body) => :ahead(widened(edit rng, body, alphabet))
-    :not_ahead(body) => :not_ahead(widened(edit rng, body, alphabet))
-    :set(name, body) => :set(name, widened(edit rng, body, alphabet))
-    :binary(operator, left, right) =>
-      :binary(operator, widened(edit rng, left, alphabet), widened(edit rng, right, alphabet))
-    :if_else(condition, then, otherwise) => :if_else(
-      widened(edit rng, condition, alphabet),
-      widened(edit rng, then, alphabet),
-      widened(edit rng, otherwise, alphabet),
-    )
-  }
+    else => leaf
+  })
 }
 
 // A long random line would never fit, so this spells out one way through a term. It ignores the

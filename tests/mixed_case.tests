@@ -1,0 +1,73 @@
+// Compares the machine with the model on the other tests' random programs, once their rules and
+// lines have been retyped in a mix of capitals and small letters.
+
+import random { Rng }
+import unicode
+
+import ./agreement { Trial, book_of, build }
+import ./loops
+import ./model { Term, TooManyEvents }
+import ./verse
+import ./wide { pick, with_leaves }
+
+// Each has the ways to type one letter. Most have a capital that isn't the size of its small form.
+const letters: List<Text> = ["aA", "āĀ", "iIİ", "kK\u{212a}", "ⱥȺ", "ßẞ", "ωΩ\u{2126}", "𐐨𐐀"]
+
+pub fn any_trial(edit rng: Rng) -> Trial {
+  match rng.below(10) {
+    0 => wide.random_trial(edit rng)
+    1..=3 => agreement.random_trial(edit rng)
+    4..=6 => loops.random_trial(edit rng)
+    else => verse.random_trial(edit rng)
+  }
+}
+
+// The alphabet has a letter in place of each of the small programs' four.
+fn retyped(edit rng: Rng, literal: Str, alphabet: [Text]) -> Text {
+  literal.chars
+    .map(char => {
+      index = "abāī".char_list().find(char)
+        else return "{pick(edit rng, [char, unicode.upper_char(char)])}"
+      "{pick(edit rng, alphabet[index].char_list())}"
+    })
+    .join("")
+}
+
+fn retyped_terms(edit rng: Rng, take terms: Map<Text, Term>, alphabet: [Text]) -> Map<Text, Term> {
+  for _, edit term in terms {
+    term = with_leaves(term, leaf => match leaf {
+      :text(literal) => :text(retyped(edit rng, literal, alphabet))
+      :after(literal) => :after(retyped(edit rng, literal, alphabet))
+      :one_of(chars) => :one_of(retyped(edit rng, chars, alphabet))
+      else => leaf
+    })
+  }
+
+  terms
+}
+
+// Most of these ignore case, and some are compiled under a low limit.
+pub fn in_mixed_case(trial: Trial, edit rng: Rng) -> Trial {
+  var alphabet = letters
+  rng.shuffle(edit alphabet)
+  rules = retyped_terms(edit rng, trial.rules, alphabet)
+  meters = retyped_terms(edit rng, trial.meters, alphabet)
+  lines = trial.lines.map(line => retyped(edit rng, line, alphabet))
+
+  var book = book_of(rules)
+  ignores_case = rng.below(6) > 0
+  if ignores_case { book.ignore_case() }
+  for name, term in meters { book.meter(name, build(term)) }
+  program = if rng.below(6) == 0 { book.compile(rng.below(5000)) } else { book.compile() }
+  Trial { program, rules, meters, lines, ignores_case }
+}
+
+test "the machine agrees with the model on rules and lines in mixed case" (seed: u32) {
+  set_time_limit(120s)
+  var rng = random.new(seed)
+  for _ in 0..3 {
+    trial = in_mixed_case(any_trial(edit rng), edit rng)
+    _ = trial.compare() catch TooManyEvents(_) { continue }
+    trial.compare_giving_up(trial.lines[0], 1000, edit rng) catch TooManyEvents(_) { continue }
+  }
+}
