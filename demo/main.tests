@@ -29,3 +29,20 @@ test "a poem is shown with its tally, and with a partial reading of the line tha
     "  mujtass, in part: ha·mā·re·ash·k  -=-=-",
   ]
 }
+
+test "a line and its syllables are shown as they were typed" {
+  var stdout = FakeStdout.new()
+  with Console = edit stdout {
+    print_scansion(urdu.program(), "maiñ ne mānā ki kuchh nahīñ Ġhālib")
+    print_scansion(urdu.program(), "DİL-E NĀDĀÑ tujhe ye kyā sūjhī hai")
+  }
+
+  expect stdout.out.utf8_lossy().lines() == [
+    "maiñ ne mānā ki kuchh nahīñ Ġhālib",
+    "  khafif: maiñ·ne·mā·nā·ki·kuchh·na·hīñ·Ġhā·lib  =-==-=-===",
+    "  khafif: maiñ·ne·mā·nā·ki·kuchh·na·hīñ·Ġhā·lib  --==-=-===",
+    "DİL-E NĀDĀÑ tujhe ye kyā sūjhī hai",
+    "  no complete reading under these rules",
+    "  read as far as \"DİL-E NĀDĀÑ tujhe ye kyā sūjhī \", in: khafif",
+  ]
+}

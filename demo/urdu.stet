@@ -1,5 +1,5 @@
-// A sample of what editors would supply: reading rules for lower-case transliterated Urdu, and some
-// common meters. It's a sketch to start from, and not a full account of Urdu prosody.
+// A sample of what editors would supply: reading rules for transliterated Urdu, and some common
+// meters. It's a sketch to start from, and not a full account of Urdu prosody.
 
 import bahr {
   Expr, Rulebook, after, ahead, at_end, call, either, equal, get, not_ahead, number, once, one_of,
@@ -109,9 +109,15 @@ pub fn meter(pattern: Str) -> Expr fails UnknownMark {
   sequence(parts + [optional(call("left over"))])
 }
 
-pub fn program() -> bahr.Program {
+fn rulebook() -> Rulebook {
   var book = reading_rules()
   for (name, pattern) in meters { book.meter(name, meter(pattern)) }
   for name in families { book.family(name, [name, "{name}, open ending"]) }
+  book
+}
+
+pub fn program() -> bahr.Program {
+  var book = rulebook()
+  book.ignore_case()
   book.compile()
 }

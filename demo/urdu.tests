@@ -1,5 +1,5 @@
 import bahr { Fit, Reach }
-import ../tests/helpers { lines_of, tally_of }
+import ../tests/helpers { lines_of, spelled, tally_of }
 
 fn fits(line: Str) -> List<Fit> {
   :fits(found) = program().scan(line, 100_000) else return []
@@ -69,4 +69,35 @@ test "an open ending is in its meter's family" {
   name = each("khafif", "mujtass", "ramal makhbun")
   expect program().scan_poem(["x"], 1000, families: ["{name}"]).lines[0] is :missed(miss)
     and miss.meters == ["{name}", "{name}, open ending"]
+}
+
+test "a name's capital is read as its small form, but only if case is ignored" {
+  line = "maiñ ne mānā ki kuchh nahīñ Ġhālib"
+  rest = "6-9:1 9-12:2 12-16:2 16-19:1 19-25:2 25-27:1 27-33:2 33-38:2 38-41:2"
+  expect fits(line).map(fit => "{fit.meter} {spelled(fit)}")
+    == ["khafif 0-6:2 {rest}", "khafif 0-6:1 {rest}"]
+  expect rulebook().compile().scan(line, 100_000) is :no_fit(reach) and reach.position == 33
+}
+
+test "a line may be all in capitals" {
+  expect fits("ĀḲHIR IS DARD KĪ DAVĀ KYĀ HAI").map(fit => "{fit.meter} {spelled(fit)}")
+    == ["khafif 0-2:2 2-7:1 7-12:2 12-15:2 15-17:1 17-21:2 21-23:1 23-27:2 27-32:2 32-35:2"]
+}
+
+test "a poem's lines may have capitals, but its cost and its families are named exactly" {
+  lines: List<Text> = [
+    "Guloñ meñ rang bhare bād-e nau-bahār chale",
+    "Jo ham pe guzrī so guzrī magar Shab-e Hijrāñ",
+    "Hamāre Ashk Āqibat sañvār chale",
+  ]
+
+  demo = program()
+  poem = demo.scan_poem(lines, 1_000_000, "shortened vowels")
+  expect tally_of(poem) == "(mujtass, 2, 6)"
+  expect lines_of(poem)[2]
+    == "miss at 15 in [mujtass; mujtass, open ending], partial mujtass 0-2:1 2-5:2 5-8:1 8-11:2 11-13:1"
+  expect demo.scan_poem(lines, 1_000_000, "Shortened Vowels") fails :unknown_variable(
+    "Shortened Vowels"
+  )
+  expect demo.scan_poem(lines, 1_000_000, families: ["Mujtass"]) fails :unknown_family("Mujtass")
 }
