@@ -39,6 +39,18 @@ fn check_usual_words() {
   )
 }
 
+// A line that had to go without the tables would need far more steps than these.
+fn check_capitals() {
+  (book, lines) = archive(500)
+  var ignoring = book
+  ignoring.ignore_case()
+  resized = lines.map(line => line.replace("i", "İ").replace("k", "\u{212a}"))
+  check(
+    "capitals that aren't the size of their small forms",
+    count_fits(scan_all(ignoring.compile(), resized, 10_000)) == (381, 1580),
+  )
+}
+
 fn check_poems() {
   (book, lines) = archive(500)
   program = book.compile()
@@ -102,6 +114,7 @@ fn check_free_verse() {
 
 fn main() {
   check_usual_words()
+  check_capitals()
   check_poems()
   check_many_words()
   check_free_verse()

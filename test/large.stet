@@ -1,6 +1,7 @@
 // Runs inputs far larger than any verse, which would show work that grows faster than its input.
 
 import random
+import unicode
 
 import bahr {
   Program, Rulebook, call, either, get, number, plus, repeat, sequence, set, syllable, text,
@@ -44,6 +45,29 @@ fn check_long_lines() {
   check(
     "a partial reading of a million syllables",
     poem.lines is [:missed(miss)] and miss.partial?.syllables.size == size,
+  )
+}
+
+// "İ" has a byte more than "i", so every position in these lines has to be looked up.
+fn check_long_lines_of_capitals() {
+  size = 1_000_000
+  var book = Rulebook()
+  book.ignore_case()
+  book.meter("letters", repeat(syllable(0, text("i"))))
+  program = book.compile()
+  check(
+    "a million capitals",
+    program.scan("İ".repeat(size), 50 * size) is :fits([fit])
+      and fit.syllables.size == size
+      and fit.value == 2 * size,
+  )
+
+  poem = program.scan_poem(["İ".repeat(size) + "X"], 200 * size)
+  check(
+    "a partial reading of a million capitals",
+    poem.lines is [:missed(miss)]
+      and miss.position == 2 * size
+      and miss.partial?.syllables.last()?.end == 2 * size,
   )
 }
 
@@ -130,13 +154,36 @@ fn check_archive() {
   var rng = random.new(1)
   source = Corpus(edit rng, 500, 300)
   lines = List.filled_by(100_000, _ => source.random_line(edit rng))
-  scanned = scan_archive(site.rulebook(source).compile(), lines)
-  check("an archive of 100,000 lines", scanned.digest == -7_037_940_420_527_520_289)
+  digest = -7_037_940_420_527_520_289
+  var book = site.rulebook(source)
+  check("an archive of 100,000 lines", scan_archive(book.compile(), lines).digest == digest)
+
+  book.ignore_case()
+  program = book.compile()
+  for count in [0, 1, 1000] {
+    scanned = scan_archive(program, lines.map(line => with_capitals(line, count)))
+    check(
+      "the archive, ignoring case, with up to {count} capitals a line",
+      scanned.fits == 296_542 and scanned.digest == digest,
+    )
+  }
+}
+
+// Makes capitals of the first `count` letters.
+fn with_capitals(line: Str, take count: Int) -> Text {
+  var typed = ""
+  for char in line.chars {
+    typed.push_char(if count > 0 { unicode.upper_char(char) } else { char })
+    count -= Int(unicode.is_letter(char))
+  }
+
+  typed
 }
 
 fn main() {
   check_archive()
   check_long_lines()
+  check_long_lines_of_capitals()
   check_many_meters()
   check_many_families()
   check_long_poem()
