@@ -8,6 +8,8 @@ pub module
 
 part expressions, families, misses, planning, poems, rulebook, search, tally
 
+import unicode
+
 import ./sieve/chart { Chart }
 import ./sieve/network { Network }
 import ./sieve/selection { Selection }

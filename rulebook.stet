@@ -83,6 +83,10 @@ pub fn Rulebook.compile(self, max_steps: Int? = none) -> Program fails RulebookE
     tables.Builder.add_all never failed and (@meters.is_empty() or Network.of never returned none)
   }
 
+  // The rules and the lines are both put in small letters, or else neither is.
+  claim before linker.link(_, _, _, is_lowered) { is_lowered == @ignores_case }
+  claim if succeeds { result.ignores_case == @ignores_case }
+
   linked = linker.link(@rules, @meters, @variables, @ignores_case) catch missing {
     match missing {
       :rule(name) => fail :unknown_rule(name)

@@ -115,6 +115,14 @@ pub type Search {
 type MeterState = unstarted | started | out_of_steps | overflowed
 
 pub inline fn Program.search(self, line: Str) -> Search {
+  // If case is ignored, a letter and its small form are read alike. If not, nothing is changed.
+  claim result.line.typed == line
+  claim if @ignores_case {
+    result.line.text() == unicode.lower_simple(line)
+  } else {
+    result.line.text() == line and not result.line.is_resized()
+  }
+
   Search {
     program: self,
     line: if @ignores_case { Line.ignoring_case(line) } else { Line.exact(line) },
