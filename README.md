@@ -47,7 +47,7 @@ Every result is an Int. Where the table names none, it's the position, which is 
 
 | Call | What it does |
 |-|-|
-| `text(s)` | Reads exactly `s`. |
+| `text(s)` | Reads `s`. |
 | `one_of(chars)`, `any_char()` | Reads one character, and yields its code point. |
 | `position()`, `at_end()`, `after(s)` | Reads nothing. The last two hold at the line's end, and just after `s`. |
 | `syllable(label, e)` | Runs `e`, ends a syllable there, and yields the label. |
@@ -85,7 +85,20 @@ often in a rule.
 - `scan` and the first `next` begin by planning which meters to run. That comes out of `max_steps`
   too, and gets at most three quarters of them. If that isn't enough, every meter is run, and the
   answers are the same. Only a call's last instruction or fit may overdraw its steps.
-- Text is compared exactly, so give the rules and the lines the same case and Unicode form.
+- Text is compared exactly, so give the rules and the lines the same Unicode form, and the same case
+  unless that's ignored.
+
+## Capitals
+`book.ignore_case()` makes two characters the same if they have the same small form, by Unicode's
+simple lower-case mapping. Accents still count, so "Ā" is "ā", and isn't "a". It's off unless you call
+it, since some transliterations use "T" and "t" for different sounds. The demo has it on.
+- Call it at any time before `compile`. It covers the line and every `text`, `one_of` and `after`, in
+  a scan, a search or a poem. The names of rules, meters, variables and families stay exact.
+- `one_of` and `any_char` yield the code point of the small form.
+- Every position is in the line as it was typed. A few capitals have more or fewer bytes than their
+  small forms, as "İ" has two and "i" one, and a rule that counts bytes sees that.
+- It adds about 0.3 µs to a line of verse, with capitals or without, and about twice that if one of
+  them changes size.
 
 ## Poems
 `book.family(name, meters)` lists meters that may alternate within a poem. A meter that's in no family
@@ -143,6 +156,8 @@ leave out:
   character, and a comparison of a character.
 - A comparison of a position with a number beyond ±64, a position or a character that's assigned to
   a variable whose value the rules use, and arithmetic that overflows.
+- When case is ignored, any line with a capital like "İ" that changes size, but only if the rules
+  compare a position with a number above 0.
 
 A `repeat` of syllables or feet is a loop in the network, and costs about what its written-out form
 does. So is a rule that reads a syllable and ends by calling itself. A loop can be in a meter or in
@@ -178,21 +193,23 @@ any number of steps is enough. The numbers are those of the rules in NOTES.md.
 | Rule | Proved | Where the proof stops, and only tests go on |
 |-|-|-|
 | 1. Order | A failure resumes the most recent choice that's left, and only once. A cut drops only the choices since its fence. `scan` returns as many fits as its search found. | That each expression makes the right choices and cuts, and so which readings come out and in what order. |
-| 2. Coverage | A fit's syllables run from the start of the line to its end, and none is empty, so each byte is in exactly one. No fit is returned unless the machine stands at the line's end, which is checked for each one. | That the machine only moves over text that the rules accept, and where the boundaries fall. |
+| 2. Coverage | A fit's syllables run from the start of the line to its end, and none is empty, so each byte is in exactly one. No fit is returned unless the machine stands at the line's end, which is checked for each one. If ignoring case changed a letter's size, it's also checked for each one that no syllable is empty in the typed line. | That the machine only moves over text that the rules accept, and where the boundaries fall. |
 | 3. No trace | Resuming a choice gives the position, the syllables and the variables just what they had when it was made. Restarting gives them their first values. Both of the machine's loops have to go through this code (vm/reading.stet). | Restoring operands and return addresses, restarting for each meter, and copying the variables into a fit. |
-| 4. Farthest point | The machine's farthest point is the greatest position that it has read to outside a lookahead. Given each meter's point, the greatest is picked, with just the meters that got there, leaving out any that were given up. | Marking where a lookahead starts, and passing each meter's point on. Most lines get their point from the tables, and none of that is proved. |
+| 4. Farthest point | The machine's farthest point is the greatest position that it has read to outside a lookahead. Given each meter's point, the greatest is picked, with just the meters that got there, leaving out any that were given up. | Marking where a lookahead starts, passing each meter's point on, and finding it in the typed line. Most lines get their point from the tables, and none of that is proved. |
 | 5. Cut short | `scan` and `next` fail if the machine runs out of steps or overflows, and only leave a meter that they've started once it has no choice left. `reach` only says that nothing fits once the search has finished with no fit. A plan is dropped if its run of a rule was cut short, or its general loop met a gap in the tables. | That the meters and alternatives that a plan or a shortcut skips couldn't have fitted, and that the chart's fast loop stops at a gap. |
 | 6. No harm | `compile`, `scan`, `scan_poem`, `next` and `reach` always end, whatever the rules do. In `scan` and `next`, the steps that a plan says it took come out of the call's, even if it's given up, and a chart takes at least one for each of its visits. Leaving out the last fit, `scan` returns fewer than `max_steps` fits, syllables and variables in all. Putting back the position, the syllables and the variables can't panic. | That a plan counts the rest of its work, that a poem keeps to its limit, how much time and memory a call takes, and that nothing else panics. |
 | 7. Cheap to suspend | Nothing. | Its memory is tested, and its time on a line of a million syllables. |
 | 8. Compiling's limit | A Program only says `finished` if its meters were merged and building its tables wasn't stopped. The tables say `out_of_steps` just when they were stopped for steps. | That the limit changes no answer, and that a syllable that's too large is reported. |
 | 9. Giving up | `give_up` records the meter and moves on by one if the latest `next` failed, and otherwise does neither. `next` never gives one up. A meter that was given up isn't among those picked as farthest, and `nothing_fits` is then false. | That the other meters' fits stay the same, and that a point from the tables leaves that meter out. |
 | 10. Poems | Only a cheaper fit displaces a preferred one, and each adds one to its family's count. Given each line's preferred fits, the tally has just the families that fit a line, with their exact counts and totals, in the stated order. Reordering those lines gives the same tally. | Grouping the meters into families and leaving some out, finding each fit's family and cost, and copying the results into the Poem. So it's only tested that a poem agrees with its lines scanned singly. |
-| 11. Partial readings | A partial reading starts at the line's start, with no gap and no empty syllable. What the machine keeps is a copy of its syllables at some time outside a lookahead, is only replaced by one that ends farther on, and is never past the machine's farthest point. | That every syllable is considered, which meter's reading is given, and that it isn't past the Miss's point, which usually comes from a survey. |
+| 11. Partial readings | A partial reading starts at the line's start, with no gap and no empty syllable, which is checked for each one if ignoring case changed a letter's size. What the machine keeps is a copy of its syllables at some time outside a lookahead, is only replaced by one that ends farther on, and is never past the machine's farthest point. | That every syllable is considered, which meter's reading is given, and that it isn't past the Miss's point, which usually comes from a survey. |
 | 12. A poem cut short | `scan_poem` only succeeds if it made as many searches for fits as there are lines, and those and the searches for its misses all ran to their ends. It then has as many entries as lines. | Which line and meter a failure names. |
+| 13. Capitals | If a rulebook ignores case, a search starts with its line in small letters, and the linker is told to put the rules in them too. | That the linker does so, that the machine and the tables read those letters, and that each position is given as it is in the typed line. |
+| 14. Exact by default | If it doesn't, a search starts with its line just as it was typed, and the linker is told to leave the rules alone. | That the answers are the same as before there was a setting. The speed was only measured by hand. |
 
 **Checked at run time:** the indexes, conversions and sums in the compiler, the interpreter, the
 tables and poems. They rely on the bytecode and the tables being well formed, which isn't proved, and would
-panic if those weren't. `stet add` counts about 320 such guards and 13 calls of `panic`. It also
+panic if those weren't. `stet add` counts about 330 such guards and 14 calls of `panic`. It also
 counts 12 loops that may not end, since it doesn't use the proofs that they do.
 
 **The tests:**
@@ -202,12 +219,14 @@ counts 12 loops that may not end, since it doesn't use the proofs that they do.
 - The same comparison is made on meters with loops (tests/loops.tests), under random limits on
   compiling (tests/preparation.tests), and with meters given up at random (tests/giving_up.tests).
 - tests/poem_model.tests compares random poems with the model, with random families, costs and limits.
+- tests/mixed_case.tests retypes the random programs and their lines in mixed case, with capitals that
+  change size, and compares them with the model, as poems too. tests/capitals.tests tries every capital.
 - tests/repeats.tests compares the steps of repeating meters with those of their written-out forms.
 - tests/edges.tests compares with the model on both sides of the tables' limits.
 - tests/careless.tests runs what the model can't, such as endless recursion and extreme numbers.
 - test/costs.stet compiles rulebooks that are built to be costly, under limits on time and memory.
   test/nestings.stet holds 300 random ones to the same limits.
-- test/archive.stet scans the archive under a site's limits, with free verse, with 4,500 words
-  and as a poem.
+- test/archive.stet scans the archive under a site's limits, with free verse, with 4,500 words,
+  with capitals that change size and as a poem.
 - test/large.stet runs 100,000 lines, a million syllables, 65,536 meters and 100,000 rules, and
-  all but the last as poems too.
+  all but the last as poems too. It runs the first two with capitals as well.
