@@ -4,7 +4,7 @@ import unicode
 
 import bahr {
   Expr, Program, Reach, Rulebook, after, ahead, any_char, at_end, call, either, equal, get,
-  not_ahead, number, one_of, position, sequence, set, syllable, text,
+  not_ahead, number, once, one_of, position, repeat, sequence, set, syllable, text,
 }
 import ./helpers { fits_of, lines_of, plenty, spelled }
 
@@ -137,6 +137,18 @@ test "syllables and farthest points are in the line as it was typed" {
     "miss at 3 in [meter], partial meter 0-1:1 1-3:2",
     "miss at 5 in [meter], partial meter 0-2:1 2-5:2",
   ]
+}
+
+// The line is too long for so few instructions to be planned, so both meters are run.
+test "the partial reading is the farthest in a long line, whether its capitals shrink or grow" {
+  var book = Rulebook()
+  book.ignore_case()
+  letters = syllable(1, once(repeat(one_of("iⱥ"))))
+  book.meter("near", letters)
+  book.meter("far", sequence([letters, syllable(2, text("x"))]))
+  line = each("İ", "Ⱥ").repeat(5000) + "XY"
+  expect lines_of(book.compile().scan_poem([line], plenty))
+    == ["miss at 10001 in [far], partial far 0-10000:1 10000-10001:2"]
 }
 
 test "a position that a rule yields is in the line as it was typed" {
