@@ -97,8 +97,8 @@ it, since some transliterations use "T" and "t" for different sounds. The demo h
 - `one_of` and `any_char` yield the code point of the small form.
 - Every position is in the line as it was typed. A few capitals have more or fewer bytes than their
   small forms, as "İ" has two and "i" one, and a rule that counts bytes sees that.
-- It adds about 0.3 µs to a line of verse, with capitals or without, and about twice that if one of
-  them changes size.
+- It adds about a tenth to a line's time, with capitals or without, and up to a third if one of them
+  changes size.
 
 ## Poems
 `book.family(name, meters)` lists meters that may alternate within a poem. A meter that's in no family
