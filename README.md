@@ -187,25 +187,29 @@ listed words. With 4,500 they run out of steps, and a line takes over 5 ms, unti
 With 9,000 they've outgrown the tables.
 
 ## What's proved, and what's tested
-A proof here is about calls that don't panic. None says that a line that should fit does, or that
-any number of steps is enough. The numbers are those of the rules in NOTES.md.
+The numbers are those of the rules in NOTES.md. Three gaps are shared by all of them:
+- No proof says that a line that should fit does, or that any number of steps is enough.
+- The proofs about backtracking cover the machine. But for most lines your rules' results and the
+  farthest point come from the tables (see Speed), and a plan picks the meters to run. It's only tested
+  that these and other shortcuts give the same answers as running every rule.
+- A proof is about calls that don't panic.
 
-| Rule | Proved | Where the proof stops, and only tests go on |
+| Rule | Proved | Only tested |
 |-|-|-|
-| 1. Order | A failure resumes the most recent choice that's left, and only once. A cut drops only the choices since its fence. `scan` returns as many fits as its search found. | That each expression makes the right choices and cuts, and so which readings come out and in what order. |
-| 2. Coverage | A fit's syllables run from the start of the line to its end, and none is empty, so each byte is in exactly one. No fit is returned unless the machine stands at the line's end, which is checked for each one. If ignoring case changed a letter's size, it's also checked for each one that no syllable is empty in the typed line. | That the machine only moves over text that the rules accept, and where the boundaries fall. |
-| 3. No trace | Resuming a choice gives the position, the syllables and the variables just what they had when it was made. Restarting gives them their first values. Both of the machine's loops have to go through this code (vm/reading.stet). | Restoring operands and return addresses, restarting for each meter, and copying the variables into a fit. |
-| 4. Farthest point | The machine's farthest point is the greatest position that it has read to outside a lookahead. Given each meter's point, the greatest is picked, with just the meters that got there, leaving out any that were given up. | Marking where a lookahead starts, passing each meter's point on, and finding it in the typed line. Most lines get their point from the tables, and none of that is proved. |
-| 5. Cut short | `scan` and `next` fail if the machine runs out of steps or overflows, and only leave a meter that they've started once it has no choice left. `reach` only says that nothing fits once the search has finished with no fit. A plan is dropped if its run of a rule was cut short, or its general loop met a gap in the tables. | That the meters and alternatives that a plan or a shortcut skips couldn't have fitted, and that the chart's fast loop stops at a gap. |
-| 6. No harm | `compile`, `scan`, `scan_poem`, `next` and `reach` always end, whatever the rules do. In `scan` and `next`, the steps that a plan says it took come out of the call's, even if it's given up, and a chart takes at least one for each of its visits. Leaving out the last fit, `scan` returns fewer than `max_steps` fits, syllables and variables in all. Putting back the position, the syllables and the variables can't panic. | That a plan counts the rest of its work, that a poem keeps to its limit, how much time and memory a call takes, and that nothing else panics. |
-| 7. Cheap to suspend | Nothing. | Its memory is tested, and its time on a line of a million syllables. |
-| 8. Compiling's limit | A Program only says `finished` if its meters were merged and building its tables wasn't stopped. The tables say `out_of_steps` just when they were stopped for steps. | That the limit changes no answer, and that a syllable that's too large is reported. |
-| 9. Giving up | `give_up` records the meter and moves on by one if the latest `next` failed, and otherwise does neither. `next` never gives one up. A meter that was given up isn't among those picked as farthest, and `nothing_fits` is then false. | That the other meters' fits stay the same, and that a point from the tables leaves that meter out. |
-| 10. Poems | Only a cheaper fit displaces a preferred one, and each adds one to its family's count. Given each line's preferred fits, the tally has just the families that fit a line, with their exact counts and totals, in the stated order. Reordering those lines gives the same tally. | Grouping the meters into families and leaving some out, finding each fit's family and cost, and copying the results into the Poem. So it's only tested that a poem agrees with its lines scanned singly. |
-| 11. Partial readings | A partial reading starts at the line's start, with no gap and no empty syllable, which is checked for each one if ignoring case changed a letter's size. What the machine keeps is a copy of its syllables at some time outside a lookahead, is only replaced by one that ends farther on, and is never past the machine's farthest point. | That every syllable is considered, which meter's reading is given, and that it isn't past the Miss's point, which usually comes from a survey. |
-| 12. A poem cut short | `scan_poem` only succeeds if it made as many searches for fits as there are lines, and those and the searches for its misses all ran to their ends. It then has as many entries as lines. | Which line and meter a failure names. |
-| 13. Capitals | If a rulebook ignores case, a search starts with its line in small letters, and the linker is told to put the rules in them too. | That the linker does so, that the machine and the tables read those letters, and that each position is given as it is in the typed line. |
-| 14. Exact by default | If it doesn't, a search starts with its line just as it was typed, and the linker is told to leave the rules alone. | That the answers are the same as before there was a setting. The speed was only measured by hand. |
+| 1. Order | A failure resumes the most recent choice that's left, and only once. When choices are dropped, as by `once`, the rest keep their order. `scan` returns as many fits as its search found. | That each expression makes and drops the right choices, and so which readings come out and in what order. |
+| 2. Coverage | A fit's syllables run from the start of the line to its end, with no gap or overlap, and none is empty. It's checked for each fit that the whole line was read, and, if a capital like "İ" changed size, that no syllable became empty. | That your rules accept the text that was read, and where the boundaries fall. |
+| 3. No trace | Resuming a choice puts the position, the syllables and the variables back as they were when it was made. Restarting the machine gives them their first values. | That it's restarted for each meter, that a half-finished calculation or call is put back too, and that a fit gets the right variables. |
+| 4. Farthest point | The machine keeps the greatest position that it has read to outside a lookahead. From a list of each meter's point, the greatest is picked, with just the meters that got there. | The point that you're told: where a lookahead starts, how each meter's point gets into that list, and where it is in the typed line. |
+| 5. Cut short | `scan` and `next` fail if the machine runs out of steps or reports an overflow. They only leave a meter that they've started once it has no choice left. A plan is dropped if its run of a rule was cut short. `nothing_fits` is only true once the search has finished with no fit. | That a meter or an alternative that was skipped couldn't have fitted. |
+| 6. No harm | `compile`, `scan`, `scan_poem`, `next` and `reach` always end, whatever the rules do. In `scan` and `next`, the steps that planning counts come out of `max_steps`. Leaving out the last fit, `scan` returns fewer than `max_steps` fits, syllables and variables in all. Putting back the position, the syllables and the variables can't panic. | How much time and memory a call takes, that planning counts all of its work, that a poem keeps to its limit, and that nothing else panics. |
+| 7. Cheap to suspend | Nothing. | Its memory, and its time on a line of a million syllables. |
+| 8. Compiling's limit | `preparation()` only says `finished` if the meters were merged and making the tables wasn't stopped. The tables are marked `out_of_steps` just when the limit stopped them. | That the limit changes no answer, and that a syllable that's too large is reported. |
+| 9. Giving up | If the latest `next` failed, `give_up` records that meter and moves on to the next, and otherwise it does neither. `next` never gives one up. A meter that was given up isn't among those that got farthest, and `nothing_fits` is then false. | That the other meters' fits stay the same, and that the farthest position leaves that meter out. |
+| 10. Poems | Only a cheaper fit displaces a preferred one, and each fit adds one to its family's count. Given each line's preferred fits, the tally has just the families that fit a line, with their exact counts and totals, in the stated order. Reordering those lines gives the same tally. | That a poem agrees with its lines scanned singly: which meters are tried, each fit's family and cost, and what's copied into the Poem. |
+| 11. Partial readings | A partial reading starts at the line's start, with no gap and no empty syllable. If a capital changed size, it's checked for each one that no syllable became empty. The machine only keeps syllables that it really ended outside a lookahead, and only replaces them with ones that end farther on. | That every syllable is considered, which meter's reading is given, and that it isn't past the Miss's position. |
+| 12. A poem cut short | `scan_poem` only succeeds if it made as many searches for fits as there are lines, and none of those, or of the searches for its misses, was cut short. It then has as many entries as lines. | Which line and meter a failure names. |
+| 13. Capitals | If a rulebook ignores case, each search starts with its line in small letters, and compiling is told to ignore case too. | That the rules then accept a letter just where they accept its small form, and that each position is in the line as it was typed. |
+| 14. Exact by default | If it doesn't, each search starts with its line just as it was typed, and compiling is told to leave the rules alone. | That the answers are the same as before there was a setting. The speed was only measured by hand. |
 
 **Checked at run time:** the indexes, conversions and sums in the compiler, the interpreter, the
 tables and poems. They rely on the bytecode and the tables being well formed, which isn't proved, and would
