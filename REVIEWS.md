@@ -64,3 +64,64 @@ README.md or NOTES.md names each of these, so I haven't counted them as bugs.
   8 ms with 4,500 and 26 ms with 9,000. Only `preparation()` says so.
 - **One meter that never ends makes `scan` fail, even on a line that other meters fit.** I tried a rule
   that calls itself before it reads. A site has to use `search` and `give_up`, or leave out that family.
+
+## 2027-01-08, second review, at d0f3178
+I found no wrong answer and no panic. I found one more bug, in which a poem takes minutes over a line
+that `scan` refuses at once. The code hasn't changed, so the two bugs above are still open.
+
+### What I tried
+- A separate program that added the package with `stet add`, and README.md's first example in it.
+- Rulebooks that fill the tables, against an unprepared search with no plan: tens of thousands of values
+  of a variable, 70,000 listed words, 3,000 sets of letters, and lines of about 32,768 and 65,536
+  syllables. Also an archive with tested counters, compiled under 96 random limits. Every answer agreed.
+- 1,500 archive lines scanned by many tasks at once, and by searches that were copied after each call.
+- 400 poems with repeated, blank and oddly spaced lines, whose tallies and preferred fits I worked out
+  from the lines scanned singly. Under tight limits each one failed or gave the same answer.
+- 18 kinds of long, repeating or counting meter, on real lines of up to 160 characters that don't fit,
+  to compare `scan` with `scan_poem`.
+
+### Bugs
+Lines A, B and C are those above. Each rulebook is `urdu.reading_rules()` and the demo's sixteen meters,
+then the meter that's given, with a plain `compile()`.
+
+**3. A poem can take minutes over one long miss, though `scan` refuses that line in a millisecond.**
+- Input: the meter "free" tries a strict reading, and then one that allows a stop after a syllable. With
+  `any = either([call("long"), call("short")])`, it's `either([strict, loose])`, where
+  - `strict` is `sequence([call("gap"), repeat(any)])`, and
+  - `loose` is `sequence([call("gap"), repeat(sequence([any, optional(sequence([one_of(".;"), call("gap")]))]))])`.
+
+  Add "; dil (sic)" to A, B or C, and pass that one line to `scan_poem`.
+- Right answer: a miss just before the "(", with its partial reading, and at once. README.md gives
+  under a millisecond for a miss over 300 meters. With `strict` and `loose` as two meters of one family,
+  each of these poems takes under 1 ms, and for B I checked that the syllables are the same.
+- What it did:
+
+  | Line | `scan`, a million steps | `scan_poem`, a million steps | `scan_poem`, no limit |
+  |-|-|-|-|
+  | A | no fit, 0.5 ms | `out_of_steps` | 5 s |
+  | B | no fit, 0.6 ms | `out_of_steps` | 70 s |
+  | C | no fit, 0.7 ms | `out_of_steps` | I stopped it after 7 minutes |
+
+  Running out fails the whole poem. Unlike bugs 1 and 2, more meters don't help: A took 4 s beside 300.
+- It also happens with a meter of at most N morae. With bug 2's `weigh`, that's `sequence([call("gap"),
+  repeat(sequence([either([weigh("long", 2), weigh("short", 1)]), at_most(get("m"), number(N))]))])`.
+  For 32, poems of one 80-character line with a full stop ran out of a million steps 7 times in 40, and
+  `scan` never did. For 64, B takes 2 ms in `scan`, and 9 s in `scan_poem`.
+
+### For the owner to decide
+README.md or NOTES.md names or allows each of these, so I haven't counted them as bugs.
+- **Five spaces in a row take a line out of the tables.** With 4,000 listed words and 300 meters,
+  "āḳhir is dard kī davā kyā hai" fits in 0.01 ms when it's indented by four. With five spaces before
+  or after it, it runs out of a million steps. With 500 words it's about 60 times slower.
+- **A line with only one fit can still take seconds.** With the meter of at most 64 morae, B without
+  its last "jūd" has one fit. `scan` runs out of a million steps, and takes 13 s with no limit.
+- **A poem counts every fit, so a long line of free verse can fail it.** With bug 1's meter beside the
+  demo's, A has 4 million fits and takes 3 s, and B has 17 million and takes 60 s. A search gives B's
+  first in 0.4 ms.
+- **Leaving out a careless meter doesn't protect a poem.** Adding a rule that calls itself before it
+  reads, in a meter that `families` left out, made 14 archive lines run out of a million steps. They
+  had taken 0.2 ms.
+- **Preparing can make a line far slower.** A foot whose first alternative has 30 `optional` assignments,
+  and then fails at its first letter, took 27 s on the line "ab". With `compile(0)` it took 0.01 ms.
+- **A blank line between couplets is a miss.** The demo prints "no complete reading" for it, and counts
+  it in "1 of 3 lines". A site has to drop blank lines itself.
