@@ -1,12 +1,16 @@
 // A long line has a vast number of readings in a meter that repeats. If it doesn't fit, it has to
 // be refused without trying each of them.
 
+import random { Rng }
+
 import bahr {
-  Expr, Poem, Program, Reach, Scansion, at_most, call, either, equal, get, number, one_of, optional,
-  plus, repeat, sequence, set,
+  Expr, Miss, PartialReading, Poem, Program, Reach, Rulebook, Scansion, Syllable, at_end, at_most,
+  call, either, equal, first, get, not_ahead, number, once, one_of, optional, plus, repeat,
+  sequence, set, text,
 }
 import ../demo/urdu
 import ./helpers { lines_of }
+import ./wide { pick }
 
 const million = 1_000_000
 
@@ -99,4 +103,102 @@ test "a meter that counts morae refuses a long line" {
   (miss, size) = miss_of(program, line_b)
   expect miss.starts_with("miss at 173 in [matra], partial matra ")
   expect miss.ends_with(" 169-172:2 172-173:1") and size == 51
+}
+
+// Whatever comes next, each of these is one syllable, with its greatest and least weights.
+const spellings: List<(Text, Int, Int)> = [
+  ("kā ", 2, 1),
+  ("se-", 2, 1),
+  ("rī", 2, 2),
+  ("dil ", 2, 2),
+  ("tu", 1, 1),
+]
+
+type Count = uncounted | tested | capped
+
+// One pass of a meter. However it's written, it reads a long syllable before a short one.
+fn random_pass(edit rng: Rng, rule: Str, morae: Int, count: Count, cap: Int) -> Expr {
+  read = if count is :uncounted { call(rule) } else { weigh(rule, morae) }
+  sequence([
+    pick(edit rng, [read, read, once(read), first(2, read)]),
+    if count is :capped { at_most(get("m"), number(cap)) } else { sequence([]) },
+    pick(edit rng, [sequence([]), optional_stop(), not_ahead(either([text("x"), text("y")]))]),
+  ])
+}
+
+// Repeats one pass or the other, in any of the ways that editors might.
+fn random_repetition(
+  edit rng: Rng,
+  edit book: Rulebook,
+  name: Str,
+  long: Expr,
+  short: Expr,
+) -> Expr {
+  any = either([long, short])
+  book.rule(name, match rng.below(6) {
+    0 => return repeat(any)
+    1 => return either([sequence([repeat(any), text("x")]), repeat(any)])
+    2 => repeat(any)
+    3 => once(sequence([repeat(any), at_end()]))
+    4 => optional(sequence([any, call(name)]))
+    else => optional(either([sequence([long, call(name)]), sequence([short, call(name)])]))
+  })
+
+  call(name)
+}
+
+// The syllables of a line of 150 to 200 characters. Many of them have two weights, and at times
+// all.
+fn random_spellings(edit rng: Rng) -> List<(Text, Int, Int)> {
+  var chosen = List<(Text, Int, Int)>(), room = 150 + rng.below(47)
+  kinds = spellings[..2 + rng.below(spellings.size - 1)]
+  while room > 0 {
+    next = pick(edit rng, kinds)
+    room -= next.0.char_count()
+    chosen.push(next)
+  }
+
+  chosen
+}
+
+test "however a meter repeats, a line of 200 characters is refused within ten million steps" (
+  seed: u32,
+) {
+  set_time_limit(120s)
+  var rng = random.new(seed)
+  chosen = random_spellings(edit rng)
+  verse = chosen.map(((spelling, _, _)) => spelling).join("")
+  count = pick(edit rng, Count.all)
+
+  // Under this cap, only the very last of the readings gets to the last syllable.
+  cap = chosen[..chosen.size - 1].sum(((_, _, least)) => least)
+  var syllables = List<Syllable>()
+  for index, (spelling, greatest, least) in chosen {
+    start = syllables.last()?.end else 0
+    label = if count is :capped and index < chosen.size - 1 { least } else { greatest }
+    syllables.push(Syllable { start, end: start + spelling.size, label })
+  }
+
+  var book = urdu.reading_rules()
+  book.variable("m", 0)
+  for (name, pattern) in urdu.meters[..pick(edit rng, [0, 1, 16])] {
+    book.meter(name, urdu.meter(pattern))
+  }
+
+  meters = List.filled_by(1 + rng.below(2), index => "repeating {index}")
+  for name in meters {
+    long = random_pass(edit rng, "long", 2, count, cap)
+    short = random_pass(edit rng, "short", 1, count, cap)
+    total = if count is :tested { equal(get("m"), number(32)) } else { sequence([]) }
+    passes = random_repetition(edit rng, edit book, name, long, short)
+    book.meter(name, sequence([passes, total]))
+  }
+
+  program = book.compile(pick(edit rng, [0, 2 * million]))
+  position = verse.size
+  expect program.scan("{verse}(", 10 * million) == :no_fit(Reach { position, meters })
+
+  partial = PartialReading { meter: meters[0], syllables }
+  expect program.scan_poem(["{verse}("], 10 * million).lines
+    == [:missed(Miss { family: none, position, meters, partial })]
 }
