@@ -31,6 +31,8 @@
 12. A poem that was cut short is never passed off as scanned.
 13. When my rulebook ignores case, my rules accept a letter just where they accept its small form.
 14. Unless I ask it to ignore case, every letter is compared exactly, and no line is slower for the setting.
+15. With meters that repeat syllables or count their morae, a line of verse of up to 200 characters that
+    doesn't fit is refused within ten million steps, singly or as a poem, however few meters I have.
 
 ## Other rules
 - Text that's read outside any `syllable` belongs to the next syllable, or to the last one if none

@@ -7,8 +7,10 @@ import ./sieve/reader { unknown_leaf }
 import ./tests/agreement { Trial }
 import ./tests/loops
 import ./tests/mixed_case { any_trial, in_mixed_case }
+import ./tests/model { Term }
 import ./tests/verse
 import ./tests/wide
+import ./vm/dead_ends { DeadEnds }
 
 // Each result of the common pieces at the start of a line, as its spelling and its labels.
 fn first_moves(program: Program, line: Str) -> List<(Text, List<Int>)>? {
@@ -382,7 +384,7 @@ fn kept_labels(rule: Expr, line: Str, goal: Size = 100) -> List<Int> {
   linked = book.compile(0).linked
   machine.goal = goal
   machine.start(linked.meters[0])
-  expect machine.run(linked.code, Line.exact(line), edit steps_left) == :exhausted
+  expect machine.run(linked.code, [], Line.exact(line), edit steps_left) == :exhausted
   machine.reading.boundaries.kept.map(boundary => boundary.label)
 }
 
@@ -403,6 +405,89 @@ test "an alternative that's sure to fail is still tried if it would end a syllab
 
 test "the machine tries no more once the partial reading has reached its goal" {
   expect kept_labels(letters(40, either([text("a"), text("a")])), "a".repeat(39), 39).size == 39
+}
+
+// All that a search gives, with its partial reading if it has a goal.
+data Outcome { fits: List<Fit>, reach: Reach, partial: PartialReading? }
+
+// Finishes a search that watches states after this many setbacks, and counts its steps.
+fn watched(take search: Search, patience: Int, max_steps: Int) -> (Outcome, Int) {
+  var fits = List<Fit>(), steps_left = max_steps
+  search.machine.dead_ends = DeadEnds(patience)
+  while search.advance(edit steps_left) is some(fit) { fits.push(fit) }
+  (Outcome { fits, reach: search.reach(), partial: search.partial }, max_steps - steps_left)
+}
+
+// A term whose readings often meet, inside and around every kind of expression.
+fn random_tangle(edit rng: random.Rng, depth: Int) -> Term {
+  if depth == 0 {
+    return match rng.below(8) {
+      0 => verse.random_aside(edit rng)
+      1 => :set("u", :either([:number(0), :number(1)]))
+      2 => :binary(:equal, :get("u"), :number(1))
+      3 => :either([:syllable(1, :position), :text("a")])
+      else => :either([:syllable(1, :any_char), :syllable(2, :text("a")), :text("a")])
+    }
+  }
+
+  [one, other] =
+    List.filled_by(2, _ => random_tangle(edit rng, depth - 1)) else panic("there are two")
+  match rng.below(16) {
+    0 => :once(one)
+    1 | 2 => :first(2 + rng.below(9), :sequence([one, other]))
+    3 => :sequence([:ahead(one), other])
+    4 => :sequence([:not_ahead(:sequence([one, :at_end])), other])
+    5 => :if_else(one, other, one)
+    6 => :binary(:less, one, other)
+    7 => :repeat(one)
+    8 | 9 => :either([one, other])
+    else => :sequence([one, other])
+  }
+}
+
+// Checks that watching changes no answer of a random meter, and counts the lines that it sped up.
+fn compare_watching(edit rng: random.Rng) -> Int {
+  rules = Map<Text, Term>.of_pairs([("tangle", random_tangle(edit rng, 3))])
+  var book = agreement.book_of(rules)
+  ending = agreement.build(random_tangle(edit rng, 2))
+  book.meter("meter", sequence([call("tangle"), optional(call("tangle")), ending]))
+  program = book.compile(0)
+  ["aaa", "aaaab", "aabaa", "aaaaaa"].count(line => {
+    var search = Search { ..program.search(line), guide: :unaided([]) }
+    if rng.below(2) == 0 { search.machine.goal = line.size }
+    (expected, plain_steps) = watched(search, Int.max_value(), 100_000) catch _ { return false }
+    (actual, steps) = watched(search, rng.below(3), Int.max_value())
+    expect actual == expected
+    steps < plain_steps
+  })
+}
+
+test "passing over dead ends changes no fit, farthest point or partial reading" (seed: u32) {
+  set_time_limit(120s)
+  var rng = random.new(seed)
+  for _ in 0..5 { _ = compare_watching(edit rng) }
+}
+
+test "the random tangles have plenty of lines with dead ends to pass over" {
+  set_time_limit(120s)
+  var rng = random.new(1), helped = 0
+  for _ in 0..400 { helped += compare_watching(edit rng) }
+  expect helped >= 150
+}
+
+test "watching adds few steps if readings never meet, however deep the stack is" {
+  set_time_limit(120s)
+  digit = either([sequence([text("a"), number(0)]), sequence([text("a"), number(1)])])
+  var book = Rulebook()
+  book.variable("v", 0)
+  book.rule("digits", letters(16, set("v", plus(times(get("v"), number(2)), digit))))
+  book.rule("nested", either([sequence([text("b"), call("nested"), text("x")]), call("digits")]))
+  book.meter("meter", sequence([call("nested"), text("x")]))
+  program = book.compile(0)
+  line = "b".repeat(each(0, 200, 10_000)) + "a".repeat(16)
+  search = Search { ..program.search(line), guide: :unaided([]) }
+  (_, plain_steps) = watched(search, Int.max_value(), Int.max_value())
+  expect watched(search, 0, Int.max_value()).1 < plain_steps + plain_steps / 8
 }
 
 // Each fit is given as its family and its cost, and has its place in the list as its value.

@@ -62,8 +62,8 @@ fn Search.run_meter(edit self, edit steps_left: Int) -> Stop {
   claim every Machine.run returned stop { stop == result }
   claim every Machine.run_outline returned stop { stop == result }
 
-  code = @program.linked.code
-  :charted(found, _) = @guide else return @machine.run(code, @line, edit steps_left)
+  Linked { code, steering, .. } = @program.linked
+  :charted(found, _) = @guide else return @machine.run(code, steering, @line, edit steps_left)
   readings = Readings {
     moves: @program.charting_sieve().tables.moves,
     branches: found.branches,

@@ -152,7 +152,7 @@ fn Surveyor.read_piece(edit self, piece: u32, place: Place) -> Findings? {
     if @steps_left < @linked.steering.size { return none }
 
     @steps_left -= @linked.steering.size
-    match @machine.run(@linked.code, @line, edit @steps_left) {
+    match @machine.run(@linked.code, @linked.steering, @line, edit @steps_left) {
       :suspended => {
         next = @place()
         @places.push(next)

@@ -145,7 +145,7 @@ fn Unfolder.run(edit self, start: Registers, first_value: Value) -> Id fails Sho
       }
       :jump(offset) => now = now.jumped(offset)
       :backtrack => return @failure(now)
-      :call(address) => {
+      :call(address) | :tail_call(address) => {
         @push(edit now, :number(now.pc))
         now.pc = address
       }
@@ -167,7 +167,8 @@ fn Unfolder.run(edit self, start: Registers, first_value: Value) -> Id fails Sho
       }
       :found => return @decisions.commit(@failure(now))
       :suspend => return @finish(now, value)
-      :resume_range | :end_look(_) | :recall(_) => panic("a piece's code doesn't run into this")
+      :resume_range | :end_look(_) | :recall(_) | :dead_end =>
+        panic("a piece's code doesn't run into this")
       :byte(_)
           | :text(_)
           | :one_of(_)

@@ -105,6 +105,13 @@ test "a meter that counts morae refuses a long line" {
   expect miss.ends_with(" 169-172:2 172-173:1") and size == 51
 }
 
+test "a lookahead that repeats syllables doesn't try each reading either" {
+  var book = urdu.reading_rules()
+  whole = sequence([repeat(either([call("long"), call("short")])), at_end()])
+  book.meter("checked", sequence([bahr.ahead(whole), whole]))
+  expect book.compile(0).scan("{line_c}.", million) == no_fit(0, "checked")
+}
+
 // Whatever comes next, each of these is one syllable, with its greatest and least weights.
 const spellings: List<(Text, Int, Int)> = [
   ("kā ", 2, 1),

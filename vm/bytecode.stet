@@ -39,8 +39,11 @@ pub type Op =
   | choice(Offset)
   | jump(Offset)
   | backtrack
-  // A call's operand is the rule's address.
+  // Notes that all that followed a state has failed, and backtracks (dead_ends.stet).
+  | dead_end
+  // A call's operand is the rule's address. One that ends its own rule needn't be returned to.
   | call(u32)
+  | tail_call(u32)
   | leave
   // A pass of a repetition pushes its position, and only loops if it has moved on from there.
   | push_position
@@ -94,4 +97,6 @@ pub data Code {
   texts: List<Text> = [],
   char_sets: List<CharSet> = [],
   filters: List<Filter> = [],
+  // The address of the only `dead_end`.
+  dead_end: u32 = 0,
 }

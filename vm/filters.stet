@@ -76,9 +76,9 @@ fn prospects_at(address: Size, code: Code, known: [Prospects]) -> Prospects {
       | :found
       | :recall(_)
       | :suspend => anything
-    :backtrack => reads([])
+    :backtrack | :dead_end => reads([])
     :leave => Prospects { acts: no_bytes, leaves: all_bytes }
-    :call(rule) => known[rule].followed_by(known[next])
+    :call(rule) | :tail_call(rule) => known[rule].followed_by(known[next])
     :jump(offset) | :loop_if_moved(offset) => known[next + offset]
     :choice(offset) | :filtered_choice(offset, _) | :look(offset) | :filtered_look(offset, _) =>
       known[next].union(known[next + offset])

@@ -54,10 +54,14 @@ pub fn link(
   }
 
   for _, body in rules { _ = linker.append(body.code, [:leave]) }
+  mark_tail_calls(edit linker.code.ops)
 
   // Meters get no filters. One would depend on code that's never run, and prefixes.stet relies on
   // an outcome depending only on the code that was.
   filters.add_filters(edit linker.code)
+
+  // This comes before the meters, so that running it doesn't count as getting further into one.
+  linker.code.dead_end = linker.append([], [:dead_end])
   entries = meters.map((_, body) => linker.append(body.code, meter_ending))
 
   initial_values = variables.values()
@@ -76,6 +80,20 @@ pub fn link(
     initial_values,
     steering: steerers,
     written_out_size,
+  }
+}
+
+// A rule that repeats by calling itself last then leaves the stack as it was, so that its readings
+// can meet in one state. The ops have to be whole rules.
+fn mark_tail_calls(edit ops: [Op]) {
+  var only_leaves = List.filled(ops.size, false)
+  for address in reverse 0..ops.size {
+    match ops[address] {
+      :leave => only_leaves[address] = true
+      :jump(offset) => only_leaves[address] = only_leaves[address + 1 + offset]
+      :call(rule) if only_leaves[address + 1] => ops[address] = :tail_call(rule)
+      else => {}
+    }
   }
 }
 

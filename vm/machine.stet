@@ -4,6 +4,7 @@ part recalling
 
 import ./byte_set { end_of_line }
 import ./bytecode { Arithmetic, Code, Comparison, Op }
+import ./dead_ends { DeadEnds, State }
 import ./line { Line }
 import ./moves { Move, Readings, Value, no_branch }
 import ./reading { Reading }
@@ -18,6 +19,7 @@ pub type Machine {
   // In an outline, the first of the moves that may come next.
   branch: u16 = no_branch,
   stack: Stack = Stack(),
+  pub dead_ends: DeadEnds = DeadEnds(),
   // With a goal, `run` keeps the partial reading, and tries no more once that has got this far.
   pub goal: Size? = none,
 }
@@ -27,6 +29,9 @@ const was_found = -1
 
 // Comparing or copying this many bytes counts as a step, since a text can be of any size.
 pub const bytes_per_step = 64
+
+// A state has a copy of the stack, so one with more values than this isn't watched.
+const deepest_watched_stack = 256
 
 pub type Stop = suspended | exhausted | out_of_steps | overflow
 
@@ -54,6 +59,7 @@ pub fn Machine.start(edit self, entry: Size, branch: u16 = no_branch) {
   @code_end = entry
   @reading.restart()
   @stack.clear()
+  @dead_ends.restart()
 }
 
 // Like `start`, but as if some reading had led to this position and context.
@@ -72,17 +78,23 @@ pub fn Machine.context(self, steering: [u32]) -> Context {
 }
 
 // Runs until there's a result, or no choices or steps are left. Each instruction takes one step,
-// or more for a long text. After a result, or once the steps have run out, another call carries on
-// from where this one stopped.
-pub fn Machine.run(edit self, code: Code, line: Line, edit steps_left: Int) -> Stop {
+// or more for a long text or a watched state. After a result, or once the steps have run out,
+// another call carries on from where this one stopped.
+pub fn Machine.run(
+  edit self,
+  code: Code,
+  steering: [u32],
+  line: Line,
+  edit steps_left: Int,
+) -> Stop {
   claim if result is :exhausted { @reading.choices.is_empty() }
   claim is_paid_for(result, old steps_left, steps_left)
 
   // Few lines are resized, so the others get a copy of the loop that never looks up an offset.
   if line.is_resized() {
-    @interpret(code, line.text(), position => line.offset(position), edit steps_left)
+    @interpret(code, steering, line.text(), position => line.offset(position), edit steps_left)
   } else {
-    @interpret(code, line.text(), position => position, edit steps_left)
+    @interpret(code, steering, line.text(), position => position, edit steps_left)
   }
 }
 
@@ -90,6 +102,7 @@ pub fn Machine.run(edit self, code: Code, line: Line, edit steps_left: Int) -> S
 fn Machine.interpret(
   edit self,
   code: Code,
+  steering: [u32],
   line: [u8],
   offset_of: pure fn(Size) -> Size,
   edit steps_left: Int,
@@ -199,14 +212,17 @@ fn Machine.interpret(
       }
       :at_end => if @reading.position == line.size { continue }
       :end_syllable(label) => if @reading.mark(label) and not @stop_at_goal() {
+        // This syllable is being read again, or else only looked at.
+        if @reading.position != @reading.farthest { @dead_ends.note_setback() }
         value = label
         continue
       }
-      :choice(offset) => {
+      :choice(offset) => if not @is_watch_due() or @watch(code, steering, pc, edit steps) {
         @suspend(pc + offset)
         continue
       }
-      :filtered_choice(offset, index) => {
+      :filtered_choice(offset, index) => if not @is_watch_due()
+          or @watch(code, steering, pc, edit steps) {
         next_byte = line.get(@reading.position) else end_of_line
         filter = code.filters[index]
         if not @is_worth_trying(filter.first.has(next_byte), filter.first_may_mark) {
@@ -222,9 +238,14 @@ fn Machine.interpret(
         continue
       }
       :backtrack => {}
+      :dead_end => @dead_ends.note_failure(@reading.choices.size)
       :recall(_) => panic("only an outline has this, and `run_outline` runs those")
       :call(address) => {
         @stack.push(pc)
+        pc = address
+        continue
+      }
+      :tail_call(address) => {
         pc = address
         continue
       }
@@ -253,7 +274,7 @@ fn Machine.interpret(
         @stack.overwrite(allowed - 1)
         _ = @stack.pop()
         fence = @stack.pop()
-        if allowed == 1 { @cut(fence) }
+        if allowed == 1 { @cut(fence) } else { @dead_ends.drop_watches(fence) }
         continue
       }
       :look(offset) => {
@@ -283,6 +304,7 @@ fn Machine.interpret(
         if is_found == is_wanted { continue }
       }
       :suspend => {
+        @dead_ends.note_result()
         stop = :suspended
         break
       }
@@ -311,6 +333,31 @@ inline fn Machine.resume(edit self) -> u32? {
 fn Machine.cut(edit self, fence: Size) {
   if @reading.choices.get(fence) is some(oldest_dropped) { @stack.release(oldest_dropped.stack) }
   @reading.cut(fence)
+  @dead_ends.drop_watches(fence)
+}
+
+// Readings meet between syllables, so it's enough to watch one choice after each.
+inline fn Machine.is_watch_due(self) -> Bool {
+  @dead_ends.is_watching() and not @dead_ends.has_watch_after(@reading.boundaries.count())
+}
+
+// Called before the choice at `pc` is made. Returns false if this state is a dead end.
+inline fn Machine.watch(edit self, code: Code, steering: [u32], pc: Size, edit steps: Int) -> Bool {
+  state = @state(steering, pc) else {
+    @dead_ends.pause()
+    return true
+  }
+
+  steps -= state.steps()
+  is_open = @dead_ends.watch(state, @reading.choices.size, @reading.boundaries.count())
+  if is_open { @suspend(code.dead_end) }
+  is_open
+}
+
+fn Machine.state(self, steering: [u32], pc: Size) -> State? {
+  Context { is_in_syllable, values } = @context(steering)
+  stacked = try @stack.values(deepest_watched_stack)
+  State { pc: u32(pc), is_in_syllable, position: @reading.position, values: values + stacked }
 }
 
 // An alternative that's sure to fail can still give the partial reading.

@@ -46,6 +46,18 @@ pub fn Stack.overwrite(edit self, value: Int) {
   @cells[@top].value = value
 }
 
+// The values from the top down, or none if there are more than `most`.
+pub fn Stack.values(self, most: Size) -> List<Int>? {
+  var values = List<Int>(), at = @top
+  for _ in 0..=most {
+    if at == 0 { return values }
+    values.push(@cells[at].value)
+    at = @cells[at].below
+  }
+
+  none
+}
+
 pub fn Stack.save(edit self) -> Snapshot {
   snapshot = Snapshot { top: @top, last_frozen: @last_frozen }
   @last_frozen = max(@top, @last_frozen)

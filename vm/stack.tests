@@ -1,5 +1,16 @@
 type Step = push(u8) | pop | save | restore | release
 
+test "the values are listed from the top, unless there are too many" {
+  var stack = Stack()
+  expect stack.values(0) is some([])
+  stack.push(1)
+  stack.push(2)
+  _ = stack.save()
+  _ = stack.pop()
+  stack.push(3)
+  expect stack.values(2) is some([3, 1]) and stack.values(1) is none
+}
+
 test "it agrees with a list that's copied whenever it's saved" (steps: List<Step>) {
   var stack = Stack(), model = List<Int>(), saved = List<(Snapshot, List<Int>)>()
   for step in steps {

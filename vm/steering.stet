@@ -62,7 +62,7 @@ fn find_fates(ops: [Op]) -> List<Fate> {
 fn find_used_rules(ops: [Op], fates: [Fate]) -> Set<u32> {
   var pending = List<u32>(), last_calls = Map<u32, List<u32>>(), used = Set<u32>()
   for address, op in ops {
-    :call(rule) = op else continue
+    (:call(rule) | :tail_call(rule)) = op else continue
     match fates[address + 1] {
       :used => pending.push(rule)
       :returned(caller) => last_calls.get_or_insert(caller, []).push(rule)

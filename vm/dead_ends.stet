@@ -1,0 +1,112 @@
+// Remembers the states that a meter has gone on from in vain, so that it tries each only once.
+//
+// A line can have a vast number of readings, but they keep meeting in the same few states. Going on
+// from one again would only repeat what came of it the first time. So passing over it changes no
+// fit, no farthest point and no partial reading.
+
+// All that decides how the machine goes on from a choice. The syllables so far don't, and nor do
+// the variables that don't steer.
+pub data State {
+  pc: u32,
+  is_in_syllable: Bool,
+  position: Size,
+  // The values of the variables that steer, and then the stack.
+  values: List<Int>,
+}
+
+// Looking a state up and keeping it take about as long as this many instructions.
+pub fn State.steps(self) -> Size { 12 + @values.size / 4 }
+
+// A state that has had no result yet. The machine makes an extra choice there, which is only
+// resumed once all that follows has failed. `marker` is its position among the choices.
+type Watch { state: State, marker: Size, syllable_count: Size }
+
+// Most meters finish, or have their next result, in fewer setbacks than this.
+const usual_patience = 128
+
+// Readings may never meet. So once this many steps have gone by with no dead end met again,
+// watching pauses for as many setbacks.
+const most_wasted_steps = 20_000
+
+// Once the dead ends have taken this many steps they're forgotten, which bounds their memory.
+const most_kept_steps = 2_000_000
+
+pub type DeadEnds {
+  // States are only watched after this many setbacks in a row, and `wait` counts those down.
+  patience: Int,
+  wait: Int,
+  wasted_steps: Size = 0,
+  // These are in the order of their markers.
+  watches: List<Watch> = [],
+  known: Set<State> = Set(),
+  kept_steps: Size = 0,
+}
+
+pub fn DeadEnds.new(patience: Int = usual_patience) -> DeadEnds {
+  DeadEnds { patience, wait: patience }
+}
+
+pub inline fn DeadEnds.restart(edit self) {
+  @wait = @patience
+  @wasted_steps = 0
+  @watches.clear()
+  if @kept_steps > 0 { @forget() }
+}
+
+fn DeadEnds.forget(edit self) {
+  @known = Set()
+  @kept_steps = 0
+}
+
+// Counts a time that the machine has gone back over its tracks.
+pub inline fn DeadEnds.note_setback(edit self) { @wait -= 1 }
+
+pub inline fn DeadEnds.is_watching(self) -> Bool { @wait <= 0 }
+
+pub fn DeadEnds.pause(edit self) {
+  @wait = max(replace(edit @wasted_steps, 0), most_wasted_steps)
+}
+
+// Whether the latest watch began after just this many syllables.
+pub fn DeadEnds.has_watch_after(self, syllable_count: Size) -> Bool {
+  @watches.last()?.syllable_count == syllable_count
+}
+
+// Starts to watch a state and returns true, unless it's known to be a dead end.
+pub fn DeadEnds.watch(edit self, take state: State, marker: Size, syllable_count: Size) -> Bool {
+  if @known.has(state) {
+    @wasted_steps = 0
+    return false
+  }
+
+  @wasted_steps += state.steps()
+  if @wasted_steps > most_wasted_steps { @pause() }
+  @watches.push(Watch { state, marker, syllable_count })
+  true
+}
+
+// Called when a marker has been resumed. If its state is still watched, that's a dead end.
+pub fn DeadEnds.note_failure(edit self, marker: Size) {
+  if @watches.last()?.marker != marker { return }
+
+  watch = @watches.pop() else panic("there's a last one")
+  if @kept_steps > most_kept_steps { @forget() }
+  @kept_steps += watch.state.steps()
+  @known.put(take watch.state)
+}
+
+// Called when a `once`, a `first` or a lookahead has had a result. That affects the choices before
+// it, so the states that led there since its fence can't be passed over.
+pub inline fn DeadEnds.drop_watches(edit self, fence: Size) {
+  while @watches.last() is some(watch) and watch.marker >= fence {
+    decreases @watches.size
+
+    _ = @watches.pop()
+  }
+}
+
+// Called when the machine hands over a result, which every state that's watched has led to.
+pub inline fn DeadEnds.note_result(edit self) {
+  @watches.clear()
+  if not @is_watching() { @wait = max(@wait, @patience) }
+}
