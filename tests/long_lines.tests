@@ -105,6 +105,22 @@ test "a meter that counts morae refuses a long line" {
   expect miss.ends_with(" 169-172:2 172-173:1") and size == 51
 }
 
+test "several meters that count morae refuse a line whose every syllable has two weights" {
+  set_time_limit(120s)
+  var book = urdu.reading_rules()
+  book.variable("m", 0)
+  meters = List.filled_by(each(4, 8, 12), index => "{20 + index} morae")
+  for index, name in meters {
+    weighed = either([weigh("long", 2), weigh("short", 1)])
+    book.meter(name, sequence([repeat(weighed), equal(get("m"), number(20 + index))]))
+  }
+
+  program = book.compile(0)
+  line = "e ".repeat(100)
+  expect program.scan(line, 10 * million) == :no_fit(Reach { position: 200, meters })
+  expect miss_of(program, line).1 == 100
+}
+
 test "a lookahead that repeats syllables doesn't try each reading either" {
   var book = urdu.reading_rules()
   whole = sequence([repeat(either([call("long"), call("short")])), at_end()])
@@ -192,7 +208,7 @@ test "however a meter repeats, a line of 200 characters is refused within ten mi
     book.meter(name, urdu.meter(pattern))
   }
 
-  meters = List.filled_by(1 + rng.below(2), index => "repeating {index}")
+  meters = List.filled_by(pick(edit rng, [1, 1, 2, 4, 8]), index => "repeating {index}")
   for name in meters {
     long = random_pass(edit rng, "long", 2, count, cap)
     short = random_pass(edit rng, "short", 1, count, cap)
