@@ -56,7 +56,7 @@ fn Program.plan_miss(self, line: Line, edit steps_left: Int, tried: Selection) -
   claim old steps_left - steps_left == Survey.of.calls.sum(call => call.result?.1 else 0)
 
   sieve = @sieve else return :unaided([])
-  limit = @plan_limit(steps_left, survey_steps_per_op)
+  limit = @survey_limit(line, steps_left)
   (surveyed, steps) =
     Survey.of(@linked, sieve.network, line, limit, tried, finds_last_syllable: true)
   steps_left -= steps

@@ -27,6 +27,11 @@ const unfinished_attempt = Attempt { farthest: 0, instructions: Size.largest() }
 const chart_steps_per_op = 8
 const survey_steps_per_op = 64
 
+// A loop that counts can come to each position with about as many counts as the line has bytes,
+// however small the program is. So a survey also gets its steps for each of those places, in a line
+// of up to this size.
+const longest_verse = 256
+
 // A plan is paid for whether or not it's given up.
 fn Program.plan(self, line: Line, edit steps_left: Int, tried: Selection = :all) -> Guide {
   claim old steps_left - steps_left
@@ -35,7 +40,7 @@ fn Program.plan(self, line: Line, edit steps_left: Int, tried: Selection = :all)
 
   sieve = @sieve else return :unaided([])
   if not (line.is_resized() and sieve.tables.counts_bytes) {
-    limit = @plan_limit(steps_left, chart_steps_per_op)
+    limit = plan_limit(steps_left, chart_steps_per_op * @linked.written_out_size)
     (charted, chart_steps) = Chart.of(sieve.tables, sieve.network, line.text(), limit, tried)
     steps_left -= chart_steps
     if take charted is some(found) { return :charted(found, 0) }
@@ -45,14 +50,17 @@ fn Program.plan(self, line: Line, edit steps_left: Int, tried: Selection = :all)
   if @meter_names.size == 1 { return :unaided([]) }
 
   (surveyed, survey_steps) =
-    Survey.of(@linked, sieve.network, line, @plan_limit(steps_left, survey_steps_per_op), tried)
+    Survey.of(@linked, sieve.network, line, @survey_limit(line, steps_left), tried)
   steps_left -= survey_steps
   :surveyed(surveyed else return :unaided([]))
 }
 
 // A plan may come to nothing, so it only gets half of the steps that are left.
-fn Program.plan_limit(self, steps_left: Int, steps_per_op: Size) -> Size {
-  (steps_left / 2).clamp(0, steps_per_op * @linked.written_out_size)
+fn plan_limit(steps_left: Int, most: Size) -> Size { (steps_left / 2).clamp(0, most) }
+
+fn Program.survey_limit(self, line: Line, steps_left: Int) -> Size {
+  places = if @linked.has_loops() { min(line.text().size, longest_verse).pow(2) } else { 0 }
+  plan_limit(steps_left, survey_steps_per_op * (@linked.written_out_size + places))
 }
 
 fn Program.charting_sieve(self) -> read Sieve { @sieve else panic("a chart comes from the sieve") }

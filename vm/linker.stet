@@ -24,6 +24,8 @@ pub data Linked {
   written_out_size: Size,
 }
 
+pub fn Linked.has_loops(self) -> Bool { @written_out_size > @code.ops.size }
+
 // A name that's used but not defined.
 pub type Missing = rule(Text) | variable(Text)
 
