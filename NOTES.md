@@ -33,6 +33,7 @@
 14. Unless I ask it to ignore case, every letter is compared exactly, and no line is slower for the setting.
 15. With meters that repeat syllables or count their morae, a line of verse of up to 200 characters that
     doesn't fit is refused within ten million steps, singly or as a poem, however few meters I have.
+16. A line that's answered at once without preparing is answered at once with it.
 
 ## Other rules
 - Text that's read outside any `syllable` belongs to the next syllable, or to the last one if none
@@ -50,8 +51,7 @@
 - If some rule is too large to prepare and the steps run out too, the Program says that they ran out,
   since more may still help the other rules.
 - How many steps a search takes isn't part of its answer. It's usually far fewer if the search was
-  planned, though a foot with many choices in a row that read nothing can take far more. The meter
-  that `out_of_steps` names can differ too.
+  planned. The meter that `out_of_steps` names can differ too.
 - If `scan` stops early, it returns none of the fits that it had found. `search` gives each as it comes.
 - A name that's defined twice is refused at once, and one that's never defined is refused by
   `compile`. Rules, meters and variables have separate names.

@@ -475,6 +475,17 @@ test "the random tangles have plenty of lines with dead ends to pass over" {
   expect helped >= 150
 }
 
+test "passing over an outline's dead ends changes no fit" (seed: u32) {
+  set_time_limit(120s)
+  var rng = random.new(seed)
+  trial = any_trial(edit rng)
+  for line in trial.lines {
+    search = trial.program.search(line)
+    (expected, _) = watched(search, Int.max_value(), 1_000_000) catch _ { continue }
+    expect watched(search, rng.below(3), Int.max_value()).0 == expected
+  }
+}
+
 test "watching adds few steps if readings never meet, however deep the stack is" {
   set_time_limit(120s)
   digit = either([sequence([text("a"), number(0)]), sequence([text("a"), number(1)])])

@@ -78,7 +78,7 @@ fn Search.run_meter(edit self, edit steps_left: Int) -> Stop {
     meter_bit: moves.meter_bit(@meter),
   }
 
-  @machine.run_outline(code.ops, @line, readings, edit steps_left)
+  @machine.run_outline(code, @line, readings, edit steps_left)
 }
 
 // Starts the next meter whose outcome isn't known already.

@@ -8,6 +8,7 @@
 // the variables that don't steer.
 pub data State {
   pc: u32,
+  branch: u16,
   is_in_syllable: Bool,
   position: Size,
   // The values of the variables that steer, and then the stack.

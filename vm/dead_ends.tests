@@ -1,4 +1,6 @@
-fn at(position: Size) -> State { State { pc: 0, is_in_syllable: false, position, values: [] } }
+fn at(position: Size) -> State {
+  State { pc: 0, branch: 0, is_in_syllable: false, position, values: [] }
+}
 
 // Returns whether the state was open, and if so has all that follows it fail.
 fn DeadEnds.try_in_vain(edit self, position: Size) -> Bool {

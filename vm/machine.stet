@@ -357,7 +357,13 @@ inline fn Machine.watch(edit self, code: Code, steering: [u32], pc: Size, edit s
 fn Machine.state(self, steering: [u32], pc: Size) -> State? {
   Context { is_in_syllable, values } = @context(steering)
   stacked = try @stack.values(deepest_watched_stack)
-  State { pc: u32(pc), is_in_syllable, position: @reading.position, values: values + stacked }
+  State {
+    pc: u32(pc),
+    branch: @branch,
+    is_in_syllable,
+    position: @reading.position,
+    values: values + stacked,
+  }
 }
 
 // An alternative that's sure to fail can still give the partial reading.

@@ -7,7 +7,7 @@ part of machine
 // give.
 pub fn Machine.run_outline(
   edit self,
-  ops: [Op],
+  code: Code,
   line: Line,
   readings: Readings,
   edit steps_left: Int,
@@ -17,20 +17,20 @@ pub fn Machine.run_outline(
 
   if line.is_resized() {
     @interpret_outline(
-      ops,
+      code,
       line.text(),
       position => line.offset(position),
       readings,
       edit steps_left,
     )
   } else {
-    @interpret_outline(ops, line.text(), position => position, readings, edit steps_left)
+    @interpret_outline(code, line.text(), position => position, readings, edit steps_left)
   }
 }
 
 fn Machine.interpret_outline(
   edit self,
-  ops: [Op],
+  code: Code,
   line: [u8],
   offset_of: pure fn(Size) -> Size,
   readings: Readings,
@@ -39,6 +39,7 @@ fn Machine.interpret_outline(
   claim if result is :exhausted { @reading.choices.is_empty() }
   claim is_paid_for(result, old steps_left, steps_left)
 
+  ops = code.ops
   var pc: Int = @pc, steps = steps_left, stop = Stop.exhausted
   loop {
     if steps <= 0 {
@@ -63,17 +64,22 @@ fn Machine.interpret_outline(
         continue
       }
     } else if op is :choice(offset) {
-      if @is_dead_end(ops[pc], readings) {
-        pc += offset
-      } else if not @is_dead_end(ops[pc + offset], readings) {
-        @suspend(pc + offset)
-      }
+      // An outline's choices have no filters, so each of them is watched. The branch stands for the
+      // variables that steer.
+      if not @dead_ends.is_watching() or @watch(code, [], pc, edit steps) {
+        if @fails_at_once(ops[pc], readings) {
+          pc += offset
+        } else if not @fails_at_once(ops[pc + offset], readings) {
+          @suspend(pc + offset)
+        }
 
-      continue
+        continue
+      }
     } else if op is :jump(offset) {
       pc += offset
       continue
     } else if op is :suspend {
+      @dead_ends.note_result()
       stop = :suspended
       break
     } else if op is :loop_if_moved(offset) {
@@ -81,11 +87,14 @@ fn Machine.interpret_outline(
         pc += offset
         continue
       }
+    } else if op is :dead_end {
+      @dead_ends.note_failure(@reading.choices.size)
     } else if op is not :backtrack {
       @run_silent(op, offset_of)
       continue
     }
 
+    @dead_ends.note_setback()
     pc = @resume() else break
   }
 
@@ -94,7 +103,7 @@ fn Machine.interpret_outline(
   stop
 }
 
-inline fn Machine.is_dead_end(self, op: Op, readings: Readings) -> Bool {
+inline fn Machine.fails_at_once(self, op: Op, readings: Readings) -> Bool {
   op is :recall(piece) and readings.find(@branch, piece) == no_branch
 }
 
