@@ -15,6 +15,7 @@ fn letter_rules() -> Rulebook {
   var book = Rulebook()
   book.variable("x", 0)
   for letter in ["a", "b", "c"] { book.rule(letter, syllable(1, text(letter))) }
+  book.rule("gap", optional(text(" ")))
   book
 }
 
@@ -48,6 +49,14 @@ test "a foot may make many choices before it fails" {
   expect spelled(only_fit(book, "c")) == "0-1:1"
 }
 
+test "an alternative that's sure to fail costs no steps for its choices, however often it's met" {
+  var book = letter_rules()
+  book.rule("foot", either([sequence([flips(30), call("b"), call("a")]), call("a")]))
+  for index in 0..10 { book.meter("{index}", repeat(call("foot"))) }
+  program = book.compile(each<Int?>(none, 0))
+  expect program.scan("a".repeat(100), max_steps) is :fits(fits) and fits.size == 10
+}
+
 fn random_letter(edit rng: Rng) -> Expr { call(pick(edit rng, ["a", "a", "b"])) }
 
 // Something that has a vast number of ways to read the same letters, or to read none.
@@ -57,7 +66,7 @@ fn random_crowd(edit rng: Rng) -> Expr {
   match rng.below(5) {
     0 => assignments(count)
     1 => flips(count)
-    2 => sequence([flips(count), optional(text(" "))])
+    2 => sequence([flips(count), call("gap")])
     3 => sequence(List.filled(count, optional(letter)))
     else => repeat(either([letter, letter]))
   }
@@ -65,7 +74,7 @@ fn random_crowd(edit rng: Rng) -> Expr {
 
 // Its first alternative goes through a crowd, and then wants a "c".
 fn random_foot(edit rng: Rng) -> Expr {
-  opening = pick(edit rng, [sequence([]), optional(text(" ")), call("a")])
+  opening = pick(edit rng, [sequence([]), call("gap"), call("a")])
   crowded = sequence([opening, random_crowd(edit rng), call("c"), random_letter(edit rng)])
   either([crowded, sequence([opening, call("a"), optional(call("b"))])])
 }

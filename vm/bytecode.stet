@@ -97,6 +97,8 @@ pub data Code {
   texts: List<Text> = [],
   char_sets: List<CharSet> = [],
   filters: List<Filter> = [],
+  // For each instruction of an outline, the bit of each piece that may be the next to be recalled.
+  next_pieces: List<u64> = [],
   // The address of the only `dead_end`.
   dead_end: u32 = 0,
 }

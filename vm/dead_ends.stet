@@ -59,7 +59,7 @@ fn DeadEnds.forget(edit self) {
   @kept_steps = 0
 }
 
-// Counts a time that the machine has gone back over its tracks.
+// Counts a time that the machine goes back over its tracks, or finds that it will have to.
 pub inline fn DeadEnds.note_setback(edit self) { @wait -= 1 }
 
 pub inline fn DeadEnds.is_watching(self) -> Bool { @wait <= 0 }

@@ -71,7 +71,9 @@ pub fn link(
   var outliner = Outliner(rules, Set.of(steerers.map(index => copy variables.key_at(index))))
   outline_entries = meters.map((_, body) => linker.append(outliner.outline(body), piece_ending))
   pieces = outliner.pieces.map((code, _) => linker.append(code, piece_ending))
-  outline_ops = linker.code.ops[(outline_entries.first() else pieces[0])..pieces[0]]
+  first_outline = outline_entries.first() else pieces[0]
+  linker.code.next_pieces = outlines.find_next_pieces(linker.code.ops[..pieces[0]], first_outline)
+  outline_ops = linker.code.ops[first_outline..pieces[0]]
   written_out_size = linker.code.ops.size + copies_per_loop * outline_ops.sum(loop_size)
   Linked {
     code: linker.code,

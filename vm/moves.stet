@@ -105,3 +105,20 @@ pub inline fn Readings.find(self, first: u16, piece: u32) -> u16 {
 
   index
 }
+
+// Pieces share bits, which at worst has an alternative tried in vain.
+pub fn piece_bit(piece: u32) -> u64 { u64(1) << (piece % 64) }
+
+// The bit of each piece that `find` would find.
+pub inline fn Readings.piece_bits(self, first: u16) -> u64 {
+  var index = first, bits: u64 = 0
+  while index != no_branch {
+    decreases room_from(index)
+
+    branch = @branches[index]
+    if branch.meters & @meter_bit != 0 { bits |= piece_bit(branch.piece) }
+    index = branch.next_sibling(index)
+  }
+
+  bits
+}

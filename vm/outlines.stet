@@ -3,8 +3,9 @@
 // A meter's outline is its code with a `recall` for each piece. All that's left around those is
 // choices, jumps, loops and silent code, which has one result and can't affect what's read.
 
-import ./bytecode { Fragment, Instruction, Offset, loop_size }
+import ./bytecode { Fragment, Instruction, Offset, Op, loop_size }
 import ./machine { bytes_per_step }
+import ./moves { piece_bit }
 
 // A rule that reads several syllables, such as a foot, is written out in its callers' outlines, so
 // that they share its pieces. One that's larger or deeper than this stays a piece, which is only
@@ -261,4 +262,25 @@ fn Outliner.always_reads(edit self, code: [Instruction], depth: Int) -> Bool {
   }
 
   not reached_unread.has(code.size)
+}
+
+// A foot's choices lose their filters when it's written out, and `Code.next_pieces` takes their
+// place. The ops from `start` on have to be whole outlines.
+pub fn find_next_pieces(ops: [Op], start: Size) -> List<u64> {
+  var next = List.filled(ops.size, ~u64(0))
+
+  // The second pass sees back to the start of a loop.
+  for _ in 0..2 {
+    for address in reverse start..ops.size {
+      match ops[address] {
+        :recall(piece) => next[address] = piece_bit(piece)
+        :choice(offset) => next[address] = next[address + 1] | next[address + 1 + offset]
+        :jump(offset) | :loop_if_moved(offset) => next[address] = next[address + 1 + offset]
+        :suspend | :backtrack => {}
+        else => next[address] = next[address + 1]
+      }
+    }
+  }
+
+  next
 }

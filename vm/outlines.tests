@@ -60,3 +60,20 @@ test "a foot that ends by calling itself is a loop, unless it may have read noth
   expect outliner.outline(spread([:call("longs")])) == [recall(1), :op(:jump(-2)), recall(ending)]
   expect outliner.outline(spread([:call("stuck")])) is [.., :op(:recall(2)), _]
 }
+
+test "the pieces that may come next are found past silent code, and around a loop" {
+  ops: List<Op> = [
+    :choice(6),
+    :push_position,
+    :recall(1),
+    :choice(1),
+    :number(0),
+    :position,
+    :loop_if_moved(-7),
+    :recall(2),
+    :recall(ending),
+    :suspend,
+    :backtrack,
+  ]
+  expect find_next_pieces(ops, 0)[..9] == [6, 2, 2, 6, 6, 6, 6, 4, 1]
+}

@@ -64,12 +64,14 @@ fn Machine.interpret_outline(
         continue
       }
     } else if op is :choice(offset) {
-      // An outline's choices have no filters, so each of them is watched. The branch stands for the
-      // variables that steer.
+      // An outline may have many choices between syllables, so each of them is watched. The branch
+      // stands for the variables that steer.
       if not @dead_ends.is_watching() or @watch(code, [], pc, edit steps) {
-        if @fails_at_once(ops[pc], readings) {
+        pieces = readings.piece_bits(@branch)
+        if code.next_pieces[pc] & pieces == 0 {
           pc += offset
-        } else if not @fails_at_once(ops[pc + offset], readings) {
+        } else if code.next_pieces[pc + offset] & pieces != 0 {
+          @dead_ends.note_setback()
           @suspend(pc + offset)
         }
 
@@ -94,17 +96,12 @@ fn Machine.interpret_outline(
       continue
     }
 
-    @dead_ends.note_setback()
     pc = @resume() else break
   }
 
   @pc = pc
   steps_left = steps
   stop
-}
-
-inline fn Machine.fails_at_once(self, op: Op, readings: Readings) -> Bool {
-  op is :recall(piece) and readings.find(@branch, piece) == no_branch
 }
 
 fn Machine.run_silent(edit self, op: Op, offset_of: pure fn(Size) -> Size) {
