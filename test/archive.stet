@@ -92,6 +92,47 @@ fn check_many_words() {
   )
 }
 
+// Each fit's meter, and the first one's syllables as start-end:label.
+fn spelled(scansion: Scansion) -> Text {
+  :fits(fits) = scansion else return "no fit"
+  syllables = fits[0].syllables.map(piece => "{piece.start}-{piece.end}:{piece.label}")
+  "{fits.map(fit => copy fit.meter.trim_prefix("meter ")).join(" ")}: {syllables.join(" ")}"
+}
+
+// With this many words, a line that had to go without the tables might not finish in these steps.
+fn check_long_gaps() {
+  (book, lines) = archive(4000)
+  program = book.compile()
+  (front, back, five) = ("āḳhir is dard", "kī davā kyā hai", " ".repeat(5))
+  for (line, first_fit) in [
+    (
+      "{five}{front} {back}",
+      "0-7:2 7-12:1 12-17:2 17-20:2 20-22:1 22-26:2 26-28:1 28-32:2 32-37:1 37-40:2",
+    ),
+    (
+      "{front} {back}{five}",
+      "0-2:2 2-7:1 7-12:2 12-15:2 15-17:1 17-21:2 21-23:1 23-27:2 27-32:1 32-40:2",
+    ),
+    (
+      "{front}{" ".repeat(32)}{back}",
+      "0-2:2 2-7:1 7-12:2 12-15:2 15-48:1 48-52:2 52-54:1 54-58:2 58-63:1 63-66:2",
+    ),
+  ] {
+    check(
+      "4,000 words, on \"{line}\"",
+      spelled(program.scan(line, 1_000_000)) == "2 2 122 182 242 242: {first_fit}",
+    )
+  }
+
+  for indent in [0, 5, 32] {
+    indented = lines[..200].map(line => " ".repeat(indent) + line)
+    check(
+      "4,000 words, indented by {indent}",
+      count_fits(scan_all(program, indented, 1_000_000)).1 == 459,
+    )
+  }
+}
+
 fn with_free_verse(take book: Rulebook, syllables: Expr) -> Program {
   book.meter("free", sequence([call("gap"), syllables]))
   book.compile()
@@ -117,5 +158,6 @@ fn main() {
   check_capitals()
   check_poems()
   check_many_words()
+  check_long_gaps()
   check_free_verse()
 }
