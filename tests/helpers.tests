@@ -29,6 +29,22 @@ pub fn fits_of(program: Program, line: Str) -> List<Fit> {
   }
 }
 
+// The fewest steps that are enough to scan the line.
+pub fn cost(program: Program, line: Str) -> Int {
+  var too_few = 0, enough = plenty
+  while too_few + 1 < enough {
+    steps = (too_few + enough) / 2
+    _ = program.scan(line, steps) catch :out_of_steps(_) {
+      too_few = steps
+      continue
+    }
+
+    enough = steps
+  }
+
+  enough
+}
+
 // The results of an expression that reads no text.
 pub fn values(body: Expr) -> List<Int> { fits_of(program_of(body), "").map(fit => fit.value) }
 

@@ -5,7 +5,7 @@ import bahr {
   syllable, text,
 }
 import ../demo/urdu
-import ./helpers { fits_of, plenty, spelled }
+import ./helpers { cost, fits_of, plenty, spelled }
 
 // What's repeated.
 type Pass =
@@ -84,22 +84,6 @@ fn demo_book(meter_count: Size) -> Rulebook {
   book.rule("==", sequence([call("long"), call("long")]))
   for (name, pattern) in urdu.meters[..meter_count] { book.meter(name, urdu.meter(pattern)) }
   book
-}
-
-// The fewest steps that are enough to scan the line.
-fn cost(program: Program, line: Str) -> Int {
-  var too_few = 0, enough = plenty
-  while too_few + 1 < enough {
-    steps = (too_few + enough) / 2
-    _ = program.scan(line, steps) catch :out_of_steps(_) {
-      too_few = steps
-      continue
-    }
-
-    enough = steps
-  }
-
-  enough
 }
 
 test "whatever a meter repeats, and wherever, it needs about as many steps as if written out" {
