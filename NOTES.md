@@ -34,6 +34,7 @@
 15. With meters that repeat syllables or count their morae, a line of verse of up to 200 characters that
     doesn't fit is refused within ten million steps, singly or as a poem, however few meters I have.
 16. A line that's answered at once without preparing is answered at once with it.
+17. A line with up to 32 separators in a row takes about as long as one with four.
 
 ## Other rules
 - Text that's read outside any `syllable` belongs to the next syllable, or to the last one if none
@@ -56,7 +57,7 @@
 - A name that's defined twice is refused at once, and one that's never defined is refused by
   `compile`. Rules, meters and variables have separate names.
 - A rule that calls itself before it reads anything is allowed, and may use up the steps.
-- Setting up the variables, finding the line's small forms, and passing over or listing a meter, take
+- Setting up the variables, finding the line's small forms and its long runs of separators, and passing over or listing a meter, take
   no steps, once for each line.
 - A family may be listed before its meters are defined. It may have the name of one of its own meters,
   but not of any other, even one that's in another family.

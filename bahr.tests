@@ -5,6 +5,7 @@ import ./bench/archive/site
 import ./demo/urdu
 import ./sieve/reader { unknown_leaf }
 import ./tests/agreement { Trial }
+import ./tests/gaps
 import ./tests/loops
 import ./tests/mixed_case { any_trial, in_mixed_case }
 import ./tests/model { Term }
@@ -23,7 +24,7 @@ fn first_moves(program: Program, line: Str) -> List<(Text, List<Int>)>? {
   })
 }
 
-test "the demo's syllables are in the tables, unless the gap after one is very long" {
+test "the demo's syllables are in the tables, unless the gap after one needs squeezing" {
   program = urdu.program()
   expect first_moves(program, "dil-e nādāñ") is some([("di", [1]), ("dil-", [2])])
   expect first_moves(program, "kyā, hai") is some([("kyā, ", [1]), ("kyā, ", [2])])
@@ -38,18 +39,32 @@ fn all_answers(take search: Search, take guide: Guide) -> (List<Fit>, Reach) {
   (fits, search.reach())
 }
 
-fn Program.plan_within(self, line: Line, take steps: Int) -> Guide { @plan(line, edit steps) }
+fn Program.plan_of(self, typed: Str, edit steps_left: Int, tried: Selection = :all) -> Guide {
+  var line = Line.exact(typed)
+  @plan(edit line, edit steps_left, tried)
+}
+
+fn Program.plan_within(self, line: Str, take steps: Int) -> Guide { @plan_of(line, edit steps) }
+
+// A search that has been given all the steps that its plan wants.
+fn Program.planned(self, line: Str) -> Search {
+  var search = @search(line), steps_left = Int.max_value()
+  search.guide = @plan(edit search.line, edit steps_left)
+  search
+}
 
 // Returns the guide that was planned, having checked it against running every meter in full.
 fn checked_guide(program: Program, line: Str) -> Guide {
-  search = program.search(line)
-  guide = program.plan_within(search.line, Int.max_value())
-  expect all_answers(search, guide) == all_answers(search, :unaided([]))
-  guide
+  search = program.planned(line)
+  expect all_answers(search, search.guide) == all_answers(program.search(line), :unaided([]))
+  search.guide
 }
 
 test "real lines are charted, or else surveyed, and get the plain machine's answers" {
   program = urdu.program()
+  var book = urdu.reading_rules()
+  for (name, pattern) in urdu.meters { book.meter(name, urdu.meter(pattern)) }
+  unprepared = book.compile(0)
   for line in [
     "dil-e nādāñ tujhe huā kyā hai?",
     " āḳhir is dard kī davā kyā hai",
@@ -60,7 +75,8 @@ test "real lines are charted, or else surveyed, and get the plain machine's answ
     "",
   ] {
     expect checked_guide(program, line) is :charted(_, _)
-    expect checked_guide(program, " ".repeat(20) + line) is :surveyed(_)
+    expect checked_guide(program, " ".repeat(20) + line) is :charted(_, _)
+    expect checked_guide(unprepared, line) is :surveyed(_)
   }
 }
 
@@ -171,14 +187,14 @@ test "planning counts the links that it tries and the meters that it lists, as w
   many_links = List.filled_by(300, index => syllable(0, text("b{index}")))
   many_meters = List.filled(300, syllable(0, text("a")))
   program = program_of(each(many_links, many_meters))
-  expect program.plan_within(Line.exact("a"), 100) is :unaided(_)
-  expect program.plan_within(Line.exact("a"), 1000) is :charted(_, _)
+  expect program.plan_within("a", 100) is :unaided(_)
+  expect program.plan_within("a", 1000) is :charted(_, _)
 }
 
 test "a survey pays for each meter at each link" {
   var book = Rulebook(), steps_left = 100_000
   for index in 0..300 { book.meter("{index}", letters(10, text("a"))) }
-  expect book.compile(0).plan(Line.exact("a".repeat(10)), edit steps_left) is :surveyed(_)
+  expect book.compile(0).plan_of("a".repeat(10), edit steps_left) is :surveyed(_)
   expect steps_left <= 100_000 - 3000
 }
 
@@ -193,7 +209,7 @@ test "a chart pays for the places that it explores, even those that no meter com
   book.variable("v", 0)
   book.meter("never", sequence([text("x"), letters(7, left)]))
   book.meter("right", letters(7, right))
-  expect book.compile(5_000_000).plan(Line.exact("a".repeat(7)), edit steps_left) is :charted(_, _)
+  expect book.compile(5_000_000).plan_of("a".repeat(7), edit steps_left) is :charted(_, _)
   expect steps_left <= 100_000 - 100
 }
 
@@ -201,7 +217,7 @@ test "a plan is paid for even if it's given up, and leaves a quarter of the step
   program = program_of(List.filled_by(each(1, 40), index => letters(30 + index, text("a"))))
   for max_steps in 0..200 {
     var steps_left = max_steps
-    guide = program.plan(Line.exact("a".repeat(30)), edit steps_left)
+    guide = program.plan_of("a".repeat(30), edit steps_left)
     expect max_steps - steps_left >= min(max_steps / 2, 30)
     expect 4 * steps_left >= max_steps
     if max_steps is 59 | 199 { expect (guide is :charted(_, _)) == (max_steps == 199) }
@@ -222,7 +238,7 @@ fn plans(trial: Trial) -> List<Planned> {
       expect all_answers(search, :surveyed(found)) == answers
     }
 
-    guide = program.plan_within(search.line, Int.max_value())
+    guide = program.planned(line).guide
     Planned {
       line,
       is_charted: guide is :charted(_, _),
@@ -295,6 +311,43 @@ test "the random trials in mixed case have plenty of resized lines of each plan"
   }
 }
 
+test "the random runs have plenty of lines that are squeezed, and plenty that can't be" {
+  set_time_limit(120s)
+  var rng = random.new(1), squeezed = 0, refused = 0
+  for _ in 0..100 {
+    trial = gaps.random_trial(edit rng)
+    for line in trial.lines {
+      if trial.program.charting_sieve().tables.gaps.squeezes(line).is_empty() { continue }
+      if trial.program.planned(line).line.is_resized() { squeezed += 1 } else { refused += 1 }
+    }
+  }
+
+  expect squeezed >= 150 and refused >= 50
+}
+
+test "a run is squeezed if a gap reads it, however the gap is written, and whatever others there are" {
+  (space, dash) = (text(" "), text("—"))
+  separator = each(one_of(" —"), call("separator"), either([space, dash]))
+  var book = Rulebook()
+  book.rule("dots", once(repeat(text("."))))
+  book.rule("separator", either([dash, one_of(" ")]))
+  book.rule("indent", once(repeat(space)))
+  book.meter("meter", sequence([
+    call("indent"),
+    letters(2, sequence([text("a"), once(repeat(separator))])),
+    call("dots"),
+  ]))
+  line = " ".repeat(9) + "a" + "— ".repeat(40) + "a" + ".".repeat(9)
+  expect checked_guide(book.compile(), line) is :charted(found, _) and found.meters == [0]
+}
+
+test "a run that other rules read one by one is still charted, as it is" {
+  var book = Rulebook()
+  book.rule("gap", once(repeat(text("a"))))
+  book.meter("meter", letters(9, text("a")))
+  expect checked_guide(book.compile(), "a".repeat(9)) is :charted(_, _)
+}
+
 test "a resized line is charted, unless the tables count bytes" {
   var book = Rulebook()
   book.ignore_case()
@@ -307,8 +360,8 @@ test "a resized line is charted, unless the tables count bytes" {
 
 test "a reading that stops short isn't a fit, even by a chart that says that the line has ended" {
   program = program_of([letters(1, text("a"))])
-  expect all_answers(program.search("a"), program.plan_within(Line.exact("a"), 1000)).0.size == 1
-  expect all_answers(program.search("ab"), program.plan_within(Line.exact("a"), 1000)).0.is_empty()
+  expect all_answers(program.search("a"), program.plan_within("a", 1000)).0.size == 1
+  expect all_answers(program.search("ab"), program.plan_within("a", 1000)).0.is_empty()
 }
 
 test "families are in the order of their earliest meters, and any other meter is one by itself" {
@@ -362,14 +415,13 @@ test "a plan doesn't follow a meter that's left out, and takes few steps to pass
 
   var steps_left = 1_000_000
   charted = program_of([letters(20, text("a"))] + List.filled(32, vast))
-  expect charted.plan(Line.exact(line), edit steps_left, tried) is :charted(found, _)
-    and found.meters == [0]
+  expect charted.plan_of(line, edit steps_left, tried) is :charted(found, _) and found.meters == [0]
   expect 1_000_000 - steps_left < 60
 
   // A range this long isn't in the tables.
   steps_left = 1_000_000
   surveyed = program_of([letters(20, text("a"))] + List.filled(32, endless))
-  expect surveyed.plan(Line.exact(line), edit steps_left, tried) is :surveyed(survey)
+  expect surveyed.plan_of(line, edit steps_left, tried) is :surveyed(survey)
     and survey.farthest == [20] + List.filled(32, Size(0))
   expect 1_000_000 - steps_left < 500
 }

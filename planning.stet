@@ -32,15 +32,28 @@ const survey_steps_per_op = 64
 // of up to this size.
 const longest_verse = 256
 
-// A plan is paid for whether or not it's given up.
-fn Program.plan(self, line: Line, edit steps_left: Int, tried: Selection = :all) -> Guide {
+// A plan is paid for whether or not it's given up. If it's a chart of the line with its long runs
+// squeezed, that takes the line's place.
+fn Program.plan(self, edit line: Line, edit steps_left: Int, tried: Selection = :all) -> Guide {
   claim old steps_left - steps_left
     == Chart.of.calls.sum(call => call.result?.1 else 0)
       + Survey.of.calls.sum(call => call.result?.1 else 0)
 
   sieve = @sieve else return :unaided([])
+  var limit = plan_limit(steps_left, chart_steps_per_op * @linked.written_out_size)
+  squeezes = sieve.tables.gaps.squeezes(line.text())
+  if not squeezes.is_empty() and not sieve.tables.counts_bytes {
+    squeezed = line.squeezed(squeezes)
+    (charted, chart_steps) = Chart.of(sieve.tables, sieve.network, squeezed.text(), limit, tried)
+    steps_left -= chart_steps
+    limit -= chart_steps
+    if take charted is some(found) {
+      line = squeezed
+      return :charted(found, 0)
+    }
+  }
+
   if not (line.is_resized() and sieve.tables.counts_bytes) {
-    limit = plan_limit(steps_left, chart_steps_per_op * @linked.written_out_size)
     (charted, chart_steps) = Chart.of(sieve.tables, sieve.network, line.text(), limit, tried)
     steps_left -= chart_steps
     if take charted is some(found) { return :charted(found, 0) }

@@ -108,7 +108,7 @@ fn Program.line_fits(
 
   var search = @search(line), fits = LineFits {}
   search.tried = tried
-  search.guide = budget.plan((edit steps_left) => @plan(search.line, edit steps_left, tried))
+  search.guide = budget.plan((edit steps_left) => @plan(edit search.line, edit steps_left, tried))
   while search.advance(edit budget.steps_left) is some(fit) {
     decreases max(budget.steps_left, 0)
 

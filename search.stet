@@ -118,9 +118,9 @@ pub inline fn Program.search(self, line: Str) -> Search {
   // If case is ignored, a letter and its small form are read alike. If not, nothing is changed.
   claim result.line.typed == line
   claim if @ignores_case {
-    result.line.text() == unicode.lower_simple(line)
+    result.line.text() == unicode.lower_simple(line).bytes
   } else {
-    result.line.text() == line and not result.line.is_resized()
+    result.line.text() == line.bytes and not result.line.is_resized()
   }
 
   Search {
@@ -222,7 +222,7 @@ fn Search.advance(edit self, edit steps_left: Int) -> Fit? fails SearchError {
   }
 
   if @state is :overflowed { fail :overflow(@program.meter_names[@meter]) }
-  if @guide is :unplanned { @guide = @program.plan(@line, edit steps_left, @tried) }
+  if @guide is :unplanned { @guide = @program.plan(edit @line, edit steps_left, @tried) }
   if @state is :unstarted { @start_meter() }
   @state = :started
 

@@ -67,10 +67,10 @@ pub type Builder {
   states: Map<(Id, Turn), State> = Map(),
 }
 
-// Each byte that the code names is a class by itself. The others differ only in the size of the
-// character that they start.
-pub fn Builder.new(code: Code) -> Builder {
-  named = named_bytes(code)
+// Each byte that the code names is a class by itself, as is each stand-in. The others differ only
+// in the size of the character that they start.
+pub fn Builder.new(code: Code, stand_ins: ByteSet) -> Builder {
+  named = named_bytes(code).union(stand_ins)
   var builder = Builder { classes: [0; 256], samples: [] }, kinds = Map<Int, u8>()
   for number in 0..256 {
     byte = u8(number)

@@ -9,6 +9,7 @@ import ../vm/machine { Context, Machine }
 import ../vm/moves { Change, Distance, Effects, Move }
 import ../vm/outlines { ending }
 import ./decisions { Shortage }
+import ./gaps { Gaps }
 import ./network { Network, Span }
 import ./reader { Reader, State }
 import ./unfolding { Unfolder, Unfolding }
@@ -52,8 +53,10 @@ Preparation is Shown {
 pub data Tables {
   preparation: Preparation,
   // Whether they compare a position with a number above 0. They count the bytes that are read, so
-  // they're then wrong for a line whose small letters have other sizes than those that were typed.
+  // they're then wrong for a line whose small letters have other sizes than those that were typed,
+  // or one that's squeezed.
   counts_bytes: Bool,
+  gaps: Gaps,
   reader: Reader,
   // A context's number is twice that of its values, plus one if it's in a syllable. For each one
   // that was reached, this has the reader's start for each group.
@@ -113,9 +116,10 @@ pub fn Tables.of(linked: Linked, merged: Network, max_steps: Int) -> Tables {
   }
 
   first = Machine(linked.initial_values).context(linked.steering)
+  gaps = Gaps.of(linked.code)
   var builder = Builder {
-    unfolder: Unfolder(linked, max_steps),
-    rows: reader.Builder(linked.code),
+    unfolder: Unfolder(linked, gaps, max_steps),
+    rows: reader.Builder(linked.code, gaps.all_stand_ins()),
     values: Map.of_pairs([(first.values, ())]),
   }
 
@@ -141,6 +145,7 @@ pub fn Tables.of(linked: Linked, merged: Network, max_steps: Int) -> Tables {
   Tables {
     preparation,
     counts_bytes,
+    gaps,
     first_ending: u32(results.size),
     moves: results + values.map((last, _) => ending_move(linked.steering, last)),
     shifted,

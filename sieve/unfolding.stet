@@ -10,10 +10,9 @@ import ../vm/moves {
 }
 import ../vm/outlines { ending }
 import ./decisions { Decisions, Id, Shortage, unknown, window }
+import ./gaps { Gap, Gaps, max_passes }
 
-// Each pass of a repetition and each number of a range makes the tables larger, so any more than
-// these are left to the machine.
-const max_passes = 4
+// Each number of a range makes the tables larger, so any more than these are left to the machine.
 const max_range_size = 16
 
 // These bound the recursion, and the memory for one context.
@@ -38,6 +37,7 @@ data Shift { is_in_syllable: Bool, changes: List<Change> }
 
 pub type Unfolder {
   linked: read Linked,
+  gaps: read Gaps,
   // Those of each set of characters.
   encodings: List<Frozen<Map<List<u8>, ByteSet>>>,
   pub decisions: Decisions,
@@ -64,9 +64,9 @@ pub data Unfolding {
   has_asked_in_syllable: Bool,
 }
 
-pub fn Unfolder.new(linked: Linked, max_steps: Int) -> Unfolder {
+pub fn Unfolder.new(linked: Linked, gaps: Gaps, max_steps: Int) -> Unfolder {
   encodings = linked.code.char_sets.map(chars => Frozen.of(chars.encodings()))
-  Unfolder { linked, encodings, decisions: Decisions(max_steps) }
+  Unfolder { linked, gaps, encodings, decisions: Decisions(max_steps) }
 }
 
 // The pieces' decisions are paired, in order.
@@ -153,6 +153,7 @@ fn Unfolder.run(edit self, start: Registers, first_value: Value) -> Id fails Sho
       :push_position => {
         @push(edit now, :number(replace(edit now.passes, 0)))
         @push(edit now, :number(now.at))
+        if @gaps.by_body.get(now.pc) is some(gap) { return @pass_of_gap(now, gap) }
       }
       :loop_if_moved(offset) => {
         if @pop_number(edit now) == now.at { return @failure(now) }
@@ -206,7 +207,7 @@ fn Unfolder.fork(edit self, op: Op, now: Registers) -> Id fails Shortage {
       var id = failure
       for index, first_bytes in first_bytes_by_size {
         rest = @read_on(now, index + 1, :char(now.at))
-        id = @decisions.branch(now.at, first_bytes, rest, id)
+        id = @if_byte(now.at, first_bytes, rest, id)
       }
 
       id
@@ -214,7 +215,7 @@ fn Unfolder.fork(edit self, op: Op, now: Registers) -> Id fails Shortage {
     :after(index) => {
       text = linked.code.texts[index]
       rest = @nested(now, :position(now.at))
-      @if_text(Int(now.at) - text.size, text, rest, failure)
+      @if_text_before(now.at, text, rest, failure)
     }
     :at_end => {
       rest = @nested(now, :kept)
@@ -266,7 +267,7 @@ fn Unfolder.read_one_of(edit self, now: Registers, encodings: Map<List<u8>, Byte
   var ways = List<Id>()
   for front, last_bytes in encodings {
     rest = @read_on(now, front.size + 1, :char(now.at))
-    last = @decisions.branch(front.size + now.at, last_bytes, rest, failure)
+    last = @if_byte(front.size + now.at, last_bytes, rest, failure)
     ways.push(@if_text(now.at, front, last, failure))
   }
 
@@ -278,10 +279,45 @@ fn Unfolder.if_text(edit self, offset: Int, text: [u8], yes: Id, no: Id) -> Id {
 
   // Wherever the text starts, one of these bytes is outside the window, and hides any after it.
   for index, byte in reverse text.first_items(2 * window + 1) {
-    id = @decisions.branch(offset + index, ByteSet.of([byte]), id, no)
+    id = @if_byte(offset + index, ByteSet.of([byte]), id, no)
   }
 
   id
+}
+
+// The bytes before a stand-in are out of place, so a text that could match across one is tested
+// from its end.
+fn Unfolder.if_text_before(edit self, end: Int, text: [u8], yes: Id, no: Id) -> Id {
+  nearest = text.last_items(2 * window + 1)
+  if @gaps.stand_ins_for(ByteSet.of(nearest)) == byte_set.no_bytes {
+    return @if_text(end - text.size, text, yes, no)
+  }
+
+  var id = yes
+  for index, byte in nearest {
+    id = @if_byte(end - nearest.size + index, ByteSet.of([byte]), id, no)
+  }
+
+  id
+}
+
+// It isn't known whether the bytes that a stand-in replaced would have matched.
+fn Unfolder.if_byte(edit self, offset: Int, bytes: ByteSet, yes: Id, no: Id) -> Id {
+  doubtful = @gaps.stand_ins_for(bytes)
+  otherwise = if doubtful == byte_set.no_bytes {
+    no
+  } else {
+    @decisions.branch(offset, doubtful, unknown, no)
+  }
+
+  @decisions.branch(offset, bytes, yes, otherwise)
+}
+
+// A gap reads a stand-in for its own characters in one pass.
+fn Unfolder.pass_of_gap(edit self, now: Registers, gap: Gap) -> Id fails Shortage {
+  squeezed = @read_on(Registers { ..now, pc: gap.pass_end }, 1, :kept)
+  plain = @nested(now, :kept)
+  @decisions.branch(now.at, gap.stand_ins, squeezed, plain)
 }
 
 // Follows a whole chain of choices, so that a long list of words needs no deep recursion.

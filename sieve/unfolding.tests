@@ -7,7 +7,8 @@ fn lengths(take code: List<Instruction>, line: Str) -> List<Distance>? {
   meters = Map<Text, Fragment>.of_pairs([("meter", Fragment { code, spans: [] })])
   linked = linker.link(Map(), meters, Map())
   context = Context { is_in_syllable: false, values: [] }
-  var unfolder = Unfolder(linked, 100_000), id = unfolder.unfold([1], context).decision
+  gaps = Gaps.of(linked.code)
+  var unfolder = Unfolder(linked, gaps, 100_000), id = unfolder.unfold([1], context).decision
   while unfolder.decisions.turn(id) != settled {
     offset = Int(unfolder.decisions.turn(id)) - decisions.first_ahead
     id = unfolder.decisions.tell(id, line.get(offset) else end_of_line).0

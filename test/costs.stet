@@ -29,6 +29,7 @@ type Hazard =
   | many_loops
   | many_feet
   | long_name_in_foot
+  | many_gaps
 
 pub fn count(variable: Str) -> Expr { set(variable, plus(get(variable), number(1))) }
 
@@ -135,6 +136,11 @@ fn costly_rule(edit book: Rulebook, hazard: Hazard) -> Expr {
       book.rule("foot", sequence([syllable(0, text("a")), count(name), syllable(0, text("a"))]))
       book.meter("feet", copies(5000, call("foot")))
       text("a")
+    }
+    :many_gaps => {
+      chars = List.filled_by(120, index => "{Char(u8(128 + index))}")
+      book.rule("separator", either(chars.map(char => text(char))))
+      copies(20_000, bahr.once(repeat(call("separator"))))
     }
   }
 }

@@ -4,7 +4,9 @@ import random { Rng }
 
 import ../bench/archive/corpus { Corpus }
 import ../bench/archive/site
+import ./agreement { Trial, book_of, build }
 import ./helpers { cost, plenty }
+import ./model { Term, TooManyEvents }
 import ./wide { pick }
 
 // Half of these are all spaces. Most have from 5 to 32 separators.
@@ -43,4 +45,96 @@ test "wherever a line has long runs of separators, it takes about as many steps 
     (narrow, wide) = respaced(edit rng, typed)
     expect program.scan(wide, 2 * cost(program, narrow)) == unprepared.scan(wide, plenty)
   }
+}
+
+// The last has several bytes, and shares its first with the letter "’".
+const separator_sets: List<Text> = [" ", " -", " -—", "-", "—"]
+
+fn random_separators(edit rng: Rng, size: Size) -> Text {
+  separators = pick(edit rng, separator_sets).char_list()
+  List.filled_by(size, _ => "{pick(edit rng, separators)}").join("")
+}
+
+// Reads one separator, in any of the ways to write that. The last three may read something else.
+fn random_separator(edit rng: Rng) -> Term {
+  chars = pick(edit rng, separator_sets)
+  match rng.below(12) {
+    0 | 1 => :call("separator")
+    2 | 3 => :either(chars.chars.map(char => Term.text("{char}")))
+    4..=8 => :one_of(chars)
+    9 => :either([:text("  "), :one_of(chars)])
+    10 => :sequence([:either([:text(" "), :text("-")]), :one_of(chars)])
+    else => :set("note", :one_of(chars))
+  }
+}
+
+// Something that a rule might do in a run, or beside one.
+fn random_probe(edit rng: Rng) -> Term {
+  spelling = pick(edit rng, ["", "a"]) + random_separators(edit rng, 1 + rng.below(6))
+  match rng.below(16) {
+    0 => :repeat(random_separator(edit rng))
+    1 => :optional(:text(spelling))
+    2 | 3 => :if_else(:after(spelling), :set("u", :number(1)), :position)
+    4 => :optional(:any_char)
+    5 => :optional(random_separator(edit rng))
+    6 => :not_ahead(:sequence([:once(:repeat(random_separator(edit rng))), :text("’")]))
+    7 => :binary(:unequal, :position, :number(pick(edit rng, [0, 0, 5, 7])))
+    8 => :set("note", :position)
+    9 => :once(:sequence([random_separator(edit rng), :repeat(random_separator(edit rng))]))
+    else => :once(:repeat(random_separator(edit rng)))
+  }
+}
+
+pub fn random_trial(edit rng: Rng) -> Trial {
+  var rules = Map<Text, Term>(), meters = Map<Text, Term>()
+  rules["separator"] = :one_of(pick(edit rng, separator_sets))
+  rules["gap"] = :once(:repeat(:one_of(" -—")))
+  for label, name in ["long", "short"] {
+    var parts = List.filled_by(rng.below(3), _ => random_probe(edit rng)) + [Term.one_of("a’")]
+    parts.insert(rng.below(parts.size + 1), :call("gap"))
+    rng.shuffle(edit parts)
+    rules[name] = :syllable(label, :sequence(parts))
+  }
+
+  var book = book_of(rules)
+  for name in ["long", "short"] {
+    meters[name] = :sequence([random_probe(edit rng), :repeat(:call(name)), :call("gap")])
+    book.meter(name, build(meters[name]))
+  }
+
+  lines = List.filled_by(6, _ => {
+    words = List.filled_by(1 + rng.below(3), _ => {
+      random_separators(edit rng, rng.below(9)) + pick(edit rng, ["a", "a", "’", ""])
+    })
+
+    words.join("")
+  })
+
+  Trial { program: book.compile(), rules, meters, lines }
+}
+
+test "the machine agrees with the model, whatever the rules do in a long run" (seed: u32) {
+  set_time_limit(120s)
+  var rng = random.new(seed)
+  for _ in 0..3 {
+    _ = random_trial(edit rng).compare() catch TooManyEvents(_) { continue }
+  }
+}
+
+test "a rule that looks into a long run sees all of it" {
+  (gap, space) = (Term.call("gap"), Term.text(" "))
+  reading = each<List<Term>>(
+    [gap, :after("a      ")],
+    [:any_char, :any_char, :any_char, gap],
+    [:text("     "), gap],
+    [:once(:repeat(:sequence([:either([space, :text("-")]), space])))],
+  )
+
+  rules = Map<Text, Term>.of_pairs([("gap", :once(:repeat(:one_of(" -"))))])
+  meter = Term.syllable(0, :sequence([Term.text("a")] + reading + [Term.text("b")]))
+  var book = book_of(rules)
+  book.meter("meter", build(meter))
+  meters = Map<Text, Term>.of_pairs([("meter", meter)])
+  lines = List.filled_by(10, size => "a{" ".repeat(size)}b")
+  expect Trial { program: book.compile(), rules, meters, lines }.compare().has("a      b")
 }

@@ -13,6 +13,7 @@ pub fn CharSet.of(chars: Str) -> CharSet {
   }
 
   set.others.sort()
+  set.others.dedup()
   set
 }
 
@@ -20,6 +21,20 @@ pub inline fn CharSet.has(self, char: Char) -> Bool {
   code = Int(char)
   if code < 128 { return ((@ascii[code >> 6] >> (code & 63)) & 1) == 1 }
   @others.get(@others.partition_point(other => other < char)) == char
+}
+
+pub fn CharSet.size(self) -> Int {
+  @ascii[0].count_ones() + @ascii[1].count_ones() + @others.size
+}
+
+pub fn CharSet.has_all(self, other: CharSet) -> Bool { other.text().chars.all(char => @has(char)) }
+
+// The set's characters, in order.
+pub fn CharSet.text(self) -> Text {
+  var text = ""
+  ByteSet.of_ascii(@ascii).for_each(byte => text.push_char(Char(byte)))
+  for char in @others { text.push_char(char) }
+  text
 }
 
 // The bytes that the set's characters start with.

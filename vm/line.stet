@@ -1,4 +1,5 @@
-// A line as the rules read it: either just as it was typed, or in small letters.
+// A line as the rules read it: either just as it was typed, or in small letters. The tables may
+// also read it with its long runs of separators squeezed (sieve/gaps.stet).
 //
 // A few capitals have more bytes than their small forms, or fewer, as "İ" has two and "i" one. So a
 // *position* is in the text that's read, and has to become an *offset* into the typed line before a
@@ -10,13 +11,13 @@ import ./syllables { Syllable, is_end_to_end }
 
 pub type Line {
   pub readonly typed: Str,
-  small: Text? = none,
+  rewritten: List<u8>? = none,
   // The offset for each position, including the end. It's empty if they're all the same.
   offsets: List<Size> = [],
-} where offsets.is_empty() or small?.size == offsets.size - 1
+} where offsets.is_empty() or rewritten?.size == offsets.size - 1
   // The text that's read starts and ends where the typed line does.
   claim if @offsets.is_empty() {
-    (@small?.size else @typed.size) == @typed.size
+    (@rewritten?.size else @typed.size) == @typed.size
   } else {
     @offsets[0] == 0 and @offsets.last() == @typed.size
   }
@@ -24,10 +25,42 @@ pub type Line {
 pub fn Line.exact(typed: Str) -> Line { Line { typed } }
 
 pub fn Line.ignoring_case(typed: Str) -> Line {
-  claim result.typed == typed and result.text() == unicode.lower_simple(typed)
+  claim result.typed == typed and result.text() == unicode.lower_simple(typed).bytes
 
   small = unicode.lower_simple(typed)
-  Line { typed, offsets: if are_aligned(typed, small) { [] } else { offsets_of(typed) }, small }
+  Line {
+    typed,
+    offsets: if are_aligned(typed, small) { [] } else { offsets_of(typed) },
+    rewritten: small.into_bytes(),
+  }
+}
+
+// The positions `start..end`, and the one byte that takes their place.
+pub data Squeeze { start: Size, end: Size, stand_in: u8 }
+
+// The squeezes have to be in order.
+pub fn Line.squeezed(take self, squeezes: [Squeeze]) -> Line {
+  from self
+
+  claim result.typed == old @typed
+
+  text = @text()
+  var rewritten = List<u8>(), offsets: List<Size> = [0], at: Size = 0, done = 0
+  while at < text.size {
+    if squeezes.get(done) is some(squeeze) and squeeze.start == at {
+      if not (at < squeeze.end <= text.size) { panic("a squeeze is part of the line") }
+      rewritten.push(squeeze.stand_in)
+      at = squeeze.end
+      done += 1
+    } else {
+      rewritten.push(text[at])
+      at += 1
+    }
+
+    offsets.push(@offset(at))
+  }
+
+  Line { typed: @typed, rewritten, offsets }
 }
 
 // Whether each character starts at the same byte in both.
@@ -61,8 +94,8 @@ fn offsets_of(typed: Str) -> List<Size> {
 }
 
 // The text that's read.
-pub inline fn Line.text(self) -> Str {
-  if @small is some(small) { small } else { @typed }
+pub inline fn Line.text(self) -> [u8] {
+  if @rewritten is some(bytes) { bytes } else { @typed.bytes }
 }
 
 // Whether any position differs from its offset.

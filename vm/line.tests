@@ -1,6 +1,7 @@
 // The offset of each character's start, and then of the line's end.
 fn char_offsets(line: Line) -> List<Size> {
-  positions = unicode.char_indices(line.text()).map(((position, _)) => position)
+  positions = unicode.char_indices(line.text().utf8() else panic("it isn't squeezed"))
+    .map(((position, _)) => position)
   (positions + [line.text().size]).map(position => line.offset(position))
 }
 
@@ -27,4 +28,11 @@ test "each character's offset is where it was typed" (picks: List<u8>, other: Te
   letters = "aAāĀİȺⱥẞ\u{212a}\u{2126}𐐀".char_list()
   typed = picks.map(pick => "{letters[Int(pick) % letters.size]}").join("") + other
   expect char_offsets(Line.ignoring_case(typed)) == char_offsets(Line.exact(typed))
+}
+
+test "a squeezed line keeps the offsets of what's left, even if it was resized already" {
+  squeezes = [Squeeze { start: 2, end: 5, stand_in: 0xf8 }]
+  line = Line.ignoring_case("İ     b").squeezed(squeezes)
+  expect line.text() == [u8('i'), ' ', 0xf8, ' ', 'b']
+  expect List.filled_by(6, position => line.offset(position)) == [0, 2, 3, 6, 7, 8]
 }

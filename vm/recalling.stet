@@ -39,7 +39,9 @@ fn Machine.interpret_outline(
   claim if result is :exhausted { @reading.choices.is_empty() }
   claim is_paid_for(result, old steps_left, steps_left)
 
-  ops = code.ops
+  // The loop is faster with these as slices.
+  ops = code.ops[..]
+  next_pieces = code.next_pieces[..]
   var pc: Int = @pc, steps = steps_left, stop = Stop.exhausted
   loop {
     if steps <= 0 {
@@ -68,9 +70,9 @@ fn Machine.interpret_outline(
       // stands for the variables that steer.
       if not @dead_ends.is_watching() or @watch(code, [], pc, edit steps) {
         pieces = readings.piece_bits(@branch)
-        if code.next_pieces[pc] & pieces == 0 {
+        if next_pieces[pc] & pieces == 0 {
           pc += offset
-        } else if code.next_pieces[pc + offset] & pieces != 0 {
+        } else if next_pieces[pc + offset] & pieces != 0 {
           @dead_ends.note_setback()
           @suspend(pc + offset)
         }
