@@ -35,6 +35,7 @@ const longest_verse = 256
 // A plan is paid for whether or not it's given up. If it's a chart of the line with its long runs
 // squeezed, that takes the line's place.
 fn Program.plan(self, edit line: Line, edit steps_left: Int, tried: Selection = :all) -> Guide {
+  claim line.typed == (old line).typed
   claim old steps_left - steps_left
     == Chart.of.calls.sum(call => call.result?.1 else 0)
       + Survey.of.calls.sum(call => call.result?.1 else 0)

@@ -84,6 +84,7 @@ pub fn Program.scan(self, line: Str, max_steps: Int) -> Scansion fails SearchErr
     decreases max(steps_left, 0)
     invariant fits.sum(steps_for) + steps_left <= max_steps
     invariant if fits.is_empty() { not search.has_fitted }
+    invariant search.line.typed == line
 
     fits.push(fit)
   }
@@ -208,7 +209,7 @@ fn Search.advance(edit self, edit steps_left: Int) -> Fit? fails SearchError {
   claim fails == (@state is :overflowed or Search.run_meter returned :out_of_steps)
   claim (@state is :overflowed)
     == (old @state is :overflowed or Search.run_meter returned :overflow)
-  claim @has_failed() == fails
+  claim @has_failed() == fails and @line.typed == old @line.typed
   claim @is_finished() == (succeeds and result is none)
   claim @has_fitted == (old @has_fitted or (succeeds and result is not none))
   claim if succeeds and result is some(fit) {

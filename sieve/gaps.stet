@@ -113,9 +113,13 @@ pub fn Gaps.squeezes(self, text: [u8]) -> List<Squeeze> {
 
   var squeezes = List<Squeeze>(), at: Size = 0
   while text.decode_char(at) is some((_, size)) {
+    decreases text.size - at
+
     var longest: Squeeze? = none
     for kind in @kinds {
-      if kind.squeeze_from(text, at) is some(own) and own.end > (longest?.end else 0) {
+      invariant if longest is some(squeeze) { squeeze.end > at }
+
+      if kind.squeeze_from(text, at) is some(own) and own.end > (longest?.end else at) {
         longest = own
       }
     }
@@ -131,6 +135,9 @@ pub fn Gaps.squeezes(self, text: [u8]) -> List<Squeeze> {
 fn Gaps.may_have_long_run(self, text: [u8]) -> Bool {
   var start = 0, at = max_passes
   while at < text.size {
+    decreases (max(text.size - start, 0), at)
+    invariant 0 <= start <= at
+
     if not @bytes.has(text[at]) {
       start = at + 1
       at = start + max_passes
@@ -148,6 +155,8 @@ fn Gaps.may_have_long_run(self, text: [u8]) -> Bool {
 fn Separators.squeeze_from(self, text: [u8], first: Size) -> Squeeze? {
   var count = 0, start = first, last = first, at = first
   while text.decode_char(at) is some((char, size)) and @chars.has(char) {
+    decreases text.size - at
+
     if count == max_passes - 2 { start = at }
     count += 1
     last = at
