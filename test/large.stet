@@ -71,6 +71,15 @@ fn check_long_lines_of_capitals() {
   )
 }
 
+fn check_long_gaps() {
+  gap = " -".repeat(500_000) + " "
+  line = gap + "āḳhir is dard kī davā kyā hai".replace(" ", gap) + gap
+  check(
+    "a million separators around every word",
+    urdu.program().scan(line, 1000) is :fits([fit]) and fit.syllables.size == 10,
+  )
+}
+
 fn check_many_meters() {
   var book = urdu.reading_rules()
   for bits in 0..1 << 16 {
@@ -184,6 +193,7 @@ fn main() {
   check_archive()
   check_long_lines()
   check_long_lines_of_capitals()
+  check_long_gaps()
   check_many_meters()
   check_many_families()
   check_long_poem()
