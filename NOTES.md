@@ -1,11 +1,9 @@
 # Notes
 
 ## Open questions about the spec
-- **When case is ignored, what's the position after a capital whose small form has another size?**
-  "İ" has two bytes and "i" one, and there are about two dozen more like it. Every position is taken
-  to be a byte offset into the line as it was typed, even one that a rule yields, so that it can always
-  be used to cut that line. So a rule that counts bytes, as by comparing the position with 1, can tell
-  such a capital from its small form. That's the one exception to rule 13.
+- **Does rule 15 cover meters whose syllables come from a word list, and any number of meters that
+  count?** It's taken to cover a few such meters on reading rules like the demo's, as the ticket's are.
+  The steps grow with both, and README.md says where ten million stop being enough.
 - **Does "each covers the whole line exactly once" also forbid equal readings?** It's taken to mean
   that a reading has no gap and no overlap. If two alternatives lead to the same syllables, both
   are returned, since the editors wrote both.
@@ -30,6 +28,8 @@
     past the farthest point.
 12. A poem that was cut short is never passed off as scanned.
 13. When my rulebook ignores case, my rules accept a letter just where they accept its small form.
+    But every position is a byte offset into the line as I typed it, even one that a rule yields, so a
+    rule that counts bytes can tell "İ" from "i".
 14. Unless I ask it to ignore case, every letter is compared exactly, and no line is slower for the setting.
 15. With meters that repeat syllables or count their morae, a line of verse of up to 200 characters that
     doesn't fit is refused within ten million steps, singly or as a poem, however few meters I have.

@@ -78,7 +78,7 @@ often in a rule.
   that it named, and the following `next` goes on with the later ones. At any other time it does
   nothing. A Reach lists those meters in `given_up`, and leaves them out of its position and its meters.
 - A step is about one instruction, or 64 bytes of a text that's compared or of the names that a fit
-  copies. Rules can loop forever or have a vast number of readings, so you choose the limit.
+  copies. Noting a state (see Speed) takes a dozen or more. Rules can loop forever or have a vast number of readings, so you choose the limit.
   A million steps usually take a few milliseconds. The worst that we've seen are 60 ms and 100 MB.
   Running out is the failure `out_of_steps`, and never a line that doesn't fit. After it, `next` can
   be called again to carry on.
@@ -150,8 +150,8 @@ syllable from the tables. So compile a rulebook once, and keep the Program.
 A line that needs something outside the tables gets the same answers, but its rules have to be run.
 That takes about 20 µs with the demo, and over a millisecond with 500 listed words. The tables always
 leave out:
-- A fifth pass of a `repeat` that isn't a loop (see below), `first` of more than one result, and a
-  `range` of over 16 numbers.
+- A fifth pass of a `repeat` that isn't a loop or a gap (see below), `first` of more than one result,
+  and a `range` of over 16 numbers.
 - Text that's over 64 bytes from where a meter's call began, arithmetic on a position or a
   character, and a comparison of a character.
 - A comparison of a position with a number beyond ±64, a position or a character that's assigned to
@@ -164,6 +164,39 @@ does. So is a rule that reads a syllable and ends by calling itself. A loop can 
 a rule that it calls, inside `sequence`, `either`, `optional` and `repeat`. Syllables that are repeated
 in any other way, as inside `once`, by two rules that call each other or in a rule of hundreds of
 parts, can use up compiling's steps.
+
+### Long runs of separators
+A *gap* is a `once(repeat(c))`, where `c` just reads one character, by `one_of`, `text`, an `either` of
+those or a call. The demo's "gap" is one. The tables read a gap of any length as if it had four
+characters, so an indented line takes about as long as any other. A run of five or more still takes a
+line out of the tables if:
+- A rule reads or tests the run's middle in some other way, such as a `repeat` with no `once` around
+  it, or `after` with two spaces. The run's first two characters and its last can be tested freely.
+- The rules compare a position with a number above 0.
+- The gap has over 256 bytes of characters or 256 instructions, or its set of characters comes after
+  six other gaps' sets.
+
+### Long lines that don't fit
+A line can have a vast number of readings, but they keep meeting at the same position with the same
+counts. Once a meter has backtracked for a while, the machine notes each such state that it fails
+from, and doesn't try it again. So the steps to refuse a line grow with its states, and not with its
+readings. It keeps only so many, and the most that we've seen them take is 75 MB. With the demo's
+reading rules, these limits were enough:
+
+| Steps to refuse a line, singly or as a poem | 190 characters of verse | 100 syllables that can all be long or short |
+|-|-|-|
+| Free verse | 0.3 million | 0.3 million |
+| A meter that counts its morae | 1 million | 5 million |
+| Six that count | 1.5 million | 7.5 million |
+
+Ten million may not be enough in these cases:
+- Many meters count, and most of the line's syllables have two weights. It was enough for three, however
+  we wrote them.
+- The syllables come from a long word list, which is run again for each state. With 500 words, one meter
+  that counts takes up to 7 million steps for those 190 characters, and 11 million as a poem. With 4,000
+  it takes several times that, and even free verse can take over 10 million as a poem.
+- The readings never meet. That's so if a tested variable records each choice, or if a rule still has
+  something to do after calling itself, and that depends on the syllable that it read.
 
 ### The limit on compiling
 `book.compile(max_steps)` limits running the rules ahead of time, and with zero or less, none are
@@ -197,7 +230,7 @@ The numbers are those of the rules in NOTES.md. Three gaps are shared by all of 
 | Rule | Proved | Only tested |
 |-|-|-|
 | 1. Order | A failure resumes the most recent choice that's left, and only once. When choices are dropped, as by `once`, the rest keep their order. `scan` returns as many fits as its search found. | That each expression makes and drops the right choices, and so which readings come out and in what order. |
-| 2. Coverage | A fit's syllables run from the start of the line to its end, with no gap or overlap, and none is empty. It's checked for each fit that the whole line was read, and, if a capital like "İ" changed size, that no syllable became empty. | That your rules accept the text that was read, and where the boundaries fall. |
+| 2. Coverage | A fit's syllables run from the start of the line to its end, with no gap or overlap, and none is empty. It's checked for each fit that the whole line was read, and, if a capital like "İ" changed size or a gap was shortened, that no syllable became empty. | That your rules accept the text that was read, and where the boundaries fall. |
 | 3. No trace | Resuming a choice puts the position, the syllables and the variables back as they were when it was made. Restarting the machine gives them their first values. | That it's restarted for each meter, that a half-finished calculation or call is put back too, and that a fit gets the right variables. |
 | 4. Farthest point | The machine keeps the greatest position that it has read to outside a lookahead. From a list of each meter's point, the greatest is picked, with just the meters that got there. | The point that you're told: where a lookahead starts, how each meter's point gets into that list, and where it is in the typed line. |
 | 5. Cut short | `scan` and `next` fail if the machine runs out of steps or reports an overflow. They only leave a meter that they've started once it has no choice left. A plan is dropped if its run of a rule was cut short. `nothing_fits` is only true once the search has finished with no fit. | That a meter or an alternative that was skipped couldn't have fitted. |
@@ -210,11 +243,12 @@ The numbers are those of the rules in NOTES.md. Three gaps are shared by all of 
 | 12. A poem cut short | `scan_poem` only succeeds if it made as many searches for fits as there are lines, and none of those, or of the searches for its misses, was cut short. It then has as many entries as lines. | Which line and meter a failure names. |
 | 13. Capitals | If a rulebook ignores case, each search starts with its line in small letters, and compiling is told to ignore case too. | That the rules then accept a letter just where they accept its small form, and that each position is in the line as it was typed. |
 | 14. Exact by default | If it doesn't, each search starts with its line just as it was typed, and compiling is told to leave the rules alone. | That the answers are the same as before there was a setting. The speed was only measured by hand. |
+| 15. Long misses, 16. Preparing loses nothing, 17. Long gaps | Nothing. | The steps that they take, and that passing over a dead end or shortening a gap changes no answer. Times were only measured by hand. |
 
 **Checked at run time:** the indexes, conversions and sums in the compiler, the interpreter, the
 tables and poems. They rely on the bytecode and the tables being well formed, which isn't proved, and would
-panic if those weren't. `stet add` counts about 330 such guards and 14 calls of `panic`. It also
-counts 12 loops that may not end, since it doesn't use the proofs that they do.
+panic if those weren't. `stet add` counts about 350 such guards and 15 calls of `panic`. It also
+counts 13 loops that may not end, since it doesn't use the proofs that they do.
 
 **The tests:**
 - Random programs are compared with a plain model (tests/model.tests), with a plan and without. They
@@ -226,11 +260,17 @@ counts 12 loops that may not end, since it doesn't use the proofs that they do.
 - tests/mixed_case.tests retypes the random programs and their lines in mixed case, with capitals that
   change size, and compares them with the model, as poems too. tests/capitals.tests tries every capital.
 - tests/repeats.tests compares the steps of repeating meters with those of their written-out forms.
+- tests/long_lines.tests refuses long lines in random repeating meters, within ten million steps.
+  bahr.tests compares random searches that pass over dead ends with ones that don't.
+- tests/silent_choices.tests checks that preparing doesn't hold up feet with many choices.
+- tests/gaps.tests compares the steps of long runs of separators with those of four, and compares random
+  rules that look into such runs with the model.
 - tests/edges.tests compares with the model on both sides of the tables' limits.
 - tests/careless.tests runs what the model can't, such as endless recursion and extreme numbers.
 - test/costs.stet compiles rulebooks that are built to be costly, under limits on time and memory.
   test/nestings.stet holds 300 random ones to the same limits.
 - test/archive.stet scans the archive under a site's limits, with free verse, with 4,500 words,
-  with capitals that change size and as a poem.
+  with capitals that change size, with indents and as a poem.
 - test/large.stet runs 100,000 lines, a million syllables, 65,536 meters and 100,000 rules, and
-  all but the last as poems too. It runs the first two with capitals as well.
+  all but the last as poems too. It runs the first two with capitals as well, and gaps of a million
+  separators.
