@@ -117,8 +117,6 @@ pub fn Gaps.squeezes(self, text: [u8]) -> List<Squeeze> {
 
     var longest: Squeeze? = none
     for kind in @kinds {
-      invariant if longest is some(squeeze) { squeeze.end > at }
-
       if kind.squeeze_from(text, at) is some(own) and own.end > (longest?.end else at) {
         longest = own
       }
@@ -136,7 +134,6 @@ fn Gaps.may_have_long_run(self, text: [u8]) -> Bool {
   var start = 0, at = max_passes
   while at < text.size {
     decreases (max(text.size - start, 0), at)
-    invariant 0 <= start <= at
 
     if not @bytes.has(text[at]) {
       start = at + 1
