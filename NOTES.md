@@ -57,8 +57,8 @@
 - A name that's defined twice is refused at once, and one that's never defined is refused by
   `compile`. Rules, meters and variables have separate names.
 - A rule that calls itself before it reads anything is allowed, and may use up the steps.
-- Setting up the variables, finding the line's small forms and its long runs of separators, and passing over or listing a meter, take
-  no steps, once for each line.
+- Setting up the variables, finding the line's small forms and its long runs of separators, and passing
+  over or listing a meter, take no steps, once for each line.
 - A family may be listed before its meters are defined. It may have the name of one of its own meters,
   but not of any other, even one that's in another family.
 - A family that's named twice among those to try is tried once. With an empty list none is tried, so
