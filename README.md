@@ -233,17 +233,15 @@ The numbers are those of the rules in NOTES.md. Three gaps are shared by all of 
 | 2. Coverage | A fit's syllables run from the start of the line to its end, with no gap or overlap, and none is empty. It's checked for each fit that the whole line was read, and, if a capital like "İ" changed size or a gap was shortened, that no syllable became empty. | That your rules accept the text that was read, and where the boundaries fall. |
 | 3. No trace | Resuming a choice puts the position, the syllables and the variables back as they were when it was made. Restarting the machine gives them their first values. | That it's restarted for each meter, that a half-finished calculation or call is put back too, and that a fit gets the right variables. |
 | 4. Farthest point | The machine keeps the greatest position that it has read to outside a lookahead. From a list of each meter's point, the greatest is picked, with just the meters that got there. | The point that you're told: where a lookahead starts, how each meter's point gets into that list, and where it is in the typed line. |
-| 5. Cut short | `scan` and `next` fail if the machine runs out of steps or reports an overflow. They only leave a meter that they've started once it has no choice left. A plan is dropped if its run of a rule was cut short. `nothing_fits` is only true once the search has finished with no fit. | That a meter or an alternative that was skipped couldn't have fitted. |
+| 5. Cut short | `scan` and `next` fail if the machine runs out of steps or reports an overflow. They only leave a meter that they've started once it has no choice left. A plan is dropped if its run of a rule was cut short. `nothing_fits` is only true once the search has finished with no fit and no meter given up. `scan_poem` only succeeds if it made as many searches for fits as there are lines, and none of those, or of the searches for its misses, was cut short. It then has as many entries as lines. | That a meter or an alternative that was skipped couldn't have fitted. Which line and meter a failure names. |
 | 6. No harm | `compile`, `scan`, `scan_poem`, `next` and `reach` always end, whatever the rules do. In `scan` and `next`, the steps that planning counts come out of `max_steps`. Leaving out the last fit, `scan` returns fewer than `max_steps` fits, syllables and variables in all. Putting back the position, the syllables and the variables can't panic. | How much time and memory a call takes, that planning counts all of its work, that a poem keeps to its limit, and that nothing else panics. |
 | 7. Cheap to suspend | Nothing. | Its memory, and its time on a line of a million syllables. |
-| 8. Compiling's limit | `preparation()` only says `finished` if the meters were merged and making the tables wasn't stopped. The tables are marked `out_of_steps` just when the limit stopped them. | That the limit changes no answer, and that a syllable that's too large is reported. |
-| 9. Giving up | If the latest `next` failed, `give_up` records that meter and moves on to the next, and otherwise it does neither. `next` never gives one up. A meter that was given up isn't among those that got farthest, and `nothing_fits` is then false. | That the other meters' fits stay the same, and that the farthest position leaves that meter out. |
+| 8. Preparing loses nothing | `preparation()` only says `finished` if the meters were merged and making the tables wasn't stopped. The tables are marked `out_of_steps` just when the limit stopped them. | That the limit changes no answer, that preparing holds up no line, and that a syllable that's too large is reported. |
+| 9. Giving up | If the latest `next` failed, `give_up` records that meter and moves on to the next, and otherwise it does neither. `next` never gives one up. A meter that was given up isn't among those that got farthest. | That the other meters' fits stay the same, and that the farthest position leaves that meter out. |
 | 10. Poems | Only a cheaper fit displaces a preferred one, and each fit adds one to its family's count. Given each line's preferred fits, the tally has just the families that fit a line, with their exact counts and totals, in the stated order. Reordering those lines gives the same tally. | That a poem agrees with its lines scanned singly: which meters are tried, each fit's family and cost, and what's copied into the Poem. |
 | 11. Partial readings | A partial reading starts at the line's start, with no gap and no empty syllable. If a capital changed size, it's checked for each one that no syllable became empty. The machine only keeps syllables that it really ended outside a lookahead, and only replaces them with ones that end farther on. | That every syllable is considered, which meter's reading is given, and that it isn't past the Miss's position. |
-| 12. A poem cut short | `scan_poem` only succeeds if it made as many searches for fits as there are lines, and none of those, or of the searches for its misses, was cut short. It then has as many entries as lines. | Which line and meter a failure names. |
-| 13. Capitals | If a rulebook ignores case, each search starts with its line in small letters, and compiling is told to ignore case too. | That the rules then accept a letter just where they accept its small form, and that each position is in the line as it was typed. |
-| 14. Exact by default | If it doesn't, each search starts with its line just as it was typed, and compiling is told to leave the rules alone. | That the answers are the same as before there was a setting. The speed was only measured by hand. |
-| 15. Long misses, 16. Preparing loses nothing, 17. Long gaps | Nothing. | The steps that they take, and that passing over a dead end or shortening a gap changes no answer. Times were only measured by hand. |
+| 12. Capitals | If a rulebook ignores case, each search starts with its line in small letters, and compiling is told to ignore case too. If it doesn't, each search starts with its line just as it was typed, and compiling is told to leave the rules alone. | That the rules then accept a letter just where they accept its small form, and that each position is in the line as it was typed. |
+| 13. Long misses, 14. Long gaps | Nothing. | The steps that they take, and that passing over a dead end or shortening a gap changes no answer. Times were only measured by hand. |
 
 **Checked at run time:** the indexes, conversions and sums in the compiler, the interpreter, the
 tables and poems. They rely on the bytecode and the tables being well formed, which isn't proved, and would
