@@ -101,3 +101,28 @@ test "a poem's lines may have capitals, but its cost and its families are named 
   )
   expect demo.scan_poem(lines, 1_000_000, families: ["Mujtass"]) fails :unknown_family("Mujtass")
 }
+
+test "a poem's lines may be indented or empty" {
+  indent = " ".repeat(8)
+  lines: List<Text> = [
+    "{indent}āḳhir is dard kī davā kyā hai",
+    "",
+    "{indent}dil-e nādāñ tujhe ye kyā sūjhī hai",
+  ]
+  poem = rulebook().compile(each<Int?>(none, 0)).scan_poem(lines, 1_000_000, "shortened vowels")
+  expect tally_of(poem) == "(khafif, 1, 0)"
+  expect lines_of(poem) == [
+    "khafif 0-10:2 10-15:1 15-20:2 20-23:2 23-25:1 25-29:2 29-31:1 31-35:2 35-40:2 40-43:2, of 1",
+    "miss at 0 in [khafif; khafif, open ending], partial none",
+    "miss at 45 in [khafif], partial khafif "
+      + "0-12:2 12-14:1 14-17:2 17-23:2 23-25:1 25-29:2 29-32:1 32-37:2 37-40:2 40-45:2",
+  ]
+}
+
+test "the farthest point is in the typed line, after a capital that changes size and a long gap" {
+  var book = rulebook()
+  book.ignore_case()
+  line = "DİL-E{" ".repeat(9)}nādāñ tujhe ye kyā sūjhī hai"
+  expect book.compile(each<Int?>(none, 0)).scan(line, 1_000_000)
+    == :no_fit(Reach { position: 46, meters: ["khafif"] })
+}

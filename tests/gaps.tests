@@ -2,10 +2,11 @@
 
 import random { Rng }
 
+import bahr { Reach, Rulebook, once, repeat, sequence, syllable, text }
 import ../bench/archive/corpus { Corpus }
 import ../bench/archive/site
 import ./agreement { Trial, book_of, build }
-import ./helpers { cost, plenty }
+import ./helpers { cost, plenty, spelled }
 import ./model { Term, TooManyEvents }
 import ./wide { pick }
 
@@ -137,4 +138,16 @@ test "a rule that looks into a long run sees all of it" {
   meters = Map<Text, Term>.of_pairs([("meter", meter)])
   lines = List.filled_by(10, size => "a{" ".repeat(size)}b")
   expect Trial { program: book.compile(), rules, meters, lines }.compare().has("a      b")
+}
+
+test "a line may have long runs of more kinds of separator than can be squeezed" {
+  marks = ".,;:-_=".chars.map(mark => "{mark}")
+  syllables = marks.map(mark => syllable(1, sequence([text("a"), once(repeat(text(mark)))])))
+  var book = Rulebook()
+  book.meter("meter", sequence(syllables))
+  program = book.compile(each<Int?>(none, 0))
+  line = marks.map(mark => "a" + mark.repeat(9)).join("")
+  expect program.scan(line, 1_000_000) is :fits([fit])
+    and spelled(fit) == "0-10:1 10-20:1 20-30:1 30-40:1 40-50:1 50-60:1 60-70:1"
+  expect program.scan(line + "x", 1_000_000) == :no_fit(Reach { position: 70, meters: ["meter"] })
 }

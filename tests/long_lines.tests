@@ -6,7 +6,7 @@ import random { Rng }
 import bahr {
   Expr, Miss, PartialReading, Poem, Program, Reach, Rulebook, Scansion, Syllable, at_end, at_most,
   call, either, equal, first, get, not_ahead, number, once, one_of, optional, plus, repeat,
-  sequence, set, text,
+  sequence, set, syllable, text,
 }
 import ../demo/urdu
 import ./helpers { lines_of }
@@ -126,6 +126,19 @@ test "a lookahead that repeats syllables doesn't try each reading either" {
   whole = sequence([repeat(either([call("long"), call("short")])), at_end()])
   book.meter("checked", sequence([bahr.ahead(whole), whole]))
   expect book.compile(0).scan("{line_c}.", million) == no_fit(0, "checked")
+}
+
+test "a line's only fit is found after an alternative whose many readings all fail" {
+  (one, two) = (syllable(1, text("a")), syllable(2, text("a")))
+  var book = Rulebook()
+  book.variable("n", 0)
+  book.meter("meter", either([
+    sequence([repeat(either([one, two])), text("x")]),
+    repeat(sequence([one, set("n", plus(get("n"), number(1)))])),
+  ]))
+  expect book.compile(each<Int?>(none, 0)).scan("a".repeat(60), 100_000) is :fits([fit])
+    and fit.syllables.map(piece => piece.label) == List.filled(60, 1)
+    and fit.variables["n"] == 60
 }
 
 // Whatever comes next, each of these is one syllable, with its greatest and least weights.

@@ -205,3 +205,20 @@ test "an alternative that's sure to fail without ending a syllable is still pass
   expect program.scan("ac", 1000) is :no_fit(_)
   expect lines_of(program.scan_poem(["ac"], 1000)) == ["miss at 1 in [meter], partial meter 0-1:1"]
 }
+
+fn nested_syllables() -> Program {
+  var book = Rulebook()
+  book.meter("nested", syllable(1, syllable(2, text("a"))))
+  book.compile(each<Int?>(none, 0))
+}
+
+test "of two syllables that end together the outer fails, and the inner is a partial reading" {
+  program = nested_syllables()
+  expect program.scan("a", 1_000_000) is :no_fit(reach) and reach.position == 1
+  expect lines_of(program.scan_poem(["a"], 1_000_000))
+    == ["miss at 1 in [nested], partial nested 0-1:2"]
+}
+
+test "if the cost and a family are both unknown, it's the cost that's refused" {
+  expect nested_syllables().scan_poem(["a"], 1_000_000, "d", ["g"]) fails :unknown_variable("d")
+}

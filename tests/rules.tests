@@ -1,5 +1,5 @@
 import bahr { Rulebook, call, either, first, number, optional, plus, sequence, syllable, text }
-import ./helpers { dotted, fits_of, plenty }
+import ./helpers { dotted, fits_of, plenty, spelled }
 
 test "a rule that has returned can be resumed, and returns to the same caller" {
   var book = Rulebook()
@@ -14,6 +14,17 @@ test "a recursive rule can generate results without end" {
   book.rule("naturals", either([number(0), plus(number(1), call("naturals"))]))
   book.meter("meter", first(4, call("naturals")))
   expect fits_of(book.compile(), "").map(fit => fit.value) == [0, 1, 2, 3]
+}
+
+test "a rule that ends by calling itself hands its last result to its first caller" {
+  var book = Rulebook()
+  book.rule("more", either([sequence([syllable(1, text("a")), call("more")]), number(7)]))
+  book.meter("meter", plus(call("more"), number(1)))
+  program = book.compile(each<Int?>(none, 0))
+  expect program.scan("aaa", 1_000_000) is :fits([fit])
+    and spelled(fit) == "0-1:1 1-2:1 2-3:1"
+    and fit.value == 8
+  expect program.scan("aab", 1_000_000) is :no_fit(reach) and reach.position == 2
 }
 
 test "recursion isn't limited by the native stack" {
