@@ -6,7 +6,7 @@ import random
 import bahr { Expr, Program, Reach, Rulebook, Scansion, call, either, optional, repeat, sequence }
 import ../bench/archive/corpus { Corpus }
 import ../bench/archive/site
-import ./large { check }
+import ../support/checking { check }
 
 fn archive(word_count: Size) -> (Rulebook, List<Text>) {
   var rng = random.new(1)

@@ -10,13 +10,7 @@ import ../bench/archive/corpus { Corpus }
 import ../bench/archive/site
 import ../bench/archive/totals { scan_archive }
 import ../demo/urdu
-
-pub data WrongAnswer { input: Text }
-
-pub fn check(input: Str, is_right: Bool) {
-  if not is_right { fail WrongAnswer { input } }
-  Console.print("ok: {input}")
-}
+import ../support/checking { check }
 
 // Every syllable leaves a suspended rule and an assignment behind it.
 fn counting_program() -> Program {

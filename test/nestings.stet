@@ -8,6 +8,7 @@ import bahr {
   Expr, Rulebook, ahead, any_char, call, either, get, less, number, once, one_of, optional, plus,
   range, repeat, sequence, set, syllable, text, times,
 }
+import ../support/picking { pick }
 import ./costs { count, has_first_fit, limits, sees_a }
 
 // Each multiplies the ways through a rule, or adds to what has to be kept for each way.
@@ -34,8 +35,6 @@ type Core = failure | result | letter
 
 // The layers are from the inside out, each with how many times it's applied.
 data Nesting { core: Core, layers: List<(Layer, Int)> }
-
-fn pick<T: Copy>(edit rng: Rng, items: [T]) -> T { items[rng.below(items.size)] }
 
 fn random_nesting(edit rng: Rng) -> Nesting {
   core = pick(edit rng, Core.all)

@@ -9,8 +9,8 @@ import bahr {
   sequence, set, syllable, text,
 }
 import ../demo/urdu
+import ../support/picking { pick }
 import ./helpers { lines_of }
-import ./wide { pick }
 
 const million = 1_000_000
 

@@ -4,11 +4,12 @@
 import random { Rng }
 import unicode
 
+import ../support/picking { pick }
 import ./agreement { Trial, book_of, build }
 import ./loops
 import ./model { Term, TooManyEvents }
 import ./verse
-import ./wide { pick, with_leaves }
+import ./wide { with_leaves }
 
 // Each has the ways to type one letter. Most have a capital that isn't the size of its small form.
 const letters: List<Text> = ["aA", "āĀ", "iIİ", "kK\u{212a}", "ⱥȺ", "ßẞ", "ωΩ\u{2126}", "𐐨𐐀"]

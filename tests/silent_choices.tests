@@ -6,8 +6,8 @@ import random { Rng }
 import bahr {
   Expr, Fit, Rulebook, call, either, number, optional, repeat, sequence, set, syllable, text,
 }
+import ../support/picking { pick }
 import ./helpers { spelled }
-import ./wide { pick }
 
 const max_steps = 100_000
 

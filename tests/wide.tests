@@ -4,6 +4,7 @@
 
 import random { Rng }
 
+import ../support/picking { pick }
 import ./agreement { Trial, book_of, build }
 import ./model { Term, TooManyEvents }
 import ./verse { random_pattern, random_syllable }
@@ -13,8 +14,6 @@ const named_letters = "abāīūḳḍṭṳ𝔞𝔟𝕞".char_list()
 
 // No rule names these, so the tables know them only by their size.
 const other_letters = "z\u{0}\u{7f}دह\u{ffff}😀\u{10ffff}".char_list()
-
-pub fn pick<T: Copy>(edit rng: Rng, items: [T]) -> T { items[rng.below(items.size)] }
 
 // Replaces each of the small programs' four letters with one of the alphabet's.
 fn respelled(literal: Str, alphabet: [Char]) -> Text {

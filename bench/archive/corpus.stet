@@ -2,6 +2,8 @@
 
 import random { Rng }
 
+import ../../support/picking { pick }
+
 // A syllable of a listed word. Its mark is `=` for long, `-` for short, or `x` for either.
 pub data Part { spelling: Text, mark: u8 }
 
@@ -54,8 +56,6 @@ pub fn Corpus.new(edit rng: Rng, word_count: Size, meter_count: Size) -> Corpus 
 pub fn Word.spelling(self) -> Text { spell(@parts) }
 
 pub fn spell(parts: [Part]) -> Text { parts.map(piece => piece.spelling).join("") }
-
-fn pick(edit rng: Rng, choices: [Text]) -> Text { choices[rng.below(choices.size)] }
 
 // The word's weights needn't be the ones that its spelling suggests.
 fn random_word(edit rng: Rng) -> Word {
