@@ -4,11 +4,14 @@ import ./bench/archive/corpus { Corpus }
 import ./bench/archive/site
 import ./demo/urdu
 import ./sieve/reader { unknown_leaf }
-import ./tests/agreement { Trial }
+import ./tests/agreement
 import ./tests/gaps
 import ./tests/loops
 import ./tests/mixed_case { any_trial, in_mixed_case }
 import ./tests/model { Term }
+import ./tests/random_terms { random_aside }
+import ./tests/terms { build }
+import ./tests/trials { Trial, book_of }
 import ./tests/verse
 import ./tests/wide
 import ./vm/dead_ends { DeadEnds }
@@ -474,7 +477,7 @@ fn watched(take search: Search, patience: Int, max_steps: Int) -> (Outcome, Int)
 fn random_tangle(edit rng: random.Rng, depth: Int) -> Term {
   if depth == 0 {
     return match rng.below(8) {
-      0 => verse.random_aside(edit rng)
+      0 => random_aside(edit rng)
       1 => :set("u", :either([:number(0), :number(1)]))
       2 => :binary(:equal, :get("u"), :number(1))
       3 => :either([:syllable(1, :position), :text("a")])
@@ -500,8 +503,8 @@ fn random_tangle(edit rng: random.Rng, depth: Int) -> Term {
 // Checks that watching changes no answer of a random meter, and counts the lines that it sped up.
 fn compare_watching(edit rng: random.Rng) -> Int {
   rules = Map<Text, Term>.of_pairs([("tangle", random_tangle(edit rng, 3))])
-  var book = agreement.book_of(rules)
-  ending = agreement.build(random_tangle(edit rng, 2))
+  var book = book_of(rules)
+  ending = build(random_tangle(edit rng, 2))
   book.meter("meter", sequence([call("tangle"), optional(call("tangle")), ending]))
   program = book.compile(0)
   ["aaa", "aaaab", "aabaa", "aaaaaa"].count(line => {

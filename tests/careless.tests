@@ -2,8 +2,8 @@
 // and text at all. None may crash, and a plan mustn't change any answer that's found.
 
 import bahr { Fit, Program, Reach, Rulebook, Search }
-import ./agreement { build }
 import ./model { Term }
+import ./terms { build }
 
 data Draft { terms: List<Term>, initial: Int } where 1 <= terms.size <= 6
 

@@ -1,8 +1,9 @@
 // Compares the machine with the model on both sides of each limit of the tables. Beyond a limit the
 // tables should say that they don't know, and a slip there would give a wrong answer instead.
 
-import ./agreement { Trial, book_of, build }
 import ./model { Operator, Term }
+import ./terms { build }
+import ./trials { Trial, book_of }
 
 // Tries the body as a syllable, at the start of each line and after each of its letters. Returns
 // how many lines fitted.

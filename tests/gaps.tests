@@ -6,9 +6,10 @@ import bahr { Reach, Rulebook, once, repeat, sequence, syllable, text }
 import ../bench/archive/corpus { Corpus }
 import ../bench/archive/site
 import ../support/picking { pick }
-import ./agreement { Trial, book_of, build }
 import ./helpers { cost, plenty, spelled }
 import ./model { Term, TooManyEvents }
+import ./terms { build }
+import ./trials { Trial, book_of }
 
 // Half of these are all spaces. Most have from 5 to 32 separators.
 fn random_run(edit rng: Rng) -> Text {

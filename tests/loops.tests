@@ -3,9 +3,10 @@
 
 import random { Rng }
 
-import ./agreement { Trial, book_of, build, random_text }
 import ./model { Term, TooManyEvents }
-import ./verse { random_aside, random_syllable }
+import ./random_terms { random_aside, random_syllable, random_text }
+import ./terms { build }
+import ./trials { Trial, book_of }
 
 fn random_part(edit rng: Rng, depth: Int, rules: [Text]) -> Term {
   match rng.below(if depth == 0 { 4 } else { 11 }) {

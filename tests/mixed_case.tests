@@ -5,11 +5,13 @@ import random { Rng }
 import unicode
 
 import ../support/picking { pick }
-import ./agreement { Trial, book_of, build }
+import ./agreement
 import ./loops
 import ./model { Term, TooManyEvents }
+import ./terms { build, with_leaves }
+import ./trials { Trial, book_of }
 import ./verse
-import ./wide { with_leaves }
+import ./wide
 
 // Each has the ways to type one letter. Most have a capital that isn't the size of its small form.
 const letters: List<Text> = ["aA", "āĀ", "iIİ", "kK\u{212a}", "ⱥȺ", "ßẞ", "ωΩ\u{2126}", "𐐨𐐀"]

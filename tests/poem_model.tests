@@ -4,9 +4,10 @@
 import random { Rng }
 
 import bahr { Fit, Miss, PartialReading, Poem, PoemError, PoemLine, Program, Syllable, Tally }
-import ./agreement { Trial, book_of, build, fit_of, variables }
 import ./mixed_case { any_trial, in_mixed_case }
 import ./model { Event, State, TooManyEvents }
+import ./terms { build }
+import ./trials { Trial, book_of, fit_of, variables }
 
 data Family { name: Text, meters: List<Text> }
 

@@ -3,10 +3,12 @@
 import random
 
 import bahr { Expr, Preparation, Rulebook, after, call, either, number, sequence, syllable, text }
-import ./agreement { Trial, book_of, build }
+import ./agreement
 import ./helpers { plenty }
 import ./loops
 import ./model { TooManyEvents }
+import ./terms { build }
+import ./trials { Trial, book_of }
 import ./verse
 
 fn book_with(body: Expr) -> Rulebook {

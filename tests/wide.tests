@@ -5,9 +5,10 @@
 import random { Rng }
 
 import ../support/picking { pick }
-import ./agreement { Trial, book_of, build }
 import ./model { Term, TooManyEvents }
-import ./verse { random_pattern, random_syllable }
+import ./random_terms { random_pattern, random_syllable }
+import ./terms { build, with_leaves }
+import ./trials { Trial, book_of }
 
 // Some of these share their first bytes, and some their last.
 const named_letters = "abāīūḳḍṭṳ𝔞𝔟𝕞".char_list()
@@ -27,38 +28,6 @@ fn respelled(literal: Str, alphabet: [Char]) -> Text {
 fn stretched(edit rng: Rng, literal: Str) -> Text {
   if literal.is_empty() or rng.below(5) > 0 { return literal }
   literal.repeat((52 + rng.below(16)) / literal.size)
-}
-
-// Changes each of a term's parts that has no parts of its own.
-pub fn with_leaves(term: Term, change: fn(Term) -> Term) -> Term {
-  match term {
-    :number(_)
-      | :position
-      | :any_char
-      | :at_end
-      | :call(_)
-      | :get(_)
-      | :text(_)
-      | :after(_)
-      | :one_of(_) => change(term)
-    :sequence(terms) => :sequence(terms.map(inner => with_leaves(inner, change)))
-    :either(terms) => :either(terms.map(inner => with_leaves(inner, change)))
-    :optional(body) => :optional(with_leaves(body, change))
-    :repeat(body) => :repeat(with_leaves(body, change))
-    :syllable(label, body) => :syllable(label, with_leaves(body, change))
-    :once(body) => :once(with_leaves(body, change))
-    :first(count, body) => :first(count, with_leaves(body, change))
-    :ahead(body) => :ahead(with_leaves(body, change))
-    :not_ahead(body) => :not_ahead(with_leaves(body, change))
-    :set(name, body) => :set(name, with_leaves(body, change))
-    :binary(operator, left, right) =>
-      :binary(operator, with_leaves(left, change), with_leaves(right, change))
-    :if_else(condition, then, otherwise) => :if_else(
-      with_leaves(condition, change),
-      with_leaves(then, change),
-      with_leaves(otherwise, change),
-    )
-  }
 }
 
 // Turns a term of the small programs into one with other letters, and some longer texts.
