@@ -7,11 +7,10 @@ import ./sieve/reader { unknown_leaf }
 import ./tests/agreement
 import ./tests/gaps
 import ./tests/loops
-import ./tests/mixed_case { any_trial, in_mixed_case }
+import ./tests/mixed_case { any_trial, in_mixed_case, random_limit }
 import ./tests/model { Term }
 import ./tests/random_terms { random_aside }
-import ./tests/terms { build }
-import ./tests/trials { Trial, book_of }
+import ./tests/trials { Trial }
 import ./tests/verse
 import ./tests/wide
 import ./vm/dead_ends { DeadEnds }
@@ -231,9 +230,8 @@ test "a plan is paid for even if it's given up, and leaves a quarter of the step
 data Planned { line: Text, is_charted: Bool, is_surveyed: Bool, meters: List<Int> }
 
 // A chart leaves few lines to the survey, so this also checks one of every line that can have one.
-fn plans(trial: Trial) -> List<Planned> {
-  program = trial.program
-  trial.lines.filter_map(line => {
+fn plans(program: Program, lines: [Text]) -> List<Planned> {
+  lines.filter_map(line => {
     search = program.search(line)
     answers = all_answers(search, :unaided([])) catch :overflow(_) { return none }
     if Survey.of(program.linked, program.charting_sieve().network, search.line, 1_000_000).0
@@ -258,7 +256,7 @@ test "the small random trials have plenty of lines of each plan, that fit and th
   is_verse = each(false, true)
   for _ in 0..100 {
     trial = if is_verse { verse.random_trial(edit rng) } else { agreement.random_trial(edit rng) }
-    lines += plans(trial)
+    lines += plans(trial.book().compile(), trial.lines)
   }
 
   for has_fit in [false, true] {
@@ -273,8 +271,9 @@ test "the random loops have plenty of lines of each plan, with passes that may r
   var rng = random.new(1), lines = List<Planned>()
   for _ in 0..100 {
     trial = loops.random_trial(edit rng)
-    links = trial.program.charting_sieve().network.links
-    if links.any(link => link.empty_target != link.target) { lines += plans(trial) }
+    program = trial.book().compile()
+    links = program.charting_sieve().network.links
+    if links.any(link => link.empty_target != link.target) { lines += plans(program, trial.lines) }
   }
 
   for has_fit in [false, true] {
@@ -287,7 +286,11 @@ test "the random loops have plenty of lines of each plan, with passes that may r
 test "the wide random trials reach shared bits, long lines and wide letters in the tables" {
   set_time_limit(120s)
   var rng = random.new(1), lines = List<Planned>()
-  for _ in 0..60 { lines += plans(wide.random_trial(edit rng)) }
+  for _ in 0..60 {
+    trial = wide.random_trial(edit rng)
+    lines += plans(trial.book().compile(), trial.lines)
+  }
+
   expect lines.count(planned => planned.is_surveyed) >= 30
   expect lines.count(planned => planned.is_charted and planned.meters.is_empty()) >= 70
 
@@ -304,7 +307,9 @@ test "the random trials in mixed case have plenty of resized lines of each plan"
   var rng = random.new(1), lines = List<Planned>()
   for _ in 0..150 {
     trial = in_mixed_case(any_trial(edit rng), edit rng)
-    lines += plans(trial).filter(planned => trial.program.search(planned.line).line.is_resized())
+    program = trial.book().compile(random_limit(edit rng))
+    lines += plans(program, trial.lines)
+      .filter(planned => program.search(planned.line).line.is_resized())
   }
 
   for has_fit in [false, true] {
@@ -319,9 +324,10 @@ test "the random runs have plenty of lines that are squeezed, and plenty that ca
   var rng = random.new(1), squeezed = 0, refused = 0
   for _ in 0..100 {
     trial = gaps.random_trial(edit rng)
+    program = trial.book().compile()
     for line in trial.lines {
-      if trial.program.charting_sieve().tables.gaps.squeezes(line).is_empty() { continue }
-      if trial.program.planned(line).line.is_resized() { squeezed += 1 } else { refused += 1 }
+      if program.charting_sieve().tables.gaps.squeezes(line).is_empty() { continue }
+      if program.planned(line).line.is_resized() { squeezed += 1 } else { refused += 1 }
     }
   }
 
@@ -392,7 +398,7 @@ test "leaving meters out changes no other meter's fits, however the line is plan
     loops.random_trial(edit rng)
   }
 
-  program = trial.program
+  program = trial.book().compile()
   is_tried = program.meter_names.map(_ => rng.below(2) == 0)
   for line in trial.lines {
     fits = all_fits(program.search(line)) catch :overflow(_) { continue }
@@ -503,11 +509,11 @@ fn random_tangle(edit rng: random.Rng, depth: Int) -> Term {
 // Checks that watching changes no answer of a random meter, and counts the lines that it sped up.
 fn compare_watching(edit rng: random.Rng) -> Int {
   rules = Map<Text, Term>.of_pairs([("tangle", random_tangle(edit rng, 3))])
-  var book = book_of(rules)
-  ending = build(random_tangle(edit rng, 2))
-  book.meter("meter", sequence([call("tangle"), optional(call("tangle")), ending]))
-  program = book.compile(0)
-  ["aaa", "aaaab", "aabaa", "aaaaaa"].count(line => {
+  meter = Term.sequence([:call("tangle"), :optional(:call("tangle")), random_tangle(edit rng, 2)])
+  meters = Map<Text, Term>.of_pairs([("meter", meter)])
+  trial = Trial { rules, meters, lines: ["aaa", "aaaab", "aabaa", "aaaaaa"] }
+  program = trial.book().compile(0)
+  trial.lines.count(line => {
     var search = Search { ..program.search(line), guide: :unaided([]) }
     if rng.below(2) == 0 { search.machine.goal = line.size }
     (expected, plain_steps) = watched(search, Int.max_value(), 100_000) catch _ { return false }
@@ -534,8 +540,9 @@ test "passing over an outline's dead ends changes no fit" (seed: u32) {
   set_time_limit(120s)
   var rng = random.new(seed)
   trial = any_trial(edit rng)
+  program = trial.book().compile()
   for line in trial.lines {
-    search = trial.program.search(line)
+    search = program.search(line)
     (expected, _) = watched(search, Int.max_value(), 1_000_000) catch _ { continue }
     expect watched(search, rng.below(3), Int.max_value()).0 == expected
   }

@@ -2,11 +2,9 @@
 
 import random
 
-import bahr
 import ./model { Term, TooManyEvents }
 import ./random_terms { letters, random_term, random_text }
-import ./terms { build }
-import ./trials { Trial, book_of }
+import ./trials { Trial }
 
 const rule_names: List<Text> = ["p", "q", "r"]
 
@@ -50,16 +48,9 @@ fn random_meters(edit rng: random.Rng) -> Map<Text, Term> {
 pub fn random_trial(edit rng: random.Rng) -> Trial {
   meters = random_meters(edit rng)
   rules = random_rules(edit rng)
-  var book = book_of(rules)
-
-  // A rule's code is optimized in other ways than a meter's, so each term is tried as both.
-  for name, term in meters {
-    book.rule(name, build(term))
-    book.meter(name, if rng.below(3) == 0 { bahr.call(name) } else { build(term) })
-  }
-
+  callers = meters.keys().filter(_ => rng.below(3) == 0)
   lines = List.filled_by(6, _ => random_text(edit rng, 4))
-  Trial { program: book.compile(), rules, meters, lines }
+  Trial { rules, meters, lines, callers }
 }
 
 test "the machine agrees with the model on any program" (seed: u32) {

@@ -2,8 +2,7 @@
 // tables should say that they don't know, and a slip there would give a wrong answer instead.
 
 import ./model { Operator, Term }
-import ./terms { build }
-import ./trials { Trial, book_of }
+import ./trials { Trial }
 
 // Tries the body as a syllable, at the start of each line and after each of its letters. Returns
 // how many lines fitted.
@@ -16,14 +15,8 @@ fn compare(body: Term, lines: [Text]) -> Int {
       meters["{skipped}"] = :sequence(letters + [Term.call("edge")])
     }
 
-    trial_of(rules, meters, [line]).compare() == [line]
+    Trial { rules, meters, lines: [line] }.compare() == [line]
   })
-}
-
-fn trial_of(rules: Map<Text, Term>, meters: Map<Text, Term>, lines: [Text]) -> Trial {
-  var book = book_of(rules)
-  for name, term in meters { book.meter(name, build(term)) }
-  Trial { program: book.compile(), rules, meters, lines }
 }
 
 test "reading at the end of the window, with a letter that may lie across it" {
@@ -50,7 +43,7 @@ test "looking ahead to the end of the window" {
     ])
 
     // No line fits, but the farthest point tells which meter got past its lookahead.
-    expect trial_of(Map(), meters, lines).compare().is_empty()
+    expect Trial { rules: Map(), meters, lines }.compare().is_empty()
   }
 }
 
@@ -87,7 +80,7 @@ test "comparing the position with a number at the edge of the window" {
     }
   }
 
-  expect trial_of(Map(), meters, ["a".repeat(67)]).compare().size == 1
+  expect Trial { rules: Map(), meters, lines: ["a".repeat(67)] }.compare().size == 1
 }
 
 test "the last pass of a repetition, the last number of a range, and a piece's last result" {
@@ -127,7 +120,7 @@ test "a foot that's about as large or as deep as an outline writes out" {
   meters =
     Map<Text, Term>.of_pairs([("deep", :call("{15 + more}")), ("large", :optional(:call("large")))])
   lines = [16, 17, 254, 255, 256].map(size => "a".repeat(size + more))
-  expect trial_of(rules, meters, lines).compare() == [lines[0], lines[3]]
+  expect Trial { rules, meters, lines }.compare() == [lines[0], lines[3]]
 }
 
 test "a foot that's written out in some meters, and stays a piece once there's no more room" {
@@ -136,5 +129,5 @@ test "a foot that's written out in some meters, and stays a piece once there's n
   foot = Term.sequence([letter, letter] + List.filled(250, Term.number(1)))
   rules = Map<Text, Term>.of_pairs([("foot", foot)])
   meters = Map.of(List.filled_by(450, index => "{index}"), name => (name, Term.call("foot")))
-  expect trial_of(rules, meters, ["a", "aa", "aab"]).compare() == ["aa"]
+  expect Trial { rules, meters, lines: ["a", "aa", "aab"] }.compare() == ["aa"]
 }

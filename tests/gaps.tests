@@ -8,8 +8,7 @@ import ../bench/archive/site
 import ../support/picking { pick }
 import ./helpers { cost, plenty, spelled }
 import ./model { Term, TooManyEvents }
-import ./terms { build }
-import ./trials { Trial, book_of }
+import ./trials { Trial }
 
 // Half of these are all spaces. Most have from 5 to 32 separators.
 fn random_run(edit rng: Rng) -> Text {
@@ -98,10 +97,8 @@ pub fn random_trial(edit rng: Rng) -> Trial {
     rules[name] = :syllable(label, :sequence(parts))
   }
 
-  var book = book_of(rules)
   for name in ["long", "short"] {
     meters[name] = :sequence([random_probe(edit rng), :repeat(:call(name)), :call("gap")])
-    book.meter(name, build(meters[name]))
   }
 
   lines = List.filled_by(6, _ => {
@@ -112,7 +109,7 @@ pub fn random_trial(edit rng: Rng) -> Trial {
     words.join("")
   })
 
-  Trial { program: book.compile(), rules, meters, lines }
+  Trial { rules, meters, lines }
 }
 
 test "the machine agrees with the model, whatever the rules do in a long run" (seed: u32) {
@@ -134,11 +131,9 @@ test "a rule that looks into a long run sees all of it" {
 
   rules = Map<Text, Term>.of_pairs([("gap", :once(:repeat(:one_of(" -"))))])
   meter = Term.syllable(0, :sequence([Term.text("a")] + reading + [Term.text("b")]))
-  var book = book_of(rules)
-  book.meter("meter", build(meter))
   meters = Map<Text, Term>.of_pairs([("meter", meter)])
   lines = List.filled_by(10, size => "a{" ".repeat(size)}b")
-  expect Trial { program: book.compile(), rules, meters, lines }.compare().has("a      b")
+  expect Trial { rules, meters, lines }.compare().has("a      b")
 }
 
 test "a line may have long runs of more kinds of separator than can be squeezed" {

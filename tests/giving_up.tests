@@ -129,9 +129,12 @@ test "whichever meters are given up, the others agree with the model" (seed: u32
       else => verse.random_trial(edit rng)
     }
 
+    program = trial.book().compile()
     for line in trial.lines {
       for first_steps in [1, rng.below(200), Int.max_value()] {
-        trial.compare_giving_up(line, first_steps, edit rng) catch TooManyEvents(_) { break }
+        trial.compare_giving_up(program, line, first_steps, edit rng) catch TooManyEvents(_) {
+          break
+        }
       }
     }
   }

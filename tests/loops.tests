@@ -5,8 +5,7 @@ import random { Rng }
 
 import ./model { Term, TooManyEvents }
 import ./random_terms { random_aside, random_syllable, random_text }
-import ./terms { build }
-import ./trials { Trial, book_of }
+import ./trials { Trial }
 
 fn random_part(edit rng: Rng, depth: Int, rules: [Text]) -> Term {
   match rng.below(if depth == 0 { 4 } else { 11 }) {
@@ -37,15 +36,13 @@ pub fn random_trial(edit rng: Rng) -> Trial {
 
   // Whether this reads on shows whether "maybe" has had a result that read nothing.
   sequel = Term.optional(:sequence([:binary(:equal, :get("u"), :number(1)), :any_char]))
-  var book = book_of(rules)
   for index in 0..=rng.below(3) {
     pass = random_part(edit rng, 2, rules.keys())
     meters["{index}"] = :sequence([:repeat(pass), copy sequel])
-    book.meter("{index}", build(meters["{index}"]))
   }
 
   lines = List.filled_by(6, _ => random_text(edit rng, 4))
-  Trial { program: book.compile(), rules, meters, lines }
+  Trial { rules, meters, lines }
 }
 
 test "the machine agrees with the model on meters that repeat" (seed: u32) {

@@ -8,8 +8,8 @@ import ../support/picking { pick }
 import ./agreement
 import ./loops
 import ./model { Term, TooManyEvents }
-import ./terms { build, with_leaves }
-import ./trials { Trial, book_of }
+import ./terms { with_leaves }
+import ./trials { Trial }
 import ./verse
 import ./wide
 
@@ -49,20 +49,19 @@ fn retyped_terms(edit rng: Rng, take terms: Map<Text, Term>, alphabet: [Text]) -
   terms
 }
 
-// Most of these ignore case, and some are compiled under a low limit.
+// Most of these ignore case.
 pub fn in_mixed_case(trial: Trial, edit rng: Rng) -> Trial {
   var alphabet = letters
   rng.shuffle(edit alphabet)
   rules = retyped_terms(edit rng, trial.rules, alphabet)
   meters = retyped_terms(edit rng, trial.meters, alphabet)
   lines = trial.lines.map(line => retyped(edit rng, line, alphabet))
+  Trial { rules, meters, lines, ignores_case: rng.below(6) > 0 }
+}
 
-  var book = book_of(rules)
-  ignores_case = rng.below(6) > 0
-  if ignores_case { book.ignore_case() }
-  for name, term in meters { book.meter(name, build(term)) }
-  program = if rng.below(6) == 0 { book.compile(rng.below(5000)) } else { book.compile() }
-  Trial { program, rules, meters, lines, ignores_case }
+// The limit on compiling, which is now and then a low one.
+pub fn random_limit(edit rng: Rng) -> Int? {
+  if rng.below(6) == 0 { rng.below(5000) } else { none }
 }
 
 test "the machine agrees with the model on rules and lines in mixed case" (seed: u32) {
@@ -70,7 +69,10 @@ test "the machine agrees with the model on rules and lines in mixed case" (seed:
   var rng = random.new(seed)
   for _ in 0..3 {
     trial = in_mixed_case(any_trial(edit rng), edit rng)
-    _ = trial.compare() catch TooManyEvents(_) { continue }
-    trial.compare_giving_up(trial.lines[0], 1000, edit rng) catch TooManyEvents(_) { continue }
+    program = trial.book().compile(random_limit(edit rng))
+    _ = trial.compare_with(program) catch TooManyEvents(_) { continue }
+    trial.compare_giving_up(program, trial.lines[0], 1000, edit rng) catch TooManyEvents(_) {
+      continue
+    }
   }
 }

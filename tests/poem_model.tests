@@ -6,8 +6,7 @@ import random { Rng }
 import bahr { Fit, Miss, PartialReading, Poem, PoemError, PoemLine, Program, Syllable, Tally }
 import ./mixed_case { any_trial, in_mixed_case }
 import ./model { Event, State, TooManyEvents }
-import ./terms { build }
-import ./trials { Trial, book_of, fit_of, variables }
+import ./trials { Trial, fit_of, variables }
 
 data Family { name: Text, meters: List<Text> }
 
@@ -108,16 +107,14 @@ fn expected_answer(trial: Trial, families: [Family], cost: Str?) -> Answer {
 
 // Puts each meter in one of two listed families, or in none. Returns all the families in order.
 fn random_program(edit rng: Rng, trial: Trial) -> (Program, List<Family>) {
-  var book = book_of(trial.rules), homes = Map<Text, List<Text>>()
-  if trial.ignores_case { book.ignore_case() }
-  for name, term in trial.meters {
-    // A rule's code is optimized in other ways than a meter's.
-    book.rule(name, build(term))
-    book.meter(name, if rng.below(3) == 0 { bahr.call(name) } else { build(term) })
+  var callers = List<Text>(), homes = Map<Text, List<Text>>()
+  for name, _ in trial.meters {
+    if rng.below(3) == 0 { callers.push(name) }
     homes.get_or_insert(if rng.below(2) == 0 { name } else { "family {rng.below(2)}" }, [])
       .push(name)
   }
 
+  var book = Trial { ..trial, callers }.book()
   for name, meters in homes {
     if not trial.meters.has(name) { book.family(name, meters.reversed()) }
   }

@@ -7,8 +7,6 @@ import ./agreement
 import ./helpers { plenty }
 import ./loops
 import ./model { TooManyEvents }
-import ./terms { build }
-import ./trials { Trial, book_of }
 import ./verse
 
 fn book_with(body: Expr) -> Rulebook {
@@ -73,12 +71,12 @@ test "wherever preparing stops, the machine agrees with the model" (seed: u32) {
     else => verse.random_trial(edit rng)
   }
 
-  var book = book_of(trial.rules), limit = rng.below(500), outcome = Preparation.out_of_steps
-  for name, term in trial.meters { book.meter(name, build(term)) }
+  book = trial.book()
+  var limit = rng.below(500), outcome = Preparation.out_of_steps
   while outcome is :out_of_steps and limit < 200_000 {
     program = book.compile(limit)
     outcome = program.preparation()
-    _ = Trial { ..copy trial, program }.compare() catch TooManyEvents(_) { return }
+    _ = trial.compare_with(program) catch TooManyEvents(_) { return }
     limit = 3 * limit + rng.below(500)
   }
 

@@ -2,7 +2,7 @@
 
 import random
 
-import bahr { Fit, Program, Reach, Rulebook, Scansion, SearchError, Syllable }
+import bahr { Fit, Program, Reach, Rulebook, Scansion, SearchError, Syllable, call }
 import ./model { Model, State, Term }
 import ./terms { build }
 
@@ -11,20 +11,29 @@ const no_limit = Int.max_value()
 
 pub const variables = Map<Text, Int>.of_pairs([("u", 0), ("v", 1), ("count", 5), ("note", 7)])
 
-pub fn book_of(rules: Map<Text, Term>) -> Rulebook {
-  var book = Rulebook()
-  for name, term in rules { book.rule(name, build(term)) }
-  for name, initial in variables { book.variable(name, initial) }
-  book
-}
-
-// A random program, as both the machine and the model take it, and some lines to try it on.
+// A rulebook, as both the machine and the model take it, and some lines to try it on.
 pub data Trial {
-  program: Program,
   rules: Map<Text, Term>,
   meters: Map<Text, Term>,
   lines: List<Text>,
   ignores_case: Bool = false,
+  // A rule's code is optimized in other ways than a meter's. So if this is given, each meter's term
+  // is a rule too, and the meters that are named here just call theirs.
+  callers: List<Text>? = none,
+}
+
+pub fn Trial.book(self) -> Rulebook {
+  var book = Rulebook()
+  if @ignores_case { book.ignore_case() }
+  for name, initial in variables { book.variable(name, initial) }
+  for name, term in @rules { book.rule(name, build(term)) }
+  for name, term in @meters {
+    own_rule = "meter {name}"
+    if @callers is not none { book.rule(own_rule, build(term)) }
+    book.meter(name, if @callers?.has(name) == true { call(own_rule) } else { build(term) })
+  }
+
+  book
 }
 
 pub fn Trial.model(self, line: Str) -> Model {
@@ -32,16 +41,25 @@ pub fn Trial.model(self, line: Str) -> Model {
 }
 
 // Compares the two on each line, and returns the lines that fitted.
-pub fn Trial.compare(self) -> List<Text> {
-  @lines.filter(line => compare_line(@program, @model(line), @meters))
+pub fn Trial.compare(self) -> List<Text> { @compare_with(@book().compile()) }
+
+// The same, for a program that was compiled from the trial's book in some other way.
+pub fn Trial.compare_with(self, program: Program) -> List<Text> {
+  @lines.filter(line => compare_line(program, @model(line), @meters))
 }
 
 // Searches a line a few steps at a time, and gives up meters at random. Each of the others has to
 // have just the fits and the farthest point that the model gives it by itself.
-pub fn Trial.compare_giving_up(self, line: Str, first_steps: Int, edit rng: random.Rng) {
+pub fn Trial.compare_giving_up(
+  self,
+  program: Program,
+  line: Str,
+  first_steps: Int,
+  edit rng: random.Rng,
+) {
   model = @model(line)
   courses = @meters.map((name, term) => expected_course(model, Map.of_pairs([(name, term)])))
-  var search = @program.search(line), steps = first_steps
+  var search = program.search(line), steps = first_steps
   var fits = List<Fit>(), given_up = List<Text>()
   loop {
     found = search.next(replace(edit steps, 1 + rng.below(8))) catch error {

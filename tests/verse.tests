@@ -5,8 +5,7 @@ import random { Rng }
 
 import ./model { Term, TooManyEvents }
 import ./random_terms { random_pattern, random_syllable, random_text }
-import ./terms { build }
-import ./trials { Trial, book_of }
+import ./trials { Trial }
 
 const syllables: List<Text> = ["long", "short", "odd"]
 
@@ -15,14 +14,12 @@ pub fn random_trial(edit rng: Rng) -> Trial {
   for name in syllables { rules[name] = random_syllable(edit rng) }
   rules["foot"] = random_pattern(edit rng, 1, syllables)
 
-  var book = book_of(rules)
   for index in 0..=rng.below(5) {
     meters["{index}"] = random_pattern(edit rng, 1, rules.keys())
-    book.meter("{index}", build(meters["{index}"]))
   }
 
   lines = List.filled_by(10, _ => random_text(edit rng, 7))
-  Trial { program: book.compile(), rules, meters, lines }
+  Trial { rules, meters, lines }
 }
 
 test "the machine agrees with the model on meters that share their syllables" (seed: u32) {

@@ -7,8 +7,8 @@ import random { Rng }
 import ../support/picking { pick }
 import ./model { Term, TooManyEvents }
 import ./random_terms { random_pattern, random_syllable }
-import ./terms { build, with_leaves }
-import ./trials { Trial, book_of }
+import ./terms { with_leaves }
+import ./trials { Trial }
 
 // Some of these share their first bytes, and some their last.
 const named_letters = "abāīūḳḍṭṳ𝔞𝔟𝕞".char_list()
@@ -94,10 +94,8 @@ pub fn random_trial(edit rng: Rng) -> Trial {
     widened(edit rng, foot, alphabet)
   })
 
-  var book = book_of(rules)
   for index in 0..30 + rng.below(40) {
     meters["{index}"] = :sequence(List.filled_by(1 + rng.below(3), _ => pick(edit rng, feet)))
-    book.meter("{index}", build(meters["{index}"]))
   }
 
   lines = List.filled_by(6, _ => {
@@ -105,7 +103,7 @@ pub fn random_trial(edit rng: Rng) -> Trial {
     random_line(edit rng, meter, rules)
   })
 
-  Trial { program: book.compile(), rules, meters, lines }
+  Trial { rules, meters, lines }
 }
 
 test "the machine agrees with the model on many meters, long lines and wide letters" (seed: u32) {
