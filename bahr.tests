@@ -7,9 +7,10 @@ import ./sieve/reader { unknown_leaf }
 import ./tests/agreement
 import ./tests/gaps
 import ./tests/loops
-import ./tests/mixed_case { any_trial, in_mixed_case, random_limit }
+import ./tests/mixed_case { in_mixed_case, random_limit }
 import ./tests/model { Term }
 import ./tests/random_terms { random_aside }
+import ./tests/trial_kinds { trials_of_each_kind }
 import ./tests/trials { Trial }
 import ./tests/verse
 import ./tests/wide
@@ -305,17 +306,19 @@ test "the wide random trials reach shared bits, long lines and wide letters in t
 test "the random trials in mixed case have plenty of resized lines of each plan" {
   set_time_limit(120s)
   var rng = random.new(1), lines = List<Planned>()
-  for _ in 0..150 {
-    trial = in_mixed_case(any_trial(edit rng), edit rng)
-    program = trial.book().compile(random_limit(edit rng))
-    lines += plans(program, trial.lines)
-      .filter(planned => program.search(planned.line).line.is_resized())
+  for _ in 0..45 {
+    for plain in trials_of_each_kind(edit rng) {
+      trial = in_mixed_case(plain, edit rng)
+      program = trial.book().compile(random_limit(edit rng))
+      lines += plans(program, trial.lines)
+        .filter(planned => program.search(planned.line).line.is_resized())
+    }
   }
 
   for has_fit in [false, true] {
     alike = lines.filter(planned => planned.meters.is_empty() != has_fit)
-    expect alike.count(planned => planned.is_charted) >= 30
-    expect alike.count(planned => planned.is_surveyed) >= 30
+    expect alike.count(planned => planned.is_charted) >= 40
+    expect alike.count(planned => planned.is_surveyed) >= 40
   }
 }
 
@@ -389,15 +392,8 @@ fn all_fits(take search: Search) -> List<Fit> {
   fits
 }
 
-test "leaving meters out changes no other meter's fits, however the line is planned" (seed: u32) {
-  set_time_limit(120s)
-  var rng = random.new(seed)
-  trial = if rng.below(2) == 0 {
-    verse.random_trial(edit rng)
-  } else {
-    loops.random_trial(edit rng)
-  }
-
+// Leaves out meters at random, and tries each line with every kind of plan.
+fn compare_leaving_out(trial: Trial, edit rng: random.Rng) {
   program = trial.book().compile()
   is_tried = program.meter_names.map(_ => rng.below(2) == 0)
   for line in trial.lines {
@@ -413,6 +409,12 @@ test "leaving meters out changes no other meter's fits, however the line is plan
       expect all_fits(Search { ..search, guide: :surveyed(found) }) == expected
     }
   }
+}
+
+test "leaving meters out changes no other meter's fits, however the line is planned" (seed: u32) {
+  set_time_limit(120s)
+  var rng = random.new(seed)
+  for trial in trials_of_each_kind(edit rng) { compare_leaving_out(trial, edit rng) }
 }
 
 test "a plan doesn't follow a meter that's left out, and takes few steps to pass over it" {
@@ -539,12 +541,13 @@ test "the random tangles have plenty of lines with dead ends to pass over" {
 test "passing over an outline's dead ends changes no fit" (seed: u32) {
   set_time_limit(120s)
   var rng = random.new(seed)
-  trial = any_trial(edit rng)
-  program = trial.book().compile()
-  for line in trial.lines {
-    search = program.search(line)
-    (expected, _) = watched(search, Int.max_value(), 1_000_000) catch _ { continue }
-    expect watched(search, rng.below(3), Int.max_value()).0 == expected
+  for trial in trials_of_each_kind(edit rng) {
+    program = trial.book().compile()
+    for line in trial.lines {
+      search = program.search(line)
+      (expected, _) = watched(search, Int.max_value(), 1_000_000) catch _ { continue }
+      expect watched(search, rng.below(3), Int.max_value()).0 == expected
+    }
   }
 }
 

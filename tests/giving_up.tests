@@ -3,11 +3,9 @@ import random
 import bahr {
   Expr, Program, Reach, Rulebook, Search, call, either, number, plus, sequence, syllable, text,
 }
-import ./agreement
 import ./helpers { spelled }
-import ./loops
 import ./model { TooManyEvents }
-import ./verse
+import ./trial_kinds { trials_of_each_kind }
 
 const steps = 10_000
 
@@ -122,13 +120,7 @@ test "giving up does nothing before the first call, after a failure that's over,
 test "whichever meters are given up, the others agree with the model" (seed: u32) {
   set_time_limit(120s)
   var rng = random.new(seed)
-  for kind in 0..3 {
-    trial = match kind {
-      0 => agreement.random_trial(edit rng)
-      1 => loops.random_trial(edit rng)
-      else => verse.random_trial(edit rng)
-    }
-
+  for trial in trials_of_each_kind(edit rng) {
     program = trial.book().compile()
     for line in trial.lines {
       for first_steps in [1, rng.below(200), Int.max_value()] {

@@ -5,25 +5,13 @@ import random { Rng }
 import unicode
 
 import ../support/picking { pick }
-import ./agreement
-import ./loops
 import ./model { Term, TooManyEvents }
 import ./terms { with_leaves }
+import ./trial_kinds { trials_of_each_kind }
 import ./trials { Trial }
-import ./verse
-import ./wide
 
 // Each has the ways to type one letter. Most have a capital that isn't the size of its small form.
 const letters: List<Text> = ["aA", "āĀ", "iIİ", "kK\u{212a}", "ⱥȺ", "ßẞ", "ωΩ\u{2126}", "𐐨𐐀"]
-
-pub fn any_trial(edit rng: Rng) -> Trial {
-  match rng.below(10) {
-    0 => wide.random_trial(edit rng)
-    1..=3 => agreement.random_trial(edit rng)
-    4..=6 => loops.random_trial(edit rng)
-    else => verse.random_trial(edit rng)
-  }
-}
 
 // The alphabet has a letter in place of each of the small programs' four.
 fn retyped(edit rng: Rng, literal: Str, alphabet: [Text]) -> Text {
@@ -67,8 +55,8 @@ pub fn random_limit(edit rng: Rng) -> Int? {
 test "the machine agrees with the model on rules and lines in mixed case" (seed: u32) {
   set_time_limit(120s)
   var rng = random.new(seed)
-  for _ in 0..3 {
-    trial = in_mixed_case(any_trial(edit rng), edit rng)
+  for plain in trials_of_each_kind(edit rng) {
+    trial = in_mixed_case(plain, edit rng)
     program = trial.book().compile(random_limit(edit rng))
     _ = trial.compare_with(program) catch TooManyEvents(_) { continue }
     trial.compare_giving_up(program, trial.lines[0], 1000, edit rng) catch TooManyEvents(_) {

@@ -4,8 +4,9 @@
 import random { Rng }
 
 import bahr { Fit, Miss, PartialReading, Poem, PoemError, PoemLine, Program, Syllable, Tally }
-import ./mixed_case { any_trial, in_mixed_case }
+import ./mixed_case { in_mixed_case }
 import ./model { Event, State, TooManyEvents }
+import ./trial_kinds { trials_of_each_kind }
 import ./trials { Trial, fit_of, variables }
 
 data Family { name: Text, meters: List<Text> }
@@ -161,26 +162,33 @@ fn compare(take trial: Trial, edit rng: Rng) -> Answer {
 test "a poem's answer agrees with the model, unless it fails for lack of steps" (seed: u32) {
   set_time_limit(120s)
   var rng = random.new(seed)
-  _ = compare(any_trial(edit rng), edit rng) catch TooManyEvents(_) { return }
+  for trial in trials_of_each_kind(edit rng) {
+    _ = compare(trial, edit rng) catch TooManyEvents(_) { continue }
+  }
 }
 
 test "a poem in mixed case agrees with the model" (seed: u32) {
   set_time_limit(120s)
   var rng = random.new(seed)
-  trial = in_mixed_case(any_trial(edit rng), edit rng)
-  _ = compare(trial, edit rng) catch TooManyEvents(_) { return }
+  for trial in trials_of_each_kind(edit rng) {
+    _ = compare(in_mixed_case(trial, edit rng), edit rng) catch TooManyEvents(_) { continue }
+  }
 }
 
 test "the random poems have plenty of every kind of line" {
   set_time_limit(120s)
-  var rng = random.new(1), lines = List<PoemLine>()
-  for _ in 0..300 {
-    if compare(any_trial(edit rng), edit rng) is :scanned(poem) { lines += poem.lines }
+
+  // The model gives up on about one trial in 600, and on none of this seed's.
+  var rng = random.new(2), lines = List<PoemLine>()
+  for _ in 0..90 {
+    for trial in trials_of_each_kind(edit rng) {
+      if compare(trial, edit rng) is :scanned(poem) { lines += poem.lines }
+    }
   }
 
   misses = lines.filter_map(line => if line is :missed(miss) { miss } else { none })
-  expect lines.count(line => line is :fitted(_, count) and count > 1) >= 100
-  expect misses.count(miss => miss.family is none and miss.partial is not none) >= 30
-  expect misses.count(miss => miss.partial is none) >= 100
-  expect misses.count(miss => miss.partial is some(partial) and partial.syllables.size > 1) >= 100
+  expect lines.count(line => line is :fitted(_, count) and count > 1) >= 130
+  expect misses.count(miss => miss.family is none and miss.partial is not none) >= 40
+  expect misses.count(miss => miss.partial is none) >= 130
+  expect misses.count(miss => miss.partial is some(partial) and partial.syllables.size > 1) >= 130
 }

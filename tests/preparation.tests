@@ -3,11 +3,10 @@
 import random
 
 import bahr { Expr, Preparation, Rulebook, after, call, either, number, sequence, syllable, text }
-import ./agreement
 import ./helpers { plenty }
-import ./loops
 import ./model { TooManyEvents }
-import ./verse
+import ./trial_kinds { trials_of_each_kind }
+import ./trials { Trial }
 
 fn book_with(body: Expr) -> Rulebook {
   var book = Rulebook()
@@ -62,15 +61,8 @@ test "each outcome is told in words" {
   ]
 }
 
-test "wherever preparing stops, the machine agrees with the model" (seed: u32) {
-  set_time_limit(120s)
-  var rng = random.new(seed)
-  trial = match rng.below(3) {
-    0 => agreement.random_trial(edit rng)
-    1 => loops.random_trial(edit rng)
-    else => verse.random_trial(edit rng)
-  }
-
+// Compares the two under ever higher limits.
+fn compare_at_limits(trial: Trial, edit rng: random.Rng) {
   book = trial.book()
   var limit = rng.below(500), outcome = Preparation.out_of_steps
   while outcome is :out_of_steps and limit < 200_000 {
@@ -84,4 +76,10 @@ test "wherever preparing stops, the machine agrees with the model" (seed: u32) {
   if outcome is not :out_of_steps {
     expect book.compile(Int.max_value()).preparation() == outcome
   }
+}
+
+test "wherever preparing stops, the machine agrees with the model" (seed: u32) {
+  set_time_limit(120s)
+  var rng = random.new(seed)
+  for trial in trials_of_each_kind(edit rng) { compare_at_limits(trial, edit rng) }
 }
