@@ -93,7 +93,7 @@ test "an archive's lines are charted, and get the plain machine's answers" {
   }
 }
 
-fn program_of(meters: [Expr]) -> Program {
+fn numbered_program(meters: [Expr]) -> Program {
   var book = Rulebook()
   book.variable("v", 0)
   for index, meter in meters { book.meter("{index}", meter) }
@@ -103,10 +103,10 @@ fn program_of(meters: [Expr]) -> Program {
 fn letters(count: Size, body: Expr) -> Expr { sequence(List.filled(count, syllable(0, body))) }
 
 test "a chart grows to hold a long line, or many readings" {
-  long = program_of([letters(700, one_of("aā"))])
+  long = numbered_program([letters(700, one_of("aā"))])
   expect checked_guide(long, "aā".repeat(each(349, 350))) is :charted(_, _)
 
-  ambiguous = program_of([letters(7, either([text("a"), text("aa")]))])
+  ambiguous = numbered_program([letters(7, either([text("a"), text("aa")]))])
   expect checked_guide(ambiguous, "a".repeat(10)) is :charted(_, _)
 }
 
@@ -114,14 +114,16 @@ test "a line with too many readings for a chart is surveyed" {
   set_time_limit(120s)
 
   // With the longer second meter there are steps to spare, and it's the visits that run out.
-  program =
-    program_of([letters(16, either([text("a"), text("aa")])), letters(each(1, 10_000), text("b"))])
+  program = numbered_program([
+    letters(16, either([text("a"), text("aa")])),
+    letters(each(1, 10_000), text("b")),
+  ])
   expect checked_guide(program, "a".repeat(each(31, 33))) is :surveyed(_)
 }
 
 test "a place where too many pieces have results is surveyed" {
   count = each(100, 200)
-  program = program_of(List.filled_by(count, label => syllable(label, text("a"))))
+  program = numbered_program(List.filled_by(count, label => syllable(label, text("a"))))
   expect (checked_guide(program, "a") is :charted(_, _)) == (count == 100)
 }
 
@@ -129,7 +131,7 @@ test "a variable with endless values is in the tables for as long as the steps l
   set_time_limit(120s)
   digit = either([sequence([text("a"), number(1)]), sequence([text("b"), number(2)])])
   shift = set("v", plus(times(get("v"), number(2)), digit))
-  program = program_of([letters(2, shift), letters(30, shift)])
+  program = numbered_program([letters(2, shift), letters(30, shift)])
   expect checked_guide(program, "ab") is :charted(_, _)
   expect checked_guide(program, "ab".repeat(15)) is :surveyed(_)
   expect program.preparation() == :out_of_steps
@@ -169,7 +171,7 @@ test "the pieces that the tables have no room for, in patterns or in cells, are 
     spellings.push(spelling)
   }
 
-  program = program_of([sequence(pieces[..3000]), sequence(pieces)])
+  program = numbered_program([sequence(pieces[..3000]), sequence(pieces)])
   expect checked_guide(program, spellings[..3000].join("")) is :charted(_, _)
   expect checked_guide(program, spellings.join("")) is :surveyed(_)
   expect program.preparation() == :outgrown
@@ -178,7 +180,7 @@ test "the pieces that the tables have no room for, in patterns or in cells, are 
 test "meters that are too tangled to merge are all run in full" {
   set_time_limit(120s)
   (a, b) = (syllable(1, text("a")), syllable(2, text("b")))
-  program = program_of(List.filled_by(24, fixed => {
+  program = numbered_program(List.filled_by(24, fixed => {
     sequence(List.filled_by(24, index => if index == fixed { a } else { either([a, b]) }))
   }))
 
@@ -189,7 +191,7 @@ test "meters that are too tangled to merge are all run in full" {
 test "planning counts the links that it tries and the meters that it lists, as well as its visits" {
   many_links = List.filled_by(300, index => syllable(0, text("b{index}")))
   many_meters = List.filled(300, syllable(0, text("a")))
-  program = program_of(each(many_links, many_meters))
+  program = numbered_program(each(many_links, many_meters))
   expect program.plan_within("a", 100) is :unaided(_)
   expect program.plan_within("a", 1000) is :charted(_, _)
 }
@@ -217,7 +219,7 @@ test "a chart pays for the places that it explores, even those that no meter com
 }
 
 test "a plan is paid for even if it's given up, and leaves a quarter of the steps" {
-  program = program_of(List.filled_by(each(1, 40), index => letters(30 + index, text("a"))))
+  program = numbered_program(List.filled_by(each(1, 40), index => letters(30 + index, text("a"))))
   for max_steps in 0..200 {
     var steps_left = max_steps
     guide = program.plan_of("a".repeat(30), edit steps_left)
@@ -371,7 +373,7 @@ test "a resized line is charted, unless the tables count bytes" {
 }
 
 test "a reading that stops short isn't a fit, even by a chart that says that the line has ended" {
-  program = program_of([letters(1, text("a"))])
+  program = numbered_program([letters(1, text("a"))])
   expect all_answers(program.search("a"), program.plan_within("a", 1000)).0.size == 1
   expect all_answers(program.search("ab"), program.plan_within("a", 1000)).0.is_empty()
 }
@@ -425,13 +427,13 @@ test "a plan doesn't follow a meter that's left out, and takes few steps to pass
   line = "a".repeat(20)
 
   var steps_left = 1_000_000
-  charted = program_of([letters(20, text("a"))] + List.filled(32, vast))
+  charted = numbered_program([letters(20, text("a"))] + List.filled(32, vast))
   expect charted.plan_of(line, edit steps_left, tried) is :charted(found, _) and found.meters == [0]
   expect 1_000_000 - steps_left < 60
 
   // A range this long isn't in the tables.
   steps_left = 1_000_000
-  surveyed = program_of([letters(20, text("a"))] + List.filled(32, endless))
+  surveyed = numbered_program([letters(20, text("a"))] + List.filled(32, endless))
   expect surveyed.plan_of(line, edit steps_left, tried) is :surveyed(survey)
     and survey.farthest == [20] + List.filled(32, Size(0))
   expect 1_000_000 - steps_left < 500

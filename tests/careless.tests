@@ -9,7 +9,7 @@ data Draft { terms: List<Term>, initial: Int } where 1 <= terms.size <= 6
 
 // Each term makes two meters. Whatever rule one calls is defined as another of them, so they often
 // call each other in circles.
-fn program_of(draft: Draft) -> Program {
+fn program_of_draft(draft: Draft) -> Program {
   var book = Rulebook(), defined = 0
   bodies = draft.terms.map(build)
   rest = bahr.optional(bahr.syllable(0, bahr.repeat(bahr.any_char())))
@@ -105,7 +105,7 @@ test "careless rules don't crash, however few steps the plan has" (
   few_steps: u8,
 ) {
   set_time_limit(120s)
-  program = program_of(draft)
+  program = program_of_draft(draft)
   for steps in [Int(few_steps), 5000] {
     for tried in [line[..], "", "aāḳ𝔞"] {
       check(program, tried, steps)
@@ -137,7 +137,8 @@ test "a rule that calls itself from inside any kind of expression doesn't crash"
     :sequence([:binary(:less, :position, :number(3)), again]),
   )
 
-  program = program_of(Draft { terms: [body], initial: each(1, Int.min_value(), Int.max_value()) })
+  program =
+    program_of_draft(Draft { terms: [body], initial: each(1, Int.min_value(), Int.max_value()) })
   for line in ["", "aāḳ𝔞"] {
     check(program, line, 5000)
     check_poem(program, line, 5000)

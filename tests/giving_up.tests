@@ -12,7 +12,7 @@ const steps = 10_000
 fn a() -> Expr { syllable(1, text("a")) }
 fn b() -> Expr { syllable(2, text("b")) }
 
-fn program_of(meters: [(Str, Expr)]) -> Program {
+fn program_with_loop(meters: [(Str, Expr)]) -> Program {
   var book = Rulebook()
   book.rule("loop", call("loop"))
   book.variable("v", 0)
@@ -25,7 +25,7 @@ fn next_fit(edit search: Search) -> Text? {
 }
 
 test "an endless meter can be given up, and the later ones are then tried" {
-  program = program_of([
+  program = program_with_loop([
     ("one", sequence([a(), b()])),
     ("endless", sequence([a(), call("loop")])),
     ("three", syllable(3, text("ab"))),
@@ -44,7 +44,7 @@ test "an endless meter can be given up, and the later ones are then tried" {
 
 test "a meter that overflows fails until it's given up" {
   values = either([number(0), plus(number(Int.max_value()), number(1))])
-  program = program_of([
+  program = program_with_loop([
     ("one", sequence([a(), b()])),
     ("big", sequence([a(), b(), values])),
     ("three", syllable(3, text("ab"))),
@@ -61,7 +61,7 @@ test "a meter that overflows fails until it's given up" {
 }
 
 test "a meter that was given up is named, and doesn't count toward the reach" {
-  program = program_of([
+  program = program_with_loop([
     ("one", a()),
     ("endless", sequence([a(), b(), call("loop")])),
     ("three", sequence([a(), a()])),
@@ -79,7 +79,7 @@ test "a meter that was given up is named, and doesn't count toward the reach" {
 
 test "a meter isn't skipped for beginning like one that was given up" {
   endless = sequence([a(), call("loop")])
-  program = program_of([("x", endless), ("y", endless)])
+  program = program_with_loop([("x", endless), ("y", endless)])
   var search = program.search("a")
   for name in ["x", "y"] {
     expect search.next(steps) fails :out_of_steps(meter) and meter == name
@@ -94,7 +94,7 @@ test "a meter isn't skipped for beginning like one that was given up" {
 
 test "a meter that's given up inside a lookahead leaves nothing behind" {
   careless = sequence([bahr.set("v", a()), bahr.optional(bahr.ahead(call("loop")))])
-  program = program_of([("careless", careless), ("plain", syllable(3, text("ab")))])
+  program = program_with_loop([("careless", careless), ("plain", syllable(3, text("ab")))])
   var search = program.search("ab")
   expect search.next(steps) fails :out_of_steps("careless")
   search.give_up()
@@ -103,7 +103,7 @@ test "a meter that's given up inside a lookahead leaves nothing behind" {
 }
 
 test "giving up does nothing before the first call, after a failure that's over, or at the end" {
-  program = program_of([("twice", either([a(), a()]))])
+  program = program_with_loop([("twice", either([a(), a()]))])
   var search = program.search("a")
   search.give_up()
   expect search.next(0) fails :out_of_steps("twice")

@@ -29,7 +29,7 @@ fn weigh(rule: Str, morae: Int) -> Expr {
 
 fn optional_stop() -> Expr { optional(sequence([one_of(".;"), call("gap")])) }
 
-fn program_of(meters: [Meter]) -> Program {
+fn urdu_program(meters: [Meter]) -> Program {
   var book = urdu.reading_rules()
   book.variable("m", 0)
   any = either([call("long"), call("short")])
@@ -61,7 +61,7 @@ fn miss_of(program: Program, line: Str) -> (Text, Size) {
 
 test "a miss's partial reading may come from an alternative that follows a vast one" {
   set_time_limit(120s)
-  program = program_of([:demo, :lenient])
+  program = urdu_program([:demo, :lenient])
   (miss, size) = miss_of(program, line_b + "; dil (sic)")
   expect miss.starts_with("miss at 179 in [lenient], partial lenient 0-4:2 4-6:2 6-9:2 ")
   expect miss.ends_with(" 169-172:2 172-173:1 173-179:2") and size == 52
@@ -73,7 +73,7 @@ test "a miss's partial reading may come from an alternative that follows a vast 
 
 test "a meter that caps its morae gets farthest by one of its last readings" {
   set_time_limit(120s)
-  program = program_of([:demo, :capped])
+  program = urdu_program([:demo, :capped])
   (miss, size) = miss_of(program, line_b)
   expect miss.starts_with("miss at 169 in [capped], partial capped 0-4:2 4-6:1 6-9:2 ")
   expect miss.ends_with(" 161-163:2 163-166:1 166-169:2") and size == 49
@@ -82,7 +82,7 @@ test "a meter that caps its morae gets farthest by one of its last readings" {
 
 test "free verse refuses a line when it's the only meter" {
   set_time_limit(120s)
-  program = program_of([:free])
+  program = urdu_program([:free])
   couplet = "dil-e nādāñ tujhe huā kyā hai sitāroñ se āge jahāñ aur bhī haiñ"
   expect program.scan("{couplet}.", million) == no_fit(75, "free")
   expect program.scan("{line_a}.", million) == no_fit(136, "free")
@@ -96,7 +96,7 @@ test "free verse refuses a line when it's the only meter" {
 
 test "a meter that counts morae refuses a long line" {
   set_time_limit(120s)
-  program = program_of(each<List<Meter>>([:matra, :demo], [:matra]))
+  program = urdu_program(each<List<Meter>>([:matra, :demo], [:matra]))
   expect program.scan(line_b, 10 * million) == no_fit(173, "matra")
   expect program.scan(line_c, 10 * million) == no_fit(211, "matra")
 
