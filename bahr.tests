@@ -35,31 +35,51 @@ test "the demo's syllables are in the tables, unless the gap after one needs squ
   expect first_moves(program, "kyā{" ".repeat(20)}hai") is none
 }
 
-fn all_answers(take search: Search, take guide: Guide) -> (List<Fit>, Reach) {
-  var fits = List<Fit>()
-  search.guide = guide
-  while search.next(Int.max_value()) is some(fit) { fits.push(fit) }
-  (fits, search.reach())
+// A search that's ready to start, and the steps that its plan took.
+data Planned { search: Search, steps: Int }
+
+fn Program.planned(
+  self,
+  line: Str,
+  max_steps: Int = Int.max_value(),
+  tried: Selection = :all,
+) -> Planned {
+  var search = Search { ..@search(line), tried }, steps_left = max_steps
+  search.guide = @plan(edit search.line, edit steps_left, tried)
+  Planned { search, steps: max_steps - steps_left }
 }
 
-fn Program.plan_of(self, typed: Str, edit steps_left: Int, tried: Selection = :all) -> Guide {
-  var line = Line.exact(typed)
-  @plan(edit line, edit steps_left, tried)
+// A search that runs every meter in full.
+fn unaided(program: Program, line: Str) -> Search {
+  Search { ..program.search(line), guide: :unaided([]) }
 }
 
-fn Program.plan_within(self, line: Str, take steps: Int) -> Guide { @plan_of(line, edit steps) }
+// All that a search gives. It has no reach if it leaves meters out, and no partial reading unless
+// it has a goal.
+data Answers { fits: List<Fit>, reach: Reach?, partial: PartialReading? }
 
-// A search that has been given all the steps that its plan wants.
-fn Program.planned(self, line: Str) -> Search {
-  var search = @search(line), steps_left = Int.max_value()
-  search.guide = @plan(edit search.line, edit steps_left)
+data Finished { answers: Answers, steps: Int }
+
+fn finish(take search: Search, max_steps: Int = Int.max_value()) -> Finished {
+  var fits = List<Fit>(), steps_left = max_steps
+  while search.advance(edit steps_left) is some(fit) { fits.push(fit) }
+  reach: Reach? = if search.tried is :all { search.reach() } else { none }
+  Finished {
+    answers: Answers { fits, reach, partial: search.partial },
+    steps: max_steps - steps_left,
+  }
+}
+
+// The search watches states after this many setbacks.
+fn with_patience(take search: Search, patience: Int) -> Search {
+  search.machine.dead_ends = DeadEnds(patience)
   search
 }
 
 // Returns the guide that was planned, having checked it against running every meter in full.
 fn checked_guide(program: Program, line: Str) -> Guide {
-  search = program.planned(line)
-  expect all_answers(search, search.guide) == all_answers(program.search(line), :unaided([]))
+  search = program.planned(line).search
+  expect finish(search).answers == finish(unaided(program, line)).answers
   search.guide
 }
 
@@ -192,15 +212,16 @@ test "planning counts the links that it tries and the meters that it lists, as w
   many_links = List.filled_by(300, index => syllable(0, text("b{index}")))
   many_meters = List.filled(300, syllable(0, text("a")))
   program = numbered_program(each(many_links, many_meters))
-  expect program.plan_within("a", 100) is :unaided(_)
-  expect program.plan_within("a", 1000) is :charted(_, _)
+  expect program.planned("a", 100).search.guide is :unaided(_)
+  expect program.planned("a", 1000).search.guide is :charted(_, _)
 }
 
 test "a survey pays for each meter at each link" {
-  var book = Rulebook(), steps_left = 100_000
+  var book = Rulebook()
   for index in 0..300 { book.meter("{index}", letters(10, text("a"))) }
-  expect book.compile(0).plan_of("a".repeat(10), edit steps_left) is :surveyed(_)
-  expect steps_left <= 100_000 - 3000
+  (program, line) = (book.compile(0), "a".repeat(10))
+  planned = program.planned(line, 100_000)
+  expect planned.search.guide is :surveyed(_) and planned.steps >= 3000
 }
 
 test "a chart pays for the places that it explores, even those that no meter comes to" {
@@ -210,44 +231,47 @@ test "a chart pays for the places that it explores, even those that no meter com
   }) else panic("there are two")
 
   // Both pieces are common, so each letter doubles the places, though there's only one reading.
-  var book = Rulebook(), steps_left = 100_000
+  var book = Rulebook()
   book.variable("v", 0)
   book.meter("never", sequence([text("x"), letters(7, left)]))
   book.meter("right", letters(7, right))
-  expect book.compile(5_000_000).plan_of("a".repeat(7), edit steps_left) is :charted(_, _)
-  expect steps_left <= 100_000 - 100
+  (program, line) = (book.compile(5_000_000), "a".repeat(7))
+  planned = program.planned(line, 100_000)
+  expect planned.search.guide is :charted(_, _) and planned.steps >= 100
 }
 
 test "a plan is paid for even if it's given up, and leaves a quarter of the steps" {
   program = numbered_program(List.filled_by(each(1, 40), index => letters(30 + index, text("a"))))
+  line = "a".repeat(30)
   for max_steps in 0..200 {
-    var steps_left = max_steps
-    guide = program.plan_of("a".repeat(30), edit steps_left)
-    expect max_steps - steps_left >= min(max_steps / 2, 30)
-    expect 4 * steps_left >= max_steps
-    if max_steps is 59 | 199 { expect (guide is :charted(_, _)) == (max_steps == 199) }
+    Planned { search, steps } = program.planned(line, max_steps)
+    expect steps >= min(max_steps / 2, 30)
+    expect 4 * (max_steps - steps) >= max_steps
+    if max_steps is 59 | 199 {
+      expect (search.guide is :charted(_, _)) == (max_steps == 199)
+    }
   }
 }
 
 // How a line of a random trial was planned, and the number of the meter for each of its fits.
-data Planned { line: Text, is_charted: Bool, is_surveyed: Bool, meters: List<Int> }
+data PlannedLine { line: Text, is_charted: Bool, is_surveyed: Bool, meters: List<Int> }
 
 // A chart leaves few lines to the survey, so this also checks one of every line that can have one.
-fn plans(program: Program, lines: [Text]) -> List<Planned> {
+fn plans(program: Program, lines: [Text]) -> List<PlannedLine> {
   lines.filter_map(line => {
-    search = program.search(line)
-    answers = all_answers(search, :unaided([])) catch :overflow(_) { return none }
+    search = unaided(program, line)
+    answers = finish(search).answers catch :overflow(_) { return none }
     if Survey.of(program.linked, program.charting_sieve().network, search.line, 1_000_000).0
         is some(found) {
-      expect all_answers(search, :surveyed(found)) == answers
+      expect finish(Search { ..search, guide: :surveyed(found) }).answers == answers
     }
 
-    guide = program.planned(line).guide
-    Planned {
+    guide = program.planned(line).search.guide
+    PlannedLine {
       line,
       is_charted: guide is :charted(_, _),
       is_surveyed: guide is :surveyed(_),
-      meters: answers.0.filter_map(fit => program.meter_names.find(fit.meter)),
+      meters: answers.fits.filter_map(fit => program.meter_names.find(fit.meter)),
     }
   })
 }
@@ -255,7 +279,7 @@ fn plans(program: Program, lines: [Text]) -> List<Planned> {
 // A sieve that gave up on every line would pass all the comparisons with the model.
 test "the small random trials have plenty of lines of each plan, that fit and that don't" {
   set_time_limit(120s)
-  var rng = random.new(1), lines = List<Planned>()
+  var rng = random.new(1), lines = List<PlannedLine>()
   is_verse = each(false, true)
   for _ in 0..100 {
     trial = if is_verse { verse.random_trial(edit rng) } else { agreement.random_trial(edit rng) }
@@ -271,7 +295,7 @@ test "the small random trials have plenty of lines of each plan, that fit and th
 
 test "the random loops have plenty of lines of each plan, with passes that may read nothing" {
   set_time_limit(120s)
-  var rng = random.new(1), lines = List<Planned>()
+  var rng = random.new(1), lines = List<PlannedLine>()
   for _ in 0..100 {
     trial = loops.random_trial(edit rng)
     program = trial.book().compile()
@@ -288,7 +312,7 @@ test "the random loops have plenty of lines of each plan, with passes that may r
 
 test "the wide random trials reach shared bits, long lines and wide letters in the tables" {
   set_time_limit(120s)
-  var rng = random.new(1), lines = List<Planned>()
+  var rng = random.new(1), lines = List<PlannedLine>()
   for _ in 0..60 {
     trial = wide.random_trial(edit rng)
     lines += plans(trial.book().compile(), trial.lines)
@@ -307,7 +331,7 @@ test "the wide random trials reach shared bits, long lines and wide letters in t
 
 test "the random trials in mixed case have plenty of resized lines of each plan" {
   set_time_limit(120s)
-  var rng = random.new(1), lines = List<Planned>()
+  var rng = random.new(1), lines = List<PlannedLine>()
   for _ in 0..45 {
     for plain in trials_of_each_kind(edit rng) {
       trial = in_mixed_case(plain, edit rng)
@@ -332,7 +356,7 @@ test "the random runs have plenty of lines that are squeezed, and plenty that ca
     program = trial.book().compile()
     for line in trial.lines {
       if program.charting_sieve().tables.gaps.squeezes(line).is_empty() { continue }
-      if program.planned(line).line.is_resized() { squeezed += 1 } else { refused += 1 }
+      if program.planned(line).search.line.is_resized() { squeezed += 1 } else { refused += 1 }
     }
   }
 
@@ -374,8 +398,9 @@ test "a resized line is charted, unless the tables count bytes" {
 
 test "a reading that stops short isn't a fit, even by a chart that says that the line has ended" {
   program = numbered_program([letters(1, text("a"))])
-  expect all_answers(program.search("a"), program.plan_within("a", 1000)).0.size == 1
-  expect all_answers(program.search("ab"), program.plan_within("a", 1000)).0.is_empty()
+  search = program.planned("a", 1000).search
+  expect finish(search).answers.fits.size == 1
+  expect finish(Search { ..search, line: Line.exact("ab") }).answers.fits.is_empty()
 }
 
 test "families are in the order of their earliest meters, and any other meter is one by itself" {
@@ -388,27 +413,21 @@ test "families are in the order of their earliest meters, and any other meter is
   expect families.of_meter == [0, 1, 2, 2, 0]
 }
 
-fn all_fits(take search: Search) -> List<Fit> {
-  var fits = List<Fit>()
-  while search.next(Int.max_value()) is some(fit) { fits.push(fit) }
-  fits
-}
-
 // Leaves out meters at random, and tries each line with every kind of plan.
 fn compare_leaving_out(trial: Trial, edit rng: random.Rng) {
   program = trial.book().compile()
   is_tried = program.meter_names.map(_ => rng.below(2) == 0)
   for line in trial.lines {
-    fits = all_fits(program.search(line)) catch :overflow(_) { continue }
+    fits = finish(program.search(line)).answers.fits catch :overflow(_) { continue }
     expected =
       fits.filter(fit => program.meter_names.find(fit.meter) is some(meter) and is_tried[meter])
     search = Search { ..program.search(line), tried: Selection.of(is_tried) }
-    expect all_fits(search) == expected
-    expect all_fits(Search { ..search, guide: :unaided([]) }) == expected
+    expect finish(search).answers.fits == expected
+    expect finish(Search { ..search, guide: :unaided([]) }).answers.fits == expected
 
     network = program.charting_sieve().network
     if Survey.of(program.linked, network, search.line, 1_000_000, search.tried).0 is some(found) {
-      expect all_fits(Search { ..search, guide: :surveyed(found) }) == expected
+      expect finish(Search { ..search, guide: :surveyed(found) }).answers.fits == expected
     }
   }
 }
@@ -426,17 +445,17 @@ test "a plan doesn't follow a meter that's left out, and takes few steps to pass
   tried = Selection.only(List.filled_by(33, meter => meter == 0))
   line = "a".repeat(20)
 
-  var steps_left = 1_000_000
   charted = numbered_program([letters(20, text("a"))] + List.filled(32, vast))
-  expect charted.plan_of(line, edit steps_left, tried) is :charted(found, _) and found.meters == [0]
-  expect 1_000_000 - steps_left < 60
+  by_chart = charted.planned(line, 1_000_000, tried)
+  expect by_chart.search.guide is :charted(found, _) and found.meters == [0]
+  expect by_chart.steps < 60
 
   // A range this long isn't in the tables.
-  steps_left = 1_000_000
   surveyed = numbered_program([letters(20, text("a"))] + List.filled(32, endless))
-  expect surveyed.plan_of(line, edit steps_left, tried) is :surveyed(survey)
+  by_survey = surveyed.planned(line, 1_000_000, tried)
+  expect by_survey.search.guide is :surveyed(survey)
     and survey.farthest == [20] + List.filled(32, Size(0))
-  expect 1_000_000 - steps_left < 500
+  expect by_survey.steps < 500
 }
 
 // The labels of the partial reading that the machine keeps, with this rule as the only meter.
@@ -470,17 +489,6 @@ test "an alternative that's sure to fail is still tried if it would end a syllab
 
 test "the machine tries no more once the partial reading has reached its goal" {
   expect kept_labels(letters(40, either([text("a"), text("a")])), "a".repeat(39), 39).size == 39
-}
-
-// All that a search gives, with its partial reading if it has a goal.
-data Outcome { fits: List<Fit>, reach: Reach, partial: PartialReading? }
-
-// Finishes a search that watches states after this many setbacks, and counts its steps.
-fn watched(take search: Search, patience: Int, max_steps: Int) -> (Outcome, Int) {
-  var fits = List<Fit>(), steps_left = max_steps
-  search.machine.dead_ends = DeadEnds(patience)
-  while search.advance(edit steps_left) is some(fit) { fits.push(fit) }
-  (Outcome { fits, reach: search.reach(), partial: search.partial }, max_steps - steps_left)
 }
 
 // A term whose readings often meet, inside and around every kind of expression.
@@ -518,12 +526,12 @@ fn compare_watching(edit rng: random.Rng) -> Int {
   trial = Trial { rules, meters, lines: ["aaa", "aaaab", "aabaa", "aaaaaa"] }
   program = trial.book().compile(0)
   trial.lines.count(line => {
-    var search = Search { ..program.search(line), guide: :unaided([]) }
+    var search = unaided(program, line)
     if rng.below(2) == 0 { search.machine.goal = line.size }
-    (expected, plain_steps) = watched(search, Int.max_value(), 100_000) catch _ { return false }
-    (actual, steps) = watched(search, rng.below(3), Int.max_value())
-    expect actual == expected
-    steps < plain_steps
+    plain = finish(with_patience(search, Int.max_value()), 100_000) catch _ { return false }
+    watched = finish(with_patience(search, rng.below(3)))
+    expect watched.answers == plain.answers
+    watched.steps < plain.steps
   })
 }
 
@@ -547,8 +555,8 @@ test "passing over an outline's dead ends changes no fit" (seed: u32) {
     program = trial.book().compile()
     for line in trial.lines {
       search = program.search(line)
-      (expected, _) = watched(search, Int.max_value(), 1_000_000) catch _ { continue }
-      expect watched(search, rng.below(3), Int.max_value()).0 == expected
+      plain = finish(with_patience(search, Int.max_value()), 1_000_000) catch _ { continue }
+      expect finish(with_patience(search, rng.below(3))).answers == plain.answers
     }
   }
 }
@@ -563,9 +571,9 @@ test "watching adds few steps if readings never meet, however deep the stack is"
   book.meter("meter", sequence([call("nested"), text("x")]))
   program = book.compile(0)
   line = "b".repeat(each(0, 200, 10_000)) + "a".repeat(16)
-  search = Search { ..program.search(line), guide: :unaided([]) }
-  (_, plain_steps) = watched(search, Int.max_value(), Int.max_value())
-  expect watched(search, 0, Int.max_value()).1 < plain_steps + plain_steps / 8
+  search = unaided(program, line)
+  plain_steps = finish(with_patience(search, Int.max_value())).steps
+  expect finish(with_patience(search, 0)).steps < plain_steps + plain_steps / 8
 }
 
 // Each fit is given as its family and its cost, and has its place in the list as its value.
