@@ -23,7 +23,7 @@ fn Program.planned(
   tried: Selection = :all,
 ) -> Planned {
   var search = Search { ..@search(line), tried }, steps_left = max_steps
-  search.guide = @plan(edit search.line, edit steps_left, tried)
+  search.plan(edit steps_left)
   Planned { search, steps: max_steps - steps_left }
 }
 

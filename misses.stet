@@ -31,14 +31,8 @@ fn Program.miss(self, line: Str, family: Size?, tried: Selection, edit budget: B
 
   claim if succeeds and result.partial is some(partial) { partial.has_no_gap() }
 
-  var search = @search(line)
-  search.tried = tried
-  search.guide = budget.plan((edit steps_left) => @plan_miss(search.line, edit steps_left, tried))
-  search.machine.goal = search.line.text().size
-  if search.guide is :surveyed(Survey { last_syllable: some(last), .. }) {
-    search.machine.goal = last.end
-  }
-
+  var search = Search { ..@search(line), purpose: :partial_reading, tried }
+  budget.plan(edit search)
   if search.advance(edit budget.steps_left) is not none { panic("these meters had no fit before") }
 
   (position, meters) = search.farthest()
@@ -48,22 +42,6 @@ fn Program.miss(self, line: Str, family: Size?, tried: Selection, edit budget: B
     meters: meters.filter(meter => tried.has(meter)).map(meter => @meter_names[meter]),
     partial: search.partial,
   }
-}
-
-// A chart is no use, since the tables leave out the syllables of a rule that goes on to fail. But
-// after a survey, only the meter that has the partial reading needs to be run.
-fn Program.plan_miss(self, line: Line, edit steps_left: Int, tried: Selection) -> Guide {
-  claim old steps_left - steps_left == Survey.of.calls.sum(call => call.result?.1 else 0)
-
-  sieve = @sieve else return :unaided([])
-  limit = @survey_limit(line, steps_left)
-  (surveyed, steps) =
-    Survey.of(@linked, sieve.network, line, limit, tried, finds_last_syllable: true)
-  steps_left -= steps
-
-  var survey = surveyed else return :unaided([])
-  if survey.last_syllable is some(last) { survey.may_fit[last.meter] = true }
-  :surveyed(survey)
 }
 
 // Takes the partial reading of the meter that has just finished, unless an earlier one got as far.

@@ -4,6 +4,9 @@ part of bahr
 
 type Sieve { network: Network, tables: Tables }
 
+// A poem searches a line for its fits, and a line that it has missed for its partial reading.
+type Purpose = fits | partial_reading
+
 // Each of these gives the same answers. They're in order from the fastest.
 type Guide =
   | unplanned
@@ -32,50 +35,86 @@ const survey_steps_per_op = 64
 // of up to this size.
 const longest_verse = 256
 
-// A plan is paid for whether or not it's given up. If it's a chart of the line with its long runs
-// squeezed, that takes the line's place.
-fn Program.plan(self, edit line: Line, edit steps_left: Int, tried: Selection = :all) -> Guide {
-  claim line.typed == (old line).typed
+// Every search is planned here, once, before it starts a meter. It takes the first of these plans
+// that works out, and pays for each one that it tries:
+// 1. A chart of the line with its long runs squeezed. Only this changes the text that's read.
+// 2. A chart of the line as it is.
+// 3. A survey.
+// 4. Running every meter.
+fn Search.plan(edit self, edit steps_left: Int) {
+  claim @line.typed == old @line.typed
   claim old steps_left - steps_left
     == Chart.of.calls.sum(call => call.result?.1 else 0)
       + Survey.of.calls.sum(call => call.result?.1 else 0)
 
-  sieve = @sieve else return :unaided([])
-  var limit = plan_limit(steps_left, chart_steps_per_op * @linked.written_out_size)
-  squeezes = sieve.tables.gaps.squeezes(line.text())
-  if not squeezes.is_empty() and not sieve.tables.counts_bytes {
-    squeezed = line.squeezed(squeezes)
-    (charted, chart_steps) = Chart.of(sieve.tables, sieve.network, squeezed.text(), limit, tried)
-    steps_left -= chart_steps
-    limit -= chart_steps
-    if take charted is some(found) {
-      line = squeezed
-      return :charted(found, 0)
+  if @purpose is :partial_reading { @machine.goal = @line.text().size }
+  program = @program
+  if program.sieve is some(sieve) {
+    // A chart is no use for a partial reading, since the tables leave out the syllables of a rule
+    // that goes on to fail.
+    if @purpose is :fits {
+      var limit = plan_limit(steps_left, chart_steps_per_op * program.linked.written_out_size)
+      squeezes = sieve.tables.gaps.squeezes(@line.text())
+      if not squeezes.is_empty() and @try_chart(sieve, squeezes, edit limit, edit steps_left) {
+        return
+      }
+
+      if @try_chart(sieve, [], edit limit, edit steps_left) { return }
     }
+
+    // For fits, a survey costs as much as running one meter, and only saves running the others.
+    is_worth_surveying = @purpose is :partial_reading or program.meter_names.size > 1
+    if is_worth_surveying and @try_survey(sieve, edit steps_left) { return }
   }
 
-  if not (line.is_resized() and sieve.tables.counts_bytes) {
-    (charted, chart_steps) = Chart.of(sieve.tables, sieve.network, line.text(), limit, tried)
-    steps_left -= chart_steps
-    if take charted is some(found) { return :charted(found, 0) }
+  @guide = :unaided([])
+}
+
+// Returns whether the line could be charted with these squeezes, and if so, reads it that way from
+// now on. The steps come out of `limit` too, which a line's charts share.
+inline fn Search.try_chart(
+  edit self,
+  sieve: Sieve,
+  squeezes: [Squeeze],
+  edit limit: Size,
+  edit steps_left: Int,
+) -> Bool {
+  is_squeezed = not squeezes.is_empty()
+  if sieve.tables.counts_bytes and (is_squeezed or @line.is_resized()) { return false }
+
+  squeezed: Line? = if is_squeezed { @line.squeezed(squeezes) } else { none }
+  bytes = if squeezed is some(line) { line.text() } else { @line.text() }
+  (charted, steps) = Chart.of(sieve.tables, sieve.network, bytes, limit, @tried)
+  limit -= steps
+  steps_left -= steps
+
+  @guide = :charted(charted else return false, 0)
+  if take squeezed is some(line) { @line = line }
+  true
+}
+
+// Returns whether the line could be surveyed.
+fn Search.try_survey(edit self, sieve: Sieve, edit steps_left: Int) -> Bool {
+  linked = @program.linked
+  places = if linked.has_loops() { min(@line.text().size, longest_verse).pow(2) } else { 0 }
+  limit = plan_limit(steps_left, survey_steps_per_op * (linked.written_out_size + places))
+  finds_last_syllable = @purpose is :partial_reading
+  (surveyed, steps) = Survey.of(linked, sieve.network, @line, limit, @tried, finds_last_syllable)
+  steps_left -= steps
+
+  var found = surveyed else return false
+  if found.last_syllable is some(last) {
+    // Only the meter that has the partial reading needs to be run, and only until it has got there.
+    found.may_fit[last.meter] = true
+    @machine.goal = last.end
   }
 
-  // A survey costs as much as running one meter, and only saves running the others.
-  if @meter_names.size == 1 { return :unaided([]) }
-
-  (surveyed, survey_steps) =
-    Survey.of(@linked, sieve.network, line, @survey_limit(line, steps_left), tried)
-  steps_left -= survey_steps
-  :surveyed(surveyed else return :unaided([]))
+  @guide = :surveyed(found)
+  true
 }
 
 // A plan may come to nothing, so it only gets half of the steps that are left.
 fn plan_limit(steps_left: Int, most: Size) -> Size { (steps_left / 2).clamp(0, most) }
-
-fn Program.survey_limit(self, line: Line, steps_left: Int) -> Size {
-  places = if @linked.has_loops() { min(line.text().size, longest_verse).pow(2) } else { 0 }
-  plan_limit(steps_left, survey_steps_per_op * (@linked.written_out_size + places))
-}
 
 fn Program.charting_sieve(self) -> read Sieve { @sieve else panic("a chart comes from the sieve") }
 

@@ -106,9 +106,8 @@ fn Program.line_fits(
 
   claim if succeeds { LineFits.add.calls.size == Search.advance.calls.size - 1 }
 
-  var search = @search(line), fits = LineFits {}
-  search.tried = tried
-  search.guide = budget.plan((edit steps_left) => @plan(edit search.line, edit steps_left, tried))
+  var search = Search { ..@search(line), tried }, fits = LineFits {}
+  budget.plan(edit search)
   while search.advance(edit budget.steps_left) is some(fit) {
     decreases max(budget.steps_left, 0)
 
@@ -129,12 +128,11 @@ fn Budget.new(max_steps: Int) -> Budget {
 
 // The offer shrinks by four steps for every three that are taken, so a poem's plans together get at
 // most three quarters of its steps.
-fn Budget.plan(edit self, make_plan: fn(edit Int) -> Guide) -> Guide {
+fn Budget.plan(edit self, edit search: Search) {
   offer = min(@steps_left, @largest_offer)
   var unused = offer
-  guide = make_plan(edit unused)
+  search.plan(edit unused)
   taken = offer - unused
   @steps_left -= taken
   @largest_offer -= taken + taken.ceil_div(3)
-  guide
 }

@@ -98,8 +98,10 @@ spec fn steps_for(fit: Fit) -> Int { 1 + fit.syllables.size + fit.variables.size
 // A search of one line, which is suspended between one fit and the next.
 pub type Search {
   program: read Program,
+  // Its plan may squeeze this.
   line: Line,
   machine: Machine,
+  purpose: Purpose = :fits,
   tried: Selection = :all,
   guide: Guide = :unplanned,
   // The meter that's being tried. All of those before it have finished, or were given up.
@@ -217,13 +219,13 @@ fn Search.advance(edit self, edit steps_left: Int) -> Fit? fails SearchError {
   }
 
   // The plan and the meters draw on the same steps.
-  claim before Program.plan(_, _, steps) { steps == old steps_left }
+  claim before Search.plan(_, steps) { steps == old steps_left }
   claim before Search.run_meter(_, steps) {
-    every Program.plan(_, _, after_plan) returned _ { steps <= after_plan }
+    every Search.plan(_, after_plan) returned _ { steps <= after_plan }
   }
 
   if @state is :overflowed { fail :overflow(@program.meter_names[@meter]) }
-  if @guide is :unplanned { @guide = @program.plan(edit @line, edit steps_left, @tried) }
+  if @guide is :unplanned { @plan(edit steps_left) }
   if @state is :unstarted { @start_meter() }
   @state = :started
 
