@@ -3,8 +3,9 @@
 
 import ../vm/line { Line }
 import ../vm/linker { Linked }
-import ../vm/machine { Context, Machine }
+import ../vm/machine { Machine }
 import ../vm/outlines { ending }
+import ../vm/steering { Context }
 import ./network { Network, Span }
 import ./selection { Selection }
 

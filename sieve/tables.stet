@@ -5,9 +5,10 @@
 
 import ../vm/bytecode { loop_size }
 import ../vm/linker { Linked }
-import ../vm/machine { Context, Machine }
+import ../vm/machine { Machine }
 import ../vm/moves { Change, Distance, Effects, Move }
 import ../vm/outlines { ending }
+import ../vm/steering { Context }
 import ./decisions { Shortage }
 import ./gaps { Gaps }
 import ./network { Network, Span }

@@ -4,11 +4,12 @@
 import ../vm/byte_set { ByteSet, end_of_line }
 import ../vm/bytecode { Comparison, Op }
 import ../vm/linker { Linked }
-import ../vm/machine { Context, calculate, holds }
+import ../vm/machine { calculate, holds }
 import ../vm/moves {
   Change, Distance, Effects, Mark, Move, Value, bytes_per_effect, bytes_per_move,
 }
 import ../vm/outlines { ending }
+import ../vm/steering { Context }
 import ./decisions { Decisions, Id, Shortage, unknown, window }
 import ./gaps { Gap, Gaps, max_passes }
 

@@ -4,38 +4,41 @@
 // from one again would only repeat what came of it the first time. So passing over it changes no
 // fit, no farthest point and no partial reading.
 
+import ./steering { Context }
+
 // All that decides how the machine goes on from a choice. The syllables so far don't, and nor do
 // the variables that don't steer.
-pub data State {
-  pc: u32,
-  branch: u16,
-  is_in_syllable: Bool,
-  position: Size,
-  // The values of the variables that steer, and then the stack.
-  values: List<Int>,
-}
+pub data State { pc: u32, branch: u16, position: Size, context: Context }
 
 // Looking a state up and keeping it take about as long as this many instructions.
-pub fn State.steps(self) -> Size { 12 + @values.size / 4 }
+pub fn State.steps(self) -> Size { 12 + @context.values.size / 4 }
 
 // A state that has had no result yet. The machine makes an extra choice there, which is only
 // resumed once all that follows has failed. `marker` is its position among the choices.
 type Watch { state: State, marker: Size, syllable_count: Size }
 
+// Whether the machine has to go on from a state, or already knows that it would fail.
+pub type Way = open | dead_end
+
 // Most meters finish, or have their next result, in fewer setbacks than this.
 const usual_patience = 128
 
 // Readings may never meet. So once this many steps have gone by with no dead end met again,
-// watching pauses for as many setbacks.
+// watching pauses.
 const most_wasted_steps = 20_000
+
+// A pause is counted in setbacks. Each takes a step or more, so with this many for each step that
+// was wasted, at most half of the steps are.
+const setbacks_paused_per_step = 1
 
 // Once the dead ends have taken this many steps they're forgotten, which bounds their memory.
 const most_kept_steps = 2_000_000
 
 pub type DeadEnds {
-  // States are only watched after this many setbacks in a row, and `wait` counts those down.
+  // States are only watched once the setbacks in a row have come to `patience`, and to `pause_end`.
+  setbacks: Int = 0,
   patience: Int,
-  wait: Int,
+  pause_end: Int = 0,
   wasted_steps: Size = 0,
   // These are in the order of their markers.
   watches: List<Watch> = [],
@@ -43,12 +46,11 @@ pub type DeadEnds {
   kept_steps: Size = 0,
 }
 
-pub fn DeadEnds.new(patience: Int = usual_patience) -> DeadEnds {
-  DeadEnds { patience, wait: patience }
-}
+pub fn DeadEnds.new(patience: Int = usual_patience) -> DeadEnds { DeadEnds { patience } }
 
 pub inline fn DeadEnds.restart(edit self) {
-  @wait = @patience
+  @setbacks = 0
+  @pause_end = 0
   @wasted_steps = 0
   @watches.clear()
   if @kept_steps > 0 { @forget() }
@@ -60,12 +62,15 @@ fn DeadEnds.forget(edit self) {
 }
 
 // Counts a time that the machine goes back over its tracks, or finds that it will have to.
-pub inline fn DeadEnds.note_setback(edit self) { @wait -= 1 }
+pub inline fn DeadEnds.note_setback(edit self) { @setbacks += 1 }
 
-pub inline fn DeadEnds.is_watching(self) -> Bool { @wait <= 0 }
+pub inline fn DeadEnds.is_watching(self) -> Bool {
+  @setbacks >= @patience and @setbacks >= @pause_end
+}
 
 pub fn DeadEnds.pause(edit self) {
-  @wait = max(replace(edit @wasted_steps, 0), most_wasted_steps)
+  @pause_end = @setbacks + setbacks_paused_per_step * max(@wasted_steps, most_wasted_steps)
+  @wasted_steps = 0
 }
 
 // Whether the latest watch began after just this many syllables.
@@ -73,17 +78,17 @@ pub fn DeadEnds.has_watch_after(self, syllable_count: Size) -> Bool {
   @watches.last()?.syllable_count == syllable_count
 }
 
-// Starts to watch a state and returns true, unless it's known to be a dead end.
-pub fn DeadEnds.watch(edit self, take state: State, marker: Size, syllable_count: Size) -> Bool {
+// Starts to watch a state, unless it's known to be a dead end.
+pub fn DeadEnds.watch(edit self, take state: State, marker: Size, syllable_count: Size) -> Way {
   if @known.has(state) {
     @wasted_steps = 0
-    return false
+    return :dead_end
   }
 
   @wasted_steps += state.steps()
   if @wasted_steps > most_wasted_steps { @pause() }
   @watches.push(Watch { state, marker, syllable_count })
-  true
+  :open
 }
 
 // Called when a marker has been resumed. If its state is still watched, that's a dead end.
@@ -109,5 +114,9 @@ pub inline fn DeadEnds.drop_watches(edit self, fence: Size) {
 // Called when the machine hands over a result, which every state that's watched has led to.
 pub inline fn DeadEnds.note_result(edit self) {
   @watches.clear()
-  if not @is_watching() { @wait = max(@wait, @patience) }
+  if @is_watching() { return }
+
+  // The count starts again, but what's left of a pause stays the same.
+  @pause_end = max(@pause_end - @setbacks, 0)
+  @setbacks = 0
 }

@@ -10,12 +10,12 @@ import ../tests/trial_kinds { trials_of_each_kind }
 import ../tests/trials { Trial }
 
 fn at(position: Size) -> State {
-  State { pc: 0, branch: 0, is_in_syllable: false, position, values: [] }
+  State { pc: 0, branch: 0, position, context: Context { is_in_syllable: false, values: [] } }
 }
 
 // Returns whether the state was open, and if so has all that follows it fail.
 fn DeadEnds.try_in_vain(edit self, position: Size) -> Bool {
-  is_open = @watch(at(position), 0, 0)
+  is_open = @watch(at(position), 0, 0) is :open
   if is_open { @note_failure(0) }
   is_open
 }
@@ -25,6 +25,36 @@ test "a dead end is only known until the machine is restarted" {
   expect ends.try_in_vain(1) and not ends.try_in_vain(1)
   ends.restart()
   expect ends.try_in_vain(1)
+}
+
+// How many setbacks it takes until states are watched.
+fn DeadEnds.setbacks_to_watch(take self) -> Int {
+  var count = 0
+  while not @is_watching() {
+    @note_setback()
+    count += 1
+  }
+
+  count
+}
+
+test "a result renews the patience until watching has begun, and doesn't change a pause" {
+  var ends = DeadEnds(5)
+  ends.note_setback()
+  ends.note_result()
+  expect ends.setbacks_to_watch() == 5
+
+  for _ in 0..5 { ends.note_setback() }
+  ends.note_result()
+  expect ends.setbacks_to_watch() == 0
+
+  ends.pause()
+  ends.note_setback()
+  ends.note_result()
+  expect ends.setbacks_to_watch() == 19_999
+
+  ends.restart()
+  expect ends.setbacks_to_watch() == 5
 }
 
 test "a search that goes on for ever keeps only so many dead ends" {

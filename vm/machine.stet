@@ -4,11 +4,12 @@ part recalling
 
 import ./byte_set { end_of_line }
 import ./bytecode { Arithmetic, Code, Comparison, Op }
-import ./dead_ends { DeadEnds, State }
+import ./dead_ends { DeadEnds, State, Way }
 import ./line { Line }
 import ./moves { Move, Readings, Value, no_branch }
 import ./reading { Reading }
 import ./stack { Stack }
+import ./steering { Context }
 
 pub type Machine {
   pc: Size = 0,
@@ -33,6 +34,9 @@ pub const bytes_per_step = 64
 // A state has a copy of the stack, so one with more values than this isn't watched.
 const deepest_watched_stack = 256
 
+// Which of a loop's choices are watched.
+type Spacing = every_choice | once_a_syllable
+
 pub type Stop = suspended | exhausted | out_of_steps | overflow
 
 // A run only gives up once its steps are gone, and it can't get any other answer for free.
@@ -43,10 +47,6 @@ pub spec fn is_paid_for(stop: Stop, steps_before: Int, steps_after: Int) -> Bool
     steps_before > max(steps_after, 0)
   }
 }
-
-// All that a piece's results depend on, besides the line and the position: whether a syllable could
-// end here, and the values of the variables that steer.
-pub data Context { is_in_syllable: Bool, values: List<Int> }
 
 pub fn Machine.new(take initial_values: List<Int>) -> Machine {
   Machine { reading: Reading(initial_values) }
@@ -217,12 +217,13 @@ fn Machine.interpret(
         value = label
         continue
       }
-      :choice(offset) => if not @is_watch_due() or @watch(code, steering, pc, edit steps) {
+      // Readings meet between syllables, so it's enough to watch one choice after each.
+      :choice(offset) => if @watch(:once_a_syllable, code, steering, pc, edit steps) is :open {
         @suspend(pc + offset)
         continue
       }
-      :filtered_choice(offset, index) => if not @is_watch_due()
-          or @watch(code, steering, pc, edit steps) {
+      :filtered_choice(offset, index) => if @watch(:once_a_syllable, code, steering, pc, edit steps)
+          is :open {
         next_byte = line.get(@reading.position) else end_of_line
         filter = code.filters[index]
         if not @is_worth_trying(filter.first.has(next_byte), filter.first_may_mark) {
@@ -336,34 +337,36 @@ fn Machine.cut(edit self, fence: Size) {
   @dead_ends.drop_watches(fence)
 }
 
-// Readings meet between syllables, so it's enough to watch one choice after each.
-inline fn Machine.is_watch_due(self) -> Bool {
-  @dead_ends.is_watching() and not @dead_ends.has_watch_after(@reading.boundaries.count())
-}
+// Called before the choice at `pc` is made. If a watch is due, this looks the state up, and starts
+// to watch it unless it's a dead end.
+inline fn Machine.watch(
+  edit self,
+  spacing: Spacing,
+  code: Code,
+  steering: [u32],
+  pc: Size,
+  edit steps: Int,
+) -> Way {
+  if not @dead_ends.is_watching() { return :open }
+  if spacing is :once_a_syllable and @dead_ends.has_watch_after(@reading.boundaries.count()) {
+    return :open
+  }
 
-// Called before the choice at `pc` is made. Returns false if this state is a dead end.
-inline fn Machine.watch(edit self, code: Code, steering: [u32], pc: Size, edit steps: Int) -> Bool {
   state = @state(steering, pc) else {
     @dead_ends.pause()
-    return true
+    return :open
   }
 
   steps -= state.steps()
-  is_open = @dead_ends.watch(state, @reading.choices.size, @reading.boundaries.count())
-  if is_open { @suspend(code.dead_end) }
-  is_open
+  way = @dead_ends.watch(state, @reading.choices.size, @reading.boundaries.count())
+  if way is :open { @suspend(code.dead_end) }
+  way
 }
 
 fn Machine.state(self, steering: [u32], pc: Size) -> State? {
-  Context { is_in_syllable, values } = @context(steering)
-  stacked = try @stack.values(deepest_watched_stack)
-  State {
-    pc: u32(pc),
-    branch: @branch,
-    is_in_syllable,
-    position: @reading.position,
-    values: values + stacked,
-  }
+  var context = @context(steering)
+  context.values += try @stack.values(deepest_watched_stack)
+  State { pc: u32(pc), branch: @branch, position: @reading.position, context }
 }
 
 // An alternative that's sure to fail can still give the partial reading.

@@ -68,7 +68,7 @@ fn Machine.interpret_outline(
     } else if op is :choice(offset) {
       // An outline may have many choices between syllables, so each of them is watched. The branch
       // stands for the variables that steer.
-      if not @dead_ends.is_watching() or @watch(code, [], pc, edit steps) {
+      if @watch(:every_choice, code, [], pc, edit steps) is :open {
         pieces = readings.piece_bits(@branch)
         if next_pieces[pc] & pieces == 0 {
           pc += offset

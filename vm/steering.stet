@@ -4,6 +4,12 @@
 
 import ./bytecode { Op }
 
+// All that some code's results depend on, besides the line and the position: whether a syllable
+// could end here, and the values of the variables that steer. In the midst of a rule, as at a dead
+// end, those are followed by the values on the stack. They share a list, since two are slower to
+// look up.
+pub data Context { is_in_syllable: Bool, values: List<Int> }
+
 // What becomes of the value that's in the register when an instruction is reached.
 type Fate =
   | used
