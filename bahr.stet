@@ -16,6 +16,7 @@ import ./sieve/selection { Selection }
 import ./sieve/survey { Survey }
 import ./sieve/tables { Tables }
 import ./vm/bytecode { Fragment, Instruction, Offset, Op }
+import ./vm/layout { Repeat }
 import ./vm/line { Line, Squeeze }
 import ./vm/linker { Linked }
 import ./vm/machine { Machine, Stop }

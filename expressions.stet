@@ -66,11 +66,13 @@ pub fn optional(take body: Expr) -> Expr { either([body, position()]) }
 // Runs the body as many times as it can, and then fewer, down to none. Each result is the position.
 // A pass that reads nothing fails, since it could be repeated forever.
 pub fn repeat(body: Expr) -> Expr {
+  // The outlines and the gaps look for this shape, so vm/layout.stet has to change with it.
+  shape = Repeat.around(body.code.size)
   var whole = Expr { code: [] }
-  whole.append_joint(:choice(Offset(body.code.size + 2)))
+  whole.append_joint(:choice(shape.exit_offset()))
   whole.append_joint(:push_position)
   whole.append(body)
-  whole.append_joint(:loop_if_moved(Offset(-whole.code.size - 1)))
+  whole.append_joint(:loop_if_moved(shape.loop_offset()))
   whole.append(position())
   whole
 }

@@ -96,7 +96,7 @@ inline fn Search.try_chart(
 // Returns whether the line could be surveyed.
 fn Search.try_survey(edit self, sieve: Sieve, edit steps_left: Int) -> Bool {
   linked = @program.linked
-  places = if linked.has_loops() { min(@line.text().size, longest_verse).pow(2) } else { 0 }
+  places = if linked.has_loops { min(@line.text().size, longest_verse).pow(2) } else { 0 }
   limit = plan_limit(steps_left, survey_steps_per_op * (linked.written_out_size + places))
   finds_last_syllable = @purpose is :partial_reading
   (surveyed, steps) = Survey.of(linked, sieve.network, @line, limit, @tried, finds_last_syllable)

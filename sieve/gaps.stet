@@ -8,6 +8,7 @@
 import ../vm/byte_set { ByteSet, no_bytes }
 import ../vm/bytecode { Code }
 import ../vm/char_set { CharSet }
+import ../vm/layout { Repeat }
 import ../vm/line { Squeeze }
 
 // Each pass of a repetition makes the tables larger, so they follow only this many. A longer run is
@@ -38,8 +39,10 @@ pub type Gaps {
 pub fn Gaps.of(code: Code) -> Gaps {
   var gaps = Gaps {}, found = List<(u32, u32, CharSet)>()
   for address in 0..code.ops.size {
-    [:loop_if_moved(offset), :position, :cut, ..] = code.ops[address..] else continue
-    body = u32(address + offset + 3)
+    repeat = Repeat.closed_at(code.ops, address) else continue
+    if code.ops[repeat.end()] is not :cut { continue }
+
+    body = u32(repeat.body())
     spelling = chars_read(code, body) else continue
     chars = CharSet.of(spelling)
     if gaps.kinds.all(kind => kind.chars != chars)
@@ -48,7 +51,7 @@ pub fn Gaps.of(code: Code) -> Gaps {
       gaps.bytes = gaps.bytes.union(ByteSet.of(spelling))
     }
 
-    found.push((body, u32(address), chars))
+    found.push((body, u32(repeat.pass_end), chars))
   }
 
   gaps.kinds.sort_by(kind => kind.chars.size())

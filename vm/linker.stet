@@ -5,6 +5,7 @@ import unicode
 import ./bytecode { Code, Fragment, Instruction, Op, loop_size }
 import ./char_set { CharSet }
 import ./filters
+import ./layout
 import ./outlines { Outliner }
 import ./steering
 
@@ -19,12 +20,12 @@ pub data Linked {
   // Each variable's initial value, and the indexes of those that steer.
   initial_values: List<Int>,
   steering: List<u32>,
+  // Whether any outline has a loop.
+  has_loops: Bool,
   // About how many instructions there would be if the outlines' loops were written out. Limits go
   // by this, so that a meter isn't given fewer steps for being brief.
   written_out_size: Size,
 }
-
-pub fn Linked.has_loops(self) -> Bool { @written_out_size > @code.ops.size }
 
 // A name that's used but not defined.
 pub type Missing = rule(Text) | variable(Text)
@@ -55,8 +56,7 @@ pub fn link(
     address += body.code.size + 1
   }
 
-  for _, body in rules { _ = linker.append(body.code, [:leave]) }
-  mark_tail_calls(edit linker.code.ops)
+  for _, body in rules { linker.append_rule(body.code) }
 
   // Meters get no filters. One would depend on code that's never run, and prefixes.stet relies on
   // an outcome depending only on the code that was.
@@ -73,8 +73,8 @@ pub fn link(
   pieces = outliner.pieces.map((code, _) => linker.append(code, piece_ending))
   first_outline = outline_entries.first() else pieces[0]
   linker.code.next_pieces = outlines.find_next_pieces(linker.code.ops[..pieces[0]], first_outline)
-  outline_ops = linker.code.ops[first_outline..pieces[0]]
-  written_out_size = linker.code.ops.size + copies_per_loop * outline_ops.sum(loop_size)
+  looped_size = linker.code.ops[first_outline..pieces[0]].sum(loop_size)
+  written_out_size = linker.code.ops.size + copies_per_loop * looped_size
   Linked {
     code: linker.code,
     meters: entries,
@@ -83,21 +83,8 @@ pub fn link(
     may_be_empty: outliner.may_be_empty,
     initial_values,
     steering: steerers,
+    has_loops: looped_size > 0,
     written_out_size,
-  }
-}
-
-// A rule that repeats by calling itself last then leaves the stack as it was, so that its readings
-// can meet in one state. The ops have to be whole rules.
-fn mark_tail_calls(edit ops: [Op]) {
-  var only_leaves = List.filled(ops.size, false)
-  for address in reverse 0..ops.size {
-    match ops[address] {
-      :leave => only_leaves[address] = true
-      :jump(offset) => only_leaves[address] = only_leaves[address + 1 + offset]
-      :call(rule) if only_leaves[address + 1] => ops[address] = :tail_call(rule)
-      else => {}
-    }
   }
 }
 
@@ -124,6 +111,16 @@ fn Linker.append(edit self, body: [Instruction], ending: [Op]) -> u32 fails Miss
 
   @code.ops.extend(ending)
   start
+}
+
+// A call that ends the rule isn't returned to. A rule that repeats by calling itself last then
+// leaves the stack as it was, so that its readings can meet in one state.
+fn Linker.append_rule(edit self, body: [Instruction]) fails Missing {
+  start = @append(body, [:leave])
+  for address in layout.tail_calls(body) {
+    edit op = @code.ops[start + address]
+    if op is :call(rule) { op = :tail_call(rule) }
+  }
 }
 
 // The instruction in small letters, or none if it spells nothing.

@@ -4,6 +4,7 @@
 // choices, jumps, loops and silent code, which has one result and can't affect what's read.
 
 import ./bytecode { Fragment, Instruction, Offset, Op, loop_size }
+import ./layout { Repeat }
 import ./machine { bytes_per_step }
 import ./moves { piece_bit }
 
@@ -116,9 +117,9 @@ fn Outliner.spans_of(edit self, body: Fragment) -> List<Int> {
     if start == end {
       end += size
       if size == 1
-          and body.code[start..] is [:op(:choice(offset)), :op(:push_position), ..]
-          and not @may_mark(body.code[end..end + offset], 0) {
-        end += offset + 1
+          and Repeat.starting_at(body.code, start) is some(repeat)
+          and not @may_mark(body.code[repeat.body()..repeat.pass_end], 0) {
+        end = repeat.end()
       }
 
       spans.push(end - start)
@@ -133,14 +134,7 @@ fn Outliner.spans_of(edit self, body: Fragment) -> List<Int> {
 // Whether a rule's call of itself can be a jump to its start. It has to be the last thing that the
 // rule does, and come after something was read, or the network would hide an endless recursion.
 fn Outliner.can_start_again(edit self, code: [Instruction], call: Size) -> Bool {
-  var next = call + 1
-  while code.get(next) is some(:op(:jump(offset))) {
-    decreases code.size - next
-
-    next += 1 + Size(offset)
-  }
-
-  next == code.size and @always_reads(code[..call], 0)
+  layout.tail_calls(code).has(call) and @always_reads(code[..call], 0)
 }
 
 fn Outliner.add_span(edit self, edit draft: List<Instruction>, span: [Instruction], depth: Int) {
