@@ -10,7 +10,7 @@ pub data Miss { family: Text?, position: Size, meters: List<Text>, partial: Part
 pub data PartialReading { meter: Text, syllables: List<Syllable> }
 
 // It has a syllable, and each starts where the last one ended, from the line's start.
-spec fn PartialReading.has_no_gap(self) -> Bool {
+spec fn PartialReading.is_unbroken(self) -> Bool {
   @syllables.last() is some(last) and syllables.is_end_to_end(@syllables, last.end)
 }
 
@@ -29,7 +29,7 @@ fn Program.miss(self, line: Str, family: Size?, tried: Selection, edit budget: B
     Search.advance never failed and last Search.advance returned none
   }
 
-  claim if succeeds and result.partial is some(partial) { partial.has_no_gap() }
+  claim if succeeds and result.partial is some(partial) { partial.is_unbroken() }
 
   var search = Search { ..@search(line), purpose: :partial_reading, tried }
   budget.plan(edit search)

@@ -80,7 +80,7 @@ inline fn Search.try_chart(
   edit steps_left: Int,
 ) -> Bool {
   is_squeezed = not squeezes.is_empty()
-  if sieve.tables.counts_bytes and (is_squeezed or @line.is_resized()) { return false }
+  if sieve.tables.counts_bytes and (is_squeezed or @line.has_offsets()) { return false }
 
   squeezed: Line? = if is_squeezed { @line.squeezed(squeezes) } else { none }
   bytes = if squeezed is some(line) { line.text() } else { @line.text() }

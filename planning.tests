@@ -198,7 +198,7 @@ test "the random trials in mixed case have plenty of resized lines of each plan"
       trial = in_mixed_case(plain, edit rng)
       program = trial.book().compile(random_limit(edit rng))
       lines += plans(program, trial.lines)
-        .filter(planned => program.search(planned.line).line.is_resized())
+        .filter(planned => program.search(planned.line).line.has_offsets())
     }
   }
 
@@ -217,7 +217,7 @@ test "the random runs have plenty of lines that are squeezed, and plenty that ca
     program = trial.book().compile()
     for line in trial.lines {
       if program.charting_sieve().tables.gaps.squeezes(line).is_empty() { continue }
-      if program.planned(line).search.line.is_resized() { squeezed += 1 } else { refused += 1 }
+      if program.planned(line).search.line.has_offsets() { squeezed += 1 } else { refused += 1 }
     }
   }
 

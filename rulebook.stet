@@ -98,7 +98,7 @@ pub fn Rulebook.compile(self, max_steps: Int? = none) -> Program fails RulebookE
   steps = max_steps else tables.default_steps(linked)
   Program {
     sieve: Network.of(linked)
-      .map(merged => Sieve { tables: Tables.of(linked, merged, steps), network: merged }),
+      .map(network => Sieve { tables: Tables.of(linked, network, steps), network }),
     linked,
     ignores_case: @ignores_case,
     shared_prefixes: prefixes.find_shared(@meters),

@@ -2,15 +2,16 @@
 
 import ./demo/urdu
 import ./sieve/reader { unknown_leaf }
+import ./sieve/tables { common_group }
 
 // Each result of the common pieces at the start of a line, as its spelling and its labels.
 fn first_moves(program: Program, line: Str) -> List<(Text, List<Int>)>? {
-  known = (program.sieve else panic("the meters should merge")).tables
-  leaf = known.leaf(tables.common_group, 0, line, 0)
+  tables = (program.sieve else panic("the meters should merge")).tables
+  leaf = tables.leaf(common_group, 0, line, 0)
   if leaf == unknown_leaf { return none }
 
-  known.outcomes[leaf].hops.of(known.hops).map(hop => {
-    (copy line[..hop.length], known.moves[hop.move].effects.marks.map(mark => mark.label))
+  tables.outcomes[leaf].hops.of(tables.hops).map(hop => {
+    (copy line[..hop.length], tables.moves[hop.move].effects.marks.map(mark => mark.label))
   })
 }
 
@@ -41,10 +42,10 @@ test "at every limit, preparing has only finished if more steps would add nothin
   whole = book.compile(Int.max_value()).charting_sieve().tables
   expect book.compile(0).charting_sieve().tables.first_ending == 0  // There are no moves.
   for limit in 0..100_000 {
-    known = book.compile(limit).charting_sieve().tables
-    expect known.preparation
-      == if known.starts == whole.starts { Preparation.finished } else { Preparation.out_of_steps }
-    if known.preparation is :finished { return }
+    tables = book.compile(limit).charting_sieve().tables
+    expect tables.preparation
+      == if tables.starts == whole.starts { Preparation.finished } else { Preparation.out_of_steps }
+    if tables.preparation is :finished { return }
   }
 
   panic("preparing should have finished")

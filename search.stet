@@ -112,7 +112,7 @@ pub type Search {
   // The best of the finished meters' partial readings, if the machine has a goal.
   partial: PartialReading? = none,
 }
-  claim if @partial is some(reading) { reading.has_no_gap() }
+  claim if @partial is some(reading) { reading.is_unbroken() }
 
 // The last two are how the latest `next` failed.
 type MeterState = unstarted | started | out_of_steps | overflowed
@@ -123,7 +123,7 @@ pub inline fn Program.search(self, line: Str) -> Search {
   claim if @ignores_case {
     result.line.text() == unicode.lower_simple(line).bytes
   } else {
-    result.line.text() == line.bytes and not result.line.is_resized()
+    result.line.text() == line.bytes and not result.line.has_offsets()
   }
 
   Search {

@@ -3,7 +3,7 @@
 
 import ../vm/moves { Branch, meter_bit, no_branch }
 import ./lattice { Arrival, Lattice, Place }
-import ./network { Network, Span, finished, nowhere }
+import ./network { Network, Span, finished, nowhere, origin }
 import ./reader { unknown_leaf }
 import ./selection { Selection }
 import ./tables { Tables, common_group }
@@ -11,11 +11,7 @@ import ./tables { Tables, common_group }
 // Where a reading stands, after one more move than the visit `parent`.
 data Visit { node: u32, arrival: Arrival, parent: u16 }
 
-const first_visit = Visit {
-  node: network.origin,
-  arrival: Arrival { place: 0, move: 0 },
-  parent: 0,
-}
+const first_visit = Visit { node: origin, arrival: Arrival { place: 0, move: 0 }, parent: 0 }
 
 pub type Chart {
   lattice: Lattice,
@@ -45,8 +41,8 @@ const max_children = 128
 // Returns the chart and the steps that it took. There's no chart if it takes too many steps or
 // visits, or needs something that isn't in the tables.
 pub fn Chart.of(
-  known: Tables,
-  merged: Network,
+  tables: Tables,
+  network: Network,
   line: [u8],
   max_steps: Size,
   tried: Selection,
@@ -69,14 +65,14 @@ pub fn Chart.of(
     invariant done <= chart.count and chart.allowance <= max_steps
     invariant Chart.follow_any.calls.size <= done  // Each call is for a visit, which took a step.
 
-    if not chart.follow_any(known, merged, tried, line, u16(done)) {
+    if not chart.follow_any(tables, network, tried, line, u16(done)) {
       return (none, max_steps - chart.steps_left())
     }
 
     room = min(chart.visits.size, chart.limit())
     (done, chart.count) = follow_simple(
-      known,
-      merged,
+      tables,
+      network,
       tried,
       chart.lattice.places,
       edit chart.visits[..room],
@@ -94,8 +90,8 @@ pub fn Chart.of(
 // Follows visits for as long as they're of the usual kind, with no branch that depends on the line.
 // Returns how many have then been followed, and how many there are.
 fn follow_simple(
-  known: Tables,
-  merged: Network,
+  tables: Tables,
+  network: Network,
   tried: Selection,
   places: [Place],
   edit visits: [Visit],
@@ -112,13 +108,13 @@ fn follow_simple(
   while done < count and count + 2 <= visits.size {
     node = visits[done].node
     place = places[visits[done].arrival.place]
-    if not place.is_simple or node == finished or known.has_rare_links[node] { break }
+    if not place.is_simple or node == finished or tables.has_rare_links[node] { break }
 
     // If only meters that are left out come here, `follow_any` has to stop them.
-    if tried is :only(is_tried) and not is_tried[merged.some_meter_at(node)] { break }
+    if tried is :only(is_tried) and not is_tried[network.some_meter_at(node)] { break }
 
     for exit in place.exits {
-      target = known.targets[Int(node) * known.column_count + exit.column]
+      target = tables.targets[Int(node) * tables.column_count + exit.column]
       visits[count] = Visit { node: target, arrival: exit.arrival, parent: u16(done) }
       count += Int(target != nowhere)
     }
@@ -132,8 +128,8 @@ fn follow_simple(
 // Follows a visit of any kind. Returns false if the chart has to be given up.
 fn Chart.follow_any(
   edit self,
-  known: Tables,
-  merged: Network,
+  tables: Tables,
+  network: Network,
   tried: Selection,
   line: [u8],
   index: u16,
@@ -150,27 +146,27 @@ fn Chart.follow_any(
 
   first_child = @count
   visit = @visits[index]
-  if visit.node == finished and not @add_reading(known, merged, tried, index) { return false }
+  if visit.node == finished and not @add_reading(tables, network, tried, index) { return false }
 
   // Places are explored in order, so any that come before this one have to be paid for too.
   if not @spend(max(visit.arrival.place - @lattice.explored, 0)) { return false }
 
-  @lattice.explore(known, line, visit.arrival.place)
-  for link in merged.links_from(visit.node) {
-    (first_tried, steps) = tried.first_of(link.meters.of(merged.meters))
+  @lattice.explore(tables, line, visit.arrival.place)
+  for link in network.links_from(visit.node) {
+    (first_tried, steps) = tried.first_of(link.meters.of(network.meters))
     if not @spend(1 + steps) { return false }
     if first_tried is none { continue }
 
-    seat = known.seats[link.piece]
-    leaf = @lattice.leaf(known, seat.group, line, visit.arrival.place)
+    seat = tables.seats[link.piece]
+    leaf = @lattice.leaf(tables, seat.group, line, visit.arrival.place)
     if leaf == unknown_leaf { return false }
 
-    for hop in known.outcomes[leaf].hops.of(known.hops) {
+    for hop in tables.outcomes[leaf].hops.of(tables.hops) {
       node = link.target_after(hop.length)
       if hop.column != seat.index + 1 or node == nowhere { continue }
       if @count >= @limit() { return false }
 
-      arrival = @lattice.arrive(known, visit.arrival.place, hop) else return false
+      arrival = @lattice.arrive(tables, visit.arrival.place, hop) else return false
       if @count + 2 > @visits.size { @visits.grow_by(@visits.size, first_visit) }
       @visits[@count] = Visit { node, arrival, parent: index }
       @count += 1
@@ -194,13 +190,13 @@ fn Chart.spend(edit self, steps: Size) -> Bool {
 // Adds a finished visit and its ancestors to the branches. Returns false if the steps run out.
 fn Chart.add_reading(
   edit self,
-  known: Tables,
-  merged: Network,
+  tables: Tables,
+  network: Network,
   tried: Selection,
   last: u16,
 ) -> Bool {
-  ending = merged.links_from(@visits[@visits[last].parent].node)[0]
-  meters = ending.meters.of(merged.meters)
+  ending = network.links_from(@visits[@visits[last].parent].node)[0]
+  meters = ending.meters.of(network.meters)
   if not @spend(tried.steps_to_list(meters)) { return false }
 
   var bits: u32 = 0
@@ -211,13 +207,13 @@ fn Chart.add_reading(
     bits |= meter_bit(meter)
   }
 
-  @add_branches(known, last, bits)
+  @add_branches(tables, last, bits)
   context = @lattice.places[@visits[last].arrival.place].context
-  @branches[last].move = known.first_ending + context / 2
+  @branches[last].move = tables.first_ending + context / 2
   true
 }
 
-fn Chart.add_branches(edit self, known: Tables, last: u16, bits: u32) {
+fn Chart.add_branches(edit self, tables: Tables, last: u16, bits: u32) {
   @branches.grow_to(@count, Branch {})
   var index = last
   while index != 0 {
@@ -229,7 +225,7 @@ fn Chart.add_branches(edit self, known: Tables, last: u16, bits: u32) {
 
     @branches[index].meters |= bits
     if before == 0 {
-      @branches[index].piece = known.moves[visit.arrival.move].piece
+      @branches[index].piece = tables.moves[visit.arrival.move].piece
       @branches[index].move = visit.arrival.move
       @adopt(visit.parent, index)
     }
@@ -259,8 +255,8 @@ fn Chart.adopt(edit self, parent: u16, child: u16) {
 // that were given up.
 pub fn Chart.farthest(
   self,
-  known: Tables,
-  merged: Network,
+  tables: Tables,
+  network: Network,
   line: [u8],
   meter_count: Size,
   given_up: Set<Size>,
@@ -268,16 +264,16 @@ pub fn Chart.farthest(
   var farthest: Size = 0, leaders = List<Span>()
   for visit in reverse @visits[..@count] {
     place = @lattice.places[visit.arrival.place]
-    is_behind = place.position + known.outcomes[place.leaf].most_read < farthest
-    if is_behind and not known.has_rare_links[visit.node] { continue }
+    is_behind = place.position + tables.outcomes[place.leaf].most_read < farthest
+    if is_behind and not tables.has_rare_links[visit.node] { continue }
 
-    for link in merged.links_from(visit.node) {
-      seat = known.seats[link.piece]
-      leaf = @lattice.leaf(known, seat.group, line, visit.arrival.place)
-      distance = known.outcomes[leaf].farthest.of(known.distances)[seat.index]
+    for link in network.links_from(visit.node) {
+      seat = tables.seats[link.piece]
+      leaf = @lattice.leaf(tables, seat.group, line, visit.arrival.place)
+      distance = tables.outcomes[leaf].farthest.of(tables.distances)[seat.index]
       reached = Int(place.position) + distance
-      if reached < farthest or merged.meters[link.meters.start] >= meter_count { continue }
-      if link.meters.of(merged.meters).all(meter => meter >= meter_count or given_up.has(meter)) {
+      if reached < farthest or network.meters[link.meters.start] >= meter_count { continue }
+      if link.meters.of(network.meters).all(meter => meter >= meter_count or given_up.has(meter)) {
         continue
       }
 
@@ -286,7 +282,7 @@ pub fn Chart.farthest(
     }
   }
 
-  var meters = merged.meters_in(leaders, meter_count)
+  var meters = network.meters_in(leaders, meter_count)
   meters.retain(meter => not given_up.has(meter))
   (farthest, meters)
 }

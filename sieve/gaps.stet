@@ -10,10 +10,10 @@ import ../vm/bytecode { Code }
 import ../vm/char_set { CharSet }
 import ../vm/layout { Repeat }
 import ../vm/line { Squeeze }
+import ./unfolding
 
-// Each pass of a repetition makes the tables larger, so they follow only this many. A longer run is
-// squeezed to as many.
-pub const max_passes = 4
+// A run with more characters than the tables follow passes is squeezed to that many.
+const longest_kept_run = unfolding.max_passes
 
 // Each different set of separators has one of these, until they run out.
 const stand_ins: [u8; 6] = [0xf8, 0xf9, 0xfa, 0xfb, 0xfc, 0xfd]
@@ -134,13 +134,13 @@ pub fn Gaps.squeezes(self, text: [u8]) -> List<Squeeze> {
 
 // Most lines have no long run, and this finds that out from about one byte in five.
 fn Gaps.may_have_long_run(self, text: [u8]) -> Bool {
-  var start = 0, at = max_passes
+  var start = 0, at = longest_kept_run
   while at < text.size {
     decreases (max(text.size - start, 0), at)
 
     if not @bytes.has(text[at]) {
       start = at + 1
-      at = start + max_passes
+      at = start + longest_kept_run
     } else if at == start {
       return true
     } else {
@@ -157,11 +157,11 @@ fn Separators.squeeze_from(self, text: [u8], first: Size) -> Squeeze? {
   while text.decode_char(at) is some((char, size)) and @chars.has(char) {
     decreases text.size - at
 
-    if count == max_passes - 2 { start = at }
+    if count == longest_kept_run - 2 { start = at }
     count += 1
     last = at
     at += size
   }
 
-  if count > max_passes { Squeeze { start, end: last, stand_in: @stand_in } } else { none }
+  if count > longest_kept_run { Squeeze { start, end: last, stand_in: @stand_in } } else { none }
 }

@@ -41,20 +41,20 @@ pub fn Lattice.new(line_size: Size) -> Lattice {
   Lattice { places: List.filled(min(4 + line_size, places_at_once), line_start) }
 }
 
-pub inline fn Lattice.explore(edit self, known: Tables, line: [u8], needed: Size) {
-  if needed >= @explored { @explore_until(known, line, needed + places_at_once) }
+pub inline fn Lattice.explore(edit self, tables: Tables, line: [u8], needed: Size) {
+  if needed >= @explored { @explore_until(tables, line, needed + places_at_once) }
 }
 
-fn Lattice.explore_until(edit self, known: Tables, line: [u8], end: Int) {
+fn Lattice.explore_until(edit self, tables: Tables, line: [u8], end: Int) {
   while @explored < min(@count, end) {
     Place { position, context, .. } = @places[@explored]
-    leaf = known.leaf(common_group, context, line, position)
-    outcome = known.outcomes[leaf]
+    leaf = tables.leaf(common_group, context, line, position)
+    outcome = tables.outcomes[leaf]
     is_simple = outcome.is_simple and @make_room()
     @places[@explored].leaf = leaf
     @places[@explored].is_simple = is_simple
     if is_simple {
-      shifted = known.shifted[context / 2]
+      shifted = tables.shifted[context / 2]
       for index, hop in outcome.first_hops {
         arrival = @find_or_add(position, shifted, hop)
         @places[@explored].exits[index] = Exit { arrival, column: hop.column }
@@ -66,9 +66,9 @@ fn Lattice.explore_until(edit self, known: Tables, line: [u8], end: Int) {
 }
 
 // The place that a hop leads to, or none if there are too many places.
-pub fn Lattice.arrive(edit self, known: Tables, start: u16, hop: Hop) -> Arrival? {
+pub fn Lattice.arrive(edit self, tables: Tables, start: u16, hop: Hop) -> Arrival? {
   Place { position, context, .. } = @places[start]
-  if @make_room() { @find_or_add(position, known.shifted[context / 2], hop) } else { none }
+  if @make_room() { @find_or_add(position, tables.shifted[context / 2], hop) } else { none }
 }
 
 // Returns whether two more places can be added.
@@ -94,11 +94,11 @@ inline fn Lattice.find_or_add(edit self, start: u32, shifted: [u16], hop: Hop) -
 }
 
 // The results of a group at a place that has been explored.
-pub fn Lattice.leaf(self, known: Tables, group: u32, line: [u8], index: u16) -> Leaf {
+pub fn Lattice.leaf(self, tables: Tables, group: u32, line: [u8], index: u16) -> Leaf {
   place = @places[index]
   if group == common_group {
     place.leaf
   } else {
-    known.leaf(group, place.context, line, place.position)
+    tables.leaf(group, place.context, line, place.position)
   }
 }

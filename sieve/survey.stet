@@ -6,7 +6,7 @@ import ../vm/linker { Linked }
 import ../vm/machine { Machine }
 import ../vm/outlines { ending }
 import ../vm/steering { Context }
-import ./network { Network, Span }
+import ./network { Network, Span, origin }
 import ./selection { Selection }
 
 // Both lists have an item for each meter. One that's left out can't fit, and gets nowhere.
@@ -39,7 +39,7 @@ const steps_per_link = 16
 // overflows, and then nothing is known. It only has a `last_syllable` if that's asked for.
 pub fn Survey.of(
   linked: Linked,
-  merged: Network,
+  network: Network,
   line: Line,
   max_steps: Size,
   tried: Selection = :all,
@@ -62,15 +62,15 @@ pub fn Survey.of(
   // This goal is never reached, so each piece still has all of its results.
   if finds_last_syllable { surveyor.machine.goal = Size.largest() }
 
-  survey = surveyor.follow(merged)
+  survey = surveyor.follow(network)
   (survey, max_steps - surveyor.steps_left)
 }
 
-fn Surveyor.follow(edit self, merged: Network) -> Survey? {
+fn Surveyor.follow(edit self, network: Network) -> Survey? {
   count = @linked.meters.size
   line_size = @line.text().size
   var survey = Survey { may_fit: List.filled(count, false), farthest: List.filled(count, Size(0)) }
-  var pending: List<(u32, Place)> = [(network.origin, @place())]
+  var pending: List<(u32, Place)> = [(origin, @place())]
   var visited = Set<(u32, Place)>()
   while pending.pop() is some((node, place)) {
     decreases (max(@steps_left, 0), pending.size)
@@ -79,12 +79,12 @@ fn Surveyor.follow(edit self, merged: Network) -> Survey? {
 
     spec steps_before = @steps_left
     spec pending_before = pending.size
-    for link in merged.links_from(node) {
+    for link in network.links_from(node) {
       // Each link takes a step, so the steps run down whenever more is pending.
       invariant 0 <= @steps_left < steps_before
         or (@steps_left == steps_before and pending.size == pending_before)
 
-      meters = link.meters.of(merged.meters)
+      meters = link.meters.of(network.meters)
       (first_tried, steps_to_pass) = @tried.first_of(meters)
       first_meter = first_tried else {
         if not @spend(1 + steps_to_pass) { return none }

@@ -11,7 +11,7 @@ import ../vm/outlines { ending }
 import ../vm/steering { Context }
 import ./decisions { Shortage }
 import ./gaps { Gaps }
-import ./network { Network, Span }
+import ./network { Network, Span, nowhere }
 import ./reader { Reader, State }
 import ./unfolding { Unfolder, Unfolding }
 
@@ -105,12 +105,12 @@ type Builder {
   distances: List<Distance> = [],
 }
 
-pub fn Tables.of(linked: Linked, merged: Network, max_steps: Int) -> Tables {
+pub fn Tables.of(linked: Linked, network: Network, max_steps: Int) -> Tables {
   // An early stop is never passed off as finished, nor one kind of stop as the other.
   claim if result.preparation is :finished { Builder.add_all never failed }
   claim (result.preparation is :out_of_steps) == (Builder.add_all failed :steps)
 
-  groups = group_pieces(linked, merged)
+  groups = group_pieces(linked, network)
   var seats = List.filled(linked.pieces.size, Seat { group: 0, index: 0 })
   for group, pieces in groups {
     for index, piece in pieces { seats[piece] = Seat { group: u32(group), index: u8(index) } }
@@ -127,10 +127,10 @@ pub fn Tables.of(linked: Linked, merged: Network, max_steps: Int) -> Tables {
   preparation = builder.prepare(groups)
 
   column_count = groups[common_group].size + 1
-  var targets = List.filled(merged.nodes.size * column_count, network.nowhere)
-  var has_rare_links = List.filled(merged.nodes.size, false)
-  for node in 0..merged.nodes.size {
-    for link in merged.links_from(u32(node)) {
+  var targets = List.filled(network.nodes.size * column_count, nowhere)
+  var has_rare_links = List.filled(network.nodes.size, false)
+  for node in 0..network.nodes.size {
+    for link in network.links_from(u32(node)) {
       seat = seats[link.piece]
       if seat.group == common_group and link.empty_target == link.target {
         targets[node * column_count + seat.index + 1] = link.target
@@ -163,9 +163,9 @@ pub fn Tables.of(linked: Linked, merged: Network, max_steps: Int) -> Tables {
   }
 }
 
-fn group_pieces(linked: Linked, merged: Network) -> List<List<u32>> {
+fn group_pieces(linked: Linked, network: Network) -> List<List<u32>> {
   var counts = List.filled(linked.pieces.size, 0), groups: List<List<u32>> = [[]]
-  for link in merged.links { counts[link.piece] += 1 }
+  for link in network.links { counts[link.piece] += 1 }
 
   var loop_start: Int = linked.code.ops.size
   for address, op in reverse linked.code.ops {

@@ -11,9 +11,11 @@ import ../vm/moves {
 import ../vm/outlines { ending }
 import ../vm/steering { Context }
 import ./decisions { Decisions, Id, Shortage, unknown, window }
-import ./gaps { Gap, Gaps, max_passes }
+import ./gaps { Gap, Gaps }
 
-// Each number of a range makes the tables larger, so any more than these are left to the machine.
+// Each pass of a repetition and each number of a range makes the tables larger, so any more than
+// these are left to the machine.
+pub const max_passes = 4
 const max_range_size = 16
 
 // These bound the recursion, and the memory for one context.

@@ -98,11 +98,11 @@ pub inline fn Line.text(self) -> [u8] {
   if @rewritten is some(bytes) { bytes } else { @typed.bytes }
 }
 
-// Whether any position differs from its offset.
-pub inline fn Line.is_resized(self) -> Bool { not @offsets.is_empty() }
+// Whether positions have to be looked up, since a capital changed size or a run was squeezed.
+pub inline fn Line.has_offsets(self) -> Bool { not @offsets.is_empty() }
 
 pub inline fn Line.offset(self, position: Size) -> Size {
-  if @is_resized() { @offsets[position] } else { position }
+  if @has_offsets() { @offsets[position] } else { position }
 }
 
 // Turns the syllables' positions into offsets.
@@ -114,7 +114,7 @@ pub inline fn Line.as_typed(self, take syllables: List<Syllable>) -> List<Syllab
 
   claim result.size == (old syllables).size
 
-  if not @is_resized() { return syllables }
+  if not @has_offsets() { return syllables }
 
   syllables.map(syllable => {
     (start, end) = (@offsets[syllable.start], @offsets[syllable.end])

@@ -12,7 +12,7 @@ test "an exact line is read as it was typed" {
 
 test "most capitals are the size of their small forms" {
   line = Line.ignoring_case("ĀḲhIR")
-  expect line.text() == "āḳhir" and not line.is_resized()
+  expect line.text() == "āḳhir" and not line.has_offsets()
 }
 
 test "a capital that shrinks and one that grows are noticed, though the line keeps its size" {

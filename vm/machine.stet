@@ -90,8 +90,8 @@ pub fn Machine.run(
   claim if result is :exhausted { @reading.choices.is_empty() }
   claim is_paid_for(result, old steps_left, steps_left)
 
-  // Few lines are resized, so the others get a copy of the loop that never looks up an offset.
-  if line.is_resized() {
+  // Few lines have offsets, so the others get a copy of the loop that never looks up an offset.
+  if line.has_offsets() {
     @interpret(code, steering, line.text(), position => line.offset(position), edit steps_left)
   } else {
     @interpret(code, steering, line.text(), position => position, edit steps_left)

@@ -67,18 +67,18 @@ pub data Branch {
   move: u32 = 0,
   first_child: u16 = 0,
   // How far on the next sibling is, or 0 if there's none. So siblings can't form a circle.
-  sibling_gap: u16 = 0,
+  sibling_distance: u16 = 0,
 }
 
 pub const no_branch: u16 = 0
 
 // The next sibling of this branch, which is at `index`.
 pub inline fn Branch.next_sibling(self, index: u16) -> u16 {
-  if @sibling_gap == 0 { no_branch } else { index + @sibling_gap }
+  if @sibling_distance == 0 { no_branch } else { index + @sibling_distance }
 }
 
 pub fn Branch.set_next_sibling(edit self, index: u16, sibling: u16) {
-  @sibling_gap = if sibling == no_branch { 0 } else { sibling - index }
+  @sibling_distance = if sibling == no_branch { 0 } else { sibling - index }
 }
 
 // How many branches could come from this one on, as siblings.

@@ -15,7 +15,7 @@ pub fn Machine.run_outline(
   claim if result is :exhausted { @reading.choices.is_empty() }
   claim is_paid_for(result, old steps_left, steps_left)
 
-  if line.is_resized() {
+  if line.has_offsets() {
     @interpret_outline(
       code,
       line.text(),
