@@ -60,24 +60,3 @@ spec fn undone(variable: Int, value: Int, trail: [Undo], checkpoint: Int) -> Int
   earlier = if undo.variable == variable { undo.previous } else { value }
   undone(variable, earlier, trail[..trail.size - 1], checkpoint)
 }
-
-pub type Change = assign(Size, Int) | rewind(Size)
-
-// This is only here for its proof: backtracking restores every variable, whatever was assigned in
-// between, and whichever later choices were resumed.
-pub fn change_then_rewind(edit variables: Variables, changes: [Change]) {
-  claim variables.values == (old variables).values
-
-  checkpoint = variables.checkpoint()
-  for change in changes {
-    invariant variables.checkpoint() >= checkpoint
-    invariant variables.shares_history(old variables, checkpoint)
-
-    match change {
-      :assign(variable, value) => variables.assign(variable, value)
-      :rewind(later) => if later >= checkpoint { variables.rewind(later) }
-    }
-  }
-
-  variables.rewind(checkpoint)
-}
